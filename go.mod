@@ -1,0 +1,3 @@
+module transposer
+
+go 1.24

@@ -1,0 +1,125 @@
+// Package refactor finds the facts about a Go package's type switches, and carries out the moves
+// that it's told to make. The decisions are made in Stet.
+package refactor
+
+import (
+	"errors"
+	"fmt"
+	"go/ast"
+	"go/build"
+	"go/parser"
+	"go/token"
+	"go/types"
+	"io"
+	"strings"
+)
+
+// A File is one of the .go files in the package's folder.
+type File struct {
+	Name   string
+	Source string
+}
+
+// A Package has passed type checking, along with its own tests.
+type Package struct {
+	fset  *token.FileSet
+	files []*source // what this platform builds, including the tests inside the package
+	types *types.Package
+	info  *types.Info
+}
+
+type source struct {
+	File
+	syntax *ast.File
+}
+
+func (s *source) isTest() bool { return strings.HasSuffix(s.Name, "_test.go") }
+
+// Load parses the files, and type-checks them with their tests and without.
+func Load(files []File) (*Package, error) {
+	p, err := parse(files)
+	if err != nil {
+		return nil, err
+	}
+	var all, withoutTests []*ast.File
+	for _, file := range p.files {
+		all = append(all, file.syntax)
+		if !file.isTest() {
+			withoutTests = append(withoutTests, file.syntax)
+		}
+	}
+	p.info = &types.Info{
+		Types:        map[ast.Expr]types.TypeAndValue{},
+		Instances:    map[*ast.Ident]types.Instance{},
+		Defs:         map[*ast.Ident]types.Object{},
+		Uses:         map[*ast.Ident]types.Object{},
+		Implicits:    map[ast.Node]types.Object{},
+		Selections:   map[*ast.SelectorExpr]*types.Selection{},
+		FileVersions: map[*ast.File]string{},
+	}
+	if p.types, err = p.check(all, p.info); err != nil {
+		return nil, err
+	}
+	if len(withoutTests) < len(all) {
+		if _, err = p.check(withoutTests, nil); err != nil {
+			return nil, err
+		}
+	}
+	return p, nil
+}
+
+// Name returns the name in the package clause.
+func (p *Package) Name() string { return p.types.Name() }
+
+func (p *Package) check(files []*ast.File, info *types.Info) (*types.Package, error) {
+	config := types.Config{
+		Sizes: types.SizesFor("gc", build.Default.GOARCH),
+	}
+	return config.Check("command-line-arguments", p.fset, files, info)
+}
+
+// parse picks out the files that belong to the package on this platform.
+func parse(files []File) (*Package, error) {
+	p := &Package{fset: token.NewFileSet()}
+	var built []*source
+	name := ""
+	for _, file := range files {
+		isBuilt, err := builds(build.Default, file)
+		if err != nil {
+			return nil, err
+		}
+		if !isBuilt {
+			continue
+		}
+		syntax, err := parser.ParseFile(p.fset, file.Name, file.Source, parser.ParseComments|parser.SkipObjectResolution)
+		if err != nil {
+			return nil, err
+		}
+		parsed := &source{File: file, syntax: syntax}
+		built = append(built, parsed)
+		if name == "" && !parsed.isTest() {
+			name = syntax.Name.Name
+		}
+	}
+	if name == "" {
+		return nil, errors.New("there are no Go files to build")
+	}
+	for _, file := range built {
+		switch {
+		case file.syntax.Name.Name == name:
+			p.files = append(p.files, file)
+		case file.syntax.Name.Name == name+"_test" && file.isTest():
+		default:
+			return nil, fmt.Errorf("%s is in package %s, not %s", file.Name, file.syntax.Name.Name, name)
+		}
+	}
+	return p, nil
+}
+
+// builds reports whether the file's name and constraints let it be built for a platform.
+func builds(platform build.Context, file File) (bool, error) {
+	platform.OpenFile = func(string) (io.ReadCloser, error) {
+		return io.NopCloser(strings.NewReader(file.Source)), nil
+	}
+	return platform.MatchFile(".", file.Name)
+}
