@@ -1,7 +1,9 @@
 stet 55 sha384:26ddffcae810c9e652173bd82c143449b901fbec22662ef3d37be99e9c436ea6b13803723d2f2c6d0cbd96cded67af8a
 
-// All that this program may access. If its code needs more, stet check says what to add.
+// It reads Go's build cache and the nearest go.mod, which may be anywhere.
 limits src/main.stet
-  may read args
+  may read anything
+  may run go list -export *
+  only src/toolchain may use programs, exec.any_argument, system.any_path
 
-foreign src/golang sandboxed
+foreign src/golang sandboxed with GOOS, GOARCH, CGO_ENABLED

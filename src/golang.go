@@ -5,15 +5,32 @@ import "transposer/src/refactor"
 
 type Package struct{ loaded *refactor.Package }
 
-func PackageLoad(files []File) (*Package, error) {
-	loaded, err := refactor.Load(each(files, fileIn))
-	if err != nil {
-		return nil, Invalid{Message: err.Error()}
+func Imports(files []File) ([]string, error) {
+	paths, err := refactor.Imports(each(files, fileIn))
+	return paths, invalid(err)
+}
+
+func PackageLoad(files []File, surroundings Surroundings) (*Package, error) {
+	exports := map[string][]byte{}
+	for _, export := range surroundings.Exports {
+		exports[export.Path] = export.Archive
 	}
-	return &Package{loaded}, nil
+	version := ""
+	if surroundings.GoVersion != nil {
+		version = "go" + *surroundings.GoVersion
+	}
+	loaded, err := refactor.Load(each(files, fileIn), exports, version)
+	return &Package{loaded}, invalid(err)
 }
 
 func (p *Package) Name() string { return p.loaded.Name() }
+
+func invalid(err error) error {
+	if err == nil {
+		return nil
+	}
+	return Invalid{Message: err.Error()}
+}
 
 func fileIn(file File) refactor.File { return refactor.File(file) }
 

@@ -4,6 +4,12 @@
 
 pub data File { name: Text, source: Text }
 
+// What Go's compiler wrote about the package that is imported by `path`.
+pub data Export { path: Text, archive: List<u8> }
+
+// What a package needs from outside its folder. The version is its go.mod's, such as "1.22".
+pub data Surroundings { exports: List<Export> = [], go_version: Text? = none }
+
 // Says why some Go code was refused, in the parser's or the type checker's words.
 pub data Invalid { message: Text }
 
@@ -11,6 +17,7 @@ pub data Invalid { message: Text }
 pub foreign type Package
 
 pub port Go {
-  Package.load(files: [File]) readonly -> Package fails Invalid
+  imports(files: [File]) readonly -> List<Text> fails Invalid
+  Package.load(files: [File], surroundings: Surroundings) readonly -> Package fails Invalid
   Package.name(self) readonly -> Text
 }

@@ -1,4 +1,5 @@
 // These tests run the real main, and the real Go code, on a simulated machine.
+import exec
 import server/scenarios { CommandResult, run_command, write_file }
 
 fn with_package(files: [(Str, Str)], scene: fn()) {
@@ -35,5 +36,21 @@ test "a package that Go wouldn't build is refused" with scenarios {
     expect run_command("ops") == refusal("a.go:1:22: undefined: limit")
     write_file("ops/b.go", "package other")
     expect run_command("ops") == refusal("b.go is in package other, not ops")
+  })
+}
+
+test "the package is checked as the version of Go that its module names" with scenarios {
+  with_package([("a.go", "package ops; var x any")], () => {
+    write_file("go.mod", "module airline\ngo 1.17\n")
+    expect run_command("ops") == refusal("a.go:1:20: predeclared any requires go1.18 or later")
+  })
+}
+
+test "imports that can't be checked are reported" with scenarios {
+  with_package([("a.go", `package ops; import _ "crew"`)], () => {
+    Exec.register("go", exec.Script { code: 1, steps: [:stderr("package crew is not in std\n")] })
+    expect run_command("ops") == refusal("go list failed: package crew is not in std")
+    write_file("ops/a.go", `package ops; import "C"`)
+    expect run_command("ops") == refusal("a.go uses cgo, which go/types can't check")
   })
 }

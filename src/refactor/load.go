@@ -3,14 +3,18 @@
 package refactor
 
 import (
+	"bytes"
 	"errors"
 	"fmt"
 	"go/ast"
 	"go/build"
+	"go/importer"
 	"go/parser"
 	"go/token"
 	"go/types"
 	"io"
+	"slices"
+	"strconv"
 	"strings"
 )
 
@@ -26,6 +30,8 @@ type Package struct {
 	files []*source // what this platform builds, including the tests inside the package
 	types *types.Package
 	info  *types.Info
+
+	config types.Config
 }
 
 type source struct {
@@ -35,12 +41,55 @@ type source struct {
 
 func (s *source) isTest() bool { return strings.HasSuffix(s.Name, "_test.go") }
 
-// Load parses the files, and type-checks them with their tests and without.
-func Load(files []File) (*Package, error) {
+// Imports returns the paths whose export data Load will need.
+func Imports(files []File) ([]string, error) {
 	p, err := parse(files)
 	if err != nil {
 		return nil, err
 	}
+	var paths []string
+	for _, file := range p.files {
+		for _, spec := range file.syntax.Imports {
+			switch path := importPath(spec); path {
+			case "C":
+				return nil, fmt.Errorf("%s uses cgo, which go/types can't check", file.Name)
+			case "unsafe":
+			default:
+				paths = append(paths, path)
+			}
+		}
+	}
+	slices.Sort(paths)
+	return slices.Compact(paths), nil
+}
+
+func importPath(spec *ast.ImportSpec) string {
+	path, _ := strconv.Unquote(spec.Path.Value) // The parser has checked that it's a string.
+	return path
+}
+
+// Load parses the files, and type-checks them with their tests and without.
+func Load(files []File, exports map[string][]byte, goVersion string) (*Package, error) {
+	open := func(path string) (io.ReadCloser, error) {
+		archive, found := exports[path]
+		if !found {
+			return nil, errors.New("go list didn't find it")
+		}
+		return io.NopCloser(bytes.NewReader(archive)), nil
+	}
+	return load(files, types.Config{
+		GoVersion: goVersion,
+		Importer:  importer.ForCompiler(token.NewFileSet(), "gc", open),
+		Sizes:     types.SizesFor("gc", build.Default.GOARCH),
+	})
+}
+
+func load(files []File, config types.Config) (*Package, error) {
+	p, err := parse(files)
+	if err != nil {
+		return nil, err
+	}
+	p.config = config
 	var all, withoutTests []*ast.File
 	for _, file := range p.files {
 		all = append(all, file.syntax)
@@ -72,10 +121,7 @@ func Load(files []File) (*Package, error) {
 func (p *Package) Name() string { return p.types.Name() }
 
 func (p *Package) check(files []*ast.File, info *types.Info) (*types.Package, error) {
-	config := types.Config{
-		Sizes: types.SizesFor("gc", build.Default.GOARCH),
-	}
-	return config.Check("command-line-arguments", p.fset, files, info)
+	return p.config.Check("command-line-arguments", p.fset, files, info)
 }
 
 // parse picks out the files that belong to the package on this platform.

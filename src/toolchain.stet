@@ -1,0 +1,58 @@
+// Finds what a package needs from outside its folder, by asking the user's own `go` command.
+import exec
+import file_details
+import io
+import system
+import ./golang { Export, Surroundings }
+
+pub data Problem { message: Text }
+
+pub fn surroundings(folder: Path, imports: [Text]) -> Surroundings {
+  Surroundings { exports: exports(folder, imports), go_version: module_go_version(folder) }
+}
+
+fn exports(folder: Path, imports: [Text]) -> List<Export> {
+  if imports.is_empty() { return [] }
+
+  var found = List<Export>()
+  for line in list_archives(folder, imports).lines() {
+    (path, some(archive)) = line.cut(':') else fail Problem { message: "go list printed {line}" }
+
+    // The archives are in Go's build cache, wherever the user keeps that.
+    found.push(Export { path, archive: io.read(system.any_path(archive)) })
+  }
+
+  found
+}
+
+// Has Go compile the imports, and returns a line of the form PATH:ARCHIVE for each.
+fn list_archives(folder: Path, imports: [Text]) -> Text {
+  command: Command =
+    "go list -export -f=\{\{.ImportPath}}:\{\{.Export}} -- {exec.any_argument(imports)}"
+  start = exec.Start { folder, settings: [exec.EnvVar { name: "GOPROXY", value: "off" }] }
+  listed = exec.run(command, start) catch e { fail Problem { message: "{e}" } }
+  output = listed.output_if_ok()
+    else fail Problem { message: "go list failed: {listed.error.utf8_lossy().trim()}" }
+
+  output.utf8() else fail Problem { message: "go list printed a path that isn't UTF-8" }
+}
+
+fn module_go_version(folder: Path) -> Text? {
+  found = file_details.find_upward(folder, ["go.mod"]) catch file_details.UntrustedOwner(e) {
+    fail Problem { message: "{e}" }
+  }
+
+  go_directive(io.read_text((try found).path))
+}
+
+// Go takes a go.mod that has no `go` line to mean 1.16.
+fn go_directive(go_mod: Str) -> Text {
+  for line in go_mod.lines() {
+    if line.cut_text("//").0.words().list() is ["go", version] { return version }
+  }
+
+  "1.16"
+}
+
+expect go_directive("module a\n\n// go 1.9\ngo 1.22.1// new\ntoolchain go1.24.0\n") == "1.22.1"
+expect go_directive("module a\n") == "1.16"
