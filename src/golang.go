@@ -23,7 +23,49 @@ func PackageLoad(files []File, surroundings Surroundings) (*Package, error) {
 	return &Package{loaded}, invalid(err)
 }
 
-func (p *Package) Name() string { return p.loaded.Name() }
+func (p *Package) Survey() Survey {
+	survey := p.loaded.Survey()
+	return Survey{Families: each(survey.Families, familyOut), Others: each(survey.Others, switchOut)}
+}
+
+func familyOut(family *refactor.Family) Family {
+	return Family{
+		Name:     family.Name,
+		At:       family.At,
+		Members:  family.Members,
+		Switches: each(family.Switches, switchOut),
+	}
+}
+
+func switchOut(s *refactor.Switch) Switch {
+	return Switch{
+		ID:        s.ID,
+		Function:  s.Function,
+		At:        s.At,
+		Clauses:   each(s.Clauses, clauseOut),
+		Obstacles: each(s.Obstacles, findingOut),
+	}
+}
+
+func clauseOut(clause refactor.Clause) Clause {
+	return Clause{Patterns: each(clause.Patterns, patternOut)}
+}
+
+func patternOut(pattern refactor.Pattern) Pattern {
+	switch {
+	case pattern.IsNil:
+		return PatternNilValue{}
+	case pattern.IsInterface:
+		return PatternInterface{Name: pattern.Name, Implementers: pattern.Members}
+	case len(pattern.Members) == 0:
+		return PatternConcrete{}
+	}
+	return PatternConcrete{Member: &pattern.Members[0]}
+}
+
+func findingOut(finding refactor.Finding) Finding {
+	return Finding{Reason: Reason(finding.Reason), Subject: finding.Subject, At: finding.At}
+}
 
 func invalid(err error) error {
 	if err == nil {

@@ -1,6 +1,7 @@
 // What we ask of Go's own parser, type checker and formatter. golang.go answers the port, with the
 // help of the Go package in refactor/. It runs in a sandbox, and sees only the text that it's
 // given.
+import ./survey { Survey }
 
 pub data File { name: Text, source: Text }
 
@@ -19,5 +20,5 @@ pub foreign type Package
 pub port Go {
   imports(files: [File]) readonly -> List<Text> fails Invalid
   Package.load(files: [File], surroundings: Surroundings) readonly -> Package fails Invalid
-  Package.name(self) readonly -> Text
+  Package.survey(self) readonly -> Survey
 }

@@ -5,6 +5,7 @@ import cli
 import io
 import ./folder
 import ./golang { Go, Package }
+import ./report
 import ./toolchain
 
 // Shows which case of each type switch in a Go package handles which type.
@@ -18,7 +19,7 @@ fn run(options: Options) {
   path = options.package.path()
   files = folder.read_sources(path)
   package = Package.load(files, toolchain.surroundings(path, Go.imports(files)))
-  io.write_stdout("package {package.name()}\n")
+  io.write_stdout(report.describe(package.survey()))
 }
 
 fn report_error(message: Str) -> u8 {

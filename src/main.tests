@@ -22,7 +22,7 @@ test "files that Go leaves out aren't checked" with scenarios {
     ("a_test.go", "package ops_test; var n int = true"),
   ]
   with_package(files, () => {
-    expect run_command("ops") == CommandResult { stdout: "package ops\n" }
+    expect run_command("ops") == CommandResult { stdout: "There are no type switches.\n" }
   })
 }
 

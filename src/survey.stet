@@ -10,3 +10,35 @@ pub type Pattern =
 pub data Clause { patterns: List<Pattern> }
 
 pub fn Clause.is_default(self) -> Bool { @patterns.is_empty() }
+
+// Why a switch can't move. Each message follows the name of what it's about.
+pub table Reason | message: Str {
+  no_family      | "isn't a plain interface of this package, so outside types could reach the switch"
+  local_name     | "can only be named inside the function"
+}
+
+// `at` is a place in the source, such as "ops.go:12", here and below.
+pub data Finding { reason: Reason, subject: Text, at: Text }
+
+pub fn Finding.text(self) -> Text { "{@subject} {@reason.message} ({@at})" }
+
+pub data Switch {
+  id: Size,        // its place among all of the package's switches
+  function: Text,  // such as "describe" or "Board.Show"
+  at: Text,
+  clauses: List<Clause>,
+  obstacles: List<Finding>,
+}
+
+pub fn Switch.label(self) -> Text { "{@function} ({@at})" }
+
+pub fn Switch.clause_name(self, at: Size) -> Text {
+  if @clauses[at].is_default() { return "the default" }
+  "case {@clauses[..at].count(clause => not clause.is_default()) + 1}"
+}
+
+// An interface of the package, the types that it can hold, and the switches over it.
+pub data Family { name: Text, at: Text, members: List<Text>, switches: List<Switch> }
+
+// The other switches are those that have no grid. Each has an obstacle that says why.
+pub data Survey { families: List<Family>, others: List<Switch> }

@@ -7,4 +7,4 @@ mkdir crew ops
 printf 'module airline\n\ngo 1.22\n' > go.mod
 echo 'package crew; import "time"; var Rest = 10 * time.Hour' > crew/crew.go
 echo 'package ops; import ("airline/crew"; "fmt"); var rest = fmt.Sprint(crew.Rest.Hours())' > ops/ops.go
-test "$("$PROGRAM" ops)" = 'package ops'
+test "$("$PROGRAM" ops)" = 'There are no type switches.'

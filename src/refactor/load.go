@@ -117,9 +117,6 @@ func load(files []File, config types.Config) (*Package, error) {
 	return p, nil
 }
 
-// Name returns the name in the package clause.
-func (p *Package) Name() string { return p.types.Name() }
-
 func (p *Package) check(files []*ast.File, info *types.Info) (*types.Package, error) {
 	return p.config.Check("command-line-arguments", p.fset, files, info)
 }

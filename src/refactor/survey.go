@@ -1,0 +1,250 @@
+package refactor
+
+import (
+	"fmt"
+	"go/ast"
+	"go/token"
+	"go/types"
+	"slices"
+)
+
+// These types mirror those of survey.stet, which describes them.
+
+type Survey struct {
+	Families []*Family
+	Others   []*Switch
+}
+
+type Family struct {
+	Name     string
+	At       string
+	Members  []string
+	Switches []*Switch
+
+	named   *types.Named
+	iface   *types.Interface
+	members []types.Type
+}
+
+type Switch struct {
+	ID        int
+	Function  string
+	At        string
+	Clauses   []Clause
+	Obstacles []Finding
+
+	family  *Family
+	file    *source
+	decl    ast.Node // the top-level function or variable that it's in
+	stmt    *ast.TypeSwitchStmt
+	operand ast.Expr
+}
+
+type Clause struct {
+	Patterns []Pattern
+}
+
+type Pattern struct {
+	IsNil, IsInterface bool
+	Name               string
+	Members            []int
+}
+
+// A Finding's Reason is the name of a row of the table Reason.
+type Finding struct {
+	Reason  string
+	Subject string
+	At      string
+}
+
+// Survey groups the type switches by the interface that they switch over. It leaves out the tests'.
+func (p *Package) Survey() Survey {
+	var survey Survey
+	families := map[*types.Named]*Family{}
+	for _, s := range p.findSwitches() {
+		operandType := p.info.TypeOf(s.operand)
+		named := p.ownInterface(operandType)
+		if named == nil {
+			s.Obstacles = append(s.Obstacles, p.finding("no_family", p.show(operandType), s.stmt.Pos()))
+		} else if local := p.localTypeInCases(s.stmt); local != nil {
+			s.Obstacles = append(s.Obstacles, p.finding("local_name", local.Name, local.Pos()))
+		}
+		if len(s.Obstacles) > 0 {
+			survey.Others = append(survey.Others, s)
+			continue
+		}
+		if families[named] == nil {
+			families[named] = p.newFamily(named)
+			survey.Families = append(survey.Families, families[named])
+		}
+		s.family = families[named]
+		s.family.Switches = append(s.family.Switches, s)
+		for _, clause := range clausesOf(s.stmt) {
+			s.Clauses = append(s.Clauses, Clause{Patterns: p.patterns(s.family, clause)})
+		}
+	}
+	return survey
+}
+
+func (p *Package) findSwitches() []*Switch {
+	var switches []*Switch
+	search := func(file *source, decl ast.Node, function string) {
+		ast.PreorderStack(decl, nil, func(node ast.Node, stack []ast.Node) bool {
+			if stmt, ok := node.(*ast.TypeSwitchStmt); ok {
+				switches = append(switches, &Switch{
+					ID: len(switches), Function: function, At: p.at(stmt.Pos()),
+					file: file, decl: decl, stmt: stmt, operand: operandOf(stmt),
+				})
+			}
+			return true
+		})
+	}
+	for _, file := range p.files {
+		if file.isTest() {
+			continue
+		}
+		for _, decl := range file.syntax.Decls {
+			switch decl := decl.(type) {
+			case *ast.FuncDecl:
+				search(file, decl, p.functionName(decl))
+			case *ast.GenDecl:
+				for _, spec := range decl.Specs {
+					if spec, ok := spec.(*ast.ValueSpec); ok {
+						search(file, spec, spec.Names[0].Name)
+					}
+				}
+			}
+		}
+	}
+	return switches
+}
+
+func (p *Package) functionName(decl *ast.FuncDecl) string {
+	if decl.Recv == nil {
+		return decl.Name.Name
+	}
+	return declarationOf(p.info.TypeOf(decl.Recv.List[0].Type)).Name() + "." + decl.Name.Name
+}
+
+func operandOf(stmt *ast.TypeSwitchStmt) ast.Expr {
+	var guard ast.Expr
+	if assign, ok := stmt.Assign.(*ast.AssignStmt); ok {
+		guard = assign.Rhs[0]
+	} else {
+		guard = stmt.Assign.(*ast.ExprStmt).X
+	}
+	return ast.Unparen(guard).(*ast.TypeAssertExpr).X
+}
+
+func clausesOf(stmt *ast.TypeSwitchStmt) []*ast.CaseClause {
+	var clauses []*ast.CaseClause
+	for _, clause := range stmt.Body.List {
+		clauses = append(clauses, clause.(*ast.CaseClause))
+	}
+	return clauses
+}
+
+// ownInterface returns t if it's an interface at the top level of this package, and isn't generic.
+func (p *Package) ownInterface(t types.Type) *types.Named {
+	named, ok := types.Unalias(t).(*types.Named)
+	if ok && types.IsInterface(named) && p.isTopLevel(named.Obj()) && named.TypeParams() == nil {
+		return named
+	}
+	return nil
+}
+
+// localTypeInCases finds a type parameter, or another type that only the function can name.
+func (p *Package) localTypeInCases(stmt *ast.TypeSwitchStmt) *ast.Ident {
+	for _, clause := range clausesOf(stmt) {
+		for _, expr := range clause.List {
+			for node := range ast.Preorder(expr) {
+				if id, ok := node.(*ast.Ident); ok && p.isLocal(p.info.Uses[id]) {
+					return id
+				}
+			}
+		}
+	}
+	return nil
+}
+
+func (p *Package) newFamily(named *types.Named) *Family {
+	family := &Family{
+		Name: named.Obj().Name(), At: p.at(named.Obj().Pos()),
+		named: named, iface: named.Underlying().(*types.Interface),
+	}
+	p.findMembers(family)
+	for _, member := range family.members {
+		family.Members = append(family.Members, p.show(member))
+	}
+	return family
+}
+
+func (p *Package) patterns(family *Family, clause *ast.CaseClause) []Pattern {
+	var patterns []Pattern
+	for _, expr := range clause.List {
+		if p.info.Types[expr].IsNil() {
+			patterns = append(patterns, Pattern{IsNil: true})
+			continue
+		}
+		t := p.info.TypeOf(expr)
+		iface, isInterface := t.Underlying().(*types.Interface)
+		pattern := Pattern{IsInterface: isInterface, Name: p.show(t)}
+		for i, member := range family.members {
+			if types.Identical(member, t) || isInterface && types.Implements(member, iface) {
+				pattern.Members = append(pattern.Members, i)
+			}
+		}
+		patterns = append(patterns, pattern)
+	}
+	return patterns
+}
+
+// topLevel returns the package's own objects, in the order of their declarations.
+func (p *Package) topLevel() []types.Object {
+	var objects []types.Object
+	for _, name := range p.types.Scope().Names() {
+		objects = append(objects, p.types.Scope().Lookup(name))
+	}
+	slices.SortFunc(objects, func(a, b types.Object) int { return int(a.Pos() - b.Pos()) })
+	return objects
+}
+
+func (p *Package) isTopLevel(object types.Object) bool { return object.Parent() == p.types.Scope() }
+
+// isLocal reports whether object is declared inside one of this package's functions.
+func (p *Package) isLocal(object types.Object) bool {
+	if _, isImport := object.(*types.PkgName); object == nil || isImport {
+		return false
+	}
+	return object.Pkg() == p.types && object.Parent() != nil && !p.isTopLevel(object)
+}
+
+// declarationOf returns the name of the type T, given T or *T. It returns nil for any other type.
+func declarationOf(t types.Type) *types.TypeName {
+	if pointer, ok := types.Unalias(t).(*types.Pointer); ok {
+		t = pointer.Elem()
+	}
+	if named, ok := types.Unalias(t).(*types.Named); ok {
+		return named.Obj()
+	}
+	return nil
+}
+
+func (p *Package) finding(reason, subject string, pos token.Pos) Finding {
+	return Finding{Reason: reason, Subject: subject, At: p.at(pos)}
+}
+
+func (p *Package) at(pos token.Pos) string {
+	position := p.fset.PositionFor(pos, false)
+	return fmt.Sprintf("%s:%d", position.Filename, position.Line)
+}
+
+// show writes a type for a person to read.
+func (p *Package) show(t types.Type) string {
+	return types.TypeString(t, func(other *types.Package) string {
+		if other == p.types {
+			return ""
+		}
+		return other.Name()
+	})
+}
