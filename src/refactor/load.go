@@ -32,6 +32,10 @@ type Package struct {
 	info  *types.Info
 
 	config types.Config
+
+	// Survey fills these in.
+	traffic  *traffic
+	embedded []*types.Var
 }
 
 type source struct {

@@ -1,18 +1,83 @@
 package refactor
 
-import "go/types"
+import (
+	"go/types"
+	"slices"
+)
 
-// findMembers lists the package's types that implement the family's interface.
-func (p *Package) findMembers(family *Family) {
-	for _, object := range p.topLevel() {
-		named, ok := object.Type().(*types.Named)
-		if !ok || named.Obj() != object || types.IsInterface(named) || named.TypeParams() != nil {
-			continue
-		}
-		if types.Implements(named, family.iface) {
-			family.members = append(family.members, named)
-		} else if pointer := types.NewPointer(named); types.Implements(pointer, family.iface) {
-			family.members = append(family.members, pointer)
+// includes reports whether t has the family's methods.
+func (family *Family) includes(t types.Type) bool { return types.Implements(t, family.iface) }
+
+// findArrivals lists the conversions whose values may end up in the family's interface.
+func (family *Family) findArrivals(traffic *traffic) {
+	for _, assertion := range traffic.assertions {
+		if family.includes(assertion.to) && !family.includes(assertion.from) {
+			family.assertion = &assertion
+			break
 		}
 	}
+	for _, conversion := range traffic.conversions {
+		isDirect := conversion.to != nil && family.includes(conversion.to)
+		mayFollow := conversion.to == nil || family.assertion != nil
+		if isDirect || mayFollow && family.includes(conversion.from) {
+			family.arrivals = append(family.arrivals, conversion)
+		}
+	}
+}
+
+func (family *Family) arrivalOf(t types.Type) *flow {
+	for _, arrival := range family.arrivals {
+		if types.Identical(arrival.from, t) {
+			return &arrival
+		}
+	}
+	return nil
+}
+
+// findMembers lists the package's types that implement the family's interface. If T does then so
+// does *T, which a switch treats as another type, so it goes by which of them the code uses.
+func (p *Package) findMembers(family *Family) {
+	for _, named := range p.concreteTypes() {
+		pointer := types.NewPointer(named)
+		usesValue, usesPointer := family.arrivalOf(named) != nil, family.arrivalOf(pointer) != nil
+		switch {
+		case !family.includes(pointer):
+		case usesValue && usesPointer:
+			family.members = append(family.members, named, pointer)
+		case !usesValue && !usesPointer && p.isOnlyABase(named):
+		case usesPointer || !family.includes(named):
+			family.members = append(family.members, pointer)
+		default:
+			family.members = append(family.members, named)
+		}
+	}
+}
+
+// concreteTypes lists the types that can be given a method.
+func (p *Package) concreteTypes() []*types.Named {
+	var concrete []*types.Named
+	for _, object := range p.topLevel() {
+		named, ok := object.Type().(*types.Named)
+		if ok && named.Obj() == object && !types.IsInterface(named) && named.TypeParams() == nil {
+			concrete = append(concrete, named)
+		}
+	}
+	return concrete
+}
+
+// isOnlyABase reports whether a type that is never used as a member is there to be embedded.
+func (p *Package) isOnlyABase(named *types.Named) bool {
+	return !named.Obj().Exported() && slices.ContainsFunc(p.embedded, func(field *types.Var) bool {
+		return declarationOf(field.Type()) == named.Obj()
+	})
+}
+
+func (p *Package) findEmbeddedFields() []*types.Var {
+	var fields []*types.Var
+	for _, object := range p.info.Defs {
+		if field, ok := object.(*types.Var); ok && field.Embedded() {
+			fields = append(fields, field)
+		}
+	}
+	return fields
 }

@@ -21,9 +21,11 @@ type Family struct {
 	Members  []string
 	Switches []*Switch
 
-	named   *types.Named
-	iface   *types.Interface
-	members []types.Type
+	named     *types.Named
+	iface     *types.Interface
+	members   []types.Type
+	arrivals  []flow
+	assertion *flow // the first that can bring in a value from a wider interface, if any
 }
 
 type Switch struct {
@@ -59,6 +61,7 @@ type Finding struct {
 
 // Survey groups the type switches by the interface that they switch over. It leaves out the tests'.
 func (p *Package) Survey() Survey {
+	p.traffic, p.embedded = p.findTraffic(), p.findEmbeddedFields()
 	var survey Survey
 	families := map[*types.Named]*Family{}
 	for _, s := range p.findSwitches() {
@@ -172,6 +175,7 @@ func (p *Package) newFamily(named *types.Named) *Family {
 		Name: named.Obj().Name(), At: p.at(named.Obj().Pos()),
 		named: named, iface: named.Underlying().(*types.Interface),
 	}
+	family.findArrivals(p.traffic)
 	p.findMembers(family)
 	for _, member := range family.members {
 		family.Members = append(family.Members, p.show(member))

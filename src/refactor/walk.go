@@ -1,0 +1,65 @@
+package refactor
+
+import (
+	"go/types"
+	"iter"
+)
+
+// partsOf yields the types that are written directly inside t. For a field or a method it yields
+// that object too, and otherwise nil.
+func partsOf(t types.Type) iter.Seq2[types.Type, types.Object] {
+	return func(yield func(types.Type, types.Object) bool) {
+		going := true
+		part := func(t types.Type, owner types.Object) { going = going && yield(t, owner) }
+		switch t := t.(type) {
+		case *types.Map:
+			part(t.Key(), nil)
+			part(t.Elem(), nil)
+		case interface{ Elem() types.Type }:
+			part(t.Elem(), nil)
+		case interface{ TypeArgs() *types.TypeList }:
+			for argument := range t.TypeArgs().Types() {
+				part(argument, nil)
+			}
+		case *types.Signature:
+			part(t.Params(), nil)
+			part(t.Results(), nil)
+		case *types.Tuple:
+			for variable := range t.Variables() {
+				part(variable.Type(), nil)
+			}
+		case *types.Struct:
+			for field := range t.Fields() {
+				part(field.Type(), field)
+			}
+		case *types.Interface:
+			for method := range t.ExplicitMethods() {
+				part(method.Type(), method)
+			}
+			for embedded := range t.EmbeddedTypes() {
+				part(embedded, nil)
+			}
+		}
+	}
+}
+
+// reachableTypes yields t and all the types that it's made of, looking through their names.
+func reachableTypes(t types.Type) iter.Seq[types.Type] {
+	return func(yield func(types.Type) bool) {
+		seen := map[types.Type]bool{}
+		for queue := []types.Type{t}; len(queue) > 0; queue = queue[1:] {
+			next := queue[0]
+			if seen[next] {
+				continue
+			}
+			seen[next] = true
+			if !yield(next) {
+				return
+			}
+			queue = append(queue, next.Underlying())
+			for part := range partsOf(next) {
+				queue = append(queue, part)
+			}
+		}
+	}
+}
