@@ -33,6 +33,7 @@ func familyOut(family *refactor.Family) Family {
 		Name:     family.Name,
 		At:       family.At,
 		Members:  family.Members,
+		Barriers: each(family.Barriers, findingOut),
 		Switches: each(family.Switches, switchOut),
 	}
 }

@@ -12,9 +12,18 @@ pub data Clause { patterns: List<Pattern> }
 pub fn Clause.is_default(self) -> Bool { @patterns.is_empty() }
 
 // Why a switch can't move. Each message follows the name of what it's about.
-pub table Reason | message: Str {
-  no_family      | "isn't a plain interface of this package, so outside types could reach the switch"
-  local_name     | "can only be named inside the function"
+pub table Reason   | message: Str {
+  no_family        | "isn't a plain interface of this package, so outside types could reach the switch"
+  local_name       | "can only be named inside the function"
+  open             | "has no unexported method, so outside types could implement it"
+  asserted         | "is filled from a wider interface, so outside types could reach it"
+  embeddable       | "is visible to other packages, so outside types could embed it"
+  stray            | "gets into the interface, and can't be given a method"
+  unbuilt          | "isn't built on this platform, so it could add a type to the family unseen"
+  both_forms       | "is used both as a value and as a pointer, and the two would share one method"
+  fixed_file       | "is generated, or is only part of some builds"
+  borrowed_methods | "has no list of methods of its own to add to"
+  no_members       | "has no types to put methods on"
 }
 
 // `at` is a place in the source, such as "ops.go:12", here and below.
@@ -38,7 +47,13 @@ pub fn Switch.clause_name(self, at: Size) -> Text {
 }
 
 // An interface of the package, the types that it can hold, and the switches over it.
-pub data Family { name: Text, at: Text, members: List<Text>, switches: List<Switch> }
+pub data Family {
+  name: Text,
+  at: Text,
+  members: List<Text>,
+  barriers: List<Finding>,  // what keeps all of its switches in place
+  switches: List<Switch>,
+}
 
 // The other switches are those that have no grid. Each has an obstacle that says why.
 pub data Survey { families: List<Family>, others: List<Switch> }

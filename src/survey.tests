@@ -1,4 +1,5 @@
 import ./fixtures
+import ./golang
 
 const a_switch = "func name(d disruption) \{ switch d.(type) \{ case diversion: } }"
 
@@ -55,4 +56,84 @@ test "a base that's only embedded isn't listed" {
   code = `type base struct{}; func (base) isDisruption() {}; type strike struct{ base }`
   expect members_with(code) == ["delay", "diversion", "strike"]
   expect members_with("{code}; var d disruption = base\{}").has("base")
+}
+
+fn barriers_in(files: [golang.File]) -> List<Text> {
+  fixtures.load(files).survey().families[0].barriers.map(found => "{found.reason} {found.subject}")
+}
+
+fn barriers_with(code: Str) -> List<Text> { barriers_in(fixtures.files_with("{a_switch}\n{code}")) }
+
+test "a sealed family is closed until other packages can get at a type that has its seal" {
+  expect barriers_with(`func Report(d disruption) {}`) == []
+  expect barriers_with(`type Storm struct{ delay }`) == []
+  expect barriers_with(`type Disruption = disruption`) == ["embeddable Disruption"]
+  expect barriers_with(`func Fix(d disruption) delay`) == ["embeddable delay"]
+  expect barriers_with(`func Wrap(disruption) struct{ disruption }`)
+    == ["embeddable struct\{disruption}"]
+  door = each(
+    `func Report(d disruption) {}`,
+    `var Hook func() []disruption`,
+    `type queue struct{ In chan disruption }; func New() *queue`,
+    `type inner struct{}; func (inner) Add(disruption) {}; type Outer struct{ inner }`,
+    `func Report[T disruption](t T) {}`,
+    `func Report(x any) { name(x.(disruption)) }`,
+  )
+  expect barriers_with("type Storm struct\{ delay }; {door}") == ["embeddable Storm"]
+}
+
+const open_family = `
+  type Coded interface{ Code() int }
+  type late int
+  func (late) Code() int { return 1 }
+  func name(c Coded) { switch c.(type) { case late: } }
+  `
+
+fn program(code: Str) -> golang.File {
+  golang.File { name: "main.go", source: "package main\n{open_family}\n{code}" }
+}
+
+test "an open interface is safe only if nothing can bring in another type" {
+  expect barriers_in([fixtures.file("ops.go", open_family)]) == ["open Coded"]
+  expect barriers_in([program("")]) == []
+  outside_test = golang.File { name: "a_test.go", source: "package main_test" }
+  expect barriers_in([program(""), outside_test]) == ["open Coded"]
+  way = each(
+    `func f(e error) { name(e.(Coded)) }`,
+    `func f(x any) { switch c := x.(type) { case interface{ Coded; error }: name(c) } }`,
+    `func as(error, any); func f(e error) { var c Coded; as(e, &c) }`,
+    `func as[T any](x any) T { return x.(T) }; var c = as[Coded](1)`,
+  )
+  expect barriers_in([program(way)]) == ["asserted Coded"]
+}
+
+test "a type that can't be given a method is a barrier" {
+  expect barriers_with(`func f() { type fake struct{ delay }; name(fake{}) }`) == ["stray fake"]
+  expect barriers_with(`func f() { name(struct{ delay }{}) }`) == ["stray struct\{delay}"]
+  expect barriers_with(`type box[T any] struct{ delay }; func f() { name(box[int]{}) }`)
+    == ["stray box[int]"]
+  expect barriers_with(`func f[P interface{ *delay }](p P) { name(disruption(p)) }`) == ["stray P"]
+  expect barriers_with(`func f() { name(delay{}); name(&delay{}) }`) == ["both_forms delay"]
+  errors =
+    `type problem interface{ error }; func f(e error) { var p problem = e; switch p.(type) {} }`
+  expect barriers_in([fixtures.file("ops.go", errors)])[0] == "stray error"
+}
+
+test "a file for another platform is a barrier if it has to do with the family" {
+  files = fixtures.files_with(a_switch)
+  expect barriers_in(files + [fixtures.file("a_plan9.go", "var n int")]) == []
+  code = each(`type s int; func (s) isDisruption() {}`, `type s struct{ delay }`, `var f = name`)
+  expect barriers_in(files + [fixtures.file("a_plan9.go", code)]) == ["unbuilt a_plan9.go"]
+}
+
+test "an interface that we can't add to is a barrier" {
+  header = each("// Code generated by hand. DO NOT EDIT.", "//go:build !plan9")
+  var files = fixtures.files_with(a_switch)
+  files[0].source = "{header}\n\n{files[0].source}"
+  expect barriers_in(files) == ["fixed_file kinds.go"]
+  expect barriers_in(fixtures.files_with(`type b disruption; func f(x b) { switch x.(type) {} }`))
+    == ["borrowed_methods b"]
+  expect barriers_in(
+    fixtures.files_with(`type b interface{ b() }; func f(x b) { switch x.(type) {} }`)
+  ) == ["no_members b"]
 }

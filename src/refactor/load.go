@@ -31,11 +31,14 @@ type Package struct {
 	types *types.Package
 	info  *types.Info
 
-	config types.Config
+	config           types.Config
+	unbuilt          []File // the package's files for other platforms
+	hasExternalTests bool
 
 	// Survey fills these in.
 	traffic  *traffic
 	embedded []*types.Var
+	exposed  []types.Type
 }
 
 type source struct {
@@ -136,6 +139,7 @@ func parse(files []File) (*Package, error) {
 			return nil, err
 		}
 		if !isBuilt {
+			p.unbuilt = append(p.unbuilt, file)
 			continue
 		}
 		syntax, err := parser.ParseFile(p.fset, file.Name, file.Source, parser.ParseComments|parser.SkipObjectResolution)
@@ -156,10 +160,15 @@ func parse(files []File) (*Package, error) {
 		case file.syntax.Name.Name == name:
 			p.files = append(p.files, file)
 		case file.syntax.Name.Name == name+"_test" && file.isTest():
+			p.hasExternalTests = true
 		default:
 			return nil, fmt.Errorf("%s is in package %s, not %s", file.Name, file.syntax.Name.Name, name)
 		}
 	}
+	p.unbuilt = slices.DeleteFunc(p.unbuilt, func(file File) bool {
+		header, err := parser.ParseFile(token.NewFileSet(), file.Name, file.Source, parser.PackageClauseOnly)
+		return err != nil || header.Name.Name != name
+	})
 	return p, nil
 }
 

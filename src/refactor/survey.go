@@ -19,6 +19,7 @@ type Family struct {
 	Name     string
 	At       string
 	Members  []string
+	Barriers []Finding
 	Switches []*Switch
 
 	named     *types.Named
@@ -61,7 +62,7 @@ type Finding struct {
 
 // Survey groups the type switches by the interface that they switch over. It leaves out the tests'.
 func (p *Package) Survey() Survey {
-	p.traffic, p.embedded = p.findTraffic(), p.findEmbeddedFields()
+	p.traffic, p.embedded, p.exposed = p.findTraffic(), p.findEmbeddedFields(), p.findExposed()
 	var survey Survey
 	families := map[*types.Named]*Family{}
 	for _, s := range p.findSwitches() {
@@ -177,6 +178,7 @@ func (p *Package) newFamily(named *types.Named) *Family {
 	}
 	family.findArrivals(p.traffic)
 	p.findMembers(family)
+	family.Barriers = p.findBarriers(family)
 	for _, member := range family.members {
 		family.Members = append(family.Members, p.show(member))
 	}

@@ -1,0 +1,215 @@
+package refactor
+
+import (
+	"go/ast"
+	"go/build"
+	"go/build/constraint"
+	"go/scanner"
+	"go/token"
+	"go/types"
+	"slices"
+)
+
+// findBarriers lists what keeps all of a family's switches in place.
+func (p *Package) findBarriers(family *Family) []Finding {
+	return slices.Concat(p.strays(family), p.unbuiltUses(family), p.unfitMembers(family), p.outsiders(family))
+}
+
+// seals returns the methods that only this package can declare.
+func (p *Package) seals(family *Family) []*types.Func {
+	return slices.DeleteFunc(slices.Collect(family.iface.Methods()), func(method *types.Func) bool {
+		return method.Exported() || method.Pkg() != p.types
+	})
+}
+
+// outsiders says how another package could make a type that implements the interface, if there's
+// also a way for such a value to come in.
+func (p *Package) outsiders(family *Family) []Finding {
+	isVisible := slices.ContainsFunc(p.exposed, func(t types.Type) bool {
+		return types.IsInterface(t) && family.includes(t)
+	})
+	seals := p.seals(family)
+	switch {
+	case !isVisible && family.assertion == nil:
+		return nil
+	case len(seals) == 0 && isVisible:
+		return []Finding{p.finding("open", family.Name, family.named.Obj().Pos())}
+	case len(seals) == 0:
+		return []Finding{p.finding("asserted", family.Name, family.assertion.pos)}
+	}
+	for _, t := range p.exposed {
+		if seal, _, _ := types.LookupFieldOrMethod(t, true, p.types, seals[0].Name()); seal == nil {
+			continue
+		}
+		// An interface can only be embedded by name, but any other value can also be pointed to.
+		switch t := t.(type) {
+		case *types.Struct:
+			return []Finding{p.finding("embeddable", p.show(t), t.Field(0).Pos())}
+		case *types.Named, *types.Alias:
+			if name := t.(interface{ Obj() *types.TypeName }).Obj(); name.Exported() || !types.IsInterface(t) {
+				return []Finding{p.finding("embeddable", name.Name(), name.Pos())}
+			}
+		}
+	}
+	return nil
+}
+
+// findExposed lists the types that another package can name or get a value of.
+func (p *Package) findExposed() []types.Type {
+	if p.types.Name() == "main" && !p.hasExternalTests {
+		return nil
+	}
+	var exposed []types.Type
+	seen := map[types.Type]bool{}
+	expose := func(t types.Type, owner types.Object) {
+		field, isField := owner.(*types.Var)
+		if !seen[t] && (owner == nil || owner.Exported() || isField && field.Embedded()) {
+			seen[t] = true
+			exposed = append(exposed, t)
+		}
+	}
+	for _, object := range p.topLevel() {
+		expose(object.Type(), object)
+	}
+	for i := 0; i < len(exposed); i++ {
+		for part, owner := range partsOf(exposed[i]) {
+			expose(part, owner)
+		}
+		switch t := exposed[i].(type) {
+		case *types.Alias:
+			expose(t.Rhs(), nil)
+		case *types.TypeParam:
+			expose(t.Constraint(), nil)
+		case *types.Named:
+			if t.Obj().Pkg() != p.types {
+				continue
+			}
+			for method := range t.Origin().Methods() {
+				expose(method.Type(), method)
+			}
+			for part, owner := range partsOf(t.Origin().Underlying()) {
+				expose(part, owner)
+			}
+		}
+	}
+	return exposed
+}
+
+// strays finds a value that this package puts in the interface, and whose type isn't a member.
+func (p *Package) strays(family *Family) []Finding {
+	for _, arrival := range family.arrivals {
+		var isStray bool
+		if types.IsInterface(arrival.from) {
+			name := declarationOf(arrival.from)
+			isStray = name != nil && name.Pkg() != p.types || !family.includes(arrival.from)
+		} else {
+			isStray = !slices.ContainsFunc(family.members, func(member types.Type) bool {
+				return types.Identical(member, arrival.from)
+			})
+		}
+		if isStray {
+			return []Finding{p.finding("stray", p.show(arrival.from), arrival.pos)}
+		}
+	}
+	return nil
+}
+
+// unbuiltUses finds a file for another platform that has to do with the family. We can't type-check
+// such a file, so it might declare another member.
+func (p *Package) unbuiltUses(family *Family) []Finding {
+	methods := p.seals(family)
+	if len(methods) == 0 {
+		methods = slices.Collect(family.iface.Methods())
+	}
+	concerns := func(name string) bool {
+		if object := p.types.Scope().Lookup(name); object != nil {
+			for t := range reachableTypes(object.Type()) {
+				if named, ok := t.(*types.Named); ok && named.Obj().Pkg() == p.types &&
+					(family.includes(t) || family.includes(types.NewPointer(t))) {
+					return true
+				}
+			}
+		}
+		return slices.ContainsFunc(methods, func(method *types.Func) bool { return method.Name() == name })
+	}
+	for _, file := range p.unbuilt {
+		if slices.ContainsFunc(identifiersIn(file.Source), concerns) {
+			return []Finding{p.finding("unbuilt", file.Name, family.named.Obj().Pos())}
+		}
+	}
+	return nil
+}
+
+func identifiersIn(source string) []string {
+	var names []string
+	var s scanner.Scanner
+	s.Init(token.NewFileSet().AddFile("", -1, len(source)), []byte(source), nil, 0)
+	for _, kind, text := s.Scan(); kind != token.EOF; _, kind, text = s.Scan() {
+		if kind == token.IDENT {
+			names = append(names, text)
+		}
+	}
+	slices.Sort(names)
+	return slices.Compact(names)
+}
+
+// unfitMembers finds what would stop us from giving each member a method of its own.
+func (p *Package) unfitMembers(family *Family) []Finding {
+	pos := family.named.Obj().Pos()
+	home := p.fileAt(pos)
+	if _, isLiteral := p.typeSpec(family.named.Obj()).Type.(*ast.InterfaceType); !isLiteral {
+		return []Finding{p.finding("borrowed_methods", family.Name, pos)}
+	}
+	if home.isFixed() {
+		return []Finding{p.finding("fixed_file", home.Name, pos)}
+	}
+	if len(family.members) == 0 {
+		return []Finding{p.finding("no_members", family.Name, pos)}
+	}
+	for i, member := range family.members {
+		name := declarationOf(member)
+		if i > 0 && declarationOf(family.members[i-1]) == name {
+			return []Finding{p.finding("both_forms", name.Name(), family.arrivalOf(member).pos)}
+		}
+		file := p.fileAt(name.Pos())
+		isOtherVersion := p.info.FileVersions[file.syntax] != p.info.FileVersions[home.syntax]
+		if isOtherVersion || ast.IsGenerated(file.syntax) && (file.isConstrained() || file.isTest()) {
+			return []Finding{p.finding("fixed_file", file.Name, name.Pos())}
+		}
+	}
+	return nil
+}
+
+// isFixed reports whether code that every build needs can't be moved into or out of this file.
+func (s *source) isFixed() bool { return ast.IsGenerated(s.syntax) || s.isConstrained() }
+
+func (s *source) isConstrained() bool {
+	isBuiltAnywhere, _ := builds(build.Context{GOOS: "none", GOARCH: "none"}, s.File)
+	return !isBuiltAnywhere || slices.ContainsFunc(s.syntax.Comments, func(group *ast.CommentGroup) bool {
+		return group.Pos() < s.syntax.Package && slices.ContainsFunc(group.List, isConstraint)
+	})
+}
+
+func isConstraint(comment *ast.Comment) bool {
+	return constraint.IsGoBuild(comment.Text) || constraint.IsPlusBuild(comment.Text)
+}
+
+func (p *Package) fileAt(pos token.Pos) *source {
+	return p.files[slices.IndexFunc(p.files, func(file *source) bool {
+		return file.syntax.FileStart <= pos && pos <= file.syntax.FileEnd
+	})]
+}
+
+func (p *Package) typeSpec(name *types.TypeName) *ast.TypeSpec {
+	for node := range ast.Preorder(p.declAt(name.Pos())) {
+		if spec, ok := node.(*ast.TypeSpec); ok && spec.Name.Pos() == name.Pos() {
+			return spec
+		}
+	}
+	panic("no declaration of " + name.Name())
+}
+
+func (p *Package) declAt(pos token.Pos) ast.Decl {
+	decls := p.fileAt(pos).syntax.Decls
+	return decls[slices.IndexFunc(decls, func(decl ast.Decl) bool { return pos < decl.End() })]
+}
