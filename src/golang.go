@@ -45,6 +45,7 @@ func switchOut(s *refactor.Switch) Switch {
 		At:        s.At,
 		Clauses:   each(s.Clauses, clauseOut),
 		Obstacles: each(s.Obstacles, findingOut),
+		Enclosing: s.Enclosing,
 	}
 }
 

@@ -5,21 +5,32 @@ import cli
 import io
 import ./folder
 import ./golang { Go, Package }
+import ./plan
 import ./report
 import ./toolchain
 
 // Shows which case of each type switch in a Go package handles which type.
 data Options {
-  package: cli.File,  // the folder that holds the package
+  package: cli.File,      // the folder that holds the package
+  only: List<Text>,       // move only the switches in this function, or in Type.Method (repeatable)
+  trust_importers: Bool,  // promise that other packages pass in only the types in the grid
 }
 
-Options is cli.Cli { package as "FOLDER" }
+Options is cli.Cli { package as "FOLDER", only as "--only FUNCTION" }
+
+data NoSuchSwitch { function: Text }
 
 fn run(options: Options) {
   path = options.package.path()
   files = folder.read_sources(path)
   package = Package.load(files, toolchain.surroundings(path, Go.imports(files)))
-  io.write_stdout(report.describe(package.survey()))
+  survey = package.survey()
+  for function in options.only {
+    if not survey.has_switch_in(function) { fail NoSuchSwitch { function } }
+  }
+
+  choices = plan.Choices { trusts_importers: options.trust_importers, only: options.only }
+  io.write_stdout(report.describe(survey, plan.decide(survey, choices)))
 }
 
 fn report_error(message: Str) -> u8 {
@@ -33,6 +44,8 @@ fn main() -> u8 {
     return match e {
       golang.Invalid(invalid) => report_error(invalid.message)
       toolchain.Problem(problem) => report_error(problem.message)
+      NoSuchSwitch(missing) =>
+        report_error("--only names {missing.function}, which has no type switch")
       io.Error(failure) => report_error("{failure.unquoted()}")
     }
   }

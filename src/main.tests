@@ -54,3 +54,38 @@ test "imports that can't be checked are reported" with scenarios {
     expect run_command("ops") == refusal("a.go uses cgo, which go/types can't check")
   })
 }
+
+const exported = `
+  package ops
+
+  type Disruption interface{ isDisruption() }
+  type Delay struct{}
+
+  func (Delay) isDisruption() {}
+  func Late(d Disruption) bool { switch d.(type) { case Delay: return true; default: return false } }
+  func Log(d Disruption) { switch d.(type) { case Delay: println("late") } }
+  func Kind(x any) { switch x.(type) { case int: } }
+  `
+
+test "the grid comes with a verdict on each switch" with scenarios {
+  with_package([("ops.go", exported)], () => {
+    expect run_command("ops --trust-importers --only Log").stdout.trim_end() == `
+      Disruption (ops.go:3): 1 type, 2 switches
+
+                         Delay   nil
+        Late (ops.go:7)  case 1  default
+        Log (ops.go:8)   case 1  -
+
+        Late (ops.go:7) stays: --only doesn't name it
+        Log (ops.go:8) moves
+
+      Other switches
+
+        Kind (ops.go:9) stays: any isn't a plain interface of this package, so outside types could reach the switch (ops.go:9)
+      `
+    expect run_command("ops").stdout.contains(
+      "All of them stay: Disruption is visible to other packages, so outside types could embed it"
+    )
+    expect run_command("ops --only Lgo") == refusal("--only names Lgo, which has no type switch")
+  })
+}

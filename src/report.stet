@@ -1,25 +1,59 @@
 // What the command prints about a package.
 import ./grid
-import ./survey { Family, Survey }
+import ./plan { Plan, Stay }
+import ./survey { Family, Survey, Switch }
 
-fn family_section(family: Family) -> Text {
-  types = family.members.size.with_noun("type", "types")
-  switches = family.switches.size.with_noun("switch", "switches")
-  "{family.name} ({family.at}): {types}, {switches}\n\n{grid.draw(family)}"
+fn explain(stay: Stay) -> Text {
+  match stay {
+    :blocked(finding) => if finding.reason is :embeddable {
+      "{finding.text()}; if none does, pass --trust-importers"
+    } else {
+      finding.text()
+    }
+    :not_chosen => "--only doesn't name it"
+    :nested => "it's inside a switch that moves, so run this again afterward"
+  }
 }
 
-pub fn describe(survey: Survey) -> Text {
-  var sections = survey.families.map(family => family_section(family))
-  if not survey.others.is_empty() {
-    var others = "Other switches\n\n"
-    for switch in survey.others {
-      for obstacle in switch.obstacles {
-        others.add("  {switch.label()} stays: {obstacle.text()}\n")
-      }
-    }
-
-    sections.push(others)
+fn verdict(switch: Switch, plan: Plan) -> Text {
+  if plan.stays.get(switch.id) is some(stay) {
+    return "  {switch.label()} stays: {explain(stay)}\n"
   }
 
+  "  {switch.label()} moves\n"
+}
+
+// A reason that keeps every switch in place is given once.
+fn verdicts(family: Family, plan: Plan) -> Text {
+  if family.switches.size > 1
+      and plan.stays.get(family.switches[0].id) is some(stay)
+      and family.switches.all(switch => plan.stays.get(switch.id) == stay) {
+    return "  All of them stay: {explain(stay)}\n"
+  }
+
+  family.switches.map(switch => verdict(switch, plan)).join("")
+}
+
+fn family_section(family: Family, plan: Plan) -> Text {
+  types = family.members.size.with_noun("type", "types")
+  switches = family.switches.size.with_noun("switch", "switches")
+  heading = "{family.name} ({family.at}): {types}, {switches}"
+  "{heading}\n\n{grid.draw(family)}\n{verdicts(family, plan)}"
+}
+
+fn others_section(others: [Switch]) -> Text {
+  var section = "Other switches\n\n"
+  for switch in others {
+    for obstacle in switch.obstacles {
+      section.add("  {switch.label()} stays: {obstacle.text()}\n")
+    }
+  }
+
+  section
+}
+
+pub fn describe(survey: Survey, plan: Plan) -> Text {
+  var sections = survey.families.map(family => family_section(family, plan))
+  if not survey.others.is_empty() { sections.push(others_section(survey.others)) }
   if sections.is_empty() { "There are no type switches.\n" } else { sections.join("\n") }
 }

@@ -37,6 +37,7 @@ pub data Switch {
   at: Text,
   clauses: List<Clause>,
   obstacles: List<Finding>,
+  enclosing: List<Size>,  // the ids of the switches that it's inside
 }
 
 pub fn Switch.label(self) -> Text { "{@function} ({@at})" }
@@ -57,3 +58,8 @@ pub data Family {
 
 // The other switches are those that have no grid. Each has an obstacle that says why.
 pub data Survey { families: List<Family>, others: List<Switch> }
+
+pub fn Survey.has_switch_in(self, function: Str) -> Bool {
+  @others.any(switch => switch.function == function)
+    or @families.any(family => family.switches.any(switch => switch.function == function))
+}

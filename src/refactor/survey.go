@@ -35,6 +35,7 @@ type Switch struct {
 	At        string
 	Clauses   []Clause
 	Obstacles []Finding
+	Enclosing []int
 
 	family  *Family
 	file    *source
@@ -92,13 +93,21 @@ func (p *Package) Survey() Survey {
 
 func (p *Package) findSwitches() []*Switch {
 	var switches []*Switch
+	ids := map[ast.Node]int{}
 	search := func(file *source, decl ast.Node, function string) {
 		ast.PreorderStack(decl, nil, func(node ast.Node, stack []ast.Node) bool {
 			if stmt, ok := node.(*ast.TypeSwitchStmt); ok {
-				switches = append(switches, &Switch{
+				s := &Switch{
 					ID: len(switches), Function: function, At: p.at(stmt.Pos()),
 					file: file, decl: decl, stmt: stmt, operand: operandOf(stmt),
-				})
+				}
+				for _, ancestor := range stack {
+					if id, isSwitch := ids[ancestor]; isSwitch {
+						s.Enclosing = append(s.Enclosing, id)
+					}
+				}
+				ids[stmt] = s.ID
+				switches = append(switches, s)
 			}
 			return true
 		})

@@ -1,0 +1,105 @@
+// Decides which switches move into methods, and which clause each type's method is made from.
+import ./dispatch
+import ./survey { Family, Finding, Survey, Switch }
+
+pub data Choices {
+  // The user's promise that other packages pass in only the types that the grid shows.
+  trusts_importers: Bool = false,
+  only: List<Text> = [],  // the functions whose switches may move, or all if it's empty
+}
+
+// Each member's method runs the clause at its position in `member_clauses`, or does nothing. nil
+// has no methods, so its clause stays in the function.
+pub data Move { switch_id: Size, member_clauses: List<Size?>, nil_clause: Size? }
+
+pub type Stay =
+  | blocked(Finding)
+  | not_chosen
+  | nested  // It's inside another switch that moves, and goes along with that one's clause.
+
+pub data Plan { moves: List<Move> = [], stays: Map<Size, Stay> = Map() }
+
+// Whether each type, and nil, goes on running the clause that Go's switch would have run.
+spec fn keeps_cases(family: Family, switch: Switch, move: Move) -> Bool {
+  move.switch_id == switch.id
+    and move.member_clauses.size == family.members.size
+    and dispatch.go_runs(switch.clauses, :nil_value, move.nil_clause)
+    and every member in 0..family.members.size {
+      dispatch.go_runs(switch.clauses, :member(member), move.member_clauses[member])
+    }
+}
+
+// Whether Go found no way in for a type that the grid doesn't show, apart from the one that the
+// user may vouch for.
+spec fn is_closed(family: Family, choices: Choices) -> Bool {
+  every barrier in family.barriers { barrier.reason is :embeddable and choices.trusts_importers }
+}
+
+pub spec fn is_safe(move: Move, survey: Survey, choices: Choices) -> Bool {
+  any family in survey.families {
+    is_closed(family, choices)
+      and any switch in family.switches { keeps_cases(family, switch, move) }
+  }
+}
+
+fn move_of(family: Family, switch: Switch) -> Move {
+  claim keeps_cases(family, switch, result)
+
+  Move {
+    switch_id: switch.id,
+    member_clauses: List.filled_by(
+      family.members.size,
+      member => dispatch.clause_for(switch.clauses, :member(member)),
+    ),
+    nil_clause: dispatch.clause_for(switch.clauses, :nil_value),
+  }
+}
+
+pub fn barrier(family: Family, choices: Choices) -> Finding? {
+  claim (result is none) == is_closed(family, choices)
+
+  family.barriers.first_where(
+    found => not (found.reason is :embeddable and choices.trusts_importers)
+  )
+}
+
+// Why a switch stays, whatever becomes of the others.
+fn reason_to_stay(family: Family, switch: Switch, choices: Choices) -> Stay? {
+  claim if result is none { is_closed(family, choices) }
+
+  if barrier(family, choices) is some(found) { return :blocked(found) }
+  if switch.obstacles.first() is some(found) { return :blocked(found) }
+  if not choices.only.is_empty() and not choices.only.has(switch.function) { return :not_chosen }
+  none
+}
+
+fn movable_ids(survey: Survey, choices: Choices) -> Set<Size> {
+  var ids = Set<Size>()
+  for family in survey.families {
+    for switch in family.switches {
+      if reason_to_stay(family, switch, choices) is none { ids.add(switch.id) }
+    }
+  }
+
+  ids
+}
+
+pub fn decide(survey: Survey, choices: Choices) -> Plan {
+  claim every move in result.moves { is_safe(move, survey, choices) }
+
+  movable = movable_ids(survey, choices)
+  var plan = Plan {}
+  for family in survey.families {
+    for switch in family.switches {
+      if reason_to_stay(family, switch, choices) is some(reason) {
+        plan.stays[switch.id] = reason
+      } else if switch.enclosing.any(id => movable.has(id)) {
+        plan.stays[switch.id] = :nested
+      } else {
+        plan.moves.push(move_of(family, switch))
+      }
+    }
+  }
+
+  plan
+}
