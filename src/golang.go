@@ -50,7 +50,7 @@ func switchOut(s *refactor.Switch) Switch {
 }
 
 func clauseOut(clause refactor.Clause) Clause {
-	return Clause{Patterns: each(clause.Patterns, patternOut)}
+	return Clause{Patterns: each(clause.Patterns, patternOut), Obstacles: each(clause.Obstacles, findingOut)}
 }
 
 func patternOut(pattern refactor.Pattern) Pattern {

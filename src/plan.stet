@@ -69,6 +69,12 @@ fn reason_to_stay(family: Family, switch: Switch, choices: Choices) -> Stay? {
 
   if barrier(family, choices) is some(found) { return :blocked(found) }
   if switch.obstacles.first() is some(found) { return :blocked(found) }
+  for taken in move_of(family, switch).member_clauses {
+    if taken is some(at) and switch.clauses[at].obstacles.first() is some(found) {
+      return :blocked(found)
+    }
+  }
+
   if not choices.only.is_empty() and not choices.only.has(switch.function) { return :not_chosen }
   none
 }

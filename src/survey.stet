@@ -6,8 +6,8 @@ pub type Pattern =
   | concrete(member: Size?)  // It's none for a type that isn't in the family.
   | interface(name: Text, implementers: List<Size>)
 
-// A `case`, or the `default` if it has no patterns.
-pub data Clause { patterns: List<Pattern> }
+// A `case`, or the `default` if it has no patterns. The obstacles keep it out of a method.
+pub data Clause { patterns: List<Pattern>, obstacles: List<Finding> = [] }
 
 pub fn Clause.is_default(self) -> Bool { @patterns.is_empty() }
 
@@ -24,6 +24,13 @@ pub table Reason   | message: Str {
   fixed_file       | "is generated, or is only part of some builds"
   borrowed_methods | "has no list of methods of its own to add to"
   no_members       | "has no types to put methods on"
+  own_frame        | "would act on the method, and not on the function"
+  jumps_out        | "jumps to a place outside the switch"
+  labeled          | "is a label on the switch"
+  unwritable_type  | "is a type that a method's signature couldn't name"
+  blank_result     | "returns a result that has no name"
+  dot_import       | "comes from a dot import"
+  redeclared       | "is redeclared, and the new code needs the usual one"
 }
 
 // `at` is a place in the source, such as "ops.go:12", here and below.

@@ -42,10 +42,17 @@ type Switch struct {
 	decl    ast.Node // the top-level function or variable that it's in
 	stmt    *ast.TypeSwitchStmt
 	operand ast.Expr
+	bodies  []*clauseBody
+
+	signature    *types.Signature // of the innermost function around it
+	label        *ast.LabeledStmt
+	endsFunction bool // nothing comes between it and the end of that function
+	endsLoop     bool // nothing comes between it and a loop's next turn
 }
 
 type Clause struct {
-	Patterns []Pattern
+	Patterns  []Pattern
+	Obstacles []Finding
 }
 
 type Pattern struct {
@@ -84,8 +91,11 @@ func (p *Package) Survey() Survey {
 		}
 		s.family = families[named]
 		s.family.Switches = append(s.family.Switches, s)
+		s.Obstacles = p.findObstacles(s)
 		for _, clause := range clausesOf(s.stmt) {
-			s.Clauses = append(s.Clauses, Clause{Patterns: p.patterns(s.family, clause)})
+			body := p.readClause(s, clause)
+			s.bodies = append(s.bodies, body)
+			s.Clauses = append(s.Clauses, Clause{p.patterns(s.family, clause), body.obstacles})
 		}
 	}
 	return survey
@@ -106,6 +116,7 @@ func (p *Package) findSwitches() []*Switch {
 						s.Enclosing = append(s.Enclosing, id)
 					}
 				}
+				p.place(s, stack)
 				ids[stmt] = s.ID
 				switches = append(switches, s)
 			}

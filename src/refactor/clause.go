@@ -1,0 +1,220 @@
+package refactor
+
+import (
+	"go/ast"
+	"go/token"
+	"go/types"
+	"slices"
+)
+
+// A clauseBody says how the statements of one clause are tied to the function around them.
+type clauseBody struct {
+	*ast.CaseClause
+	binding   *types.Var        // the v of `switch v := x.(type)`, if the clause uses it
+	captured  []*types.Var      // the function's other variables that it uses
+	returns   []*ast.ReturnStmt // those that leave the function
+	exits     []*ast.BranchStmt // those that go to the end of the switch
+	obstacles []Finding
+}
+
+func (p *Package) readClause(s *Switch, clause *ast.CaseClause) *clauseBody {
+	reader := clauseReader{p, s, &clauseBody{CaseClause: clause}}
+	for _, stmt := range clause.Body {
+		ast.PreorderStack(stmt, nil, reader.visit)
+	}
+	return reader.body
+}
+
+type clauseReader struct {
+	*Package
+	s    *Switch
+	body *clauseBody
+}
+
+func (r clauseReader) visit(node ast.Node, stack []ast.Node) bool {
+	if id, ok := node.(*ast.Ident); ok {
+		r.use(id, stack[len(stack)-1])
+	}
+	if hasAncestor[*ast.FuncLit](stack) {
+		return true
+	}
+	switch node := node.(type) {
+	case *ast.DeferStmt:
+		r.block("own_frame", "defer", node.Pos())
+	case *ast.CallExpr:
+		if r.callsBuiltin(node, "recover") {
+			r.block("own_frame", "recover", node.Pos())
+		}
+	case *ast.ReturnStmt:
+		r.leave(node)
+	case *ast.BranchStmt:
+		r.branch(node, stack)
+	}
+	return true
+}
+
+func (r clauseReader) block(reason, subject string, pos token.Pos) {
+	r.body.obstacles = append(r.body.obstacles, r.finding(reason, subject, pos))
+}
+
+func (r clauseReader) use(id *ast.Ident, parent ast.Node) {
+	object := r.info.Uses[id]
+	if object == nil || object.Pkg() == nil {
+		return
+	}
+	variable, isVariable := object.(*types.Var)
+	_, isLabel := object.(*types.Label)
+	selector, _ := parent.(*ast.SelectorExpr)
+	switch {
+	case object == r.info.Implicits[r.body.CaseClause]:
+		r.body.binding = variable
+	case object.Parent() == object.Pkg().Scope() && object.Pkg() != r.types:
+		if selector == nil || selector.Sel != id {
+			r.block("dot_import", id.Name, id.Pos())
+		}
+	case isLabel || !r.isLocal(object) || contains(r.body, object.Pos()):
+	case isVariable:
+		r.capture(variable, id.Pos())
+	default:
+		r.block("local_name", id.Name, id.Pos())
+	}
+}
+
+func (r clauseReader) capture(variable *types.Var, pos token.Pos) {
+	if !slices.Contains(r.body.captured, variable) {
+		r.body.captured = append(r.body.captured, variable)
+		r.needsType(variable.Type(), pos)
+	}
+}
+
+func (r clauseReader) needsType(t types.Type, pos token.Pos) {
+	if !r.canWrite(t) {
+		r.block("unwritable_type", r.show(t), pos)
+	}
+}
+
+func (r clauseReader) leave(stmt *ast.ReturnStmt) {
+	r.body.returns = append(r.body.returns, stmt)
+	for result := range r.s.signature.Results().Variables() {
+		switch {
+		case len(stmt.Results) > 0:
+			r.needsType(result.Type(), stmt.Pos())
+		case result.Name() == "_":
+			r.block("blank_result", "return", stmt.Pos())
+		default:
+			r.capture(result, stmt.Pos())
+		}
+	}
+}
+
+func (r clauseReader) branch(stmt *ast.BranchStmt, stack []ast.Node) {
+	switch {
+	case stmt.Label != nil:
+		if !contains(r.body, r.info.Uses[stmt.Label].Pos()) {
+			r.block("jumps_out", stmt.Tok.String()+" "+stmt.Label.Name, stmt.Pos())
+		}
+	case stmt.Tok == token.FALLTHROUGH:
+	case stmt.Tok == token.BREAK:
+		if !slices.ContainsFunc(stack, isBreakable) {
+			r.body.exits = append(r.body.exits, stmt)
+		}
+	case slices.ContainsFunc(stack, isLoop):
+	case r.s.endsLoop:
+		r.body.exits = append(r.body.exits, stmt)
+	default:
+		r.block("jumps_out", "continue", stmt.Pos())
+	}
+}
+
+// canWrite reports whether t can be spelled at the top level of any of the package's files.
+func (p *Package) canWrite(t types.Type) bool {
+	if named, ok := t.(interface{ Obj() *types.TypeName }); ok {
+		name := named.Obj()
+		_, isParameter := t.(*types.TypeParam)
+		isForeign := name.Pkg() != nil && name.Pkg() != p.types
+		if isParameter || p.isLocal(name) || isForeign && !(name.Exported() && p.imports(name.Pkg())) {
+			return false
+		}
+	}
+	for part, owner := range partsOf(t) {
+		if owner != nil && !owner.Exported() && owner.Pkg() != p.types || !p.canWrite(part) {
+			return false
+		}
+	}
+	return true
+}
+
+// imports reports whether the package's own code, apart from its tests, imports another.
+func (p *Package) imports(other *types.Package) bool {
+	return slices.ContainsFunc(p.files, func(file *source) bool {
+		return !file.isTest() && slices.ContainsFunc(file.syntax.Imports, func(spec *ast.ImportSpec) bool {
+			return importPath(spec) == other.Path()
+		})
+	})
+}
+
+func (p *Package) callsBuiltin(call *ast.CallExpr, name string) bool {
+	id, ok := ast.Unparen(call.Fun).(*ast.Ident)
+	return ok && p.info.Uses[id] == types.Universe.Lookup(name)
+}
+
+func contains(node ast.Node, pos token.Pos) bool { return node.Pos() <= pos && pos < node.End() }
+
+func hasAncestor[T ast.Node](stack []ast.Node) bool {
+	return slices.ContainsFunc(stack, func(node ast.Node) bool {
+		_, ok := node.(T)
+		return ok
+	})
+}
+
+func isLoop(node ast.Node) bool {
+	switch node.(type) {
+	case *ast.ForStmt, *ast.RangeStmt:
+		return true
+	}
+	return false
+}
+
+func isBreakable(node ast.Node) bool {
+	switch node.(type) {
+	case *ast.SwitchStmt, *ast.TypeSwitchStmt, *ast.SelectStmt:
+		return true
+	}
+	return isLoop(node)
+}
+
+// place records where a switch stands in its function, given the statements around it.
+func (p *Package) place(s *Switch, stack []ast.Node) {
+	var body *ast.BlockStmt
+	body, s.signature = p.enclosingFunction(stack)
+	switch parent := stack[len(stack)-1].(type) {
+	case *ast.LabeledStmt:
+		s.label = parent
+	case *ast.BlockStmt:
+		isLast := parent.List[len(parent.List)-1] == s.stmt
+		s.endsFunction = isLast && parent == body
+		s.endsLoop = isLast && isLoop(stack[len(stack)-2])
+	}
+}
+
+// findObstacles lists what keeps a switch in place, whichever of its clauses would move.
+func (p *Package) findObstacles(s *Switch) []Finding {
+	if s.file.isFixed() {
+		return []Finding{p.finding("fixed_file", s.file.Name, s.stmt.Pos())}
+	}
+	if s.label != nil {
+		return []Finding{p.finding("labeled", s.label.Label.Name, s.label.Pos())}
+	}
+	for _, name := range []string{"nil", "true", "false"} {
+		if object := p.types.Scope().Lookup(name); object != nil {
+			return []Finding{p.finding("redeclared", name, object.Pos())}
+		}
+	}
+	for node := range ast.Preorder(s.decl) {
+		id, ok := node.(*ast.Ident)
+		if ok && (id.Name == "nil" || id.Name == "true" || id.Name == "false") && p.isLocal(p.info.Defs[id]) {
+			return []Finding{p.finding("redeclared", id.Name, id.Pos())}
+		}
+	}
+	return nil
+}
