@@ -25,7 +25,11 @@ func PackageLoad(files []File, surroundings Surroundings) (*Package, error) {
 
 func (p *Package) Survey() Survey {
 	survey := p.loaded.Survey()
-	return Survey{Families: each(survey.Families, familyOut), Others: each(survey.Others, switchOut)}
+	return Survey{
+		Families:  each(survey.Families, familyOut),
+		Others:    each(survey.Others, switchOut),
+		Selectors: survey.Selectors,
+	}
 }
 
 func familyOut(family *refactor.Family) Family {

@@ -77,7 +77,7 @@ test "the grid comes with a verdict on each switch" with scenarios {
         Log (ops.go:8)   case 1  -
 
         Late (ops.go:7) stays: --only doesn't name it
-        Log (ops.go:8) moves
+        Log (ops.go:8) moves to the method log
 
       Other switches
 

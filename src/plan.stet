@@ -1,5 +1,6 @@
 // Decides which switches move into methods, and which clause each type's method is made from.
 import ./dispatch
+import ./naming { Names }
 import ./survey { Family, Finding, Survey, Switch }
 
 pub data Choices {
@@ -10,7 +11,7 @@ pub data Choices {
 
 // Each member's method runs the clause at its position in `member_clauses`, or does nothing. nil
 // has no methods, so its clause stays in the function.
-pub data Move { switch_id: Size, member_clauses: List<Size?>, nil_clause: Size? }
+pub data Move { switch_id: Size, method: Text, member_clauses: List<Size?>, nil_clause: Size? }
 
 pub type Stay =
   | blocked(Finding)
@@ -42,20 +43,25 @@ pub spec fn is_safe(move: Move, survey: Survey, choices: Choices) -> Bool {
   }
 }
 
-fn move_of(family: Family, switch: Switch) -> Move {
+fn member_clauses(family: Family, switch: Switch) -> List<Size?> {
+  List.filled_by(
+    family.members.size,
+    member => dispatch.clause_for(switch.clauses, :member(member)),
+  )
+}
+
+fn move_of(family: Family, switch: Switch, method: Str) -> Move {
   claim keeps_cases(family, switch, result)
 
   Move {
     switch_id: switch.id,
-    member_clauses: List.filled_by(
-      family.members.size,
-      member => dispatch.clause_for(switch.clauses, :member(member)),
-    ),
+    method,
+    member_clauses: member_clauses(family, switch),
     nil_clause: dispatch.clause_for(switch.clauses, :nil_value),
   }
 }
 
-pub fn barrier(family: Family, choices: Choices) -> Finding? {
+fn barrier(family: Family, choices: Choices) -> Finding? {
   claim (result is none) == is_closed(family, choices)
 
   family.barriers.first_where(
@@ -69,7 +75,7 @@ fn reason_to_stay(family: Family, switch: Switch, choices: Choices) -> Stay? {
 
   if barrier(family, choices) is some(found) { return :blocked(found) }
   if switch.obstacles.first() is some(found) { return :blocked(found) }
-  for taken in move_of(family, switch).member_clauses {
+  for taken in member_clauses(family, switch) {
     if taken is some(at) and switch.clauses[at].obstacles.first() is some(found) {
       return :blocked(found)
     }
@@ -94,7 +100,7 @@ pub fn decide(survey: Survey, choices: Choices) -> Plan {
   claim every move in result.moves { is_safe(move, survey, choices) }
 
   movable = movable_ids(survey, choices)
-  var plan = Plan {}
+  var plan = Plan {}, names = Names.new(survey.selectors)
   for family in survey.families {
     for switch in family.switches {
       if reason_to_stay(family, switch, choices) is some(reason) {
@@ -102,7 +108,7 @@ pub fn decide(survey: Survey, choices: Choices) -> Plan {
       } else if switch.enclosing.any(id => movable.has(id)) {
         plan.stays[switch.id] = :nested
       } else {
-        plan.moves.push(move_of(family, switch))
+        plan.moves.push(move_of(family, switch, names.take_for(switch.function)))
       }
     }
   }

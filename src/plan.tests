@@ -7,7 +7,7 @@ fn plan_for(code: Str, choices: Choices = Choices {}) -> Plan {
 
 test "a move gives each type its clause" {
   plan = plan_for(`func f(d disruption) { switch d.(type) { default: case diversion: } }`)
-  expect plan.moves == [Move { switch_id: 0, member_clauses: [0, 1], nil_clause: 0 }]
+  expect plan.moves == [Move { switch_id: 0, method: "f", member_clauses: [0, 1], nil_clause: 0 }]
 }
 
 test "trusting the importers waives embedding, and nothing else" {
@@ -88,4 +88,9 @@ test "a switch in a file for some platforms stays" {
   files = fixtures.files_with("") + [golang.File { name: "some.go", source: code }]
   expect decide(fixtures.load(files).survey(), Choices {}).stays.get(0)
     is some(:blocked(Finding { reason: :fixed_file, .. }))
+}
+
+test "a method doesn't take the name of a field, or of another new method" {
+  plan = plan_for(`func minutes(d disruption) { switch d.(type) {}; switch d.(type) {} }`)
+  expect plan.moves.map(move => move.method) == ["minutes2", "minutes3"]
 }

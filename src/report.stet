@@ -20,7 +20,9 @@ fn verdict(switch: Switch, plan: Plan) -> Text {
     return "  {switch.label()} stays: {explain(stay)}\n"
   }
 
-  "  {switch.label()} moves\n"
+  move = plan.moves.first_where(move => move.switch_id == switch.id)
+    else panic("each switch has a verdict")
+  "  {switch.label()} moves to the method {move.method}\n"
 }
 
 // A reason that keeps every switch in place is given once.

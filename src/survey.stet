@@ -63,8 +63,11 @@ pub data Family {
   switches: List<Switch>,
 }
 
-// The other switches are those that have no grid. Each has an obstacle that says why.
-pub data Survey { families: List<Family>, others: List<Switch> }
+pub data Survey {
+  families: List<Family>,
+  others: List<Switch>,   // those that have no grid, each with an obstacle that says why
+  selectors: List<Text>,  // the unexported names of fields and methods
+}
 
 pub fn Survey.has_switch_in(self, function: Str) -> Bool {
   @others.any(switch => switch.function == function)

@@ -11,8 +11,9 @@ import (
 // These types mirror those of survey.stet, which describes them.
 
 type Survey struct {
-	Families []*Family
-	Others   []*Switch
+	Families  []*Family
+	Others    []*Switch
+	Selectors []string
 }
 
 type Family struct {
@@ -71,7 +72,7 @@ type Finding struct {
 // Survey groups the type switches by the interface that they switch over. It leaves out the tests'.
 func (p *Package) Survey() Survey {
 	p.traffic, p.embedded, p.exposed = p.findTraffic(), p.findEmbeddedFields(), p.findExposed()
-	var survey Survey
+	survey := Survey{Selectors: p.findSelectors()}
 	families := map[*types.Named]*Family{}
 	for _, s := range p.findSwitches() {
 		operandType := p.info.TypeOf(s.operand)
@@ -99,6 +100,21 @@ func (p *Package) Survey() Survey {
 		}
 	}
 	return survey
+}
+
+// findSelectors lists the unexported names that a field or a method has, or may have elsewhere.
+func (p *Package) findSelectors() []string {
+	var names []string
+	for _, object := range p.info.Defs {
+		if object != nil && object.Parent() == nil {
+			names = append(names, object.Name())
+		}
+	}
+	for _, file := range p.unbuilt {
+		names = append(names, identifiersIn(file.Source)...)
+	}
+	slices.Sort(names)
+	return slices.DeleteFunc(slices.Compact(names), token.IsExported)
 }
 
 func (p *Package) findSwitches() []*Switch {

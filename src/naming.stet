@@ -1,0 +1,75 @@
+// Names the new methods after the functions that they come from.
+
+// The names that a new method mustn't have. With a name that's already a field's or a method's, a
+// type could come to match another interface, or hide something that it embeds.
+pub type Names { pub readonly taken: Set<Text> }
+
+const keywords: List<Text> = [
+  "break", "case", "chan", "const", "continue", "default", "defer", "else", "fallthrough", "for",
+  "func", "go", "goto", "if", "import", "interface", "map", "package", "range", "return", "select",
+  "struct", "switch", "type", "var",
+]
+
+pub fn Names.new(in_use: [Text]) -> Names {
+  claim every name in in_use { result.taken.has(name) }
+
+  var taken = Set.of(in_use)
+  taken.extend(keywords)
+  Names { taken }
+}
+
+fn is_capital(byte: u8) -> Bool { byte is 'A'..='Z' }
+
+// The methods are unexported, so that the package's API stays as it was.
+fn unexported(name: Str) -> Text {
+  var capitals = name.bytes.find_where(byte => not is_capital(byte)) else name.size
+  if capitals == 0 {
+    return if name.get(0) is some('a'..='z') { name } else { "handle{name}" }
+  }
+
+  // In HTTPStatus, the last capital begins the next word.
+  if capitals > 1 and name.get(capitals) is some('a'..='z') { capitals -= 1 }
+  "{name[..capitals].lower_ascii()}{name[capitals..]}"
+}
+
+fn capitalized(name: Str) -> Text {
+  if name.get(0) is some('a'..='z') { "{name[..1].upper_ascii()}{name[1..]}" } else { name }
+}
+
+// `function` is such as "Describe" or "Board.Show".
+pub fn Names.take_for(edit self, function: Str) -> Text {
+  claim not (old @taken).has(result) and @taken.has(result)
+  claim every name in old @taken { @taken.has(name) }
+
+  (stem, short) = match function.cut('.') {
+    (receiver, some(method)) => ("{unexported(receiver)}{capitalized(method)}", unexported(method))
+    (_, none) => (unexported(function), unexported(function))
+  }
+
+  var name = short, number = 1
+  while @taken.has(name) {
+    name = if number == 1 { stem } else { "{stem}{number}" }
+    number += 1
+  }
+
+  @taken.add(name)
+  name
+}
+
+test "a method is named after its function" {
+  var names = Names.new([])
+  expect names.take_for("Describe") == "describe"
+  expect names.take_for("ETA") == "eta"
+  expect names.take_for("HTTPStatus") == "httpStatus"
+  expect names.take_for("Überbuchung") == "handleÜberbuchung"
+  expect names.take_for("_") == "handle_"
+}
+
+test "a name that's taken is passed over" {
+  var names = Names.new(["cost", "show"])
+  expect names.take_for("Cost") == "cost2"
+  expect names.take_for("Cost") == "cost3"
+  expect names.take_for("Type") == "type2"
+  expect names.take_for("Board.show") == "boardShow"
+  expect names.take_for("Board.Draw") == "draw"
+}
