@@ -32,6 +32,15 @@ func (p *Package) Survey() Survey {
 	}
 }
 
+func (p *Package) Rewrite(moves []Move) ([]File, error) {
+	changed, err := p.loaded.Rewrite(each(moves, moveIn))
+	return each(changed, fileOut), invalid(err)
+}
+
+func moveIn(move Move) refactor.Move { return refactor.Move(move) }
+
+func fileOut(file refactor.File) File { return File(file) }
+
 func familyOut(family *refactor.Family) Family {
 	return Family{
 		Name:     family.Name,

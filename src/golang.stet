@@ -1,6 +1,7 @@
 // What we ask of Go's own parser, type checker and formatter. golang.go answers the port, with the
 // help of the Go package in refactor/. It runs in a sandbox, and sees only the text that it's
 // given.
+import ./plan { Move }
 import ./survey { Survey }
 
 pub data File { name: Text, source: Text }
@@ -21,4 +22,7 @@ pub port Go {
   imports(files: [File]) readonly -> List<Text> fails Invalid
   Package.load(files: [File], surroundings: Surroundings) readonly -> Package fails Invalid
   Package.survey(self) readonly -> Survey
+
+  // Returns the files that the moves change, formatted but not checked.
+  Package.rewrite(self, moves: [Move]) readonly -> List<File> fails Invalid
 }

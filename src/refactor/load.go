@@ -35,7 +35,9 @@ type Package struct {
 	unbuilt          []File // the package's files for other platforms
 	hasExternalTests bool
 
-	// Survey fills these in.
+	// takeSurvey fills these in.
+	survey   Survey
+	switches []*Switch
 	traffic  *traffic
 	embedded []*types.Var
 	exposed  []types.Type
@@ -84,11 +86,15 @@ func Load(files []File, exports map[string][]byte, goVersion string) (*Package, 
 		}
 		return io.NopCloser(bytes.NewReader(archive)), nil
 	}
-	return load(files, types.Config{
+	p, err := load(files, types.Config{
 		GoVersion: goVersion,
 		Importer:  importer.ForCompiler(token.NewFileSet(), "gc", open),
 		Sizes:     types.SizesFor("gc", build.Default.GOARCH),
 	})
+	if err == nil {
+		p.survey = p.takeSurvey()
+	}
+	return p, err
 }
 
 func load(files []File, config types.Config) (*Package, error) {
@@ -111,6 +117,7 @@ func load(files []File, config types.Config) (*Package, error) {
 		Uses:         map[*ast.Ident]types.Object{},
 		Implicits:    map[ast.Node]types.Object{},
 		Selections:   map[*ast.SelectorExpr]*types.Selection{},
+		Scopes:       map[ast.Node]*types.Scope{},
 		FileVersions: map[*ast.File]string{},
 	}
 	if p.types, err = p.check(all, p.info); err != nil {

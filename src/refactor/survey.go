@@ -69,12 +69,16 @@ type Finding struct {
 	At      string
 }
 
-// Survey groups the type switches by the interface that they switch over. It leaves out the tests'.
-func (p *Package) Survey() Survey {
+// Survey returns the facts about the package's type switches.
+func (p *Package) Survey() Survey { return p.survey }
+
+// takeSurvey groups the type switches by the interface that they switch over. It leaves out the tests'.
+func (p *Package) takeSurvey() Survey {
+	p.switches = p.findSwitches()
 	p.traffic, p.embedded, p.exposed = p.findTraffic(), p.findEmbeddedFields(), p.findExposed()
 	survey := Survey{Selectors: p.findSelectors()}
 	families := map[*types.Named]*Family{}
-	for _, s := range p.findSwitches() {
+	for _, s := range p.switches {
 		operandType := p.info.TypeOf(s.operand)
 		named := p.ownInterface(operandType)
 		if named == nil {
@@ -163,7 +167,7 @@ func (p *Package) functionName(decl *ast.FuncDecl) string {
 	if decl.Recv == nil {
 		return decl.Name.Name
 	}
-	return declarationOf(p.info.TypeOf(decl.Recv.List[0].Type)).Name() + "." + decl.Name.Name
+	return p.receiverOf(decl).Name() + "." + decl.Name.Name
 }
 
 func operandOf(stmt *ast.TypeSwitchStmt) ast.Expr {

@@ -1,0 +1,100 @@
+import ./fixtures
+import ./plan
+
+// Returns the code after all of its switches have moved, with spaces in place of tabs.
+fn rewritten(code: Str) -> Text {
+  package = fixtures.load(fixtures.files_with(code))
+  changed = package.rewrite(plan.decide(package.survey(), plan.Choices {}).moves)
+  _ = fixtures.load(changed)
+  changed.map(file => file.source.trim_prefix("package ops\n")).join("").replace("\t", "  ").trim()
+}
+
+test "each type gets its clause as a method, and nil keeps its own in the function" {
+  code = `
+    func describe(d disruption) string {
+      switch v := d.(type) {
+      // Only long ones matter.
+      case delay:
+        if v.minutes > 60 { return "late" } // by the regulations
+        return "on time"
+      default:
+        println(v)
+        return "unknown"
+      }
+    }
+    `
+  expect rewritten(code) == `
+    type disruption interface {
+      isDisruption()
+      describe() string
+    }
+    type delay struct{ minutes int }
+
+    // Only long ones matter.
+    func (v delay) describe() string {
+      if v.minutes > 60 {
+        return "late"
+      } // by the regulations
+      return "on time"
+    }
+
+    type diversion struct{ to string }
+
+    func (d2 diversion) describe() string {
+      var v disruption = d2
+      println(v)
+      return "unknown"
+    }
+
+    func (delay) isDisruption()     {}
+    func (diversion) isDisruption() {}
+
+    func describe(d disruption) string {
+      if d == nil {
+        v := d
+        println(v)
+        return "unknown"
+      }
+      return d.describe()
+    }
+    `
+}
+
+test "a method says whether its clause returned" {
+  after = rewritten(
+    `func two() (int, error); func f(d disruption) (int, error) { switch d.(type) { case delay: return two() }; return 1, nil }`
+  )
+  expect after.contains("result1, result2 := two()\n    return result1, result2, true")
+  expect after.contains("func (diversion) f() (int, error, bool) \{\n  return 0, nil, false\n}")
+  expect after.contains("if d != nil \{\n    if result1, result2, done := d.f(); done \{")
+}
+
+test "a variable that a clause assigns to is still the function's" {
+  after = rewritten(
+    `func f(d disruption) (n int) { switch d.(type) { case delay: n += 6/n; return; default: return 1 } }`
+  )
+  expect after.contains("func (delay) f(n *int) int \{\n  *n += 6 / *n\n  return *n\n}")
+  expect after.contains("return d.f(&n)")
+}
+
+test "a clause's own variable still hides the function's" {
+  after = rewritten(
+    `func f(d disruption, n int) { switch d.(type) { case delay: n++; n, m := 1, 2; println(n, m) } }`
+  )
+  expect after.contains("\{\n  \{\n    *n++\n    n, m := 1, 2")
+}
+
+test "the operand is evaluated once, after the statement before it" {
+  after = rewritten(
+    `func next(int) disruption; func f() { switch n := 1; next(n).(type) { case delay: } }`
+  )
+  expect after.contains("\{\n    n := 1\n    if d := next(n); d != nil \{\n      d.f()")
+}
+
+test "break and continue still go to the end of the switch" {
+  after = rewritten(
+    `func f(d disruption) { for { switch d.(type) { case delay: continue; default: break } } }`
+  )
+  expect after.contains("func (delay) f() \{\n  return\n}")
+  expect after.contains("case d == nil:\n      break\n    default:\n      d.f()")
+}

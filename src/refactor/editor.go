@@ -1,0 +1,63 @@
+package refactor
+
+import (
+	"cmp"
+	"go/format"
+	"go/token"
+	"slices"
+	"strings"
+)
+
+// We edit the source as text and not as a tree, so that comments stay with their code.
+type edit struct {
+	start, end token.Pos
+	text       string
+}
+
+func (s *source) offset(pos token.Pos) int { return int(pos - s.syntax.FileStart) }
+
+// text returns a stretch of the file with edits made. They mustn't overlap.
+func (s *source) text(start, end token.Pos, edits ...edit) string {
+	slices.SortStableFunc(edits, func(a, b edit) int {
+		return cmp.Or(cmp.Compare(a.start, b.start), cmp.Compare(a.end, b.end))
+	})
+	var out strings.Builder
+	for _, e := range edits {
+		out.WriteString(s.Source[s.offset(start):s.offset(e.start)])
+		out.WriteString(e.text)
+		start = e.end
+	}
+	out.WriteString(s.Source[s.offset(start):s.offset(end)])
+	return out.String()
+}
+
+func (s *source) isOneLine(start, end token.Pos) bool {
+	return !strings.Contains(s.text(start, end), "\n")
+}
+
+// An editor collects the changes to one file.
+type editor struct {
+	*Package
+	file  *source
+	edits []edit
+}
+
+func (e *editor) insert(pos token.Pos, text string) { e.edits = append(e.edits, edit{pos, pos, text}) }
+
+func (e *editor) finish() (File, error) {
+	syntax := e.file.syntax
+	formatted, err := format.Source([]byte(e.file.text(syntax.FileStart, syntax.FileEnd, e.edits...)))
+	return File{Name: e.file.Name, Source: string(formatted)}, err
+}
+
+// lines joins the pieces that aren't empty.
+func lines(pieces ...string) string {
+	return strings.Join(slices.DeleteFunc(pieces, func(piece string) bool { return piece == "" }), "\n")
+}
+
+func block(pieces ...string) string {
+	if inside := lines(pieces...); inside != "" {
+		return "{\n" + inside + "\n}"
+	}
+	return "{}"
+}

@@ -1,0 +1,221 @@
+package refactor
+
+import (
+	"fmt"
+	"go/ast"
+	"go/token"
+	"go/types"
+	"slices"
+	"strings"
+)
+
+// A Move mirrors the type in plan.stet.
+type Move struct {
+	SwitchID      int
+	Method        string
+	MemberClauses []*int
+	NilClause     *int
+}
+
+// Rewrite makes the moves, and returns the files that changed. It doesn't check the result.
+func (p *Package) Rewrite(moves []Move) ([]File, error) {
+	editors := map[*source]*editor{}
+	open := func(file *source) *editor {
+		if editors[file] == nil {
+			editors[file] = &editor{Package: p, file: file}
+		}
+		return editors[file]
+	}
+
+	declarations := map[*Family][]string{}
+	for _, move := range moves {
+		m := p.newMover(move)
+		m.replaceSwitch(open(m.file))
+		home := p.fileAt(m.family.named.Obj().Pos())
+		declarations[m.family] = append(declarations[m.family], m.method+m.signatureIn(open(home), m.params))
+		for i, member := range m.family.members {
+			name := declarationOf(member)
+			if ast.IsGenerated(p.fileAt(name.Pos()).syntax) {
+				name = m.family.named.Obj()
+			}
+			e := open(p.fileAt(name.Pos()))
+			e.addMethod(name, m.methodFor(member, m.taken[i], e))
+		}
+	}
+	for family, added := range declarations {
+		open(p.fileAt(family.named.Obj().Pos())).extendInterface(family, added)
+	}
+
+	var changed []File
+	for _, file := range p.files {
+		if e := editors[file]; e != nil {
+			result, err := e.finish()
+			if err != nil {
+				return nil, fmt.Errorf("%s:%w", file.Name, err)
+			}
+			changed = append(changed, result)
+		}
+	}
+	return changed, nil
+}
+
+func (e *editor) extendInterface(family *Family, declarations []string) {
+	list := e.typeSpec(family.named.Obj()).Type.(*ast.InterfaceType).Methods
+	if e.file.isOneLine(list.Opening, list.Closing) {
+		e.insert(list.Opening+1, "\n")
+	}
+	e.insert(list.Closing, "\n"+lines(declarations...)+"\n")
+}
+
+// addMethod puts a method below a type's declaration, and below the methods that directly follow it.
+func (e *editor) addMethod(beside *types.TypeName, method string) {
+	decls := e.file.syntax.Decls
+	last := slices.Index(decls, e.declAt(beside.Pos()))
+	for last+1 < len(decls) && e.receiverOf(decls[last+1]) == beside {
+		last++
+	}
+	end, next := decls[last].End(), e.file.syntax.FileEnd
+	if last+1 < len(decls) {
+		next = decls[last+1].Pos()
+	}
+	for _, comment := range e.file.commentsBetween(end, next) {
+		if e.file.isOneLine(end, comment.Pos()) {
+			end = comment.End()
+		}
+	}
+	if !strings.HasPrefix(strings.TrimSpace(e.file.text(end, next)), ";") {
+		method += "\n"
+	}
+	e.insert(end, "\n\n"+method)
+}
+
+func (p *Package) receiverOf(decl ast.Decl) *types.TypeName {
+	if method, ok := decl.(*ast.FuncDecl); ok && method.Recv != nil {
+		return declarationOf(p.info.TypeOf(method.Recv.List[0].Type))
+	}
+	return nil
+}
+
+func (s *source) commentsBetween(start, end token.Pos) []*ast.CommentGroup {
+	index := func(pos token.Pos) int {
+		i, _ := slices.BinarySearchFunc(s.syntax.Comments, pos, func(group *ast.CommentGroup, pos token.Pos) int {
+			return int(group.Pos() - pos)
+		})
+		return i
+	}
+	return s.syntax.Comments[index(start):index(end)]
+}
+
+// A shape is how the methods tell the function what their clause did.
+type shape int
+
+const (
+	goesOn    shape = iota // The function always goes on after the switch.
+	returns                // It always returns, with the method's results.
+	mayReturn              // It returns if the method's last result is true.
+)
+
+// A mover writes the code for one Move.
+type mover struct {
+	*Package
+	*Switch
+	method   string
+	taken    []*clauseBody // for each member, or nil if it takes no clause
+	nilTaken *clauseBody
+	params   []*types.Var // the function's variables that the methods are passed
+	shape    shape
+}
+
+func (p *Package) newMover(move Move) *mover {
+	m := &mover{Package: p, Switch: p.switches[move.SwitchID], method: move.Method}
+	if move.NilClause != nil {
+		m.nilTaken = m.bodies[*move.NilClause]
+	}
+	for _, clause := range move.MemberClauses {
+		var body *clauseBody
+		if clause != nil {
+			body = m.bodies[*clause]
+			m.params = append(m.params, body.captured...)
+		}
+		m.taken = append(m.taken, body)
+	}
+	slices.SortFunc(m.params, func(a, b *types.Var) int { return int(a.Pos() - b.Pos()) })
+	m.params = slices.Compact(m.params)
+	m.shape = m.chooseShape()
+	return m
+}
+
+func (m *mover) chooseShape() shape {
+	someReturn, allEnd := false, true
+	for _, body := range m.taken {
+		someReturn = someReturn || body != nil && len(body.returns) > 0
+		allEnd = allEnd && body != nil && len(body.exits) == 0 && m.terminates(body.Body, nil)
+	}
+	hasResults := m.signature.Results().Len() > 0
+	switch {
+	case !hasResults && (m.endsFunction || !someReturn):
+		return goesOn
+	case allEnd:
+		return returns
+	case someReturn:
+		return mayReturn
+	}
+	return goesOn
+}
+
+// freshName returns a name like the one wanted, which nothing in the switch's function has.
+func (m *mover) freshName(wanted string) string {
+	used := map[string]bool{}
+	for node := range ast.Preorder(m.decl) {
+		if id, ok := node.(*ast.Ident); ok {
+			used[id.Name] = true
+		}
+	}
+	name := wanted
+	for n := 2; used[name] || m.types.Scope().Lookup(name) != nil; n++ {
+		name = fmt.Sprint(wanted, n)
+	}
+	return name
+}
+
+// resultNames returns a name for each of the function's results.
+func (m *mover) resultNames() []string {
+	count := m.signature.Results().Len()
+	if count == 1 {
+		return []string{"result"}
+	}
+	var names []string
+	for i := range count {
+		names = append(names, fmt.Sprint("result", i+1))
+	}
+	return names
+}
+
+// comments returns those that stand above a clause, and where the statements of the one before end.
+func (m *mover) comments(index int) (string, token.Pos) {
+	if index == len(m.bodies) {
+		return "", m.stmt.Body.Rbrace
+	}
+	clause, after := m.bodies[index], m.stmt.Body.Lbrace
+	if index > 0 {
+		after = m.bodies[index-1].End()
+	}
+	column := func(pos token.Pos) int { return m.fset.PositionFor(pos, false).Column }
+	for _, group := range m.file.commentsBetween(after, clause.Pos()) {
+		for _, comment := range group.List {
+			isAbove := !m.file.isOneLine(after, comment.Pos()) && column(comment.Pos()) <= column(clause.Pos())
+			if index == 0 || isAbove {
+				return strings.TrimSpace(m.file.text(comment.Pos(), clause.Pos())), comment.Pos()
+			}
+		}
+	}
+	return "", clause.Pos()
+}
+
+// clauseText returns the comments above a clause, and its statements with the edits made.
+func (m *mover) clauseText(body *clauseBody, edits []edit) (comments, statements string) {
+	index := slices.Index(m.bodies, body)
+	comments, _ = m.comments(index)
+	_, end := m.comments(index + 1)
+	return comments, strings.TrimSpace(m.file.text(body.Colon+1, end, edits...))
+}
