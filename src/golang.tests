@@ -98,3 +98,41 @@ test "break and continue still go to the end of the switch" {
   expect after.contains("func (delay) f() \{\n  return\n}")
   expect after.contains("case d == nil:\n      break\n    default:\n      d.f()")
 }
+
+fn call_in(before: Str, body: Str, after: Str = "") -> Text {
+  code = `
+    type tally struct{ n int; byHour [24]int; next *tally }
+    func (t *tally) add() {}
+    func (t tally) total() int { return t.n }
+    `
+  function =
+    "func f(d disruption, t tally) \{ {before}; switch d.(type) \{ case delay: {body} }; {after} }"
+  rewritten("{code}\n{function}").lines().first_where(line => line.contains("d.f("))?.trim()
+    else "no call"
+}
+
+test "a variable is copied only if the clauses can't tell" {
+  expect call_in("t.n++", "println(t.total())", "t.n++") == "d.f(t)"
+  expect call_in("", "t.next.n++; t.next.add()") == "d.f(t)"
+  expect call_in("", "go func() \{ println(t.n) }()") == "d.f(t)"
+
+  change = each(
+    "t = tally\{}",
+    "t.n++",
+    "t.byHour[1] = 1",
+    "t.add()",
+    "_ = t.byHour[:]",
+    "_ = &t.n",
+    "for t.n = range 3 \{}",
+  )
+  expect call_in("", change) == "d.f(&t)"
+  expect call_in("g := func() \{ {change} }", "g(); println(t.n)") == "d.f(&t, g)"
+  expect call_in("", "go func() \{ println(t.n) }()", change) == "d.f(&t)"
+}
+
+test "a method makes the operand again from its receiver, unless it changes" {
+  after =
+    rewritten(`func f(d disruption) { switch v := d.(type) { case delay: println(d, v.minutes) } }`)
+  expect after.contains("func (v delay) f() \{\n  var d disruption = v\n")
+  expect call_in("", "d = nil", "println(d)") == "d.f(&d)"
+}

@@ -69,7 +69,11 @@ func (m *mover) nilStatements(value string) string {
 	}
 	binding := ""
 	if v := m.nilTaken.binding; v != nil {
-		binding = v.Name() + " := " + value
+		operand := m.operandVariable()
+		isSame := m.sharing.neverChanges(v) && (operand == nil || m.sharing.neverChanges(operand))
+		if v.Name() != value || !isSame {
+			binding = v.Name() + " := " + value
+		}
 	}
 	comments, statements := m.clauseText(m.nilTaken, nil)
 	return lines(comments, binding, statements)
@@ -78,7 +82,7 @@ func (m *mover) nilStatements(value string) string {
 func (m *mover) call(value string) string {
 	var arguments []string
 	for _, param := range m.params {
-		arguments = append(arguments, "&"+param.Name())
+		arguments = append(arguments, m.ifPointer(param, "&")+param.Name())
 	}
 	call := value + "." + m.method + "(" + strings.Join(arguments, ", ") + ")"
 	names := strings.Join(m.resultNames(), ", ")

@@ -16,7 +16,7 @@ func (m *mover) signatureIn(e *editor, used []*types.Var) string {
 		if slices.Contains(used, param) {
 			name = param.Name()
 		}
-		params = append(params, name+" *"+e.show(param.Type()))
+		params = append(params, name+" "+m.ifPointer(param, "*")+e.show(param.Type()))
 	}
 	if m.shape != goesOn {
 		for result := range m.signature.Results().Variables() {
@@ -27,6 +27,13 @@ func (m *mover) signatureIn(e *editor, used []*types.Var) string {
 		results = append(results, "bool")
 	}
 	return "(" + strings.Join(params, ", ") + ") (" + strings.Join(results, ", ") + ")"
+}
+
+func (m *mover) ifPointer(variable *types.Var, operator string) string {
+	if m.needsPointer(variable) {
+		return operator
+	}
+	return ""
 }
 
 // methodFor writes a member's method, from the clause that it takes, for the file that e edits.
@@ -44,12 +51,18 @@ func (m *mover) methodFor(member types.Type, body *clauseBody, e *editor) string
 		return m.info.Scopes[body.CaseClause].Lookup(variable.Name()) != nil
 	})
 
-	receiver, binding := "", ""
-	if v := body.binding; v != nil && !needsBlock && types.Identical(v.Type(), member) {
+	v, usesOperand := body.binding, slices.Contains(body.captured, m.rebuilt)
+	var receiver, operand, binding string
+	if v != nil && !needsBlock && types.Identical(v.Type(), member) {
 		receiver = v.Name()
-	} else if v != nil {
-		// In a shared case, a default or a case for an interface, the variable is an interface.
+	} else if v != nil || usesOperand {
 		receiver = m.freshName(initialOf(member))
+	}
+	if usesOperand {
+		operand = "var " + m.rebuilt.Name() + " " + e.show(m.rebuilt.Type()) + " = " + receiver
+	}
+	if v != nil && receiver != v.Name() {
+		// In a shared case, a default or a case for an interface, the variable is an interface.
 		binding = "var " + v.Name() + " " + e.show(v.Type()) + " = " + receiver
 	}
 
@@ -59,7 +72,7 @@ func (m *mover) methodFor(member types.Type, body *clauseBody, e *editor) string
 		statements = block(statements)
 	}
 	heading := "func (" + receiver + " " + e.show(member) + ") " + m.method + m.signatureIn(e, body.captured)
-	return lines(comments, heading+block(statements, ending))
+	return lines(comments, heading+block(operand, statements, ending))
 }
 
 func initialOf(t types.Type) string {
@@ -110,7 +123,8 @@ func (m *mover) editsFor(body *clauseBody, e *editor) []edit {
 	for _, stmt := range body.Body {
 		ast.PreorderStack(stmt, nil, func(node ast.Node, stack []ast.Node) bool {
 			if id, ok := node.(*ast.Ident); ok {
-				if variable, _ := m.info.Uses[id].(*types.Var); slices.Contains(body.captured, variable) {
+				variable, _ := m.info.Uses[id].(*types.Var)
+				if slices.Contains(body.captured, variable) && m.needsPointer(variable) {
 					edits = append(edits, dereference(id, variable.Type(), stack[len(stack)-1]))
 				}
 			}
@@ -129,7 +143,7 @@ func (m *mover) returnEdits(stmt *ast.ReturnStmt) []edit {
 	case len(stmt.Results) == 0:
 		var values []string
 		for result := range results.Variables() {
-			values = append(values, "*"+result.Name())
+			values = append(values, m.ifPointer(result, "*")+result.Name())
 		}
 		return []edit{{stmt.Pos(), stmt.End(), "return " + strings.Join(append(values, flag...), ", ")}}
 	case flag == nil:
@@ -150,7 +164,7 @@ func dereference(id *ast.Ident, t types.Type, parent ast.Node) edit {
 	var operand ast.Expr // what would bind more tightly than a star
 	switch parent := parent.(type) {
 	case *ast.SelectorExpr:
-		if _, isPointer := t.Underlying().(*types.Pointer); !isPointer && !types.IsInterface(t) {
+		if !isPointer(t) && !types.IsInterface(t) {
 			return edit{id.Pos(), id.End(), id.Name}
 		}
 		operand = parent.X

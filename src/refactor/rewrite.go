@@ -123,6 +123,8 @@ type mover struct {
 	taken    []*clauseBody // for each member, or nil if it takes no clause
 	nilTaken *clauseBody
 	params   []*types.Var // the function's variables that the methods are passed
+	sharing  sharing
+	rebuilt  *types.Var // the operand, if the methods can make it again from their receiver
 	shape    shape
 }
 
@@ -141,6 +143,11 @@ func (p *Package) newMover(move Move) *mover {
 	}
 	slices.SortFunc(m.params, func(a, b *types.Var) int { return int(a.Pos() - b.Pos()) })
 	m.params = slices.Compact(m.params)
+	m.sharing = p.findSharing(m.decl)
+	if operand := m.operandVariable(); operand != nil && !m.needsPointer(operand) {
+		m.rebuilt = operand
+		m.params = slices.DeleteFunc(m.params, func(param *types.Var) bool { return param == operand })
+	}
 	m.shape = m.chooseShape()
 	return m
 }
