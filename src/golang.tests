@@ -136,3 +136,15 @@ test "a method makes the operand again from its receiver, unless it changes" {
   expect after.contains("func (v delay) f() \{\n  var d disruption = v\n")
   expect call_in("", "d = nil", "println(d)") == "d.f(&d)"
 }
+
+test "an import goes along with the code that needs it" {
+  code = `
+    import "unsafe"
+
+    func f(d disruption) { switch v := d.(type) { case delay: println(unsafe.Sizeof(v)) } }
+    `
+  after = rewritten(code)
+  expect after.starts_with(`import "unsafe"`) and after.count("import") == 1
+  expect rewritten("{code}\n//go:linkname g runtime.g\nfunc g()").contains(`import _ "unsafe"`)
+  expect rewritten("{code}\nvar p unsafe.Pointer").count("import") == 2
+}

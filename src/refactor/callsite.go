@@ -47,6 +47,13 @@ func (m *mover) replaceSwitch(e *editor) {
 		text = block(setup[0], m.nilTest(setup[1]+"; ", value))
 	}
 	e.edits = append(e.edits, edit{m.stmt.Pos(), m.stmt.End(), text})
+
+	for _, body := range m.bodies {
+		e.removed[body.CaseClause] = body != m.nilTaken
+		for _, pattern := range body.List {
+			e.removed[pattern] = true
+		}
+	}
 }
 
 func (m *mover) nilTest(setup, value string) string {

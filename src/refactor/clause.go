@@ -146,11 +146,7 @@ func (p *Package) canWrite(t types.Type) bool {
 
 // imports reports whether the package's own code, apart from its tests, imports another.
 func (p *Package) imports(other *types.Package) bool {
-	return slices.ContainsFunc(p.files, func(file *source) bool {
-		return !file.isTest() && slices.ContainsFunc(file.syntax.Imports, func(spec *ast.ImportSpec) bool {
-			return importPath(spec) == other.Path()
-		})
-	})
+	return slices.ContainsFunc(p.files, func(file *source) bool { return !file.isTest() && file.imports(other.Path()) })
 }
 
 func (p *Package) callsBuiltin(call *ast.CallExpr, name string) bool {

@@ -2,6 +2,7 @@ package refactor
 
 import (
 	"cmp"
+	"go/ast"
 	"go/format"
 	"go/token"
 	"slices"
@@ -38,8 +39,10 @@ func (s *source) isOneLine(start, end token.Pos) bool {
 // An editor collects the changes to one file.
 type editor struct {
 	*Package
-	file  *source
-	edits []edit
+	file     *source
+	edits    []edit
+	imported []*imported
+	removed  map[ast.Node]bool // the parts of switches that have left the file
 }
 
 func (e *editor) insert(pos token.Pos, text string) { e.edits = append(e.edits, edit{pos, pos, text}) }
@@ -47,6 +50,9 @@ func (e *editor) insert(pos token.Pos, text string) { e.edits = append(e.edits, 
 func (e *editor) finish() (File, error) {
 	syntax := e.file.syntax
 	formatted, err := format.Source([]byte(e.file.text(syntax.FileStart, syntax.FileEnd, e.edits...)))
+	if err == nil {
+		formatted, err = e.mendImports(formatted)
+	}
 	return File{Name: e.file.Name, Source: string(formatted)}, err
 }
 

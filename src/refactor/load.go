@@ -149,6 +149,8 @@ func parse(files []File) (*Package, error) {
 			p.unbuilt = append(p.unbuilt, file)
 			continue
 		}
+		// go/format drops carriage returns anyway, and the parser's positions don't all count them.
+		file.Source = strings.ReplaceAll(file.Source, "\r\n", "\n")
 		syntax, err := parser.ParseFile(p.fset, file.Name, file.Source, parser.ParseComments|parser.SkipObjectResolution)
 		if err != nil {
 			return nil, err

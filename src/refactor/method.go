@@ -16,11 +16,11 @@ func (m *mover) signatureIn(e *editor, used []*types.Var) string {
 		if slices.Contains(used, param) {
 			name = param.Name()
 		}
-		params = append(params, name+" "+m.ifPointer(param, "*")+e.show(param.Type()))
+		params = append(params, name+" "+m.ifPointer(param, "*")+e.spell(param.Type(), nothingIsHidden))
 	}
 	if m.shape != goesOn {
 		for result := range m.signature.Results().Variables() {
-			results = append(results, e.show(result.Type()))
+			results = append(results, e.spell(result.Type(), nothingIsHidden))
 		}
 	}
 	if m.shape == mayReturn {
@@ -59,11 +59,11 @@ func (m *mover) methodFor(member types.Type, body *clauseBody, e *editor) string
 		receiver = m.freshName(initialOf(member))
 	}
 	if usesOperand {
-		operand = "var " + m.rebuilt.Name() + " " + e.show(m.rebuilt.Type()) + " = " + receiver
+		operand = "var " + m.rebuilt.Name() + " " + e.spell(m.rebuilt.Type(), m.hides) + " = " + receiver
 	}
 	if v != nil && receiver != v.Name() {
 		// In a shared case, a default or a case for an interface, the variable is an interface.
-		binding = "var " + v.Name() + " " + e.show(v.Type()) + " = " + receiver
+		binding = "var " + v.Name() + " " + e.spell(v.Type(), m.hides) + " = " + receiver
 	}
 
 	comments, statements := m.clauseText(body, m.editsFor(body, e))
@@ -89,15 +89,15 @@ func (m *mover) exit(e *editor) string {
 	}
 	var values []string
 	for result := range m.signature.Results().Variables() {
-		values = append(values, e.zero(result.Type()))
+		values = append(values, m.zero(result.Type(), e))
 	}
 	return "return " + strings.Join(append(values, "false"), ", ")
 }
 
-func (e *editor) zero(t types.Type) string {
+func (m *mover) zero(t types.Type, e *editor) string {
 	switch underlying := t.Underlying().(type) {
 	case *types.Struct, *types.Array:
-		return e.show(t) + "{}"
+		return e.spell(t, m.hides) + "{}"
 	case *types.Basic:
 		switch kind := underlying.Info(); {
 		case kind&types.IsBoolean != 0:
@@ -122,11 +122,15 @@ func (m *mover) editsFor(body *clauseBody, e *editor) []edit {
 	}
 	for _, stmt := range body.Body {
 		ast.PreorderStack(stmt, nil, func(node ast.Node, stack []ast.Node) bool {
-			if id, ok := node.(*ast.Ident); ok {
-				variable, _ := m.info.Uses[id].(*types.Var)
-				if slices.Contains(body.captured, variable) && m.needsPointer(variable) {
-					edits = append(edits, dereference(id, variable.Type(), stack[len(stack)-1]))
+			id, _ := node.(*ast.Ident)
+			switch object := m.info.Uses[id].(type) {
+			case *types.Var:
+				if slices.Contains(body.captured, object) && m.needsPointer(object) {
+					edits = append(edits, dereference(id, object.Type(), stack[len(stack)-1]))
 				}
+			case *types.PkgName:
+				isHidden := func(name string) bool { return name != id.Name && m.hides(name) }
+				edits = append(edits, edit{id.Pos(), id.End(), e.nameFor(object.Imported(), id.Name, isHidden)})
 			}
 			return true
 		})

@@ -22,7 +22,7 @@ func (p *Package) Rewrite(moves []Move) ([]File, error) {
 	editors := map[*source]*editor{}
 	open := func(file *source) *editor {
 		if editors[file] == nil {
-			editors[file] = &editor{Package: p, file: file}
+			editors[file] = p.newEditor(file)
 		}
 		return editors[file]
 	}
@@ -46,9 +46,13 @@ func (p *Package) Rewrite(moves []Move) ([]File, error) {
 		open(p.fileAt(family.named.Obj().Pos())).extendInterface(family, added)
 	}
 
+	for _, e := range editors {
+		e.markRemainingUses()
+	}
 	var changed []File
 	for _, file := range p.files {
 		if e := editors[file]; e != nil {
+			e.keepEffects(editors)
 			result, err := e.finish()
 			if err != nil {
 				return nil, fmt.Errorf("%s:%w", file.Name, err)
@@ -122,7 +126,9 @@ type mover struct {
 	method   string
 	taken    []*clauseBody // for each member, or nil if it takes no clause
 	nilTaken *clauseBody
-	params   []*types.Var // the function's variables that the methods are passed
+	params   []*types.Var    // the function's variables that the methods are passed
+	names    map[string]bool // all that are written in the function
+	locals   map[string]bool // those that it declares
 	sharing  sharing
 	rebuilt  *types.Var // the operand, if the methods can make it again from their receiver
 	shape    shape
@@ -143,6 +149,15 @@ func (p *Package) newMover(move Move) *mover {
 	}
 	slices.SortFunc(m.params, func(a, b *types.Var) int { return int(a.Pos() - b.Pos()) })
 	m.params = slices.Compact(m.params)
+	m.names, m.locals = map[string]bool{}, map[string]bool{}
+	for node := range ast.Preorder(m.decl) {
+		if id, ok := node.(*ast.Ident); ok {
+			m.names[id.Name] = true
+			if object, isDeclared := p.info.Defs[id]; isDeclared && (object == nil || p.isLocal(object)) {
+				m.locals[id.Name] = true
+			}
+		}
+	}
 	m.sharing = p.findSharing(m.decl)
 	if operand := m.operandVariable(); operand != nil && !m.needsPointer(operand) {
 		m.rebuilt = operand
@@ -172,18 +187,14 @@ func (m *mover) chooseShape() shape {
 
 // freshName returns a name like the one wanted, which nothing in the switch's function has.
 func (m *mover) freshName(wanted string) string {
-	used := map[string]bool{}
-	for node := range ast.Preorder(m.decl) {
-		if id, ok := node.(*ast.Ident); ok {
-			used[id.Name] = true
-		}
-	}
 	name := wanted
-	for n := 2; used[name] || m.types.Scope().Lookup(name) != nil; n++ {
+	for n := 2; m.names[name] || m.types.Scope().Lookup(name) != nil; n++ {
 		name = fmt.Sprint(wanted, n)
 	}
 	return name
 }
+
+func (m *mover) hides(name string) bool { return m.locals[name] }
 
 // resultNames returns a name for each of the function's results.
 func (m *mover) resultNames() []string {
