@@ -37,6 +37,10 @@ func (p *Package) Rewrite(moves []Move) ([]File, error) {
 	return each(changed, fileOut), invalid(err)
 }
 
+func (p *Package) Check(changed []File) error {
+	return invalid(p.loaded.Check(each(changed, fileIn)))
+}
+
 func moveIn(move Move) refactor.Move { return refactor.Move(move) }
 
 func fileOut(file refactor.File) File { return File(file) }

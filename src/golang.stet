@@ -25,4 +25,8 @@ pub port Go {
 
   // Returns the files that the moves change, formatted but not checked.
   Package.rewrite(self, moves: [Move]) readonly -> List<File> fails Invalid
+
+  // Fails unless the package, with these files changed, passes type checking and initializes its
+  // variables in the same order.
+  Package.check(self, changed: [File]) readonly fails Invalid
 }

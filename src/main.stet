@@ -8,6 +8,7 @@ import ./golang { Go, Package }
 import ./plan
 import ./report
 import ./toolchain
+import ./trial
 
 // Shows which case of each type switch in a Go package handles which type.
 data Options {
@@ -30,7 +31,8 @@ fn run(options: Options) {
   }
 
   choices = plan.Choices { trusts_importers: options.trust_importers, only: options.only }
-  io.write_stdout(report.describe(survey, plan.decide(survey, choices)))
+  outcome = trial.settle(package, survey, choices)
+  io.write_stdout(report.describe(survey, outcome.plan))
 }
 
 fn report_error(message: Str) -> u8 {

@@ -15,6 +15,7 @@ pub data Move { switch_id: Size, method: Text, member_clauses: List<Size?>, nil_
 
 pub type Stay =
   | blocked(Finding)
+  | refused(Text)  // Go's checks refused the package that this move gave.
   | not_chosen
   | nested  // It's inside another switch that moves, and goes along with that one's clause.
 
@@ -70,7 +71,12 @@ fn barrier(family: Family, choices: Choices) -> Finding? {
 }
 
 // Why a switch stays, whatever becomes of the others.
-fn reason_to_stay(family: Family, switch: Switch, choices: Choices) -> Stay? {
+fn reason_to_stay(
+  family: Family,
+  switch: Switch,
+  choices: Choices,
+  refusals: Map<Size, Text>,
+) -> Stay? {
   claim if result is none { is_closed(family, choices) }
 
   if barrier(family, choices) is some(found) { return :blocked(found) }
@@ -82,28 +88,30 @@ fn reason_to_stay(family: Family, switch: Switch, choices: Choices) -> Stay? {
   }
 
   if not choices.only.is_empty() and not choices.only.has(switch.function) { return :not_chosen }
+  if refusals.get(switch.id) is some(why) { return :refused(why) }
   none
 }
 
-fn movable_ids(survey: Survey, choices: Choices) -> Set<Size> {
+fn movable_ids(survey: Survey, choices: Choices, refusals: Map<Size, Text>) -> Set<Size> {
   var ids = Set<Size>()
   for family in survey.families {
     for switch in family.switches {
-      if reason_to_stay(family, switch, choices) is none { ids.add(switch.id) }
+      if reason_to_stay(family, switch, choices, refusals) is none { ids.add(switch.id) }
     }
   }
 
   ids
 }
 
-pub fn decide(survey: Survey, choices: Choices) -> Plan {
+// `refusals` has the switches whose moves have been tried and refused, by id.
+pub fn decide(survey: Survey, choices: Choices, refusals: Map<Size, Text> = Map()) -> Plan {
   claim every move in result.moves { is_safe(move, survey, choices) }
 
-  movable = movable_ids(survey, choices)
+  movable = movable_ids(survey, choices, refusals)
   var plan = Plan {}, names = Names.new(survey.selectors)
   for family in survey.families {
     for switch in family.switches {
-      if reason_to_stay(family, switch, choices) is some(reason) {
+      if reason_to_stay(family, switch, choices, refusals) is some(reason) {
         plan.stays[switch.id] = reason
       } else if switch.enclosing.any(id => movable.has(id)) {
         plan.stays[switch.id] = :nested

@@ -10,6 +10,7 @@ fn explain(stay: Stay) -> Text {
     } else {
       finding.text()
     }
+    :refused(why) => why
     :not_chosen => "--only doesn't name it"
     :nested => "it's inside a switch that moves, so run this again afterward"
   }

@@ -31,8 +31,10 @@ type Package struct {
 	types *types.Package
 	info  *types.Info
 
+	folder           []File // all of its .go files, as they were given
 	config           types.Config
-	unbuilt          []File // the package's files for other platforms
+	initOrders       [][]*types.Initializer // with the tests, and then without if there are any
+	unbuilt          []File                 // the package's files for other platforms
 	hasExternalTests bool
 
 	// takeSurvey fills these in.
@@ -102,7 +104,7 @@ func load(files []File, config types.Config) (*Package, error) {
 	if err != nil {
 		return nil, err
 	}
-	p.config = config
+	p.folder, p.config = files, config
 	var all, withoutTests []*ast.File
 	for _, file := range p.files {
 		all = append(all, file.syntax)
@@ -124,7 +126,7 @@ func load(files []File, config types.Config) (*Package, error) {
 		return nil, err
 	}
 	if len(withoutTests) < len(all) {
-		if _, err = p.check(withoutTests, nil); err != nil {
+		if _, err = p.check(withoutTests, &types.Info{}); err != nil {
 			return nil, err
 		}
 	}
@@ -132,7 +134,9 @@ func load(files []File, config types.Config) (*Package, error) {
 }
 
 func (p *Package) check(files []*ast.File, info *types.Info) (*types.Package, error) {
-	return p.config.Check("command-line-arguments", p.fset, files, info)
+	checked, err := p.config.Check("command-line-arguments", p.fset, files, info)
+	p.initOrders = append(p.initOrders, info.InitOrder)
+	return checked, err
 }
 
 // parse picks out the files that belong to the package on this platform.
