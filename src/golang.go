@@ -33,12 +33,12 @@ func (p *Package) Survey() Survey {
 }
 
 func (p *Package) Rewrite(moves []Move) ([]File, error) {
-	changed, err := p.loaded.Rewrite(each(moves, moveIn))
-	return each(changed, fileOut), invalid(err)
+	files, err := p.loaded.Rewrite(each(moves, moveIn))
+	return each(files, fileOut), invalid(err)
 }
 
-func (p *Package) Check(changed []File) error {
-	return invalid(p.loaded.Check(each(changed, fileIn)))
+func (p *Package) Check(files []File) error {
+	return invalid(p.loaded.Check(each(files, fileIn)))
 }
 
 func moveIn(move Move) refactor.Move { return refactor.Move(move) }

@@ -23,10 +23,11 @@ pub port Go {
   Package.load(files: [File], surroundings: Surroundings) readonly -> Package fails Invalid
   Package.survey(self) readonly -> Survey
 
-  // Returns the files that the moves change, formatted but not checked.
+  // Returns all of the folder's files after the moves. Those that changed are formatted, but not
+  // checked.
   Package.rewrite(self, moves: [Move]) readonly -> List<File> fails Invalid
 
-  // Fails unless the package, with these files changed, passes type checking and initializes its
+  // Fails unless this new version of the package passes type checking and initializes its
   // variables in the same order.
-  Package.check(self, changed: [File]) readonly fails Invalid
+  Package.check(self, files: [File]) readonly fails Invalid
 }

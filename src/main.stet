@@ -3,6 +3,7 @@
 // Turns the type switches in a Go package into methods on the types that they switch over.
 import cli
 import io
+import ./edits
 import ./folder
 import ./golang { Go, Package }
 import ./plan
@@ -13,6 +14,7 @@ import ./trial
 // Shows which case of each type switch in a Go package handles which type.
 data Options {
   package: cli.File,      // the folder that holds the package
+  diff: Bool,             // also show the changes that the moves would make
   only: List<Text>,       // move only the switches in this function, or in Type.Method (repeatable)
   trust_importers: Bool,  // promise that other packages pass in only the types in the grid
 }
@@ -33,6 +35,9 @@ fn run(options: Options) {
   choices = plan.Choices { trusts_importers: options.trust_importers, only: options.only }
   outcome = trial.settle(package, survey, choices)
   io.write_stdout(report.describe(survey, outcome.plan))
+  if options.diff {
+    io.write_stdout(report.patch(edits.between(files, outcome.checked.files)))
+  }
 }
 
 fn report_error(message: Str) -> u8 {

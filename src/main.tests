@@ -1,6 +1,6 @@
 // These tests run the real main, and the real Go code, on a simulated machine.
 import exec
-import server/scenarios { CommandResult, run_command, write_file }
+import server/scenarios { CommandResult, read_file, run_command, write_file }
 
 fn with_package(files: [(Str, Str)], scene: fn()) {
   scenarios.run(main, autostart: false, () => {
@@ -87,5 +87,14 @@ test "the grid comes with a verdict on each switch" with scenarios {
       "All of them stay: Disruption is visible to other packages, so outside types could embed it"
     )
     expect run_command("ops --only Lgo") == refusal("--only names Lgo, which has no type switch")
+  })
+}
+
+test "--diff shows the changes, and makes none" with scenarios {
+  with_package([("ops.go", exported), ("other.go", "package   ops")], () => {
+    shown = run_command("ops --trust-importers --diff").stdout
+    expect shown.contains("\n--- ops.go\n+++ ops.go\n@@") and not shown.contains("other.go")
+    expect shown.contains("\n+func (Delay) late() bool \{\n+\treturn true\n+}\n")
+    expect read_file("ops/ops.go") == exported
   })
 }

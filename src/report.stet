@@ -1,4 +1,6 @@
 // What the command prints about a package.
+import diff
+import ./edits { Edit }
 import ./grid
 import ./plan { Plan, Stay }
 import ./survey { Family, Survey, Switch }
@@ -59,4 +61,15 @@ pub fn describe(survey: Survey, plan: Plan) -> Text {
   var sections = survey.families.map(family => family_section(family, plan))
   if not survey.others.is_empty() { sections.push(others_section(survey.others)) }
   if sections.is_empty() { "There are no type switches.\n" } else { sections.join("\n") }
+}
+
+// A unified diff, whose names are relative to the package's folder.
+pub fn patch(changes: [Edit]) -> List<u8> {
+  var out = List<u8>()
+  for change in changes {
+    out.extend("\n--- {change.name}\n+++ {change.name}\n")
+    out.extend(diff.unified(change.before, change.after, 3))
+  }
+
+  out
 }

@@ -3,13 +3,13 @@ import ./golang { File, Invalid, Package }
 import ./plan { Choices, Move, Plan }
 import ./survey { Survey }
 
-// New versions of some of a package's files, with which it passes type checking.
+// All the files of a package that passes type checking.
 pub type Checked { pub readonly files: List<File> }
 
 pub data Outcome { plan: Plan, checked: Checked }
 
 fn attempt(package: Package, moves: [Move]) -> Checked {
-  claim if succeeds { Package.check(changed: result.files) returned _ }
+  claim if succeeds { Package.check(files: result.files) returned _ }
 
   files = package.rewrite(moves)
   package.check(files)
@@ -40,7 +40,7 @@ fn sift(
 
 pub fn settle(package: Package, survey: Survey, choices: Choices) -> Outcome {
   claim if succeeds {
-    Package.check(changed: result.checked.files) returned _
+    Package.check(files: result.checked.files) returned _
       and every move in result.plan.moves { plan.is_safe(move, survey, choices) }
   }
 

@@ -41,8 +41,9 @@ test "a move is given up if it would let a variable be read before it's set" {
 
 test "a move is given up if it would break the package's tests" {
   twin = `type twin interface{ isDisruption() }; func same(t twin) disruption { return t }`
-  outcome = settled(fixtures.files_with(fine) + [fixtures.file("ops_test.go", twin)])
-  expect outcome.plan.moves.is_empty() and outcome.checked.files.is_empty()
+  files = fixtures.files_with(fine) + [fixtures.file("ops_test.go", twin)]
+  outcome = settled(files)
+  expect outcome.plan.moves.is_empty() and outcome.checked.files == files
 }
 
 test "a type in a test gets its method there, and a generated one beside the interface" {
@@ -51,7 +52,7 @@ test "a type in a test gets its method there, and a generated one beside the int
     fixtures.file("ops_test.go", "type fake struct\{ delay }"),
     File { name: "storm.go", source: generated },
   ]
-  changed = settled(files).checked.files
+  changed = settled(files).checked.files.filter(file => not files.has(file))
   expect changed.map(file => file.name) == ["kinds.go", "ops.go", "ops_test.go"]
   expect changed[0].source.contains("func (storm) fine()")
     and changed[2].source.contains("func (fake) fine()")

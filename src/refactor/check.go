@@ -7,20 +7,12 @@ import (
 	"slices"
 )
 
-// Check type-checks the package as it would be if these files replaced those of the same names.
+// Check type-checks a new version of the folder's files.
 //
 // It also checks the order in which the package's variables are initialized. Go works that out from
 // the functions that each one's value calls, and doesn't look behind an interface's method. So a
 // move can make a variable be read before it's set.
-func (p *Package) Check(changed []File) error {
-	files := slices.Clone(p.folder)
-	for _, file := range changed {
-		i := slices.IndexFunc(files, func(old File) bool { return old.Name == file.Name })
-		if i < 0 {
-			return fmt.Errorf("%s isn't one of the package's files", file.Name)
-		}
-		files[i] = file
-	}
+func (p *Package) Check(files []File) error {
 	after, err := load(files, p.config)
 	if err != nil {
 		return fmt.Errorf("the new package wouldn't pass type checking: %w", err)

@@ -17,7 +17,7 @@ type Move struct {
 	NilClause     *int
 }
 
-// Rewrite makes the moves, and returns the files that changed. It doesn't check the result.
+// Rewrite makes the moves, and returns all of the folder's files. It doesn't check the result.
 func (p *Package) Rewrite(moves []Move) ([]File, error) {
 	editors := map[*source]*editor{}
 	open := func(file *source) *editor {
@@ -49,7 +49,7 @@ func (p *Package) Rewrite(moves []Move) ([]File, error) {
 	for _, e := range editors {
 		e.markRemainingUses()
 	}
-	var changed []File
+	files := slices.Clone(p.folder)
 	for _, file := range p.files {
 		if e := editors[file]; e != nil {
 			e.keepEffects(editors)
@@ -57,10 +57,10 @@ func (p *Package) Rewrite(moves []Move) ([]File, error) {
 			if err != nil {
 				return nil, fmt.Errorf("%s:%w", file.Name, err)
 			}
-			changed = append(changed, result)
+			files[slices.IndexFunc(files, func(old File) bool { return old.Name == file.Name })] = result
 		}
 	}
-	return changed, nil
+	return files, nil
 }
 
 func (e *editor) extendInterface(family *Family, declarations []string) {

@@ -1,0 +1,22 @@
+// The differences between two versions of a package.
+import ./golang { File }
+
+pub data Edit { name: Text, before: Text, after: Text }
+
+// A rewrite never adds or removes a file, so the two versions list the same names.
+pub fn between(before: [File], after: [File]) -> List<Edit> {
+  require before.size == after.size
+  require every at in 0..before.size { before[at].name == after[at].name }
+  claim every change in result {
+    any file in after { file.name == change.name and file.source == change.after }
+  }
+
+  var changes = List<Edit>()
+  for at, file in after {
+    if file.source != before[at].source {
+      changes.push(Edit { name: file.name, before: before[at].source, after: file.source })
+    }
+  }
+
+  changes
+}
