@@ -3,6 +3,7 @@ stet 55 sha384:26ddffcae810c9e652173bd82c143449b901fbec22662ef3d37be99e9c436ea6b
 // It reads Go's build cache and the nearest go.mod, which may be anywhere.
 limits src/main.stet
   may read anything
+  may edit $1
   may run go list -export *
   only src/toolchain may use programs, exec.any_argument, system.any_path
 

@@ -1,7 +1,10 @@
 // The differences between two versions of a package.
+import json { Json }
 import ./golang { File }
 
 pub data Edit { name: Text, before: Text, after: Text }
+
+pub Edit is Json { is_saved = true }
 
 // A rewrite never adds or removes a file, so the two versions list the same names.
 pub fn between(before: [File], after: [File]) -> List<Edit> {

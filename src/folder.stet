@@ -1,13 +1,47 @@
-// Reads the folder that holds a Go package.
+// Reads and writes the folder that holds a Go package.
+//
+// Several files can't be replaced in one step. So all the edits are first saved in a journal, which
+// is removed once they've been made. A run that finds one takes the package as it was going to be.
+import file_changes
+import file_details
 import io
+import json
+import ./edits { Edit }
 import ./golang { File }
+import ./trial { Checked }
+
+const journal_name = ".transpose-journal"
+
+pub type Sources {
+  pub readonly on_disk: List<File>,
+  pub readonly files: List<File>,  // the same, with the rest of any unfinished rewrite
+}
+
+pub fn Sources.is_unfinished(self) -> Bool { @files != @on_disk }
+
+pub type Trouble =
+  | changed(Text)
+  | read_only(Text)
+  | cut_short(Text)
+  | edited_since_crash(Text)
+  | damaged_journal
+
+pub fn Trouble.message(self) -> Text {
+  match self {
+    :changed(name) => "{name} was changed by someone else meanwhile"
+    :read_only(name) => "{name} is read-only, so nothing was written"
+    :edited_since_crash(name) => "a rewrite was cut short, and {name} has been edited since; mend the package, and remove {journal_name}"
+    :cut_short(cause) => "{cause}; the rewrite is unfinished, so run it again"
+    :damaged_journal => "{journal_name} is damaged; see that the package builds, and remove it"
+  }
+}
 
 // Go ignores a file whose name begins with a dot or an underscore.
 fn is_go_source(name: Str) -> Bool {
   name.ends_with(".go") and not name.starts_with(".") and not name.starts_with("_")
 }
 
-pub fn read_sources(folder: Path) -> List<File> {
+fn read_files(folder: Path) -> List<File> {
   var files = List<File>()
   for entry in io.list(folder) {
     if entry.stat.kind is :folder or not is_go_source(entry.name) { continue }
@@ -15,4 +49,90 @@ pub fn read_sources(folder: Path) -> List<File> {
   }
 
   files
+}
+
+// If none of the edits is there, the rewrite never began or the user has undone it.
+fn finished(take files: List<File>, journal: [Edit]) -> List<File> {
+  if not journal.any(change => files.has(File { name: change.name, source: change.after })) {
+    return files
+  }
+
+  for change in journal {
+    edit file = files.first_where(each_file => each_file.name == change.name)
+      else fail Trouble.edited_since_crash(change.name)
+    if file.source != change.before and file.source != change.after {
+      fail Trouble.edited_since_crash(change.name)
+    }
+
+    file.source = change.after
+  }
+
+  files
+}
+
+pub fn read_sources(folder: Path) -> Sources {
+  on_disk = read_files(folder)
+  saved = io.read("{folder}/{journal_name}") catch io.Error { reason: :missing, .. } {
+    return Sources { files: on_disk, on_disk }
+  }
+
+  journal = json.decode<List<Edit>>(saved) catch _ { fail Trouble.damaged_journal }
+  Sources { files: finished(on_disk, journal), on_disk }
+}
+
+fn replace_file(folder: Path, change: Edit) {
+  claim before file_changes.Snapshot.replace_if_unchanged(seen, _, data) {
+    seen.bytes is some(bytes) and bytes == change.before.bytes and data == change.after.bytes
+  }
+
+  path: Path = "{folder}/{change.name}"
+  seen = file_changes.snapshot(path)
+  if not (seen.bytes is some(bytes) and bytes == change.before.bytes) {
+    fail Trouble.changed(change.name)
+  }
+
+  seen.replace_if_unchanged(path, change.after)
+}
+
+// Fails if what was checked is out of date, or if the rewrite would be sure to stop halfway.
+fn check_ready(folder: Path, sources: Sources, changes: [Edit]) {
+  if read_files(folder) != sources.on_disk { fail Trouble.changed("the package") }
+  for change in changes {
+    details = file_details.metadata("{folder}/{change.name}", follow: true)
+    if details is some(file) and (file.mode & 0o222) == 0 { fail Trouble.read_only(change.name) }
+  }
+}
+
+// Makes the folder hold the checked package. An unfinished rewrite keeps its journal, so finish
+// that before making another.
+pub fn save(folder: Path, sources: Sources, checked: Checked) {
+  claim before replace_file(_, change) {
+    any file in checked.files { file.name == change.name and file.source == change.after }
+  }
+
+  claim never uses files except [files.read, replace_file, write_journal, remove_journal]
+
+  changes = edits.between(sources.on_disk, checked.files)
+  if not changes.is_empty() {
+    check_ready(folder, sources, changes)
+    if not sources.is_unfinished() { write_journal(folder, changes) }
+  }
+
+  for change in changes {
+    replace_file(folder, change) catch io.Error(e) { fail Trouble.cut_short("{e.unquoted()}") }
+  }
+
+  remove_journal(folder)
+}
+
+fn write_journal(folder: Path, changes: [Edit]) {
+  io.save("{folder}/{journal_name}", json.encode(changes))
+}
+
+// An earlier run may have stopped before it synced its last change, so this syncs even if there's
+// no journal. Otherwise a power cut could undo an edit that the journal no longer has, or bring it
+// back.
+fn remove_journal(folder: Path) {
+  io.sync(folder)
+  io.remove("{folder}/{journal_name}")
 }

@@ -1,20 +1,30 @@
-// transpose FOLDER
+// transpose FOLDER [--diff] [--write]
 //
 // Turns the type switches in a Go package into methods on the types that they switch over.
 import cli
 import io
 import ./edits
-import ./folder
+import ./folder { Sources }
 import ./golang { Go, Package }
 import ./plan
 import ./report
 import ./toolchain
-import ./trial
+import ./trial { Checked }
 
-// Shows which case of each type switch in a Go package handles which type.
+// Only a package that has passed type checking is saved, and only after the user has been told.
+claim before folder.save(_, _, checked) {
+  Package.check(files: checked.files) returned _ and io.write_stdout returned _
+}
+
+// `go list` only writes to Go's own cache.
+claim never uses files except [files.read, io.lock, folder.save, toolchain.list_archives]
+
+// Shows which case of each type switch in a Go package handles which type, and which switches can
+// become methods. It changes nothing without --write.
 data Options {
   package: cli.File,      // the folder that holds the package
   diff: Bool,             // also show the changes that the moves would make
+  write: Bool,            // make the moves
   only: List<Text>,       // move only the switches in this function, or in Type.Method (repeatable)
   trust_importers: Bool,  // promise that other packages pass in only the types in the grid
 }
@@ -23,10 +33,17 @@ Options is cli.Cli { package as "FOLDER", only as "--only FUNCTION" }
 
 data NoSuchSwitch { function: Text }
 
-fn run(options: Options) {
-  path = options.package.path()
-  files = folder.read_sources(path)
-  package = Package.load(files, toolchain.surroundings(path, Go.imports(files)))
+// Returns the report, and the package as it would be afterward.
+fn propose(package: Package, sources: Sources, options: Options) -> (Text, Checked) {
+  claim if succeeds { Package.check(files: result.1.files) returned _ }
+
+  if sources.is_unfinished() {
+    return (
+      "An earlier rewrite was cut short, and has to be finished first.\n",
+      trial.unchanged(package),
+    )
+  }
+
   survey = package.survey()
   for function in options.only {
     if not survey.has_switch_in(function) { fail NoSuchSwitch { function } }
@@ -34,10 +51,23 @@ fn run(options: Options) {
 
   choices = plan.Choices { trusts_importers: options.trust_importers, only: options.only }
   outcome = trial.settle(package, survey, choices)
-  io.write_stdout(report.describe(survey, outcome.plan))
-  if options.diff {
-    io.write_stdout(report.patch(edits.between(files, outcome.checked.files)))
-  }
+  (report.describe(survey, outcome.plan), outcome.checked)
+}
+
+fn run(options: Options) {
+  claim if not options.write { folder.save never called }
+
+  path = options.package.path()
+  _lock = io.lock("{path}/", shared: not options.write)
+  sources = folder.read_sources(path)
+  package = Package.load(sources.files, toolchain.surroundings(path, Go.imports(sources.files)))
+  (summary, checked) = propose(package, sources, options)
+  io.write_stdout(summary)
+
+  changes = edits.between(sources.on_disk, checked.files)
+  if options.diff { io.write_stdout(report.patch(changes)) }
+  if options.write { folder.save(path, sources, checked) }
+  io.write_stdout(report.conclusion(changes, is_written: options.write))
 }
 
 fn report_error(message: Str) -> u8 {
@@ -48,13 +78,13 @@ fn report_error(message: Str) -> u8 {
 fn main() -> u8 {
   options = cli.read<Options>("transpose") catch e { return cli.report(e) }
   run(options) catch e {
-    return match e {
-      golang.Invalid(invalid) => report_error(invalid.message)
-      toolchain.Problem(problem) => report_error(problem.message)
-      NoSuchSwitch(missing) =>
-        report_error("--only names {missing.function}, which has no type switch")
-      io.Error(failure) => report_error("{failure.unquoted()}")
-    }
+    return report_error(match e {
+      golang.Invalid(invalid) => invalid.message
+      toolchain.Problem(problem) => problem.message
+      folder.Trouble(trouble) => trouble.message()
+      NoSuchSwitch(missing) => "--only names {missing.function}, which has no type switch"
+      io.Error(failure) => "{failure.unquoted()}"
+    })
   }
 
   0

@@ -1,6 +1,10 @@
 // These tests run the real main, and the real Go code, on a simulated machine.
 import exec
-import server/scenarios { CommandResult, read_file, run_command, write_file }
+import json
+import server/scenarios {
+  CommandResult, check_concurrent, read_file, run_command, start_command, write_file,
+}
+import ./fixtures
 
 fn with_package(files: [(Str, Str)], scene: fn()) {
   scenarios.run(main, autostart: false, () => {
@@ -28,7 +32,7 @@ test "files that Go leaves out aren't checked" with scenarios {
 
 test "a package that Go wouldn't build is refused" with scenarios {
   with_package([("a_test.go", "package ops; const limit = 1")], () => {
-    expect run_command("nowhere") == refusal("nowhere: no such file or folder")
+    expect run_command("nowhere") == refusal("nowhere/: no such file or folder")
     expect run_command("ops") == refusal("there are no Go files to build")
     write_file("ops/a.go", "package ops; func")
     expect run_command("ops") == refusal("a.go:1:18: expected 'IDENT', found 'EOF'")
@@ -82,6 +86,8 @@ test "the grid comes with a verdict on each switch" with scenarios {
       Other switches
 
         Kind (ops.go:9) stays: any isn't a plain interface of this package, so outside types could reach the switch (ops.go:9)
+
+      Nothing was written. --write would rewrite ops.go.
       `
     expect run_command("ops").stdout.contains(
       "All of them stay: Disruption is visible to other packages, so outside types could embed it"
@@ -97,4 +103,99 @@ test "--diff shows the changes, and makes none" with scenarios {
     expect shown.contains("\n+func (Delay) late() bool \{\n+\treturn true\n+}\n")
     expect read_file("ops/ops.go") == exported
   })
+}
+
+const two_switches = `
+  func late(d disruption) { switch d.(type) { case delay: println("late") } }
+  func away(d disruption) { switch d.(type) { case diversion: println("away") } }
+  `
+
+fn with_two_files(scene: fn()) {
+  files = fixtures.files_with(two_switches)
+  with_package(files.map(file => (file.name[..], file.source[..])), scene)
+}
+
+fn sources() -> (Text?, Text?) { (read_file("ops/kinds.go"), read_file("ops/ops.go")) }
+
+test "--write shows the grid, and then makes the moves" with scenarios {
+  with_two_files(() => {
+    first = run_command("ops --write")
+    expect first.stdout.starts_with("disruption (kinds.go:3): 2 types, 2 switches\n")
+    expect first.stdout.ends_with("\nRewrote kinds.go, ops.go.\n") and first.exit_code == 0
+    expect read_file("ops/.transpose-journal") is none
+    expect run_command("ops --write") == CommandResult { stdout: "There are no type switches.\n" }
+  })
+}
+
+test "nothing is written if the grid can't be shown" with scenarios {
+  with_two_files(() => {
+    before = sources()
+    process = start_command("ops --write")
+    process.close_output()
+    expect process.wait_for_exit(1m) == 1 and sources() == before
+  })
+}
+
+test "a rewrite that was cut short is finished, unless that would lose an edit" with scenarios {
+  with_two_files(() => {
+    old_files = fixtures.files_with(two_switches)
+    _ = run_command("ops --write")
+    after = sources()
+    journal = old_files.map(file => edits.Edit {
+      name: file.name,
+      before: file.source,
+      after: read_file("ops/{file.name}") else panic("it was just written"),
+    })
+
+    write_file("ops/.transpose-journal", json.encode(journal))
+    write_file("ops/ops.go", "package ops // edited")
+    expect run_command("ops --write")
+      == refusal(folder.Trouble.edited_since_crash("ops.go").message())
+    expect read_file("ops/ops.go") == "package ops // edited"
+
+    write_file("ops/ops.go", old_files[1].source)
+    expect run_command("ops").stdout.starts_with("An earlier rewrite was cut short")
+    expect run_command("ops --write").stdout.ends_with("Rewrote ops.go.\n") and sources() == after
+
+    // A journal isn't taken on trust, and one whose edits have all been undone is ignored.
+    write_file("ops/ops.go", old_files[1].source)
+    broken = [journal[0], edits.Edit { ..journal[1], after: "package ops; var n = m" }]
+    write_file("ops/.transpose-journal", json.encode(broken))
+    expect run_command("ops --write") == refusal("ops.go:1:22: undefined: m")
+    write_file("ops/kinds.go", old_files[0].source)
+    expect run_command("ops --write").exit_code == 0 and sources() == after
+
+    write_file("ops/.transpose-journal", "[")
+    expect run_command("ops") == refusal(folder.Trouble.damaged_journal.message())
+  })
+}
+
+// No disk replaces two files at once, so a kill can leave one old and one new until the next run.
+test "whatever fails, no file is torn, and running it again gives the whole rewrite"
+    with scenarios {
+  with_two_files(() => {
+    before = sources()
+    for file in fixtures.files_with(two_switches) { write_file("model/{file.name}", file.source) }
+    expect run_command("model --write").exit_code == 0
+    after = (read_file("model/kinds.go"), read_file("model/ops.go"))
+
+    first = simulate(() => run_command("ops --write"))
+    left = sources()
+    expect (left.0 == before.0 or left.0 == after.0) and (left.1 == before.1 or left.1 == after.1)
+    if first.exit_code == 0 { expect left == after }
+
+    expect run_command("ops --write").exit_code == 0
+    expect sources() == after and read_file("ops/.transpose-journal") is none
+  })
+}
+
+table Concurrent | arguments: Str {
+  look           | "ops"
+  move_late      | "ops --write --only late"
+  move_all       | "ops --write"
+}
+
+test "two runs at once act as if one ran after the other" (first: Concurrent, second: Concurrent)
+    with scenarios {
+  with_two_files(() => check_concurrent(first.arguments, second.arguments))
 }

@@ -73,3 +73,14 @@ pub fn patch(changes: [Edit]) -> List<u8> {
 
   out
 }
+
+pub fn conclusion(changes: [Edit], is_written: Bool) -> Text {
+  if changes.is_empty() { return "" }
+
+  names = changes.map(change => change.name).join(", ")
+  if is_written {
+    "\nRewrote {names}.\n"
+  } else {
+    "\nNothing was written. --write would rewrite {names}.\n"
+  }
+}

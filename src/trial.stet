@@ -16,6 +16,12 @@ fn attempt(package: Package, moves: [Move]) -> Checked {
   Checked { files }
 }
 
+pub fn unchanged(package: Package) -> Checked {
+  claim if succeeds { Package.check(files: result.files) returned _ }
+
+  attempt(package, [])
+}
+
 // Accepts as many of the candidates as it can, and records why each of the others was refused.
 fn sift(
   package: Package,
