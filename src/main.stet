@@ -25,7 +25,7 @@ data Options {
   package: cli.File,      // the folder that holds the package
   diff: Bool,             // also show the changes that the moves would make
   write: Bool,            // make the moves
-  only: List<Text>,       // move only the switches in this function, or in Type.Method (repeatable)
+  only: List<Text>,       // move only the switches in this function, or in Type.Method
   trust_importers: Bool,  // promise that other packages pass in only the types in the grid
 }
 

@@ -199,3 +199,12 @@ test "two runs at once act as if one ran after the other" (first: Concurrent, se
     with scenarios {
   with_two_files(() => check_concurrent(first.arguments, second.arguments))
 }
+
+test "a case that can never run isn't dropped in silence" with scenarios {
+  code = `func f(d disruption) { switch d.(type) { default: case any: case delay: case nil: } }`
+  with_package(fixtures.files_with(code).map(file => (file.name[..], file.source[..])), () => {
+    expect run_command("ops").stdout.contains(
+      "method f; the default can never run, and is dropped; case 2 can never run, and is dropped\n"
+    )
+  })
+}

@@ -25,7 +25,14 @@ fn verdict(switch: Switch, plan: Plan) -> Text {
 
   move = plan.moves.first_where(move => move.switch_id == switch.id)
     else panic("each switch has a verdict")
-  "  {switch.label()} moves to the method {move.method}\n"
+  var line = "  {switch.label()} moves to the method {move.method}"
+  for at in 0..switch.clauses.size {
+    if move.nil_clause != at and not move.member_clauses.has(at) {
+      line.add("; {switch.clause_name(at)} can never run, and is dropped")
+    }
+  }
+
+  "{line}\n"
 }
 
 // A reason that keeps every switch in place is given once.
