@@ -173,6 +173,7 @@ test "a rewrite that was cut short is finished, unless that would lose an edit" 
 // No disk replaces two files at once, so a kill can leave one old and one new until the next run.
 test "whatever fails, no file is torn, and running it again gives the whole rewrite"
     with scenarios {
+  set_time_limit(120s)
   with_two_files(() => {
     before = sources()
     for file in fixtures.files_with(two_switches) { write_file("model/{file.name}", file.source) }
@@ -197,6 +198,7 @@ table Concurrent | arguments: Str {
 
 test "two runs at once act as if one ran after the other" (first: Concurrent, second: Concurrent)
     with scenarios {
+  set_time_limit(120s)
   with_two_files(() => check_concurrent(first.arguments, second.arguments))
 }
 

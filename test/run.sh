@@ -1,10 +1,23 @@
 #!/bin/sh
-# Runs the built program, $PROGRAM, on a real package. It starts in an empty folder.
+# Runs the built program, $PROGRAM, on the example, and checks that the example does the same after.
 set -eu
 
-mkdir module && cd module  # Go ignores a go.mod at the top of the temporary folder.
-mkdir crew ops
-printf 'module airline\n\ngo 1.22\n' > go.mod
-echo 'package crew; import "time"; var Rest = 10 * time.Hour' > crew/crew.go
-echo 'package ops; import ("airline/crew"; "fmt"); var rest = fmt.Sprint(crew.Rest.Hours())' > ops/ops.go
-test "$("$PROGRAM" ops)" = 'There are no type switches.'
+cp -r "$(dirname "$0")/../example" example
+cd example
+go run . > ../before
+
+"$PROGRAM" . --diff > ../preview
+diff -r . "$(dirname "$0")/../example"
+grep -qF 'case 1 via Rebookable' ../preview
+
+chmod a-w disruption.go
+if "$PROGRAM" . --write > /dev/null 2> ../error; then exit 1; fi
+grep -qF 'disruption.go is read-only' ../error
+diff -r . "$(dirname "$0")/../example"
+chmod u+w disruption.go
+
+"$PROGRAM" . --write > /dev/null
+test "$(cat ./*.go | grep -c '\.(type)')" = 1
+test -z "$(gofmt -l .)"
+go vet .
+go run . | diff ../before -

@@ -1,6 +1,7 @@
 package refactor
 
 import (
+	"cmp"
 	"fmt"
 	"go/ast"
 	"go/format"
@@ -164,27 +165,34 @@ func (e *editor) mendImports(formatted []byte) ([]byte, error) {
 		}
 	}
 
-	// A new import joins one of its own kind if it can, and go/format sorts it into place.
-	joining := map[*ast.ImportSpec][]string{}
+	// A new import joins one of its own kind if it can, and go/format sorts it into place. Otherwise
+	// it starts a group, with the standard library's first.
+	above, below := map[*ast.ImportSpec]string{}, map[*ast.ImportSpec]string{}
 	var apart []string
 	for _, added := range e.imported {
 		if !added.isNew {
 			continue
 		}
 		isAlike := func(spec *ast.ImportSpec) bool { return hasDomain(importPath(spec)) == hasDomain(added.path) }
-		if i := slices.IndexFunc(kept, isAlike); i >= 0 {
-			joining[kept[i]] = append(joining[kept[i]], added.line)
-		} else {
+		switch i := slices.IndexFunc(kept, isAlike); {
+		case i >= 0:
+			above[kept[i]] += added.line + "\n"
+		case len(kept) == 0:
 			apart = append(apart, added.line)
+		case hasDomain(added.path):
+			last := kept[len(kept)-1]
+			below[last] = cmp.Or(below[last], "\n") + added.line + "\n"
+		default:
+			above[kept[0]] = added.line + "\n" + cmp.Or(above[kept[0]], "\n")
 		}
 	}
-	for spec, added := range joining {
+	for _, spec := range kept {
 		start, end := startOf(spec, spec.Doc), lineEnd(spec.End())
-		if isAlone[spec] {
-			edits = append(edits, edit{start, end, "(\n" + lines(added...) + "\n" + file.text(start, end) + ")\n"})
-		} else {
-			edits = append(edits, edit{start, start, lines(added...) + "\n"})
+		text := above[spec] + file.text(start, end) + below[spec]
+		if isAlone[spec] && above[spec]+below[spec] != "" {
+			text = "(\n" + text + ")\n"
 		}
+		edits = append(edits, edit{start, end, text})
 	}
 	if top := lineEnd(syntax.Name.End()); len(apart) == 1 {
 		edits = append(edits, edit{top, top, "\nimport " + apart[0] + "\n"})

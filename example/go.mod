@@ -1,0 +1,3 @@
+module airline
+
+go 1.22
