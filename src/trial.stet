@@ -22,26 +22,40 @@ pub fn unchanged(package: Package) -> Checked {
   attempt(package, [])
 }
 
-// Accepts as many of the candidates as it can, and records why each of the others was refused.
+fn refusal(package: Package, moves: [Move]) -> Text? {
+  _ = attempt(package, moves) catch Invalid(invalid) { return invalid.message }
+  none
+}
+
+// The suspects, along with the moves accepted so far, have been refused for the reason `why`. This
+// halves them until it finds each one that's at fault, and accepts the others.
 fn sift(
   package: Package,
-  candidates: [Move],
+  suspects: [Move],
+  why: Str,
   edit accepted: List<Move>,
   edit refusals: Map<Size, Text>,
 ) {
-  _ = attempt(package, accepted + candidates) catch Invalid(invalid) {
-    if candidates is [move] {
-      refusals[move.switch_id] = invalid.message
-    } else {
-      half = candidates.size / 2
-      sift(package, candidates[..half], edit accepted, edit refusals)
-      sift(package, candidates[half..], edit accepted, edit refusals)
-    }
+  require not suspects.is_empty()
 
+  if suspects is [move] {
+    refusals[move.switch_id] = why
     return
   }
 
-  accepted.extend(candidates)
+  left = suspects[..suspects.size / 2]
+  right = suspects[left.size..]
+  if refusal(package, accepted + left) is some(why_left) {
+    sift(package, left, why_left, edit accepted, edit refusals)
+    if refusal(package, accepted + right) is some(why_right) {
+      sift(package, right, why_right, edit accepted, edit refusals)
+    } else {
+      accepted.extend(right)
+    }
+  } else {
+    accepted.extend(left)
+    sift(package, right, why, edit accepted, edit refusals)
+  }
 }
 
 pub fn settle(package: Package, survey: Survey, choices: Choices) -> Outcome {
@@ -57,7 +71,7 @@ pub fn settle(package: Package, survey: Survey, choices: Choices) -> Outcome {
     checked = attempt(package, proposed.moves) catch Invalid(invalid) {
       if proposed.moves.is_empty() { fail invalid }
       var accepted = List<Move>()
-      sift(package, proposed.moves, edit accepted, edit refusals)
+      sift(package, proposed.moves, invalid.message, edit accepted, edit refusals)
       continue
     }
 

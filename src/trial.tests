@@ -57,3 +57,16 @@ test "a type in a test gets its method there, and a generated one beside the int
   expect changed[0].source.contains("func (storm) fine()")
     and changed[2].source.contains("func (fake) fine()")
 }
+
+test "exactly the moves that are at fault are given up" (faults: [Bool; 5]) {
+  var code = "", expected = List<Size>()
+  for id, is_faulty in faults {
+    reached = if is_faulty { "" } else { "println(n)" }
+    code.add(
+      "func f{id}(d disruption) \{ n := 1; switch d.(type) \{ case any: {reached}; case delay: println(n) } }\n"
+    )
+    if not is_faulty { expected.push(id) }
+  }
+
+  expect moved_ids(settled(fixtures.files_with(code))) == expected
+}
