@@ -29,7 +29,7 @@ pub type Trouble =
 pub fn Trouble.message(self) -> Text {
   match self {
     :changed(name) => "{name} was changed by someone else meanwhile"
-    :read_only(name) => "{name} is read-only, so nothing was written"
+    :read_only(name) => "{name} is read-only or a link, so nothing was written"
     :edited_since_crash(name) => "a rewrite was cut short, and {name} has been edited since; mend the package, and remove {journal_name}"
     :cut_short(cause) => "{cause}; the rewrite is unfinished, so run it again"
     :damaged_journal => "{journal_name} is damaged; see that the package builds, and remove it"
@@ -98,8 +98,11 @@ fn replace_file(folder: Path, change: Edit) {
 fn check_ready(folder: Path, sources: Sources, changes: [Edit]) {
   if read_files(folder) != sources.on_disk { fail Trouble.changed("the package") }
   for change in changes {
-    details = file_details.metadata("{folder}/{change.name}", follow: true)
-    if details is some(file) and (file.mode & 0o222) == 0 { fail Trouble.read_only(change.name) }
+    details = file_details.metadata("{folder}/{change.name}", follow: false)
+      else fail Trouble.changed(change.name)
+    if details.kind is not :file or (details.mode & 0o222) == 0 {
+      fail Trouble.read_only(change.name)
+    }
   }
 }
 

@@ -16,6 +16,12 @@ grep -qF 'disruption.go is read-only' ../error
 diff -r . "$(dirname "$0")/../example"
 chmod u+w disruption.go
 
+# A link can't be replaced either, and that has to be noticed before the first file is.
+mv disruption.go linked && ln -s linked disruption.go
+if "$PROGRAM" . --write > /dev/null 2> ../error; then exit 1; fi
+mv linked disruption.go
+diff -r . "$(dirname "$0")/../example"
+
 "$PROGRAM" . --write > /dev/null
 test "$(cat ./*.go | grep -c '\.(type)')" = 1
 test -z "$(gofmt -l .)"
