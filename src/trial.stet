@@ -10,6 +10,9 @@ pub data Outcome { plan: Plan, checked: Checked }
 
 fn attempt(package: Package, moves: [Move]) -> Checked {
   claim if succeeds { Package.check(files: result.files) returned _ }
+  claim if succeeds {
+    last Package.rewrite(moves: made) returned files and made == moves and files == result.files
+  }
 
   files = package.rewrite(moves)
   package.check(files)
@@ -62,6 +65,13 @@ pub fn settle(package: Package, survey: Survey, choices: Choices) -> Outcome {
   claim if succeeds {
     Package.check(files: result.checked.files) returned _
       and every move in result.plan.moves { plan.is_safe(move, survey, choices) }
+  }
+
+  // The files are those that Go made from exactly the moves in the plan.
+  claim if succeeds {
+    last Package.rewrite(moves: made) returned files
+      and made == result.plan.moves
+      and files == result.checked.files
   }
 
   // Once a switch is refused, one inside it may be free to move, so this plans again.
