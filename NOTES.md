@@ -16,3 +16,32 @@
 5. Nothing is written without `--write`, or before the grid has been shown.
 6. The program that is rewritten does what it did before.
 7. Nobody's edit is overwritten, and a rewrite that is cut short can be finished.
+
+## Other rules
+- A family is an interface declared at the top level of the package, without type parameters. A
+  switch over anything else, such as `any` or `error`, is listed without a grid, and stays.
+- A type is in the grid as `T` or `*T`, whichever the package puts in the interface. If it uses both,
+  the family's switches stay, since Go would give the two the same method.
+- An unexported type that is only there to be embedded isn't in the grid, and gets no methods.
+- A family's switches stay if a foreign, local, anonymous or generic type gets into the interface, or
+  if a file for another platform has to do with the family.
+- An interface with no unexported method is safe only if no other package can see it, and nothing is
+  asserted to it from a wider one. Nobody can see into package main, unless it has external tests.
+- A switch stays if it has a label, or if a clause that would move uses `defer`, `recover`, a local
+  type or constant, a dot import, or a variable whose type the package couldn't name. It also stays
+  if such a clause jumps out, except by `return`, `break`, or `continue` where the switch ends its loop.
+- Generated files are never edited. Their types get their methods beside the interface.
+- A switch stays if it or its interface is in a generated file, or one with build constraints.
+- A switch inside one that moves goes along as it is, and can move in the next run.
+- A move that fails type checking, or changes the order in which the package's variables are
+  initialized, is given up, and the others are still made.
+- The package's own tests are type-checked too, and their types get methods, but their switches are
+  left alone and aren't listed. External tests and importers aren't checked.
+- A method is named after its function, with the receiver's name or a number added if that's taken.
+- A shared case or a default is copied into the method of each type that takes it.
+- An import that loses its last use becomes a blank one, unless it's known to have no effect.
+- A package that doesn't type-check to begin with, or that uses cgo, is refused.
+- Imports are compiled by `go list`, with downloads turned off.
+- If a file that has to change is read-only or a link, nothing is written.
+- A rewrite that was cut short leaves `.transpose-journal` in the folder. The next `--write` only
+  finishes that rewrite, and refuses if one of its files has been edited since.
