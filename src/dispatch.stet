@@ -15,7 +15,7 @@ pub spec fn matches(clause: Clause, held: Held) -> Bool {
 }
 
 // Whether `chosen` is the clause that Go runs: the first that matches, or else the default wherever
-// that stands, or else none.
+// that stands, or else none. Go allows only one default, and this takes the first.
 pub spec fn go_runs(clauses: [Clause], held: Held, chosen: Size?) -> Bool {
   at = chosen
     else return every clause in clauses { not matches(clause, held) and clause.patterns.size > 0 }
@@ -23,9 +23,15 @@ pub spec fn go_runs(clauses: [Clause], held: Held, chosen: Size?) -> Bool {
   at < clauses.size
     and if clauses[at].patterns.size == 0 {
       every clause in clauses { not matches(clause, held) }
+        and every earlier in 0..at { clauses[earlier].patterns.size > 0 }
     } else {
       matches(clauses[at], held) and every earlier in 0..at { not matches(clauses[earlier], held) }
     }
+}
+
+// So whatever agrees with `go_runs`, as the grid and the moves do, names the same clause.
+pub proof fn only_one_runs(clauses: [Clause], held: Held, one: Size?, other: Size?) {
+  claim if go_runs(clauses, held, one) and go_runs(clauses, held, other) { one == other }
 }
 
 pub fn accepts(pattern: Pattern, held: Held) -> Bool {

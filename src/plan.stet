@@ -37,10 +37,29 @@ spec fn is_closed(family: Family, choices: Choices) -> Bool {
   every barrier in family.barriers { barrier.reason is :embeddable and choices.trusts_importers }
 }
 
+// Whether neither the switch nor any clause that would go into a method has an obstacle.
+spec fn is_unobstructed(family: Family, switch: Switch) -> Bool {
+  switch.obstacles.size == 0 and every member in 0..family.members.size {
+    every at, clause in switch.clauses {
+      if dispatch.go_runs(switch.clauses, :member(member), at) { clause.obstacles.size == 0 }
+    }
+  }
+}
+
+spec fn is_chosen(switch: Switch, choices: Choices) -> Bool {
+  choices.only.size == 0 or choices.only.has(switch.function)
+}
+
+// Whether a switch could move, if it were the only one.
+spec fn is_suitable(family: Family, switch: Switch, choices: Choices) -> Bool {
+  is_closed(family, choices) and is_unobstructed(family, switch) and is_chosen(switch, choices)
+}
+
 pub spec fn is_safe(move: Move, survey: Survey, choices: Choices) -> Bool {
   any family in survey.families {
-    is_closed(family, choices)
-      and any switch in family.switches { keeps_cases(family, switch, move) }
+    any switch in family.switches {
+      is_suitable(family, switch, choices) and keeps_cases(family, switch, move)
+    }
   }
 }
 
@@ -70,6 +89,20 @@ fn barrier(family: Family, choices: Choices) -> Finding? {
   )
 }
 
+fn obstacle(family: Family, switch: Switch) -> Finding? {
+  claim (result is none) == is_unobstructed(family, switch)
+
+  if switch.obstacles.first() is some(found) { return found }
+  for member in 0..family.members.size {
+    if dispatch.clause_for(switch.clauses, :member(member)) is some(at)
+        and switch.clauses[at].obstacles.first() is some(found) {
+      return found
+    }
+  }
+
+  none
+}
+
 // Why a switch stays, whatever becomes of the others.
 fn reason_to_stay(
   family: Family,
@@ -77,16 +110,10 @@ fn reason_to_stay(
   choices: Choices,
   refusals: Map<Size, Text>,
 ) -> Stay? {
-  claim if result is none { is_closed(family, choices) }
+  claim (result is none) == (is_suitable(family, switch, choices) and not refusals.has(switch.id))
 
   if barrier(family, choices) is some(found) { return :blocked(found) }
-  if switch.obstacles.first() is some(found) { return :blocked(found) }
-  for taken in member_clauses(family, switch) {
-    if taken is some(at) and switch.clauses[at].obstacles.first() is some(found) {
-      return :blocked(found)
-    }
-  }
-
+  if obstacle(family, switch) is some(found) { return :blocked(found) }
   if not choices.only.is_empty() and not choices.only.has(switch.function) { return :not_chosen }
   if refusals.get(switch.id) is some(why) { return :refused(why) }
   none
