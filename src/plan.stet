@@ -63,6 +63,14 @@ pub spec fn is_safe(move: Move, survey: Survey, choices: Choices) -> Bool {
   }
 }
 
+// Whether each new method has a name that no other has, and that no field or method had before.
+pub spec fn has_fresh_names(moves: [Move], survey: Survey) -> Bool {
+  every at, move in moves {
+    not survey.selectors.has(move.method)
+      and every earlier in 0..at { moves[earlier].method != move.method }
+  }
+}
+
 fn member_clauses(family: Family, switch: Switch) -> List<Size?> {
   List.filled_by(
     family.members.size,
@@ -71,7 +79,7 @@ fn member_clauses(family: Family, switch: Switch) -> List<Size?> {
 }
 
 fn move_of(family: Family, switch: Switch, method: Str) -> Move {
-  claim keeps_cases(family, switch, result)
+  claim keeps_cases(family, switch, result) and result.method == method
 
   Move {
     switch_id: switch.id,
@@ -133,11 +141,18 @@ fn movable_ids(survey: Survey, choices: Choices, refusals: Map<Size, Text>) -> S
 // `refusals` has the switches whose moves have been tried and refused, by id.
 pub fn decide(survey: Survey, choices: Choices, refusals: Map<Size, Text> = Map()) -> Plan {
   claim every move in result.moves { is_safe(move, survey, choices) }
+  claim has_fresh_names(result.moves, survey)
 
   movable = movable_ids(survey, choices, refusals)
   var plan = Plan {}, names = Names.new(survey.selectors)
   for family in survey.families {
+    invariant every move in plan.moves { names.taken.has(move.method) }
+    invariant every name in survey.selectors { names.taken.has(name) }
+
     for switch in family.switches {
+      invariant every move in plan.moves { names.taken.has(move.method) }
+      invariant every name in survey.selectors { names.taken.has(name) }
+
       if reason_to_stay(family, switch, choices, refusals) is some(reason) {
         plan.stays[switch.id] = reason
       } else if switch.enclosing.any(id => movable.has(id)) {
