@@ -71,6 +71,17 @@ pub spec fn has_fresh_names(moves: [Move], survey: Survey) -> Bool {
   }
 }
 
+spec fn verdict_count(plan: Plan, id: Size) -> Int {
+  plan.moves.count(move => move.switch_id == id) + Int(plan.stays.has(id))
+}
+
+// Whether each switch either moves, once, or stays.
+pub spec fn has_one_verdict_each(plan: Plan, survey: Survey) -> Bool {
+  every family in survey.families {
+    every switch in family.switches { verdict_count(plan, switch.id) == 1 }
+  }
+}
+
 fn member_clauses(family: Family, switch: Switch) -> List<Size?> {
   List.filled_by(
     family.members.size,
@@ -142,16 +153,25 @@ fn movable_ids(survey: Survey, choices: Choices, refusals: Map<Size, Text>) -> S
 pub fn decide(survey: Survey, choices: Choices, refusals: Map<Size, Text> = Map()) -> Plan {
   claim every move in result.moves { is_safe(move, survey, choices) }
   claim has_fresh_names(result.moves, survey)
+  claim has_one_verdict_each(result, survey)
 
   movable = movable_ids(survey, choices, refusals)
   var plan = Plan {}, names = Names.new(survey.selectors)
-  for family in survey.families {
+  for f, family in survey.families {
     invariant every move in plan.moves { names.taken.has(move.method) }
     invariant every name in survey.selectors { names.taken.has(name) }
+    invariant every g, other in survey.families {
+      every switch in other.switches { verdict_count(plan, switch.id) == Int(g < f) }
+    }
 
-    for switch in family.switches {
+    for s, switch in family.switches {
       invariant every move in plan.moves { names.taken.has(move.method) }
       invariant every name in survey.selectors { names.taken.has(name) }
+      invariant every g, other in survey.families {
+        every t, each_switch in other.switches {
+          verdict_count(plan, each_switch.id) == Int(g < f or (g == f and t < s))
+        }
+      }
 
       if reason_to_stay(family, switch, choices, refusals) is some(reason) {
         plan.stays[switch.id] = reason

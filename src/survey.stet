@@ -67,6 +67,18 @@ pub data Survey {
   families: List<Family>,
   others: List<Switch>,   // those that have no grid, each with an obstacle that says why
   selectors: List<Text>,  // the unexported names of fields and methods
+} where has_distinct_ids(families)
+
+// A move or a verdict names its switch by id alone.
+fn has_distinct_ids(families: [Family]) -> Bool {
+  every f, family in families {
+    every s, switch in family.switches {
+      (every earlier in 0..s { family.switches[earlier].id != switch.id })
+        and every earlier in 0..f {
+          families[earlier].switches.all(other => other.id != switch.id)
+        }
+    }
+  }
 }
 
 pub fn Survey.has_switch_in(self, function: Str) -> Bool {

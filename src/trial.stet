@@ -66,6 +66,7 @@ pub fn settle(package: Package, survey: Survey, choices: Choices) -> Outcome {
     Package.check(files: result.checked.files) returned _
       and every move in result.plan.moves { plan.is_safe(move, survey, choices) }
       and plan.has_fresh_names(result.plan.moves, survey)
+      and plan.has_one_verdict_each(result.plan, survey)
   }
 
   // The files are those that Go made from exactly the moves in the plan.
