@@ -55,7 +55,7 @@ spec fn is_suitable(family: Family, switch: Switch, choices: Choices) -> Bool {
   is_closed(family, choices) and is_unobstructed(family, switch) and is_chosen(switch, choices)
 }
 
-pub spec fn is_safe(move: Move, survey: Survey, choices: Choices) -> Bool {
+spec fn is_safe(move: Move, survey: Survey, choices: Choices) -> Bool {
   any family in survey.families {
     any switch in family.switches {
       is_suitable(family, switch, choices) and keeps_cases(family, switch, move)
@@ -64,10 +64,30 @@ pub spec fn is_safe(move: Move, survey: Survey, choices: Choices) -> Bool {
 }
 
 // Whether each new method has a name that no other has, and that no field or method had before.
-pub spec fn has_fresh_names(moves: [Move], survey: Survey) -> Bool {
+spec fn has_fresh_names(moves: [Move], survey: Survey) -> Bool {
   every at, move in moves {
     not survey.selectors.has(move.method)
       and every earlier in 0..at { moves[earlier].method != move.method }
+  }
+}
+
+// Whether no switch that moves is inside another that does. Their edits would overlap.
+spec fn are_apart(moves: [Move], survey: Survey) -> Bool {
+  every family in survey.families {
+    every switch in family.switches {
+      every inner in moves {
+        if inner.switch_id == switch.id {
+          every outer in moves { not switch.enclosing.has(outer.switch_id) }
+        }
+      }
+    }
+  }
+}
+
+// Whether nothing but another's move could keep the switch that has this id in place.
+spec fn is_free(id: Size, survey: Survey, choices: Choices, refusals: Map<Size, Text>) -> Bool {
+  not refusals.has(id) and any family in survey.families {
+    any switch in family.switches { switch.id == id and is_suitable(family, switch, choices) }
   }
 }
 
@@ -76,10 +96,17 @@ spec fn verdict_count(plan: Plan, id: Size) -> Int {
 }
 
 // Whether each switch either moves, once, or stays.
-pub spec fn has_one_verdict_each(plan: Plan, survey: Survey) -> Bool {
+spec fn has_one_verdict_each(plan: Plan, survey: Survey) -> Bool {
   every family in survey.families {
     every switch in family.switches { verdict_count(plan, switch.id) == 1 }
   }
+}
+
+pub spec fn is_sound(plan: Plan, survey: Survey, choices: Choices) -> Bool {
+  (every move in plan.moves { is_safe(move, survey, choices) })
+    and has_fresh_names(plan.moves, survey)
+    and are_apart(plan.moves, survey)
+    and has_one_verdict_each(plan, survey)
 }
 
 fn member_clauses(family: Family, switch: Switch) -> List<Size?> {
@@ -139,9 +166,15 @@ fn reason_to_stay(
 }
 
 fn movable_ids(survey: Survey, choices: Choices, refusals: Map<Size, Text>) -> Set<Size> {
+  claim every id: Size { result.has(id) == is_free(id, survey, choices, refusals) }
+
   var ids = Set<Size>()
   for family in survey.families {
+    invariant every id in ids { is_free(id, survey, choices, refusals) }
+
     for switch in family.switches {
+      invariant every id in ids { is_free(id, survey, choices, refusals) }
+
       if reason_to_stay(family, switch, choices, refusals) is none { ids.add(switch.id) }
     }
   }
@@ -149,17 +182,41 @@ fn movable_ids(survey: Survey, choices: Choices, refusals: Map<Size, Text>) -> S
   ids
 }
 
+spec fn is_outermost(id: Size, survey: Survey, movable: Set<Size>) -> Bool {
+  movable.has(id) and every family in survey.families {
+    every switch in family.switches {
+      if switch.id == id {
+        every outer in switch.enclosing { not movable.has(outer) }
+      }
+    }
+  }
+}
+
 // `refusals` has the switches whose moves have been tried and refused, by id.
 pub fn decide(survey: Survey, choices: Choices, refusals: Map<Size, Text> = Map()) -> Plan {
-  claim every move in result.moves { is_safe(move, survey, choices) }
-  claim has_fresh_names(result.moves, survey)
-  claim has_one_verdict_each(result, survey)
+  claim is_sound(result, survey, choices)
+  claim every move in result.moves { not refusals.has(move.switch_id) }
+
+  // Nothing stays without a reason, and the kind of reason that's given is true.
+  claim every family in survey.families {
+    every switch in family.switches {
+      if result.stays.get(switch.id) is some(stay) {
+        match stay {
+          :blocked(_) => not (is_closed(family, choices) and is_unobstructed(family, switch))
+          :refused(_) => refusals.has(switch.id)
+          :not_chosen => not is_chosen(switch, choices)
+          :nested => any id in switch.enclosing { is_free(id, survey, choices, refusals) }
+        }
+      }
+    }
+  }
 
   movable = movable_ids(survey, choices, refusals)
   var plan = Plan {}, names = Names.new(survey.selectors)
   for f, family in survey.families {
     invariant every move in plan.moves { names.taken.has(move.method) }
     invariant every name in survey.selectors { names.taken.has(name) }
+    invariant every move in plan.moves { is_outermost(move.switch_id, survey, movable) }
     invariant every g, other in survey.families {
       every switch in other.switches { verdict_count(plan, switch.id) == Int(g < f) }
     }
@@ -167,6 +224,7 @@ pub fn decide(survey: Survey, choices: Choices, refusals: Map<Size, Text> = Map(
     for s, switch in family.switches {
       invariant every move in plan.moves { names.taken.has(move.method) }
       invariant every name in survey.selectors { names.taken.has(name) }
+      invariant every move in plan.moves { is_outermost(move.switch_id, survey, movable) }
       invariant every g, other in survey.families {
         every t, each_switch in other.switches {
           verdict_count(plan, each_switch.id) == Int(g < f or (g == f and t < s))

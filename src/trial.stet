@@ -62,11 +62,15 @@ fn sift(
 }
 
 pub fn settle(package: Package, survey: Survey, choices: Choices) -> Outcome {
+  claim if succeeds { Package.check(files: result.checked.files) returned _ }
+  claim if succeeds { plan.is_sound(result.plan, survey, choices) }
+
+  // The plan is one that `decide` made, so nothing stays without a reason.
   claim if succeeds {
-    Package.check(files: result.checked.files) returned _
-      and every move in result.plan.moves { plan.is_safe(move, survey, choices) }
-      and plan.has_fresh_names(result.plan.moves, survey)
-      and plan.has_one_verdict_each(result.plan, survey)
+    last plan.decide(facts, chosen, _) returned made
+      and facts == survey
+      and chosen == choices
+      and identical(made, result.plan)
   }
 
   // The files are those that Go made from exactly the moves in the plan.
