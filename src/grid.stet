@@ -1,13 +1,43 @@
 // Draws the grid of which case handles which type in each function.
 import unicode
 import ./dispatch { Held }
+import ./plan { Move }
 import ./survey { Family, Switch }
 
 const page_width = 100
 const column_gap = 2
 
-// Says which case runs, and how it came to match. Cases are counted from 1, without the default.
+// Whether a cell's words stand for the clause `chosen`. Cases are counted from 1, without the
+// default.
+spec fn names_clause(words: [u8], switch: Switch, chosen: Size?) -> Bool {
+  at = chosen else return words == "-"
+  if at >= switch.clauses.size { return false }
+  if switch.clauses[at].patterns.size == 0 { return words == "default" }
+
+  name = "case ".bytes
+    + signed_decimal(switch.clauses[..at].count(clause => clause.patterns.size > 0) + 1)
+  words == name or (name + " ").is_prefix_of(words)
+}
+
+spec fn is_true_cell(words: [u8], switch: Switch, held: Held) -> Bool {
+  every chosen: Size? {
+    if dispatch.go_runs(switch.clauses, held, chosen) { names_clause(words, switch, chosen) }
+  }
+}
+
+// The cells of a switch that moves name the very clauses that its methods are made from.
+pub proof fn cells_match_move(family: Family, switch: Switch, move: Move) {
+  require plan.keeps_cases(family, switch, move)
+  claim names_clause(cell(switch, :nil_value), switch, move.nil_clause)
+  claim every member in 0..family.members.size {
+    names_clause(cell(switch, :member(member)), switch, move.member_clauses[member])
+  }
+}
+
+// Says which case runs, and how it came to match.
 fn cell(switch: Switch, held: Held) -> Text {
+  claim is_true_cell(result, switch, held)
+
   at = dispatch.clause_for(switch.clauses, held) else return "-"
   clause = switch.clauses[at]
   if clause.is_default() { return "default" }

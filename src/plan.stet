@@ -22,7 +22,7 @@ pub type Stay =
 pub data Plan { moves: List<Move> = [], stays: Map<Size, Stay> = Map() }
 
 // Whether each type, and nil, goes on running the clause that Go's switch would have run.
-spec fn keeps_cases(family: Family, switch: Switch, move: Move) -> Bool {
+pub spec fn keeps_cases(family: Family, switch: Switch, move: Move) -> Bool {
   move.switch_id == switch.id
     and move.member_clauses.size == family.members.size
     and dispatch.go_runs(switch.clauses, :nil_value, move.nil_clause)
