@@ -53,41 +53,49 @@ fn cell(switch: Switch, held: Held) -> Text {
   }
 }
 
+// A column's heading, and then its cell for each switch.
+spec fn is_true_column(cells: [Text], family: Family, heading: Str, held: Held) -> Bool {
+  cells.size == family.switches.size + 1
+    and cells[0] == heading
+    and every at, switch in family.switches { is_true_cell(cells[at + 1], switch, held) }
+}
+
 fn column(family: Family, heading: Str, held: Held) -> List<Text> {
+  claim is_true_column(result, family, heading, held)
+
   var cells: List<Text> = [heading]
   for switch in family.switches { cells.push(cell(switch, held)) }
   cells
+}
+
+fn columns_of(family: Family) -> List<List<Text>> {
+  claim result.size == family.members.size + 1
+  claim every member, name in family.members {
+    is_true_column(result[member], family, name, :member(member))
+  }
+
+  claim is_true_column(result[family.members.size], family, "nil", :nil_value)
+
+  var columns = List<List<Text>>()
+  for member, name in family.members { columns.push(column(family, name, :member(member))) }
+  columns.push(column(family, "nil", :nil_value))
+  columns
 }
 
 fn width(cells: [Text]) -> Int {
   (cells.map(text => unicode.display_width(text)).max() else 0) + column_gap
 }
 
-fn side_by_side(labels: [Text], columns: [List<Text>]) -> Text {
-  var rows = List<List<Text>>()
-  for at, label in labels {
-    var row: List<Text> = ["  {label}"]
-    for cells in columns { row.push(cells[at]) }
-    rows.push(row)
-  }
+// Splits the columns into runs that fit on the page beside the labels.
+fn fold(labels: [Text], columns: [List<Text>]) -> List<List<List<Text>>> {
+  claim result.flat_map(run => run) == columns
 
-  unicode.format_table(rows, [])
-}
-
-// Has a row for each switch, and a column for each type and for nil. Columns that don't fit on the
-// page go in another table below.
-pub fn draw(family: Family) -> Text {
-  var labels: List<Text> = [""]
-  for switch in family.switches { labels.push(switch.label()) }
-
-  var columns = List<List<Text>>()
-  for member, name in family.members { columns.push(column(family, name, :member(member))) }
-  columns.push(column(family, "nil", :nil_value))
-
-  var tables = List<Text>(), first = 0, used = width(labels)
+  var runs = List<List<List<Text>>>(), first = 0, used = width(labels)
   for at, cells in columns {
+    invariant first <= at and runs.flat_map(run => run) == columns[..first]
+
     if at > first and used + width(cells) > page_width {
-      tables.push(side_by_side(labels, columns[first..at]))
+      runs.push(copy columns[first..at])
       first = at
       used = width(labels)
     }
@@ -95,6 +103,55 @@ pub fn draw(family: Family) -> Text {
     used += width(cells)
   }
 
-  tables.push(side_by_side(labels, columns[first..]))
-  tables.join("\n")
+  runs.push(copy columns[first..])
+  runs
+}
+
+spec fn is_row(row: [Text], labels: [Text], columns: [List<Text>], at: Int) -> Bool {
+  0 <= at < labels.size
+    and row.size == columns.size + 1
+    and row[0] == "  ".bytes + labels[at].bytes
+    and every index, cells in columns { at < cells.size and row[index + 1] == cells[at] }
+}
+
+fn side_by_side(labels: [Text], columns: [List<Text>]) -> List<List<Text>> {
+  claim result.size == labels.size and every at, row in result { is_row(row, labels, columns, at) }
+
+  var rows = List<List<Text>>()
+  for at, label in labels {
+    invariant rows.size == at and every done, row in rows { is_row(row, labels, columns, done) }
+
+    var row: List<Text> = ["  {label}"]
+    for index, cells in columns {
+      invariant is_row(row, labels, columns[..index], at)
+
+      row.push(cells[at])
+    }
+
+    rows.push(row)
+  }
+
+  rows
+}
+
+fn labels_of(family: Family) -> List<Text> {
+  claim result.size == family.switches.size + 1
+  claim every at, switch in family.switches { result[at + 1] == switch.label() }
+
+  var labels: List<Text> = [""]
+  for switch in family.switches { labels.push(switch.label()) }
+  labels
+}
+
+// Has a row for each switch, and a column for each type and for nil. Columns that don't fit on the
+// page go in another table below.
+pub fn draw(family: Family) -> Text {
+  claim result
+    == fold(labels_of(family), columns_of(family))
+      .map(run => unicode.format_table(side_by_side(labels_of(family), run), []))
+      .join("\n")
+
+  labels = labels_of(family)
+  runs = fold(labels, columns_of(family))
+  runs.map(run => unicode.format_table(side_by_side(labels, run), [])).join("\n")
 }
