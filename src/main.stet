@@ -11,9 +11,23 @@ import ./report
 import ./toolchain
 import ./trial { Checked }
 
-// Only a package that has passed type checking is saved, and only after the user has been told.
-claim before folder.save(_, _, checked) {
-  Package.check(files: checked.files) returned _ and io.write_stdout returned _
+// Only a package that has passed type checking is saved.
+claim before folder.save(_, _, checked) { Package.check(files: checked.files) returned _ }
+
+// The user has been shown the whole report, and what's saved comes from the moves of that report's
+// plan. A run that finishes an earlier one's rewrite makes no moves of its own.
+claim before folder.save(_, sources, checked) {
+  last Package.rewrite(moves: made) returned files
+    and files == checked.files
+    and if sources.is_unfinished() {
+      made.size == 0
+    } else {
+      last report.describe(survey, shown) returned summary
+        and io.write_stdout(summary) returned _
+        and made == shown.moves
+        and last Package.survey returned found
+        and found == survey
+    }
 }
 
 // `go list` only writes to Go's own cache.

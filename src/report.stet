@@ -47,6 +47,8 @@ fn verdicts(family: Family, plan: Plan) -> Text {
 }
 
 fn family_section(family: Family, plan: Plan) -> Text {
+  claim result.contains(grid.draw(family))
+
   types = family.members.size.with_noun("type", "types")
   switches = family.switches.size.with_noun("switch", "switches")
   heading = "{family.name} ({family.at}): {types}, {switches}"
@@ -65,6 +67,8 @@ fn others_section(others: [Switch]) -> Text {
 }
 
 pub fn describe(survey: Survey, plan: Plan) -> Text {
+  claim every family in survey.families { result.contains(grid.draw(family)) }
+
   var sections = survey.families.map(family => family_section(family, plan))
   if not survey.others.is_empty() { sections.push(others_section(survey.others)) }
   if sections.is_empty() { "There are no type switches.\n" } else { sections.join("\n") }
