@@ -30,6 +30,18 @@ claim before folder.save(_, sources, checked) {
     }
 }
 
+// It takes --write, and the plan is sound for the other options as the user gave them.
+claim before folder.save(_, sources, _) {
+  last cli.read<Options>(_, _, _, _, _) returned options
+    and options.write
+    and (sources.is_unfinished()
+      or last report.describe(survey, shown) returned _
+        and plan.is_sound(shown, survey, plan.Choices {
+          trusts_importers: options.trust_importers,
+          only: options.only,
+        }))
+}
+
 // `go list` only writes to Go's own cache.
 claim never uses files except [files.read, io.lock, folder.save, toolchain.list_archives]
 
