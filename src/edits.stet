@@ -14,6 +14,16 @@ pub fn between(before: [File], after: [File]) -> List<Edit> {
     any file in after { file.name == change.name and file.source == change.after }
   }
 
+  claim every change in result {
+    any file in before { file.name == change.name and file.source == change.before }
+  }
+
+  // No file's new text is left out.
+  claim every at, file in after {
+    file.source == before[at].source
+      or any change in result { change.name == file.name and change.after == file.source }
+  }
+
   var changes = List<Edit>()
   for at, file in after {
     if file.source != before[at].source {

@@ -85,6 +85,9 @@ fn replace_file(folder: Path, change: Edit) {
     seen.bytes is some(bytes) and bytes == change.before.bytes and data == change.after.bytes
   }
 
+  claim if succeeds { file_changes.Snapshot.replace_if_unchanged returned _ }
+  claim never uses files except [files.read, file_changes.Snapshot.replace_if_unchanged]
+
   path: Path = "{folder}/{change.name}"
   seen = file_changes.snapshot(path)
   if not (seen.bytes is some(bytes) and bytes == change.before.bytes) {
@@ -111,6 +114,25 @@ fn check_ready(folder: Path, sources: Sources, changes: [Edit]) {
 pub fn save(folder: Path, sources: Sources, checked: Checked) {
   claim before replace_file(_, change) {
     any file in checked.files { file.name == change.name and file.source == change.after }
+  }
+
+  // A file is only replaced if it still has the text that was read, so nobody's edit is lost.
+  claim before replace_file(_, change) {
+    any file in sources.on_disk { file.name == change.name and file.source == change.before }
+  }
+
+  // So that a rewrite can be finished, all of it is in the journal before the first file is
+  // replaced, and the journal stays until the last one has been.
+  claim before replace_file(_, _) {
+    sources.is_unfinished()
+      or last write_journal(_, journal) returned _
+        and journal == edits.between(sources.on_disk, checked.files)
+  }
+
+  claim before remove_journal(_) {
+    every change in edits.between(sources.on_disk, checked.files) {
+      replace_file(_, change) returned _
+    }
   }
 
   claim never uses files except [files.read, replace_file, write_journal, remove_journal]
