@@ -1,0 +1,49 @@
+"""What the scripts that draw Go programs share."""
+import os
+import re
+import subprocess
+import sys
+from collections import namedtuple
+
+# `cells` maps each type, and "nil", to its cell. `stays` is the reason, or None for a move.
+Row = namedtuple("Row", "family cells stays")
+
+
+def seeds(last):
+    """The usual seeds, or those from the command line's first to its last."""
+    first, last = map(int, sys.argv[1:] or [0, last])
+    return range(first, last + 1)
+
+
+def write(folder, files):
+    for name, text in files.items():
+        (folder / name).parent.mkdir(parents=True, exist_ok=True)
+        (folder / name).write_text(text)
+
+
+def run(folder, *command):
+    return subprocess.run(command, cwd=folder, check=True, text=True, stdout=subprocess.PIPE).stdout
+
+
+def transpose(folder, *options):
+    """Runs $PROGRAM, and returns the Row that it printed for each function."""
+    families, cells, stays = {}, {}, {}
+    report = run(folder, os.environ["PROGRAM"], ".", *options)
+    for line in report.split("Other switches\n")[0].splitlines():
+        if heading := re.match(r"(\w+) \(\S+\): ", line):
+            family = heading[1]
+        elif line.startswith("   "):
+            types = line.split()
+        elif row := re.match(r"  (\w+) \(\S+\)  +(.*)", line):
+            families[row[1]] = family
+            cells.setdefault(row[1], {}).update(zip(types, re.split("  +", row[2]), strict=True))
+        elif verdict := re.match(r"  (\w+) \(\S+\) (?:moves to |stays: (.*))", line):
+            stays[verdict[1]] = verdict[2]
+        elif verdict := re.match(r"  All of them stay: (.*)", line):
+            stays.update({function: verdict[1] for function in families if families[function] == family})
+    return {function: Row(families[function], cells[function], stays[function]) for function in cells}
+
+
+def expect_same(folder, before, after):
+    for old, new in zip(before.splitlines(), after.splitlines(), strict=True):
+        assert old == new, f"{folder} printed\n{old}\nand then\n{new}"
