@@ -21,7 +21,8 @@
 - A family is an interface declared at the top level of the package, without type parameters. A
   switch over anything else, such as `any` or `error`, is listed without a grid, and stays.
 - A type is in the grid as `T` or `*T`, whichever the package puts in the interface. If it uses both,
-  the family's switches stay, since Go would give the two the same method.
+  the family's switches stay, since Go would give the two the same method. If it uses neither, it's
+  `T`, unless only `*T` fits, or `*T` is put in an interface that this one extends.
 - An unexported type that is only there to be embedded isn't in the grid, and gets no methods.
 - A family's switches stay if a foreign, local, anonymous or generic type gets into the interface, or
   if a file for another platform has to do with the family.

@@ -52,6 +52,16 @@ test "a type is listed in each form that's used" {
     == ["delay", "*delay", "diversion"]
 }
 
+test "a type that's never put in a family has the form that it has in a wider one" {
+  code = `
+    type minor interface{ disruption }
+    func f(m minor) { switch m.(type) {} }
+    var d disruption = &delay{}
+    `
+  family = fixtures.load(fixtures.files_with(code)).survey().families[0]
+  expect family.members == ["*delay", "diversion"]
+}
+
 test "a base that's only embedded isn't listed" {
   code = `type base struct{}; func (base) isDisruption() {}; type strike struct{ base }`
   expect members_with(code) == ["delay", "diversion", "strike"]

@@ -47,10 +47,24 @@ func (p *Package) findMembers(family *Family) {
 		case !usesValue && !usesPointer && p.isOnlyABase(named):
 		case usesPointer || !family.includes(named):
 			family.members = append(family.members, pointer)
+		case !usesValue && p.entersWider(family, pointer):
+			family.members = append(family.members, pointer)
 		default:
 			family.members = append(family.members, named)
 		}
 	}
+}
+
+// entersWider reports whether the package puts t in another of its interfaces, which every member of
+// this family fits too. A type has to have the same form in both, or it would lose that one's methods.
+func (p *Package) entersWider(family *Family, t types.Type) bool {
+	return slices.ContainsFunc(p.traffic.conversions, func(conversion flow) bool {
+		if !types.Identical(conversion.from, t) {
+			return false
+		}
+		wider := p.ownInterface(conversion.to)
+		return wider != nil && types.Implements(family.named, wider.Underlying().(*types.Interface))
+	})
 }
 
 // concreteTypes lists the types that can be given a method.
