@@ -23,6 +23,8 @@
 - A type is in the grid as `T` or `*T`, whichever the package puts in the interface. If it uses both,
   the family's switches stay, since Go would give the two the same method. If it uses neither, it's
   `T`, unless only `*T` fits, or `*T` is put in an interface that this one extends.
+- In a library, an exported family counts as using each type that its grid shows and importers can
+  name. So another family that those values can get to has the type in that form too.
 - An unexported type that is only there to be embedded isn't in the grid, and gets no methods.
 - A family's switches stay if a foreign, local, anonymous or generic type gets into the interface, or
   if a file for another platform has to do with the family.

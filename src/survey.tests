@@ -62,6 +62,18 @@ test "a type that's never put in a family has the form that it has in a wider on
   expect family.members == ["*delay", "diversion"]
 }
 
+test "what an importer may pass to one family is in the grid of another that it can get to" {
+  code = `
+    type Storm struct{}
+    type Severe interface{ warn() }
+    func (Storm) isDisruption() {}
+    func (*Storm) warn() {}
+    func Warn(s Severe) { switch s.(type) {}; name(s.(disruption)) }
+    `
+  expect members_with(code) == ["delay", "diversion", "*Storm"]
+  expect barriers_with("{code}\nvar d disruption = Storm\{}").has("both_forms Storm")
+}
+
 test "a base that's only embedded isn't listed" {
   code = `type base struct{}; func (base) isDisruption() {}; type strike struct{ base }`
   expect members_with(code) == ["delay", "diversion", "strike"]

@@ -2,7 +2,9 @@
 """Draws families of Go types and switches over them, and rewrites them with $PROGRAM.
 
 Go itself is the reference. Each cell of the grid has to name the clause that Go ran, and the
-program has to print the same afterward. To try more than the usual seeds, pass the first and the last.
+program has to print the same afterward. Each seed makes one package main, and one library that is
+rewritten with --trust-importers and run by an importer. To try more than the usual seeds, pass the
+first and the last.
 """
 import random
 import re
@@ -162,12 +164,19 @@ class World:
         return [f"Take{family.name}({value})" for family, members in self.members.items()
                 for value in ["nil"] + [value for kind, star in members for value in kind.values(star)]]
 
-    def may_stay(self, family, reason):
+    def may_stay(self, family, reason, is_library):
+        is_open = all(method.startswith("Is") for method in family.methods)
         if both := re.match(r"(\w+) is used both as a value and as a pointer", reason):
-            return len({star for members in self.members.values() for kind, star in members if kind.name == both[1]}) == 2
+            stars = {star for members in self.members.values() for kind, star in members if kind.name == both[1]}
+            # An importer may pass a type to each of two families in the form that its grid shows.
+            return len(stars) == 2 or is_library and len(self.families) == 2
         if "is filled from a wider interface" in reason:
-            return len(self.families) == 2 and all(method.startswith("Is") for method in family.methods)
-        return "has no types to put methods on" in reason and not self.members[family]
+            return is_open and len(self.families) == 2
+        if "has no unexported method" in reason:
+            return is_open and is_library
+        # A library may never make its unexported types, and only embed them.
+        made = [kind for kind, _ in self.members[family] if not is_library or kind.name.startswith("Kind")]
+        return "has no types to put methods on" in reason and not made
 
 
 def scatter(rng, package, worlds):
@@ -185,12 +194,12 @@ def check_grid(folder, rows, printed):
         assert re.sub(" (via .*|shared)", "", cell) == clause, f"{folder} ran {line}, but its cell is {cell}"
 
 
-def check_verdicts(folder, rows, worlds):
+def check_verdicts(folder, rows, worlds, is_library):
     for world in worlds:
         for name, family in world.operations.items():
             reason = rows[name].stays
-            assert reason is None or world.may_stay(family, reason), f"{folder}: {name} stays: {reason}"
-    assert sum(row.stays is None for row in rows.values()) > len(rows) * 0.6, f"too few moved in {folder}"
+            assert reason is None or world.may_stay(family, reason, is_library), f"{folder}: {name} stays: {reason}"
+    assert sum(row.stays is None for row in rows.values()) > len(rows) * (0.4 if is_library else 0.6), f"too few moved in {folder}"
 
 
 def check_program(seed):
@@ -204,12 +213,44 @@ def check_program(seed):
     before = run(folder, "go", "run", ".")
     rows = transpose(folder, "--write")
     check_grid(folder, rows, before)
-    check_verdicts(folder, rows, worlds)
+    check_verdicts(folder, rows, worlds, is_library=False)
     expect_same(folder, before, run(folder, "go", "run", "."))
 
     # What was said to move has really gone.
     assert transpose(folder).keys() == {name for name, row in rows.items() if row.stays}, folder
 
 
+def importer_calls(family, forms):
+    """Passes in each type of the grid that an importer can name, and so keeps the user's promise."""
+    yield f"lib.Take{family}(nil)"
+    for form in forms:
+        if form.startswith("*Kind"):
+            yield f"lib.Take{family}(new(lib.{form[1:]})); lib.Take{family}((*lib.{form[1:]})(nil))"
+        elif form.startswith("Kind"):
+            yield f"lib.Take{family}(*new(lib.{form}))"
+
+
+def check_library(seed):
+    folder, rng = Path(f"library{seed}"), random.Random(f"library {seed}")
+    worlds = [World(rng, index) for index in range(WORLDS)]
+    # A library seldom makes all of its own types, so the grid has to guess at the others' forms.
+    own_calls = "\n".join(call for world in worlds for call in world.calls() if rng.random() < 0.1)
+    write(folder, {"go.mod": "module drawn\n\ngo 1.22\n"})
+    write(folder / "lib", scatter(rng, "lib", worlds) | {"run.go": f"package lib\n\nfunc Run() {{\n{own_calls}\n}}\n"})
+
+    rows = transpose(folder / "lib", "--write")
+    assert all(row.stays for row in rows.values()), f"{folder} moved a switch without --trust-importers"
+
+    grids = {row.family: list(row.cells) for row in rows.values()}
+    calls = "\n".join(call for family, forms in grids.items() for call in importer_calls(family, forms))
+    write(folder, {"main.go": f'package main\n\nimport "drawn/lib"\n\nfunc main() {{\nlib.Run()\n{calls}\n}}\n'})
+    before = run(folder, "go", "run", ".")
+    rows = transpose(folder / "lib", "--write", "--trust-importers")
+    check_grid(folder, rows, before)
+    check_verdicts(folder, rows, worlds, is_library=True)
+    expect_same(folder, before, run(folder, "go", "run", "."))
+
+
 for seed in seeds(2):
     check_program(seed)
+    check_library(seed)

@@ -22,13 +22,17 @@ func (p *Package) seals(family *Family) []*types.Func {
 	})
 }
 
+// isVisible reports whether another package can put a value in the family's interface.
+func (p *Package) isVisible(family *Family) bool {
+	return slices.ContainsFunc(p.exposed, func(t types.Type) bool {
+		return types.IsInterface(t) && family.includes(t)
+	})
+}
+
 // outsiders says how another package could make a type that implements the interface, if there's
 // also a way for such a value to come in.
 func (p *Package) outsiders(family *Family) []Finding {
-	isVisible := slices.ContainsFunc(p.exposed, func(t types.Type) bool {
-		return types.IsInterface(t) && family.includes(t)
-	})
-	seals := p.seals(family)
+	isVisible, seals := p.isVisible(family), p.seals(family)
 	switch {
 	case !isVisible && family.assertion == nil:
 		return nil

@@ -34,6 +34,47 @@ func (family *Family) arrivalOf(t types.Type) *flow {
 	return nil
 }
 
+// findAllMembers finds each family's members. An importer may pass in any type that a grid shows, and
+// the package may hand that on to another family, which then has to have it in the same form.
+func (p *Package) findAllMembers(families []*Family) {
+	for {
+		var values, pointers []flow
+		for _, family := range families {
+			family.arrivals, family.members = nil, nil
+			family.findArrivals(p.traffic)
+			p.findMembers(family)
+			for _, member := range p.newlyImportable(family) {
+				passed := flow{member, family.named, declarationOf(member).Pos()}
+				if _, ok := member.(*types.Pointer); ok {
+					pointers = append(pointers, passed)
+				} else {
+					values = append(values, passed)
+				}
+			}
+		}
+		switch {
+		case len(pointers) > 0: // These go first, since a T that was only a guess gives way to *T.
+			p.traffic.conversions = append(p.traffic.conversions, pointers...)
+		case len(values) > 0:
+			p.traffic.conversions = append(p.traffic.conversions, values...)
+		default:
+			return
+		}
+	}
+}
+
+// newlyImportable lists the members that an importer could put in the interface, and that the traffic
+// doesn't yet put there.
+func (p *Package) newlyImportable(family *Family) []types.Type {
+	if !p.isVisible(family) {
+		return nil
+	}
+	return slices.DeleteFunc(slices.Clone(family.members), func(member types.Type) bool {
+		isKnown := func(arrival flow) bool { return arrival.to == family.named && types.Identical(arrival.from, member) }
+		return !slices.Contains(p.exposed, declarationOf(member).Type()) || slices.ContainsFunc(family.arrivals, isKnown)
+	})
+}
+
 // findMembers lists the package's types that implement the family's interface. If T does then so
 // does *T, which a switch treats as another type, so it goes by which of them the code uses.
 func (p *Package) findMembers(family *Family) {

@@ -91,17 +91,18 @@ func (p *Package) takeSurvey() Survey {
 			continue
 		}
 		if families[named] == nil {
-			families[named] = p.newFamily(named)
+			families[named] = &Family{
+				Name: named.Obj().Name(), At: p.at(named.Obj().Pos()),
+				named: named, iface: named.Underlying().(*types.Interface),
+			}
 			survey.Families = append(survey.Families, families[named])
 		}
 		s.family = families[named]
 		s.family.Switches = append(s.family.Switches, s)
-		s.Obstacles = p.findObstacles(s)
-		for _, clause := range clausesOf(s.stmt) {
-			body := p.readClause(s, clause)
-			s.bodies = append(s.bodies, body)
-			s.Clauses = append(s.Clauses, Clause{p.patterns(s.family, clause), body.obstacles})
-		}
+	}
+	p.findAllMembers(survey.Families)
+	for _, family := range survey.Families {
+		p.completeFamily(family)
 	}
 	return survey
 }
@@ -211,18 +212,20 @@ func (p *Package) localTypeInCases(stmt *ast.TypeSwitchStmt) *ast.Ident {
 	return nil
 }
 
-func (p *Package) newFamily(named *types.Named) *Family {
-	family := &Family{
-		Name: named.Obj().Name(), At: p.at(named.Obj().Pos()),
-		named: named, iface: named.Underlying().(*types.Interface),
-	}
-	family.findArrivals(p.traffic)
-	p.findMembers(family)
+// completeFamily adds the facts that depend on a family's members.
+func (p *Package) completeFamily(family *Family) {
 	family.Barriers = p.findBarriers(family)
 	for _, member := range family.members {
 		family.Members = append(family.Members, p.show(member))
 	}
-	return family
+	for _, s := range family.Switches {
+		s.Obstacles = p.findObstacles(s)
+		for _, clause := range clausesOf(s.stmt) {
+			body := p.readClause(s, clause)
+			s.bodies = append(s.bodies, body)
+			s.Clauses = append(s.Clauses, Clause{p.patterns(family, clause), body.obstacles})
+		}
+	}
 }
 
 func (p *Package) patterns(family *Family, clause *ast.CaseClause) []Pattern {
