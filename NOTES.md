@@ -22,7 +22,7 @@
   switch over anything else, such as `any` or `error`, is listed without a grid, and stays.
 - A type is in the grid as `T` or `*T`, whichever the package puts in the interface. If it uses both,
   the family's switches stay, since Go would give the two the same method. If it uses neither, it's
-  `T`, unless only `*T` fits, or `*T` is put in an interface that this one extends.
+  `T`, unless only `*T` fits, or `*T` is put in another of the package's interfaces.
 - In a library, an exported family counts as using each type that its grid shows and importers can
   name. So another family that those values can get to has the type in that form too.
 - An unexported type that is only there to be embedded isn't in the grid, and gets no methods.

@@ -52,7 +52,7 @@ test "a type is listed in each form that's used" {
     == ["delay", "*delay", "diversion"]
 }
 
-test "a type that's never put in a family has the form that it has in a wider one" {
+test "a type that's never put in a family has the form that it has in another" {
   code = `
     type minor interface{ disruption }
     func f(m minor) { switch m.(type) {} }
@@ -60,6 +60,9 @@ test "a type that's never put in a family has the form that it has in a wider on
     `
   family = fixtures.load(fixtures.files_with(code)).survey().families[0]
   expect family.members == ["*delay", "diversion"]
+
+  unrelated = `type late interface{ late() }; func (delay) late() {}; var l late = &delay{}`
+  expect members_with(unrelated) == ["*delay", "diversion"]
 }
 
 test "what an importer may pass to one family is in the grid of another that it can get to" {

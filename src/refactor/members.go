@@ -86,9 +86,7 @@ func (p *Package) findMembers(family *Family) {
 		case usesValue && usesPointer:
 			family.members = append(family.members, named, pointer)
 		case !usesValue && !usesPointer && p.isOnlyABase(named):
-		case usesPointer || !family.includes(named):
-			family.members = append(family.members, pointer)
-		case !usesValue && p.entersWider(family, pointer):
+		case usesPointer || !family.includes(named) || !usesValue && p.entersAnother(pointer):
 			family.members = append(family.members, pointer)
 		default:
 			family.members = append(family.members, named)
@@ -96,15 +94,11 @@ func (p *Package) findMembers(family *Family) {
 	}
 }
 
-// entersWider reports whether the package puts t in another of its interfaces, which every member of
-// this family fits too. A type has to have the same form in both, or it would lose that one's methods.
-func (p *Package) entersWider(family *Family, t types.Type) bool {
+// entersAnother reports whether the package puts t in any of its own interfaces. A family that never
+// gets the type takes that form too, or a method couldn't hand its receiver to the other interface.
+func (p *Package) entersAnother(t types.Type) bool {
 	return slices.ContainsFunc(p.traffic.conversions, func(conversion flow) bool {
-		if !types.Identical(conversion.from, t) {
-			return false
-		}
-		wider := p.ownInterface(conversion.to)
-		return wider != nil && types.Implements(family.named, wider.Underlying().(*types.Interface))
+		return types.Identical(conversion.from, t) && p.ownInterface(conversion.to) != nil
 	})
 }
 
