@@ -29,7 +29,8 @@
 - A family's switches stay if a foreign, local, anonymous or generic type gets into the interface, or
   if a file for another platform has to do with the family.
 - An interface with no unexported method is safe only if no other package can see it, and nothing is
-  asserted to it from a wider one. Nobody can see into package main, unless it has external tests.
+  asserted to it from an interface that doesn't embed it, even one with the same methods. Nobody can
+  see into package main, unless it has external tests.
 - A switch stays if it has a label, or if a clause that would move uses `defer`, `recover`, a local
   type or constant, a dot import, or a variable whose type the package couldn't name. It also stays
   if such a clause jumps out, except by `return`, `break`, or `continue` where the switch ends its loop.

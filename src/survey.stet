@@ -16,7 +16,7 @@ pub table Reason   | message: Str {
   no_family        | "isn't a plain interface of this package, so outside types could reach the switch"
   local_name       | "can only be named inside the function"
   open             | "has no unexported method, so outside types could implement it"
-  asserted         | "is filled from a wider interface, so outside types could reach it"
+  asserted         | "is filled from another interface, so outside types could reach it"
   embeddable       | "is visible to other packages, so outside types could embed it"
   stray            | "gets into the interface, and can't be given a method"
   unbuilt          | "isn't built on this platform, so it could add a type to the family unseen"

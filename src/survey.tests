@@ -128,8 +128,12 @@ test "an open interface is safe only if nothing can bring in another type" {
     `func f(x any) { switch c := x.(type) { case interface{ Coded; error }: name(c) } }`,
     `func as(error, any); func f(e error) { var c Coded; as(e, &c) }`,
     `func as[T any](x any) T { return x.(T) }; var c = as[Coded](1)`,
+    `func foreign() interface{ Code() int }; func f() { name(foreign().(Coded)) }`,
+    `type sub interface{ Coded }; func f(c interface{ Code() int }) { name(c.(sub)) }`,
   )
   expect barriers_in([program(way)]) == ["asserted Coded"]
+  expect barriers_in([program(`type sub interface{ Coded }; func f(c Coded) { name(c.(sub)) }`)])
+    == []
 }
 
 test "a type that can't be given a method is a barrier" {

@@ -170,7 +170,7 @@ class World:
             stars = {star for members in self.members.values() for kind, star in members if kind.name == both[1]}
             # An importer may pass a type to each of two families in the form that its grid shows.
             return len(stars) == 2 or is_library and len(self.families) == 2
-        if "is filled from a wider interface" in reason:
+        if "is filled from another interface" in reason:
             return is_open and len(self.families) == 2
         if "has no unexported method" in reason:
             return is_open and is_library

@@ -8,15 +8,28 @@ import (
 // includes reports whether t has the family's methods.
 func (family *Family) includes(t types.Type) bool { return types.Implements(t, family.iface) }
 
+// isEmbeddedIn reports whether t is the family's interface or embeds it, and so gets its new methods.
+func (family *Family) isEmbeddedIn(t types.Type) bool {
+	iface, ok := t.Underlying().(*types.Interface)
+	return ok && (iface == family.iface || slices.ContainsFunc(slices.Collect(iface.EmbeddedTypes()), family.isEmbeddedIn))
+}
+
+// widens reports whether an assertion can bring in a value that no conversion shows. Without a seal,
+// even an interface that has all the same methods may have been filled by another package.
+func (p *Package) widens(family *Family, assertion flow) bool {
+	return family.includes(assertion.to) && !family.includes(assertion.from) ||
+		family.isEmbeddedIn(assertion.to) && !family.isEmbeddedIn(assertion.from) && len(p.seals(family)) == 0
+}
+
 // findArrivals lists the conversions whose values may end up in the family's interface.
-func (family *Family) findArrivals(traffic *traffic) {
-	for _, assertion := range traffic.assertions {
-		if family.includes(assertion.to) && !family.includes(assertion.from) {
+func (p *Package) findArrivals(family *Family) {
+	for _, assertion := range p.traffic.assertions {
+		if p.widens(family, assertion) {
 			family.assertion = &assertion
 			break
 		}
 	}
-	for _, conversion := range traffic.conversions {
+	for _, conversion := range p.traffic.conversions {
 		isDirect := conversion.to != nil && family.includes(conversion.to)
 		mayFollow := conversion.to == nil || family.assertion != nil
 		if isDirect || mayFollow && family.includes(conversion.from) {
@@ -41,7 +54,7 @@ func (p *Package) findAllMembers(families []*Family) {
 		var values, pointers []flow
 		for _, family := range families {
 			family.arrivals, family.members = nil, nil
-			family.findArrivals(p.traffic)
+			p.findArrivals(family)
 			p.findMembers(family)
 			for _, member := range p.newlyImportable(family) {
 				passed := flow{member, family.named, declarationOf(member).Pos()}

@@ -27,7 +27,7 @@ type Family struct {
 	iface     *types.Interface
 	members   []types.Type
 	arrivals  []flow
-	assertion *flow // the first that can bring in a value from a wider interface, if any
+	assertion *flow // the first that can bring in a value unseen, if any
 }
 
 type Switch struct {

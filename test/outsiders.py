@@ -1,0 +1,201 @@
+#!/usr/bin/env python3
+"""Draws programs that put types from outside the grid into an interface, and runs $PROGRAM on them.
+
+Go itself is the reference. Each switch prints the type that reached it, and it has to stay unless
+that's in its grid. To try more than the usual seeds, pass the first and the last.
+
+Each program has many families. In the templates, # is the family's number, and SEAL is its method.
+"""
+import random
+import re
+from pathlib import Path
+
+from harness import expect_same, run, seeds, transpose, write
+
+WORLDS = 120
+
+# If this moved, a type that embeds Delay would take Delay's case, and not the default.
+FAMILY = """
+type event# interface{ SEAL() }
+type sub# interface{ event# }
+type twin# interface{ SEAL() }
+
+type Delay# struct{}
+type strike# struct{ base# }
+type base# struct{}
+type box#[T any] struct{ Delay# }
+
+func (Delay#) SEAL() {}
+func (base#) SEAL()  {}
+
+func op#(e event#) {
+	fmt.Printf("op#|%T|", e)
+	switch e.(type) {
+	case Delay#:
+		fmt.Println("delay")
+	case strike#:
+		fmt.Println("strike")
+	default:
+		fmt.Println("default")
+	}
+}
+"""
+
+# Another package, whose types can only get into a family that has no unexported method.
+FAR = """
+type Thing# struct{}
+type Coder# interface{ Code#() }
+
+func (Thing#) Code#() {}
+func Named#() Coder# { return Thing#{} }
+func Unnamed#() interface{ Code#() } { return Thing#{} }
+func Any#() any { return Thing#{} }
+func Call#(f func(interface{ Code#() })) { f(Thing#{}) }
+"""
+
+FAR_HELPERS = """
+import "reflect"
+
+func Fill(target, x any) { reflect.ValueOf(target).Elem().Set(reflect.ValueOf(x)) }
+func As[T any](x any) T  { return x.(T) }
+func Pass(x any) any     { return x }
+"""
+
+HELPERS = """
+func same[T any](t T) T { return t }
+func as[T any](x any) T { return x.(T) }
+func address[T any](t T) any { return &t }
+"""
+
+# Each of these makes $y, and comes with its type.
+MEMBERS = [("$y := Delay#{}", "Delay#"), ("$y := strike#{}", "strike#"), ("$y := base#{}", "base#")]
+STRAYS = [
+    ("$y := &Delay#{}", "*Delay#"),
+    ("$y := &strike#{}", "*strike#"),
+    ("$y := address(Delay#{})", "any"),
+    ("type local struct{ Delay# }; $y := local{}", "local"),
+    ("type local struct{ *Delay# }; $y := &local{new(Delay#)}", "*local"),
+    ("type local struct{ event# }; $y := local{Delay#{}}", "local"),
+    ("type local = struct{ strike# }; $y := local{}", "local"),
+    ("$y := struct{ Delay# }{}", "struct{ Delay# }"),
+    ("$y := box#[int]{}", "box#[int]"),
+    ("$y := &box#[Delay#]{}", "*box#[Delay#]"),
+]
+FOREIGNERS = [
+    ("$y := far.Thing#{}", "far.Thing#"),
+    ("$y := far.Named#()", "far.Coder#"),
+    ("$y := far.Unnamed#()", "interface{ SEAL() }"),
+    ("$y := far.Any#()", "any"),
+    ("var $y interface{ SEAL() }; far.Call#(func(c interface{ SEAL() }) { $y = c })", "interface{ SEAL() }"),
+]
+
+# The ways to turn $x, of type $S, into $y, of the interface type $T. The compiler checks these.
+CONVERSIONS = [
+    "var $y $T = $x",
+    "var $y $T; $y = $x",
+    "var $y $T; $y, n$y := $x, 0; _ = n$y",
+    "var $y $T; *(&$y) = $x",
+    "$y := ($T)($x)",
+    "$y := func() $T { return $x }()",
+    "$y := func() (r $T) { defer func() { r = $x }(); return }()",
+    "_, $y := func() (int, $T) { return func() (int, $S) { return 0, $x }() }()",
+    "var _, $y $T = func() ($S, $S) { return $x, $x }()",
+    "$y := func(v $T) $T { return v }($x)",
+    "$y := func(_ int, vs ...$T) $T { return vs[1] }(0, nil, $x)",
+    "$y := func(_ int, vs ...$T) $T { return vs[0] }(func() (int, $S) { return 0, $x }())",
+    "var $y $T; func() { defer func(v $T) { $y = v }($x) }()",
+    "$y := []$T{$x}[0]",
+    "$y := [...]$T{2: $x}[2]",
+    "$y := [][]$T{{$x}}[0][0]",
+    "$y := append([]$T(nil), $x)[0]",
+    "$y := map[int]$T{0: $x}[0]",
+    "var $y $T; for k := range map[$T]bool{$x: true} { $y = k }",
+    "var $y $T; m$y := map[$T]int{}; m$y[$x]++; for k := range m$y { $y = k }",
+    "var $y $T; $y, _ = map[int]$S{0: $x}[0]",
+    "$y := struct{ n int; v $T }{1, $x}.v",
+    "$y := []*struct{ v $T }{{v: $x}}[0].v",
+    "c$y := make(chan $T, 1); c$y <- $x; $y := <-c$y",
+    "c$y := make(chan $T, 1); select { case c$y <- $x: }; $y := <-c$y",
+    "var $y $T; c$y := make(chan $S, 1); c$y <- $x; select { case $y, _ = (<-c$y): }",
+    "var $y $T; for _, $y = range []$S{$x} {}",
+    "var $y $T; for $y = range func(yield func($S) bool) { yield($x) } {}",
+    "$y := same[$T]($x)",
+    "$y := slices.Insert[[]$T, $T](nil, 0, $x)[0]",
+    "var p$y atomic.Pointer[$T]; p$y.Store(new($T)); *p$y.Load() = $x; $y := *p$y.Load()",
+]
+
+# These go by the methods that the value turns out to have.
+ASSERTIONS = [
+    "$y := $x.($T)",
+    "$y, _ := $x.($T)",
+    "var $y $T; switch v := $x.(type) { case $T: $y = v }",
+    "$y := as[$T]($x)",
+    "$y := far.As[$T]($x)",
+    "$y := far.Pass($x).($T)",
+    "var $y $T; far.Fill(&$y, $x)",
+    "var $y $T; func() { defer func() { $y = recover().($T) }(); panic($x) }()",
+    "var v$y atomic.Value; v$y.Store($x); $y := v$y.Load().($T)",
+]
+
+
+def fill_in(template, index, is_sealed):
+    return template.replace("SEAL", "isEvent#" if is_sealed else "Code#").replace("#", str(index))
+
+
+def draw_route(rng, start, is_sealed):
+    """The statements that take a value through up to two other interfaces, and then to the switch."""
+    interfaces = ["event#", "sub#", "twin#", "interface{ SEAL() }", "any"] + ([] if is_sealed else ["far.Coder#"])
+    statement, source = start
+    statements = [statement.replace("$y", "x0")]
+    stops = rng.choices(interfaces, k=rng.choice([0, 1, 1, 2])) + ["event#"]
+    for step, target in enumerate(stops):
+        is_assertion = source in interfaces and (source == "any" or rng.random() < 0.5)
+        statement = rng.choice(ASSERTIONS if is_assertion else CONVERSIONS)
+        if is_assertion and source != "any" and rng.random() < 0.5:
+            statement = rng.choice([way for way in ASSERTIONS if "$x.(" in way])  # These skip `any`.
+        for blank, text in {"$x": f"x{step}", "$y": f"x{step + 1}", "$S": source, "$T": target}.items():
+            statement = statement.replace(blank, text)
+        statements.append(statement)
+        source = target
+    return "\n".join(statements + [f"op#(x{len(stops)})"])
+
+
+def check(folder, package, routes, controls, share_to_move):
+    """`routes` says how each switch is reached. No outside type gets to those in `controls`."""
+    before = run(folder, "go", "run", ".")
+    rows = transpose(folder / package, "--write")
+    reached = dict(line.split("|")[:2] for line in before.splitlines())
+    assert reached.keys() == routes.keys(), f"{folder} didn't reach every switch"
+    for function, held in reached.items():
+        is_in_grid = re.sub(r"^(\*?)(main|lib)\.|[<>]", r"\1", held) in rows[function].cells
+        assert is_in_grid or rows[function].stays, f"{folder}: {function} moved, but {held} got in by\n{routes[function]}"
+        assert function in controls or rows[function].stays, f"{folder}: {function} moved, in spite of\n{routes[function]}"
+    moved = [function for function in controls if not rows[function].stays]
+    assert len(moved) >= len(controls) * share_to_move > 0, f"{folder} moved only {moved} of {controls}"
+    expect_same(folder, before, run(folder, "go", "run", "."))
+
+
+def check_program(seed):
+    folder, rng = Path(f"program{seed}"), random.Random(seed)
+    code, far, routes, controls = "", "", {}, []
+    for index in range(WORLDS):
+        starts = rng.choices([MEMBERS, STRAYS, FOREIGNERS], [2, 4, 2])[0]
+        is_sealed = starts is not FOREIGNERS and rng.random() < 0.7
+        route = fill_in(draw_route(rng, rng.choice(starts), is_sealed), index, is_sealed)
+        code += fill_in(FAMILY, index, is_sealed) + f"\nfunc init() {{\n{route}\n}}\n"
+        far += fill_in(FAR, index, is_sealed)
+        routes[f"op{index}"] = route
+        if starts is MEMBERS:
+            controls.append(f"op{index}")
+    imports = 'import (\n"fmt"\n"slices"\n"sync/atomic"\n\n"drawn/far"\n)\n\nvar _, _ = slices.Max[[]int], atomic.AddInt32\n'
+    write(folder, {
+        "go.mod": "module drawn\n\ngo 1.23\n",
+        "main.go": f"package main\n\n{imports}{HELPERS}{code}\nfunc main() {{}}\n",
+        "far/far.go": f"package far\n{FAR_HELPERS}{far}",
+    })
+    # Some routes look as if they could carry more than they do, so not every control can move.
+    check(folder, ".", routes, controls, share_to_move=0.3)
+
+
+for seed in seeds(3):
+    check_program(seed)
