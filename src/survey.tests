@@ -102,6 +102,10 @@ test "a sealed family is closed until other packages can get at a type that has 
     `type queue struct{ In chan disruption }; func New() *queue`,
     `type inner struct{}; func (inner) Add(disruption) {}; type Outer struct{ inner }`,
     `func Report[T disruption](t T) {}`,
+    `func Report[T disruption]() {}`,
+    `func Report[S ~[]T, T disruption](s S) {}`,
+    `func Report[S ~[]disruption](s S) {}`,
+    `type Queue[T disruption] struct{ items []T }`,
     `func Report(x any) { name(x.(disruption)) }`,
   )
   expect barriers_with("type Storm struct\{ delay }; {door}") == ["embeddable Storm"]

@@ -2,7 +2,8 @@
 """Draws programs that put types from outside the grid into an interface, and runs $PROGRAM on them.
 
 Go itself is the reference. Each switch prints the type that reached it, and it has to stay unless
-that's in its grid. To try more than the usual seeds, pass the first and the last.
+that's in its grid. Each seed makes one package main, which brings those types in itself, and one
+library, whose importer does. To try more than the usual seeds, pass the first and the last.
 
 Each program has many families. In the templates, # is the family's number, and SEAL is its method.
 """
@@ -137,6 +138,62 @@ ASSERTIONS = [
     "var v$y atomic.Value; v$y.Store($x); $y := v$y.Load().($T)",
 ]
 
+# What a library exports that lets an importer make an outside type, and the importer's code for $y.
+HANDLES = [
+    ("type Late# struct{ late# }", "type mine struct{ lib.Late# }; $y := mine{}"),
+    ("type Late# struct{ *late# }", "$y := &struct{ lib.Late# }{}"),
+    ("type Late# = late#", "type mine struct{ *lib.Late# }; $y := mine{}"),
+    ("type Late#[T any] struct{ late# }", "$y := lib.Late#[int]{}"),
+    ("type Event# = event#", "type mine struct{ lib.Event# }; $y := mine{}"),
+    ("type Event# interface{ event# }", "type mine struct{ lib.Event# }; $y := mine{}"),
+    ("type Sealed# interface{ SEAL() }", "type mine struct{ lib.Sealed# }; $y := mine{}"),
+    ("var Sample# late#", "$y := &lib.Sample#"),
+    ("func New#() (l late#) { return }", "v := lib.New#(); $y := &v"),
+    ("var Samples# = make([]late#, 1)", "$y := &lib.Samples#[0]"),
+    ("var Sample# struct{ late# }", "$y := lib.Sample#"),
+    ("type shelf# struct{ Top late# }; var Shelf# shelf#", "$y := &lib.Shelf#.Top"),
+    ("func Each#(yield func(late#) bool) { yield(late#{}) }", "$y := first(lib.Each#)"),
+    ("func Two#[S interface{ [2]late# }]() (s S) { return }", "v := lib.Two#(); $y := &v[0]"),
+]
+
+# What lets an importer pass $y in. In these, $I is the interface that takes it, and $E is e as an event.
+DOORS = [
+    ("func Door#(e $I) { op#($E) }", "lib.Door#($y)"),
+    ("func Door#(es ...$I) { e := es[0]; op#($E) }", "lib.Door#($y)"),
+    ("var Door# = func(e $I) { op#($E) }", "lib.Door#($y)"),
+    ("var In# $I; func Go#() { e := In#; op#($E) }", "lib.In# = $y; lib.Go#()"),
+    ("var In# []$I; func Go#() { e := In#[0]; op#($E) }", "lib.In# = append(lib.In#, $y); lib.Go#()"),
+    ("var In# = map[$I]bool{}; func Go#() { for e := range In# { op#($E) } }", "lib.In#[$y] = true; lib.Go#()"),
+    ("var in# = make(chan $I, 1); func In#() chan<- $I { return in# }; func Go#() { e := <-in#; op#($E) }",
+     "lib.In#() <- $y; lib.Go#()"),
+    ("var in# $I; func In#() *$I { return &in# }; func Go#() { e := in#; op#($E) }", "*lib.In#() = $y; lib.Go#()"),
+    ("type Desk# struct{ In $I }; func (d Desk#) Go() { e := d.In; op#($E) }", "lib.Desk#{In: $y}.Go()"),
+    ("type desk# struct{}; func (*desk#) Door(e $I) { op#($E) }; func Open#() *desk# { return nil }",
+     "lib.Open#().Door($y)"),
+    ("type desk# struct{}; func (desk#) Door(e $I) { op#($E) }; type Desk# struct{ desk# }", "lib.Desk#{}.Door($y)"),
+    ("type desk# struct{}; func (desk#) Door(e $I) { op#($E) }; var Desk# interface{ Door($I) } = desk#{}",
+     "lib.Desk#.Door($y)"),
+    ("type desk#[T any] struct{ Door func(T) }; var Desk# = desk#[$I]{func(e $I) { op#($E) }}", "lib.Desk#.Door($y)"),
+    ("func Door#[T $I](e T) { op#($E) }", "lib.Door#($y)"),
+    ("func Door#[T $I](es []T) { e := es[0]; op#($E) }", "lib.Door#(list($y))"),
+    ("func Door#[S ~[]T, T $I](es S) { e := es[0]; op#($E) }", "lib.Door#(list($y))"),
+    ("func Door#[P ~*T, T $I](p P) { e := *p; op#($E) }", "lib.Door#(&$y)"),
+    ("func Door#[T $I]() { var e T; op#($E) }", "lib.Door#[mine](); _ = $y"),
+    ("type Desk#[T $I] struct{ in T }; func (d Desk#[T]) Go() { e := d.in; op#($E) }", "lib.Desk#[mine]{}.Go(); _ = $y"),
+]
+
+# The interfaces that a door may take, and how the library gets an event from each.
+INLETS = [("event#", "e"), ("sub#", "e"), ("twin#", "any(e).(event#)"), ("interface{ SEAL() }", "any(e).(event#)"),
+          ("any", "any(e).(event#)")]
+
+IMPORTER_HELPERS = """
+func list[T any](t T) []T { return []T{t} }
+func first[T any](each func(func(T) bool)) (found *T) {
+	each(func(t T) bool { found = &t; return false })
+	return
+}
+"""
+
 
 def fill_in(template, index, is_sealed):
     return template.replace("SEAL", "isEvent#" if is_sealed else "Code#").replace("#", str(index))
@@ -197,5 +254,28 @@ def check_program(seed):
     check(folder, ".", routes, controls, share_to_move=0.3)
 
 
+def check_library(seed):
+    folder, rng = Path(f"library{seed}"), random.Random(f"library {seed}")
+    code, calls, routes, controls = "", "", {}, []
+    for index in range(WORLDS):
+        (door, enter), (inlet, event) = rng.choice(DOORS), rng.choice(INLETS)
+        handle, make = rng.choice([each for each in HANDLES if "mine" in each[1] or "mine" not in enter])
+        exports = [handle, door.replace("$I", inlet).replace("$E", event)]
+        route = f"{make}\n{enter}".replace("$y", "y")
+        if rng.random() < 0.2:  # With no handle, an importer has nothing to pass in.
+            exports, route = [exports[1], "func Run#() { op#(late#{}) }"], "lib.Run#()"
+            controls.append(f"op{index}")
+        code += fill_in("\n".join([FAMILY.replace("Delay#", "late#")] + exports), index, is_sealed=True)
+        calls += fill_in(f"\nfunc init() {{\n{route}\n}}\n", index, is_sealed=True)
+        routes[f"op{index}"] = fill_in("\n".join(exports + [route]), index, is_sealed=True)
+    write(folder, {
+        "go.mod": "module drawn\n\ngo 1.23\n",
+        "lib/lib.go": f'package lib\n\nimport "fmt"\n{code}\n',
+        "main.go": f'package main\n\nimport "drawn/lib"\n{IMPORTER_HELPERS}{calls}\nfunc main() {{}}\n',
+    })
+    check(folder, "lib", routes, controls, share_to_move=1)
+
+
 for seed in seeds(3):
     check_program(seed)
+    check_library(seed)

@@ -79,6 +79,12 @@ func (p *Package) findExposed() []types.Type {
 		for part, owner := range partsOf(exposed[i]) {
 			expose(part, owner)
 		}
+		// An importer chooses the type arguments, even those that no parameter or field shows.
+		if generic, ok := exposed[i].(interface{ TypeParams() *types.TypeParamList }); ok {
+			for parameter := range generic.TypeParams().TypeParams() {
+				expose(parameter, nil)
+			}
+		}
 		switch t := exposed[i].(type) {
 		case *types.Alias:
 			expose(t.Rhs(), nil)

@@ -39,6 +39,10 @@ func partsOf(t types.Type) iter.Seq2[types.Type, types.Object] {
 			for embedded := range t.EmbeddedTypes() {
 				part(embedded, nil)
 			}
+		case *types.Union:
+			for term := range t.Terms() {
+				part(term.Type(), nil)
+			}
 		}
 	}
 }
