@@ -159,6 +159,20 @@ test "a file for another platform is a barrier if it has to do with the family" 
   expect barriers_in(files + [fixtures.file("a_plan9.go", code)]) == ["unbuilt a_plan9.go"]
 }
 
+test "a file for another platform can also get at the family through a method" {
+  board = `
+    type board struct{}
+    func (board) first() delay { return delay{} }
+    func (board) show(d disruption) { name(d) }
+    func (board) clear() {}
+    `
+  files = fixtures.files_with("{a_switch}\n{board}")
+  expect barriers_in(files + [fixtures.file("a_plan9.go", `func f(b board) { b.clear() }`)]) == []
+
+  pointer = fixtures.file("a_plan9.go", `func f(b board) { d := b.first(); b.show(&d) }`)
+  expect barriers_in(files + [pointer]) == ["unbuilt a_plan9.go"]
+}
+
 test "an interface that we can't add to is a barrier" {
   header = each("// Code generated by hand. DO NOT EDIT.", "//go:build !plan9")
   var files = fixtures.files_with(a_switch)

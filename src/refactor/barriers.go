@@ -132,7 +132,7 @@ func (p *Package) unbuiltUses(family *Family) []Finding {
 		methods = slices.Collect(family.iface.Methods())
 	}
 	concerns := func(name string) bool {
-		if object := p.types.Scope().Lookup(name); object != nil {
+		for _, object := range p.meanings[name] {
 			for t := range reachableTypes(object.Type()) {
 				if named, ok := t.(*types.Named); ok && named.Obj().Pkg() == p.types &&
 					(family.includes(t) || family.includes(types.NewPointer(t))) {
@@ -148,6 +148,20 @@ func (p *Package) unbuiltUses(family *Family) []Finding {
 		}
 	}
 	return nil
+}
+
+// findMeanings lists what each name could stand for in a file that we can't type-check: something at
+// the top level, or any type's method.
+func (p *Package) findMeanings() map[string][]types.Object {
+	meanings := map[string][]types.Object{}
+	for _, object := range p.info.Defs {
+		function, _ := object.(*types.Func)
+		isMethod := function != nil && function.Signature().Recv() != nil
+		if isMethod || object != nil && p.isTopLevel(object) {
+			meanings[object.Name()] = append(meanings[object.Name()], object)
+		}
+	}
+	return meanings
 }
 
 func identifiersIn(source string) []string {

@@ -43,6 +43,7 @@ type Package struct {
 	traffic  *traffic
 	embedded []*types.Var
 	exposed  []types.Type
+	meanings map[string][]types.Object
 }
 
 type source struct {

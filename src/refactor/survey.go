@@ -76,6 +76,7 @@ func (p *Package) Survey() Survey { return p.survey }
 func (p *Package) takeSurvey() Survey {
 	p.switches = p.findSwitches()
 	p.traffic, p.embedded, p.exposed = p.findTraffic(), p.findEmbeddedFields(), p.findExposed()
+	p.meanings = p.findMeanings()
 	survey := Survey{Selectors: p.findSelectors()}
 	families := map[*types.Named]*Family{}
 	for _, s := range p.switches {
