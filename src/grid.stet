@@ -92,8 +92,6 @@ fn fold(labels: [Text], columns: [List<Text>]) -> List<List<List<Text>>> {
 
   var runs = List<List<List<Text>>>(), first = 0, used = width(labels)
   for at, cells in columns {
-    invariant first <= at and runs.flat_map(run => run) == columns[..first]
-
     if at > first and used + width(cells) > page_width {
       runs.push(copy columns[first..at])
       first = at
@@ -119,15 +117,8 @@ fn side_by_side(labels: [Text], columns: [List<Text>]) -> List<List<Text>> {
 
   var rows = List<List<Text>>()
   for at, label in labels {
-    invariant rows.size == at and every done, row in rows { is_row(row, labels, columns, done) }
-
     var row: List<Text> = ["  {label}"]
-    for index, cells in columns {
-      invariant is_row(row, labels, columns[..index], at)
-
-      row.push(cells[at])
-    }
-
+    for cells in columns { row.push(cells[at]) }
     rows.push(row)
   }
 

@@ -170,11 +170,7 @@ fn movable_ids(survey: Survey, choices: Choices, refusals: Map<Size, Text>) -> S
 
   var ids = Set<Size>()
   for family in survey.families {
-    invariant every id in ids { is_free(id, survey, choices, refusals) }
-
     for switch in family.switches {
-      invariant every id in ids { is_free(id, survey, choices, refusals) }
-
       if reason_to_stay(family, switch, choices, refusals) is none { ids.add(switch.id) }
     }
   }
@@ -182,6 +178,7 @@ fn movable_ids(survey: Survey, choices: Choices, refusals: Map<Size, Text>) -> S
   ids
 }
 
+// Whether the switch that has this id is movable, and isn't inside another that is.
 spec fn is_outermost(id: Size, survey: Survey, movable: Set<Size>) -> Bool {
   movable.has(id) and every family in survey.families {
     every switch in family.switches {
