@@ -135,6 +135,7 @@ pub fn save(folder: Path, sources: Sources, checked: Checked) {
     }
   }
 
+  claim if succeeds { remove_journal returned _ }
   claim never uses files except [files.read, replace_file, write_journal, remove_journal]
 
   changes = edits.between(sources.on_disk, checked.files)
