@@ -55,23 +55,48 @@ a rewrite is cut short, run it again with `--write` to finish it.
 
 ## What's proved
 
-Go finds the facts: a family's types, what each case matches, and the ways in for other types.
-Given those facts:
+Go finds the facts: a family's types, what each case matches, the ways in for other types, what
+ties a clause to its function, which switches are inside which, and the names in use. The proofs
+take those as given, and stop where the moves are handed to Go to be written.
 
-- A move gives each type the first case that matches it, or else the default, or else nothing. nil
-  gets only `case nil` or the default.
-- No switch moves if Go found a way in for another type, apart from embedding when you pass
-  `--trust-importers`.
-- Whatever replaces a source file is that file's text in a package that Go's type check has
-  accepted. None is replaced without `--write`.
+- **Cases.** A move gives each type the first case that matches it, or else the default, or else
+  nothing. nil gets only `case nil` or the default.
+- **What stays.** No switch moves if Go found a way in for another type, apart from embedding when
+  you pass `--trust-importers`. Nor does one that `--only` leaves out, that's inside another that
+  moves, or that has an obstacle, such as `defer`, in itself or in a clause that some type takes.
+- **What moves.** Each switch in a grid either moves, once, or stays. It stays only for one of those
+  reasons, because it's inside a switch that has none of them, or because the trial gave it up.
+- **Names.** No two new methods have the same name, or one that Go found on a field or a method.
+- **The grid.** Each cell names the clause that Go would run, which is the one that a move uses. It's
+  in its type's column and its switch's row, and no column is left out. Lining the cells up as text,
+  and the words "shared" and "via", are only tested.
+- **Before writing.** No file is replaced without `--write`, or until the report, with every grid, has
+  been written to standard output. The new text is what Go made from exactly that report's plan, and
+  Go's type check has accepted it. A run that finishes a rewrite that was cut short shows no grid. It
+  makes no moves of its own, and its text is type-checked too.
+- **Writing.** A file is replaced only if it's just been seen to have the text that was first read. A
+  new rewrite is journaled before the first file is replaced, and neither is the journal removed nor
+  does the save succeed until the last one has been.
 
 ## What's only tested, or checked as it runs
 
 All the Go code is only tested: finding the facts, writing the methods from the moves, and running
-the type check. test/differential.py rewrites random programs, and checks that each prints the same
-afterward. The grid, that suitable switches do move, and recovery from a kill, a full disk or a power
-cut are only tested too. Each run checks that the package's variables are initialized in the same
-order, and that no file has changed since it was read.
+the type check. Three scripts draw programs for it, and take Go itself as the reference. Each checks
+that a program prints the same after its rewrite.
+
+- test/differential.py draws the code in the clauses, over one fixed family.
+- test/families.py draws the families, with simpler clauses: receivers, embedding, and two families
+  that share types. It checks cells of the printed grid against the clauses that ran. It also runs an
+  importer against a library that's rewritten with `--trust-importers`.
+- test/outsiders.py draws ways for a type outside the grid to reach a switch, from the package, its
+  imports or an importer, and checks that the switch stays. It combines steps from a list, so it can't
+  find a way in that's made of others.
+
+Also only tested are which moves the trial gives up, the wording of the verdicts, the diff, files for
+other platforms, and recovery from a kill, a full disk or a power cut. Each run checks that the
+package's variables are initialized in the same order, that no file has changed since it was read,
+and that Go gave each switch in a grid an id of its own.
 
 It can't see what reflection or `unsafe` puts in an interface, apart from a pointer that's handed
-over as to `errors.As`. Stack traces and `runtime.Caller` will show the new methods.
+over as to `errors.As`. Stack traces and `runtime.Caller` will show the new methods. An editor's save
+in the instant between the last look at a file and its replacement could be lost.
