@@ -64,8 +64,9 @@ take those as given, and stop where the moves are handed to Go to be written.
 - **What stays.** No switch moves if Go found a way in for another type, apart from embedding when
   you pass `--trust-importers`. Nor does one that `--only` leaves out, that's inside another that
   moves, or that has an obstacle, such as `defer`, in itself or in a clause that some type takes.
-- **What moves.** Each switch in a grid either moves, once, or stays. It stays only for one of those
-  reasons, because it's inside a switch that has none of them, or because the trial gave it up.
+- **What moves.** Each switch in a grid either moves, once, or stays. It stays only for a way in,
+  an obstacle or `--only`, because it's inside a switch that's free to move, or because its move was
+  given up. That a move is given up only if Go's checks refuse it is just tested.
 - **Names.** No two new methods have the same name, or one that Go found on a field or a method.
 - **The grid.** Each cell names the clause that Go would run, which is the one that a move uses. It's
   in its type's column and its switch's row, and no column is left out. Lining the cells up as text,
@@ -92,10 +93,10 @@ that a program prints the same after its rewrite.
   imports or an importer, and checks that the switch stays. It combines steps from a list, so it can't
   find a way in that's made of others.
 
-Also only tested are which moves the trial gives up, the wording of the verdicts, the diff, files for
-other platforms, and recovery from a kill, a full disk or a power cut. Each run checks that the
-package's variables are initialized in the same order, that no file has changed since it was read,
-and that Go gave each switch in a grid an id of its own.
+Also only tested are the wording of the verdicts, the diff, files for other platforms, and recovery
+from a kill, a full disk or a power cut. Each run checks that the package's variables are initialized
+in the same order, that no file has changed since it was read, and that Go gave each switch in a grid
+an id of its own.
 
 It can't see what reflection or `unsafe` puts in an interface, apart from a pointer that's handed
 over as to `errors.As`. Stack traces and `runtime.Caller` will show the new methods. An editor's save
