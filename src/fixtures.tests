@@ -16,3 +16,8 @@ pub fn file(name: Str, code: Str) -> File { File { name, source: "package ops\n\
 pub fn files_with(code: Str) -> List<File> { [file("kinds.go", disruptions), file("ops.go", code)] }
 
 pub fn load(files: [File]) -> Package { Package.load(files, Surroundings {}) }
+
+// A file that's only in the builds that meet the constraint.
+pub fn file_for(constraint: Str, name: Str, code: Str) -> File {
+  File { name, source: "//go:build {constraint}\n\n{file(name, code).source}" }
+}

@@ -173,6 +173,17 @@ test "a file for another platform can also get at the family through a method" {
   expect barriers_in(files + [pointer]) == ["unbuilt a_plan9.go"]
 }
 
+test "a file for another platform can also get at the family through aliases" {
+  files = fixtures.files_with("{a_switch}\ntype late = delay; type event = disruption; var e event")
+  pointer = fixtures.file("a_plan9.go", `func init() { e = &late{} }`)
+  expect barriers_in(files + [pointer]) == ["unbuilt a_plan9.go"]
+}
+
+test "an external test for another platform can see into package main" {
+  outside_test = golang.File { name: "a_plan9_test.go", source: "package main_test" }
+  expect barriers_in([program(""), outside_test]) == ["open Coded"]
+}
+
 test "an interface that we can't add to is a barrier" {
   header = each("// Code generated by hand. DO NOT EDIT.", "//go:build !plan9")
   var files = fixtures.files_with(a_switch)

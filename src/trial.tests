@@ -70,3 +70,54 @@ test "exactly the moves that are at fault are given up" (faults: [Bool; 5]) {
 
   expect moved_ids(settled(fixtures.files_with(code))) == expected
 }
+
+const rebooking = `
+  type base struct{}
+  type strike struct{ base }
+  func (strike) isDisruption() {}
+  func rebooks(d disruption) bool { switch d.(type) { case rebookable: return true }; return false }
+  `
+
+const rebookable = `type rebookable interface{ rebook() }`
+
+test "a switch stays if a type only matches one of its cases in some builds" {
+  files = fixtures.files_with("{rebooking}\n{rebookable}\n{fine}")
+  method = each(
+    fixtures.file("ops_test.go", `func (delay) rebook() {}`),
+    fixtures.file_for("!lean", "full.go", `func (delay) rebook() {}`),
+    fixtures.file("ops_plan9.go", `func (base) rebook() {}`),
+  )
+  expect moved_ids(settled(files)) == [0, 1]
+  expect moved_ids(settled(files + [method])) == [1]
+}
+
+test "a switch stays if one of its cases is another interface in another build" {
+  files = fixtures.files_with("{rebooking}\n{fine}") + [
+    fixtures.file_for("!plan9", "usual.go", rebookable),
+    fixtures.file_for("plan9", "other.go", `type rebookable interface{}`),
+  ]
+  expect moved_ids(settled(files)) == [1]
+}
+
+test "a switch stays if a clause uses a variable that has another type in another build" {
+  code = `func f(d disruption) { h := open(); switch d.(type) { case delay: println(h) } }`
+  files = fixtures.files_with("{code}\n{fine}")
+    + [fixtures.file_for("!plan9", "usual.go", `func open() int`)]
+  other = each(`func open() string`, `import "syscall"; func open() syscall.Note`)
+  expect moved_ids(settled(files + [fixtures.file("ops_plan9.go", other)])) == [1]
+  expect moved_ids(settled(files + [fixtures.file("ops_plan9.go", `func open() int`)])) == [0, 1]
+
+  // With no `open` at all, there's no such build to break.
+  expect moved_ids(settled(files)) == [0, 1]
+}
+
+test "a move is given up if another build would read a variable before it's set" {
+  code = `
+    var rate = lookUp()
+    func lookUp() int { return 7 }
+    func usualCost() int { return cost(delay{}) }
+    func cost(d disruption) int { switch d.(type) { case delay: return rate }; return 0 }
+    `
+  other = fixtures.file("a_plan9.go", `var first = usualCost()`)
+  expect moved_ids(settled([other] + fixtures.files_with("{code}\n{fine}"))) == [1]
+}
