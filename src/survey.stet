@@ -20,6 +20,9 @@ pub table Reason   | message: Str {
   embeddable       | "is visible to other packages, so outside types could embed it"
   stray            | "gets into the interface, and can't be given a method"
   unbuilt          | "isn't built on this platform, so it could add a type to the family unseen"
+  many_builds      | "can be built in too many ways to check them all"
+  varying_case     | "doesn't match the same types in every build, counting tests, tags and platforms"
+  varying_type     | "doesn't have the same type in every build"
   both_forms       | "is used both as a value and as a pointer, and the two would share one method"
   fixed_file       | "is generated, or is only part of some builds"
   borrowed_methods | "has no list of methods of its own to add to"

@@ -121,3 +121,30 @@ test "a move is given up if another build would read a variable before it's set"
   other = fixtures.file("a_plan9.go", `var first = usualCost()`)
   expect moved_ids(settled([other] + fixtures.files_with("{code}\n{fine}"))) == [1]
 }
+
+test "a move is given up if another build would no longer compile" {
+  code = `
+    func blank() [size]int
+    func f(d disruption) [size]int { switch d.(type) { default: return blank() } }
+    `
+  files = fixtures.files_with("{code}\n{fine}") + [
+    fixtures.file_for("!wide", "usual.go", `const size = 4`),
+    fixtures.file_for("wide", "other.go", `const size = 8`),
+  ]
+  expect moved_ids(settled(files)) == [1]
+}
+
+test "another build is no obstacle just because it can't be checked in full" {
+  code =
+    each(`import "syscall"; var note syscall.Note`, `import "C"; var n C.int`, `func broken( {`)
+  files = fixtures.files_with(fine) + [fixtures.file("ops_plan9.go", code)]
+  expect moved_ids(settled(files)) == [0]
+}
+
+test "switches stay if there are too many builds to check" {
+  tagged = List.filled_by(9, n => fixtures.file_for("tag{n}", "tag{n}.go", ""))
+  expect moved_ids(settled(fixtures.files_with(fine) + tagged[..6])) == [0]
+  expect settled(fixtures.files_with(fine) + tagged[..each(7, 9)]).plan.stays.get(0)
+      is some(:blocked(found))
+    and found.reason is :many_builds
+}

@@ -124,7 +124,7 @@ func (p *Package) strays(family *Family) []Finding {
 	return nil
 }
 
-// unbuiltUses finds a file for another platform that has to do with the family. We can't type-check
+// unbuiltUses finds a file for another platform that has to do with the family. We don't survey
 // such a file, so it might declare another member.
 func (p *Package) unbuiltUses(family *Family) []Finding {
 	methods := p.seals(family)
@@ -150,7 +150,7 @@ func (p *Package) unbuiltUses(family *Family) []Finding {
 	return nil
 }
 
-// findMeanings lists what each name could stand for in a file that we can't type-check: something at
+// findMeanings lists what each name could stand for in a file that we don't survey: something at
 // the top level, or any type's method.
 func (p *Package) findMeanings() map[string][]types.Object {
 	meanings := map[string][]types.Object{}
@@ -209,13 +209,19 @@ func (s *source) isFixed() bool { return ast.IsGenerated(s.syntax) || s.isConstr
 
 func (s *source) isConstrained() bool {
 	isBuiltAnywhere, _ := builds(build.Context{GOOS: "none", GOARCH: "none"}, s.File)
-	return !isBuiltAnywhere || slices.ContainsFunc(s.syntax.Comments, func(group *ast.CommentGroup) bool {
-		return group.Pos() < s.syntax.Package && slices.ContainsFunc(group.List, isConstraint)
-	})
+	return !isBuiltAnywhere || len(s.constraints()) > 0
 }
 
-func isConstraint(comment *ast.Comment) bool {
-	return constraint.IsGoBuild(comment.Text) || constraint.IsPlusBuild(comment.Text)
+func (s *source) constraints() []string {
+	var found []string
+	for _, group := range s.commentsBetween(s.syntax.FileStart, s.syntax.Package) {
+		for _, comment := range group.List {
+			if constraint.IsGoBuild(comment.Text) || constraint.IsPlusBuild(comment.Text) {
+				found = append(found, comment.Text)
+			}
+		}
+	}
+	return found
 }
 
 func (p *Package) fileAt(pos token.Pos) *source {

@@ -7,7 +7,9 @@ import (
 	"slices"
 )
 
-// Check type-checks a new version of the folder's files.
+var errInitOrder = errors.New("the package's variables would be initialized in another order")
+
+// Check type-checks a new version of the folder's files, in each of the package's builds.
 //
 // It also checks the order in which the package's variables are initialized. Go works that out from
 // the functions that each one's value calls, and doesn't look behind an interface's method. So a
@@ -17,12 +19,32 @@ func (p *Package) Check(files []File) error {
 	if err != nil {
 		return fmt.Errorf("the new package wouldn't pass type checking: %w", err)
 	}
-	for i, order := range after.initOrders {
-		if i >= len(p.initOrders) || !slices.Equal(ranks(order), ranks(p.initOrders[i])) {
-			return errors.New("the package's variables would be initialized in another order")
+	if !slices.Equal(ranks(after.info.InitOrder), ranks(p.info.InitOrder)) {
+		return errInitOrder
+	}
+	for _, before := range p.otherBuilds {
+		other := after.checkBuild(after.namesakes(before.files))
+		if len(other.errors) > before.errorCount {
+			return errors.New("the new package wouldn't pass type checking on another platform, or with other tags")
+		}
+		if !slices.Equal(ranks(other.info.InitOrder), before.initRanks) {
+			return fmt.Errorf("in one of its other builds, %w", errInitOrder)
 		}
 	}
 	return nil
+}
+
+// namesakes returns this version of each of the files.
+func (p *Package) namesakes(files []*source) []*source {
+	byName := map[string]*source{}
+	for _, file := range slices.Concat(p.files, p.unbuilt) {
+		byName[file.Name] = file
+	}
+	var found []*source
+	for _, file := range files {
+		found = append(found, byName[file.Name])
+	}
+	return found
 }
 
 // ranks gives each initializer's place in the source, among the others. No move changes those.

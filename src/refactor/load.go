@@ -33,17 +33,17 @@ type Package struct {
 
 	folder           []File // all of its .go files, as they were given
 	config           types.Config
-	initOrders       [][]*types.Initializer // with the tests, and then without if there are any
-	unbuilt          []File                 // the package's files for other platforms
+	unbuilt          []*source // the package's files for other platforms
 	hasExternalTests bool
 
 	// takeSurvey fills these in.
-	survey   Survey
-	switches []*Switch
-	traffic  *traffic
-	embedded []*types.Var
-	exposed  []types.Type
-	meanings map[string][]types.Object
+	survey      Survey
+	switches    []*Switch
+	traffic     *traffic
+	embedded    []*types.Var
+	exposed     []types.Type
+	meanings    map[string][]types.Object
+	otherBuilds []otherBuild
 }
 
 type source struct {
@@ -135,9 +135,7 @@ func load(files []File, config types.Config) (*Package, error) {
 }
 
 func (p *Package) check(files []*ast.File, info *types.Info) (*types.Package, error) {
-	checked, err := p.config.Check("command-line-arguments", p.fset, files, info)
-	p.initOrders = append(p.initOrders, info.InitOrder)
-	return checked, err
+	return p.config.Check("command-line-arguments", p.fset, files, info)
 }
 
 // parse picks out the files that belong to the package on this platform.
@@ -150,17 +148,17 @@ func parse(files []File) (*Package, error) {
 		if err != nil {
 			return nil, err
 		}
-		if !isBuilt {
-			p.unbuilt = append(p.unbuilt, file)
-			continue
-		}
 		// go/format drops carriage returns anyway, and the parser's positions don't all count them.
 		file.Source = strings.ReplaceAll(file.Source, "\r\n", "\n")
 		syntax, err := parser.ParseFile(p.fset, file.Name, file.Source, parser.ParseComments|parser.SkipObjectResolution)
+		parsed := &source{File: file, syntax: syntax}
+		if !isBuilt {
+			p.unbuilt = append(p.unbuilt, parsed) // Its mistakes don't stop this build.
+			continue
+		}
 		if err != nil {
 			return nil, err
 		}
-		parsed := &source{File: file, syntax: syntax}
 		built = append(built, parsed)
 		if name == "" && !parsed.isTest() {
 			name = syntax.Name.Name
@@ -169,20 +167,17 @@ func parse(files []File) (*Package, error) {
 	if name == "" {
 		return nil, errors.New("there are no Go files to build")
 	}
+	isExternalTest := func(file *source) bool { return file.syntax.Name.Name == name+"_test" && file.isTest() }
 	for _, file := range built {
 		switch {
 		case file.syntax.Name.Name == name:
 			p.files = append(p.files, file)
-		case file.syntax.Name.Name == name+"_test" && file.isTest():
-			p.hasExternalTests = true
-		default:
+		case !isExternalTest(file):
 			return nil, fmt.Errorf("%s is in package %s, not %s", file.Name, file.syntax.Name.Name, name)
 		}
 	}
-	p.unbuilt = slices.DeleteFunc(p.unbuilt, func(file File) bool {
-		header, err := parser.ParseFile(token.NewFileSet(), file.Name, file.Source, parser.PackageClauseOnly)
-		return err != nil || header.Name.Name != name
-	})
+	p.hasExternalTests = slices.ContainsFunc(slices.Concat(built, p.unbuilt), isExternalTest)
+	p.unbuilt = slices.DeleteFunc(p.unbuilt, func(file *source) bool { return file.syntax.Name.Name != name })
 	return p, nil
 }
 

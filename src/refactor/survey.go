@@ -105,6 +105,9 @@ func (p *Package) takeSurvey() Survey {
 	for _, family := range survey.Families {
 		p.completeFamily(family)
 	}
+	if len(survey.Families) > 0 {
+		p.compareBuilds(survey.Families)
+	}
 	return survey
 }
 
@@ -237,16 +240,21 @@ func (p *Package) patterns(family *Family, clause *ast.CaseClause) []Pattern {
 			continue
 		}
 		t := p.info.TypeOf(expr)
-		iface, isInterface := t.Underlying().(*types.Interface)
-		pattern := Pattern{IsInterface: isInterface, Name: p.show(t)}
+		pattern := Pattern{IsInterface: types.IsInterface(t), Name: p.show(t)}
 		for i, member := range family.members {
-			if types.Identical(member, t) || isInterface && types.Implements(member, iface) {
+			if matches(member, t) {
 				pattern.Members = append(pattern.Members, i)
 			}
 		}
 		patterns = append(patterns, pattern)
 	}
 	return patterns
+}
+
+// matches reports whether `case t` takes a member.
+func matches(member, t types.Type) bool {
+	iface, isInterface := t.Underlying().(*types.Interface)
+	return types.Identical(member, t) || isInterface && types.Implements(member, iface)
 }
 
 // topLevel returns the package's own objects, in the order of their declarations.

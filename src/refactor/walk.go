@@ -60,7 +60,7 @@ func reachableTypes(t types.Type) iter.Seq[types.Type] {
 			if !yield(next) {
 				return
 			}
-			queue = append(queue, next.Underlying())
+			queue = append(queue, types.Unalias(next), next.Underlying())
 			for part := range partsOf(next) {
 				queue = append(queue, part)
 			}

@@ -1,0 +1,185 @@
+package refactor
+
+import (
+	"go/ast"
+	"go/build"
+	"go/types"
+	"slices"
+	"strings"
+)
+
+// The survey is of one build: this platform's, with the tests. A move has to be right in all the
+// others too. Each costs a type check for every trial, so past these limits the switches stay.
+const (
+	maxTags   = 8
+	maxBuilds = 64
+)
+
+var operatingSystems = strings.Fields(
+	"aix android darwin dragonfly freebsd hurd illumos ios js linux netbsd openbsd plan9 solaris wasip1 windows zos")
+
+var architectures = strings.Fields(
+	"386 amd64 arm arm64 loong64 mips mips64 mips64le mipsle ppc64 ppc64le riscv64 s390x wasm")
+
+// An otherBuild is another choice of the package's files. We only have the imports as this platform
+// builds them, so it may have errors that Go wouldn't find. A move mustn't add to those.
+type otherBuild struct {
+	files      []*source
+	errorCount int
+	initRanks  []int
+}
+
+type checkedBuild struct {
+	types  *types.Package
+	info   *types.Info
+	errors []types.Error
+}
+
+func (p *Package) checkBuild(files []*source) checkedBuild {
+	checked := checkedBuild{info: &types.Info{
+		Types: map[ast.Expr]types.TypeAndValue{},
+		Uses:  map[*ast.Ident]types.Object{},
+	}}
+	config := p.config
+	config.Error = func(err error) { checked.errors = append(checked.errors, err.(types.Error)) }
+	var syntax []*ast.File
+	for _, file := range files {
+		syntax = append(syntax, file.syntax)
+	}
+	checked.types, _ = config.Check(p.types.Path(), p.fset, syntax, checked.info)
+	return checked
+}
+
+// compareBuilds keeps each switch in place whose facts aren't the same in every build.
+func (p *Package) compareBuilds(families []*Family) {
+	choices, isComplete := p.fileChoices()
+	if !isComplete {
+		for _, family := range families {
+			family.Barriers = append(family.Barriers, p.finding("many_builds", p.types.Name(), p.files[0].syntax.Package))
+		}
+		return
+	}
+	for _, files := range choices {
+		other := p.checkBuild(files)
+		if slices.ContainsFunc(other.errors, p.isMissingDeclaration) {
+			continue // Go can't build it either.
+		}
+		p.otherBuilds = append(p.otherBuilds, otherBuild{files, len(other.errors), ranks(other.info.InitOrder)})
+		for _, family := range families {
+			for _, s := range family.Switches {
+				if len(s.Obstacles) == 0 {
+					s.Obstacles = p.differences(s, other)
+				}
+			}
+		}
+	}
+}
+
+func (p *Package) isMissingDeclaration(err types.Error) bool {
+	name, isUndefined := strings.CutPrefix(err.Msg, "undefined: ")
+	return isUndefined && p.types.Scope().Lookup(name) != nil
+}
+
+// differences finds a case that matches other members in another build, or a variable that would be
+// passed to the methods and has another type there.
+func (p *Package) differences(s *Switch, other checkedBuild) []Finding {
+	for _, body := range s.bodies {
+		for _, expr := range body.List {
+			here, there := p.info.TypeOf(expr), other.info.TypeOf(expr)
+			differs := func(member types.Type) bool {
+				twin := other.counterpart(member)
+				return twin != nil && matches(twin, there) != matches(member, here)
+			}
+			if there == nil || there.Underlying() == types.Typ[types.Invalid] || slices.ContainsFunc(s.family.members, differs) {
+				return []Finding{p.finding("varying_case", p.show(here), expr.Pos())}
+			}
+		}
+		for node := range ast.Preorder(body.CaseClause) {
+			id, _ := node.(*ast.Ident)
+			here, _ := p.info.Uses[id].(*types.Var)
+			there := other.info.Uses[id]
+			if slices.Contains(body.captured, here) && there != nil && there.Type().String() != here.Type().String() {
+				return []Finding{p.finding("varying_type", id.Name, id.Pos())}
+			}
+		}
+	}
+	return nil
+}
+
+// counterpart returns a member as this build declares it, or nil if it doesn't.
+func (b checkedBuild) counterpart(member types.Type) types.Type {
+	name := b.types.Scope().Lookup(declarationOf(member).Name())
+	if name == nil {
+		return nil
+	}
+	if _, ok := member.(*types.Pointer); ok {
+		return types.NewPointer(name.Type())
+	}
+	return name.Type()
+}
+
+// fileChoices lists the other sets of files that a platform and some tags can pick, with the tests
+// and without.
+func (p *Package) fileChoices() (choices [][]*source, isComplete bool) {
+	all := slices.Concat(p.files, p.unbuilt)
+	slices.SortFunc(all, func(a, b *source) int { return int(a.syntax.FileStart - b.syntax.FileStart) })
+	var optional []*source
+	var tags []string
+	for _, file := range all {
+		if file.isConstrained() {
+			optional, tags = append(optional, file), append(tags, file.tags()...)
+		}
+	}
+	slices.Sort(tags)
+	if tags = slices.Compact(tags); len(tags) > maxTags {
+		return nil, false
+	}
+	for _, platform := range platformsWith(tags) {
+		isLeftOut := map[*source]bool{}
+		for _, file := range optional {
+			isBuilt, _ := builds(platform, file.File) // parse has checked its constraints.
+			isLeftOut[file] = !isBuilt
+		}
+		tested := slices.DeleteFunc(slices.Clone(all), func(file *source) bool { return isLeftOut[file] })
+		for _, files := range [][]*source{tested, slices.DeleteFunc(slices.Clone(tested), (*source).isTest)} {
+			isSame := func(other []*source) bool { return slices.Equal(files, other) }
+			if !isSame(p.files) && !slices.ContainsFunc(choices, isSame) {
+				choices = append(choices, files)
+			}
+		}
+		if len(choices) >= maxBuilds {
+			return nil, false
+		}
+	}
+	return choices, true
+}
+
+// platformsWith lists every platform, with every choice among the tags.
+func platformsWith(tags []string) []build.Context {
+	var platforms []build.Context
+	for _, system := range operatingSystems {
+		for _, architecture := range architectures {
+			platforms = append(platforms, build.Context{GOOS: system, GOARCH: architecture})
+		}
+	}
+	for _, tag := range tags {
+		for _, platform := range platforms {
+			platform.BuildTags = append([]string{tag}, platform.BuildTags...)
+			platforms = append(platforms, platform)
+		}
+	}
+	return platforms
+}
+
+// tags lists the words in a file's constraints that the platform doesn't settle. By custom, no build
+// has the tag "ignore".
+func (s *source) tags() []string {
+	var words []string
+	for _, line := range s.constraints() {
+		_, expression, _ := strings.Cut(line, "build")
+		words = append(words, strings.FieldsFunc(expression, func(c rune) bool { return strings.ContainsRune(" \t!&|(),", c) })...)
+	}
+	return slices.DeleteFunc(words, func(word string) bool {
+		return word == "ignore" || word == "unix" || slices.Contains(operatingSystems, word) || slices.Contains(architectures, word)
+	})
+}
