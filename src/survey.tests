@@ -152,6 +152,32 @@ test "a type that can't be given a method is a barrier" {
   expect barriers_in([fixtures.file("ops.go", errors)])[0] == "stray error"
 }
 
+test "a generic type is a barrier even if it only fits once it's instantiated" {
+  code = `
+    type box[T any] struct{}
+    func (box[T]) Code() (t T) { return }
+    func boxed[T any]() giver[T] { return box[T]{} }
+    type giver[T any] interface{ Code() T; seal() }
+    func (box[T]) seal() {}
+    func (late) seal() {}
+    type sealed interface{ Code() int; seal() }
+    func f() { switch boxed[int]().(sealed).(type) { case late: } }
+    `
+  family = fixtures.load([program(code)]).survey().families[1]
+  expect family.barriers.map(found => found.subject) == ["box[T]"]
+}
+
+test "a pointer is in the grid if generic code can assert it to a twin of the interface" {
+  code = `
+    type giver[T any] interface{ Code() T; seal() }
+    func as[T any](x any) giver[T] { return x.(giver[T]) }
+    func (late) seal() {}
+    type sealed interface{ Code() int; seal() }
+    func f() { switch as[int](new(late)).(sealed).(type) { case late: } }
+    `
+  expect fixtures.load([program(code)]).survey().families[1].members == ["late", "*late"]
+}
+
 test "a file for another platform is a barrier if it has to do with the family" {
   files = fixtures.files_with(a_switch)
   expect barriers_in(files + [fixtures.file("a_plan9.go", "var n int")]) == []
