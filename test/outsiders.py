@@ -138,6 +138,19 @@ ASSERTIONS = [
     "var v$y atomic.Value; v$y.Store($x); $y := v$y.Load().($T)",
 ]
 
+# The methods of these only have the family's signatures once T is int.
+GENERICS = """
+type giver#[T any] interface{ isEvent#() T }
+type crate#[T any] struct{}
+
+func (crate#[T]) isEvent#() (t T) { return }
+"""
+
+# Each of these is in a function that has the parameter T, and gives a value that fits giver#[T].
+GENERIC_STRAYS = ["crate#[T]{}", "&crate#[T]{}", "struct{ crate#[T] }{}", "struct{ giver#[T] }{}",
+                  "any(&Delay#{}).(giver#[T])", "any(&Delay#{}).(interface{ isEvent#() T })", "as[giver#[T]](&Delay#{})"]
+GENERIC_CARRIERS = ["any", "giver#[T]", "interface{ isEvent#() T }"]
+
 # What a library exports that lets an importer make an outside type, and the importer's code for $y.
 HANDLES = [
     ("type Late# struct{ late# }", "type mine struct{ lib.Late# }; $y := mine{}"),
@@ -254,6 +267,21 @@ def check_program(seed):
     check(folder, ".", routes, controls, share_to_move=0.3)
 
 
+def check_generics():
+    folder, code, routes, controls = Path("generics"), "", {}, ["op0"]
+    ways = [("Delay#{}", "any")] + [(value, carrier) for value in GENERIC_STRAYS for carrier in GENERIC_CARRIERS]
+    family = re.sub(r"SEAL\(\) +\{\}", "SEAL() { return }", FAMILY).replace("SEAL()", "SEAL() (n int)")
+    for index, (value, carrier) in enumerate(ways):
+        route = f"func make#[T any]() {carrier} {{ return {value} }}\nfunc init() {{ op#(make#[int]().(event#)) }}\n"
+        routes[f"op{index}"] = fill_in(route, index, is_sealed=True)
+        code += fill_in(family + GENERICS + route, index, is_sealed=True)
+    write(folder, {
+        "go.mod": "module drawn\n\ngo 1.23\n",
+        "main.go": f'package main\n\nimport "fmt"\n{HELPERS}{code}\nfunc main() {{}}\n',
+    })
+    check(folder, ".", routes, controls, share_to_move=1)
+
+
 def check_library(seed):
     folder, rng = Path(f"library{seed}"), random.Random(f"library {seed}")
     code, calls, routes, controls = "", "", {}, []
@@ -276,6 +304,7 @@ def check_library(seed):
     check(folder, "lib", routes, controls, share_to_move=1)
 
 
+check_generics()
 for seed in seeds(3):
     check_program(seed)
     check_library(seed)
