@@ -8,6 +8,27 @@ import (
 // includes reports whether t has the family's methods.
 func (family *Family) includes(t types.Type) bool { return types.Implements(t, family.iface) }
 
+// mayInclude is like includes, but allows for any type arguments that generic code could be given.
+func (family *Family) mayInclude(t types.Type) bool {
+	for wanted := range family.iface.Methods() {
+		found, _, _ := types.LookupFieldOrMethod(t, false, wanted.Pkg(), wanted.Name())
+		method, ok := found.(*types.Func)
+		if !ok || !types.Identical(method.Type(), wanted.Type()) && !hasTypeParameter(method.Type()) {
+			return false
+		}
+	}
+	return true
+}
+
+func hasTypeParameter(t types.Type) bool {
+	for part := range reachableTypes(t) {
+		if _, ok := part.(*types.TypeParam); ok {
+			return true
+		}
+	}
+	return false
+}
+
 // isEmbeddedIn reports whether t is the family's interface or embeds it, and so gets its new methods.
 func (family *Family) isEmbeddedIn(t types.Type) bool {
 	iface, ok := t.Underlying().(*types.Interface)
@@ -17,7 +38,7 @@ func (family *Family) isEmbeddedIn(t types.Type) bool {
 // widens reports whether an assertion can bring in a value that no conversion shows. Without a seal,
 // even an interface that has all the same methods may have been filled by another package.
 func (p *Package) widens(family *Family, assertion flow) bool {
-	return family.includes(assertion.to) && !family.includes(assertion.from) ||
+	return family.mayInclude(assertion.to) && !family.includes(assertion.from) ||
 		family.isEmbeddedIn(assertion.to) && !family.isEmbeddedIn(assertion.from) && len(p.seals(family)) == 0
 }
 
@@ -30,9 +51,9 @@ func (p *Package) findArrivals(family *Family) {
 		}
 	}
 	for _, conversion := range p.traffic.conversions {
-		isDirect := conversion.to != nil && family.includes(conversion.to)
+		isDirect := conversion.to != nil && family.mayInclude(conversion.to)
 		mayFollow := conversion.to == nil || family.assertion != nil
-		if isDirect || mayFollow && family.includes(conversion.from) {
+		if isDirect || mayFollow && family.mayInclude(conversion.from) {
 			family.arrivals = append(family.arrivals, conversion)
 		}
 	}
