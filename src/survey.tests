@@ -77,6 +77,17 @@ test "what an importer may pass to one family is in the grid of another that it 
   expect barriers_with("{code}\nvar d disruption = Storm\{}").has("both_forms Storm")
 }
 
+test "that's so even if the importer passes it as any" {
+  code = `
+    type Storm struct{}
+    type severe interface{ warn() }
+    func (Storm) isDisruption() {}
+    func (*Storm) warn() {}
+    func Warn(x any) { s := x.(severe); switch s.(type) {}; name(s.(disruption)) }
+    `
+  expect members_with(code) == ["delay", "diversion", "*Storm"]
+}
+
 test "a base that's only embedded isn't listed" {
   code = `type base struct{}; func (base) isDisruption() {}; type strike struct{ base }`
   expect members_with(code) == ["delay", "diversion", "strike"]
