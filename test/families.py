@@ -2,7 +2,7 @@
 """Draws families of Go types and switches over them, and rewrites them with $PROGRAM.
 
 Go itself is the reference. Each cell of the grid has to name the clause that Go ran, and the
-program has to print the same afterward. Each seed makes one package main, and one library that is
+program has to print the same afterward. Each seed makes one package main, and two libraries that are
 rewritten with --trust-importers and run by an importer. To try more than the usual seeds, pass the
 first and the last.
 """
@@ -93,8 +93,8 @@ class Kind:
 class World:
     """One or two families, the types that they share, and the functions that switch over them."""
 
-    def __init__(self, rng, index):
-        self.rng, self.index = rng, index
+    def __init__(self, rng, index, is_hidden=False):
+        self.rng, self.index, self.is_hidden = rng, index, is_hidden
         a, b = (rng.choice(["is", "is", "Is"]) + f"{letter}{index}" for letter in "AB")
         first = Interface(f"First{index}", [a])
         self.families = [first] + rng.choice([
@@ -116,7 +116,8 @@ class World:
             for family in self.families:
                 forms = rng.choices([[usual], [], [""], ["*"], ["", "*"]], [40, 6, 2, 2, 1])[0]
                 self.members[family] += [(kind, star) for star in forms if star in kind.forms_in(family)]
-        self.operations = {f"Op{index}{letter}": rng.choice(self.families) for letter in "abcd"}
+        prefix = "op" if is_hidden else "Op"
+        self.operations = {f"{prefix}{index}{letter}": rng.choice(self.families) for letter in "abcd"}
 
     def clause(self, family, label, patterns, binding):
         body = [f'Say("{label}")']
@@ -131,7 +132,8 @@ class World:
 
     def operation(self, name, family):
         rng = self.rng
-        choices = [star + kind.name for kind, star in self.members[family]]
+        # A hidden family's cases name no types, so that only the importer shows which forms get in.
+        choices = [star + kind.name for kind, star in self.members[family] if not self.is_hidden]
         choices += ["nil", "any", self.sized.name] + [other.name for other in self.families]
         patterns = rng.sample(choices, rng.randint(1, min(6, len(choices))))
         binding, clauses = rng.choice(["", "v", "v", "x"]), []
@@ -230,18 +232,28 @@ def importer_calls(family, forms):
             yield f"lib.Take{family}(*new(lib.{form}))"
 
 
-def check_library(seed):
-    folder, rng = Path(f"library{seed}"), random.Random(f"library {seed}")
-    worlds = [World(rng, index) for index in range(WORLDS)]
+def hide_interfaces(code):
+    """Unexports the families, so that an importer can only pass its values in as `any`."""
+    code = re.sub(r"(func Take\w+)\(x (\w+)\) \{", r"\1(passed any) {\nx, _ := passed.(\2)\n_ = x", code)
+    return re.sub(r"\b(First|Second)\d", lambda name: name[0].lower(), code)
+
+
+def check_library(seed, is_hidden):
+    folder, rng = Path(f"{'hidden' if is_hidden else 'library'}{seed}"), random.Random(f"library {seed}")
+    worlds = [World(rng, index, is_hidden) for index in range(WORLDS)]
     # A library seldom makes all of its own types, so the grid has to guess at the others' forms.
     own_calls = "\n".join(call for world in worlds for call in world.calls() if rng.random() < 0.1)
     write(folder, {"go.mod": "module drawn\n\ngo 1.22\n"})
-    write(folder / "lib", scatter(rng, "lib", worlds) | {"run.go": f"package lib\n\nfunc Run() {{\n{own_calls}\n}}\n"})
+    files = scatter(rng, "lib", worlds) | {"run.go": f"package lib\n\nfunc Run() {{\n{own_calls}\n}}\n"}
+    write(folder / "lib", {name: hide_interfaces(code) if is_hidden else code for name, code in files.items()})
 
-    rows = transpose(folder / "lib", "--write")
-    assert all(row.stays for row in rows.values()), f"{folder} moved a switch without --trust-importers"
+    # A hidden family needs no trust if none of its types is exported.
+    rows = transpose(folder / "lib") if is_hidden else transpose(folder / "lib", "--write")
+    for row in rows.values():
+        is_private = is_hidden and not any("Kind" in form for form in row.cells)
+        assert row.stays or is_private, f"{folder} moved a switch without --trust-importers"
 
-    grids = {row.family: list(row.cells) for row in rows.values()}
+    grids = {row.family.capitalize(): list(row.cells) for row in rows.values()}
     calls = "\n".join(call for family, forms in grids.items() for call in importer_calls(family, forms))
     write(folder, {"main.go": f'package main\n\nimport "drawn/lib"\n\nfunc main() {{\nlib.Run()\n{calls}\n}}\n'})
     before = run(folder, "go", "run", ".")
@@ -253,4 +265,5 @@ def check_library(seed):
 
 for seed in seeds(2):
     check_program(seed)
-    check_library(seed)
+    check_library(seed, is_hidden=False)
+    check_library(seed, is_hidden=True)
