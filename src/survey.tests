@@ -77,7 +77,7 @@ test "what an importer may pass to one family is in the grid of another that it 
   expect barriers_with("{code}\nvar d disruption = Storm\{}").has("both_forms Storm")
 }
 
-test "that's so even if the importer passes it as any" {
+test "what an importer may pass as any is in the grid of each family that it can get to" {
   code = `
     type Storm struct{}
     type severe interface{ warn() }

@@ -173,7 +173,7 @@ class World:
             # An importer may pass a type to each of two families in the form that its grid shows.
             return len(stars) == 2 or is_library and len(self.families) == 2
         if "is filled from another interface" in reason:
-            return is_open and len(self.families) == 2
+            return is_open and (len(self.families) == 2 or self.is_hidden)
         if "has no unexported method" in reason:
             return is_open and is_library
         # A library may never make its unexported types, and only embed them.

@@ -97,10 +97,10 @@ func (p *Package) findAllMembers(families []*Family) {
 	}
 }
 
-// newlyImportable lists the members that an importer could put in the interface, and that the traffic
-// doesn't yet put there.
+// newlyImportable lists the members that an importer could put in the interface, directly or by
+// way of an assertion, and that the traffic doesn't yet put there.
 func (p *Package) newlyImportable(family *Family) []types.Type {
-	if !p.isVisible(family) {
+	if !p.isVisible(family) && family.assertion == nil {
 		return nil
 	}
 	return slices.DeleteFunc(slices.Clone(family.members), func(member types.Type) bool {
