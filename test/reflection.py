@@ -44,6 +44,20 @@ func main() { WAY }
 
 WAYS = [
     "gob.Register(&Delay{}); op(resend(Delay{}))",
+    'for _, x := range []any{Strike{}} { gob.RegisterName("s", x) }; op(resend(&Strike{}))',
+    "var s struct{ E Event }; of(&s).Elem().Field(0).Set(of(&Delay{})); op(s.E)",
+    "es := []Event{nil}; of(es).Index(0).Set(of(struct{ Delay }{})); op(es[0])",
+    "op(reflect.Append(of([]Event{}), of(&Delay{})).Interface().([]Event)[0])",
+    "m := map[int]Event{}; of(m).SetMapIndex(of(0), of(&Delay{})); op(m[0])",
+    "c := make(chan Event, 1); of(c).Send(of(&Delay{})); op(<-c)",
+    "of(op).Call([]reflect.Value{of(&Delay{})})",
+    "f := reflect.MakeFunc(typeOf(resend), func([]reflect.Value) []reflect.Value { return []reflect.Value{of(&Delay{})} })\n"
+    "op(f.Interface().(func(Event) Event)(nil))",
+    "op(reflect.New(typeOf(Delay{})).Interface().(Event))",
+    "op(of([]Delay{{}}).Index(0).Addr().Interface().(Event))",
+    "op(reflect.Zero(reflect.PointerTo(typeOf(Delay{}))).Interface().(Event))",
+    "e, _ := of(&Strike{}).Elem().Interface().(Event); op(e)",
+    "e, _ := of(struct{ S Strike }{}).Field(0).Interface().(Event); op(e)",
 ]
 
 
@@ -58,3 +72,7 @@ def check(name, way):
 
 for index, way in enumerate(WAYS):
     assert check(f"way{index}", way) == ("default", True), way
+
+# Reflection that only looks is no reason to stay.
+looking = "_ = reflect.DeepEqual(of(&Strike{}).Elem().Kind(), 0); op(any(Delay{}).(Event))"
+assert check("looking", looking) == ("known", False)
