@@ -10,7 +10,7 @@ import (
 
 // A flow is a place where a value of one type may become a value of an interface type.
 type flow struct {
-	from, to types.Type // to is nil if a type parameter hides it
+	from, to types.Type // to is nil if a type parameter or reflection hides it
 	pos      token.Pos
 }
 
@@ -34,6 +34,7 @@ func (p *Package) findTraffic() *traffic {
 	for _, id := range slices.SortedFunc(maps.Keys(p.info.Instances), byPosition) {
 		finder.instantiate(id)
 	}
+	finder.allowForReflection()
 	return &finder.found
 }
 

@@ -38,7 +38,7 @@ func (family *Family) isEmbeddedIn(t types.Type) bool {
 // widens reports whether an assertion can bring in a value that no conversion shows. Without a seal,
 // even an interface that has all the same methods may have been filled by another package.
 func (p *Package) widens(family *Family, assertion flow) bool {
-	return family.mayInclude(assertion.to) && !family.includes(assertion.from) ||
+	return assertion.to == nil || family.mayInclude(assertion.to) && !family.includes(assertion.from) ||
 		family.isEmbeddedIn(assertion.to) && !family.isEmbeddedIn(assertion.from) && len(p.seals(family)) == 0
 }
 
