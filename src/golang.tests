@@ -148,3 +148,14 @@ test "an import goes along with the code that needs it" {
   expect rewritten("{code}\n//go:linkname g runtime.g\nfunc g()").contains(`import _ "unsafe"`)
   expect rewritten("{code}\nvar p unsafe.Pointer").count("import") == 2
 }
+
+test "a receiver doesn't hide an import that its method uses" {
+  package = fixtures.load([
+    fixtures.file("kinds.go", "import d \"unsafe\"\nvar p d.Pointer\n{fixtures.disruptions}"),
+    fixtures.file(
+      "ops.go",
+      `import "unsafe"; func f(e disruption) { switch e.(type) { case delay: println(unsafe.Sizeof(e)) } }`,
+    ),
+  ])
+  package.check(package.rewrite(plan.decide(package.survey(), plan.Choices {}).moves))
+}
