@@ -128,7 +128,7 @@ type mover struct {
 	nilTaken *clauseBody
 	params   []*types.Var    // the function's variables that the methods are passed
 	names    map[string]bool // all that are written in the function
-	locals   map[string]bool // those that it declares
+	locals   map[string]bool // those that it or the new code declares
 	sharing  sharing
 	rebuilt  *types.Var // the operand, if the methods can make it again from their receiver
 	shape    shape
@@ -185,12 +185,13 @@ func (m *mover) chooseShape() shape {
 	return goesOn
 }
 
-// freshName returns a name like the one wanted, which nothing in the switch's function has.
+// freshName names a new variable, with a name like the one wanted that nothing in the switch's function has.
 func (m *mover) freshName(wanted string) string {
 	name := wanted
 	for n := 2; m.names[name] || m.types.Scope().Lookup(name) != nil; n++ {
 		name = fmt.Sprint(wanted, n)
 	}
+	m.locals[name] = true
 	return name
 }
 
