@@ -159,3 +159,15 @@ test "a receiver doesn't hide an import that its method uses" {
   ])
   package.check(package.rewrite(plan.decide(package.survey(), plan.Choices {}).moves))
 }
+
+test "a comment among a case's types goes along with the case" {
+  code = `
+    func f(d disruption) {
+      switch d.(type) {
+      case delay, // under EU 261
+        diversion:
+      }
+    }
+    `
+  expect rewritten(code).contains("// under EU 261\nfunc (delay) f()")
+}
