@@ -171,3 +171,21 @@ test "a comment among a case's types goes along with the case" {
     `
   expect rewritten(code).contains("// under EU 261\nfunc (delay) f()")
 }
+
+const spaced_switches: List<Text> = [
+  "switch n := 1 ; v := next ( n ) . ( type ) \{ case delay , diversion : println ( v ) ; case nil : }",
+  "switch ( d ) . ( type ) \{ case nil , delay : return ; default : break }",
+  "switch d . ( type ) \{ }",
+  "switch d . ( type ) \{ case delay : return two ( ) }",
+]
+
+test "a comment is kept wherever it stands in a switch" {
+  words = spaced_switches[each(0..spaced_switches.size)].words().list()
+  at = each(0..words.size)
+  can_end_line = at > 0 and ["switch", ";", ",", ":", ":=", "(", "\{", "case"].has(words[at - 1])
+  comment = if can_end_line { each("/* note */", "// note\n") } else { "/* note */" }
+  switch = "{words[..at].join(" ")} {comment} {words[at..].join(" ")}"
+  helpers = "func next(int) disruption; func two() (int, int)"
+  expect rewritten("{helpers}; func f(d disruption) (a, b int) \{\n{switch}\nreturn }")
+    .contains("note")
+}
