@@ -21,8 +21,13 @@ func (m *mover) operandVariable() *types.Var {
 // stays here, behind a test.
 func (m *mover) replaceSwitch(e *editor) {
 	var setup []string
+	var kept []ast.Node
+	if len(m.bodies) > 0 {
+		kept = append(kept, m.stmt.Body)
+	}
 	if m.stmt.Init != nil {
 		setup = append(setup, m.file.text(m.stmt.Init.Pos(), m.stmt.Init.End()))
+		kept = append(kept, m.stmt.Init)
 	}
 	var value string
 	if variable := m.operandVariable(); variable != nil {
@@ -35,6 +40,7 @@ func (m *mover) replaceSwitch(e *editor) {
 			value = m.freshName(initialOf(m.family.named))
 		}
 		setup = append(setup, value+" := "+m.file.text(m.operand.Pos(), m.operand.End()))
+		kept = append(kept, m.operand)
 	}
 
 	var text string
@@ -46,6 +52,7 @@ func (m *mover) replaceSwitch(e *editor) {
 	default:
 		text = block(setup[0], m.nilTest(setup[1]+"; ", value))
 	}
+	text = lines(m.file.looseComments(m.stmt.Pos(), m.stmt.End(), kept...), text)
 	e.edits = append(e.edits, edit{m.stmt.Pos(), m.stmt.End(), text})
 
 	for _, body := range m.bodies {

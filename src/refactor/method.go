@@ -2,6 +2,7 @@ package refactor
 
 import (
 	"go/ast"
+	"go/token"
 	"go/types"
 	"slices"
 	"strings"
@@ -158,7 +159,7 @@ func (m *mover) returnEdits(stmt *ast.ReturnStmt) []edit {
 	// It returns all the results of one call, and nothing can be added to those.
 	names := strings.Join(m.resultNames(), ", ")
 	return []edit{
-		{stmt.Pos(), stmt.Results[0].Pos(), "{\n" + names + " := "},
+		{stmt.Pos(), stmt.Pos() + token.Pos(len("return")), "{\n" + names + " := "},
 		{stmt.End(), stmt.End(), "\nreturn " + names + ", true\n}"},
 	}
 }

@@ -110,6 +110,18 @@ func (s *source) commentsBetween(start, end token.Pos) []*ast.CommentGroup {
 	return s.syntax.Comments[index(start):index(end)]
 }
 
+// looseComments returns the comments in a stretch that's being replaced, apart from those inside the
+// parts of it that are kept.
+func (s *source) looseComments(start, end token.Pos, kept ...ast.Node) string {
+	var found []string
+	for _, group := range s.commentsBetween(start, end) {
+		if !slices.ContainsFunc(kept, func(part ast.Node) bool { return contains(part, group.Pos()) }) {
+			found = append(found, s.text(group.Pos(), group.End()))
+		}
+	}
+	return lines(found...)
+}
+
 // A shape is how the methods tell the function what their clause did.
 type shape int
 
@@ -231,10 +243,11 @@ func (m *mover) comments(index int) (string, token.Pos) {
 	return "", clause.Pos()
 }
 
-// clauseText returns the comments above a clause, and its statements with the edits made.
+// clauseText returns the comments that head a clause, and its statements with the edits made.
 func (m *mover) clauseText(body *clauseBody, edits []edit) (comments, statements string) {
 	index := slices.Index(m.bodies, body)
-	comments, _ = m.comments(index)
+	above, _ := m.comments(index)
+	comments = lines(above, m.file.looseComments(body.Pos(), body.Colon))
 	_, end := m.comments(index + 1)
 	return comments, strings.TrimSpace(m.file.text(body.Colon+1, end, edits...))
 }
