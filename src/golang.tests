@@ -189,3 +189,13 @@ test "a comment is kept wherever it stands in a switch" {
   expect rewritten("{helpers}; func f(d disruption) (a, b int) \{\n{switch}\nreturn }")
     .contains("note")
 }
+
+fn with_table(type_name: Str, use: Str) -> Text {
+  rewritten(
+    "func f(d disruption) \{ var t {type_name}; switch d.(type) \{ case delay: println({use}) } }"
+  )
+}
+
+test "a large table isn't copied for each call" {
+  expect with_table("[1 << 17]int", "t[0]").contains("d.f(&t)")
+}
