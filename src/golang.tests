@@ -199,3 +199,15 @@ fn with_table(type_name: Str, use: Str) -> Text {
 test "a large table isn't copied for each call" {
   expect with_table("[1 << 17]int", "t[0]").contains("d.f(&t)")
 }
+
+test "whatever its shape, a variable is copied just if it has at most 256 bytes" {
+  (shape, use) = each(
+    ("[N]byte", "t[0]"),
+    ("[1][N]bool", "len(t)"),
+    ("struct\{ seats [N]byte }", "t.seats[0]"),
+    ("[N]struct\{ n int8 }", "t[0].n"),
+  )
+  size = each(1, 256, 257, 1_000_000)
+  call = if size <= 256 { "d.f(t)" } else { "d.f(&t)" }
+  expect with_table(shape.replace("N", "{size}"), use).contains(call)
+}
