@@ -106,12 +106,16 @@ func (s sharing) neverChanges(variable *types.Var) bool {
 	return !s.aliased[variable] && len(s.writes[variable]) == 0 && variable.Kind() != types.ResultVar
 }
 
-// needsPointer reports whether the clauses could tell a copy of the variable from the variable.
+// The switch copied nothing, so a call mustn't copy much.
+const maxCopiedBytes = 256
+
+// needsPointer reports whether the clauses could tell a copy of the variable from the variable, or
+// the copy would be slow.
 func (m *mover) needsPointer(variable *types.Var) bool {
 	isMoved := func(pos token.Pos) bool {
 		return slices.ContainsFunc(m.taken, func(body *clauseBody) bool { return body != nil && contains(body, pos) })
 	}
-	return m.sharing.aliased[variable] ||
+	return m.sharing.aliased[variable] || m.config.Sizes.Sizeof(variable.Type()) > maxCopiedBytes ||
 		slices.ContainsFunc(m.sharing.writes[variable], isMoved) ||
 		slices.ContainsFunc(m.sharing.enclosed[variable], isMoved) && !m.sharing.neverChanges(variable)
 }
