@@ -163,6 +163,11 @@ test "a type that can't be given a method is a barrier" {
   expect barriers_in([fixtures.file("ops.go", errors)])[0] == "stray error"
 }
 
+test "range may assign to a variable of the interface" {
+  expect barriers_with(`func f(ds []disruption) (d disruption) { for _, d = range ds {}; return }`)
+    == []
+}
+
 test "a generic type is a barrier even if it only fits once it's instantiated" {
   code = `
     type box[T any] struct{}
