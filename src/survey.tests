@@ -168,6 +168,22 @@ test "range may assign to a variable of the interface" {
     == []
 }
 
+test "range puts in the interface just the type that it assigns" {
+  (container, variables) = each(
+    ("[]*delay", "_, d"),
+    ("[2]*delay", "_, d"),
+    ("*[2]*delay", "_, d"),
+    ("map[*delay]*diversion", "d"),
+    ("map[*diversion]*delay", "_, d"),
+    ("<-chan *delay", "d"),
+    ("func(func(*delay) bool)", "d"),
+    ("func(func(*delay, *diversion) bool)", "d, _"),
+    ("func(func(*diversion, *delay) bool)", "_, d"),
+  )
+  code = "type all {container}; func f(xs all, d disruption) \{ for {variables} = range xs \{} }"
+  expect members_with(code) == ["*delay", "diversion"] and barriers_with(code) == []
+}
+
 test "a generic type is a barrier even if it only fits once it's instantiated" {
   code = `
     type box[T any] struct{}
