@@ -27,8 +27,7 @@
   name. So another family that those values can get to has the type in that form too.
 - An unexported type that is only there to be embedded isn't in the grid, and gets no methods.
 - A family's switches stay if a foreign, local, anonymous or generic type gets into the interface, or
-  if a file for another platform has to do with the family. They also stay if `range` assigns to an
-  existing variable of the interface, as in `for _, d = range ds`, whatever it ranges over.
+  if a file for another platform has to do with the family.
 - An interface with no unexported method is safe only if no other package can see it, and nothing is
   asserted to it from an interface that doesn't embed it, even one with the same methods. Nobody can
   see into package main, unless it has external tests.

@@ -64,9 +64,9 @@ func (f *trafficFinder) visit(node ast.Node, stack []ast.Node) bool {
 			f.convert(node.Index, keyOf(container.Type))
 		}
 	case *ast.RangeStmt:
-		for _, variable := range []ast.Expr{node.Key, node.Value} {
+		for i, variable := range []ast.Expr{node.Key, node.Value} {
 			if variable != nil && node.Tok == token.ASSIGN {
-				for part := range reachableTypes(f.info.TypeOf(node.X)) {
+				for _, part := range rangeTypes(f.info.TypeOf(node.X), i) {
 					f.add(part, f.destination(variable), variable.Pos())
 				}
 			}
@@ -162,6 +162,27 @@ func keyOf(container types.Type) types.Type {
 		return nil
 	}
 	return types.Typ[types.Int]
+}
+
+// rangeTypes lists the types that ranging over a container may give its first or second variable.
+// Where a type parameter hides that, it lists all that the container's type is made of.
+func rangeTypes(container types.Type, i int) []types.Type {
+	switch t := container.Underlying().(type) {
+	case *types.Pointer:
+		return rangeTypes(t.Elem(), i)
+	case *types.Array, *types.Slice, *types.Map:
+		if i == 0 {
+			return []types.Type{keyOf(t)}
+		}
+		return []types.Type{elementOf(t)}
+	case *types.Chan:
+		return []types.Type{t.Elem()}
+	case *types.Signature:
+		if yield, ok := t.Params().At(0).Type().Underlying().(*types.Signature); ok {
+			return []types.Type{yield.Params().At(i).Type()}
+		}
+	}
+	return slices.Collect(reachableTypes(container))
 }
 
 func (f *trafficFinder) assign(values []ast.Expr, target func(int) types.Type) {
