@@ -170,6 +170,31 @@ test "a rewrite that was cut short is finished, unless that would lose an edit" 
   })
 }
 
+// Leaves the folder as a run would that was killed when it had replaced just one of its two files.
+fn cut_short(options: Str, replaced: Str) {
+  old_files = fixtures.files_with(two_switches)
+  expect run_command("ops --write{options}").exit_code == 0
+  journal = old_files.map(file => edits.Edit {
+    name: file.name,
+    before: file.source,
+    after: read_file("ops/{file.name}") else panic("it was just written"),
+  })
+
+  write_file("ops/.transpose-journal", json.encode(journal))
+  for file in old_files {
+    if file.name != replaced { write_file("ops/{file.name}", file.source) }
+  }
+}
+
+test "a type that's added after a rewrite was cut short keeps its own case" with scenarios {
+  with_two_files(() => {
+    cut_short("", replaced: "kinds.go")
+    write_file("ops/storm.go", "package ops\n\ntype storm struct\{ delay }\n")
+    expect run_command("ops --write").exit_code == 0
+    expect read_file("ops/storm.go") is some(storm) and storm.contains("func (storm) late() \{}")
+  })
+}
+
 // No disk replaces two files at once, so a kill can leave one old and one new until the next run.
 test "whatever fails, no file is torn, and running it again gives the whole rewrite"
     with scenarios {
