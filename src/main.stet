@@ -15,31 +15,34 @@ import ./trial { Checked }
 claim before folder.save(_, _, checked) { Package.check(files: checked.files) returned _ }
 
 // The user has been shown the whole report, and what's saved comes from the moves of that report's
-// plan. A run that finishes an earlier one's rewrite makes no moves of its own.
-claim before folder.save(_, sources, checked) {
+// plan.
+claim before folder.save(_, _, checked) {
   last Package.rewrite(moves: made) returned files
     and files == checked.files
-    and if sources.is_unfinished() {
-      made.size == 0
-    } else {
-      last report.describe(survey, shown) returned summary
-        and io.write_stdout(summary) returned _
-        and made == shown.moves
-        and last Package.survey returned found
-        and found == survey
-    }
+    and last report.describe(survey, shown) returned summary
+    and io.write_stdout(summary) returned _
+    and made == shown.moves
+    and last Package.survey returned found
+    and found == survey
+}
+
+// The package that was surveyed is the one that was read from the folder.
+claim before folder.save(_, sources, _) {
+  last folder.read_sources(_) returned found
+    and found.on_disk == sources.on_disk
+    and last Package.load(files: loaded) returned _
+    and loaded == found.files
 }
 
 // It takes --write, and the plan is sound for the other options as the user gave them.
-claim before folder.save(_, sources, _) {
+claim before folder.save(_, _, _) {
   last cli.read<Options>(_, _, _, _, _) returned options
     and options.write
-    and (sources.is_unfinished()
-      or last report.describe(survey, shown) returned _
-        and plan.is_sound(shown, survey, plan.Choices {
-          trusts_importers: options.trust_importers,
-          only: options.only,
-        }))
+    and last report.describe(survey, shown) returned _
+    and plan.is_sound(shown, survey, plan.Choices {
+      trusts_importers: options.trust_importers,
+      only: options.only,
+    })
 }
 
 // `go list` only writes to Go's own cache.

@@ -195,6 +195,31 @@ test "a type that's added after a rewrite was cut short keeps its own case" with
   })
 }
 
+test "a run reports and writes the same as if the one that was cut short had never begun"
+    with scenarios {
+  set_time_limit(120s)
+  first = each("", " --only late")
+  second = each("", " --only away")
+  replaced = each("kinds.go", "ops.go")
+  added =
+    fixtures.file("new.go", each("", `type storm struct{ delay }`, `var d disruption = &delay{}`))
+  with_two_files(() => {
+    cut_short(first, replaced)
+    write_file("ops/new.go", added.source)
+    files = fixtures.files_with(two_switches) + [added]
+    for file in files { write_file("model/{file.name}", file.source) }
+
+    expected = run_command("model --write{second}").stdout.cut_text("\nRewrote").0
+    actual = run_command("ops --write{second}")
+    expect actual.exit_code == 0 and actual.stdout.contains(expected)
+    for file in files {
+      expect read_file("ops/{file.name}") == read_file("model/{file.name}")
+    }
+
+    expect read_file("ops/.transpose-journal") is none
+  })
+}
+
 // No disk replaces two files at once, so a kill can leave one old and one new until the next run.
 test "whatever fails, no file is torn, and running it again gives the whole rewrite"
     with scenarios {
