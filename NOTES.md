@@ -47,6 +47,6 @@
 - A package that doesn't type-check to begin with, or that uses cgo, is refused.
 - Imports are compiled by `go list`, with downloads turned off.
 - If a file that has to change is read-only or a link, nothing is written.
-- A rewrite that was cut short leaves `.transpose-journal` in the folder. The next `--write` only
-  finishes that rewrite, without showing the grid again, and refuses if one of its files has been
-  edited since. If no file still has its new text, the journal is ignored.
+- A rewrite that was cut short leaves `.transpose-journal` in the folder. The next run starts from
+  the text that it found, and follows its own options, so it may undo a move. It refuses if one of the
+  journal's files has been edited since. If all of them have their new text, or none, the journal is ignored.

@@ -73,8 +73,7 @@ take those as given, and stop where the moves are handed to Go to be written.
   and the words "shared" and "via", are only tested.
 - **Before writing.** No file is replaced without `--write`, or until the report, with every grid, has
   been written to standard output. The new text is what Go made from exactly that report's plan, and
-  Go's type check has accepted it. A run that finishes a rewrite that was cut short shows no grid. It
-  makes no moves of its own, and its text is type-checked too.
+  Go's type check has accepted it.
 - **Writing.** A file is replaced only if it's just been seen to have the text that was first read. A
   new rewrite is journaled before the first file is replaced, and neither is the journal removed nor
   does the save succeed until the last one has been.

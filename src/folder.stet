@@ -1,7 +1,8 @@
 // Reads and writes the folder that holds a Go package.
 //
 // Several files can't be replaced in one step. So all the edits are first saved in a journal, which
-// is removed once they've been made. A run that finds one takes the package as it was going to be.
+// is removed once they've been made. A run that finds them half made takes those files as they were
+// before, and makes a plan of its own, since the rest of the package may have changed.
 import file_changes
 import file_details
 import io
@@ -14,7 +15,7 @@ const journal_name = ".transpose-journal"
 
 pub type Sources {
   pub readonly on_disk: List<File>,
-  pub readonly files: List<File>,  // the same, with the rest of any unfinished rewrite
+  pub readonly files: List<File>,  // the same, with any unfinished rewrite undone
 }
 
 pub fn Sources.is_unfinished(self) -> Bool { @files != @on_disk }
@@ -51,20 +52,26 @@ fn read_files(folder: Path) -> List<File> {
   files
 }
 
-// If none of the edits is there, the rewrite never began or the user has undone it.
-fn finished(take files: List<File>, journal: [Edit]) -> List<File> {
-  if not journal.any(change => files.has(File { name: change.name, source: change.after })) {
-    return files
-  }
+// The journal may have several edits for a file, in the order that they were to be made.
+fn undone(take files: List<File>, journal: [Edit]) -> List<File> {
+  var first_texts = Map<Text, Text>(), last_texts = Map<Text, Text>()
+  for change in reverse journal { first_texts[change.name] = change.before }
+  for change in journal { last_texts[change.name] = change.after }
 
-  for change in journal {
-    edit file = files.first_where(each_file => each_file.name == change.name)
-      else fail Trouble.edited_since_crash(change.name)
-    if file.source != change.before and file.source != change.after {
-      fail Trouble.edited_since_crash(change.name)
-    }
+  // If none of the edits is there, the rewrite never began or the user has undone it.
+  has_begun = journal.any(
+    change => first_texts.get(change.name) != change.after
+      and files.has(File { name: change.name, source: change.after })
+  )
+  has_ended = last_texts.all((name, source) => files.has(File { name, source }))
+  if has_ended or not has_begun { return files }
 
-    file.source = change.after
+  for name, first_text in first_texts {
+    edit file = files.first_where(each_file => each_file.name == name)
+      else fail Trouble.edited_since_crash(name)
+    is_ours = journal.any(change => change.name == name and change.after == file.source)
+    if file.source != first_text and not is_ours { fail Trouble.edited_since_crash(name) }
+    file.source = first_text
   }
 
   files
@@ -77,7 +84,7 @@ pub fn read_sources(folder: Path) -> Sources {
   }
 
   journal = json.decode<List<Edit>>(saved) catch _ { fail Trouble.damaged_journal }
-  Sources { files: finished(on_disk, journal), on_disk }
+  Sources { files: undone(on_disk, journal), on_disk }
 }
 
 fn replace_file(folder: Path, change: Edit) {
@@ -109,8 +116,7 @@ fn check_ready(folder: Path, sources: Sources, changes: [Edit]) {
   }
 }
 
-// Makes the folder hold the checked package. An unfinished rewrite keeps its journal, so finish
-// that before making another.
+// Makes the folder hold the checked package.
 pub fn save(folder: Path, sources: Sources, checked: Checked) {
   claim before replace_file(_, change) {
     any file in checked.files { file.name == change.name and file.source == change.after }
@@ -121,12 +127,13 @@ pub fn save(folder: Path, sources: Sources, checked: Checked) {
     any file in sources.on_disk { file.name == change.name and file.source == change.before }
   }
 
-  // So that a rewrite can be finished, all of it is in the journal before the first file is
-  // replaced, and the journal stays until the last one has been.
+  // So that a rewrite can be undone, all of it is in the journal before the first file is replaced,
+  // along with what an earlier one left. The journal stays until the last file has been replaced.
   claim before replace_file(_, _) {
-    sources.is_unfinished()
-      or last write_journal(_, journal) returned _
-        and journal == edits.between(sources.on_disk, checked.files)
+    last write_journal(_, journal) returned _
+      and journal
+        == edits.between(sources.files, sources.on_disk)
+          + edits.between(sources.on_disk, checked.files)
   }
 
   claim before remove_journal(_) {
@@ -141,7 +148,7 @@ pub fn save(folder: Path, sources: Sources, checked: Checked) {
   changes = edits.between(sources.on_disk, checked.files)
   if not changes.is_empty() {
     check_ready(folder, sources, changes)
-    if not sources.is_unfinished() { write_journal(folder, changes) }
+    write_journal(folder, edits.between(sources.files, sources.on_disk) + changes)
   }
 
   for change in changes {
@@ -151,7 +158,9 @@ pub fn save(folder: Path, sources: Sources, checked: Checked) {
   remove_journal(folder)
 }
 
+// It syncs first, so that a power cut can't bring back a text that only an older journal had.
 fn write_journal(folder: Path, changes: [Edit]) {
+  io.sync(folder)
   io.save("{folder}/{journal_name}", json.encode(changes))
 }
 

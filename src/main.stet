@@ -4,7 +4,7 @@
 import cli
 import io
 import ./edits
-import ./folder { Sources }
+import ./folder
 import ./golang { Go, Package }
 import ./plan
 import ./report
@@ -63,15 +63,8 @@ Options is cli.Cli { package as "FOLDER", only as "--only FUNCTION" }
 data NoSuchSwitch { function: Text }
 
 // Returns the report, and the package as it would be afterward.
-fn propose(package: Package, sources: Sources, options: Options) -> (Text, Checked) {
+fn propose(package: Package, options: Options) -> (Text, Checked) {
   claim if succeeds { Package.check(files: result.1.files) returned _ }
-
-  if sources.is_unfinished() {
-    return (
-      "An earlier rewrite was cut short, and has to be finished first.\n",
-      trial.unchanged(package),
-    )
-  }
 
   survey = package.survey()
   for function in options.only {
@@ -89,8 +82,14 @@ fn run(options: Options) {
   path = options.package.path()
   _lock = io.lock("{path}/", shared: not options.write)
   sources = folder.read_sources(path)
+  if sources.is_unfinished() {
+    io.write_stdout(
+      "An earlier rewrite was cut short, so this starts from the text that it found.\n\n"
+    )
+  }
+
   package = Package.load(sources.files, toolchain.surroundings(path, Go.imports(sources.files)))
-  (summary, checked) = propose(package, sources, options)
+  (summary, checked) = propose(package, options)
   io.write_stdout(summary)
 
   changes = edits.between(sources.on_disk, checked.files)

@@ -159,9 +159,11 @@ test "a rewrite that was cut short is finished, unless that would lose an edit" 
 
     // A journal isn't taken on trust, and one whose edits have all been undone is ignored.
     write_file("ops/ops.go", old_files[1].source)
-    broken = [journal[0], edits.Edit { ..journal[1], after: "package ops; var n = m" }]
+    broken = [edits.Edit { ..journal[0], before: "package ops; var n = m" }, journal[1]]
     write_file("ops/.transpose-journal", json.encode(broken))
-    expect run_command("ops --write") == refusal("ops.go:1:22: undefined: m")
+    refused = run_command("ops --write")
+    expect refused.exit_code == 1 and refused.stderr == "transpose: kinds.go:1:22: undefined: m\n"
+    expect sources() == (after.0, old_files[1].source)
     write_file("ops/kinds.go", old_files[0].source)
     expect run_command("ops --write").exit_code == 0 and sources() == after
 
@@ -237,6 +239,20 @@ test "whatever fails, no file is torn, and running it again gives the whole rewr
 
     expect run_command("ops --write").exit_code == 0
     expect sources() == after and read_file("ops/.transpose-journal") is none
+  })
+}
+
+test "whatever fails in a second run with other options, a third gives the whole rewrite"
+    with scenarios {
+  set_time_limit(120s)
+  with_two_files(() => {
+    for file in fixtures.files_with(two_switches) { write_file("model/{file.name}", file.source) }
+    expect run_command("model --write").exit_code == 0
+
+    cut_short(" --only late", replaced: "kinds.go")
+    _ = simulate(() => run_command("ops --write"))
+    expect run_command("ops --write").exit_code == 0
+    expect sources() == (read_file("model/kinds.go"), read_file("model/ops.go"))
   })
 }
 

@@ -19,12 +19,6 @@ fn attempt(package: Package, moves: [Move]) -> Checked {
   Checked { files }
 }
 
-pub fn unchanged(package: Package) -> Checked {
-  claim if succeeds { Package.check(files: result.files) returned _ }
-
-  attempt(package, [])
-}
-
 fn refusal(package: Package, moves: [Move]) -> Text? {
   _ = attempt(package, moves) catch Invalid(invalid) { return invalid.message }
   none
