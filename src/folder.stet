@@ -160,6 +160,9 @@ pub fn save(folder: Path, sources: Sources, checked: Checked) {
 
 // It syncs first, so that a power cut can't bring back a text that only an older journal had.
 fn write_journal(folder: Path, changes: [Edit]) {
+  claim if succeeds { io.save returned _ }
+  claim before io.save(_, saved, durable) { durable and saved == json.encode(changes).bytes }
+
   io.sync(folder)
   io.save("{folder}/{journal_name}", json.encode(changes))
 }
