@@ -4,7 +4,7 @@ stet 55 sha384:26ddffcae810c9e652173bd82c143449b901fbec22662ef3d37be99e9c436ea6b
 limits src/main.stet
   may read anything
   may edit $1
-  may run go list -export *
+  may run go env GOFLAGS, go list -export *
   only src/toolchain may use programs, exec.any_argument, system.any_path
 
 foreign src/golang sandboxed with GOOS, GOARCH, CGO_ENABLED

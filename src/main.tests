@@ -52,7 +52,10 @@ test "the package is checked as the version of Go that its module names" with sc
 
 test "imports that can't be checked are reported" with scenarios {
   with_package([("a.go", `package ops; import _ "crew"`)], () => {
-    Exec.register("go", exec.Script { code: 1, steps: [:stderr("package crew is not in std\n")] })
+    Exec.register("go", exec.Script { code: 1, steps: [:stderr("package crew is not in std\n")] }, [
+      "list",
+    ])
+    Exec.register("go", exec.Script {}, ["env"])
     expect run_command("ops") == refusal("go list failed: package crew is not in std")
     write_file("ops/a.go", `package ops; import "C"`)
     expect run_command("ops") == refusal("a.go uses cgo, which go/types can't check")

@@ -27,14 +27,32 @@ fn exports(folder: Path, imports: [Text]) -> List<Export> {
 
 // Has Go compile the imports, and returns a line of the form PATH:ARCHIVE for each.
 fn list_archives(folder: Path, imports: [Text]) -> Text {
-  command: Command =
+  // With -mod=mod, Go would edit go.mod. We can't always override it, or Go would ignore vendor/.
+  may_edit = run_go(folder, "env", "go env GOFLAGS").contains("-mod=mod")
+  command: Command = if may_edit {
+    "go list -export -mod=readonly -f=\{\{.ImportPath}}:\{\{.Export}} -- {exec.any_argument(imports)}"
+  } else {
     "go list -export -f=\{\{.ImportPath}}:\{\{.Export}} -- {exec.any_argument(imports)}"
-  start = exec.Start { folder, settings: [exec.EnvVar { name: "GOPROXY", value: "off" }] }
-  listed = exec.run(command, start) catch e { fail Problem { message: "{e}" } }
-  output = listed.output_if_ok()
-    else fail Problem { message: "go list failed: {listed.error.utf8_lossy().trim()}" }
+  }
 
-  output.utf8() else fail Problem { message: "go list printed a path that isn't UTF-8" }
+  run_go(folder, "list", command)
+}
+
+fn run_go(folder: Path, verb: Str, command: Command) -> Text {
+  // GOPROXY alone wouldn't stop the download of a private module.
+  start = exec.Start {
+    folder,
+    settings: [
+      exec.EnvVar { name: "GOPROXY", value: "off" },
+      exec.EnvVar { name: "GONOPROXY", value: "none" },
+    ],
+  }
+
+  ran = exec.run(command, start) catch e { fail Problem { message: "{e}" } }
+  output = ran.output_if_ok()
+    else fail Problem { message: "go {verb} failed: {ran.error.utf8_lossy().trim()}" }
+
+  output.utf8() else fail Problem { message: "go {verb} printed something that isn't UTF-8" }
 }
 
 fn module_go_version(folder: Path) -> Text? {
