@@ -51,13 +51,13 @@ func (d Delay) announce(flight string) string {
   The interface still needs an unexported method.
 
 It exits with 0 even if some switches stay, with 1 for a failure, and with 2 for a wrong option. If
-a rewrite is cut short, run it again with `--write` to finish it.
+a rewrite is cut short, run the same command again to finish it.
 
 ## What's proved
 
 Go finds the facts: a family's types, what each case matches, the ways in for other types, what
-ties a clause to its function, which switches are inside which, and the names in use. The proofs
-take those as given, and stop where the moves are handed to Go to be written.
+ties a clause to its function, which switches are inside which, what differs in other builds, and the
+names in use. The proofs take those as given, and stop where the moves are handed to Go to be written.
 
 - **Cases.** A move gives each type the first case that matches it, or else the default, or else
   nothing. nil gets only `case nil` or the default.
@@ -75,13 +75,13 @@ take those as given, and stop where the moves are handed to Go to be written.
   been written to standard output. The new text is what Go made from exactly that report's plan, and
   Go's type check has accepted it.
 - **Writing.** A file is replaced only if it's just been seen to have the text that was first read. A
-  new rewrite is journaled before the first file is replaced, and neither is the journal removed nor
+  rewrite is journaled before the first file is replaced, and neither is the journal removed nor
   does the save succeed until the last one has been.
 
 ## What's only tested, or checked as it runs
 
 All the Go code is only tested: finding the facts, writing the methods from the moves, and running
-the type check. Three scripts draw programs for it, and take Go itself as the reference. Each checks
+the type check. These scripts write programs for it, and take Go itself as the reference. Each checks
 that a program prints the same after its rewrite.
 
 - test/differential.py draws the code in the clauses, over one fixed family.
@@ -91,12 +91,18 @@ that a program prints the same after its rewrite.
 - test/outsiders.py draws ways for a type outside the grid to reach a switch, from the package, its
   imports or an importer, and checks that the switch stays. It combines steps from a list, so it can't
   find a way in that's made of others.
+- test/builds.py draws declarations that differ with the tags and the tests, and runs every build.
+- test/names.py draws imports and variables that compete for a few names.
+- test/reflection.py tries a list of ways for `reflect` and `gob` to bring a type to a switch.
 
-Also only tested are the wording of the verdicts, the diff, files for other platforms, and recovery
-from a kill, a full disk or a power cut. Each run checks that the package's variables are initialized
+Also only tested are the wording of the verdicts, the diff, that comments are kept, that `go list`
+writes nothing in the module, and recovery from a kill, a full disk or a power cut, including reading
+the old text back from the journal. Each run checks that the package's variables are initialized
 in the same order, that no file has changed since it was read, and that Go gave each switch in a grid
 an id of its own.
 
-It can't see what reflection or `unsafe` puts in an interface, apart from a pointer that's handed
-over as to `errors.As`. Stack traces and `runtime.Caller` will show the new methods. An editor's save
-in the instant between the last look at a file and its replacement could be lost.
+It can't see what `unsafe` or another package's reflection puts in an interface, apart from `gob` and
+a pointer that's handed over as to `errors.As`. Other builds are checked against this platform's
+imports, so it can miss a difference that comes from an import. Stack traces and `runtime.Caller` will
+show the new methods, and an order of evaluation that Go leaves open may change. An editor's save in
+the instant between the last look at a file and its replacement could be lost.

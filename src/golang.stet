@@ -28,6 +28,6 @@ pub port Go {
   Package.rewrite(self, moves: [Move]) readonly -> List<File> fails Invalid
 
   // Fails unless this new version of the package passes type checking and initializes its
-  // variables in the same order.
+  // variables in the same order, in each of its builds.
   Package.check(self, files: [File]) readonly fails Invalid
 }
