@@ -1,21 +1,12 @@
 # Notes
 
 ## Open questions
-- **Does embedding count as "outside types could reach it"?** Another package can implement even an
-  interface that has an unexported method, by embedding one of its exported types, and such a value
-  would then get the embedded type's method where it used to get the default. We say that it counts,
-  so a library that exports its family keeps its switches unless the user passes `--trust-importers`.
-- **Must a switch be "repeated" to move?** We say no: a family's only switch moves too. `--only`
-  chooses among them.
-- **Should a switch stay if it relies on an order that Go doesn't promise?** In `fmt.Println(t, f())`,
-  where `f` changes `t`, Go may read `t` before the call or after, and its compiler can choose
-  differently in the new method. We move it. To be safe we'd have to keep most clauses that read a
-  shared variable beside a call.
-- **Should a switch stay because of code that we can't see into?** Another package's reflection could
-  fill the interface, so could `unsafe`, and a logger's `runtime.Caller` sees one more frame. We move
-  it. The alternative keeps any family whose slices or structs are passed as `any`, even to `fmt`.
-- **Should external tests and importers be checked?** They aren't, so `--trust-importers` covers the
-  folder's own `_test` package too. Checking them would mean loading the whole module.
+- **Should an importer that only builds on another platform, or with a tag, be refused?** It would be
+  refused as FOLDER, so `--whole-module` refuses it too. We could instead treat its files as we do any
+  importer's files for other builds, and keep just the families that they have to do with.
+- **Is a skipped folder still skipped when the module imports it?** Go builds a package in `testdata`,
+  or in a folder that begins with `_`, if something imports it, and it could then bring a type to a
+  switch. Rules 3 and 6 come first, so we read it, without its tests.
 
 ## Rules that must always hold
 1. Each type keeps exactly the case that would have matched it first.
@@ -25,8 +16,15 @@
 5. Nothing is written without `--write`, or before the grid has been shown.
 6. The program that is rewritten does what it did before.
 7. Nobody's edit is overwritten, and a rewrite that is cut short can be finished.
+8. After `--whole-module --write`, every program and test in the module still builds, and does what it
+   did before.
+9. With `--whole-module`, a switch stays if any importer can bring it a type that isn't in its grid.
+10. No file outside FOLDER is ever changed.
 
 ## Other rules
+- Embedding counts as a way in, so a library that exports its family keeps its switches, unless the
+  user passes `--whole-module` or `--trust-importers`.
+- A family's only switch moves too.
 - A family is an interface declared at the top level of the package, without type parameters. A
   switch over anything else, such as `any` or `error`, is listed without a grid, and stays.
 - A type is in the grid as `T` or `*T`, whichever the package puts in the interface. If it uses both,
@@ -54,7 +52,7 @@
 - A move that fails type checking, or changes the order in which the package's variables are
   initialized, in any build, is given up, and the others are still made.
 - The package's own tests are type-checked too, and their types get methods, but their switches are
-  left alone and aren't listed. External tests and importers aren't checked.
+  left alone and aren't listed. External tests and importers are only checked with `--whole-module`.
 - A method is named after its function, with the receiver's name or a number added if that's taken.
 - A shared case or a default is copied into the method of each type that takes it.
 - Comments are kept, apart from those of a case that can never run.
@@ -68,3 +66,21 @@
 - A rewrite that was cut short leaves `.transpose-journal` in the folder. The next run starts from
   the text that it found, and follows its own options, so it may undo a move. It refuses if one of the
   journal's files has been edited since. If all of them have their new text, or none, the journal is ignored.
+
+## Other rules, with `--whole-module`
+- The importers are FOLDER's external tests, and the module's packages that depend on FOLDER's, in any
+  build or only in tests. Nested modules, `vendor`, `testdata` and folders that begin with `.` or `_`
+  are skipped. Other packages may be broken, but one that can't be read at all is a failure.
+- No family is kept just for being visible or having no unexported method, and none counts as using a
+  type that the code doesn't. What importers do counts as FOLDER's own code does, and
+  `--trust-importers` changes nothing.
+- An importer's interface that embeds the family isn't itself a foreign type. What's put in it counts.
+- A family's switches stay if an importer's file for another build has to do with the family, or may
+  fill values by reflection. That includes a program that's marked `//go:build ignore`.
+- An importer's switches over FOLDER's families come after FOLDER's own, by their places' paths and then
+  lines, and never move. Each gets its own verdict, unless a reason keeps the whole family. One whose
+  cases use a type parameter has no single row, and is listed without a grid.
+- A move that breaks an importer or its tests is given up, and the others are still made.
+- Nothing is written if go.mod or an importer has changed meanwhile, or if there's a new importer.
+- If FOLDER is in no module, or is vendored, or an importer would be refused as FOLDER, it exits with 1
+  and prints only the reason. An importer may have only tests, or only files marked `ignore`.
