@@ -10,6 +10,7 @@ import json
 import ./edits { Edit }
 import ./golang { File }
 import ./trial { Checked }
+import ./go_files
 
 const journal_name = ".transpose-journal"
 
@@ -35,21 +36,6 @@ pub fn Trouble.message(self) -> Text {
     :cut_short(cause) => "{cause}; the rewrite is unfinished, so run it again"
     :damaged_journal => "{journal_name} is damaged; see that the package builds, and remove it"
   }
-}
-
-// Go ignores a file whose name begins with a dot or an underscore.
-fn is_go_source(name: Str) -> Bool {
-  name.ends_with(".go") and not name.starts_with(".") and not name.starts_with("_")
-}
-
-fn read_files(folder: Path) -> List<File> {
-  var files = List<File>()
-  for entry in io.list(folder) {
-    if entry.stat.kind is :folder or not is_go_source(entry.name) { continue }
-    files.push(File { name: entry.name, source: io.read_text("{folder}/{entry.name}") })
-  }
-
-  files
 }
 
 // The journal may have several edits for a file, in the order that they were to be made.
@@ -78,7 +64,7 @@ fn undone(take files: List<File>, journal: [Edit]) -> List<File> {
 }
 
 pub fn read_sources(folder: Path) -> Sources {
-  on_disk = read_files(folder)
+  on_disk = go_files.read_files(folder)
   saved = io.read("{folder}/{journal_name}") catch io.Error { reason: :missing, .. } {
     return Sources { files: on_disk, on_disk }
   }
@@ -106,7 +92,7 @@ fn replace_file(folder: Path, change: Edit) {
 
 // Fails if what was checked is out of date, or if the rewrite would be sure to stop halfway.
 fn check_ready(folder: Path, sources: Sources, changes: [Edit]) {
-  if read_files(folder) != sources.on_disk { fail Trouble.changed("the package") }
+  if go_files.read_files(folder) != sources.on_disk { fail Trouble.changed("the package") }
   for change in changes {
     details = file_details.metadata("{folder}/{change.name}", follow: false)
       else fail Trouble.changed(change.name)

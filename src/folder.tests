@@ -1,6 +1,7 @@
 import system { FakeDisk }
 import ./fixtures
 import ./plan
+import ./go_files
 
 with Fs, Disk, FileInfo, FileControl = FakeDisk.new()
 
@@ -16,7 +17,7 @@ test "nothing is written if any file has changed since the package was checked" 
 
   name = each("ops.go", "new.go")
   io.save("ops/{name}", "package ops; type strike struct\{ delay }")
-  edited = read_files("ops")
+  edited = go_files.read_files("ops")
   expect save("ops", sources, checked) fails Trouble.changed("the package")
-  expect read_files("ops") == edited and not io.exists("ops/{journal_name}")
+  expect go_files.read_files("ops") == edited and not io.exists("ops/{journal_name}")
 }

@@ -5,6 +5,10 @@ import "transposer/src/refactor"
 
 type Package struct{ loaded *refactor.Package }
 
+func DependenciesOf(files []File) Dependencies {
+	return Dependencies(refactor.FindDependencies(each(files, fileIn)))
+}
+
 func Imports(files []File) ([]string, error) {
 	paths, err := refactor.Imports(each(files, fileIn))
 	return paths, invalid(err)

@@ -9,6 +9,19 @@ pub data File { name: Text, source: Text }
 // What Go's compiler wrote about the package that is imported by `path`.
 pub data Export { path: Text, archive: List<u8> }
 
+// The paths that a folder's files import, in any build.
+pub data Dependencies {
+  passed_on: List<Text>,  // what a package that imports this one gets with it
+  private: List<Text>,    // what its tests and programs import
+}
+
+// Another package of the module, whose files are named by their paths from FOLDER. One that isn't
+// an importer depends on one. It's only here because that importer's tests may need it.
+pub data Neighbor { path: Text, files: List<File>, is_importer: Bool }
+
+// `own_path` is what FOLDER's package is imported by.
+pub data Module { go_mod: Text, own_path: Text, neighbors: List<Neighbor> }
+
 // What a package needs from outside its folder. The version is its go.mod's, such as "1.22".
 pub data Surroundings { exports: List<Export> = [], go_version: Text? = none }
 
@@ -19,6 +32,7 @@ pub data Invalid { message: Text }
 pub foreign type Package
 
 pub port Go {
+  dependencies(files: [File]) readonly -> Dependencies
   imports(files: [File]) readonly -> List<Text> fails Invalid
   Package.load(files: [File], surroundings: Surroundings) readonly -> Package fails Invalid
   Package.survey(self) readonly -> Survey

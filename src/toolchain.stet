@@ -55,12 +55,14 @@ fn run_go(folder: Path, verb: Str, command: Command) -> Text {
   output.utf8() else fail Problem { message: "go {verb} printed something that isn't UTF-8" }
 }
 
-fn module_go_version(folder: Path) -> Text? {
-  found = file_details.find_upward(folder, ["go.mod"]) catch file_details.UntrustedOwner(e) {
+pub fn find_go_mod(folder: Path) -> file_details.UpwardMatch? {
+  file_details.find_upward(folder, ["go.mod"]) catch file_details.UntrustedOwner(e) {
     fail Problem { message: "{e}" }
   }
+}
 
-  go_directive(io.read_text((try found).path))
+fn module_go_version(folder: Path) -> Text? {
+  go_directive(io.read_text((try find_go_mod(folder)).path))
 }
 
 // Go takes a go.mod that has no `go` line to mean 1.16.
