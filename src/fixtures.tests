@@ -1,5 +1,5 @@
 // Small Go packages for the tests. They import nothing, so they need no `go` command.
-import ./golang { File, Package, Surroundings }
+import ./golang { File, Module, Neighbor, Package, Surroundings }
 
 pub const disruptions = `
   type disruption interface{ isDisruption() }
@@ -20,4 +20,44 @@ pub fn load(files: [File]) -> Package { Package.load(files, Surroundings {}) }
 // A file that's only in the builds that meet the constraint.
 pub fn file_for(constraint: Str, name: Str, code: Str) -> File {
   File { name, source: "//go:build {constraint}\n\n{file(name, code).source}" }
+}
+
+// A library's family, and a switch over it that's free to move.
+pub const library = `
+  type Disruption interface{ disruption() }
+  type Delay struct{}
+  type Diversion struct{}
+
+  func (Delay) disruption()     {}
+  func (Diversion) disruption() {}
+  func Severity(d Disruption) { switch d.(type) { case Diversion: } }
+  `
+
+// The same, with no unexported method.
+pub const open_library = library.replace("disruption()", "Code()")
+
+// Loads the package air/ops with its importers. Each file is a path from the top of the module, and
+// the code that follows its package clause, from line 2. A name with x_test in it is an external
+// test.
+pub fn load_module(code: Str, files: [(Str, Str)]) -> Package {
+  var own: List<File> = [file("ops.go", code)]
+  var others = Map<Text, List<File>>()
+  for (path, text) in files {
+    (folder, name) = path.cut('/')
+    suffix = if path.contains("x_test") { "_test" } else { "" }
+    source = "package {folder}{suffix}\n{text}\n"
+    if folder == "ops" {
+      own.push(File { name: name else path, source })
+    } else {
+      others.get_or_insert(folder, []).push(File { name: "../{path}", source })
+    }
+  }
+
+  neighbors = others.map((folder, found) => Neighbor {
+    path: "air/{folder}",
+    files: found,
+    is_importer: true,
+  })
+
+  Package.load(own, Surroundings { module: Module { go_mod: "", own_path: "air/ops", neighbors } })
 }

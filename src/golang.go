@@ -14,6 +14,11 @@ func Imports(files []File) ([]string, error) {
 	return paths, invalid(err)
 }
 
+func ImportersNeeds(files []File, module Module) ([]Needs, error) {
+	needs, err := refactor.ImportersNeeds(each(files, fileIn), moduleIn(&module))
+	return each(needs, needsOut), invalid(err)
+}
+
 func PackageLoad(files []File, surroundings Surroundings) (*Package, error) {
 	exports := map[string][]byte{}
 	for _, export := range surroundings.Exports {
@@ -23,7 +28,7 @@ func PackageLoad(files []File, surroundings Surroundings) (*Package, error) {
 	if surroundings.GoVersion != nil {
 		version = "go" + *surroundings.GoVersion
 	}
-	loaded, err := refactor.Load(each(files, fileIn), exports, version)
+	loaded, err := refactor.Load(each(files, fileIn), exports, version, moduleIn(surroundings.Module))
 	return &Package{loaded}, invalid(err)
 }
 
@@ -44,6 +49,19 @@ func (p *Package) Rewrite(moves []Move) ([]File, error) {
 func (p *Package) Check(files []File) error {
 	return invalid(p.loaded.Check(each(files, fileIn)))
 }
+
+func moduleIn(module *Module) *refactor.Module {
+	if module == nil {
+		return nil
+	}
+	return &refactor.Module{OwnPath: module.OwnPath, Neighbors: each(module.Neighbors, neighborIn)}
+}
+
+func neighborIn(neighbor Neighbor) refactor.Neighbor {
+	return refactor.Neighbor{Path: neighbor.Path, Files: each(neighbor.Files, fileIn), IsImporter: neighbor.IsImporter}
+}
+
+func needsOut(needs refactor.Needs) Needs { return Needs(needs) }
 
 func moveIn(move Move) refactor.Move { return refactor.Move(move) }
 

@@ -23,7 +23,15 @@ pub data Neighbor { path: Text, files: List<File>, is_importer: Bool }
 pub data Module { go_mod: Text, own_path: Text, neighbors: List<Neighbor> }
 
 // What a package needs from outside its folder. The version is its go.mod's, such as "1.22".
-pub data Surroundings { exports: List<Export> = [], go_version: Text? = none }
+// It only has a module if the importers are to be checked.
+pub data Surroundings {
+  exports: List<Export> = [],
+  go_version: Text? = none,
+  module: Module? = none,
+}
+
+// The imports whose exports are needed to check an importer.
+pub data Needs { importer: Text, imports: List<Text> }
 
 // Says why some Go code was refused, in the parser's or the type checker's words.
 pub data Invalid { message: Text }
@@ -34,6 +42,7 @@ pub foreign type Package
 pub port Go {
   dependencies(files: [File]) readonly -> Dependencies
   imports(files: [File]) readonly -> List<Text> fails Invalid
+  importers_needs(files: [File], module: Module) readonly -> List<Needs> fails Invalid
   Package.load(files: [File], surroundings: Surroundings) readonly -> Package fails Invalid
   Package.survey(self) readonly -> Survey
 
@@ -42,6 +51,6 @@ pub port Go {
   Package.rewrite(self, moves: [Move]) readonly -> List<File> fails Invalid
 
   // Fails unless this new version of the package passes type checking and initializes its
-  // variables in the same order, in each of its builds.
+  // variables in the same order, in each of its builds, and any importers pass against it.
   Package.check(self, files: [File]) readonly fails Invalid
 }

@@ -211,3 +211,50 @@ test "whatever its shape, a variable is copied just if it has at most 256 bytes"
   call = if size <= 256 { "d.f(t)" } else { "d.f(&t)" }
   expect with_table(shape.replace("N", "{size}"), use).contains(call)
 }
+
+fn refusal_of(files: [(Str, Str)]) -> Text {
+  _ = fixtures.load_module(fixtures.library, files) catch Invalid(invalid) {
+    return invalid.message
+  }
+
+  "accepted"
+}
+
+test "an importer that would be refused as FOLDER is refused" {
+  (name, code, why) = each(
+    ("desk.go", "var n int = true", "../desk/desk.go:2:13: cannot use true"),
+    ("desk_test.go", "var n = m", "../desk/desk_test.go:2:9: undefined: m"),
+    ("desk.go", "func", "../desk/desk.go:2:6: expected"),
+    ("desk.go", `import "C"`, "../desk/desk.go uses cgo"),
+    ("desk.go", `import _ "air/ops"; import _ "air/desk"`, "import cycle not allowed"),
+    ("desk_plan9.go", `import _ "air/ops"`, "there are no Go files to build"),
+  )
+  expect refusal_of([("desk/{name}", code)])
+    .starts_with("the importer air/desk can't be checked: {why}")
+}
+
+test "an importer may have only tests, even for another platform" {
+  path = each("desk/a_test.go", "desk/x_test.go", "desk/a_plan9_test.go")
+  expect refusal_of([(path, `import "air/ops"; var d ops.Delay`)]) == "accepted"
+}
+
+test "only a package's external tests see what its own tests add" {
+  hook = ("ops/hook_test.go", `func (Delay) Hook() {}`)
+  use = `import "air/ops"; var hook = ops.Delay{}.Hook`
+  expect refusal_of([hook, ("ops/x_test.go", use)]) == "accepted"
+  expect refusal_of([hook, ("desk/desk.go", use)]).contains("has no field or method Hook")
+}
+
+test "what an external test imports is checked against the package with its tests" {
+  files = [
+    ("ops/hook_test.go", "var Hook Delay"),
+    ("ops/x_test.go", `import ("air/desk"; "air/ops"); var f = desk.Desk{Late: ops.Hook}`),
+    ("desk/desk.go", `import "air/ops"; type Desk struct{ Late ops.Delay }`),
+    ("desk/desk_test.go", `import _ "air/crew"; var Hook Desk`),
+    ("desk/x_test.go", `import ("air/desk"; "air/gate"); var g = gate.Gate{Desk: desk.Hook}`),
+    ("gate/gate.go", `import "air/desk"; type Gate struct{ Desk desk.Desk }`),
+    ("crew/crew.go", `import _ "air/ops"`),
+    ("crew/crew_test.go", `import _ "air/desk"`),
+  ]
+  expect refusal_of(files) == "accepted"
+}

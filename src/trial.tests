@@ -148,3 +148,21 @@ test "switches stay if there are too many builds to check" {
       is some(:blocked(found))
     and found.reason is :many_builds
 }
+
+test "a move is given up if it would break an importer, and the others are made" {
+  path = each("desk/desk.go", "desk/desk_test.go", "desk/x_test.go", "ops/x_test.go")
+  code = `
+    type Notice interface{ notice() }
+    type Memo struct{}
+    func (Memo) notice() {}
+    func Post(n Notice) { switch n.(type) { case Memo: } }
+    type Sealed interface{ disruption() }
+    `
+  twin = `import "air/ops"; func f(s ops.Sealed) { ops.Severity(s) }`
+  package = fixtures.load_module("{fixtures.library}\n{code}", [(path, twin)])
+  outcome = settle(package, package.survey(), Choices { trusts_importers: true })
+  expect moved_ids(outcome) == [1]
+  expect outcome.plan.stays.get(0) is some(:refused(why))
+    and why.starts_with("the new package wouldn't pass type checking: ")
+    and why.contains("{path.trim_prefix("ops/")}:2:")
+}

@@ -42,11 +42,7 @@ func (p *Package) checkBuild(files []*source) checkedBuild {
 	}}
 	config := p.config
 	config.Error = func(err error) { checked.errors = append(checked.errors, err.(types.Error)) }
-	var syntax []*ast.File
-	for _, file := range files {
-		syntax = append(syntax, file.syntax)
-	}
-	checked.types, _ = config.Check(p.types.Path(), p.fset, syntax, checked.info)
+	checked.types, _ = config.Check(p.types.Path(), p.fset, syntaxOf(files), checked.info)
 	return checked
 }
 

@@ -9,13 +9,17 @@ import (
 
 var errInitOrder = errors.New("the package's variables would be initialized in another order")
 
-// Check type-checks a new version of the folder's files, in each of the package's builds.
+// Check type-checks a new version of the folder's files, in each of the package's builds, and
+// any importers against it.
 //
 // It also checks the order in which the package's variables are initialized. Go works that out from
 // the functions that each one's value calls, and doesn't look behind an interface's method. So a
 // move can make a variable be read before it's set.
 func (p *Package) Check(files []File) error {
 	after, err := load(files, p.config)
+	if err == nil && p.module != nil {
+		err = after.checkImporters(p.module)
+	}
 	if err != nil {
 		return fmt.Errorf("the new package wouldn't pass type checking: %w", err)
 	}

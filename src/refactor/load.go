@@ -13,6 +13,7 @@ import (
 	"go/token"
 	"go/types"
 	"io"
+	"path"
 	"slices"
 	"strconv"
 	"strings"
@@ -26,15 +27,17 @@ type File struct {
 
 // A Package has passed type checking, along with its own tests.
 type Package struct {
+	contents
 	fset  *token.FileSet
-	files []*source // what this platform builds, including the tests inside the package
 	types *types.Package
 	info  *types.Info
 
-	folder           []File // all of its .go files, as they were given
-	config           types.Config
-	unbuilt          []*source // the package's files for other platforms
-	hasExternalTests bool
+	folder []File // all of its .go files, as they were given
+	config types.Config
+
+	// These are nil unless the whole module is being checked.
+	module  *Module
+	program *program
 
 	// takeSurvey fills these in.
 	survey      Survey
@@ -45,6 +48,22 @@ type Package struct {
 	meanings    map[string][]types.Object
 	otherBuilds []otherBuild
 }
+
+// contents are a folder's files, sorted by what builds them.
+type contents struct {
+	files            []*source // what this platform builds, including the tests inside the package
+	unbuilt          []*source // the package's files for other platforms
+	externalTests    []*source // those that this platform builds
+	hasExternalTests bool      // on any platform
+}
+
+// released leaves out the tests.
+func (c contents) released() []*source {
+	return slices.DeleteFunc(slices.Clone(c.files), (*source).isTest)
+}
+
+// Every version of our package is checked under this path.
+const ownPath = "command-line-arguments"
 
 type source struct {
 	File
@@ -59,8 +78,12 @@ func Imports(files []File) ([]string, error) {
 	if err != nil {
 		return nil, err
 	}
+	return importsOf(p.files)
+}
+
+func importsOf(files []*source) ([]string, error) {
 	var paths []string
-	for _, file := range p.files {
+	for _, file := range files {
 		for _, spec := range file.syntax.Imports {
 			switch path := importPath(spec); path {
 			case "C":
@@ -71,8 +94,7 @@ func Imports(files []File) ([]string, error) {
 			}
 		}
 	}
-	slices.Sort(paths)
-	return slices.Compact(paths), nil
+	return distinct(paths), nil
 }
 
 func importPath(spec *ast.ImportSpec) string {
@@ -80,8 +102,9 @@ func importPath(spec *ast.ImportSpec) string {
 	return path
 }
 
-// Load parses the files, and type-checks them with their tests and without.
-func Load(files []File, exports map[string][]byte, goVersion string) (*Package, error) {
+// Load parses the files, and type-checks them with their tests and without. Given a module, it checks
+// the importers too.
+func Load(files []File, exports map[string][]byte, goVersion string, module *Module) (*Package, error) {
 	open := func(path string) (io.ReadCloser, error) {
 		archive, found := exports[path]
 		if !found {
@@ -94,6 +117,10 @@ func Load(files []File, exports map[string][]byte, goVersion string) (*Package, 
 		Importer:  importer.ForCompiler(token.NewFileSet(), "gc", open),
 		Sizes:     types.SizesFor("gc", build.Default.GOARCH),
 	})
+	if err == nil && module != nil {
+		p.module = module
+		err = p.loadImporters()
+	}
 	if err == nil {
 		p.survey = p.takeSurvey()
 	}
@@ -105,24 +132,8 @@ func load(files []File, config types.Config) (*Package, error) {
 	if err != nil {
 		return nil, err
 	}
-	p.folder, p.config = files, config
-	var all, withoutTests []*ast.File
-	for _, file := range p.files {
-		all = append(all, file.syntax)
-		if !file.isTest() {
-			withoutTests = append(withoutTests, file.syntax)
-		}
-	}
-	p.info = &types.Info{
-		Types:        map[ast.Expr]types.TypeAndValue{},
-		Instances:    map[*ast.Ident]types.Instance{},
-		Defs:         map[*ast.Ident]types.Object{},
-		Uses:         map[*ast.Ident]types.Object{},
-		Implicits:    map[ast.Node]types.Object{},
-		Selections:   map[*ast.SelectorExpr]*types.Selection{},
-		Scopes:       map[ast.Node]*types.Scope{},
-		FileVersions: map[*ast.File]string{},
-	}
+	p.folder, p.config, p.info = files, config, newInfo()
+	all, withoutTests := syntaxOf(p.files), syntaxOf(p.released())
 	if p.types, err = p.check(all, p.info); err != nil {
 		return nil, err
 	}
@@ -134,51 +145,88 @@ func load(files []File, config types.Config) (*Package, error) {
 	return p, nil
 }
 
-func (p *Package) check(files []*ast.File, info *types.Info) (*types.Package, error) {
-	return p.config.Check("command-line-arguments", p.fset, files, info)
+func newInfo() *types.Info {
+	return &types.Info{
+		Types:        map[ast.Expr]types.TypeAndValue{},
+		Instances:    map[*ast.Ident]types.Instance{},
+		Defs:         map[*ast.Ident]types.Object{},
+		Uses:         map[*ast.Ident]types.Object{},
+		Implicits:    map[ast.Node]types.Object{},
+		Selections:   map[*ast.SelectorExpr]*types.Selection{},
+		Scopes:       map[ast.Node]*types.Scope{},
+		FileVersions: map[*ast.File]string{},
+	}
 }
 
-// parse picks out the files that belong to the package on this platform.
+func (p *Package) check(files []*ast.File, info *types.Info) (*types.Package, error) {
+	return p.config.Check(ownPath, p.fset, files, info)
+}
+
+func syntaxOf(files []*source) []*ast.File {
+	var syntax []*ast.File
+	for _, file := range files {
+		syntax = append(syntax, file.syntax)
+	}
+	return syntax
+}
+
 func parse(files []File) (*Package, error) {
-	p := &Package{fset: token.NewFileSet()}
-	var built []*source
+	fset := token.NewFileSet()
+	parsed, err := sortOut(fset, files, false)
+	return &Package{fset: fset, contents: parsed}, err
+}
+
+// sortOut parses a folder's files, and picks out those that belong to its package on this platform.
+func sortOut(fset *token.FileSet, files []File, mayHaveOnlyTests bool) (c contents, err error) {
+	var built, unbuilt []*source
 	name := ""
 	for _, file := range files {
 		isBuilt, err := builds(build.Default, file)
 		if err != nil {
-			return nil, err
+			return c, err
 		}
 		// go/format drops carriage returns anyway, and the parser's positions don't all count them.
 		file.Source = strings.ReplaceAll(file.Source, "\r\n", "\n")
-		syntax, err := parser.ParseFile(p.fset, file.Name, file.Source, parser.ParseComments|parser.SkipObjectResolution)
+		syntax, err := parser.ParseFile(fset, file.Name, file.Source, parser.ParseComments|parser.SkipObjectResolution)
 		parsed := &source{File: file, syntax: syntax}
 		if !isBuilt {
-			p.unbuilt = append(p.unbuilt, parsed) // Its mistakes don't stop this build.
+			unbuilt = append(unbuilt, parsed) // Its mistakes don't stop this build.
 			continue
 		}
 		if err != nil {
-			return nil, err
+			return c, err
 		}
 		built = append(built, parsed)
 		if name == "" && !parsed.isTest() {
 			name = syntax.Name.Name
 		}
 	}
-	if name == "" {
-		return nil, errors.New("there are no Go files to build")
+	isCode := func(file *source) bool { return !file.isTest() && !file.isIgnored() }
+	if name == "" && (!mayHaveOnlyTests || slices.ContainsFunc(unbuilt, isCode)) {
+		return c, errors.New("there are no Go files to build")
+	}
+	if name == "" && len(built) > 0 {
+		name = strings.TrimSuffix(built[0].syntax.Name.Name, "_test")
 	}
 	isExternalTest := func(file *source) bool { return file.syntax.Name.Name == name+"_test" && file.isTest() }
 	for _, file := range built {
 		switch {
 		case file.syntax.Name.Name == name:
-			p.files = append(p.files, file)
-		case !isExternalTest(file):
-			return nil, fmt.Errorf("%s is in package %s, not %s", file.Name, file.syntax.Name.Name, name)
+			c.files = append(c.files, file)
+		case isExternalTest(file):
+			c.externalTests = append(c.externalTests, file)
+		default:
+			return c, fmt.Errorf("%s is in package %s, not %s", file.Name, file.syntax.Name.Name, name)
 		}
 	}
-	p.hasExternalTests = slices.ContainsFunc(slices.Concat(built, p.unbuilt), isExternalTest)
-	p.unbuilt = slices.DeleteFunc(p.unbuilt, func(file *source) bool { return file.syntax.Name.Name != name })
-	return p, nil
+	c.hasExternalTests = slices.ContainsFunc(slices.Concat(built, unbuilt), isExternalTest)
+	c.unbuilt = slices.DeleteFunc(unbuilt, func(file *source) bool { return file.syntax.Name.Name != name })
+	return c, nil
+}
+
+// isIgnored reports whether the file is marked as one that's only built when it's named to `go run`.
+func (s *source) isIgnored() bool {
+	return slices.ContainsFunc(s.constraints(), func(line string) bool { return slices.Contains(strings.Fields(line), "ignore") })
 }
 
 // builds reports whether the file's name and constraints let it be built for a platform.
@@ -186,5 +234,5 @@ func builds(platform build.Context, file File) (bool, error) {
 	platform.OpenFile = func(string) (io.ReadCloser, error) {
 		return io.NopCloser(strings.NewReader(file.Source)), nil
 	}
-	return platform.MatchFile(".", file.Name)
+	return platform.MatchFile(".", path.Base(file.Name))
 }

@@ -1,0 +1,236 @@
+package refactor
+
+import (
+	"errors"
+	"fmt"
+	"go/token"
+	"go/types"
+	"slices"
+)
+
+// These types mirror those of golang.stet, which describes them.
+
+type Module struct {
+	OwnPath   string
+	Neighbors []Neighbor
+}
+
+type Neighbor struct {
+	Path       string
+	Files      []File
+	IsImporter bool
+}
+
+type Needs struct {
+	Importer string
+	Imports  []string
+}
+
+// A program is what Go would compile for our package's importers and for their tests.
+type program struct {
+	fset      *token.FileSet
+	own       *folder
+	importers []*folder
+	folders   map[string]*folder // by import path
+	units     []*unit            // each comes after those that it imports
+
+	planned    map[[2]*folder]*unit // by folder and by whose tests it's for; nil while it's being planned
+	dependence map[[2]*folder]bool
+}
+
+// A folder is one of the module's packages, parsed.
+type folder struct {
+	contents
+	path       string
+	isImporter bool
+}
+
+// A unit is one compilation. A package's tests can add to it, so Go compiles it again with them, along
+// with whatever they import that depends on it. The types of two such versions aren't identical.
+type unit struct {
+	*Package
+	folder  *folder
+	path    string
+	tested  *folder          // whose tests it's compiled for, if that makes a difference
+	imports map[string]*unit // nil for one that comes from export data
+}
+
+// An importerError says which package is at fault.
+type importerError struct {
+	path  string
+	cause error
+}
+
+func (e importerError) Error() string {
+	return fmt.Sprintf("the importer %s can't be checked: %v", e.path, e.cause)
+}
+
+// ImportersNeeds returns the paths whose export data Load will need for the importers. None of them
+// depends on our package, which Go couldn't compile after a rewrite that was cut short.
+func ImportersNeeds(files []File, module *Module) ([]Needs, error) {
+	p, err := parse(files)
+	if err != nil {
+		return nil, err
+	}
+	m, err := p.planProgram(module)
+	if err != nil {
+		return nil, err
+	}
+	var needs []Needs
+	for _, u := range m.units {
+		var paths []string
+		for path, source := range u.imports {
+			if source == nil {
+				paths = append(paths, path)
+			}
+		}
+		needs = append(needs, Needs{u.path, distinct(paths)})
+	}
+	return needs, nil
+}
+
+// planProgram parses the importers, and lists the units. It doesn't check them.
+func (p *Package) planProgram(module *Module) (*program, error) {
+	own := &folder{contents: p.contents, path: module.OwnPath}
+	m := &program{
+		fset: p.fset, own: own, folders: map[string]*folder{own.path: own},
+		planned: map[[2]*folder]*unit{}, dependence: map[[2]*folder]bool{},
+	}
+	for _, neighbor := range module.Neighbors {
+		parsed, err := sortOut(p.fset, neighbor.Files, true)
+		if err != nil && neighbor.IsImporter {
+			return nil, importerError{neighbor.Path, err}
+		} else if err != nil {
+			continue // If anything imports it, go list will refuse that.
+		}
+		f := &folder{parsed, neighbor.Path, neighbor.IsImporter}
+		m.folders[f.path] = f
+		if f.isImporter {
+			m.importers = append(m.importers, f)
+		}
+	}
+	for _, f := range slices.Concat([]*folder{own}, m.importers) {
+		if err := m.planFolder(f); err != nil {
+			return nil, err
+		}
+	}
+	return m, nil
+}
+
+// planFolder adds the units of a package, of its own tests, and of its external ones.
+func (m *program) planFolder(f *folder) error {
+	if _, err := m.unitOf(f, nil); err != nil {
+		return err
+	}
+	var tested *folder
+	if slices.ContainsFunc(f.files, (*source).isTest) {
+		tested = f
+	}
+	_, err := m.unitOf(f, tested)
+	if err == nil && len(f.externalTests) > 0 {
+		_, err = m.addUnit(f, f.path+"_test", f.externalTests, tested)
+	}
+	return err
+}
+
+// unitOf returns a package as it's compiled for the tests of another, or for no tests.
+func (m *program) unitOf(f, tested *folder) (*unit, error) {
+	if !m.dependsOn(f, tested) {
+		tested = nil
+	}
+	key := [2]*folder{f, tested}
+	if u, isKnown := m.planned[key]; u != nil {
+		return u, nil
+	} else if isKnown {
+		return nil, importerError{f.path, errors.New("import cycle not allowed")}
+	}
+	files := f.released()
+	if f == tested {
+		files = f.files
+	}
+	m.planned[key] = nil
+	u, err := m.addUnit(f, f.path, files, tested)
+	m.planned[key] = u
+	return u, err
+}
+
+func (m *program) addUnit(f *folder, path string, files []*source, tested *folder) (*unit, error) {
+	paths, err := importsOf(files)
+	if err != nil {
+		return nil, importerError{path, err}
+	}
+	u := &unit{&Package{fset: m.fset, contents: contents{files: files}}, f, path, tested, map[string]*unit{}}
+	for _, path := range paths {
+		u.imports[path] = nil
+		if other := m.folders[path]; m.dependsOn(other, m.own) || m.dependsOn(other, tested) {
+			if u.imports[path], err = m.unitOf(other, tested); err != nil {
+				return nil, err
+			}
+		}
+	}
+	m.units = append(m.units, u)
+	return u, nil
+}
+
+// dependsOn reports whether f is the target, or brings it into this build. Either may be nil.
+func (m *program) dependsOn(f, target *folder) bool {
+	if f == nil || target == nil || f == target {
+		return f != nil && f == target
+	}
+	key := [2]*folder{f, target}
+	if _, isKnown := m.dependence[key]; !isKnown {
+		m.dependence[key] = false
+		for _, file := range f.released() {
+			for _, spec := range file.syntax.Imports {
+				if m.dependsOn(m.folders[importPath(spec)], target) {
+					m.dependence[key] = true
+				}
+			}
+		}
+	}
+	return m.dependence[key]
+}
+
+// checkUnit type-checks a unit whose imports have been checked.
+func (m *program) checkUnit(u *unit, config types.Config, info *types.Info) (err error) {
+	exports := config.Importer
+	config.Importer = importerFunc(func(path string) (*types.Package, error) {
+		if source := u.imports[path]; source != nil {
+			return source.types, nil
+		}
+		return exports.Import(path)
+	})
+	name := u.path
+	if name == m.own.path {
+		name = ownPath
+	}
+	u.info = info
+	u.types, err = config.Check(name, m.fset, syntaxOf(u.files), info)
+	return err
+}
+
+type importerFunc func(path string) (*types.Package, error)
+
+func (f importerFunc) Import(path string) (*types.Package, error) { return f(path) }
+
+// loadImporters type-checks the importers against the package, and keeps the facts.
+func (p *Package) loadImporters() (err error) {
+	if p.program, err = p.planProgram(p.module); err != nil {
+		return err
+	}
+	for _, u := range p.program.units {
+		if err := p.program.checkUnit(u, p.config, newInfo()); err != nil {
+			return importerError{u.path, err}
+		}
+	}
+	return nil
+}
+
+// checkImporters type-checks the importers against a new version of the package.
+func (p *Package) checkImporters(module *Module) error {
+	m, err := p.planProgram(module)
+	for i := 0; err == nil && i < len(m.units); i++ {
+		err = m.checkUnit(m.units[i], p.config, nil)
+	}
+	return err
+}
