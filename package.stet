@@ -6,5 +6,6 @@ limits src/main.stet
   may edit $1
   may run go env GOFLAGS, go list -export *
   only src/toolchain may use programs, exec.any_argument, system.any_path
+  only src/go_files, src/module may use system.Path.any_links
 
 foreign src/golang sandboxed with GOOS, GOARCH, CGO_ENABLED

@@ -8,7 +8,8 @@ import file_details
 import io
 import json
 import ./edits { Edit }
-import ./golang { File }
+import ./golang { File, Module }
+import ./module
 import ./trial { Checked }
 import ./go_files
 
@@ -17,6 +18,7 @@ const journal_name = ".transpose-journal"
 pub type Sources {
   pub readonly on_disk: List<File>,
   pub readonly files: List<File>,  // the same, with any unfinished rewrite undone
+  pub readonly module: Module?,    // the rest of the module, if that's to be checked
 }
 
 pub fn Sources.is_unfinished(self) -> Bool { @files != @on_disk }
@@ -63,14 +65,20 @@ fn undone(take files: List<File>, journal: [Edit]) -> List<File> {
   files
 }
 
-pub fn read_sources(folder: Path) -> Sources {
+pub fn read_sources(folder: Path, whole_module: Bool) -> Sources {
+  claim if succeeds { (result.module is not none) == whole_module }
+  claim if succeeds and whole_module {
+    last module.read_around(_) returned around and result.module == around
+  }
+
   on_disk = go_files.read_files(folder)
+  around: Module? = if whole_module { module.read_around(folder) } else { none }
   saved = io.read("{folder}/{journal_name}") catch io.Error { reason: :missing, .. } {
-    return Sources { files: on_disk, on_disk }
+    return Sources { files: on_disk, on_disk, module: around }
   }
 
   journal = json.decode<List<Edit>>(saved) catch _ { fail Trouble.damaged_journal }
-  Sources { files: undone(on_disk, journal), on_disk }
+  Sources { files: undone(on_disk, journal), on_disk, module: around }
 }
 
 fn replace_file(folder: Path, change: Edit) {
@@ -92,6 +100,14 @@ fn replace_file(folder: Path, change: Edit) {
 
 // Fails if what was checked is out of date, or if the rewrite would be sure to stop halfway.
 fn check_ready(folder: Path, sources: Sources, changes: [Edit]) {
+  claim if succeeds and sources.module is some(before) {
+    last module.read_around(_) returned now and now == before
+  }
+
+  if sources.module is some(before) and module.read_around(folder) != before {
+    fail Trouble.changed("the module")
+  }
+
   if go_files.read_files(folder) != sources.on_disk { fail Trouble.changed("the package") }
   for change in changes {
     details = file_details.metadata("{folder}/{change.name}", follow: false)
@@ -111,6 +127,11 @@ pub fn save(folder: Path, sources: Sources, checked: Checked) {
   // A file is only replaced if it still has the text that was read, so nobody's edit is lost.
   claim before replace_file(_, change) {
     any file in sources.on_disk { file.name == change.name and file.source == change.before }
+  }
+
+  // Nor is anything written until the importers have been seen to be the ones that were checked.
+  claim before write_journal(_, _) {
+    if sources.module is some(before) { last module.read_around(_) returned now and now == before }
   }
 
   // So that a rewrite can be undone, all of it is in the journal before the first file is replaced,

@@ -1,11 +1,12 @@
-// transpose FOLDER [--diff] [--write]
+// transpose FOLDER [--whole-module] [--diff] [--write]
 //
 // Turns the type switches in a Go package into methods on the types that they switch over.
 import cli
 import io
 import ./edits
 import ./folder
-import ./golang { Go, Package }
+import ./golang { Package }
+import ./module
 import ./plan
 import ./report
 import ./toolchain
@@ -28,10 +29,21 @@ claim before folder.save(_, _, checked) {
 
 // The package that was surveyed is the one that was read from the folder.
 claim before folder.save(_, sources, _) {
-  last folder.read_sources(_) returned found
+  last folder.read_sources(_, _) returned found
     and found.on_disk == sources.on_disk
     and last Package.load(files: loaded) returned _
     and loaded == found.files
+}
+
+// With --whole-module, Go was given the importers that were read, and the save is told of the same.
+claim before folder.save(_, sources, _) {
+  last cli.read<Options>(_, _, _, _, _) returned options
+    and (sources.module is not none) == options.whole_module
+    and last Package.load(surroundings: given) returned _
+    and given.module == sources.module
+    and if options.whole_module {
+      last module.read_around(_) returned around and sources.module == around
+    }
 }
 
 // It takes --write, and the plan is sound for the other options as the user gave them.
@@ -55,6 +67,7 @@ data Options {
   diff: Bool,             // also show the changes that the moves would make
   write: Bool,            // make the moves
   only: List<Text>,       // move only the switches in this function, or in Type.Method
+  whole_module: Bool,     // check the module's other packages, and take it as the whole program
   trust_importers: Bool,  // promise that other packages pass in only the types in the grid
 }
 
@@ -76,19 +89,26 @@ fn propose(package: Package, options: Options) -> (Text, Checked) {
   (report.describe(survey, outcome.plan), outcome.checked)
 }
 
-fn run(options: Options) {
-  claim if not options.write { folder.save never called }
-
-  path = options.package.path()
-  _lock = io.lock("{path}/", shared: not options.write)
-  sources = folder.read_sources(path)
+fn mention_unfinished(sources: folder.Sources) {
   if sources.is_unfinished() {
     io.write_stdout(
       "An earlier rewrite was cut short, so this starts from the text that it found.\n\n"
     )
   }
+}
 
-  package = Package.load(sources.files, toolchain.surroundings(path, Go.imports(sources.files)))
+fn run(options: Options) {
+  claim if not options.write { folder.save never called }
+
+  path = options.package.path()
+  _lock = io.lock("{path}/", shared: not options.write)
+  sources = folder.read_sources(path, options.whole_module)
+
+  // Nothing may be printed if an importer is refused.
+  if not options.whole_module { mention_unfinished(sources) }
+  package = Package.load(sources.files, toolchain.surroundings(path, sources.files, sources.module))
+  if options.whole_module { mention_unfinished(sources) }
+
   (summary, checked) = propose(package, options)
   io.write_stdout(summary)
 

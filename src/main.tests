@@ -263,12 +263,13 @@ table Concurrent | arguments: Str {
   look           | "ops"
   move_late      | "ops --write --only late"
   move_all       | "ops --write"
+  move_in_module | "ops --write --whole-module"
 }
 
 test "two runs at once act as if one ran after the other" (first: Concurrent, second: Concurrent)
     with scenarios {
   set_time_limit(120s)
-  with_two_files(() => check_concurrent(first.arguments, second.arguments))
+  with_importer(() => check_concurrent(first.arguments, second.arguments))
 }
 
 test "a case that can never run isn't dropped in silence" with scenarios {
@@ -277,5 +278,54 @@ test "a case that can never run isn't dropped in silence" with scenarios {
     expect run_command("ops").stdout.contains(
       "method f; the default can never run, and is dropped; case 2 can never run, and is dropped\n"
     )
+  })
+}
+
+// The same package, in a module where desk imports it.
+fn with_importer(scene: fn()) {
+  with_two_files(() => {
+    write_file("go.mod", "module air\n\ngo 1.22\n")
+    write_file("desk/desk.go", `package desk; import _ "air/ops"`)
+    scene()
+  })
+}
+
+test "--whole-module needs a module" with scenarios {
+  with_two_files(() => {
+    expect run_command("ops --whole-module --write")
+      == refusal("ops is in no module: there's no go.mod in it or above it")
+  })
+}
+
+test "an importer that's refused is named, and nothing is printed or written" with scenarios {
+  (code, why) = each(
+    (`var n = m`, "../desk/more.go:1:23: undefined: m"),
+    (`import _ "crew"`, "go list failed: package crew is not in std"),
+  )
+  with_importer(() => {
+    Exec.register("go", exec.Script { code: 1, steps: [:stderr("package crew is not in std\n")] }, [
+      "list",
+    ])
+    Exec.register("go", exec.Script {}, ["env"])
+    if each(false, true) { cut_short("", replaced: "kinds.go") }
+    before = sources()
+    write_file("desk/more.go", "package desk; {code}")
+    expect run_command("ops --whole-module --write")
+      == refusal("the importer air/desk can't be checked: {why}")
+    expect sources() == before and run_command("ops").exit_code == 0
+  })
+}
+
+test "a rewrite that was cut short can be finished with --whole-module" with scenarios {
+  with_importer(() => {
+    for file in fixtures.files_with(two_switches) { write_file("model/{file.name}", file.source) }
+    expect run_command("model --write").exit_code == 0
+
+    cut_short(each("", " --whole-module"), replaced: each("kinds.go", "ops.go"))
+    finished = run_command("ops --whole-module --write")
+    expect finished.exit_code == 0
+      and finished.stdout.starts_with("An earlier rewrite was cut short")
+    expect sources() == (read_file("model/kinds.go"), read_file("model/ops.go"))
+    expect read_file("ops/.transpose-journal") is none
   })
 }

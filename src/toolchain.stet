@@ -3,12 +3,34 @@ import exec
 import file_details
 import io
 import system
-import ./golang { Export, Surroundings }
+import ./golang { Export, File, Go, Module, Needs, Surroundings }
 
 pub data Problem { message: Text }
 
-pub fn surroundings(folder: Path, imports: [Text]) -> Surroundings {
-  Surroundings { exports: exports(folder, imports), go_version: module_go_version(folder) }
+pub fn surroundings(folder: Path, files: [File], module: Module?) -> Surroundings {
+  claim if succeeds { result.module == module }
+
+  imports = Go.imports(files)
+  var found = exports(folder, imports)
+  if module is some(whole) {
+    found += importers_exports(folder, Go.importers_needs(files, whole), known: imports)
+  }
+
+  Surroundings { exports: found, go_version: module_go_version(folder), module }
+}
+
+fn importers_exports(folder: Path, needs: [Needs], known: [Text]) -> List<Export> {
+  imports = Set.of(needs.flat_map(need => need.imports)).difference(Set.of(known))
+  exports(folder, imports.keys()) catch Problem(problem) {
+    // Go's message doesn't say whose import it was.
+    for need in needs.filter(need => not need.imports.is_empty()) {
+      _ = list_archives(folder, need.imports) catch Problem(own) {
+        fail Problem { message: "the importer {need.importer} can't be checked: {own.message}" }
+      }
+    }
+
+    fail problem
+  }
 }
 
 fn exports(folder: Path, imports: [Text]) -> List<Export> {
