@@ -253,3 +253,83 @@ test "an interface that we can't add to is a barrier" {
     fixtures.files_with(`type b interface{ b() }; func f(x b) { switch x.(type) {} }`)
   ) == ["no_members b"]
 }
+
+fn family_in(library: Str, files: [(Str, Str)]) -> Family {
+  fixtures.load_module(library, files).survey().families[0]
+}
+
+fn barriers_of(family: Family) -> List<Text> {
+  family.barriers
+    .filter(found => found.reason is not :embeddable | :open)
+    .map(found => "{found.reason} {found.subject} {found.at}")
+}
+
+// The barriers, when desk imports the library and has this code.
+fn barriers_from(library: Str, code: Str) -> List<Text> {
+  barriers_of(family_in(library, [("desk/desk.go", "import \"air/ops\"; {code}")]))
+}
+
+test "an importer's type is a barrier if it gets into the interface, even in a test" {
+  (path, subject, at) = each(
+    ("desk/desk.go", "desk.fake", "../desk/desk.go"),
+    ("desk/desk_test.go", "desk.fake", "../desk/desk_test.go"),
+    ("desk/x_test.go", "desk_test.fake", "../desk/x_test.go"),
+    ("ops/x_test.go", "ops_test.fake", "x_test.go"),
+  )
+  declared = `import "air/ops"; type fake struct{ ops.Delay }`
+  way = each(
+    `func f() { ops.Severity(fake{}) }`,
+    `var x any = fake{}; var d = x.(ops.Disruption)`,
+    `type event interface{ ops.Disruption }; var e event = fake{}`,
+    `func send[T ops.Disruption](t T) { ops.Severity(t) }; var f = send[fake]`,
+  )
+  expect barriers_of(family_in(fixtures.library, [(path, declared)])) == []
+  expect barriers_of(family_in(fixtures.library, [(path, "{declared}\n{way}")]))
+    == ["stray {subject} {at}:3"]
+}
+
+test "a value may be made in one importer, and asserted in another" {
+  files = [
+    ("desk/desk.go", `import "air/ops"; func Take(x any) { ops.Severity(x.(ops.Disruption)) }`),
+    (
+      "gate/gate.go",
+      `import ("air/desk"; "air/ops"); func f() { desk.Take(&struct{ ops.Delay }{}) }`,
+    ),
+  ]
+  expect barriers_of(family_in(fixtures.library, files))
+    == ["stray *struct\{Delay} ../gate/gate.go:2"]
+}
+
+test "importers' uses decide between T and *T" {
+  pointer =
+    ("desk/desk.go", `import "air/ops"; type late = *ops.Delay; var d ops.Disruption = late(nil)`)
+  value = ("gate/x_test.go", `import "air/ops"; var d ops.Disruption = ops.Delay{}`)
+  expect family_in(fixtures.library, [value]).members == ["Delay", "Diversion"]
+  expect barriers_of(family_in(fixtures.library, [pointer])) == []
+  expect family_in(fixtures.library, [pointer]).members == ["*Delay", "Diversion"]
+  expect barriers_of(family_in(fixtures.library, [pointer, value]))
+    == ["both_forms Delay ../desk/desk.go:2"]
+}
+
+test "an importer's interface that embeds the family is no barrier by itself" {
+  code =
+    `type event interface{ ops.Disruption }; func f(e event) { ops.Severity(e); f(ops.Delay{}) }`
+  expect barriers_from(each(fixtures.library, fixtures.open_library), code) == []
+}
+
+test "a family whose methods name its package's types is known in each version of the package" {
+  library = `
+    type Disruption interface{ Cause() Disruption }
+    type Delay struct{}
+    func (Delay) Cause() Disruption { return nil }
+    func Severity(d Disruption) { switch d.(type) {} }
+    `
+  path = each("desk/desk.go", "ops/x_test.go")
+  code = `
+    import "air/ops"
+    type fake struct{}
+    func (fake) Cause() ops.Disruption { return fake{} }
+    `
+  family = family_in(library, [("ops/own_test.go", ""), (path, code)])
+  expect family.barriers[0].reason == :stray and family.barriers[0].subject.ends_with(".fake")
+}

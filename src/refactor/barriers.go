@@ -105,13 +105,13 @@ func (p *Package) findExposed() []types.Type {
 	return exposed
 }
 
-// strays finds a value that this package puts in the interface, and whose type isn't a member.
+// strays finds a value that the surveyed code puts in the interface, and whose type isn't a member.
 func (p *Package) strays(family *Family) []Finding {
 	for _, arrival := range family.arrivals {
 		var isStray bool
 		if types.IsInterface(arrival.from) {
 			name := declarationOf(arrival.from)
-			isStray = name != nil && name.Pkg() != p.types || !family.includes(arrival.from)
+			isStray = name != nil && !p.isSurveyed(name.Pkg()) || !family.includes(arrival.from)
 		} else {
 			isStray = !slices.ContainsFunc(family.members, func(member types.Type) bool {
 				return types.Identical(member, arrival.from)

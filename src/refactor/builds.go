@@ -83,7 +83,7 @@ func (p *Package) differences(s *Switch, other checkedBuild) []Finding {
 		for _, expr := range body.List {
 			here, there := p.info.TypeOf(expr), other.info.TypeOf(expr)
 			differs := func(member types.Type) bool {
-				twin := other.counterpart(member)
+				twin := counterpart(other.types, member)
 				return twin != nil && matches(twin, there) != matches(member, here)
 			}
 			if there == nil || there.Underlying() == types.Typ[types.Invalid] || slices.ContainsFunc(s.family.members, differs) {
@@ -102,13 +102,13 @@ func (p *Package) differences(s *Switch, other checkedBuild) []Finding {
 	return nil
 }
 
-// counterpart returns a member as this build declares it, or nil if it doesn't.
-func (b checkedBuild) counterpart(member types.Type) types.Type {
-	name := b.types.Scope().Lookup(declarationOf(member).Name())
+// counterpart returns T or *T as another version of the package declares it, or nil if it doesn't.
+func counterpart(version *types.Package, t types.Type) types.Type {
+	name := version.Scope().Lookup(declarationOf(t).Name())
 	if name == nil {
 		return nil
 	}
-	if _, ok := member.(*types.Pointer); ok {
+	if _, ok := types.Unalias(t).(*types.Pointer); ok {
 		return types.NewPointer(name.Type())
 	}
 	return name.Type()

@@ -14,7 +14,7 @@ type flow struct {
 	pos      token.Pos
 }
 
-// traffic lists all the ways in which the package's own code fills interface values.
+// traffic lists all the ways in which the surveyed code fills interface values.
 type traffic struct {
 	conversions []flow // those that the compiler checks
 	assertions  []flow // those that depend on the methods that a value turns out to have
@@ -26,21 +26,31 @@ var anyType = types.Universe.Lookup("any").Type()
 var plainGenerics = []string{"cmp", "iter", "maps", "slices", "sync/atomic"}
 
 func (p *Package) findTraffic() *traffic {
-	finder := &trafficFinder{Package: p}
-	for _, file := range p.files {
-		ast.PreorderStack(file.syntax, nil, finder.visit)
+	finder, packages := &trafficFinder{}, p.surveyed()
+	for _, searched := range packages {
+		finder.search(searched)
 	}
-	byPosition := func(a, b *ast.Ident) int { return int(a.Pos() - b.Pos()) }
-	for _, id := range slices.SortedFunc(maps.Keys(p.info.Instances), byPosition) {
-		finder.instantiate(id)
+	finder.allowForReflection(packages)
+	for i, conversion := range finder.found.conversions {
+		finder.found.conversions[i] = flow{p.native(conversion.from), p.native(conversion.to), conversion.pos}
 	}
-	finder.allowForReflection()
 	return &finder.found
 }
 
 type trafficFinder struct {
-	*Package
-	found traffic
+	*Package // the one being searched
+	found    traffic
+}
+
+func (f *trafficFinder) search(p *Package) {
+	f.Package = p
+	for _, file := range p.files {
+		ast.PreorderStack(file.syntax, nil, f.visit)
+	}
+	byPosition := func(a, b *ast.Ident) int { return int(a.Pos() - b.Pos()) }
+	for _, id := range slices.SortedFunc(maps.Keys(p.info.Instances), byPosition) {
+		f.instantiate(id)
+	}
 }
 
 // visit covers each place where the Go specification asks that a value be assignable.

@@ -6,11 +6,17 @@ import (
 )
 
 // includes reports whether t has the family's methods.
-func (family *Family) includes(t types.Type) bool { return types.Implements(t, family.iface) }
+func (family *Family) includes(t types.Type) bool {
+	return slices.ContainsFunc(family.versions, func(iface *types.Interface) bool { return types.Implements(t, iface) })
+}
 
 // mayInclude is like includes, but allows for any type arguments that generic code could be given.
 func (family *Family) mayInclude(t types.Type) bool {
-	for wanted := range family.iface.Methods() {
+	return slices.ContainsFunc(family.versions, func(iface *types.Interface) bool { return mayImplement(t, iface) })
+}
+
+func mayImplement(t types.Type, iface *types.Interface) bool {
+	for wanted := range iface.Methods() {
 		found, _, _ := types.LookupFieldOrMethod(t, false, wanted.Pkg(), wanted.Name())
 		method, ok := found.(*types.Func)
 		if !ok || !types.Identical(method.Type(), wanted.Type()) && !hasTypeParameter(method.Type()) {
@@ -32,7 +38,8 @@ func hasTypeParameter(t types.Type) bool {
 // isEmbeddedIn reports whether t is the family's interface or embeds it, and so gets its new methods.
 func (family *Family) isEmbeddedIn(t types.Type) bool {
 	iface, ok := t.Underlying().(*types.Interface)
-	return ok && (iface == family.iface || slices.ContainsFunc(slices.Collect(iface.EmbeddedTypes()), family.isEmbeddedIn))
+	return ok && (slices.Contains(family.versions, iface) ||
+		slices.ContainsFunc(slices.Collect(iface.EmbeddedTypes()), family.isEmbeddedIn))
 }
 
 // widens reports whether an assertion can bring in a value that no conversion shows. Without a seal,

@@ -43,6 +43,7 @@ type folder struct {
 	contents
 	path       string
 	isImporter bool
+	units      []*unit // all its versions, and its external tests
 }
 
 // A unit is one compilation. A package's tests can add to it, so Go compiles it again with them, along
@@ -103,7 +104,7 @@ func (p *Package) planProgram(module *Module) (*program, error) {
 		} else if err != nil {
 			continue // If anything imports it, go list will refuse that.
 		}
-		f := &folder{parsed, neighbor.Path, neighbor.IsImporter}
+		f := &folder{contents: parsed, path: neighbor.Path, isImporter: neighbor.IsImporter}
 		m.folders[f.path] = f
 		if f.isImporter {
 			m.importers = append(m.importers, f)
@@ -168,7 +169,7 @@ func (m *program) addUnit(f *folder, path string, files []*source, tested *folde
 			}
 		}
 	}
-	m.units = append(m.units, u)
+	m.units, f.units = append(m.units, u), append(f.units, u)
 	return u, nil
 }
 

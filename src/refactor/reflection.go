@@ -23,17 +23,17 @@ var reflectiveReaders = []string{"(reflect.Value).Interface", "reflect.TypeAsser
 // These make *T from T.
 var reflectivePointers = []string{"reflect.New", "reflect.NewAt", "reflect.PointerTo", "reflect.PtrTo", "(reflect.Value).Addr"}
 
-// allowForReflection adds what the package's own use of reflection can do with the values that it
-// has put in interfaces.
-func (f *trafficFinder) allowForReflection() {
-	if filler := f.firstUse(slices.Concat(reflectiveFillers, gobRegistrars)); filler != nil {
+// allowForReflection adds what the use of reflection in any of the packages can do with the values
+// that any of them has put in interfaces.
+func (f *trafficFinder) allowForReflection(packages []*Package) {
+	if filler := firstUse(packages, slices.Concat(reflectiveFillers, gobRegistrars)); filler != nil {
 		f.found.assertions = append(f.found.assertions, flow{anyType, nil, filler.Pos()})
 	}
-	reader := f.firstUse(slices.Concat(reflectiveReaders, reflectiveFillers))
+	reader := firstUse(packages, slices.Concat(reflectiveReaders, reflectiveFillers))
 	if reader == nil {
 		return
 	}
-	pointerMaker := f.firstUse(reflectivePointers)
+	pointerMaker := firstUse(packages, reflectivePointers)
 	seen := map[types.Type]bool{}
 	for _, conversion := range f.found.conversions {
 		if seen[conversion.from] {
@@ -51,13 +51,15 @@ func (f *trafficFinder) allowForReflection() {
 	}
 }
 
-// firstUse finds where the package first names one of these functions.
-func (p *Package) firstUse(functions []string) *ast.Ident {
+// firstUse finds where the packages first name one of these functions.
+func firstUse(packages []*Package, functions []string) *ast.Ident {
 	var first *ast.Ident
-	for id, object := range p.info.Uses {
-		function, ok := object.(*types.Func)
-		if ok && slices.Contains(functions, function.FullName()) && (first == nil || id.Pos() < first.Pos()) {
-			first = id
+	for i := 0; i < len(packages) && first == nil; i++ {
+		for id, object := range packages[i].info.Uses {
+			function, ok := object.(*types.Func)
+			if ok && slices.Contains(functions, function.FullName()) && (first == nil || id.Pos() < first.Pos()) {
+				first = id
+			}
 		}
 	}
 	return first

@@ -25,6 +25,7 @@ type Family struct {
 
 	named     *types.Named
 	iface     *types.Interface
+	versions  []*types.Interface // iface, and the same as importers see it
 	members   []types.Type
 	arrivals  []flow
 	assertion *flow // the first that can bring in a value unseen, if any
@@ -94,7 +95,7 @@ func (p *Package) takeSurvey() Survey {
 		if families[named] == nil {
 			families[named] = &Family{
 				Name: named.Obj().Name(), At: p.at(named.Obj().Pos()),
-				named: named, iface: named.Underlying().(*types.Interface),
+				named: named, iface: named.Underlying().(*types.Interface), versions: p.versionsOf(named),
 			}
 			survey.Families = append(survey.Families, families[named])
 		}
@@ -300,7 +301,7 @@ func (p *Package) at(pos token.Pos) string {
 // show writes a type for a person to read.
 func (p *Package) show(t types.Type) string {
 	return types.TypeString(t, func(other *types.Package) string {
-		if other == p.types {
+		if isOwn(other) {
 			return ""
 		}
 		return other.Name()
