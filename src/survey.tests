@@ -333,3 +333,74 @@ test "a family whose methods name its package's types is known in each version o
   family = family_in(library, [("ops/own_test.go", ""), (path, code)])
   expect family.barriers[0].reason == :stray and family.barriers[0].subject.ends_with(".fake")
 }
+
+const desk = `
+  import "air/ops"
+  type Late = ops.Delay
+  type Board struct{}
+  func (Board) Show(ops.Disruption) {}
+  func (Board) Clear() {}
+  func Send[T ops.Disruption]() {}
+  func send(ops.Disruption) {}
+  `
+
+// The barriers, when a file for another build has this code.
+fn barriers_from_unbuilt(library: Str, path: Str, code: Str) -> List<Text> {
+  files = [("desk/desk.go", desk), ("gate/gate.go", `import _ "air/desk"`), (path, code)]
+  barriers_of(family_in(library, files))
+}
+
+test "an importer's file for another build is a barrier if it has to do with the family" {
+  (path, place) = each(
+    ("gate/a_plan9.go", "../gate/a_plan9.go"),
+    ("gate/x_test_plan9_test.go", "../gate/x_test_plan9_test.go"),
+    ("tower/a_plan9_test.go", "../tower/a_plan9_test.go"),
+    ("ops/x_test_plan9_test.go", "x_test_plan9_test.go"),
+  )
+  code = each(
+    `import . "air/ops"; var f = Severity`,
+    `import "air/desk"; type strike struct{ desk.Late }`,
+    `import "air/desk"; var f = desk.Board{}.Show`,
+    `import ("air/desk"; "far"); var f = desk.Send[far.Thing]`,
+    `import "encoding/gob"; func f(x any) { gob.Register(x) }`,
+  )
+  expect barriers_from_unbuilt(each(fixtures.library, fixtures.open_library), path, code)
+    == ["unbuilt {place} ops.go:3"]
+}
+
+test "such a file is no barrier if its words can't mean anything that has to do with the family" {
+  code = each(
+    `import "air/desk"; var f = desk.Board{}.Clear`,
+    `import "air/desk"; func send(b desk.Board) {}`,
+    `func Severity(disruption int) {}`,
+    `import "reflect"; var same = reflect.DeepEqual`,
+  )
+  expect barriers_from_unbuilt(fixtures.library, "gate/a_plan9.go", code) == []
+  expect barriers_from_unbuilt(fixtures.library, "ops/a_plan9.go", `func Show() {}`) == []
+}
+
+test "such a file may use its own package's names, or complete a type that has the seal" {
+  expect barriers_from_unbuilt(fixtures.library, "desk/a_plan9.go", `var f = send`).size == 1
+  expect barriers_from_unbuilt(
+    fixtures.open_library,
+    "desk/a_plan9.go",
+    `func (Board) Code() {}`,
+  ).size == 1
+
+  library = `
+    type Disruption interface{ disruption(); Code() }
+    type Base struct{}
+    type Delay struct{ Base }
+    func (Base) disruption() {}
+    func (Delay) Code() {}
+    func Severity(x any) { switch x.(Disruption).(type) {} }
+    `
+  files = [
+    (
+      "desk/desk.go",
+      `import "air/ops"; type fake struct{ ops.Base }; func f() { ops.Severity(fake{}) }`,
+    ),
+    ("desk/a_plan9.go", `func (fake) Code() {}`),
+  ]
+  expect barriers_of(family_in(library, files)) == ["unbuilt ../desk/a_plan9.go ops.go:3"]
+}

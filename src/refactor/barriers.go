@@ -12,7 +12,7 @@ import (
 
 // findBarriers lists what keeps all of a family's switches in place.
 func (p *Package) findBarriers(family *Family) []Finding {
-	return slices.Concat(p.strays(family), p.unbuiltUses(family), p.unfitMembers(family), p.outsiders(family))
+	return slices.Concat(p.strays(family), p.unbuiltUses(family), p.unseenUses(family), p.unfitMembers(family), p.outsiders(family))
 }
 
 // seals returns the methods that only this package can declare.
@@ -20,6 +20,14 @@ func (p *Package) seals(family *Family) []*types.Func {
 	return slices.DeleteFunc(slices.Collect(family.iface.Methods()), func(method *types.Func) bool {
 		return method.Exported() || method.Pkg() != p.types
 	})
+}
+
+// marks returns the methods that show that a type may be meant for the family.
+func (p *Package) marks(family *Family) []*types.Func {
+	if seals := p.seals(family); len(seals) > 0 {
+		return seals
+	}
+	return slices.Collect(family.iface.Methods())
 }
 
 // isVisible reports whether another package can put a value in the family's interface.
@@ -127,10 +135,7 @@ func (p *Package) strays(family *Family) []Finding {
 // unbuiltUses finds a file for another platform that has to do with the family. We don't survey
 // such a file, so it might declare another member.
 func (p *Package) unbuiltUses(family *Family) []Finding {
-	methods := p.seals(family)
-	if len(methods) == 0 {
-		methods = slices.Collect(family.iface.Methods())
-	}
+	methods := p.marks(family)
 	concerns := func(name string) bool {
 		for _, object := range p.meanings[name] {
 			for t := range reachableTypes(object.Type()) {

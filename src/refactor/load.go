@@ -46,6 +46,7 @@ type Package struct {
 	embedded    []*types.Var
 	exposed     []types.Type
 	meanings    map[string][]types.Object
+	unseen      []unseenFile
 	otherBuilds []otherBuild
 }
 
@@ -54,6 +55,7 @@ type contents struct {
 	files            []*source // what this platform builds, including the tests inside the package
 	unbuilt          []*source // the package's files for other platforms
 	externalTests    []*source // those that this platform builds
+	unbuiltApart     []*source // the rest, such as external tests for other platforms, and generators
 	hasExternalTests bool      // on any platform
 }
 
@@ -220,7 +222,13 @@ func sortOut(fset *token.FileSet, files []File, mayHaveOnlyTests bool) (c conten
 		}
 	}
 	c.hasExternalTests = slices.ContainsFunc(slices.Concat(built, unbuilt), isExternalTest)
-	c.unbuilt = slices.DeleteFunc(unbuilt, func(file *source) bool { return file.syntax.Name.Name != name })
+	for _, file := range unbuilt {
+		if file.syntax.Name.Name == name {
+			c.unbuilt = append(c.unbuilt, file)
+		} else {
+			c.unbuiltApart = append(c.unbuiltApart, file)
+		}
+	}
 	return c, nil
 }
 

@@ -78,6 +78,9 @@ func (p *Package) takeSurvey() Survey {
 	p.switches = p.findSwitches()
 	p.traffic, p.embedded, p.exposed = p.findTraffic(), p.findEmbeddedFields(), p.findExposed()
 	p.meanings = p.findMeanings()
+	if p.program != nil {
+		p.unseen = p.program.findUnseen()
+	}
 	survey := Survey{Selectors: p.findSelectors()}
 	families := map[*types.Named]*Family{}
 	for _, s := range p.switches {

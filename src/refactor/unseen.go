@@ -1,0 +1,95 @@
+package refactor
+
+import (
+	"go/types"
+	"slices"
+	"strings"
+)
+
+// An unseenFile is one of the module's files for other builds. We can't type-check it, so we go by
+// all that its words could stand for.
+type unseenFile struct {
+	*source
+	names   []string
+	reaches []types.Type
+}
+
+// A meaning is something at a package's top level, or any type's method.
+type meaning struct {
+	object types.Object
+	folder *folder
+}
+
+func (m *program) findUnseen() []unseenFile {
+	folders := slices.Concat([]*folder{m.own}, m.importers)
+	meanings := map[string][]meaning{}
+	for _, f := range folders {
+		for _, u := range f.units {
+			for name, objects := range u.findMeanings() {
+				for _, object := range objects {
+					meanings[name] = append(meanings[name], meaning{object, f})
+				}
+			}
+		}
+	}
+	var unseen []unseenFile
+	for _, f := range folders {
+		for _, file := range slices.Concat(f.unbuilt, f.unbuiltApart) {
+			names, isOurs := identifiersIn(file.Source), slices.Contains(m.own.unbuilt, file)
+			var used []*types.Var
+			for _, name := range names {
+				for _, found := range meanings[name] {
+					if (found.folder == f || found.isVisibleTo(file)) && (!isOurs || isOwn(found.object.Pkg())) {
+						used = append(used, found.variables()...)
+					}
+				}
+			}
+			unseen = append(unseen, unseenFile{file, names, slices.Collect(reachableTypes(types.NewTuple(used...)))})
+		}
+	}
+	return unseen
+}
+
+// isVisibleTo reports whether a file in another folder could mean this. A method needs no import.
+func (m meaning) isVisibleTo(file *source) bool {
+	return m.object.Exported() && (m.object.Parent() == nil || file.imports(m.folder.path))
+}
+
+// variables returns one of the object's type, and one for each of its type parameters' constraints.
+func (m meaning) variables() []*types.Var {
+	variables := []*types.Var{types.NewParam(0, nil, "", m.object.Type())}
+	if generic, ok := m.object.Type().(interface{ TypeParams() *types.TypeParamList }); ok {
+		for parameter := range generic.TypeParams().TypeParams() {
+			variables = append(variables, types.NewParam(0, nil, "", parameter.Constraint()))
+		}
+	}
+	return variables
+}
+
+// unseenUses finds such a file that has to do with the family, and so might bring it another type.
+func (p *Package) unseenUses(family *Family) []Finding {
+	marks := p.marks(family)
+	concerns := func(t types.Type) bool {
+		lacks := func(mark *types.Func) bool {
+			found, _, _ := types.LookupFieldOrMethod(t, true, mark.Pkg(), mark.Name())
+			return found == nil
+		}
+		named, ok := t.(*types.Named)
+		return ok && isOwn(named.Obj().Pkg()) && !slices.ContainsFunc(marks, lacks) || family.isEmbeddedIn(t)
+	}
+	for _, file := range p.unseen {
+		mayDeclare := func(mark *types.Func) bool { return mark.Exported() && slices.Contains(file.names, mark.Name()) }
+		if slices.ContainsFunc(file.reaches, concerns) || slices.ContainsFunc(marks, mayDeclare) || file.mayFill() {
+			return []Finding{p.finding("unbuilt", file.Name, family.named.Obj().Pos())}
+		}
+	}
+	return nil
+}
+
+// mayFill reports whether the file could put any type in any interface, without naming either.
+func (file unseenFile) mayFill() bool {
+	return slices.ContainsFunc(slices.Concat(reflectiveFillers, gobRegistrars), func(function string) bool {
+		path, _, _ := strings.Cut(strings.TrimPrefix(function, "("), ".")
+		return file.imports(path) && slices.Contains(file.names, function[strings.LastIndex(function, ".")+1:])
+	})
+}
