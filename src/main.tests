@@ -329,3 +329,19 @@ test "a rewrite that was cut short can be finished with --whole-module" with sce
     expect read_file("ops/.transpose-journal") is none
   })
 }
+
+test "a family that's visible or open needs --whole-module, and no promise" with scenarios {
+  (code, reason) = each(
+    (fixtures.library, "is visible to other packages, so outside types could embed it"),
+    (fixtures.open_library, "has no unexported method, so outside types could implement it"),
+  )
+  source = fixtures.file("ops.go", code).source
+  with_package([("ops.go", source)], () => {
+    write_file("go.mod", "module air\n")
+    expect run_command("ops --write").stdout
+      .ends_with(" stays: Disruption {reason} (ops.go:3); pass --whole-module to check\n")
+    expect run_command("ops --whole-module --diff").stdout.contains("+func (Delay) severity()")
+    expect read_file("ops/ops.go") == source
+    expect run_command("ops --whole-module --write").stdout.ends_with("\nRewrote ops.go.\n")
+  })
+}

@@ -7,8 +7,8 @@ import ./survey { Family, Survey, Switch }
 
 fn explain(stay: Stay) -> Text {
   match stay {
-    :blocked(finding) => if finding.reason is :embeddable {
-      "{finding.text()}; if none does, pass --trust-importers"
+    :blocked(finding) => if finding.reason is :embeddable | :open {
+      "{finding.text()}; pass --whole-module to check"
     } else {
       finding.text()
     }

@@ -259,9 +259,7 @@ fn family_in(library: Str, files: [(Str, Str)]) -> Family {
 }
 
 fn barriers_of(family: Family) -> List<Text> {
-  family.barriers
-    .filter(found => found.reason is not :embeddable | :open)
-    .map(found => "{found.reason} {found.subject} {found.at}")
+  family.barriers.map(found => "{found.reason} {found.subject} {found.at}")
 }
 
 // The barriers, when desk imports the library and has this code.
@@ -403,4 +401,15 @@ test "such a file may use its own package's names, or complete a type that has t
     ("desk/a_plan9.go", `func (fake) Code() {}`),
   ]
   expect barriers_of(family_in(library, files)) == ["unbuilt ../desk/a_plan9.go ops.go:3"]
+}
+
+test "an importer's assertion, generic code or reflection can fill an open interface" {
+  code = each(
+    `func f(x any) { ops.Severity(x.(ops.Disruption)) }`,
+    `func f(c interface{ Code() }) { ops.Severity(c.(ops.Disruption)) }`,
+    `func as[T any](x any) T { return x.(T) }; var d = as[ops.Disruption](1)`,
+    `func fill(any); func f(d ops.Disruption) { fill(&d) }`,
+  )
+  expect barriers_from(fixtures.open_library, code) == ["asserted Disruption ../desk/desk.go:2"]
+  expect barriers_from(fixtures.library, code) == []
 }

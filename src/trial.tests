@@ -160,7 +160,7 @@ test "a move is given up if it would break an importer, and the others are made"
     `
   twin = `import "air/ops"; func f(s ops.Sealed) { ops.Severity(s) }`
   package = fixtures.load_module("{fixtures.library}\n{code}", [(path, twin)])
-  outcome = settle(package, package.survey(), Choices { trusts_importers: true })
+  outcome = settle(package, package.survey(), Choices {})
   expect moved_ids(outcome) == [1]
   expect outcome.plan.stays.get(0) is some(:refused(why))
     and why.starts_with("the new package wouldn't pass type checking: ")

@@ -66,9 +66,10 @@ func (p *Package) outsiders(family *Family) []Finding {
 	return nil
 }
 
-// findExposed lists the types that another package can name or get a value of.
+// findExposed lists the types that another package can name or get a value of, unless we've
+// surveyed all the packages that could.
 func (p *Package) findExposed() []types.Type {
-	if p.types.Name() == "main" && !p.hasExternalTests {
+	if p.program != nil || p.types.Name() == "main" && !p.hasExternalTests {
 		return nil
 	}
 	var exposed []types.Type
