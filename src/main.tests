@@ -345,3 +345,34 @@ test "a family that's visible or open needs --whole-module, and no promise" with
     expect run_command("ops --whole-module --write").stdout.ends_with("\nRewrote ops.go.\n")
   })
 }
+
+test "each of an importer's switches stays, and one with a generic case has no row" with scenarios {
+  desk = `
+    package desk
+
+    import "air/ops"
+
+    func a(d ops.Disruption) { switch d.(type) {} }
+    func b(d ops.Disruption) { switch d.(type) {} }
+    func c[T any](d ops.Disruption) { switch d.(type) { case interface{ Get() T }: } }
+    `
+  own = fixtures.file("ops.go", fixtures.library.cut_text("func Severity").0)
+  with_package([("ops.go", own.source)], () => {
+    write_file("go.mod", "module air\n\ngo 1.22\n")
+    write_file("desk/desk.go", desk)
+    expect run_command("ops --whole-module{each("", " --only desk.a")}").stdout.trim_end() == `
+      Disruption (ops.go:3): 2 types, 2 switches
+
+                                    Delay  Diversion  nil
+        desk.a (../desk/desk.go:5)  -      -          -
+        desk.b (../desk/desk.go:6)  -      -          -
+
+        desk.a (../desk/desk.go:5) stays: it's in another package
+        desk.b (../desk/desk.go:6) stays: it's in another package
+
+      Other switches
+
+        desk.c (../desk/desk.go:7) stays: it's in another package
+      `
+  })
+}

@@ -11,7 +11,7 @@ pub data Clause { patterns: List<Pattern>, obstacles: List<Finding> = [] }
 
 pub fn Clause.is_default(self) -> Bool { @patterns.is_empty() }
 
-// Why a switch can't move. Each message follows the name of what it's about.
+// Why a switch can't move. Each message but the last follows the name of what it's about.
 pub table Reason   | message: Str {
   no_family        | "isn't a plain interface of this package, so outside types could reach the switch"
   local_name       | "can only be named inside the function"
@@ -34,16 +34,19 @@ pub table Reason   | message: Str {
   blank_result     | "returns a result that has no name"
   dot_import       | "comes from a dot import"
   redeclared       | "is redeclared, and the new code needs the usual one"
+  elsewhere        | "it's in another package"
 }
 
 // `at` is a place in the source, such as "ops.go:12", here and below.
 pub data Finding { reason: Reason, subject: Text, at: Text }
 
-pub fn Finding.text(self) -> Text { "{@subject} {@reason.message} ({@at})" }
+pub fn Finding.text(self) -> Text {
+  if @reason is :elsewhere { @reason.message } else { "{@subject} {@reason.message} ({@at})" }
+}
 
 pub data Switch {
-  id: Size,        // its place among all of the package's switches
-  function: Text,  // such as "describe" or "Board.Show"
+  id: Size,        // its place among all of the package's switches, and then its importers'
+  function: Text,  // such as "describe" or "Board.Show", or an importer's "board.Color"
   at: Text,
   clauses: List<Clause>,
   obstacles: List<Finding>,

@@ -1,6 +1,8 @@
 package refactor
 
 import (
+	"cmp"
+	"go/ast"
 	"go/types"
 	"slices"
 )
@@ -57,4 +59,69 @@ func (p *Package) native(t types.Type) types.Type {
 		return t
 	}
 	return counterpart(p.types, t)
+}
+
+// importersSwitches lists those over our interfaces, apart from the tests', by path and then line.
+func (p *Package) importersSwitches() []*Switch {
+	if p.program == nil {
+		return nil
+	}
+	var switches []*Switch
+	for _, f := range p.program.importers {
+		released, _ := p.program.unitOf(f, nil) // It has been planned already.
+		for _, s := range released.findSwitches() {
+			if s.importer = released; p.switchedOver(s) != nil {
+				switches = append(switches, s)
+			}
+		}
+	}
+	slices.SortStableFunc(switches, func(a, b *Switch) int { return cmp.Compare(a.file.Name, b.file.Name) })
+	for i, s := range switches {
+		s.ID, s.Function, s.Enclosing = len(p.switches)+i, s.importer.types.Name()+"."+s.Function, nil
+		s.Obstacles = []Finding{p.finding("elsewhere", s.Function, s.stmt.Pos())}
+	}
+	return switches
+}
+
+// switchedOver returns the interface of ours that an importer's switch is over, if any.
+func (p *Package) switchedOver(s *Switch) *types.Named {
+	return p.ownInterface(p.native(s.importer.info.TypeOf(s.operand)))
+}
+
+// hasGenericCase reports whether what a case takes may depend on a type argument.
+func (p *Package) hasGenericCase(stmt *ast.TypeSwitchStmt) bool {
+	return slices.ContainsFunc(clausesOf(stmt), func(clause *ast.CaseClause) bool {
+		return slices.ContainsFunc(clause.List, func(expr ast.Expr) bool { return hasTypeParameter(p.info.TypeOf(expr)) })
+	})
+}
+
+// importersClauses says what the cases take in the released program. A type that's declared in our
+// tests isn't there, so for that it looks at the importer as it would be compiled for those.
+func (p *Package) importersClauses(s *Switch) []Clause {
+	takes := func(expr ast.Expr, member types.Type) bool {
+		var tested *folder
+		if p.fileAt(declarationOf(member).Pos()).isTest() {
+			tested = p.program.own
+		}
+		own, importer := p.unitOnDemand(p.program.own, tested), p.unitOnDemand(s.importer.folder, tested)
+		t := importer.info.TypeOf(expr)
+		return t != nil && matches(counterpart(own.types, member), t)
+	}
+	var clauses []Clause
+	for _, clause := range clausesOf(s.stmt) {
+		clauses = append(clauses, Clause{Patterns: s.importer.patterns(s.family, clause, takes)})
+	}
+	return clauses
+}
+
+// unitOnDemand returns a version of a package that has passed, and checks it if no test has needed it.
+// Go never builds such a version, so its errors don't matter.
+func (p *Package) unitOnDemand(f, tested *folder) *unit {
+	config, checked := p.config, len(p.program.units)
+	config.Error = func(error) {}
+	u, _ := p.program.unitOf(f, tested)
+	for _, added := range p.program.units[checked:] {
+		_ = p.program.checkUnit(added, config, newInfo())
+	}
+	return u
 }

@@ -39,12 +39,13 @@ type Switch struct {
 	Obstacles []Finding
 	Enclosing []int
 
-	family  *Family
-	file    *source
-	decl    ast.Node // the top-level function or variable that it's in
-	stmt    *ast.TypeSwitchStmt
-	operand ast.Expr
-	bodies  []*clauseBody
+	importer *unit // nil if it's in our package
+	family   *Family
+	file     *source
+	decl     ast.Node // the top-level function or variable that it's in
+	stmt     *ast.TypeSwitchStmt
+	operand  ast.Expr
+	bodies   []*clauseBody
 
 	signature    *types.Signature // of the innermost function around it
 	label        *ast.LabeledStmt
@@ -83,6 +84,17 @@ func (p *Package) takeSurvey() Survey {
 	}
 	survey := Survey{Selectors: p.findSelectors()}
 	families := map[*types.Named]*Family{}
+	join := func(s *Switch, named *types.Named) {
+		if families[named] == nil {
+			families[named] = &Family{
+				Name: named.Obj().Name(), At: p.at(named.Obj().Pos()),
+				named: named, iface: named.Underlying().(*types.Interface), versions: p.versionsOf(named),
+			}
+			survey.Families = append(survey.Families, families[named])
+		}
+		s.family = families[named]
+		s.family.Switches = append(s.family.Switches, s)
+	}
 	for _, s := range p.switches {
 		operandType := p.info.TypeOf(s.operand)
 		named := p.ownInterface(operandType)
@@ -93,17 +105,16 @@ func (p *Package) takeSurvey() Survey {
 		}
 		if len(s.Obstacles) > 0 {
 			survey.Others = append(survey.Others, s)
-			continue
+		} else {
+			join(s, named)
 		}
-		if families[named] == nil {
-			families[named] = &Family{
-				Name: named.Obj().Name(), At: p.at(named.Obj().Pos()),
-				named: named, iface: named.Underlying().(*types.Interface), versions: p.versionsOf(named),
-			}
-			survey.Families = append(survey.Families, families[named])
+	}
+	for _, s := range p.importersSwitches() {
+		if s.importer.hasGenericCase(s.stmt) {
+			survey.Others = append(survey.Others, s)
+		} else {
+			join(s, p.switchedOver(s))
 		}
-		s.family = families[named]
-		s.family.Switches = append(s.family.Switches, s)
 	}
 	p.findAllMembers(survey.Families)
 	for _, family := range survey.Families {
@@ -226,17 +237,22 @@ func (p *Package) completeFamily(family *Family) {
 	for _, member := range family.members {
 		family.Members = append(family.Members, p.show(member))
 	}
+	takes := func(expr ast.Expr, member types.Type) bool { return matches(member, p.info.TypeOf(expr)) }
 	for _, s := range family.Switches {
+		if s.importer != nil {
+			s.Clauses = p.importersClauses(s)
+			continue
+		}
 		s.Obstacles = p.findObstacles(s)
 		for _, clause := range clausesOf(s.stmt) {
 			body := p.readClause(s, clause)
 			s.bodies = append(s.bodies, body)
-			s.Clauses = append(s.Clauses, Clause{p.patterns(family, clause), body.obstacles})
+			s.Clauses = append(s.Clauses, Clause{p.patterns(family, clause, takes), body.obstacles})
 		}
 	}
 }
 
-func (p *Package) patterns(family *Family, clause *ast.CaseClause) []Pattern {
+func (p *Package) patterns(family *Family, clause *ast.CaseClause, takes func(ast.Expr, types.Type) bool) []Pattern {
 	var patterns []Pattern
 	for _, expr := range clause.List {
 		if p.info.Types[expr].IsNil() {
@@ -246,7 +262,7 @@ func (p *Package) patterns(family *Family, clause *ast.CaseClause) []Pattern {
 		t := p.info.TypeOf(expr)
 		pattern := Pattern{IsInterface: types.IsInterface(t), Name: p.show(t)}
 		for i, member := range family.members {
-			if matches(member, t) {
+			if takes(expr, member) {
 				pattern.Members = append(pattern.Members, i)
 			}
 		}
