@@ -376,3 +376,255 @@ test "each of an importer's switches stays, and one with a generic case has no r
       `
   })
 }
+
+// The airline's module, from the ticket that asked for --whole-module.
+const air_ops = `
+  package ops
+
+  type Disruption interface{ disruption() }
+
+  type Delay struct{ Minutes int }
+  type Diversion struct{ To string }
+
+  func (Delay) disruption()     {}
+  func (Diversion) disruption() {}
+
+  func Severity(d Disruption) int {
+    switch d.(type) {
+    case Delay:
+      return 1
+    case Diversion:
+      return 2
+    }
+    return 0
+  }
+  `
+
+const air_board = `
+  package board
+
+  import "air/ops"
+
+  func Color(d ops.Disruption) string {
+    switch d.(type) {
+    case ops.Delay:
+      return "amber"
+    default:
+      return "red"
+    }
+  }
+
+  type Late = ops.Delay
+
+  var Sample = Color(ops.Delay{Minutes: 5})
+  `
+
+const air_sim = `
+  package sim
+
+  import "air/board"
+
+  type Strike struct{ board.Late }
+
+  var Color = board.Color(Strike{})
+  `
+
+fn with_airline(files: [(Str, Str)], scene: fn()) {
+  scenarios.run(main, autostart: false, () => {
+    write_file("go.mod", "module air\n\ngo 1.22\n")
+    write_file("ops/ops.go", air_ops)
+    for (name, source) in files { write_file(name, source) }
+    scene()
+  })
+}
+
+fn printed(arguments: Str) -> Text {
+  ran = run_command(arguments)
+  expect ran.exit_code == 0 and ran.stderr == "" and ran.stdout.ends_with("\n")
+  ran.stdout.trim_suffix("\n")
+}
+
+test "an exported family moves, whatever is in the folders that don't count" with scenarios {
+  files = [
+    ("board/board.go", air_board),
+    ("scratch/scratch.go", `package scratch; var n int = "broken"`),
+    ("board/testdata/sim.go", air_sim),
+    ("tools/go.mod", "module tools\n\ngo 1.22\n"),
+    ("tools/sim.go", air_sim),
+  ]
+  with_airline(files, () => {
+    expect printed("ops") == `
+      Disruption (ops.go:3): 2 types, 1 switch
+
+                              Delay   Diversion  nil
+        Severity (ops.go:12)  case 1  case 2     -
+
+        Severity (ops.go:12) stays: Disruption is visible to other packages, so outside types could embed it (ops.go:3); pass --whole-module to check
+      `
+    expect printed("ops --whole-module --write") == `
+      Disruption (ops.go:3): 2 types, 2 switches
+
+                                           Delay   Diversion  nil
+        Severity (ops.go:12)               case 1  case 2     -
+        board.Color (../board/board.go:6)  case 1  default    default
+
+        Severity (ops.go:12) moves to the method severity
+        board.Color (../board/board.go:6) stays: it's in another package
+
+      Rewrote ops.go.
+      `
+    expect printed("ops --whole-module") == `
+      Disruption (ops.go:3): 2 types, 1 switch
+
+                                           Delay   Diversion  nil
+        board.Color (../board/board.go:6)  case 1  default    default
+
+        board.Color (../board/board.go:6) stays: it's in another package
+      `
+    for (name, source) in files { expect read_file(name) == source }
+  })
+}
+
+test "what the module shows outranks --trust-importers" with scenarios {
+  with_airline([("board/board.go", air_board), ("sim/sim.go", air_sim)], () => {
+    expect printed("ops --whole-module --trust-importers --write") == `
+      Disruption (ops.go:3): 2 types, 2 switches
+
+                                           Delay   Diversion  nil
+        Severity (ops.go:12)               case 1  case 2     -
+        board.Color (../board/board.go:6)  case 1  default    default
+
+        All of them stay: sim.Strike gets into the interface, and can't be given a method (../sim/sim.go:7)
+      `
+    expect read_file("ops/ops.go") == air_ops
+  })
+}
+
+test "an external test's pointer counts" with scenarios {
+  external = `
+    package ops_test
+
+    import "air/ops"
+
+    var severity = ops.Severity(&ops.Delay{})
+    `
+  with_airline([("board/board.go", air_board), ("ops/ops_test.go", external)], () => {
+    expect printed("ops --whole-module --write") == `
+      Disruption (ops.go:3): 3 types, 2 switches
+
+                                           Delay   *Delay   Diversion  nil
+        Severity (ops.go:12)               case 1  -        case 2     -
+        board.Color (../board/board.go:6)  case 1  default  default    default
+
+        All of them stay: Delay is used both as a value and as a pointer, and the two would share one method (ops_test.go:5)
+      `
+  })
+}
+
+test "an importer that doesn't type-check is refused" with scenarios {
+  with_airline([("board/board.go", "{air_board}\n\nvar count int = Sample\n")], () => {
+    refused = run_command("ops --whole-module --write")
+    expect refused.exit_code == 1 and refused.stdout == "" and refused.stderr.contains("board.go")
+    expect read_file("ops/ops.go") == air_ops
+  })
+}
+
+const air_open_ops = `
+  package ops
+
+  type Disruption interface{ Code() string }
+
+  type Delay struct{ Minutes int }
+  type Diversion struct{ To string }
+
+  func (Delay) Code() string     { return "DL" }
+  func (Diversion) Code() string { return "DV" }
+
+  func Severity(d Disruption) int {
+    switch d.(type) {
+    case *Delay:
+      return 1
+    case Diversion:
+      return 2
+    }
+    return 0
+  }
+  `
+
+test "an open family moves if another type is only declared" with scenarios {
+  program = `
+    package main
+
+    import "air/ops"
+
+    type Screen struct{}
+
+    func (Screen) Draw(d ops.Disruption, note any) {
+      switch d.(type) {
+      case nil, ops.Diversion:
+        println("blank")
+      }
+      switch note.(type) {
+      case string:
+        println("note")
+      }
+    }
+
+    type unused struct{}
+
+    func (unused) Code() string { return "" }
+
+    func main() { Screen{}.Draw(&ops.Delay{}, ops.Severity(ops.Diversion{})) }
+    `
+  with_airline([("ops/ops.go", air_open_ops), ("cmd/main.go", program)], () => {
+    expect printed("ops --whole-module") == `
+      Disruption (ops.go:3): 2 types, 2 switches
+
+                                             *Delay  Diversion      nil
+        Severity (ops.go:12)                 case 1  case 2         -
+        main.Screen.Draw (../cmd/main.go:8)  -       case 1 shared  case 1 shared
+
+        Severity (ops.go:12) moves to the method severity
+        main.Screen.Draw (../cmd/main.go:8) stays: it's in another package
+
+      Nothing was written. --write would rewrite ops.go.
+      `
+  })
+}
+
+test "an open family stays for a test's fake" with scenarios {
+  ops = "{air_open_ops}\n\nvar Usual Disruption = &Delay\{}\n"
+  tests = `
+    package desk
+
+    import "air/ops"
+
+    type fake struct{}
+
+    func (fake) Code() string { return "??" }
+
+    func check() bool {
+      var d ops.Disruption = fake{}
+      switch d.(type) {
+      case fake:
+        return ops.Severity(d) == 0
+      }
+      return false
+    }
+    `
+  files = [
+    ("ops/ops.go", ops[..]),
+    ("desk/desk.go", "package desk\n"),
+    ("desk/desk_test.go", tests),
+  ]
+  with_airline(files, () => {
+    expect printed("ops --whole-module --write") == `
+      Disruption (ops.go:3): 2 types, 1 switch
+
+                              *Delay  Diversion  nil
+        Severity (ops.go:12)  case 1  case 2     -
+
+        Severity (ops.go:12) stays: desk.fake gets into the interface, and can't be given a method (../desk/desk_test.go:10)
+      `
+  })
+}
