@@ -3,8 +3,8 @@
 
 Go itself is the reference. Each cell of the grid has to name the clause that Go ran, and the
 program has to print the same afterward. Each seed makes one package main, and two libraries that are
-rewritten with --trust-importers and run by an importer. To try more than the usual seeds, pass the
-first and the last.
+rewritten with --trust-importers and run by an importer, and one that's rewritten with --whole-module.
+To try more than the usual seeds, pass the first and the last.
 """
 import random
 import re
@@ -263,7 +263,39 @@ def check_library(seed, is_hidden):
     expect_same(folder, before, run(folder, "go", "run", "."))
 
 
+def export_types(world):
+    world.sized = Interface(f"Sized{world.index}", world.sized.methods)
+    for kind in world.kinds:
+        kind.name = kind.name.replace("kind", "Kind")
+
+
+def check_module(seed):
+    """Only the importer makes values, in whichever forms it likes, and it has switches of its own."""
+    folder, rng = Path(f"module{seed}"), random.Random(f"module {seed}")
+    worlds = [World(rng, index) for index in range(WORLDS)]
+    switches, calls = "", ""
+    for world in worlds:
+        export_types(world)
+        for family in world.families:
+            switch = world.operation(f"own{family.name}", family).replace('Enter("', 'Enter("main.')
+            switches += re.sub(r"Say\(\w\.is\w+\(\)\)", "", switch) + "\n"
+        for call in world.calls():
+            calls += f"{call}\nTry(func() {{ {call.replace('Take', 'own')} }})\n"
+    write(folder / "lib", scatter(rng, "lib", worlds))
+    write(folder, {
+        "go.mod": "module drawn\n\ngo 1.22\n",
+        "main.go": f'package main\n\nimport . "drawn/lib"\n\n{switches}\nfunc main() {{\n{calls}}}\n',
+    })
+    before = run(folder, "go", "run", ".")
+    rows = transpose(folder / "lib", "--write", "--whole-module")
+    check_grid(folder, rows, before)
+    check_verdicts(folder, {name: row for name, row in rows.items() if "." not in name}, worlds, is_library=False)
+    expect_same(folder, before, run(folder, "go", "run", "."))
+    assert transpose(folder / "lib", "--whole-module").keys() == {name for name, row in rows.items() if row.stays}, folder
+
+
 for seed in seeds(2):
     check_program(seed)
     check_library(seed, is_hidden=False)
     check_library(seed, is_hidden=True)
+    check_module(seed)

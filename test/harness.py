@@ -21,6 +21,11 @@ def write(folder, files):
         (folder / name).write_text(text)
 
 
+def snapshot(folder, apart_from):
+    """All the files in a tree, except those directly in one of its folders."""
+    return {path: path.read_bytes() for path in folder.rglob("*") if path.is_file() and path.parent != folder / apart_from}
+
+
 def run(folder, *command):
     return subprocess.run(command, cwd=folder, check=True, text=True, stdout=subprocess.PIPE).stdout
 
@@ -34,10 +39,10 @@ def transpose(folder, *options):
             family = heading[1]
         elif line.startswith("   "):
             types = line.split()
-        elif row := re.match(r"  (\w+) \(\S+\)  +(.*)", line):
+        elif row := re.match(r"  ([\w.]+) \(\S+\)  +(.*)", line):
             families[row[1]] = family
             cells.setdefault(row[1], {}).update(zip(types, re.split("  +", row[2]), strict=True))
-        elif verdict := re.match(r"  (\w+) \(\S+\) (?:moves to |stays: (.*))", line):
+        elif verdict := re.match(r"  ([\w.]+) \(\S+\) (?:moves to |stays: (.*))", line):
             stays[verdict[1]] = verdict[2]
         elif verdict := re.match(r"  All of them stay: (.*)", line):
             stays.update({function: verdict[1] for function in families if families[function] == family})

@@ -3,7 +3,8 @@
 
 Go itself is the reference. Each switch prints the type that reached it, and it has to stay unless
 that's in its grid. Each seed makes one package main, which brings those types in itself, and one
-library, whose importer does. To try more than the usual seeds, pass the first and the last.
+library, whose importer does. It also makes a module whose programs and tests do, for --whole-module.
+To try more than the usual seeds, pass the first and the last.
 
 Each program has many families. In the templates, # is the family's number, and SEAL is its method.
 """
@@ -11,7 +12,7 @@ import random
 import re
 from pathlib import Path
 
-from harness import expect_same, run, seeds, transpose, write
+from harness import expect_same, run, seeds, snapshot, transpose, write
 
 WORLDS = 120
 
@@ -208,6 +209,21 @@ func first[T any](each func(func(T) bool)) (found *T) {
 """
 
 
+# For a module, the library exports its family under these names, and each importer has its own for them.
+EXPORTS = "type (Event# = event#; Twin# = twin#; Strike# = strike#; Base# = base#)\nvar Op# = op#\n"
+IMPORTS = """
+type (event# = lib.Event#; twin# = lib.Twin#; Delay# = lib.Delay#; strike# = lib.Strike#; base# = lib.Base#)
+type sub# interface{ event# }
+type box#[T any] struct{ Delay# }
+
+var op# = lib.Op#
+"""
+
+# The importers' files, with their packages' names.
+PLACES = {"main.go": "main", "desk/desk.go": "desk", "desk/own_test.go": "desk", "desk/outer_test.go": "desk_test",
+          "lib/outer_test.go": "lib_test", "checks/only_test.go": "checks"}
+
+
 def fill_in(template, index, is_sealed):
     return template.replace("SEAL", "isEvent#" if is_sealed else "Code#").replace("#", str(index))
 
@@ -230,10 +246,19 @@ def draw_route(rng, start, is_sealed):
     return "\n".join(statements + [f"op#(x{len(stops)})"])
 
 
-def check(folder, package, routes, controls, share_to_move):
+def run_all(folder):
+    printed = run(folder, "go", "run", ".")
+    if any(folder.rglob("*_test.go")):
+        tested = run(folder, "go", "test", "-v", "-vet=off", "./...")
+        printed += "".join(line for line in tested.splitlines(keepends=True) if "|" in line)
+    return printed
+
+
+def check(folder, package, routes, controls, share_to_move, *options):
     """`routes` says how each switch is reached. No outside type gets to those in `controls`."""
-    before = run(folder, "go", "run", ".")
-    rows = transpose(folder / package, "--write")
+    before, outside = run_all(folder), snapshot(folder, apart_from=package)
+    rows = transpose(folder / package, "--write", *options)
+    assert snapshot(folder, apart_from=package) == outside, f"{folder} has changed outside {package}"
     reached = dict(line.split("|")[:2] for line in before.splitlines())
     assert reached.keys() == routes.keys(), f"{folder} didn't reach every switch"
     for function, held in reached.items():
@@ -242,7 +267,7 @@ def check(folder, package, routes, controls, share_to_move):
         assert function in controls or rows[function].stays, f"{folder}: {function} moved, in spite of\n{routes[function]}"
     moved = [function for function in controls if not rows[function].stays]
     assert len(moved) >= len(controls) * share_to_move > 0, f"{folder} moved only {moved} of {controls}"
-    expect_same(folder, before, run(folder, "go", "run", "."))
+    expect_same(folder, before, run_all(folder))
 
 
 def check_program(seed):
@@ -282,8 +307,8 @@ def check_generics():
     check(folder, ".", routes, controls, share_to_move=1)
 
 
-def check_library(seed):
-    folder, rng = Path(f"library{seed}"), random.Random(f"library {seed}")
+def check_library(seed, *options):
+    folder, rng = Path(f"library{seed}{''.join(options)}"), random.Random(f"library {seed}")
     code, calls, routes, controls = "", "", {}, []
     for index in range(WORLDS):
         (door, enter), (inlet, event) = rng.choice(DOORS), rng.choice(INLETS)
@@ -301,10 +326,43 @@ def check_library(seed):
         "lib/lib.go": f'package lib\n\nimport "fmt"\n{code}\n',
         "main.go": f'package main\n\nimport "drawn/lib"\n{IMPORTER_HELPERS}{calls}\nfunc main() {{}}\n',
     })
-    check(folder, "lib", routes, controls, share_to_move=1)
+    check(folder, "lib", routes, controls, 1, *options)
+
+
+def check_module(seed):
+    folder, rng = Path(f"module{seed}"), random.Random(f"module {seed}")
+    library, far, routes, controls = "", "", {}, []
+    code = dict.fromkeys(PLACES, "")
+    for index in range(WORLDS):
+        starts = rng.choices([MEMBERS, STRAYS, FOREIGNERS], [2, 4, 2])[0]
+        is_sealed = starts is not FOREIGNERS and rng.random() < 0.7
+        route = draw_route(rng, rng.choice(starts), is_sealed)
+        if is_sealed:  # Only the library can write its seal.
+            route = route.replace("interface{ SEAL() }", "twin#")
+        place = rng.choice(list(PLACES))
+        code[place] += fill_in(f"{IMPORTS}\nfunc init() {{\n{route}\n}}\n", index, is_sealed)
+        library += fill_in(FAMILY + EXPORTS, index, is_sealed)
+        far += fill_in(FAR, index, is_sealed)
+        routes[f"op{index}"] = f"{place}:\n{fill_in(route, index, is_sealed)}"
+        if starts is MEMBERS:
+            controls.append(f"op{index}")
+    imports = 'import ("slices"; "sync/atomic"; "drawn/far"; "drawn/lib")\nvar _, _, _ = slices.Max[[]int], atomic.AddInt32, far.Pass\n'
+    code["main.go"] += "func main() {}\n"
+    write(folder, {
+        "go.mod": "module drawn\n\ngo 1.23\n",
+        "far/far.go": f"package far\n{FAR_HELPERS}{far}",
+        "lib/lib.go": f'package lib\n\nimport "fmt"\n{library}',
+        "lib/own_test.go": "package lib\n",
+    } | {
+        place: f"package {name}\n{imports}{'' if place == 'desk/own_test.go' else HELPERS}{code[place]}"
+        for place, name in PLACES.items()
+    })
+    check(folder, "lib", routes, controls, 0.3, "--whole-module")
 
 
 check_generics()
 for seed in seeds(3):
     check_program(seed)
     check_library(seed)
+    check_library(seed, "--whole-module")
+    check_module(seed)

@@ -70,9 +70,27 @@ def check(name, way):
     return before.strip(), bool(stays)
 
 
+def check_module(name, way):
+    """Has the family in a library, and does the rest in an importer."""
+    folder, split = Path(name), PROGRAM.index("var of")
+    imports = 'import ("bytes"; "encoding/gob"; "fmt"; "reflect")'
+    write(folder, {
+        "go.mod": "module drawn\n\ngo 1.22\n",
+        "lib/lib.go": PROGRAM[:split].replace("main", "lib").replace(imports, 'import "fmt"').replace("op(", "Op("),
+        "main.go": 'package main\n\nimport ("bytes"; "encoding/gob"; . "drawn/lib"; "reflect")\n\nvar op = Op\n'
+                   + PROGRAM[split:].replace("WAY", way),
+    })
+    before = run(folder, "go", "run", ".")
+    stays = transpose(folder / "lib", "--write", "--whole-module")["Op"].stays
+    expect_same(way, before, run(folder, "go", "run", "."))
+    return before.strip(), bool(stays)
+
+
 for index, way in enumerate(WAYS):
     assert check(f"way{index}", way) == ("default", True), way
+    assert check_module(f"module{index}", way) == ("default", True), way
 
 # Reflection that only looks is no reason to stay.
 looking = "_ = reflect.DeepEqual(of(&Strike{}).Elem().Kind(), 0); op(any(Delay{}).(Event))"
 assert check("looking", looking) == ("known", False)
+assert check_module("looking_importer", looking) == ("known", False)
