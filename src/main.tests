@@ -628,3 +628,15 @@ test "an open family stays for a test's fake" with scenarios {
       `
   })
 }
+
+test "a generator only keeps a family if it uses it" with scenarios {
+  folder = each("ops", "board")
+  (code, verdict) = each(
+    (`func Severity() {}; func Color() {}`, "moves to the method severity"),
+    (`import "air/ops"; var d ops.Delay`, "gen.go isn't built on this platform"),
+  )
+  generator = "//go:build ignore\n\npackage main; {code}"
+  with_airline([("board/board.go", air_board), ("{folder}/gen.go"[..], generator[..])], () => {
+    expect printed("ops --whole-module").contains(verdict)
+  })
+}

@@ -1,6 +1,7 @@
 package refactor
 
 import (
+	"go/ast"
 	"go/types"
 	"slices"
 	"strings"
@@ -35,11 +36,15 @@ func (m *program) findUnseen() []unseenFile {
 	var unseen []unseenFile
 	for _, f := range folders {
 		for _, file := range slices.Concat(f.unbuilt, f.unbuiltApart) {
+			if m.standsAlone(f, file) {
+				continue
+			}
 			names, isOurs := identifiersIn(file.Source), slices.Contains(m.own.unbuilt, file)
 			var used []*types.Var
 			for _, name := range names {
 				for _, found := range meanings[name] {
-					if (found.folder == f || found.isVisibleTo(file)) && (!isOurs || isOwn(found.object.Pkg())) {
+					isBeside := found.folder == f && found.object.Pkg().Name() == file.syntax.Name.Name
+					if (isBeside || found.isVisibleTo(file)) && (!isOurs || isOwn(found.object.Pkg())) {
 						used = append(used, found.variables()...)
 					}
 				}
@@ -50,7 +55,14 @@ func (m *program) findUnseen() []unseenFile {
 	return unseen
 }
 
-// isVisibleTo reports whether a file in another folder could mean this. A method needs no import.
+// standsAlone reports whether a file is a program of its own, such as a generator, that imports none
+// of these packages.
+func (m *program) standsAlone(f *folder, file *source) bool {
+	isInvolved := func(spec *ast.ImportSpec) bool { return m.folders[importPath(spec)] != nil }
+	return !file.isTest() && slices.Contains(f.unbuiltApart, file) && !slices.ContainsFunc(file.syntax.Imports, isInvolved)
+}
+
+// isVisibleTo reports whether a file in another package could mean this. A method needs no import.
 func (m meaning) isVisibleTo(file *source) bool {
 	return m.object.Exported() && (m.object.Parent() == nil || file.imports(m.folder.path))
 }
