@@ -258,3 +258,15 @@ test "what an external test imports is checked against the package with its test
   ]
   expect refusal_of(files) == "accepted"
 }
+
+test "an external test sees each kind of thing that the package's own tests add" {
+  (added, use) = each(
+    (`func Hook() {}`, `var f = ops.Hook`),
+    (`const limit, Limit = 1, 2`, `var n = ops.Limit`),
+    (`type ( fake int; Fake = fake )`, `var f ops.Fake`),
+    (`func (*Delay) Error() string`, `var e error = &ops.Delay{}`),
+    (`type late = Delay; func (late) Error() string`, `var e error = ops.Delay{}`),
+  )
+  external = "import \"air/ops\"; {use}"
+  expect refusal_of([("ops/own_test.go", added), ("ops/x_test.go", external[..])]) == "accepted"
+}

@@ -352,7 +352,7 @@ def check_module(seed):
         "go.mod": "module drawn\n\ngo 1.23\n",
         "far/far.go": f"package far\n{FAR_HELPERS}{far}",
         "lib/lib.go": f'package lib\n\nimport "fmt"\n{library}',
-        "lib/own_test.go": "package lib\n",
+        "lib/own_test.go": "package lib\n\nfunc (Delay0) Hook() {}\n",  # So its external test sees other types.
     } | {
         place: f"package {name}\n{imports}{'' if place == 'desk/own_test.go' else HELPERS}{code[place]}"
         for place, name in PLACES.items()

@@ -3,6 +3,7 @@ package refactor
 import (
 	"errors"
 	"fmt"
+	"go/ast"
 	"go/token"
 	"go/types"
 	"slices"
@@ -127,11 +128,64 @@ func (m *program) planFolder(f *folder) error {
 	if slices.ContainsFunc(f.files, (*source).isTest) {
 		tested = f
 	}
-	_, err := m.unitOf(f, tested)
-	if err == nil && len(f.externalTests) > 0 {
-		_, err = m.addUnit(f, f.path+"_test", f.externalTests, tested)
+	if _, err := m.unitOf(f, tested); err != nil || len(f.externalTests) == 0 {
+		return err
 	}
+	if !f.externalTestsNeedOwn() {
+		tested = nil // This saves another version of each package that they import, and that depends on f.
+	}
+	_, err := m.addUnit(f, f.path+"_test", f.externalTests, tested)
 	return err
+}
+
+// externalTestsNeedOwn reports whether they could tell the package with its own tests from the one
+// without: by a name that those tests export, or a method that they add to a released type.
+func (c contents) externalTestsNeedOwn() bool {
+	var used, declared, testTypes, receivers []string
+	for _, file := range c.externalTests {
+		used = append(used, identifiersIn(file.Source)...)
+	}
+	for _, file := range c.files {
+		if !file.isTest() {
+			continue
+		}
+		ast.Inspect(file.syntax, func(node ast.Node) bool {
+			switch node := node.(type) {
+			case *ast.FuncDecl:
+				if node.Recv == nil {
+					declared = append(declared, node.Name.Name)
+				} else {
+					receivers = append(receivers, receiverName(node.Recv))
+				}
+			case *ast.ValueSpec:
+				for _, name := range node.Names {
+					declared = append(declared, name.Name)
+				}
+			case *ast.TypeSpec:
+				if declared = append(declared, node.Name.Name); !node.Assign.IsValid() {
+					testTypes = append(testTypes, node.Name.Name)
+				}
+			default:
+				return true
+			}
+			return false
+		})
+	}
+	return len(c.released()) == 0 ||
+		slices.ContainsFunc(declared, func(name string) bool { return token.IsExported(name) && slices.Contains(used, name) }) ||
+		slices.ContainsFunc(receivers, func(name string) bool { return !slices.Contains(testTypes, name) })
+}
+
+// receiverName returns the name of a receiver's type, which hasn't been checked yet.
+func receiverName(receiver *ast.FieldList) string {
+	for _, field := range receiver.List {
+		for node := range ast.Preorder(field.Type) {
+			if id, ok := node.(*ast.Ident); ok {
+				return id.Name
+			}
+		}
+	}
+	return ""
 }
 
 // unitOf returns a package as it's compiled for the tests of another, or for no tests.
