@@ -75,8 +75,9 @@
   type that the code doesn't. What importers do counts as FOLDER's own code does, and
   `--trust-importers` changes nothing.
 - An importer's interface that embeds the family isn't itself a foreign type. What's put in it counts.
-- A family's switches stay if an importer's file for another build has to do with the family, or may
-  fill values by reflection. That includes a program that's marked `//go:build ignore`.
+- A family's switches stay if a file for another build, here or in an importer, has to do with the family, or may
+  fill values by reflection. That includes a generator marked `//go:build ignore`, if it imports the
+  package or an importer.
 - An importer's switches over FOLDER's families come after FOLDER's own, by their places' paths and then
   lines, and never move. Each gets its own verdict, unless a reason keeps the whole family. One whose
   cases use a type parameter has no single row, and is listed without a grid.

@@ -46,18 +46,48 @@ func (d Delay) announce(flight string) string {
 
 - `--only FUNCTION` moves just that function's switches. Name a method as `Type.Method`, and repeat
   the option for more.
-- `--trust-importers` is for a library that exports its family. Another package could embed one of
-  its types, so its switches stay unless you promise that importers pass in only the grid's types.
-  The interface still needs an unexported method.
+- `--whole-module` is for a package that exports its family. Another package could embed one of its
+  types, or implement its interface, so its switches stay unless the importers are checked (below).
+- `--trust-importers` is for a library whose importers you can't check. You promise that they pass in
+  only the grid's types. The interface still needs an unexported method.
 
 It exits with 0 even if some switches stay, with 1 for a failure, and with 2 for a wrong option. If
 a rewrite is cut short, run the same command again to finish it.
 
+## Checking the whole module
+
+    out/transpose ops --whole-module --write
+
+This says that the module that holds the folder is the whole program. It reads the *importers*: the
+folder's external tests, and each package of the module that depends on this one, directly, through
+others or only in tests. What they do with a family counts as the package's own code does, whether or
+not you pass `--trust-importers`. Their switches are in the grid, though they never move.
+
+```text
+Disruption (ops.go:3): 2 types, 2 switches
+
+                                     Delay   Diversion  nil
+  Severity (ops.go:12)               case 1  case 2     -
+  board.Color (../board/board.go:6)  case 1  default    default
+
+  All of them stay: sim.Strike gets into the interface, and can't be given a method (../sim/sim.go:7)
+```
+
+A move that would break an importer is given up, and no file outside the folder is changed. An importer
+has to type-check to begin with, but other packages may be broken. Nested modules are skipped. So are
+`vendor`, `testdata` and folders that begin with `.` or `_`, apart from the module's own packages
+there that it imports.
+
+**Other modules aren't read, even in a workspace.** A move adds an unexported method, so it seals an
+open interface against them: their types no longer implement it. If an importer uses another module
+that itself imports this package, and they pass its types to each other, the importer is refused.
+
 ## What's proved
 
-Go finds the facts: a family's types, what each case matches, the ways in for other types, what
-ties a clause to its function, which switches are inside which, what differs in other builds, and the
-names in use. The proofs take those as given, and stop where the moves are handed to Go to be written.
+Go finds the facts: a family's types, what each case matches, the ways in for other types, what ties a
+clause to its function, which switches are inside which, what differs in other builds, the names in
+use, and what each package imports. The proofs take those as given, and stop where the moves are
+handed to Go to be written.
 
 - **Cases.** A move gives each type the first case that matches it, or else the default, or else
   nothing. nil gets only `case nil` or the default.
@@ -74,6 +104,10 @@ names in use. The proofs take those as given, and stop where the moves are hande
 - **Before writing.** No file is replaced without `--write`, or until the report, with every grid, has
   been written to standard output. The new text is what Go made from exactly that report's plan, and
   Go's type check has accepted it.
+- **Importers.** Of the packages that were listed, none that depends on this one is left out of the
+  importers, however long the chain. Listing them, and reading those that were picked, are only tested.
+  With `--whole-module`, Go is given the importers that were read, and the rewrite doesn't begin until
+  they and go.mod have been read again and found the same.
 - **Writing.** A file is replaced only if it's just been seen to have the text that was first read. A
   rewrite is journaled before the first file is replaced, and neither is the journal removed nor
   does the save succeed until the last one has been.
@@ -87,13 +121,14 @@ that a program prints the same after its rewrite.
 - test/differential.py draws the code in the clauses, over one fixed family.
 - test/families.py draws the families, with simpler clauses: receivers, embedding, and two families
   that share types. It checks cells of the printed grid against the clauses that ran. It also runs an
-  importer against a library that's rewritten with `--trust-importers`.
+  importer against a library that's rewritten with `--trust-importers`, and one with `--whole-module`.
 - test/outsiders.py draws ways for a type outside the grid to reach a switch, from the package, its
-  imports or an importer, and checks that the switch stays. It combines steps from a list, so it can't
+  imports, or an importer or its tests, and checks that the switch stays. It combines steps from a list, so it can't
   find a way in that's made of others.
 - test/builds.py draws declarations that differ with the tags and the tests, and runs every build.
 - test/names.py draws imports and variables that compete for a few names.
 - test/reflection.py tries a list of ways for `reflect` and `gob` to bring a type to a switch.
+- test/module.sh tries a module whose packages and tests import each other in awkward ways.
 
 Also only tested are the wording of the verdicts, the diff, that comments are kept, that `go list`
 writes nothing in the module, and recovery from a kill, a full disk or a power cut, including reading
@@ -101,8 +136,10 @@ the old text back from the journal. Each run checks that the package's variables
 in the same order, that no file has changed since it was read, and that Go gave each switch in a grid
 an id of its own.
 
-It can't see what `unsafe` or another package's reflection puts in an interface, apart from `gob` and
-a pointer that's handed over as to `errors.As`. Other builds are checked against this platform's
-imports, so it can miss a difference that comes from an import. Stack traces and `runtime.Caller` will
-show the new methods, and an order of evaluation that Go leaves open may change. An editor's save in
-the instant between the last look at a file and its replacement could be lost.
+It can't see what `unsafe` puts in an interface, or the reflection of a package that it hasn't read,
+apart from `gob` and a pointer that's handed over as to `errors.As`. Other builds are checked against
+this platform's imports, so it can miss a difference that comes from an import. An importer's files
+for other builds aren't type-checked: a family stays if their words could have to do with it. Stack
+traces and `runtime.Caller` will show the new methods, and an order of evaluation that Go leaves open
+may change. An editor's save in the instant between the last look at a file and its replacement could
+be lost.
