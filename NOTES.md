@@ -1,12 +1,10 @@
 # Notes
 
 ## Open questions
-- **Should an importer that only builds on another platform, or with a tag, be refused?** It would be
-  refused as FOLDER, so `--whole-module` refuses it too. We could instead treat its files as we do any
-  importer's files for other builds, and keep just the families that they have to do with.
-- **Is a skipped folder still skipped when the module imports it?** Go builds a package in `testdata`,
-  or in a folder that begins with `_`, if something imports it, and it could then bring a type to a
-  switch. Rules 3 and 6 come first, so we read it, without its tests.
+- **Should a chosen name be allowed to change what the program does?** With `--name describe=String`,
+  `fmt` would begin to call the new method, which may be just what the user wants. Rule 6 comes first,
+  so the switch stays. We can't tell what a template or `reflect` will ask for, so those keep any exported
+  name from a family whose values get into another interface. An option could waive this.
 
 ## Rules that must always hold
 1. Each type keeps exactly the case that would have matched it first.
@@ -20,6 +18,9 @@
    did before.
 9. With `--whole-module`, a switch stays if any importer can bring it a type that isn't in its grid.
 10. No file outside FOLDER is ever changed.
+11. A chosen name is used exactly as given, or its switch stays.
+12. Without `--name`, a method is named after its function, with the receiver's name or a number added
+    if that's taken, and is unexported.
 
 ## Other rules
 - Embedding counts as a way in, so a library that exports its family keeps its switches, unless the
@@ -53,7 +54,6 @@
   initialized, in any build, is given up, and the others are still made.
 - The package's own tests are type-checked too, and their types get methods, but their switches are
   left alone and aren't listed. External tests and importers are only checked with `--whole-module`.
-- A method is named after its function, with the receiver's name or a number added if that's taken.
 - A shared case or a default is copied into the method of each type that takes it.
 - Comments are kept, apart from those of a case that can never run.
 - A method gets a pointer to a variable if a copy would behave differently, or have over 256 bytes.
@@ -67,10 +67,28 @@
   the text that it found, and follows its own options, so it may undo a move. It refuses if one of the
   journal's files has been edited since. If all of them have their new text, or none, the journal is ignored.
 
+## Other rules, with `--name`
+- The name is for the function's switch in a grid that's on the earliest line, even if that one stays.
+  If functions share a name, as `init` may, FOLDER's own come first, then the lowest line in any file.
+- No other method gets a chosen name, even if its switch stays or has no grid.
+- Any reason that would keep a switch without `--name` comes before one about its name.
+- A name is taken if one of the family's types has a field or a method of that name, at any depth of
+  embedding, with either receiver, in the tests or in any other build.
+- A switch stays if its method would hide, or make ambiguous, a field or a method of a type that embeds
+  one of the family's, or the interface.
+- A switch stays if its method could change the answer of a type assertion or a case. In code that isn't
+  type-checked, which is all that's imported and the files for other builds, any interface that a type
+  might come to match counts. Importers that weren't read are taken to use the likes of `fmt` and `json`.
+- Those assertions, templates and `reflect`'s lists of methods only count if the family's values get into
+  another interface, or to an importer that wasn't read.
+- It exits with 2 for no `=`, no FUNCTION, a METHOD that Go doesn't allow, or a FUNCTION or a METHOD that's
+  given twice. It exits with 1 if FUNCTION has no type switch. Either way it prints only the reason.
+
 ## Other rules, with `--whole-module`
 - The importers are FOLDER's external tests, and the module's packages that depend on FOLDER's, in any
   build or only in tests. Nested modules, `vendor`, `testdata` and folders that begin with `.` or `_`
-  are skipped. Other packages may be broken, but one that can't be read at all is a failure.
+  are skipped, but such a folder's package is read, without its tests, if the module imports it. Other
+  packages may be broken, but one that can't be read at all is a failure.
 - No family is kept just for being visible or having no unexported method, and none counts as using a
   type that the code doesn't. What importers do counts as FOLDER's own code does, and
   `--trust-importers` changes nothing.
@@ -84,4 +102,5 @@
 - A move that breaks an importer or its tests is given up, and the others are still made.
 - Nothing is written if go.mod or an importer has changed meanwhile, or if there's a new importer.
 - If FOLDER is in no module, or is vendored, or an importer would be refused as FOLDER, it exits with 1
-  and prints only the reason. An importer may have only tests, or only files marked `ignore`.
+  and prints only the reason. But an importer may have only tests, or only files for other builds.
+  Tests that need such files count as files for other builds too.
