@@ -227,15 +227,24 @@ test "an importer that would be refused as FOLDER is refused" {
     ("desk.go", "func", "../desk/desk.go:2:6: expected"),
     ("desk.go", `import "C"`, "../desk/desk.go uses cgo"),
     ("desk.go", `import _ "air/ops"; import _ "air/desk"`, "import cycle not allowed"),
-    ("desk_plan9.go", `import _ "air/ops"`, "there are no Go files to build"),
   )
   expect refusal_of([("desk/{name}", code)])
     .starts_with("the importer air/desk can't be checked: {why}")
 }
 
-test "an importer may have only tests, even for another platform" {
-  path = each("desk/a_test.go", "desk/x_test.go", "desk/a_plan9_test.go")
+test "an importer may have only tests, or only files for another platform" {
+  path = each("desk/a_test.go", "desk/x_test.go", "desk/a_plan9_test.go", "desk/a_plan9.go")
   expect refusal_of([(path, `import "air/ops"; var d ops.Delay`)]) == "accepted"
+}
+
+test "such an importer's tests are checked, unless they need its code" {
+  code = ("desk/a_plan9.go", `import _ "air/ops"; func Run() {}`)
+  needy = each(
+    ("desk/a_test.go", `var f = Run`),
+    ("desk/x_test.go", `import "air/desk"; var f = desk.Run`),
+  )
+  expect refusal_of([code, needy]) == "accepted"
+  expect refusal_of([code, ("desk/a_test.go", `var f = Walk`)]).ends_with("undefined: Walk")
 }
 
 test "only a package's external tests see what its own tests add" {

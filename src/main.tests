@@ -640,3 +640,25 @@ test "a generator only keeps a family if it uses it" with scenarios {
     expect printed("ops --whole-module").contains(verdict)
   })
 }
+
+test "an importer may be all for another platform, or another tag" with scenarios {
+  (path, header) = each(("service/main_windows.go", ""), ("service/main.go", "//go:build tool\n\n"))
+  service = "{header}package main\n\nimport \"air/ops\"\n\nfunc main() \{ println(ops.Version) }\n"
+  with_airline(
+    [("ops/ops.go", "{air_ops}\n\nconst Version = 3\n"[..]), (path, service[..])],
+    () => {
+      expect printed("ops --whole-module") == `
+        Disruption (ops.go:3): 2 types, 1 switch
+
+                                Delay   Diversion  nil
+          Severity (ops.go:12)  case 1  case 2     -
+
+          Severity (ops.go:12) moves to the method severity
+
+        Nothing was written. --write would rewrite ops.go.
+        `
+      write_file(path, service.replace("Version", "Severity(nil)"))
+      expect printed("ops --whole-module").contains("stays: ../{path} isn't built on this platform")
+    },
+  )
+}

@@ -352,6 +352,7 @@ test "an importer's file for another build is a barrier if it has to do with the
   (path, place) = each(
     ("gate/a_plan9.go", "../gate/a_plan9.go"),
     ("gate/x_test_plan9_test.go", "../gate/x_test_plan9_test.go"),
+    ("tower/a_plan9.go", "../tower/a_plan9.go"),
     ("tower/a_plan9_test.go", "../tower/a_plan9_test.go"),
     ("ops/x_test_plan9_test.go", "x_test_plan9_test.go"),
   )
@@ -375,6 +376,17 @@ test "such a file is no barrier if its words can't mean anything that has to do 
   )
   expect barriers_from_unbuilt(fixtures.library, "gate/a_plan9.go", code) == []
   expect barriers_from_unbuilt(fixtures.library, "ops/a_plan9.go", `func Show() {}`) == []
+}
+
+test "an importer with no code in this build has all its files looked at, even its tests" {
+  code = ("tower/a_plan9.go", `import _ "air/ops"; func run(x any) {}`)
+  (path, more) = each(
+    ("tower/b_plan9.go", `import "encoding/gob"; func f(x any) { gob.Register(x) }`),
+    ("tower/a_test.go", `import "air/ops"; func f() { run(ops.Severity) }`),
+  )
+  expect barriers_of(family_in(fixtures.library, [code])) == []
+  expect barriers_of(family_in(fixtures.library, [code, (path, more)]))
+    == ["unbuilt ../{path} ops.go:3"]
 }
 
 test "such a file may use its own package's names, or complete a type that has the seal" {

@@ -179,7 +179,7 @@ func parse(files []File) (*Package, error) {
 }
 
 // sortOut parses a folder's files, and picks out those that belong to its package on this platform.
-func sortOut(fset *token.FileSet, files []File, mayHaveOnlyTests bool) (c contents, err error) {
+func sortOut(fset *token.FileSet, files []File, mayHaveNoCode bool) (c contents, err error) {
 	var built, unbuilt []*source
 	name := ""
 	for _, file := range files {
@@ -203,8 +203,7 @@ func sortOut(fset *token.FileSet, files []File, mayHaveOnlyTests bool) (c conten
 			name = syntax.Name.Name
 		}
 	}
-	isCode := func(file *source) bool { return !file.isTest() && !file.isIgnored() }
-	if name == "" && (!mayHaveOnlyTests || slices.ContainsFunc(unbuilt, isCode)) {
+	if name == "" && !mayHaveNoCode {
 		return c, errors.New("there are no Go files to build")
 	}
 	if name == "" && len(built) > 0 {

@@ -106,6 +106,9 @@ func (p *Package) planProgram(module *Module) (*program, error) {
 			continue // If anything imports it, go list will refuse that.
 		}
 		f := &folder{contents: parsed, path: neighbor.Path, isImporter: neighbor.IsImporter}
+		if f.testsNeedAnotherBuild() {
+			f.contents = contents{unbuiltApart: slices.Concat(f.files, f.externalTests, f.unbuilt, f.unbuiltApart)}
+		}
 		m.folders[f.path] = f
 		if f.isImporter {
 			m.importers = append(m.importers, f)
@@ -138,17 +141,31 @@ func (m *program) planFolder(f *folder) error {
 	return err
 }
 
-// externalTestsNeedOwn reports whether they could tell the package with its own tests from the one
-// without: by a name that those tests export, or a method that they add to a released type.
-func (c contents) externalTestsNeedOwn() bool {
-	var used, declared, testTypes, receivers []string
-	for _, file := range c.externalTests {
-		used = append(used, identifiersIn(file.Source)...)
+// testsNeedAnotherBuild reports whether a package's code is all for other builds, and its tests use
+// that code without saying which builds they're for. They can then only be built along with it.
+func (f *folder) testsNeedAnotherBuild() bool {
+	isNotCode := func(file *source) bool { return file.isTest() || file.isIgnored() }
+	code := slices.DeleteFunc(slices.Concat(f.unbuilt, f.unbuiltApart), isNotCode)
+	if len(f.released()) > 0 || len(code) == 0 {
+		return false
 	}
-	for _, file := range c.files {
-		if !file.isTest() {
-			continue
+	declared, _, _ := declarationsIn(code)
+	declared = slices.DeleteFunc(declared, func(name string) bool { return name == "_" || name == "init" })
+	usesCode := func(test *source) bool {
+		isUsed := func(node ast.Node) bool {
+			id, ok := node.(*ast.Ident)
+			return ok && id != test.syntax.Name && slices.Contains(declared, id.Name)
 		}
+		return slices.ContainsFunc(slices.Collect(ast.Preorder(test.syntax)), isUsed)
+	}
+	importsCode := func(test *source) bool { return test.imports(f.path) }
+	return slices.ContainsFunc(f.files, usesCode) || slices.ContainsFunc(f.externalTests, importsCode)
+}
+
+// declarationsIn lists the names at the top level of files that haven't been checked, those among
+// them that are new types, and the types that are given methods.
+func declarationsIn(files []*source) (declared, newTypes, receivers []string) {
+	for _, file := range files {
 		ast.Inspect(file.syntax, func(node ast.Node) bool {
 			switch node := node.(type) {
 			case *ast.FuncDecl:
@@ -163,7 +180,7 @@ func (c contents) externalTestsNeedOwn() bool {
 				}
 			case *ast.TypeSpec:
 				if declared = append(declared, node.Name.Name); !node.Assign.IsValid() {
-					testTypes = append(testTypes, node.Name.Name)
+					newTypes = append(newTypes, node.Name.Name)
 				}
 			default:
 				return true
@@ -171,6 +188,18 @@ func (c contents) externalTestsNeedOwn() bool {
 			return false
 		})
 	}
+	return declared, newTypes, receivers
+}
+
+// externalTestsNeedOwn reports whether they could tell the package with its own tests from the one
+// without: by a name that those tests export, or a method that they add to a released type.
+func (c contents) externalTestsNeedOwn() bool {
+	var used []string
+	for _, file := range c.externalTests {
+		used = append(used, identifiersIn(file.Source)...)
+	}
+	isReleased := func(file *source) bool { return !file.isTest() }
+	declared, testTypes, receivers := declarationsIn(slices.DeleteFunc(slices.Clone(c.files), isReleased))
 	return len(c.released()) == 0 ||
 		slices.ContainsFunc(declared, func(name string) bool { return token.IsExported(name) && slices.Contains(used, name) }) ||
 		slices.ContainsFunc(receivers, func(name string) bool { return !slices.Contains(testTypes, name) })

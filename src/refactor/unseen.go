@@ -56,8 +56,11 @@ func (m *program) findUnseen() []unseenFile {
 }
 
 // standsAlone reports whether a file is a program of its own, such as a generator, that imports none
-// of these packages.
+// of these packages. If none of the package's code is built here, a file has to be marked as one.
 func (m *program) standsAlone(f *folder, file *source) bool {
+	if len(f.released()) == 0 && !file.isIgnored() {
+		return false
+	}
 	isInvolved := func(spec *ast.ImportSpec) bool { return m.folders[importPath(spec)] != nil }
 	return !file.isTest() && slices.Contains(f.unbuiltApart, file) && !slices.ContainsFunc(file.syntax.Imports, isInvolved)
 }
