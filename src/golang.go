@@ -69,11 +69,12 @@ func fileOut(file refactor.File) File { return File(file) }
 
 func familyOut(family *refactor.Family) Family {
 	return Family{
-		Name:     family.Name,
-		At:       family.At,
-		Members:  family.Members,
-		Barriers: each(family.Barriers, findingOut),
-		Switches: each(family.Switches, switchOut),
+		Name:      family.Name,
+		At:        family.At,
+		Members:   family.Members,
+		Selectors: family.Selectors,
+		Barriers:  each(family.Barriers, findingOut),
+		Switches:  each(family.Switches, switchOut),
 	}
 }
 
@@ -82,6 +83,7 @@ func switchOut(s *refactor.Switch) Switch {
 		ID:        s.ID,
 		Function:  s.Function,
 		At:        s.At,
+		Line:      s.Line,
 		Clauses:   each(s.Clauses, clauseOut),
 		Obstacles: each(s.Obstacles, findingOut),
 		Enclosing: s.Enclosing,

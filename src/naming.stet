@@ -1,4 +1,17 @@
-// Names the new methods after the functions that they come from.
+// Names the new methods after the functions that they come from, unless the user chooses.
+
+// What `--name FUNCTION=METHOD` says.
+pub data Chosen { function: Text, method: Text }
+
+pub type ChosenNames = List<Chosen> where are_distinct(it)
+
+fn are_distinct(names: [Chosen]) -> Bool {
+  every at, name in names {
+    every earlier in 0..at {
+      names[earlier].function != name.function and names[earlier].method != name.method
+    }
+  }
+}
 
 // The names that a new method mustn't have. With a name that's already a field's or a method's, a
 // type could come to match another interface, or hide something that it embeds.

@@ -1,12 +1,13 @@
 // Decides which switches move into methods, and which clause each type's method is made from.
 import ./dispatch
-import ./naming { Names }
+import ./naming { Chosen, ChosenNames, Names }
 import ./survey { Family, Finding, Survey, Switch }
 
 pub data Choices {
   // The user's promise that other packages pass in only the types that the grid shows.
   trusts_importers: Bool = false,
   only: List<Text> = [],  // the functions whose switches may move, or all if it's empty
+  names: ChosenNames = [],
 }
 
 // Each member's method runs the clause at its position in `member_clauses`, or does nothing. nil
@@ -17,6 +18,7 @@ pub type Stay =
   | blocked(Finding)
   | refused(Text)  // Go's checks refused the package that this move gave.
   | not_chosen
+  | name_taken(Text)
   | nested  // It's inside another switch that moves, and goes along with that one's clause.
 
 pub data Plan { moves: List<Move> = [], stays: Map<Size, Stay> = Map() }
@@ -50,24 +52,49 @@ spec fn is_chosen(switch: Switch, choices: Choices) -> Bool {
   choices.only.size == 0 or choices.only.has(switch.function)
 }
 
-// Whether a switch could move, if it were the only one.
+// Whether a switch could move under some name, if it were the only one.
 spec fn is_suitable(family: Family, switch: Switch, choices: Choices) -> Bool {
   is_closed(family, choices) and is_unobstructed(family, switch) and is_chosen(switch, choices)
+}
+
+// Whether the name that the user chose for a switch, if any, is one that none of its types has.
+spec fn has_free_name(family: Family, switch: Switch, survey: Survey, choices: Choices) -> Bool {
+  every name in choices.names {
+    if is_for(name, switch, survey) { not family.selectors.has(name.method) }
+  }
+}
+
+spec fn is_for(name: Chosen, switch: Switch, survey: Survey) -> Bool {
+  name.function == switch.function and survey.first_switch_in(name.function) == switch.id
+}
+
+// Whether a method has exactly the name that was chosen for its switch, and none of its types has
+// that. If none was chosen, nothing at all had its name, and it wasn't chosen for another.
+spec fn is_well_named(
+  method: Text,
+  family: Family,
+  switch: Switch,
+  survey: Survey,
+  choices: Choices,
+) -> Bool {
+  has_free_name(family, switch, survey, choices)
+    and (every name in choices.names { is_for(name, switch, survey) == (name.method == method) })
+    and (not survey.selectors.has(method) or any name in choices.names { name.method == method })
 }
 
 spec fn is_safe(move: Move, survey: Survey, choices: Choices) -> Bool {
   any family in survey.families {
     any switch in family.switches {
-      is_suitable(family, switch, choices) and keeps_cases(family, switch, move)
+      is_suitable(family, switch, choices)
+        and keeps_cases(family, switch, move)
+        and is_well_named(move.method, family, switch, survey, choices)
     }
   }
 }
 
-// Whether each new method has a name that no other has, and that no field or method had before.
-spec fn has_fresh_names(moves: [Move], survey: Survey) -> Bool {
+spec fn has_distinct_names(moves: [Move]) -> Bool {
   every at, move in moves {
-    not survey.selectors.has(move.method)
-      and every earlier in 0..at { moves[earlier].method != move.method }
+    every earlier in 0..at { moves[earlier].method != move.method }
   }
 }
 
@@ -87,7 +114,11 @@ spec fn are_apart(moves: [Move], survey: Survey) -> Bool {
 // Whether nothing but another's move could keep the switch that has this id in place.
 spec fn is_free(id: Size, survey: Survey, choices: Choices, refusals: Map<Size, Text>) -> Bool {
   not refusals.has(id) and any family in survey.families {
-    any switch in family.switches { switch.id == id and is_suitable(family, switch, choices) }
+    any switch in family.switches {
+      switch.id == id
+        and is_suitable(family, switch, choices)
+        and has_free_name(family, switch, survey, choices)
+    }
   }
 }
 
@@ -104,7 +135,7 @@ spec fn has_one_verdict_each(plan: Plan, survey: Survey) -> Bool {
 
 pub spec fn is_sound(plan: Plan, survey: Survey, choices: Choices) -> Bool {
   (every move in plan.moves { is_safe(move, survey, choices) })
-    and has_fresh_names(plan.moves, survey)
+    and has_distinct_names(plan.moves)
     and are_apart(plan.moves, survey)
     and has_one_verdict_each(plan, survey)
 }
@@ -149,19 +180,37 @@ fn obstacle(family: Family, switch: Switch) -> Finding? {
   none
 }
 
+fn chosen_name(switch: Switch, survey: Survey, choices: Choices) -> Text? {
+  claim every name in choices.names { is_for(name, switch, survey) == (result == name.method) }
+  claim if result is some(method) {
+    any name in choices.names { name.method == method }
+  }
+
+  name = try choices.names.first_where(name => name.function == switch.function)
+  if survey.first_switch_in(name.function) == switch.id { name.method } else { none }
+}
+
 // Why a switch stays, whatever becomes of the others.
 fn reason_to_stay(
   family: Family,
   switch: Switch,
+  survey: Survey,
   choices: Choices,
   refusals: Map<Size, Text>,
 ) -> Stay? {
-  claim (result is none) == (is_suitable(family, switch, choices) and not refusals.has(switch.id))
+  claim (result is none)
+    == (is_suitable(family, switch, choices)
+      and not refusals.has(switch.id)
+      and has_free_name(family, switch, survey, choices))
 
   if barrier(family, choices) is some(found) { return :blocked(found) }
   if obstacle(family, switch) is some(found) { return :blocked(found) }
   if not choices.only.is_empty() and not choices.only.has(switch.function) { return :not_chosen }
   if refusals.get(switch.id) is some(why) { return :refused(why) }
+  if chosen_name(switch, survey, choices) is some(method) and family.selectors.has(method) {
+    return :name_taken(method)
+  }
+
   none
 }
 
@@ -171,7 +220,7 @@ fn movable_ids(survey: Survey, choices: Choices, refusals: Map<Size, Text>) -> S
   var ids = Set<Size>()
   for family in survey.families {
     for switch in family.switches {
-      if reason_to_stay(family, switch, choices, refusals) is none { ids.add(switch.id) }
+      if reason_to_stay(family, switch, survey, choices, refusals) is none { ids.add(switch.id) }
     }
   }
 
@@ -202,6 +251,10 @@ pub fn decide(survey: Survey, choices: Choices, refusals: Map<Size, Text> = Map(
           :blocked(_) => not (is_closed(family, choices) and is_unobstructed(family, switch))
           :refused(_) => refusals.has(switch.id)
           :not_chosen => not is_chosen(switch, choices)
+          :name_taken(method) => is_suitable(family, switch, choices)
+            and not refusals.has(switch.id)
+            and family.selectors.has(method)
+            and any name in choices.names { is_for(name, switch, survey) and name.method == method }
           :nested => any id in switch.enclosing { is_free(id, survey, choices, refusals) }
         }
       }
@@ -209,10 +262,11 @@ pub fn decide(survey: Survey, choices: Choices, refusals: Map<Size, Text> = Map(
   }
 
   movable = movable_ids(survey, choices, refusals)
-  var plan = Plan {}, names = Names.new(survey.selectors)
+  reserved = survey.selectors + choices.names.map(name => name.method)
+  var plan = Plan {}, names = Names.new(reserved)
   for f, family in survey.families {
     invariant every move in plan.moves { names.taken.has(move.method) }
-    invariant every name in survey.selectors { names.taken.has(name) }
+    invariant every name in reserved { names.taken.has(name) }
     invariant every move in plan.moves { is_outermost(move.switch_id, survey, movable) }
     invariant every g, other in survey.families {
       every switch in other.switches { verdict_count(plan, switch.id) == Int(g < f) }
@@ -220,7 +274,7 @@ pub fn decide(survey: Survey, choices: Choices, refusals: Map<Size, Text> = Map(
 
     for s, switch in family.switches {
       invariant every move in plan.moves { names.taken.has(move.method) }
-      invariant every name in survey.selectors { names.taken.has(name) }
+      invariant every name in reserved { names.taken.has(name) }
       invariant every move in plan.moves { is_outermost(move.switch_id, survey, movable) }
       invariant every g, other in survey.families {
         every t, each_switch in other.switches {
@@ -228,12 +282,13 @@ pub fn decide(survey: Survey, choices: Choices, refusals: Map<Size, Text> = Map(
         }
       }
 
-      if reason_to_stay(family, switch, choices, refusals) is some(reason) {
+      if reason_to_stay(family, switch, survey, choices, refusals) is some(reason) {
         plan.stays[switch.id] = reason
       } else if switch.enclosing.any(id => movable.has(id)) {
         plan.stays[switch.id] = :nested
       } else {
-        plan.moves.push(move_of(family, switch, names.take_for(switch.function)))
+        method = chosen_name(switch, survey, choices) else names.take_for(switch.function)
+        plan.moves.push(move_of(family, switch, method))
       }
     }
   }

@@ -40,7 +40,7 @@ test "a switch inside another moves only if that one stays" {
 fn outcome(code: Str) -> Text {
   match plan_for(code).stays.get(0) else return "moves" {
     :blocked(found) => "{found.reason} {found.subject}"
-    :refused(_) | :not_chosen | :nested => "unexpected"
+    :refused(_) | :not_chosen | :name_taken(_) | :nested => "unexpected"
   }
 }
 
@@ -93,4 +93,85 @@ test "a switch in a file for some platforms stays" {
 test "a method doesn't take the name of a field, or of another new method" {
   plan = plan_for(`func minutes(d disruption) { switch d.(type) {}; switch d.(type) {} }`)
   expect plan.moves.map(move => move.method) == ["minutes2", "minutes3"]
+}
+
+fn naming(function: Str, method: Str) -> Choices {
+  Choices { names: [Chosen { function, method }] }
+}
+
+fn methods(plan: Plan) -> List<(Size, Text)> {
+  plan.moves.map(move => (move.switch_id, move.method))
+}
+
+test "a chosen name is for the earliest switch in a grid, whichever family that's in" {
+  code = `
+    type notice interface{ notice() }; func (delay) notice() {}
+    func g(d disruption) { switch d.(type) {} }
+    func f(x any, n notice, d disruption) {
+      switch x.(type) {}
+      switch n.(type) {}; switch d.(type) {}
+      switch d.(type) {}
+    }
+    `
+  expect methods(plan_for(code, naming("f", "Go"))) == [(0, "g"), (3, "f"), (4, "f2"), (2, "Go")]
+}
+
+test "the line decides between functions that share a name" {
+  init = `func init() { switch disruption(nil).(type) {} }`
+  files = fixtures.files_with("\n{init}") + [fixtures.file("zone.go", init)]
+  expect methods(decide(fixtures.load(files).survey(), naming("init", "start")))
+    == [(0, "init"), (1, "start")]
+}
+
+test "an importer's function doesn't get the name of ours that's written the same" {
+  own = `type desk int; func (desk) Show(d Disruption) { switch d.(type) {} }`
+  other = ("desk/desk.go", `import "air/ops"; func Show(d ops.Disruption) { switch d.(type) {} }`)
+  survey = fixtures.load_module("{fixtures.library}\n{own}", [other]).survey()
+  expect methods(decide(survey, naming("desk.Show", "Draw"))) == [(0, "severity"), (1, "Draw")]
+}
+
+test "no other method gets a chosen name, even if its switch stays" {
+  body = each(`switch d.(type) { default: defer println() }`, `switch any(d).(type) {}`)
+  code = "func f(d disruption) \{ switch d.(type) \{} }; func g(d disruption) \{ {body} }"
+  expect methods(plan_for(code, naming("g", "f"))) == [(0, "f2")]
+}
+
+const one_switch = `func f(d disruption) { switch d.(type) {} }`
+
+test "a name is taken if one of the family's types has it in any way, in any build" {
+  base = `type base struct{}; type strike struct{ delay; *base }`
+  other = each(
+    fixtures.file("more.go", `type storm struct{ delay; Show int }`),
+    fixtures.file("more.go", `type Show int; type storm struct{ delay; Show }`),
+    fixtures.file(
+      "more.go",
+      `type Storm struct{ delay; *Storm; shower }; type shower interface{ Show() }`,
+    ),
+    fixtures.file("more.go", `func (*diversion) Show(int) {}`),
+    fixtures.file("more.go", `func (base) Show() {}`),
+    fixtures.file("more_test.go", `type fake struct{ delay; Show int }`),
+    fixtures.file("more_plan9.go", `func (base) Show() {}`),
+  )
+  survey = fixtures.load(fixtures.files_with("{one_switch}\n{base}") + [other]).survey()
+  expect decide(survey, naming("f", "Show")).stays.get(0) == :name_taken("Show")
+  expect decide(survey, naming("f", "isDisruption")).stays.get(0) == :name_taken("isDisruption")
+  expect methods(decide(survey, naming("f", "show"))) == [(0, "show")]
+}
+
+test "a name that only an unrelated type has is free" {
+  method = each("show", "Show")
+  code = "{one_switch}; type board struct\{ {method} int }; type storm struct\{ delay; b board }"
+  expect methods(plan_for(code, naming("f", method))) == [(0, method)]
+}
+
+test "a taken name is the last reason, and lets a switch inside move" {
+  taken = naming("f", "minutes")
+  expect plan_for(one_switch, Choices { ..taken, only: ["g"] }).stays.get(0) == :not_chosen
+  expect plan_for(`func f(d disruption) { switch d.(type) { default: defer f(d) } }`, taken).stays
+      .get(0)
+    is some(:blocked(_))
+
+  nested =
+    plan_for(`func f(d disruption) { switch d.(type) { default: switch d.(type) {} } }`, taken)
+  expect nested.stays.get(0) == :name_taken("minutes") and methods(nested) == [(1, "f")]
 }

@@ -14,6 +14,7 @@ fn explain(stay: Stay) -> Text {
     }
     :refused(why) => why
     :not_chosen => "--only doesn't name it"
+    :name_taken(method) => "the name {method} is taken"
     :nested => "it's inside a switch that moves, so run this again afterward"
   }
 }

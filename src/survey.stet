@@ -48,12 +48,15 @@ pub data Switch {
   id: Size,        // its place among all of the package's switches, and then its importers'
   function: Text,  // such as "describe" or "Board.Show", or an importer's "board.Color"
   at: Text,
+  line: Size,
   clauses: List<Clause>,
   obstacles: List<Finding>,
   enclosing: List<Size>,  // the ids of the switches that it's inside
 }
 
 pub fn Switch.label(self) -> Text { "{@function} ({@at})" }
+
+fn Switch.is_elsewhere(self) -> Bool { @obstacles.any(found => found.reason is :elsewhere) }
 
 pub fn Switch.clause_name(self, at: Size) -> Text {
   if @clauses[at].is_default() { return "the default" }
@@ -65,6 +68,7 @@ pub data Family {
   name: Text,
   at: Text,
   members: List<Text>,
+  selectors: List<Text>,    // the names of their fields and methods, in any build
   barriers: List<Finding>,  // what keeps all of its switches in place
   switches: List<Switch>,
 }
@@ -90,4 +94,12 @@ fn has_distinct_ids(families: [Family]) -> Bool {
 pub fn Survey.has_switch_in(self, function: Str) -> Bool {
   @others.any(switch => switch.function == function)
     or @families.any(family => family.switches.any(switch => switch.function == function))
+}
+
+// The id of the switch that a name chosen for this function is for. An importer's function may be
+// written the same as one of ours, but its switches never move.
+pub fn Survey.first_switch_in(self, function: Str) -> Size? {
+  @families
+    .flat_map(family => family.switches.filter(switch => switch.function == function))
+    .min_by(switch => (switch.is_elsewhere(), switch.line, switch.id))?.id
 }

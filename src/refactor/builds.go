@@ -62,6 +62,7 @@ func (p *Package) compareBuilds(families []*Family) {
 		}
 		p.otherBuilds = append(p.otherBuilds, otherBuild{files, len(other.errors), ranks(other.info.InitOrder)})
 		for _, family := range families {
+			family.addSelectors(other.types)
 			for _, s := range family.Switches {
 				if len(s.Obstacles) == 0 {
 					s.Obstacles = p.differences(s, other)

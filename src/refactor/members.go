@@ -135,6 +135,16 @@ func (p *Package) findMembers(family *Family) {
 	}
 }
 
+// addSelectors adds the names of the members' fields and methods in one build of the package.
+func (family *Family) addSelectors(version *types.Package) {
+	for _, member := range family.members {
+		for _, selector := range selectorsOf(counterpart(version, member)) {
+			family.Selectors = append(family.Selectors, selector.Name())
+		}
+	}
+	family.Selectors = distinct(family.Selectors)
+}
+
 // entersAnother reports whether the package puts t in any of its own interfaces. A family that never
 // gets the type takes that form too, or a method couldn't hand its receiver to the other interface.
 func (p *Package) entersAnother(t types.Type) bool {

@@ -17,11 +17,12 @@ type Survey struct {
 }
 
 type Family struct {
-	Name     string
-	At       string
-	Members  []string
-	Barriers []Finding
-	Switches []*Switch
+	Name      string
+	At        string
+	Members   []string
+	Selectors []string
+	Barriers  []Finding
+	Switches  []*Switch
 
 	named     *types.Named
 	iface     *types.Interface
@@ -35,6 +36,7 @@ type Switch struct {
 	ID        int
 	Function  string
 	At        string
+	Line      int
 	Clauses   []Clause
 	Obstacles []Finding
 	Enclosing []int
@@ -148,7 +150,7 @@ func (p *Package) findSwitches() []*Switch {
 		ast.PreorderStack(decl, nil, func(node ast.Node, stack []ast.Node) bool {
 			if stmt, ok := node.(*ast.TypeSwitchStmt); ok {
 				s := &Switch{
-					ID: len(switches), Function: function, At: p.at(stmt.Pos()),
+					ID: len(switches), Function: function, At: p.at(stmt.Pos()), Line: p.fset.PositionFor(stmt.Pos(), false).Line,
 					file: file, decl: decl, stmt: stmt, operand: operandOf(stmt),
 				}
 				for _, ancestor := range stack {
@@ -237,6 +239,7 @@ func (p *Package) completeFamily(family *Family) {
 	for _, member := range family.members {
 		family.Members = append(family.Members, p.show(member))
 	}
+	family.addSelectors(p.types)
 	takes := func(expr ast.Expr, member types.Type) bool { return matches(member, p.info.TypeOf(expr)) }
 	for _, s := range family.Switches {
 		if s.importer != nil {

@@ -3,6 +3,7 @@ package refactor
 import (
 	"go/types"
 	"iter"
+	"slices"
 )
 
 // partsOf yields the types that are written directly inside t. For a field or a method it yields
@@ -66,4 +67,39 @@ func reachableTypes(t types.Type) iter.Seq[types.Type] {
 			}
 		}
 	}
+}
+
+// selectorsOf lists the fields and methods of t, which may be nil, and of all that it embeds. That
+// includes any that are hidden or ambiguous, but not those that only another package can name.
+func selectorsOf(t types.Type) []types.Object {
+	var found []types.Object
+	seen := map[*types.Named]bool{}
+	var search func(types.Type)
+	search = func(t types.Type) {
+		switch t := types.Unalias(t).(type) {
+		case *types.Pointer:
+			search(t.Elem())
+		case *types.Named:
+			if seen[t.Origin()] {
+				return
+			}
+			seen[t.Origin()] = true
+			for method := range t.Methods() {
+				found = append(found, method)
+			}
+			search(t.Underlying())
+		case *types.Interface:
+			for method := range t.Methods() {
+				found = append(found, method)
+			}
+		case *types.Struct:
+			for field := range t.Fields() {
+				if found = append(found, field); field.Embedded() {
+					search(field.Type())
+				}
+			}
+		}
+	}
+	search(t)
+	return slices.DeleteFunc(found, func(selector types.Object) bool { return !selector.Exported() && !isOwn(selector.Pkg()) })
 }
