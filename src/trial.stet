@@ -55,6 +55,21 @@ fn sift(
   }
 }
 
+// A taken name is the last reason to stay, so this tries each such switch under its usual name.
+fn refusals_before_names(package: Package, survey: Survey, choices: Choices) -> Map<Size, Text> {
+  var refusals = Map<Size, Text>()
+  if choices.names.is_empty() { return refusals }
+
+  stays = plan.decide(survey, choices).stays
+  for move in plan.decide(survey, Choices { ..choices, names: [] }).moves {
+    if stays.get(move.switch_id) is some(:name_taken(_)) and refusal(package, [move]) is some(why) {
+      refusals[move.switch_id] = why
+    }
+  }
+
+  refusals
+}
+
 pub fn settle(package: Package, survey: Survey, choices: Choices) -> Outcome {
   claim if succeeds { Package.check(files: result.checked.files) returned _ }
   claim if succeeds { plan.is_sound(result.plan, survey, choices) }
@@ -75,7 +90,7 @@ pub fn settle(package: Package, survey: Survey, choices: Choices) -> Outcome {
   }
 
   // Once a switch is refused, one inside it may be free to move, so this plans again.
-  var refusals = Map<Size, Text>()
+  var refusals = refusals_before_names(package, survey, choices)
   loop {
     proposed = plan.decide(survey, choices, refusals)
     checked = attempt(package, proposed.moves) catch Invalid(invalid) {

@@ -1,8 +1,9 @@
 import ./fixtures
+import ./naming { Chosen }
 
-fn settled(files: [File]) -> Outcome {
+fn settled(files: [File], choices: Choices = Choices {}) -> Outcome {
   package = fixtures.load(files)
-  settle(package, package.survey(), Choices {})
+  settle(package, package.survey(), choices)
 }
 
 fn moved_ids(outcome: Outcome) -> List<Size> { outcome.plan.moves.map(move => move.switch_id) }
@@ -165,4 +166,19 @@ test "a move is given up if it would break an importer, and the others are made"
   expect outcome.plan.stays.get(0) is some(:refused(why))
     and why.starts_with("the new package wouldn't pass type checking: ")
     and why.contains("{path.trim_prefix("ops/")}:2:")
+}
+
+fn naming(function: Str, method: Str) -> Choices {
+  Choices { names: [Chosen { function, method }] }
+}
+
+test "what Go's checks say of a move comes before its name being taken" {
+  code = `
+    var first = cost(delay{})
+    var rate = len(make([]int, 7))
+    func cost(d disruption) int { switch d.(type) { case delay: return rate }; return 0 }
+    `
+  files = fixtures.files_with("{code}\n{fine}")
+  expect settled(files, naming("cost", "minutes")).plan == settled(files).plan
+  expect settled(files, naming("fine", "minutes")).plan.stays.get(1) == :name_taken("minutes")
 }
