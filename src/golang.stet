@@ -52,5 +52,6 @@ pub port Go {
 
   // Fails unless this new version of the package passes type checking and initializes its
   // variables in the same order, in each of its builds, and any importers pass against it.
+  // It also fails if a new method's name could change what the program does.
   Package.check(self, files: [File]) readonly fails Invalid
 }

@@ -182,3 +182,103 @@ test "what Go's checks say of a move comes before its name being taken" {
   expect settled(files, naming("cost", "minutes")).plan == settled(files).plan
   expect settled(files, naming("fine", "minutes")).plan.stays.get(1) == :name_taken("minutes")
 }
+
+// Says what becomes of the first switch if its method is to have this name.
+fn verdict_in(package: Package, function: Str, method: Str) -> Text {
+  match settle(package, package.survey(), naming(function, method)).plan.stays.get(0) {
+    none => "moves"
+    some(:refused(why)) => why
+    some(_) => "unexpected"
+  }
+}
+
+// The code begins on line 4 of ops.go.
+fn verdict_as(method: Str, code: Str, others: [File] = []) -> Text {
+  verdict_in(fixtures.load(fixtures.files_with("{fine}\n{code}") + others), "fine", method)
+}
+
+test "a switch stays if its name would let a type match another interface" {
+  method = each("Show", "show")
+  code = each(
+    `func f(d disruption) { _, _ = d.(shower) }`,
+    `func f(d disruption) { switch d.(type) { case shower: defer println() } }`,
+    `func f(d disruption) { _, _ = d.(interface{ disruption; shower }) }`,
+    `var x any = &delay{}; var _, ok = x.(shower)`,
+    `func f(ds []disruption) any { return ds }; func g(x any) { _ = x.(shower) }`,
+    `func is[T any](x any) { _ = x.(T) }; func f(d disruption) { is[shower](d) }`,
+    `func f() { type pair struct{ delay; diversion }; _ = any(pair{}).(shower) }`,
+  )
+  verdict = verdict_as(method, "type shower interface\{ {method}() }; {code}")
+  expect verdict.starts_with("the name {method} could change what matches ")
+    and verdict.ends_with("(ops.go:4)")
+}
+
+test "an interface that has the name is no obstacle if no answer can change" {
+  code = each(
+    `type shower interface{ Show() }; var x any = delay{}`,
+    `func f(x any) { _ = x.(interface{ Show() }) }`,
+    `var x any = delay{}; var s = x.(interface{ Show(); Hide() })`,
+    `var x any = delay{}; func f(e error) { _ = e.(interface{ Show() }) }`,
+    `func f(d disruption) { _ = d.(interface{ Show() int }) }`,
+  )
+  expect verdict_as("Show", code) == "moves"
+}
+
+test "a signature counts however it's written" {
+  (result, verdict) = each(("uint8", false), ("octet", false), ("T", false), ("int8", true))
+  code = `
+    func level(d disruption) byte { switch d.(type) { default: return 1 } }
+    type octet = uint8
+    func f[T any](d disruption) { _ = d.(interface{ Level() RESULT }) }
+    `
+  package = fixtures.load(fixtures.files_with(code.replace("RESULT", result)))
+  expect (verdict_in(package, "level", "Level") == "moves") == verdict
+}
+
+test "a switch stays if its name would make go test refuse an assertion" {
+  code = each(`func f(d disruption) { _ = d.(odd) }`, `func f(o odd) { _ = o.(disruption) }`)
+  expect verdict_as("Show", "type odd interface\{ Show(int) }; {code}", [
+    fixtures.file("a_test.go", ""),
+  ]).starts_with("the name Show could change what matches ")
+}
+
+test "of two names that together complete an interface, one is given up" {
+  code = `
+    func hide(d disruption) { switch d.(type) {} }
+    func f(d disruption) { _ = d.(interface{ Show(); Hide() }) }
+    `
+  names: List<Chosen> = [
+    Chosen { function: "fine", method: "Show" },
+    Chosen { function: "hide", method: "Hide" },
+  ]
+  expect moved_ids(settled(fixtures.files_with("{fine}\n{code}"), Choices { names })) == [0]
+}
+
+const panel = `type lamp struct{}; func (lamp) Show() {}; type panel struct{ lamp }`
+
+test "a switch stays if its method would hide what an embedding type has" {
+  (code, subject) = each(
+    (`func f() { type row struct{ delay; panel }; row{}.Show() }`, "row"),
+    (`type row[T any] struct{ disruption; lamp }`, "row[T any]"),
+    (`var row struct{ *delay; panel }`, "struct\{*delay; panel}"),
+    (`type row struct{ delay; diversion; panel }`, "row"),
+  )
+  expect verdict_as("Show", "{panel}; {code}")
+    == "the name Show could hide a field or a method of {subject} (ops.go:4)"
+}
+
+test "an embedding type may have the name itself" {
+  expect verdict_as("Show", "{panel}; func f() \{ type row struct\{ delay; Show int } }") == "moves"
+}
+
+test "what an importer embeds or asserts counts too" {
+  path = each("desk/desk.go", "desk/x_test.go", "ops/x_test.go")
+  (code, harm) = each(
+    (`type late = ops.Delay; type row struct{ late; panel }`, "could hide a field or a method of "),
+    (`var _, ok = any(ops.Delay{}).(interface{ Show() })`, "could change what matches "),
+  )
+  source = "import \"air/ops\"; {panel}; {code}"
+  package = fixtures.load_module(fixtures.library, [("ops/own_test.go", ""), (path, source[..])])
+  expect verdict_in(package, "Severity", "Show").starts_with("the name Show {harm}")
+  expect verdict_in(package, "Severity", "Draw") == "moves"
+}

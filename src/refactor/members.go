@@ -139,7 +139,9 @@ func (p *Package) findMembers(family *Family) {
 func (family *Family) addSelectors(version *types.Package) {
 	for _, member := range family.members {
 		for _, selector := range selectorsOf(counterpart(version, member)) {
-			family.Selectors = append(family.Selectors, selector.Name())
+			if selector.Exported() || isOwn(selector.Pkg()) { // To Go, another package's name is another name.
+				family.Selectors = append(family.Selectors, selector.Name())
+			}
 		}
 	}
 	family.Selectors = distinct(family.Selectors)

@@ -3,7 +3,6 @@ package refactor
 import (
 	"go/types"
 	"iter"
-	"slices"
 )
 
 // partsOf yields the types that are written directly inside t. For a field or a method it yields
@@ -70,7 +69,7 @@ func reachableTypes(t types.Type) iter.Seq[types.Type] {
 }
 
 // selectorsOf lists the fields and methods of t, which may be nil, and of all that it embeds. That
-// includes any that are hidden or ambiguous, but not those that only another package can name.
+// includes any that are hidden or ambiguous.
 func selectorsOf(t types.Type) []types.Object {
 	var found []types.Object
 	seen := map[*types.Named]bool{}
@@ -101,5 +100,5 @@ func selectorsOf(t types.Type) []types.Object {
 		}
 	}
 	search(t)
-	return slices.DeleteFunc(found, func(selector types.Object) bool { return !selector.Exported() && !isOwn(selector.Pkg()) })
+	return found
 }
