@@ -282,3 +282,45 @@ test "what an importer embeds or asserts counts too" {
   expect verdict_in(package, "Severity", "Show").starts_with("the name Show {harm}")
   expect verdict_in(package, "Severity", "Draw") == "moves"
 }
+
+test "a name that the standard library looks for is only free while the values keep to the family" {
+  (method, result) = each(("String", "string"), ("Error", "string"), ("Unwrap", "[]error"))
+  code =
+    "func f(d disruption) (r {result}) \{ switch d.(type) \{ default: return *new({result}) } }"
+  kept = fixtures.load(fixtures.files_with("{code}; var d disruption = delay\{}"))
+  expect verdict_in(kept, "f", method) == "moves"
+
+  way_out = each(`func g() { panic(delay{}) }`, `func New() *diversion`)
+  expect verdict_in(fixtures.load(fixtures.files_with("{code}; {way_out}")), "f", method)
+    == "the name {method} could make the standard library treat these types differently"
+  expect verdict_as(method, way_out) == "moves"  // This one has no result.
+}
+
+test "what another build or an unchecked test may do with the name counts" {
+  code = `var x any = delay{}; type Shower interface{ Show() }; type shower = interface{ Show(); hide() }`
+  other = each(
+    fixtures.file("a_plan9.go", `var _, ok = x.(interface{ Show() })`),
+    fixtures.file("a_plan9.go", `var _, ok = x.(Shower)`),
+    fixtures.file("a_plan9.go", `var _, ok = x.(shower); func (base) hide() {}`),
+    File { name: "a_test.go", source: `package ops_test; import "ops"; var s ops.Shower` },
+  )
+  expect verdict_as("Show", code, [other])
+    == "the name Show could make {other.name} treat these types differently"
+  expect verdict_as("Draw", code, [other]) == "moves"
+}
+
+test "another build may give an embedding type the name, or find it by reflection" {
+  code = `var x any = delay{}; type lamp struct{}; var row struct{ delay; lamp }`
+  expect verdict_as("Show", code, [fixtures.file("a_plan9.go", `func (lamp) Show() {}`)])
+    .starts_with("the name Show could hide a field or a method of struct")
+
+  finder = fixtures.file("a_plan9.go", `import "reflect"; var n = reflect.TypeOf(x).NumMethod()`)
+  expect verdict_as("Show", code, [finder])
+    == "the name Show could be found by reflection (a_plan9.go)"
+  expect verdict_as("show", code, [finder]) == "moves"
+}
+
+test "an unrelated type may have the name in another build" {
+  other = fixtures.file("a_plan9.go", `type lamp struct{}; func (lamp) Show() {}`)
+  expect verdict_as("Show", `var x any = delay{}`, [other]) == "moves"
+}

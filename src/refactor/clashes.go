@@ -8,16 +8,19 @@ import (
 	"go/types"
 	"maps"
 	"slices"
+	"strings"
 )
 
 // A growth is what a rewrite adds to one family. Go picks methods by name, even as the program runs,
 // so a name that something else has can change what a program does without breaking its build.
 type growth struct {
-	*Package // as it was before
-	family   *Family
-	added    []string // the new methods' names, in any family
-	gainers  []gainer
-	isLoose  bool // The family's values can get into another interface, or to an importer that we haven't read.
+	*Package  // as it was before
+	family    *Family
+	added     []string // the new methods' names, in any family
+	unchecked []unseenFile
+	demands   []outsideDemand
+	gainers   []gainer
+	isLoose   bool // The family's values can get into another interface, or to an importer that we haven't read.
 }
 
 // A gainer is a type that gets the new methods: a member, or one that embeds a member or the interface.
@@ -41,14 +44,19 @@ func (p *Package) checkNames(after *Package) error {
 			}
 		}
 	}
+	if len(added) == 0 {
+		return nil
+	}
+	unchecked := p.uncheckedFiles()
+	demands := p.outsideDemands(unchecked)
 	for _, family := range p.survey.Families {
 		if len(doubtful[family]) == 0 {
 			continue
 		}
-		g := &growth{Package: p, family: family, added: added}
+		g := &growth{Package: p, family: family, added: added, unchecked: unchecked, demands: demands}
 		g.gainers, g.isLoose = g.findGainers(), g.getsLoose()
 		for _, method := range doubtful[family] {
-			if harm := cmp.Or(g.hiding(method), g.asserting(method)); harm != "" {
+			if harm := cmp.Or(g.hiding(method), g.asserting(method), g.discovering(method)); harm != "" {
 				return fmt.Errorf("the name %s %s", method.Name(), harm)
 			}
 		}
@@ -115,7 +123,7 @@ func (g *growth) hiding(method *types.Func) string {
 		isPromoted := func(selector types.Object) bool {
 			return selector.Id() == method.Id() && (selector != own || len(path) > 1)
 		}
-		if slices.ContainsFunc(t.selectors, isPromoted) {
+		if slices.ContainsFunc(t.selectors, isPromoted) || !g.isMember(t.Type) && g.mayBeDeclaredUnseen(method.Id()) {
 			return fmt.Sprintf("could hide a field or a method of %s (%s)", g.show(t.Type), g.at(t.pos))
 		}
 	}
@@ -140,6 +148,36 @@ func (g *growth) asserting(method *types.Func) string {
 	return ""
 }
 
+// discovering finds code that could come upon the method, though we can't see where it would.
+func (g *growth) discovering(method *types.Func) string {
+	if !g.isLoose {
+		return ""
+	}
+	for _, outside := range g.demands {
+		if g.comesToMeet(method, outside.demand, nil) {
+			return "could make " + outside.finder + " treat these types differently"
+		}
+	}
+	if !method.Exported() {
+		return ""
+	}
+	if use := firstUse(g.surveyed(), methodFinders); use != nil {
+		return fmt.Sprintf("could be found by reflection (%s)", g.at(use.Pos()))
+	}
+	for _, file := range g.unchecked {
+		if file.mayCall(methodFinders) {
+			return fmt.Sprintf("could be found by reflection (%s)", file.Name)
+		}
+	}
+	return ""
+}
+
+// mayBeDeclaredUnseen reports whether another build could give some type this field or method.
+func (g *growth) mayBeDeclaredUnseen(id string) bool {
+	name := strings.TrimPrefix(id, ownPath+".")
+	return slices.ContainsFunc(g.unchecked, func(file unseenFile) bool { return slices.Contains(file.names, name) })
+}
+
 func (p *Package) hasTests() bool {
 	return p.hasExternalTests || slices.ContainsFunc(p.surveyed(), func(searched *Package) bool {
 		return slices.ContainsFunc(searched.files, (*source).isTest)
@@ -155,7 +193,8 @@ func (g *growth) comesToMeet(method *types.Func, wanted, held demand) bool {
 	return slices.ContainsFunc(g.gainers, func(t gainer) bool {
 		lacks := func(id string) bool {
 			return !slices.ContainsFunc(t.selectors, func(selector types.Object) bool { return selector.Id() == id }) &&
-				!slices.ContainsFunc(g.added, func(name string) bool { return types.Id(g.types, name) == id })
+				!slices.ContainsFunc(g.added, func(name string) bool { return types.Id(g.types, name) == id }) &&
+				!g.mayBeDeclaredUnseen(id)
 		}
 		return !slices.ContainsFunc(ids, lacks)
 	})

@@ -1,6 +1,9 @@
 package refactor
 
 import (
+	"go/ast"
+	"go/parser"
+	"go/token"
 	"go/types"
 	"slices"
 )
@@ -55,4 +58,110 @@ func wordFor(t types.Type) string {
 		return unknownType
 	}
 	return unnamedType
+}
+
+// An outsideDemand is an interface whose uses we can't see. Its finder says who may use it.
+type outsideDemand struct {
+	demand
+	finder string
+}
+
+// An importer that we haven't read may hand a value to any of these packages, and panic needs no import.
+const usualDemands = `package usual
+type (
+	_ interface{ Error() string }
+	_ interface{ String() string }
+	_ interface{ GoString() string }
+	_ interface{ Format(fmt.State, rune) }
+	_ interface{ Unwrap() errorOrErrors }
+	_ interface{ Is(error) bool }
+	_ interface{ As(any) bool }
+	_ interface{ IsZero() bool }
+	_ interface{ MarshalJSON() ([]byte, error) }
+	_ interface{ MarshalText() ([]byte, error) }
+	_ interface{ MarshalBinary() ([]byte, error) }
+	_ interface{ GobEncode() ([]byte, error) }
+	_ interface{ UnmarshalJSON([]byte) error }
+	_ interface{ UnmarshalText([]byte) error }
+	_ interface{ UnmarshalBinary([]byte) error }
+	_ interface{ GobDecode([]byte) error }
+	_ interface{ LogValue() slog.Value }
+	_ interface{ Value() (driver.Value, error) }
+	_ interface{ Scan(any) error }
+)`
+
+// demandsIn lists the interfaces that are written in a file that we don't type-check, each without
+// those that it embeds. Their unexported methods are taken to be those of the package `owner`.
+func demandsIn(file File, owner *types.Package) []outsideDemand {
+	syntax, _ := parser.ParseFile(token.NewFileSet(), file.Name, file.Source, parser.SkipObjectResolution)
+	var found []outsideDemand
+	for node := range ast.Preorder(syntax) {
+		if iface, ok := node.(*ast.InterfaceType); ok {
+			methods := demand{}
+			for _, field := range iface.Methods.List {
+				if signature, ok := field.Type.(*ast.FuncType); ok && len(field.Names) > 0 {
+					words := slices.Concat(writtenWords(signature.Params), sketch{resultsFollow}, writtenWords(signature.Results))
+					methods[types.Id(owner, field.Names[0].Name)] = words
+				}
+			}
+			found = append(found, outsideDemand{methods, file.Name})
+		}
+	}
+	return found
+}
+
+func writtenWords(list *ast.FieldList) (found sketch) {
+	if list == nil {
+		return nil
+	}
+	for _, field := range list.List {
+		word := unnamedType
+		switch written := ast.Unparen(field.Type).(type) {
+		case *ast.Ident:
+			word = unknownType // It may be an alias.
+			if name, ok := types.Universe.Lookup(written.Name).(*types.TypeName); ok {
+				word = wordFor(name.Type())
+			}
+		case *ast.SelectorExpr, *ast.IndexExpr, *ast.IndexListExpr:
+			word = unknownType
+		}
+		found = append(found, slices.Repeat(sketch{word}, max(len(field.Names), 1))...)
+	}
+	return found
+}
+
+// uncheckedFiles lists the files of the package and its importers that we only have the words of.
+func (p *Package) uncheckedFiles() []unseenFile {
+	if p.program != nil {
+		return p.unseen
+	}
+	var files []unseenFile
+	for _, file := range slices.Concat(p.unbuilt, p.externalTests, p.unbuiltApart) {
+		if slices.Contains(p.unbuiltApart, file) && !file.isTest() {
+			continue // It's a program of its own.
+		}
+		names := identifiersIn(file.Source)
+		var used []*types.Var
+		for _, name := range names {
+			for _, object := range p.meanings[name] {
+				used = append(used, meaning{object: object}.variables()...)
+			}
+		}
+		files = append(files, unseenFile{file, names, slices.Collect(reachableTypes(types.NewTuple(used...)))})
+	}
+	return files
+}
+
+// outsideDemands lists the interfaces that code we don't type-check could look for.
+func (p *Package) outsideDemands(unchecked []unseenFile) []outsideDemand {
+	found := demandsIn(File{"the standard library", usualDemands}, nil)
+	for _, file := range unchecked {
+		found = append(found, demandsIn(file.File, p.types)...)
+		for _, t := range file.reaches {
+			if types.IsInterface(t) {
+				found = append(found, outsideDemand{demandOf(t), file.Name})
+			}
+		}
+	}
+	return found
 }

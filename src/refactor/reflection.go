@@ -23,6 +23,16 @@ var reflectiveReaders = []string{"(reflect.Value).Interface", "reflect.TypeAsser
 // These make *T from T.
 var reflectivePointers = []string{"reflect.New", "reflect.NewAt", "reflect.PointerTo", "reflect.PtrTo", "(reflect.Value).Addr"}
 
+// These can find an exported method that no interface in the source asks for.
+var methodFinders = []string{
+	"(reflect.Type).Method", "(reflect.Type).MethodByName", "(reflect.Type).Methods", "(reflect.Type).NumMethod",
+	"(reflect.Value).Method", "(reflect.Value).MethodByName", "(reflect.Value).Methods", "(reflect.Value).NumMethod",
+	"(reflect.Type).AssignableTo", "(reflect.Type).Implements",
+	"(*text/template.Template).Execute", "(*text/template.Template).ExecuteTemplate",
+	"(*html/template.Template).Execute", "(*html/template.Template).ExecuteTemplate",
+	"net/rpc.Register", "net/rpc.RegisterName", "(*net/rpc.Server).Register", "(*net/rpc.Server).RegisterName",
+}
+
 // allowForReflection adds what the use of reflection in any of the packages can do with the values
 // that any of them has put in interfaces.
 func (f *trafficFinder) allowForReflection(packages []*Package) {

@@ -103,8 +103,12 @@ func (p *Package) unseenUses(family *Family) []Finding {
 
 // mayFill reports whether the file could put any type in any interface, without naming either.
 func (file unseenFile) mayFill() bool {
-	return slices.ContainsFunc(slices.Concat(reflectiveFillers, gobRegistrars), func(function string) bool {
-		path, _, _ := strings.Cut(strings.TrimPrefix(function, "("), ".")
+	return file.mayCall(slices.Concat(reflectiveFillers, gobRegistrars))
+}
+
+func (file unseenFile) mayCall(functions []string) bool {
+	return slices.ContainsFunc(functions, func(function string) bool {
+		path, _, _ := strings.Cut(strings.TrimLeft(function, "(*"), ".")
 		return file.imports(path) && slices.Contains(file.names, function[strings.LastIndex(function, ".")+1:])
 	})
 }
