@@ -1,13 +1,19 @@
 // The Go side of golang.stet. It only converts between Stet's types and those of refactor.
 package main
 
-import "transposer/src/refactor"
+import (
+	"go/token"
+
+	"transposer/src/refactor"
+)
 
 type Package struct{ loaded *refactor.Package }
 
 func DependenciesOf(files []File) Dependencies {
 	return Dependencies(refactor.FindDependencies(each(files, fileIn)))
 }
+
+func IsMethodName(name string) bool { return token.IsIdentifier(name) && name != "_" }
 
 func Imports(files []File) ([]string, error) {
 	paths, err := refactor.Imports(each(files, fileIn))

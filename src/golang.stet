@@ -41,6 +41,7 @@ pub foreign type Package
 
 pub port Go {
   dependencies(files: [File]) readonly -> Dependencies
+  is_method_name(name: Str) readonly -> Bool
   imports(files: [File]) readonly -> List<Text> fails Invalid
   importers_needs(files: [File], module: Module) readonly -> List<Needs> fails Invalid
   Package.load(files: [File], surroundings: Surroundings) readonly -> Package fails Invalid

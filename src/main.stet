@@ -1,4 +1,4 @@
-// transpose FOLDER [--whole-module] [--diff] [--write]
+// transpose FOLDER [--whole-module] [--name FUNCTION=METHOD] [--diff] [--write]
 //
 // Turns the type switches in a Go package into methods on the types that they switch over.
 import cli
@@ -7,8 +7,10 @@ import ./edits
 import ./folder
 import ./golang { Package }
 import ./module
+import ./naming { ChosenNames }
 import ./plan
 import ./report
+import ./survey as surveys { Survey }
 import ./toolchain
 import ./trial { Checked }
 
@@ -50,10 +52,13 @@ claim before folder.save(_, sources, _) {
 claim before folder.save(_, _, _) {
   last cli.read<Options>(_, _, _, _, _) returned options
     and options.write
+    and last naming.read_chosen(arguments) returned names
+    and arguments == options.name
     and last report.describe(survey, shown) returned _
     and plan.is_sound(shown, survey, plan.Choices {
       trusts_importers: options.trust_importers,
       only: options.only,
+      names,
     })
 }
 
@@ -67,24 +72,34 @@ data Options {
   diff: Bool,             // also show the changes that the moves would make
   write: Bool,            // make the moves
   only: List<Text>,       // move only the switches in this function, or in Type.Method
+  name: List<Text>,       // choose the name of the method for this function's first switch
   whole_module: Bool,     // check the module's other packages, and take it as the whole program
   trust_importers: Bool,  // promise that other packages pass in only the types in the grid
 }
 
-Options is cli.Cli { package as "FOLDER", only as "--only FUNCTION" }
+Options is cli.Cli {
+  package as "FOLDER", only as "--only FUNCTION", name as "--name FUNCTION=METHOD"
+}
 
-data NoSuchSwitch { function: Text }
+data NoSuchSwitch { option: Text, function: Text }
+
+fn expect_switches(survey: Survey, option: Str, functions: [Text]) {
+  for function in functions {
+    if not survey.has_switch_in(function) { fail NoSuchSwitch { option, function } }
+  }
+}
 
 // Returns the report, and the package as it would be afterward.
-fn propose(package: Package, options: Options) -> (Text, Checked) {
+fn propose(
+  package: Package,
+  survey: Survey,
+  options: Options,
+  names: ChosenNames,
+) -> (Text, Checked) {
   claim if succeeds { Package.check(files: result.1.files) returned _ }
 
-  survey = package.survey()
-  for function in options.only {
-    if not survey.has_switch_in(function) { fail NoSuchSwitch { function } }
-  }
-
-  choices = plan.Choices { trusts_importers: options.trust_importers, only: options.only }
+  expect_switches(survey, "--only", options.only)
+  choices = plan.Choices { trusts_importers: options.trust_importers, only: options.only, names }
   outcome = trial.settle(package, survey, choices)
   (report.describe(survey, outcome.plan), outcome.checked)
 }
@@ -100,16 +115,20 @@ fn mention_unfinished(sources: folder.Sources) {
 fn run(options: Options) {
   claim if not options.write { folder.save never called }
 
+  names = naming.read_chosen(options.name)
   path = options.package.path()
   _lock = io.lock("{path}/", shared: not options.write)
   sources = folder.read_sources(path, options.whole_module)
 
-  // Nothing may be printed if an importer is refused.
-  if not options.whole_module { mention_unfinished(sources) }
+  // Nothing may be printed if an importer or a --name is refused.
+  holds_back = options.whole_module or not names.is_empty()
+  if not holds_back { mention_unfinished(sources) }
   package = Package.load(sources.files, toolchain.surroundings(path, sources.files, sources.module))
-  if options.whole_module { mention_unfinished(sources) }
+  survey = package.survey()
+  expect_switches(survey, "--name", names.map(name => name.function))
+  if holds_back { mention_unfinished(sources) }
 
-  (summary, checked) = propose(package, options)
+  (summary, checked) = propose(package, survey, options, names)
   io.write_stdout(summary)
 
   changes = edits.between(sources.on_disk, checked.files)
@@ -118,21 +137,24 @@ fn run(options: Options) {
   io.write_stdout(report.conclusion(changes, is_written: options.write))
 }
 
-fn report_error(message: Str) -> u8 {
+fn report_error(message: Str, exit_code: u8) -> u8 {
   io.print_error("transpose: {message}")
-  1
+  exit_code
 }
 
 fn main() -> u8 {
   options = cli.read<Options>("transpose") catch e { return cli.report(e) }
   run(options) catch e {
-    return report_error(match e {
+    message = match e {
+      naming.BadName(bad) => bad.message
       golang.Invalid(invalid) => invalid.message
       toolchain.Problem(problem) => problem.message
       folder.Trouble(trouble) => trouble.message()
-      NoSuchSwitch(missing) => "--only names {missing.function}, which has no type switch"
+      NoSuchSwitch(missing) => "{missing.option} names {missing.function}, which has no type switch"
       io.Error(failure) => "{failure.unquoted()}"
-    })
+    }
+
+    return report_error(message, exit_code: if e is naming.BadName(_) { 2 } else { 1 })
   }
 
   0

@@ -1,4 +1,5 @@
 // Names the new methods after the functions that they come from, unless the user chooses.
+import ./golang { Go }
 
 // What `--name FUNCTION=METHOD` says.
 pub data Chosen { function: Text, method: Text }
@@ -11,6 +12,33 @@ fn are_distinct(names: [Chosen]) -> Bool {
       names[earlier].function != name.function and names[earlier].method != name.method
     }
   }
+}
+
+pub data BadName { message: Text }
+
+fn bad_name(argument: Str, why: Str) -> BadName { BadName { message: "--name {argument}: {why}" } }
+
+// Reads the values of --name.
+pub fn read_chosen(arguments: [Text]) -> ChosenNames {
+  var names = List<Chosen>()
+  for argument in arguments {
+    (function, some(method)) =
+      argument.cut('=') else fail bad_name(argument, "expected FUNCTION=METHOD")
+
+    if function.is_empty() { fail bad_name(argument, "there's no FUNCTION") }
+    if not Go.is_method_name(method) {
+      fail bad_name(argument, "\"{method}\" isn't a legal name for a method")
+    }
+
+    for earlier in names {
+      if earlier.function == function { fail bad_name(argument, "{function} is given twice") }
+      if earlier.method == method { fail bad_name(argument, "{method} is given twice") }
+    }
+
+    names.push(Chosen { function, method })
+  }
+
+  names
 }
 
 // The names that a new method mustn't have. With a name that's already a field's or a method's, a
