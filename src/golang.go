@@ -34,7 +34,7 @@ func PackageLoad(files []File, surroundings Surroundings) (*Package, error) {
 	if surroundings.GoVersion != nil {
 		version = "go" + *surroundings.GoVersion
 	}
-	loaded, err := refactor.Load(each(files, fileIn), exports, version, moduleIn(surroundings.Module))
+	loaded, err := refactor.Load(each(files, fileIn), exports, each(surroundings.Mentions, fileIn), version, moduleIn(surroundings.Module))
 	return &Package{loaded}, invalid(err)
 }
 

@@ -28,6 +28,7 @@ pub data Surroundings {
   exports: List<Export> = [],
   go_version: Text? = none,
   module: Module? = none,
+  mentions: List<File> = [],  // the imported files, however indirect, that mention a chosen name
 }
 
 // The imports whose exports are needed to check an importer.

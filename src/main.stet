@@ -63,7 +63,7 @@ claim before folder.save(_, _, _) {
 }
 
 // `go list` only writes to Go's own cache.
-claim never uses files except [files.read, io.lock, folder.save, toolchain.list_archives]
+claim never uses files except [files.read, io.lock, folder.save, toolchain.go_list]
 
 // Shows which case of each type switch in a Go package handles which type, and which switches can
 // become methods. It changes nothing without --write.
@@ -123,7 +123,9 @@ fn run(options: Options) {
   // Nothing may be printed if an importer or a --name is refused.
   holds_back = options.whole_module or not names.is_empty()
   if not holds_back { mention_unfinished(sources) }
-  package = Package.load(sources.files, toolchain.surroundings(path, sources.files, sources.module))
+  methods = names.map(name => name.method)
+  surroundings = toolchain.surroundings(path, sources.files, sources.module, methods)
+  package = Package.load(sources.files, surroundings)
   survey = package.survey()
   expect_switches(survey, "--name", names.map(name => name.function))
   if holds_back { mention_unfinished(sources) }

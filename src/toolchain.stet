@@ -1,5 +1,5 @@
 // Finds what a package needs from outside its folder, by asking the user's own `go` command.
-import exec
+import exec { any_argument }
 import file_details
 import io
 import system
@@ -7,7 +7,10 @@ import ./golang { Export, File, Go, Module, Needs, Surroundings }
 
 pub data Problem { message: Text }
 
-pub fn surroundings(folder: Path, files: [File], module: Module?) -> Surroundings {
+const archive_format = `{{.ImportPath}}:{{.Export}}`
+
+// `methods` are the names that the user chose.
+pub fn surroundings(folder: Path, files: [File], module: Module?, methods: [Text]) -> Surroundings {
   claim if succeeds { result.module == module }
 
   imports = Go.imports(files)
@@ -16,7 +19,29 @@ pub fn surroundings(folder: Path, files: [File], module: Module?) -> Surrounding
     found += importers_exports(folder, Go.importers_needs(files, whole), known: imports)
   }
 
-  Surroundings { exports: found, go_version: module_go_version(folder), module }
+  Surroundings {
+    exports: found,
+    go_version: module_go_version(folder),
+    module,
+    mentions: mentions(folder, found.map(export => export.path), methods),
+  }
+}
+
+// Any code that's imported could look for an exported method, so this finds the files that might.
+fn mentions(folder: Path, imports: [Text], methods: [Text]) -> List<File> {
+  exported = methods.filter(method => method.get(0) is not some('a'..='z' | '_'))
+  if imports.is_empty() or exported.is_empty() { return [] }
+
+  each_file = `{{$.ImportPath}}/{{.}}:{{$.Dir}}/{{.}}{{"\n"}}{{end}}`
+  format = `{{range .GoFiles}}` + each_file + `{{range .CgoFiles}}` + each_file
+  var found = List<File>()
+  for line in go_list(folder, imports, format, is_deep: true).lines() {
+    (name, path) = listed_file(line)
+    source = io.read(path).utf8_lossy()
+    if exported.any(method => source.contains(method)) { found.push(File { name, source }) }
+  }
+
+  found
 }
 
 fn importers_exports(folder: Path, needs: [Needs], known: [Text]) -> List<Export> {
@@ -24,7 +49,7 @@ fn importers_exports(folder: Path, needs: [Needs], known: [Text]) -> List<Export
   exports(folder, imports.keys()) catch Problem(problem) {
     // Go's message doesn't say whose import it was.
     for need in needs.filter(need => not need.imports.is_empty()) {
-      _ = list_archives(folder, need.imports) catch Problem(own) {
+      _ = go_list(folder, need.imports, archive_format) catch Problem(own) {
         fail Problem { message: "the importer {need.importer} can't be checked: {own.message}" }
       }
     }
@@ -37,24 +62,29 @@ fn exports(folder: Path, imports: [Text]) -> List<Export> {
   if imports.is_empty() { return [] }
 
   var found = List<Export>()
-  for line in list_archives(folder, imports).lines() {
-    (path, some(archive)) = line.cut(':') else fail Problem { message: "go list printed {line}" }
-
-    // The archives are in Go's build cache, wherever the user keeps that.
-    found.push(Export { path, archive: io.read(system.any_path(archive)) })
+  for line in go_list(folder, imports, archive_format).lines() {
+    (path, archive) = listed_file(line)
+    found.push(Export { path, archive: io.read(archive) })
   }
 
   found
 }
 
-// Has Go compile the imports, and returns a line of the form PATH:ARCHIVE for each.
-fn list_archives(folder: Path, imports: [Text]) -> Text {
+// Reads a line of the form NAME:FILE. The file is wherever the user keeps Go, or its caches.
+fn listed_file(line: Str) -> (Text, Path) {
+  (name, some(file)) = line.cut(':') else fail Problem { message: "go list printed {line}" }
+  (name, system.any_path(file))
+}
+
+// Has Go compile the imports, and fill in the format for each. If it's deep, that includes theirs.
+fn go_list(folder: Path, imports: [Text], format: Str, is_deep: Bool = false) -> Text {
   // With -mod=mod, Go would edit go.mod. We can't always override it, or Go would ignore vendor/.
   may_edit = run_go(folder, "env", "go env GOFLAGS").contains("-mod=mod")
+  deps = Int(is_deep)
   command: Command = if may_edit {
-    "go list -export -mod=readonly -f=\{\{.ImportPath}}:\{\{.Export}} -- {exec.any_argument(imports)}"
+    "go list -export -mod=readonly -deps={deps} -f={any_argument(format)} -- {any_argument(imports)}"
   } else {
-    "go list -export -f=\{\{.ImportPath}}:\{\{.Export}} -- {exec.any_argument(imports)}"
+    "go list -export -deps={deps} -f={any_argument(format)} -- {any_argument(imports)}"
   }
 
   run_go(folder, "list", command)

@@ -152,9 +152,27 @@ func (p *Package) uncheckedFiles() []unseenFile {
 	return files
 }
 
+// findImportedDemands reads imports' source, since export data leaves out what's inside their functions.
+func findImportedDemands(files []File) []outsideDemand {
+	var found []outsideDemand
+	for _, file := range files {
+		found = append(found, demandsIn(file, nil)...)
+	}
+	return found
+}
+
 // outsideDemands lists the interfaces that code we don't type-check could look for.
 func (p *Package) outsideDemands(unchecked []unseenFile) []outsideDemand {
-	found := demandsIn(File{"the standard library", usualDemands}, nil)
+	found := slices.Concat(demandsIn(File{"the standard library", usualDemands}, nil), p.importedDemands)
+	if p.program != nil {
+		for _, u := range p.program.units {
+			if !p.isSurveyed(u.types) { // A test imports it, and it had to be compiled from its source.
+				for _, file := range u.files {
+					found = append(found, demandsIn(file.File, nil)...)
+				}
+			}
+		}
+	}
 	for _, file := range unchecked {
 		found = append(found, demandsIn(file.File, p.types)...)
 		for _, t := range file.reaches {

@@ -35,6 +35,8 @@ type Package struct {
 	folder []File // all of its .go files, as they were given
 	config types.Config
 
+	importedDemands []outsideDemand
+
 	// These are nil unless the whole module is being checked.
 	module  *Module
 	program *program
@@ -106,7 +108,7 @@ func importPath(spec *ast.ImportSpec) string {
 
 // Load parses the files, and type-checks them with their tests and without. Given a module, it checks
 // the importers too.
-func Load(files []File, exports map[string][]byte, goVersion string, module *Module) (*Package, error) {
+func Load(files []File, exports map[string][]byte, mentions []File, goVersion string, module *Module) (*Package, error) {
 	open := func(path string) (io.ReadCloser, error) {
 		archive, found := exports[path]
 		if !found {
@@ -124,7 +126,7 @@ func Load(files []File, exports map[string][]byte, goVersion string, module *Mod
 		err = p.loadImporters()
 	}
 	if err == nil {
-		p.survey = p.takeSurvey()
+		p.survey, p.importedDemands = p.takeSurvey(), findImportedDemands(mentions)
 	}
 	return p, err
 }
