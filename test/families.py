@@ -4,7 +4,7 @@
 Go itself is the reference. Each cell of the grid has to name the clause that Go ran, and the
 program has to print the same afterward. Each seed makes one package main, and two libraries that are
 rewritten with --trust-importers and run by an importer, and one that's rewritten with --whole-module.
-To try more than the usual seeds, pass the first and the last.
+Another package main has its methods' names chosen. To try more than the usual seeds, pass the first and the last.
 """
 import random
 import re
@@ -41,6 +41,9 @@ class Interface:
     def look_up(self, method):
         return (0, "value") if method in self.methods else None
 
+    def selectors(self):
+        return set(self.methods)
+
 
 class Kind:
     """A concrete type. Each of its methods is missing, or has a value or a pointer as its receiver."""
@@ -66,6 +69,11 @@ class Kind:
         if len(found) > 1 and found[0][0] == found[1][0]:
             return found[0][0], "ambiguous"
         return found[0] if found else None
+
+    def selectors(self):
+        """The names of its fields and methods, and of those of all that it embeds."""
+        names = set(self.receivers) | (set() if self.underlying else {"N"})
+        return names.union(*({inner.name} | inner.selectors() for inner, _ in self.embedded))
 
     def forms_in(self, interface):
         receivers = {(self.look_up(method) or (0, "missing"))[1] for method in interface.methods}
@@ -222,6 +230,42 @@ def check_program(seed):
     assert transpose(folder).keys() == {name for name, row in rows.items() if row.stays}, folder
 
 
+def check_chosen_names(seed):
+    """Chooses names that the types may have, or that another method would have been given."""
+    folder, rng = Path(f"chosen{seed}"), random.Random(f"chosen {seed}")
+    worlds, chosen = [World(rng, index) for index in range(WORLDS // 2)], {}
+    for world in worlds:
+        rivals = sorted(set().union(*(kind.selectors() for kind in world.kinds)) - {"N"})
+        free = [f"Do{world.index}", f"op{world.index}d"]
+        chosen |= zip(world.operations, rng.sample(free + rng.sample(rivals, min(2, len(rivals))), 2))
+    calls = "\n".join(call for world in worlds for call in world.calls())
+    write(folder, scatter(rng, "main", worlds) | {
+        "go.mod": "module drawn\n\ngo 1.22\n",
+        "main.go": f"package main\n\nfunc main() {{\n{calls}\n}}\n",
+    })
+    before, usual = run(folder, "go", "run", "."), transpose(folder)
+    rows = transpose(folder, "--write", *(f"--name={function}={method}" for function, method in chosen.items()))
+    expect_same(folder, before, run(folder, "go", "run", "."))
+
+    kinds = {kind.name: kind for world in worlds for kind in world.kinds}
+    # An interface that embeds the family can't have the name too, with another signature.
+    conflicts = {(family.embedded.name, method) for world in worlds for family in world.families
+                 if family.embedded for method in family.methods}
+    code = "".join(path.read_text() for path in folder.glob("*.go"))
+    for function, row in rows.items():
+        method, members = chosen.get(function), [kinds[form.lstrip("*")] for form in row.cells if form != "nil"]
+        if usual[function].stays or not method:
+            assert row.stays == usual[function].stays, f"{folder}: {function}"
+        elif any(method in kind.selectors() for kind in members):
+            assert row.stays == f"the name {method} is taken", f"{folder}: {function}"
+        elif (row.family, method) in conflicts:
+            assert row.stays.startswith("the new package wouldn't pass type checking"), f"{folder}: {function}"
+        elif row.stays:
+            assert row.stays.startswith(f"the name {method} could ") and method[:2] not in ["Do", "op"], f"{folder}: {function}"
+        else:
+            assert re.search(rf"func {function}\((?:(?!\nfunc ).)*\.{method}\(", code, re.S), f"{folder}: {function}"
+
+
 def importer_calls(family, forms):
     """Passes in each type of the grid that an importer can name, and so keeps the user's promise."""
     yield f"lib.Take{family}(nil)"
@@ -299,3 +343,4 @@ for seed in seeds(2):
     check_library(seed, is_hidden=False)
     check_library(seed, is_hidden=True)
     check_module(seed)
+    check_chosen_names(seed)
