@@ -18,10 +18,23 @@ pub data BadName { message: Text }
 
 fn bad_name(argument: Str, why: Str) -> BadName { BadName { message: "--name {argument}: {why}" } }
 
+spec fn are_read_from(names: [Chosen], arguments: [Text]) -> Bool {
+  names.size <= arguments.size and every at, name in names {
+    arguments[at].bytes == name.function.bytes + ['='] + name.method.bytes
+  }
+}
+
 // Reads the values of --name.
 pub fn read_chosen(arguments: [Text]) -> ChosenNames {
+  // None is lost or changed.
+  claim if succeeds {
+    result.size == arguments.size and are_read_from(result, arguments)
+  }
+
   var names = List<Chosen>()
-  for argument in arguments {
+  for at, argument in arguments {
+    invariant names.size == at and are_read_from(names, arguments)
+
     (function, some(method)) =
       argument.cut('=') else fail bad_name(argument, "expected FUNCTION=METHOD")
 

@@ -122,6 +122,42 @@ spec fn is_free(id: Size, survey: Survey, choices: Choices, refusals: Map<Size, 
   }
 }
 
+// Whether the kind of reason that's given for a switch to stay is true.
+spec fn is_true(
+  stay: Stay,
+  family: Family,
+  switch: Switch,
+  survey: Survey,
+  choices: Choices,
+  refusals: Map<Size, Text>,
+) -> Bool {
+  match stay {
+    :blocked(_) => not (is_closed(family, choices) and is_unobstructed(family, switch))
+    :refused(_) => refusals.has(switch.id)
+    :not_chosen => not is_chosen(switch, choices)
+    :name_taken(method) => is_suitable(family, switch, choices)
+      and not refusals.has(switch.id)
+      and family.selectors.has(method)
+      and any name in choices.names { is_for(name, switch, survey) and name.method == method }
+    :nested => any id in switch.enclosing { is_free(id, survey, choices, refusals) }
+  }
+}
+
+spec fn has_true_reasons(
+  plan: Plan,
+  survey: Survey,
+  choices: Choices,
+  refusals: Map<Size, Text>,
+) -> Bool {
+  every family in survey.families {
+    every switch in family.switches {
+      if plan.stays.get(switch.id) is some(stay) {
+        is_true(stay, family, switch, survey, choices, refusals)
+      }
+    }
+  }
+}
+
 spec fn verdict_count(plan: Plan, id: Size) -> Int {
   plan.moves.count(move => move.switch_id == id) + Int(plan.stays.has(id))
 }
@@ -202,6 +238,9 @@ fn reason_to_stay(
     == (is_suitable(family, switch, choices)
       and not refusals.has(switch.id)
       and has_free_name(family, switch, survey, choices))
+  claim if result is some(stay) {
+    stay is not :nested and is_true(stay, family, switch, survey, choices, refusals)
+  }
 
   if barrier(family, choices) is some(found) { return :blocked(found) }
   if obstacle(family, switch) is some(found) { return :blocked(found) }
@@ -238,28 +277,20 @@ spec fn is_outermost(id: Size, survey: Survey, movable: Set<Size>) -> Bool {
   }
 }
 
+// Whether a move that has one of the chosen names is of the switch that it was chosen for.
+spec fn is_entitled(move: Move, survey: Survey, choices: Choices) -> Bool {
+  every name in choices.names {
+    if name.method == move.method { survey.first_switch_in(name.function) == move.switch_id }
+  }
+}
+
 // `refusals` has the switches whose moves have been tried and refused, by id.
 pub fn decide(survey: Survey, choices: Choices, refusals: Map<Size, Text> = Map()) -> Plan {
   claim is_sound(result, survey, choices)
   claim every move in result.moves { not refusals.has(move.switch_id) }
 
   // Nothing stays without a reason, and the kind of reason that's given is true.
-  claim every family in survey.families {
-    every switch in family.switches {
-      if result.stays.get(switch.id) is some(stay) {
-        match stay {
-          :blocked(_) => not (is_closed(family, choices) and is_unobstructed(family, switch))
-          :refused(_) => refusals.has(switch.id)
-          :not_chosen => not is_chosen(switch, choices)
-          :name_taken(method) => is_suitable(family, switch, choices)
-            and not refusals.has(switch.id)
-            and family.selectors.has(method)
-            and any name in choices.names { is_for(name, switch, survey) and name.method == method }
-          :nested => any id in switch.enclosing { is_free(id, survey, choices, refusals) }
-        }
-      }
-    }
-  }
+  claim has_true_reasons(result, survey, choices, refusals)
 
   movable = movable_ids(survey, choices, refusals)
   reserved = survey.selectors + choices.names.map(name => name.method)
@@ -267,6 +298,9 @@ pub fn decide(survey: Survey, choices: Choices, refusals: Map<Size, Text> = Map(
   for f, family in survey.families {
     invariant every move in plan.moves { names.taken.has(move.method) }
     invariant every name in reserved { names.taken.has(name) }
+    invariant every move in plan.moves { is_entitled(move, survey, choices) }
+    invariant every move in plan.moves { is_safe(move, survey, choices) }
+    invariant has_true_reasons(plan, survey, choices, refusals)
     invariant every move in plan.moves { is_outermost(move.switch_id, survey, movable) }
     invariant every g, other in survey.families {
       every switch in other.switches { verdict_count(plan, switch.id) == Int(g < f) }
@@ -275,6 +309,9 @@ pub fn decide(survey: Survey, choices: Choices, refusals: Map<Size, Text> = Map(
     for s, switch in family.switches {
       invariant every move in plan.moves { names.taken.has(move.method) }
       invariant every name in reserved { names.taken.has(name) }
+      invariant every move in plan.moves { is_entitled(move, survey, choices) }
+      invariant every move in plan.moves { is_safe(move, survey, choices) }
+      invariant has_true_reasons(plan, survey, choices, refusals)
       invariant every move in plan.moves { is_outermost(move.switch_id, survey, movable) }
       invariant every g, other in survey.families {
         every t, each_switch in other.switches {
@@ -285,9 +322,13 @@ pub fn decide(survey: Survey, choices: Choices, refusals: Map<Size, Text> = Map(
       if reason_to_stay(family, switch, survey, choices, refusals) is some(reason) {
         plan.stays[switch.id] = reason
       } else if switch.enclosing.any(id => movable.has(id)) {
+        prove is_true(:nested, family, switch, survey, choices, refusals)
         plan.stays[switch.id] = :nested
       } else {
         method = chosen_name(switch, survey, choices) else names.take_for(switch.function)
+        prove every move in plan.moves { move.switch_id != switch.id }
+        prove every move in plan.moves { move.method != method }
+        prove is_well_named(method, family, switch, survey, choices)
         plan.moves.push(move_of(family, switch, method))
       }
     }

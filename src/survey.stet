@@ -99,6 +99,22 @@ pub fn Survey.has_switch_in(self, function: Str) -> Bool {
 // The id of the switch that a name chosen for this function is for. An importer's function may be
 // written the same as one of ours, but its switches never move.
 pub fn Survey.first_switch_in(self, function: Str) -> Size? {
+  // If the function has a switch of ours in a grid, it's one that's on no later line.
+  claim every family in @families {
+    every switch in family.switches {
+      if switch.function == function and not switch.is_elsewhere() {
+        any other in @families {
+          any first in other.switches {
+            result == first.id
+              and first.function == function
+              and not first.is_elsewhere()
+              and first.line <= switch.line
+          }
+        }
+      }
+    }
+  }
+
   @families
     .flat_map(family => family.switches.filter(switch => switch.function == function))
     .min_by(switch => (switch.is_elsewhere(), switch.line, switch.id))?.id
