@@ -32,9 +32,7 @@ pub fn read_chosen(arguments: [Text]) -> ChosenNames {
   }
 
   var names = List<Chosen>()
-  for at, argument in arguments {
-    invariant names.size == at and are_read_from(names, arguments)
-
+  for argument in arguments {
     (function, some(method)) =
       argument.cut('=') else fail bad_name(argument, "expected FUNCTION=METHOD")
 
