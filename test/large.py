@@ -26,6 +26,12 @@ Path("first.go").write_text(
     "func cost(d disruption) int {\nswitch d.(type) {\ncase kind0:\nreturn rate\n}\nreturn 0\n}\n"
 )
 
+# Every other switch is given an exported name, and one a name that's taken.
+names = [f"--name=op{op}=Op{op}" for op in range(1, SWITCHES, 2)] + ["--name=op0=n"]
+preview = subprocess.run([os.environ["PROGRAM"], ".", *names], check=True, text=True, stdout=subprocess.PIPE).stdout
+assert preview.count("moves to the method Op") == SWITCHES // 2
+assert preview.count("stays: the name n is taken") == 1
+
 command = [os.environ["PROGRAM"], ".", "--diff", "--write"]
 report = subprocess.run(command, check=True, text=True, stdout=subprocess.PIPE).stdout
 assert report.count("moves to the method") == SWITCHES

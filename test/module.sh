@@ -61,9 +61,10 @@ echo 'package main; import "airline.example/ops/view"; func main() { println(vie
 go run . > ../before 2>&1
 cp -r . ../original
 
-# The files that were just added have to keep the switch, for this reason. They're then removed.
+# The files that were just added have to keep the switch, for this reason and with any further options.
+# They're then removed.
 stays() {
-  "$PROGRAM" ops --whole-module --write > ../report
+  "$PROGRAM" ops --whole-module --write ${3-} > ../report
   grep -qF "stays: $2" ../report
   rm $1
   diff -r . ../original
@@ -81,6 +82,10 @@ stays shift/gen.go "../shift/gen.go isn't built on this platform"
 
 echo 'package main; import "encoding/gob"; func register(x any) { gob.Register(x) }' > wire.go
 stays wire.go 'Disruption is filled from another interface, so outside types could reach it (../wire.go:1)'
+
+# shift is no importer, and is only compiled from its source for clock's tests.
+echo 'package shift; func Ranks(x any) bool { _, ok := x.(interface{ Rank() int }); return ok }' > shift/rank.go
+stays shift/rank.go 'the name Rank could make ../shift/rank.go treat these types differently' --name=Severity=Rank
 
 # A stand-in for go edits an importer after it's been read.
 mkdir ../stand_ins
