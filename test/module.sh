@@ -84,7 +84,7 @@ echo 'package main; import "encoding/gob"; func register(x any) { gob.Register(x
 stays wire.go 'Disruption is filled from another interface, so outside types could reach it (../wire.go:1)'
 
 # shift is no importer, and is only compiled from its source for clock's tests.
-echo 'package shift; func Ranks(x any) bool { _, ok := x.(interface{ Rank() int }); return ok }' > shift/rank.go
+echo 'package shift; func Ranks(x any) bool { _, ok := x.(interface{ Rank() (int, bool) }); return ok }' > shift/rank.go
 stays shift/rank.go 'the name Rank could make ../shift/rank.go treat these types differently' --name=Severity=Rank
 
 # A stand-in for go edits an importer after it's been read.
