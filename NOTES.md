@@ -71,7 +71,7 @@
 - The name is for the function's switch in a grid that's on the earliest line, even if that one stays.
   If functions share a name, as `init` may, FOLDER's own come first, then the lowest line in any file.
 - No other method gets a chosen name, even if its switch stays or has no grid.
-- Any reason that would keep a switch without `--name` comes before one about its name.
+- That a name is taken, or could change what the program does, is only given if there's no other reason.
 - A name is taken if one of the family's types has a field or a method of that name, at any depth of
   embedding, with either receiver, in the tests or in any other build.
 - A switch stays if its method would hide, or make ambiguous, a field or a method of a type that embeds
@@ -79,8 +79,10 @@
 - A switch stays if its method could change the answer of a type assertion or a case. In code that isn't
   type-checked, which is all that's imported and the files for other builds, any interface that a type
   might come to match counts. Importers that weren't read are taken to use the likes of `fmt` and `json`.
-- Those assertions, templates and `reflect`'s lists of methods only count if the family's values get into
-  another interface, or to an importer that wasn't read.
+- If there are any tests, a switch also stays if the interface is asserted to or from another that has the
+  name. `go test` refuses that if the signatures differ.
+- Assertions from other interfaces, templates and `reflect`'s lists of methods only count if the family's
+  values get into another interface, or to an importer that wasn't read.
 - It exits with 2 for no `=`, no FUNCTION, a METHOD that Go doesn't allow, or a FUNCTION or a METHOD that's
   given twice. It exits with 1 if FUNCTION has no type switch. Either way it prints only the reason.
 

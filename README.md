@@ -27,9 +27,9 @@ Disruption (disruption.go:6): 3 types, 4 switches
 Nothing was written. --write would rewrite desk.go, disruption.go.
 ```
 
-A dash means that no case runs. Each function keeps its signature and its code for nil, and calls a
-new unexported method. That is added to the interface and written below each type, so the compiler
-lists what a new kind of disruption has to do.
+A dash means that no case runs. Each function keeps its signature and its code for nil, and calls a new
+method, which is unexported unless you name it. That is added to the interface and written below each
+type, so the compiler lists what a new kind of disruption has to do.
 
 ```go
 func announce(flight string, d Disruption) string {
@@ -46,6 +46,7 @@ func (d Delay) announce(flight string) string {
 
 - `--only FUNCTION` moves just that function's switches. Name a method as `Type.Method`, and repeat
   the option for more.
+- `--name FUNCTION=METHOD` chooses the method's name, which may be exported (below).
 - `--whole-module` is for a package that exports its family. Another package could embed one of its
   types, or implement its interface, so its switches stay unless the importers are checked (below).
 - `--trust-importers` is for a library whose importers you can't check. You promise that they pass in
@@ -53,6 +54,30 @@ func (d Delay) announce(flight string) string {
 
 It exits with 0 even if some switches stay, with 1 for a failure, and with 2 for a wrong option. If
 a rewrite is cut short, run the same command again to finish it.
+
+## Choosing a method's name
+
+    out/transpose example --name announce=Announce --name compensation=By
+
+```text
+  announce (desk.go:10) moves to the method Announce
+  rebook (desk.go:23) moves to the method rebook; case 2 can never run, and is dropped
+  compensation (desk.go:34) stays: the name By is taken
+```
+
+FUNCTION is written as for `--only`. If it has several switches in grids, the name is for the one on the
+earliest line. `--name` doesn't select switches. The others are named as usual, and never get a name
+that you chose. The name doesn't affect the signature, which `--diff` shows: a method takes the variables
+that the cases use, and if only some of them return, a last `bool` result says whether its own did.
+
+A name is used exactly as you give it, or its switch stays. It's taken if one of the family's types has
+a field or a method of that name, as Delay has `By`, but an unrelated type may have it. A switch also
+stays if the name could change what the program does, as `String` would if `fmt` prints the values.
+That covers type assertions, here or in anything that's imported, templates, `reflect`, and a type that
+embeds one of the family's and gets the same name from another.
+
+A METHOD that Go doesn't allow is a wrong option, and so is a FUNCTION or a METHOD that's given twice.
+A FUNCTION with no type switch is a failure.
 
 ## Checking the whole module
 
@@ -74,12 +99,12 @@ Disruption (ops.go:3): 2 types, 2 switches
 ```
 
 A move that would break an importer is given up, and no file outside the folder is changed. An importer
-has to type-check to begin with, but other packages may be broken. Nested modules are skipped. So are
-`vendor`, `testdata` and folders that begin with `.` or `_`, apart from the module's own packages
-there that it imports.
+has to type-check to begin with, unless its code is all for other platforms or tags, and other packages
+may be broken. Nested modules are skipped. So are `vendor`, `testdata` and folders that begin with `.`
+or `_`, apart from the module's own packages there that it imports.
 
-**Other modules aren't read, even in a workspace.** A move adds an unexported method, so it seals an
-open interface against them: their types no longer implement it. If an importer uses another module
+**Other modules aren't read, even in a workspace.** A move adds a method to an open interface, so their
+types no longer implement it, and can't if the method is unexported. If an importer uses another module
 that itself imports this package, and they pass its types to each other, the importer is refused.
 
 ## What's proved
@@ -94,10 +119,15 @@ handed to Go to be written.
 - **What stays.** No switch moves if Go found a way in for another type, apart from embedding when
   you pass `--trust-importers`. Nor does one that `--only` leaves out, that's inside another that
   moves, or that has an obstacle, such as `defer`, in itself or in a clause that some type takes.
-- **What moves.** Each switch in a grid either moves, once, or stays. It stays only for a way in,
-  an obstacle or `--only`, because it's inside a switch that's free to move, or because its move was
-  given up. That a move is given up only if Go's checks refuse it is just tested.
-- **Names.** No two new methods have the same name, or one that Go found on a field or a method.
+- **What moves.** Each switch in a grid either moves, once, or stays. It stays only for a way in, an
+  obstacle or `--only`, because its chosen name is taken, because it's inside a switch that's free to
+  move, or because its move was given up. That a move is given up only if Go's checks refuse it is just
+  tested.
+- **Names.** No two new methods have the same name. If a function has switches of its own in grids,
+  a name that's chosen for it goes to one on the earliest line. That moves under exactly that name or
+  stays, and it stays if Go found the name on one of the family's types. No other method gets a chosen
+  name, or one that Go found on any field or method. That a chosen name doesn't change what the program
+  does is only tested, as are the usual names and which values of `--name` are refused.
 - **The grid.** Each cell names the clause that Go would run, which is the one that a move uses. It's
   in its type's column and its switch's row, and no column is left out. Lining the cells up as text,
   and the words "shared" and "via", are only tested.
@@ -121,13 +151,15 @@ that a program prints the same after its rewrite.
 - test/differential.py draws the code in the clauses, over one fixed family.
 - test/families.py draws the families, with simpler clauses: receivers, embedding, and two families
   that share types. It checks cells of the printed grid against the clauses that ran. It also runs an
-  importer against a library that's rewritten with `--trust-importers`, and one with `--whole-module`.
+  importer against a library that's rewritten with `--trust-importers`, and one with `--whole-module`,
+  and it chooses names that the types may already have.
 - test/outsiders.py draws ways for a type outside the grid to reach a switch, from the package, its
   imports, or an importer or its tests, and checks that the switch stays. It combines steps from a list, so it can't
   find a way in that's made of others.
 - test/builds.py draws declarations that differ with the tags and the tests, and runs every build.
 - test/names.py draws imports and variables that compete for a few names.
 - test/reflection.py tries a list of ways for `reflect` and `gob` to bring a type to a switch.
+- test/chosen_names.py tries a list of ways for other code to notice a method's name.
 - test/module.sh tries a module whose packages and tests import each other in awkward ways.
 
 Also only tested are the wording of the verdicts, the diff, that comments are kept, that `go list`
@@ -138,8 +170,9 @@ an id of its own.
 
 It can't see what `unsafe` puts in an interface, or the reflection of a package that it hasn't read,
 apart from `gob` and a pointer that's handed over as to `errors.As`. Other builds are checked against
-this platform's imports, so it can miss a difference that comes from an import. An importer's files
-for other builds aren't type-checked: a family stays if their words could have to do with it. Stack
-traces and `runtime.Caller` will show the new methods, and an order of evaluation that Go leaves open
-may change. An editor's save in the instant between the last look at a file and its replacement could
-be lost.
+this platform's imports, so it can miss a difference that comes from an import. An importer's files for
+other builds aren't type-checked: a family stays if their words could have to do with it. An exported
+name adds to the package's API, and without `--whole-module` it can't see an importer that embeds your
+types, or looks for that name other than through the likes of `fmt` and `json`. Stack traces and
+`runtime.Caller` will show the new methods, and an order of evaluation that Go leaves open may change.
+An editor's save in the instant between the last look at a file and its replacement could be lost.
