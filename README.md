@@ -109,38 +109,41 @@ that itself imports this package, and they pass its types to each other, the imp
 
 ## What's proved
 
-Go finds the facts: a family's types, what each case matches, the ways in for other types, what ties a
-clause to its function, which switches are inside which, what differs in other builds, the names in
-use, and what each package imports. The proofs take those as given, and stop where the moves are
-handed to Go to be written.
+The proofs cover the plan, the grid and how files are saved. A *move* is the plan for one switch: a
+method's name, and the clause that each type gets. **That the rewritten program does what it did before
+is only tested,** and REVIEWS.md has cases where it doesn't.
+
+Go code finds the facts, and writes the methods from the moves. The proofs take its facts as given: a
+family's types, what each case matches, how other types could get in, what ties a clause to its function,
+which switches are inside which, what differs in other builds, the names in use, and each package's imports.
 
 - **Cases.** A move gives each type the first case that matches it, or else the default, or else
   nothing. nil gets only `case nil` or the default.
 - **What stays.** No switch moves if Go found a way in for another type, apart from embedding when
-  you pass `--trust-importers`. Nor does one that `--only` leaves out, that's inside another that
-  moves, or that has an obstacle, such as `defer`, in itself or in a clause that some type takes.
+  you pass `--trust-importers`. Nor does a switch move if `--only` leaves it out, if it's inside another
+  that moves, or if Go found an obstacle, such as `defer`, in it or in a clause that some type takes.
 - **What moves.** Each switch in a grid either moves, once, or stays. It stays only for a way in, an
   obstacle or `--only`, because its chosen name is taken, because it's inside a switch that's free to
   move, or because its move was given up. That a move is given up only if Go's checks refuse it is just
-  tested.
-- **Names.** No two new methods have the same name. If a function has switches of its own in grids,
-  a name that's chosen for it goes to one on the earliest line. That moves under exactly that name or
-  stays, and it stays if Go found the name on one of the family's types. No other method gets a chosen
-  name, or one that Go found on any field or method. That a chosen name doesn't change what the program
-  does is only tested, as are the usual names and which values of `--name` are refused.
+  tested, and so is that the planner is given no stricter options than yours.
+- **Names.** No two new methods have the same name. A name that you choose is for the function's earliest
+  switch in a grid. That switch moves under exactly that name or stays, and it stays if Go found the name
+  on one of the family's types. No other method gets a chosen name, or a name that Go found in use. How
+  the other names are made, and which values of `--name` are refused, are only tested.
 - **The grid.** Each cell names the clause that Go would run, which is the one that a move uses. It's
   in its type's column and its switch's row, and no column is left out. Lining the cells up as text,
-  and the words "shared" and "via", are only tested.
+  and the words "shared" and "via", are only tested. So is that the verdicts below the grid, and
+  `--diff`, show what will really be done.
 - **Before writing.** No file is replaced without `--write`, or until the report, with every grid, has
-  been written to standard output. The new text is what Go made from exactly that report's plan, and
-  Go's type check has accepted it.
-- **Importers.** Of the packages that were listed, none that depends on this one is left out of the
-  importers, however long the chain. Listing them, and reading those that were picked, are only tested.
-  With `--whole-module`, Go is given the importers that were read, and the rewrite doesn't begin until
-  they and go.mod have been read again and found the same.
-- **Writing.** A file is replaced only if it's just been seen to have the text that was first read. A
-  rewrite is journaled before the first file is replaced, and neither is the journal removed nor
-  does the save succeed until the last one has been.
+  been written to standard output. The new text is what Go made from exactly that report's plan, and it
+  has passed type checking for this platform. The check of other platforms is partial (below).
+- **Importers.** Given a list of packages and their imports, every one that depends on this one is picked
+  as an importer, however long the chain. Making that list, telling which import path means this folder,
+  and reading the picked packages are only tested. With `--whole-module`, Go is given the importers that
+  were read. The rewrite doesn't begin until they and go.mod have been read again and found the same.
+- **Writing.** A file is replaced only if it's just been seen to have the text that was first read. All
+  the changes are saved in a journal before the first file is replaced. The journal is kept, and the
+  save doesn't succeed, until the last file has been replaced.
 
 ## What's only tested, or checked as it runs
 
@@ -162,11 +165,10 @@ that a program prints the same after its rewrite.
 - test/chosen_names.py tries a list of ways for other code to notice a method's name.
 - test/module.sh tries a module whose packages and tests import each other in awkward ways.
 
-Also only tested are the wording of the verdicts, the diff, that comments are kept, that `go list`
-writes nothing in the module, and recovery from a kill, a full disk or a power cut, including reading
-the old text back from the journal. Each run checks that the package's variables are initialized
-in the same order, that no file has changed since it was read, and that Go gave each switch in a grid
-an id of its own.
+Also only tested are that comments are kept, that `go list` writes nothing in the module, and recovery
+from a kill, a full disk or a power cut, including reading the old text back from the journal. Each run
+checks that the package's variables are initialized in the same order, that no file has changed since
+it was read, and that Go gave each switch in a grid an id of its own.
 
 It can't see what `unsafe` puts in an interface, or the reflection of a package that it hasn't read,
 apart from `gob` and a pointer that's handed over as to `errors.As`. Other builds are checked against
