@@ -161,3 +161,199 @@ README.md or NOTES.md names each of these. In each, the switch moved without a w
 - **An exported name, with `--trust-importers`.** An importer's `struct{ ops.Delay; panel }`, which got
   `Label` from a type that `panel` embeds, calls the new method after `--name Show=Label`.
 - **`unsafe`.** Casting a `*interface{ isEvent() }` to `*Event` worked, and now crashes the program.
+
+## 2027-01-09, a second look, at 3491d31
+
+The code hasn't changed since the review above, so I looked elsewhere: files for other tags, what the
+compiler refuses and go/types doesn't, shared files, and ways to name FOLDER. I also rewrote real code.
+
+These held up:
+- In a copy of Go's source, `--trust-importers --write` moved about 90 switches in 13 packages, and lost
+  no comment. The nine that have tests pass `go test -short`. The rewritten compiler builds, and gave
+  the same assembly for the one file that I tried.
+- `--diff` takes 2 s for a file of 100,000 lines, with 200 types and 100 switches.
+- Range over a function, `new(expr)`, named results with a panic, a `go 1.16` module, the order of
+  initialization under a tag, file modes, and pipes, dead links and odd names around the module.
+
+The cases use the same module, ev.go and command as above, unless they say otherwise. In bugs 1 to 7
+the switch moves, and the command exits with 0 and no warning.
+
+### Bugs, worst first
+
+**1. A clause's change to a variable is lost in a build with other tags.**
+
+```go
+// off.go, with //go:build !debug
+type stats struct{}
+
+func (stats) count()     {}
+func (stats) total() int { return 0 }
+
+// on.go, with //go:build debug
+type stats struct{ n int }
+
+func (s *stats) count()     { s.n++ }
+func (s *stats) total() int { return s.n }
+
+// main.go
+func delays(events []Event) int {
+	var s stats
+	for _, e := range events {
+		switch e.(type) {
+		case Delay:
+			s.count()
+		}
+	}
+	return s.total()
+}
+
+func main() { println(delays([]Event{Delay{}, Cancel{}, Delay{}})) }
+```
+
+`go run -tags debug .` should still print 2 (rule 6, and "a method gets a pointer to a variable if a copy
+would behave differently"). It prints 0. No import is involved. The same happens to `c[0]++`, if
+`type counts` is a map in the usual build and an array under a tag.
+
+**2. It writes a package that doesn't compile, on this platform and with no tags.**
+
+```go
+func (Delay) Minutes() int { return 5 }
+
+func cost(e, prior Event) int {
+	if p, ok := prior.(interface{ Event; Minutes() int }); ok {
+		switch e.(type) {
+		case Cancel:
+			return p.Minutes()
+		}
+	}
+	return 0
+}
+
+func main() { println(cost(Cancel{}, Delay{})) }
+```
+
+It should still print 5, or the switch should stay (rules 4 and 6). Afterward `go run .` fails with
+`ev.go:3:12: invalid recursive type: anonymous interface refers to itself`, though another preview
+accepts the package. A parameter of that type does it too.
+
+**3. A chosen name changes an import's type assertion, if the interface also has an unexported method.**
+
+```go
+// dep/dep.go
+type Base struct{}
+
+func (Base) plugin() {}
+
+func Title(x any) string {
+	if t, ok := x.(interface{ plugin(); Label() string }); ok {
+		return t.Label()
+	}
+	return "untitled"
+}
+
+// main.go, with no ev.go
+type Event interface{ isEvent() }
+type Delay struct{ dep.Base }
+
+func (Delay) isEvent() {}
+
+func show(e Event) string {
+	switch e.(type) {
+	case Delay:
+		return "late"
+	default:
+		return ""
+	}
+}
+
+func main() { println(show(Delay{}), dep.Title(Delay{})) }
+```
+
+With `--name show=Label` the switch should stay, since README.md covers assertions "in anything that's
+imported". It does stay if the interface has no `plugin()`. Here `late untitled` becomes `late late`, and
+`--whole-module` doesn't help.
+
+**4. The package's own reflection brings in a type unseen, if it's in a file for another build.**
+
+```go
+// off.go, with //go:build !debug
+func fresh(x any) any { return x }
+
+// on.go, with //go:build debug
+func fresh(x any) any { return reflect.New(reflect.TypeOf(x)).Interface() }
+
+// main.go
+func show(e Event) string {
+	switch e.(type) {
+	case Delay:
+		return "late"
+	}
+	return "other"
+}
+
+func main() { println(show(fresh(Delay{}).(Event))) }
+```
+
+A `*Delay` reaches the switch, so it should stay (rule 3). `go run -tags debug .` goes from `other` to
+`late`, with or without `--whole-module`.
+
+**5. `--whole-module` misses more importers that use another path for the folder.** Take the ops/ and
+main.go of the first review's bug 4. With `transpose ops --whole-module --write`, each of these should
+still print `other` (rules 8 and 9), and prints `late`:
+- ops is itself a link to real/ops, and main.go imports `m/ops`, just as the command names it.
+- go.mod has `require old/name v0.0.0` and `replace old/name => ./`, and main.go imports `old/name/ops`.
+
+**6. `--whole-module` breaks a program that shares one of the folder's files through a link.**
+
+Put ev.go in cmd/a, and run `ln -s ../a/ev.go cmd/b/ev.go`. cmd/a/main.go has `const late = "late"`, and
+a switch with `case Delay: println(late)`. cmd/b/main.go has `func main() { println(Delay{}.N) }`. After
+`transpose cmd/a --whole-module --write`, `go build ./...` should still pass (rule 8). It fails with
+`cmd/b/ev.go:10:10: undefined: late`.
+
+**7. A file for another build brings in a foreign type through a generic function, and its build breaks.**
+
+```go
+// main.go, with no ev.go
+type Named interface{ Name() string }
+type Gate struct{}
+
+func (Gate) Name() string { return "gate" }
+
+func kind(n Named) string {
+	switch n.(type) {
+	case Gate:
+		return "gate"
+	}
+	return "other"
+}
+
+func report[T Named](x T) { println(kind(x)) }
+func main()               { report(Gate{}) }
+
+// debug.go, with //go:build debug
+func init() { report(os.Stdout) }
+```
+
+The switch should stay (rule 3), as it does with `--whole-module`. Afterward `go run -tags debug .`
+fails: `*os.File` `does not satisfy Named (missing method kind)`.
+
+**8. Two small ones, with the options.**
+- With `var a, b = func(e Event) {…}, func(e Event) {…}` and a switch in each, `--only a` should move
+  just a's. It moves both. `--only b` and `--name b=Foo` fail, saying that b has no type switch.
+- `transpose ops/.` should do what `transpose ops` does. It fails with "an invalid path".
+
+### Known gaps that can hurt, for the owner to decide
+
+In each, the switch moved without a warning. README.md names the first three.
+
+- **An import that differs by tags changes the answer, and not just the build.** Move bug 1's `stats` to
+  a package of the same module. The count is lost in the same way, even with `--whole-module`.
+- **A package that only another build imports isn't searched for a chosen name.** A `debug` file's
+  `func trace(x any)` calls `Flush` if x is an `http.Flusher`, and no other file imports net/http. After
+  `--name finish=Flush`, `trace(Delay{})` runs finish's clause, so a voucher is sent twice. If the file
+  spells out `interface{ Flush() }`, the switch rightly stays. NOTES.md reads as if both would.
+- **A caller's line in a log.** `log.Output(2, …)` in a clause gave the line of the function's caller,
+  and now gives a line in the function itself.
+- **A move can add an allocation,** which no page mentions. A loop with `case Delay: n += v.N` had none,
+  and now has one per call of its function. So a `testing.AllocsPerRun` test that passed now fails after
+  `--whole-module --write`, which rule 8 rules out as it's worded.
