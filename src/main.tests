@@ -829,3 +829,116 @@ test "a rewrite that was cut short can be finished under another name" with scen
     expect read_file("ops/ops.go") is some(code) and code.contains("d.{method}()")
   })
 }
+
+const events = `
+  package main
+
+  type Event interface{ isEvent() }
+  type Delay struct{ Minutes int }
+  type Cancel struct{}
+
+  func (Delay) isEvent()  {}
+  func (Cancel) isEvent() {}
+  `
+
+// A program that has the events in ev.go, and this code in main.go.
+fn with_events(code: Str, others: [(Str, Str)], scene: fn()) {
+  with_package([("ev.go", events), ("main.go", code)], () => {
+    write_file("go.mod", "module air\n\ngo 1.22\n")
+    for (name, source) in others { write_file(name, source) }
+    scene()
+  })
+}
+
+test "a shared case that declares a type stays, and one type's own case moves" with scenarios {
+  code = `
+    package main
+
+    var seen = map[any]bool{}
+
+    func notify(e Event, flight string) {
+      switch e.(type) {
+      case Delay, Cancel:
+        type key struct{ flight string }
+        if !seen[key{flight}] {
+          seen[key{flight}] = true
+          println("voucher for", flight)
+        }
+      }
+    }
+
+    func record(e Event) {
+      switch v := e.(type) {
+      case Delay:
+        type row struct{ late int }
+        seen[row{v.Minutes}] = true
+      }
+    }
+
+    func main() {
+      notify(Delay{}, "BA1")
+      notify(Cancel{}, "BA1")
+      record(Delay{5})
+    }
+    `
+  with_events(code, [], () => {
+    expect printed("ops --write") == `
+      Event (ev.go:3): 2 types, 2 switches
+
+                             Delay          Cancel         nil
+        notify (main.go:6)   case 1 shared  case 1 shared  -
+        record (main.go:17)  case 1         -              -
+
+        notify (main.go:6) stays: key wouldn't be the same type afterward (main.go:8)
+        record (main.go:17) moves to the method record
+
+      Rewrote ev.go, main.go.
+      `
+  })
+}
+
+test "a type that's declared in a default, or in generic code, keeps its switch" with scenarios {
+  code = `
+    package main
+
+    var seen = map[any]bool{}
+
+    func count(e Event) {
+      switch e.(type) {
+      case Delay:
+      default:
+        type other struct{}
+        seen[other{}] = true
+      }
+    }
+
+    func mark[T any](e Event) {
+      switch e.(type) {
+      case Delay:
+        type key struct{}
+        seen[key{}] = true
+      }
+    }
+
+    func main() {
+      count(Cancel{})
+      count(nil)
+      mark[int](Delay{})
+      mark[string](Delay{})
+      mark[bool](Delay{})
+      println(len(seen))
+    }
+    `
+  with_events(code, [], () => {
+    expect printed("ops --write") == `
+      Event (ev.go:3): 2 types, 2 switches
+
+                           Delay   Cancel   nil
+        count (main.go:6)  case 1  default  default
+        mark (main.go:15)  case 1  -        -
+
+        count (main.go:6) stays: other wouldn't be the same type afterward (main.go:9)
+        mark (main.go:15) stays: key wouldn't be the same type afterward (main.go:17)
+      `
+  })
+}
