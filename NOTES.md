@@ -47,6 +47,9 @@
 - A switch stays if it has a label, or if a clause that would move uses `defer`, `recover`, a local
   type or constant, a dot import, or a variable whose type the package couldn't name. It also stays
   if such a clause jumps out, except by `return`, `break`, or `continue` where the switch ends its loop.
+- A switch stays if a clause that would move declares a type, even in a closure, and either it's in
+  generic code, or another type or nil takes that clause too. An alias or `_` doesn't count. Another
+  obstacle in a clause is given first.
 - Generated files are never edited. Their types get their methods beside the interface.
 - A switch stays if it or its interface is in a generated file, or one with build constraints.
 - A switch inside one that moves goes along as it is, and can move in the next run.

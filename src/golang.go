@@ -93,11 +93,17 @@ func switchOut(s *refactor.Switch) Switch {
 		Clauses:   each(s.Clauses, clauseOut),
 		Obstacles: each(s.Obstacles, findingOut),
 		Enclosing: s.Enclosing,
+		IsGeneric: s.IsGeneric,
 	}
 }
 
 func clauseOut(clause refactor.Clause) Clause {
-	return Clause{Patterns: each(clause.Patterns, patternOut), Obstacles: each(clause.Obstacles, findingOut)}
+	out := Clause{Patterns: each(clause.Patterns, patternOut), Obstacles: each(clause.Obstacles, findingOut)}
+	if clause.OwnType != nil {
+		found := findingOut(*clause.OwnType)
+		out.OwnType = &found
+	}
+	return out
 }
 
 func patternOut(pattern refactor.Pattern) Pattern {

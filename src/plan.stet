@@ -39,11 +39,39 @@ spec fn is_closed(family: Family, choices: Choices) -> Bool {
   every barrier in family.barriers { barrier.reason is :embeddable and choices.trusts_importers }
 }
 
-// Whether neither the switch nor any clause that would go into a method has an obstacle.
+// Whether the clause at this position runs for this member and nothing else, not even nil.
+spec fn runs_only_for(family: Family, switch: Switch, at: Size, member: Size) -> Bool {
+  not dispatch.go_runs(switch.clauses, :nil_value, at) and every other in 0..family.members.size {
+    other == member or not dispatch.go_runs(switch.clauses, :member(other), at)
+  }
+}
+
+// Whether neither the switch nor any clause that would go into a method has an obstacle. A type
+// that a clause declares is one, unless it would be declared just once, and had no type arguments.
 spec fn is_unobstructed(family: Family, switch: Switch) -> Bool {
   switch.obstacles.size == 0 and every member in 0..family.members.size {
     every at, clause in switch.clauses {
-      if dispatch.go_runs(switch.clauses, :member(member), at) { clause.obstacles.size == 0 }
+      if dispatch.go_runs(switch.clauses, :member(member), at) {
+        clause.obstacles.size == 0
+          and (clause.own_type is none
+            or (not switch.is_generic and runs_only_for(family, switch, at, member)))
+      }
+    }
+  }
+}
+
+// So no move copies a type's declaration, leaves one behind for nil, or takes one out of generic
+// code.
+pub proof fn keeps_types(family: Family, switch: Switch, move: Move) {
+  require is_unobstructed(family, switch) and keeps_cases(family, switch, move)
+
+  claim every member in 0..family.members.size {
+    every at, clause in switch.clauses {
+      if move.member_clauses[member] == at and clause.own_type is not none {
+        not switch.is_generic
+          and move.nil_clause != at
+          and every other, taken in move.member_clauses { other == member or taken != at }
+      }
     }
   }
 }
@@ -202,6 +230,17 @@ fn barrier(family: Family, choices: Choices) -> Finding? {
   )
 }
 
+fn is_shared(family: Family, switch: Switch, at: Size, member: Size) -> Bool {
+  claim result == not runs_only_for(family, switch, at, member)
+
+  if dispatch.clause_for(switch.clauses, :nil_value) == at { return true }
+  for other in 0..family.members.size {
+    if other != member and dispatch.clause_for(switch.clauses, :member(other)) == at { return true }
+  }
+
+  false
+}
+
 fn obstacle(family: Family, switch: Switch) -> Finding? {
   claim (result is none) == is_unobstructed(family, switch)
 
@@ -209,6 +248,15 @@ fn obstacle(family: Family, switch: Switch) -> Finding? {
   for member in 0..family.members.size {
     if dispatch.clause_for(switch.clauses, :member(member)) is some(at)
         and switch.clauses[at].obstacles.first() is some(found) {
+      return found
+    }
+  }
+
+  // To Go, each copy of a declaration is another type, and so is each instance of a generic one.
+  for member in 0..family.members.size {
+    if dispatch.clause_for(switch.clauses, :member(member)) is some(at)
+        and switch.clauses[at].own_type is some(found)
+        and (switch.is_generic or is_shared(family, switch, at, member)) {
       return found
     }
   }

@@ -83,6 +83,11 @@ test "an obstacle only counts in a clause that some type takes" {
   expect outcome_of_case("", "default: defer println()", "") == "own_frame defer"
 }
 
+test "a clause's own type is only the reason if no clause has another obstacle" {
+  expect outcome_of_case("", "default: type t int", "") == "changed_type t"
+  expect outcome_of_case("", "default: type t int; defer println()", "") == "own_frame defer"
+}
+
 test "a switch in a file for some platforms stays" {
   code = "//go:build !plan9\n\npackage ops\nfunc f(d disruption) \{ switch d.(type) \{} }"
   files = fixtures.files_with("") + [golang.File { name: "some.go", source: code }]

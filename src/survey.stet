@@ -7,7 +7,11 @@ pub type Pattern =
   | interface(name: Text, implementers: List<Size>)
 
 // A `case`, or the `default` if it has no patterns. The obstacles keep it out of a method.
-pub data Clause { patterns: List<Pattern>, obstacles: List<Finding> = [] }
+pub data Clause {
+  patterns: List<Pattern>,
+  obstacles: List<Finding> = [],
+  own_type: Finding? = none,  // the first new type that it declares
+}
 
 pub fn Clause.is_default(self) -> Bool { @patterns.is_empty() }
 
@@ -31,6 +35,7 @@ pub table Reason   | message: Str {
   jumps_out        | "jumps to a place outside the switch"
   labeled          | "is a label on the switch"
   unwritable_type  | "is a type that a method's signature couldn't name"
+  changed_type     | "wouldn't be the same type afterward"
   blank_result     | "returns a result that has no name"
   dot_import       | "comes from a dot import"
   redeclared       | "is redeclared, and the new code needs the usual one"
@@ -52,6 +57,7 @@ pub data Switch {
   clauses: List<Clause>,
   obstacles: List<Finding>,
   enclosing: List<Size>,  // the ids of the switches that it's inside
+  is_generic: Bool,       // Its function or its receiver has type parameters.
 }
 
 pub fn Switch.label(self) -> Text { "{@function} ({@at})" }

@@ -126,6 +126,17 @@ func (r clauseReader) branch(stmt *ast.BranchStmt, stack []ast.Node) {
 	}
 }
 
+// findOwnType finds the first type that a clause declares. An alias or a blank makes no new one.
+func (p *Package) findOwnType(clause *ast.CaseClause) *Finding {
+	for node := range ast.Preorder(clause) {
+		if spec, ok := node.(*ast.TypeSpec); ok && !spec.Assign.IsValid() && spec.Name.Name != "_" {
+			found := p.finding("changed_type", spec.Name.Name, spec.Pos())
+			return &found
+		}
+	}
+	return nil
+}
+
 // canWrite reports whether t can be spelled at the top level of any of the package's files.
 func (p *Package) canWrite(t types.Type) bool {
 	if named, ok := t.(interface{ Obj() *types.TypeName }); ok {
@@ -183,6 +194,10 @@ func isBreakable(node ast.Node) bool {
 func (p *Package) place(s *Switch, stack []ast.Node) {
 	var body *ast.BlockStmt
 	body, s.signature = p.enclosingFunction(stack)
+	if decl, ok := s.decl.(*ast.FuncDecl); ok {
+		outermost := p.info.Defs[decl.Name].Type().(*types.Signature)
+		s.IsGeneric = outermost.TypeParams().Len()+outermost.RecvTypeParams().Len() > 0
+	}
 	switch parent := stack[len(stack)-1].(type) {
 	case *ast.LabeledStmt:
 		s.label = parent

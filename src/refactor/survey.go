@@ -40,6 +40,7 @@ type Switch struct {
 	Clauses   []Clause
 	Obstacles []Finding
 	Enclosing []int
+	IsGeneric bool
 
 	importer *unit // nil if it's in our package
 	family   *Family
@@ -58,6 +59,7 @@ type Switch struct {
 type Clause struct {
 	Patterns  []Pattern
 	Obstacles []Finding
+	OwnType   *Finding
 }
 
 type Pattern struct {
@@ -250,7 +252,7 @@ func (p *Package) completeFamily(family *Family) {
 		for _, clause := range clausesOf(s.stmt) {
 			body := p.readClause(s, clause)
 			s.bodies = append(s.bodies, body)
-			s.Clauses = append(s.Clauses, Clause{p.patterns(family, clause, takes), body.obstacles})
+			s.Clauses = append(s.Clauses, Clause{p.patterns(family, clause, takes), body.obstacles, p.findOwnType(clause)})
 		}
 	}
 }
