@@ -942,3 +942,112 @@ test "a type that's declared in a default, or in generic code, keeps its switch"
       `
   })
 }
+
+test "a switch stays if its counter is a stub in the usual build, and the others move"
+    with scenarios {
+  code = `
+    package main
+
+    func delays(events []Event) int {
+      var s stats
+      for _, e := range events {
+        switch e.(type) {
+        case Delay:
+          s.count()
+        }
+      }
+      return s.total()
+    }
+
+    func cancels(events []Event) int {
+      n := 0
+      for _, e := range events {
+        switch e.(type) {
+        case Cancel:
+          n++
+        }
+      }
+      return n
+    }
+
+    func main() {
+      events := []Event{Delay{}, Cancel{}, Delay{}}
+      println(delays(events), cancels(events))
+    }
+    `
+  off = `
+    //go:build !debug
+
+    package main
+
+    type stats struct{}
+
+    func (stats) count()     {}
+    func (stats) total() int { return 0 }
+    `
+  on = `
+    //go:build debug
+
+    package main
+
+    type stats struct{ n int }
+
+    func (s *stats) count()     { s.n++ }
+    func (s *stats) total() int { return s.n }
+    `
+  with_events(code, [("ops/off.go", off), ("ops/on.go", on)], () => {
+    expect printed("ops --write") == `
+      Event (ev.go:3): 2 types, 2 switches
+
+                              Delay   Cancel  nil
+        delays (main.go:6)    case 1  -       -
+        cancels (main.go:17)  -       case 1  -
+
+        delays (main.go:6) stays: s doesn't have the same type in every build (main.go:8)
+        cancels (main.go:17) moves to the method cancels
+
+      Rewrote ev.go, main.go.
+      `
+  })
+}
+
+test "a switch stays if its counts are a map in one build and an array in another" with scenarios {
+  code = `
+    package main
+
+    func tally(e Event) int {
+      c := counts{}
+      switch e.(type) {
+      case Delay:
+        c[0]++
+      }
+      return c[0]
+    }
+
+    func main() { println(tally(Delay{}), tally(Cancel{})) }
+    `
+  off = `
+    //go:build !debug
+
+    package main
+
+    type counts map[int]int
+    `
+  on = `
+    //go:build debug
+
+    package main
+
+    type counts [2]int
+    `
+  with_events(code, [("ops/off.go", off), ("ops/on.go", on)], () => {
+    expect printed("ops --write") == `
+      Event (ev.go:3): 2 types, 1 switch
+
+                           Delay   Cancel  nil
+        tally (main.go:5)  case 1  -       -
+
+        tally (main.go:5) stays: c doesn't have the same type in every build (main.go:7)
+      `
+  })
+}
