@@ -41,6 +41,9 @@
 - A switch stays if a case matches other types, or a variable that a clause uses has another type, in
   any other build: without the tests, with other tags, or on another platform. All switches stay if
   there are more than 64 such sets of files, or more than 8 tags besides the platforms.
+- A variable has another type if that, or the type of any field or element that's copied with it, is
+  defined differently, or if the function changes it or takes its address differently, as by a pointer
+  receiver. Other differences behind a pointer, a slice or a map don't count. A bare `return` uses the results.
 - An interface with no unexported method is safe only if no other package can see it, and nothing is
   asserted to it from an interface that doesn't embed it, even one with the same methods. Nobody can
   see into package main, unless it has external tests.

@@ -112,6 +112,39 @@ test "a switch stays if a clause uses a variable that has another type in anothe
   expect moved_ids(settled(files)) == [0, 1]
 }
 
+// Says which switches move if a clause counts in a `meter`, and two builds declare these as well.
+fn moved_with_meter(count: Str, usual: Str, other: Str) -> List<Size> {
+  code = "func f(d disruption, m meter) \{ switch d.(type) \{ case delay: {count} } }"
+  types = `type meter struct{ *near; far }; type far struct{ deep }; type deep struct{ n int }`
+  files = fixtures.files_with("{code}\n{fine}\n{types}") + [
+    fixtures.file_for("!debug", "usual.go", usual),
+    fixtures.file_for("debug", "other.go", other),
+  ]
+  moved_ids(settled(files))
+}
+
+test "what's behind a pointer only counts if it decides whether the variable itself changes" {
+  usual = `type near struct{ n int }`
+  expect moved_with_meter("m.n++", usual, `type near struct{ n, more int }`) == [0, 1]
+  expect moved_with_meter("m.n++", usual, `type near struct{}`) == [1]
+}
+
+test "a method that only one build has is no obstacle unless the function calls it" {
+  usual = `type near struct{}; func (near) add() {}`
+  expect moved_with_meter("m.add()", usual, "{usual}; func (*meter) dump() \{}") == [0, 1]
+  expect moved_with_meter("m.add()", usual, "{usual}; func (*meter) add() \{}") == [1]
+}
+
+test "a function that can't be checked in full in another build is still compared" {
+  code =
+    `func f(d disruption, n int) { open()[0] = n; _ = open()[:]; switch d.(type) { default: n++ } }`
+  files = fixtures.files_with(code) + [
+    fixtures.file_for("!plan9", "usual.go", `func open() []int`),
+    fixtures.file("ops_plan9.go", `import "syscall"; func open() syscall.Notes`),
+  ]
+  expect moved_ids(settled(files)) == [0]
+}
+
 test "a move is given up if another build would read a variable before it's set" {
   code = `
     var rate = lookUp()

@@ -1,9 +1,9 @@
 package refactor
 
 import (
-	"go/ast"
 	"go/build"
 	"go/types"
+	"maps"
 	"slices"
 	"strings"
 )
@@ -35,12 +35,8 @@ type checkedBuild struct {
 	errors []types.Error
 }
 
-func (p *Package) checkBuild(files []*source) checkedBuild {
-	checked := checkedBuild{info: &types.Info{
-		Types: map[ast.Expr]types.TypeAndValue{},
-		Uses:  map[*ast.Ident]types.Object{},
-	}}
-	config := p.config
+func (p *Package) checkBuild(files []*source, info *types.Info) checkedBuild {
+	checked, config := checkedBuild{info: info}, p.config
 	config.Error = func(err error) { checked.errors = append(checked.errors, err.(types.Error)) }
 	checked.types, _ = config.Check(p.types.Path(), p.fset, syntaxOf(files), checked.info)
 	return checked
@@ -55,17 +51,19 @@ func (p *Package) compareBuilds(families []*Family) {
 		}
 		return
 	}
+	here := rememberSharing(p.info)
 	for _, files := range choices {
-		other := p.checkBuild(files)
+		other := p.checkBuild(files, newInfo())
 		if slices.ContainsFunc(other.errors, p.isMissingDeclaration) {
 			continue // Go can't build it either.
 		}
 		p.otherBuilds = append(p.otherBuilds, otherBuild{files, len(other.errors), ranks(other.info.InitOrder)})
+		there := rememberSharing(other.info)
 		for _, family := range families {
 			family.addSelectors(other.types)
 			for _, s := range family.Switches {
 				if len(s.Obstacles) == 0 {
-					s.Obstacles = p.differences(s, other)
+					s.Obstacles = p.differences(s, other, here(s.decl), there(s.decl))
 				}
 			}
 		}
@@ -79,7 +77,8 @@ func (p *Package) isMissingDeclaration(err types.Error) bool {
 
 // differences finds a case that matches other members in another build, or a variable that would be
 // passed to the methods and has another type there.
-func (p *Package) differences(s *Switch, other checkedBuild) []Finding {
+func (p *Package) differences(s *Switch, other checkedBuild, sharingHere, sharingThere sharing) []Finding {
+	isCompared := map[*types.Var]bool{}
 	for _, body := range s.bodies {
 		for _, expr := range body.List {
 			here, there := p.info.TypeOf(expr), other.info.TypeOf(expr)
@@ -91,16 +90,45 @@ func (p *Package) differences(s *Switch, other checkedBuild) []Finding {
 				return []Finding{p.finding("varying_case", p.show(here), expr.Pos())}
 			}
 		}
-		for node := range ast.Preorder(body.CaseClause) {
-			id, _ := node.(*ast.Ident)
-			here, _ := p.info.Uses[id].(*types.Var)
-			there := other.info.Uses[id]
-			if slices.Contains(body.captured, here) && there != nil && there.Type().String() != here.Type().String() {
-				return []Finding{p.finding("varying_type", id.Name, id.Pos())}
+		for _, here := range body.captured {
+			if isCompared[here] {
+				continue
+			}
+			isCompared[here] = true
+			pos := body.firstUses[here]
+			_, object := other.types.Scope().Innermost(pos).LookupParent(here.Name(), pos)
+			there, _ := object.(*types.Var)
+
+			// Whether a copy will do is decided once, for all builds. It also depends on the type's
+			// methods, since one with a pointer receiver takes the variable's address.
+			if there == nil || !maps.Equal(layoutOf(here.Type()), layoutOf(there.Type())) ||
+				sharingHere.aliased[here] != sharingThere.aliased[there] ||
+				!slices.Equal(sharingHere.writes[here], sharingThere.writes[there]) {
+				return []Finding{p.finding("varying_type", here.Name(), pos)}
 			}
 		}
 	}
 	return nil
+}
+
+// layoutOf says what each type stands for that would be copied along with a value of type t.
+func layoutOf(t types.Type) map[string]string {
+	layout := map[string]string{}
+	for queue := []types.Type{t}; len(queue) > 0; queue = queue[1:] {
+		name, underlying := queue[0].String(), queue[0].Underlying()
+		if _, isKnown := layout[name]; isKnown {
+			continue
+		}
+		layout[name] = underlying.String()
+		queue = append(queue, types.Unalias(queue[0]))
+		switch underlying.(type) {
+		case *types.Struct, *types.Array:
+			for part := range partsOf(underlying) {
+				queue = append(queue, part)
+			}
+		}
+	}
+	return layout
 }
 
 // counterpart returns T or *T as another version of the package declares it, or nil if it doesn't.

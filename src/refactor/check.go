@@ -27,7 +27,7 @@ func (p *Package) Check(files []File) error {
 		return errInitOrder
 	}
 	for _, before := range p.otherBuilds {
-		other := after.checkBuild(after.namesakes(before.files))
+		other := after.checkBuild(after.namesakes(before.files), &types.Info{})
 		if len(other.errors) > before.errorCount {
 			return errors.New("the new package wouldn't pass type checking on another platform, or with other tags")
 		}

@@ -15,10 +15,12 @@ type clauseBody struct {
 	returns   []*ast.ReturnStmt // those that leave the function
 	exits     []*ast.BranchStmt // those that go to the end of the switch
 	obstacles []Finding
+
+	firstUses map[*types.Var]token.Pos // of each that's captured
 }
 
 func (p *Package) readClause(s *Switch, clause *ast.CaseClause) *clauseBody {
-	reader := clauseReader{p, s, &clauseBody{CaseClause: clause}}
+	reader := clauseReader{p, s, &clauseBody{CaseClause: clause, firstUses: map[*types.Var]token.Pos{}}}
 	for _, stmt := range clause.Body {
 		ast.PreorderStack(stmt, nil, reader.visit)
 	}
@@ -82,7 +84,7 @@ func (r clauseReader) use(id *ast.Ident, parent ast.Node) {
 
 func (r clauseReader) capture(variable *types.Var, pos token.Pos) {
 	if !slices.Contains(r.body.captured, variable) {
-		r.body.captured = append(r.body.captured, variable)
+		r.body.captured, r.body.firstUses[variable] = append(r.body.captured, variable), pos
 		r.needsType(variable.Type(), pos)
 	}
 }

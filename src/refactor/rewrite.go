@@ -170,7 +170,7 @@ func (p *Package) newMover(move Move) *mover {
 			}
 		}
 	}
-	m.sharing = p.findSharing(m.decl)
+	m.sharing = findSharing(p.info, m.decl)
 	if operand := m.operandVariable(); operand != nil && !m.needsPointer(operand) {
 		m.rebuilt = operand
 		m.params = slices.DeleteFunc(m.params, func(param *types.Var) bool { return param == operand })

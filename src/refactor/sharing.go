@@ -14,7 +14,7 @@ type sharing struct {
 	enclosed map[*types.Var][]token.Pos // where a closure uses it
 }
 
-func (p *Package) findSharing(decl ast.Node) sharing {
+func findSharing(info *types.Info, decl ast.Node) sharing {
 	found := sharing{map[*types.Var][]token.Pos{}, map[*types.Var]bool{}, map[*types.Var][]token.Pos{}}
 	ast.PreorderStack(decl, nil, func(node ast.Node, stack []ast.Node) bool {
 		isEnclosed := func(variable *types.Var) bool {
@@ -25,17 +25,17 @@ func (p *Package) findSharing(decl ast.Node) sharing {
 		}
 		write := func(places ...ast.Expr) {
 			for _, place := range places {
-				if variable := p.variableHolding(place); variable != nil {
+				if variable := variableHolding(info, place); variable != nil {
 					found.writes[variable] = append(found.writes[variable], place.Pos())
 					found.aliased[variable] = found.aliased[variable] || isEnclosed(variable)
 				}
 			}
 		}
-		alias := func(place ast.Expr) { found.aliased[p.variableHolding(place)] = true }
+		alias := func(place ast.Expr) { found.aliased[variableHolding(info, place)] = true }
 
 		switch node := node.(type) {
 		case *ast.Ident:
-			if variable, ok := p.info.Uses[node].(*types.Var); ok && isEnclosed(variable) {
+			if variable, ok := info.Uses[node].(*types.Var); ok && isEnclosed(variable) {
 				found.enclosed[variable] = append(found.enclosed[variable], node.Pos())
 			}
 		case *ast.AssignStmt:
@@ -47,7 +47,7 @@ func (p *Package) findSharing(decl ast.Node) sharing {
 			for _, declared := range []ast.Expr{node.Key, node.Value} {
 				// Before Go 1.22, each turn of the loop assigns to the same variables.
 				id, _ := declared.(*ast.Ident)
-				if variable, ok := p.info.Defs[id].(*types.Var); ok {
+				if variable, ok := info.Defs[id].(*types.Var); ok {
 					found.writes[variable] = append(found.writes[variable], id.Pos())
 				}
 			}
@@ -56,11 +56,11 @@ func (p *Package) findSharing(decl ast.Node) sharing {
 				alias(node.X)
 			}
 		case *ast.SliceExpr:
-			if isArray(p.info.TypeOf(node.X)) {
+			if isArray(info.TypeOf(node.X)) {
 				alias(node.X)
 			}
 		case *ast.SelectorExpr:
-			if selection := p.info.Selections[node]; selection != nil && selection.Kind() == types.MethodVal {
+			if selection := info.Selections[node]; selection != nil && selection.Kind() == types.MethodVal {
 				receiver := selection.Obj().(*types.Func).Signature().Recv()
 				if receiver != nil && isPointer(receiver.Type()) && !isPointer(selection.Recv()) {
 					alias(node.X)
@@ -72,26 +72,41 @@ func (p *Package) findSharing(decl ast.Node) sharing {
 	return found
 }
 
+// rememberSharing returns a findSharing that searches each function once, however many switches it has.
+func rememberSharing(info *types.Info) func(decl ast.Node) sharing {
+	found := map[ast.Node]sharing{}
+	return func(decl ast.Node) sharing {
+		if _, isKnown := found[decl]; !isKnown {
+			found[decl] = findSharing(info, decl)
+		}
+		return found[decl]
+	}
+}
+
 // variableHolding returns the variable that a place is a part of, as x is for x.counts[2] if that's
 // an array. It returns nil if the place is behind a pointer, a slice or a map.
-func (p *Package) variableHolding(place ast.Expr) *types.Var {
+func variableHolding(info *types.Info, place ast.Expr) *types.Var {
 	switch place := ast.Unparen(place).(type) {
 	case *ast.Ident:
-		variable, _ := p.info.Uses[place].(*types.Var)
+		variable, _ := info.Uses[place].(*types.Var)
 		return variable
 	case *ast.SelectorExpr:
-		if selection := p.info.Selections[place]; selection != nil && !selection.Indirect() {
-			return p.variableHolding(place.X)
+		if selection := info.Selections[place]; selection != nil && !selection.Indirect() {
+			return variableHolding(info, place.X)
 		}
 	case *ast.IndexExpr:
-		if isArray(p.info.TypeOf(place.X)) {
-			return p.variableHolding(place.X)
+		if isArray(info.TypeOf(place.X)) {
+			return variableHolding(info, place.X)
 		}
 	}
 	return nil
 }
 
+// isArray takes nil too, which is the type of what couldn't be checked in another build.
 func isArray(t types.Type) bool {
+	if t == nil {
+		return false
+	}
 	_, ok := t.Underlying().(*types.Array)
 	return ok
 }
