@@ -9,7 +9,7 @@
 ## Rules that must always hold
 1. Each type keeps exactly the case that would have matched it first.
 2. nil does what it did before.
-3. A switch stays put if a type that isn't in the grid could reach it.
+3. A switch stays put if a type that isn't in the grid could reach it, whatever name is chosen.
 4. Nothing is written unless the new package passes type checking.
 5. Nothing is written without `--write`, or before the grid has been shown.
 6. The program that is rewritten does what it did before.
@@ -36,6 +36,8 @@
 - An unexported type that is only there to be embedded isn't in the grid, and gets no methods.
 - A family's switches stay if a foreign, local, anonymous or generic type gets into the interface, or
   if a file for another platform has to do with the family.
+- If a family has no unexported method, an unnamed interface counts as foreign if a package that isn't
+  read could hand over the same type: in something of its own that's used, or through an assertion.
 - If the package itself calls `gob.Register`, or fills values by `reflect`, every family counts as
   asserted from `any`. So does each part of a value that it could take back out of `reflect`.
 - A switch stays if a case matches other types, or a variable that a clause uses has another type, in
@@ -85,6 +87,7 @@
 - A switch stays if its method could change the answer of a type assertion or a case. In code that isn't
   type-checked, which is all that's imported and the files for other builds, any interface that a type
   might come to match counts. Importers that weren't read are taken to use the likes of `fmt` and `json`.
+- A switch stays if its family has no unexported method, and is filled from an interface that has the name.
 - If there are any tests, a switch also stays if the interface is asserted to or from another that has the
   name. `go test` refuses that if the signatures differ.
 - Assertions from other interfaces, templates and `reflect`'s lists of methods only count if the family's

@@ -119,8 +119,7 @@ func (p *Package) strays(family *Family) []Finding {
 	for _, arrival := range family.arrivals {
 		var isStray bool
 		if types.IsInterface(arrival.from) {
-			name := declarationOf(arrival.from)
-			isStray = name != nil && !p.isSurveyed(name.Pkg()) || !family.includes(arrival.from)
+			isStray = !family.includes(arrival.from) || p.isForeign(family, arrival.from)
 		} else {
 			isStray = !slices.ContainsFunc(family.members, func(member types.Type) bool {
 				return types.Identical(member, arrival.from)

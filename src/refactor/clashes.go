@@ -56,7 +56,7 @@ func (p *Package) checkNames(after *Package) error {
 		g := &growth{Package: p, family: family, added: added, unchecked: unchecked, demands: demands}
 		g.gainers, g.isLoose = g.findGainers(), g.getsLoose()
 		for _, method := range doubtful[family] {
-			if harm := cmp.Or(g.hiding(method), g.asserting(method), g.discovering(method)); harm != "" {
+			if harm := cmp.Or(g.hiding(method), g.asserting(method), g.discovering(method), g.admitting(method)); harm != "" {
 				return fmt.Errorf("the name %s %s", method.Name(), harm)
 			}
 		}
@@ -143,6 +143,21 @@ func (g *growth) asserting(method *types.Func) string {
 		mayConflict := isFromFamily && wanted[method.Id()] != nil || isToFamily && held[method.Id()] != nil
 		if mayConflict && g.hasTests() || (isFromFamily || g.isLoose) && g.comesToMeet(method, wanted, held) {
 			return fmt.Sprintf("could change what matches %s (%s)", g.show(assertion.to), g.at(assertion.pos))
+		}
+	}
+	return ""
+}
+
+// admitting finds an interface that leads to an open family, and has the method already. Under any
+// other name Go would refuse that. No member has this one, so a value there isn't a member's.
+func (g *growth) admitting(method *types.Func) string {
+	if len(g.seals(g.family)) > 0 {
+		return ""
+	}
+	for _, step := range slices.Concat(g.traffic.conversions, g.traffic.assertions) {
+		mayEnter := step.to == nil || g.family.isEmbeddedIn(step.to)
+		if mayEnter && demandOf(step.from)[method.Id()] != nil && g.family.includes(step.from) {
+			return fmt.Sprintf("could let an outside type in through %s (%s)", g.show(step.from), g.at(step.pos))
 		}
 	}
 	return ""

@@ -50,6 +50,8 @@ type Package struct {
 	meanings    map[string][]types.Object
 	unseen      []unseenFile
 	otherBuilds []otherBuild
+
+	sharedInterfaces func() []types.Type // Few packages need these, so they're found on demand.
 }
 
 // contents are a folder's files, sorted by what builds them.

@@ -46,7 +46,8 @@ func (family *Family) isEmbeddedIn(t types.Type) bool {
 // even an interface that has all the same methods may have been filled by another package.
 func (p *Package) widens(family *Family, assertion flow) bool {
 	return assertion.to == nil || family.mayInclude(assertion.to) && !family.includes(assertion.from) ||
-		family.isEmbeddedIn(assertion.to) && !family.isEmbeddedIn(assertion.from) && len(p.seals(family)) == 0
+		family.isEmbeddedIn(assertion.to) && len(p.seals(family)) == 0 &&
+			(!family.isEmbeddedIn(assertion.from) || p.isForeign(family, assertion.from))
 }
 
 // findArrivals lists the conversions whose values may end up in the family's interface.

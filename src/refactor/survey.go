@@ -6,6 +6,7 @@ import (
 	"go/token"
 	"go/types"
 	"slices"
+	"sync"
 )
 
 // These types mirror those of survey.stet, which describes them.
@@ -82,7 +83,7 @@ func (p *Package) Survey() Survey { return p.survey }
 func (p *Package) takeSurvey() Survey {
 	p.switches = p.findSwitches()
 	p.traffic, p.embedded, p.exposed = p.findTraffic(), p.findEmbeddedFields(), p.findExposed()
-	p.meanings = p.findMeanings()
+	p.meanings, p.sharedInterfaces = p.findMeanings(), sync.OnceValue(p.findSharedInterfaces)
 	if p.program != nil {
 		p.unseen = p.program.findUnseen()
 	}
