@@ -1051,3 +1051,50 @@ test "a switch stays if its counts are a map in one build and an array in anothe
       `
   })
 }
+
+test "a switch stays if its method would take an unnamed interface that embeds the family"
+    with scenarios {
+  code = `
+    package main
+
+    func (d Delay) Late() int { return d.Minutes }
+
+    func cost(e, prior Event) int {
+      if p, ok := prior.(interface {
+        Event
+        Late() int
+      }); ok {
+        switch e.(type) {
+        case Cancel:
+          return p.Late()
+        }
+      }
+      return 0
+    }
+
+    func code(e Event) string {
+      switch e.(type) {
+      case Delay:
+        return "DL"
+      default:
+        return "XX"
+      }
+    }
+
+    func main() { println(cost(Cancel{}, Delay{5}), code(Delay{})) }
+    `
+  with_events(code, [], () => {
+    expect printed("ops --write") == `
+      Event (ev.go:3): 2 types, 2 switches
+
+                           Delay   Cancel   nil
+        cost (main.go:10)  -       case 1   -
+        code (main.go:19)  case 1  default  default
+
+        cost (main.go:10) stays: interface{Late() int; Event} is a type that a method's signature couldn't name (main.go:12)
+        code (main.go:19) moves to the method code
+
+      Rewrote ev.go, main.go.
+      `
+  })
+}
