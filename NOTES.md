@@ -52,6 +52,8 @@
 - A switch stays if it has a label, or if a clause that would move uses `defer`, `recover`, a local
   type or constant, a dot import, or a variable whose type the package couldn't name. It also stays
   if such a clause jumps out, except by `return`, `break`, or `continue` where the switch ends its loop.
+- A method's signature can't name an unnamed interface that embeds the method's own family, even by an
+  alias or inside another type. If it takes two moves to close such a circle, the later is given up.
 - A switch stays if a clause that would move declares a type, even in a closure, and either it's in
   generic code, or another type or nil takes that clause too. An alias or `_` doesn't count. Another
   obstacle in a clause is given first.

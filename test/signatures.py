@@ -47,7 +47,7 @@ WRAPPERS = ["$", "*$", "[]$", "[1]$", "map[int]$", "chan $", "func(...$)", "func
 
 # Each has the type $ in its method's signature.
 USES = [
-    'func op#(e event#, p $) { switch e.(type) { case delay#: fmt.Printf("%T\\n", &p) } }; func init() { op#(delay#{}, *new($)) }',
+    'func op#(e event#, p $) { switch e.(type) { case delay#: fmt.Println("op#", p) } }; func init() { op#(delay#{}, *new($)) }',
     "func op#(e event#) (r $) { switch e.(type) { case delay#: return *new($) }; return }; func init() { op#(delay#{}) }",
 ]
 

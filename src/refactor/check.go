@@ -23,6 +23,9 @@ func (p *Package) Check(files []File) error {
 	if err != nil {
 		return fmt.Errorf("the new package wouldn't pass type checking: %w", err)
 	}
+	if slices.ContainsFunc(p.survey.Families, after.makesCircular) {
+		return errors.New("the new package wouldn't compile, since an unnamed interface would refer to itself")
+	}
 	if !slices.Equal(ranks(after.info.InitOrder), ranks(p.info.InitOrder)) {
 		return errInitOrder
 	}
@@ -36,6 +39,23 @@ func (p *Package) Check(files []File) error {
 		}
 	}
 	return p.checkNames(after)
+}
+
+// newMethods returns a family's interface in this version of the package, and the methods that it has gained.
+func (p *Package) newMethods(family *Family) (*types.Interface, []*types.Func) {
+	iface := counterpart(p.types, family.named).Underlying().(*types.Interface)
+	old := slices.Collect(family.iface.ExplicitMethods())
+	return iface, slices.DeleteFunc(slices.Collect(iface.ExplicitMethods()), func(method *types.Func) bool {
+		return slices.ContainsFunc(old, func(other *types.Func) bool { return other.Name() == method.Name() })
+	})
+}
+
+// makesCircular reports whether a new method leads back to its family through unnamed interfaces. No
+// one clause need be at fault, since the way may be through another family's new method.
+func (p *Package) makesCircular(family *Family) bool {
+	iface, added := p.newMethods(family)
+	grown := Family{versions: []*types.Interface{iface}}
+	return slices.ContainsFunc(added, func(method *types.Func) bool { return grown.isSpelledOutIn(method.Type()) })
 }
 
 // namesakes returns this version of each of the files.

@@ -36,10 +36,9 @@ func (p *Package) checkNames(after *Package) error {
 	var added []string
 	doubtful := map[*Family][]*types.Func{}
 	for _, family := range p.survey.Families {
-		old := slices.Collect(family.iface.ExplicitMethods())
-		for method := range counterpart(after.types, family.named).Underlying().(*types.Interface).ExplicitMethods() {
-			isNew := !slices.ContainsFunc(old, func(other *types.Func) bool { return other.Name() == method.Name() })
-			if isNew && (method.Exported() || slices.Contains(p.survey.Selectors, method.Name())) {
+		_, methods := after.newMethods(family)
+		for _, method := range methods {
+			if method.Exported() || slices.Contains(p.survey.Selectors, method.Name()) {
 				added, doubtful[family] = append(added, method.Name()), append(doubtful[family], method)
 			}
 		}

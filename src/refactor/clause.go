@@ -90,7 +90,7 @@ func (r clauseReader) capture(variable *types.Var, pos token.Pos) {
 }
 
 func (r clauseReader) needsType(t types.Type, pos token.Pos) {
-	if !r.canWrite(t) {
+	if !r.canWrite(t) || r.s.family.isSpelledOutIn(t) {
 		r.block("unwritable_type", r.show(t), pos)
 	}
 }

@@ -42,6 +42,32 @@ func (family *Family) isEmbeddedIn(t types.Type) bool {
 		slices.ContainsFunc(slices.Collect(iface.EmbeddedTypes()), family.isEmbeddedIn))
 }
 
+// isSpelledOutIn reports whether t is written with an unnamed interface that gets the family's methods.
+// If one of those had t in its signature, that interface would be a part of itself. go/types may
+// allow that, but the compiler doesn't.
+func (family *Family) isSpelledOutIn(t types.Type) bool {
+	seen := map[types.Type]bool{}
+	for queue := []types.Type{t}; len(queue) > 0; queue = queue[1:] {
+		next := types.Unalias(queue[0])
+		if seen[next] {
+			continue
+		}
+		seen[next] = true
+		if iface, isUnnamed := next.(*types.Interface); isUnnamed {
+			if family.isEmbeddedIn(iface) {
+				return true
+			}
+			for method := range iface.Methods() { // It also has those of the named ones that it embeds.
+				queue = append(queue, method.Type())
+			}
+		}
+		for part := range partsOf(next) {
+			queue = append(queue, part)
+		}
+	}
+	return false
+}
+
 // widens reports whether an assertion can bring in a value that no conversion shows. Without a seal,
 // even an interface that has all the same methods may have been filled by another package.
 func (p *Package) widens(family *Family, assertion flow) bool {
