@@ -1,9 +1,20 @@
 #!/usr/bin/env python3
-"""Checks that $PROGRAM keeps comments, and that a generator still runs once."""
+"""Draws programs with comments in every gap between their words, and rewrites them with $PROGRAM.
+
+Each comment has to be in the package afterward, unless it's a dropped case's own. One that's outside
+the switch has to be in its own file, once, and `go generate` has to do the same.
+To try more than the usual seeds, pass the first and the last.
+
+In the templates, # is the family's number.
+"""
+import itertools
 import os
+import random
+import re
+from collections import Counter
 from pathlib import Path
 
-from harness import run, write
+from harness import expect_same, run, seeds, transpose, write
 
 EVENTS = """package main
 
@@ -72,6 +83,135 @@ NOTES_REPORT = """Event (ev.go:3): 2 types, 1 switch
 Rewrote ev.go, main.go.
 """
 
+WORLDS = 150
+
+# Some of these are dropped when they lose their last use, and some become blank.
+IMPORTS = {'"fmt"': "fmt . Sprint ( )", 'str "strings"': 'str . Clone ( "" )', '"log"': "log . Flags ( )",
+           '"drawn/far#"': "far# . Size", '"unicode"': "unicode . MaxRune"}
+
+FAMILY = """type event# interface { isEvent# ( ) }
+type delay# struct { }
+func ( delay# ) isEvent# ( ) { }
+type cancel# struct { }
+func ( cancel# ) isEvent# ( ) { }"""
+
+LIVE_CASES = [["case delay# :", "case cancel# :", "case nil :"], ["case delay# , nil :"], ["default :"], []]
+DEAD_CASES = ["case interface { retired ( ) } :", "case interface { gone ( ) } , interface { lost ( ) } :"]
+ENDINGS = ["", "return", "break"]
+
+# A line can end after these without ending its statement.
+OPENERS = ["import", "switch", "case", "(", "{", ",", ":=", "."]
+
+
+class Writer:
+    """Writes a file. `kept` says where each comment has to be afterward: "file", "package" or None."""
+
+    def __init__(self, rng, numbers):
+        self.rng, self.numbers, self.text, self.kept = rng, numbers, "", {}
+        self.density = rng.choice([0.05, 0.15, 0.4])
+
+    def maybe(self, form, where):
+        if self.rng.random() < self.density:
+            name = f"note{next(self.numbers)}"
+            self.text, self.kept[name] = self.text + form.format(name), where
+
+    def above(self, indent, where):
+        for form in ["// {}\n", "/* {}\n*/\n"] + ([] if indent else ["//go:generate echo {}\n"]):
+            self.maybe("\t" * indent + form, where)
+
+    def apart(self, indent, where):
+        self.maybe("\t" * indent + "// {}\n\n", where)
+
+    def line(self, indent, words, where, end="\n"):
+        self.above(indent, where)
+        self.text += "\t" * indent
+        for word in words.split():
+            self.maybe("/* {} */ ", where)
+            self.text += word + " "
+            if word in OPENERS:
+                self.maybe("// {}\n" + "\t" * (indent + 1), where)
+        self.maybe("/* {} */ ", where)
+        self.maybe("// {}", where)
+        self.text += end
+
+    def imports(self, specs):
+        self.line(0, "package main", "file")
+        while specs:
+            size = self.rng.choice([1, 1, 2, 3])
+            group, specs = specs[:size], specs[size:]
+            self.apart(0, "file")
+            if size == 1 and self.rng.random() < 0.7:
+                self.line(0, f"import {group[0]}", "file")
+                continue
+            self.line(0, "import (", "file")
+            for spec in group:
+                self.apart(1, "file")
+                self.line(1, spec, "file")
+            self.maybe("\t//go:generate echo {}\n", "file")  # This one doesn't run.
+            self.closing(0, ")", "file")
+
+    def closing(self, indent, bracket, where):
+        self.maybe("\t" * (indent + 1) + "// {}\n", where)
+        self.text += "\t" * indent + bracket + "\n"
+
+    def switch(self, uses):
+        cases = self.rng.choice(LIVE_CASES) + self.rng.sample(DEAD_CASES, self.rng.choice([1, 2]))
+        self.rng.shuffle(cases)
+        self.line(1, self.rng.choice(["switch e . ( type ) {", "switch _ = 0 ; ( e ) . ( type ) {"]), "package")
+        self.maybe("\t\t// {}\n", "package")
+        for case in cases:
+            where = None if case in DEAD_CASES else "package"
+            self.apart(1, "package")
+            self.line(1, case, where)
+            for statement in [f"_ = {use}" for use in uses if case == cases[0] or self.rng.random() < 0.5]:
+                self.line(2, statement, where)
+            self.line(2, self.rng.choice(ENDINGS), where)
+        self.above(1, "package")
+        self.text += "\t"
+        self.maybe("/* {} */ ", "package")
+        self.text += "}\n"
+
+
+def draw_world(rng, numbers):
+    """Returns the writers of a family's file, and of its switch's."""
+    kinds, ops = Writer(rng, numbers), Writer(rng, numbers)
+    own, moved = rng.sample(list(IMPORTS), rng.choice([0, 1, 2])), rng.sample(list(IMPORTS), rng.randint(1, 4))
+    kinds.imports(own)
+    for line in FAMILY.splitlines() + [f"var _ = {IMPORTS[spec]}" for spec in own]:
+        kinds.text += "\n"
+        kinds.line(0, line, "file")
+    ops.imports(moved)
+    ops.line(0, "func op# ( e event# ) {", "file")
+    ops.switch([IMPORTS[spec] for spec in moved])
+    for spec in rng.sample(moved, rng.choice([0, 1])):
+        ops.line(1, f"_ = {IMPORTS[spec]}", "file")
+    ops.closing(0, "}", "file")
+    return kinds, ops
+
+
+def check(seed):
+    folder, rng, numbers = Path(f"comments{seed}"), random.Random(seed), itertools.count()
+    files, writers = {"go.mod": "module drawn\n\ngo 1.22\n", "main.go": "package main\n\nfunc main() {}\n"}, {}
+    for index in range(WORLDS):
+        writers[f"kinds{index}.go"], writers[f"ops{index}.go"] = draw_world(rng, numbers)
+        for name in [f"kinds{index}.go", f"ops{index}.go"]:
+            files[name] = writers[name].text.replace("far#", f"far{index % 20}").replace("#", str(index))
+        files[f"far{index % 20}/far.go"] = f"package far{index % 20}\n\nconst Size = 1\n"
+    write(folder, files)
+
+    run(folder, "go", "build", "-o", os.devnull)
+    before = run(folder, "go", "generate")
+    rows = transpose(folder, "--write")
+    assert len(rows) == WORLDS and not any(row.stays for row in rows.values()), f"{folder} kept a switch"
+    run(folder, "go", "build", "-o", os.devnull)
+    found = {name: Counter(re.findall(r"note\d+", (folder / name).read_text())) for name in writers}
+    anywhere = set().union(*found.values())
+    for name, writer in writers.items():
+        for comment, where in writer.kept.items():
+            is_kept = {"file": found[name][comment] == 1, "package": comment in anywhere, None: True}[where]
+            assert is_kept, f"{folder} lost {comment} from {name}, which was\n{files[name]}"
+    expect_same(folder, before, run(folder, "go", "generate"))
+
 
 def rewritten(folder, code, expected):
     write(folder, {"go.mod": "module air\n\ngo 1.22\n", "ev.go": EVENTS, "main.go": code})
@@ -91,4 +231,6 @@ def check_examples():
         assert code.count(comment) == 1, code
 
 
+for seed in seeds(1):
+    check(seed)
 check_examples()
