@@ -21,6 +21,7 @@
 11. A chosen name is used exactly as given, or its switch stays.
 12. Without `--name`, a method is named after its function, with the receiver's name or a number added
     if that's taken, and is unexported.
+13. No comment is lost, apart from those of a case that can never run.
 
 ## Other rules
 - Embedding counts as a way in, so a library that exports its family keeps its switches, unless the
@@ -65,9 +66,13 @@
 - The package's own tests are type-checked too, and their types get methods, but their switches are
   left alone and aren't listed. External tests and importers are only checked with `--whole-module`.
 - A shared case or a default is copied into the method of each type that takes it.
-- Comments are kept, apart from those of a case that can never run.
+- A dropped case's comments are those directly above it, inside it, or indented below it. Others around
+  it go above the call. An import's comments stay where it was.
+- A move is given up if go/format would make a `//go:generate` line start or stop running, or put a
+  directive where the compiler refuses it.
 - A method gets a pointer to a variable if a copy would behave differently, or have over 256 bytes.
-- An import that loses its last use becomes a blank one, unless it's known to have no effect.
+- An import that loses its last use becomes a blank one, unless it's known to have no effect. A group that
+  would be emptied has blank ones too, if there's an indented `//go:generate` in it.
 - A package that doesn't type-check to begin with, or that uses cgo, is refused.
 - Imports are compiled by `go list`, with downloads and edits to go.mod turned off.
 - The grid is for the build with no tags, whatever GOFLAGS says.

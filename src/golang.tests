@@ -190,6 +190,25 @@ test "a comment is kept wherever it stands in a switch" {
     .contains("note")
 }
 
+test "a case that can never run takes its own comments with it, and no others" {
+  code = `
+    func f(d disruption) {
+      switch d.(type) { // brace
+      // apart
+
+      // dropped above
+      case interface{ retired() }: // dropped beside
+        println()
+        // dropped below
+      // last
+      }
+    }
+    `
+  after = rewritten(code)
+  expect after.contains("  // brace\n  // apart\n  // last\n  if d != nil \{")
+  expect not after.contains("dropped")
+}
+
 fn with_table(type_name: Str, use: Str) -> Text {
   rewritten(
     "func f(d disruption) \{ var t {type_name}; switch d.(type) \{ case delay: println({use}) } }"

@@ -126,7 +126,8 @@ class Writer:
         self.above(indent, where)
         self.text += "\t" * indent
         for word in words.split():
-            self.maybe("/* {} */ ", where)
+            if not re.search(r"//go:.*\n\Z", self.text[-50:]):  # See check_formatting.
+                self.maybe("/* {} */ ", where)
             self.text += word + " "
             if word in OPENERS:
                 self.maybe("// {}\n" + "\t" * (indent + 1), where)
@@ -144,10 +145,10 @@ class Writer:
                 self.line(0, f"import {group[0]}", "file")
                 continue
             self.line(0, "import (", "file")
+            self.maybe("\t//go:generate echo {}\n", "file")  # This one doesn't run.
             for spec in group:
                 self.apart(1, "file")
                 self.line(1, spec, "file")
-            self.maybe("\t//go:generate echo {}\n", "file")  # This one doesn't run.
             self.closing(0, ")", "file")
 
     def closing(self, indent, bracket, where):
@@ -231,6 +232,23 @@ def check_examples():
         assert code.count(comment) == 1, code
 
 
+def check_formatting():
+    """go/format would indent, outdent or join each of these directives, so no move can be made."""
+    directive = "//go:generate echo more\n"
+    for index, (before, after) in enumerate([
+        ('\t"fmt"\n', f'{directive}\t"fmt"\n'),
+        ("\tcase Delay:\n", f"\tcase Delay:\n{directive}"),
+        ("\tcase Delay:\n", f"\t{directive}\tcase Delay:\n"),
+        (" // keep stderr\n", f" /* keep stderr */\n\t{directive}"),
+        ("func main()", f"var _ = fmt. // c\n\tSprint\n\n{directive}/* c */ var _ = 0\n\nfunc main()"),
+    ]):
+        folder = Path(f"formatting{index}")
+        write(folder, {"go.mod": "module air\n\ngo 1.22\n", "ev.go": EVENTS, "main.go": NOTES.replace(before, after)})
+        stays = transpose(folder, "--write")["show"].stays
+        assert stays and stays.startswith("formatting would change the meaning of a directive in "), f"{after}: {stays}"
+
+
 for seed in seeds(1):
     check(seed)
 check_examples()
+check_formatting()

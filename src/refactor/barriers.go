@@ -219,11 +219,9 @@ func (s *source) isConstrained() bool {
 
 func (s *source) constraints() []string {
 	var found []string
-	for _, group := range s.commentsBetween(s.syntax.FileStart, s.syntax.Package) {
-		for _, comment := range group.List {
-			if constraint.IsGoBuild(comment.Text) || constraint.IsPlusBuild(comment.Text) {
-				found = append(found, comment.Text)
-			}
+	for _, comment := range s.commentsBetween(s.syntax.FileStart, s.syntax.Package) {
+		if constraint.IsGoBuild(comment.Text) || constraint.IsPlusBuild(comment.Text) {
+			found = append(found, comment.Text)
 		}
 	}
 	return found

@@ -22,8 +22,8 @@ func (m *mover) operandVariable() *types.Var {
 func (m *mover) replaceSwitch(e *editor) {
 	var setup []string
 	var kept []ast.Node
-	if len(m.bodies) > 0 {
-		kept = append(kept, m.stmt.Body)
+	for index := range m.bodies {
+		kept = append(kept, m.clauseSpan(index))
 	}
 	if m.stmt.Init != nil {
 		setup = append(setup, m.file.text(m.stmt.Init.Pos(), m.stmt.Init.End()))

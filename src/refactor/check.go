@@ -5,6 +5,7 @@ import (
 	"fmt"
 	"go/types"
 	"slices"
+	"strings"
 )
 
 var errInitOrder = errors.New("the package's variables would be initialized in another order")
@@ -28,6 +29,11 @@ func (p *Package) Check(files []File) error {
 	}
 	if !slices.Equal(ranks(after.info.InitOrder), ranks(p.info.InitOrder)) {
 		return errInitOrder
+	}
+	for i, file := range p.files {
+		if !slices.Equal(after.files[i].directives(), file.directives()) {
+			return fmt.Errorf("formatting would change the meaning of a directive in %s", file.Name)
+		}
 	}
 	for _, before := range p.otherBuilds {
 		other := after.checkBuild(after.namesakes(before.files), &types.Info{})
@@ -56,6 +62,20 @@ func (p *Package) makesCircular(family *Family) bool {
 	iface, added := p.newMethods(family)
 	grown := Family{versions: []*types.Interface{iface}}
 	return slices.ContainsFunc(added, func(method *types.Func) bool { return grown.isSpelledOutIn(method.Type()) })
+}
+
+// directives lists those that act by where they stand on their line, which go/format may change: a
+// //go:generate only runs at the margin, and the compiler refuses any that doesn't begin its line.
+func (s *source) directives() []string {
+	var found []string
+	for _, comment := range s.commentsBetween(s.syntax.FileStart, s.syntax.FileEnd) {
+		at := s.offset(comment.Pos())
+		runs := strings.HasPrefix(comment.Text, "//go:generate") && (at == 0 || s.Source[at-1] == '\n')
+		if runs || strings.HasPrefix(comment.Text, "//go:") && !s.beginsLine(comment.Pos()) {
+			found = append(found, strings.TrimSpace(comment.Text))
+		}
+	}
+	return found
 }
 
 // namesakes returns this version of each of the files.

@@ -36,6 +36,17 @@ func (s *source) isOneLine(start, end token.Pos) bool {
 	return !strings.Contains(s.text(start, end), "\n")
 }
 
+func (s *source) beginsLine(pos token.Pos) bool {
+	before := strings.TrimRight(s.Source[:s.offset(pos)], " \t")
+	return strings.TrimPrefix(before, "\ufeff") == "" || strings.HasSuffix(before, "\n")
+}
+
+// A span is a stretch of a file that needn't be one node.
+type span struct{ start, end token.Pos }
+
+func (s span) Pos() token.Pos { return s.start }
+func (s span) End() token.Pos { return s.end }
+
 // An editor collects the changes to one file.
 type editor struct {
 	*Package

@@ -146,18 +146,36 @@ func (e *editor) mendImports(formatted []byte) ([]byte, error) {
 		})
 	}
 
+	// The comments on an import stay where they are, since one may be a directive.
+	removal := func(node ast.Node) edit {
+		end := lineEnd(node.End())
+		comments := file.looseComments(node.Pos(), end)
+		if comments != "" || !file.beginsLine(node.Pos()) {
+			comments += "\n"
+		}
+		return edit{node.Pos(), end, comments}
+	}
+
 	var edits []edit
 	var kept []*ast.ImportSpec
 	isAlone := map[*ast.ImportSpec]bool{}
 	for _, decl := range syntax.Decls {
 		decl := decl.(*ast.GenDecl)
 		if len(decl.Specs) > 0 && !slices.ContainsFunc(decl.Specs, func(spec ast.Spec) bool { return !isUnused(spec) }) {
-			edits = append(edits, edit{startOf(decl, decl.Doc), lineEnd(decl.End()), ""})
+			if strings.Contains(file.looseComments(decl.Pos(), decl.End()), "//go:generate") {
+				// Without a group to indent it, that would begin to run.
+				for _, spec := range decl.Specs {
+					path := spec.(*ast.ImportSpec).Path
+					edits = append(edits, edit{spec.Pos(), path.Pos(), lines(file.looseComments(spec.Pos(), path.Pos()), "_ ")})
+				}
+			} else {
+				edits = append(edits, removal(decl))
+			}
 			continue
 		}
 		for _, spec := range decl.Specs {
 			if spec := spec.(*ast.ImportSpec); isUnused(spec) {
-				edits = append(edits, edit{startOf(spec, spec.Doc), lineEnd(spec.End()), ""})
+				edits = append(edits, removal(spec))
 			} else {
 				kept = append(kept, spec)
 				isAlone[spec] = !decl.Lparen.IsValid()

@@ -100,23 +100,27 @@ func (p *Package) receiverOf(decl ast.Decl) *types.TypeName {
 	return nil
 }
 
-func (s *source) commentsBetween(start, end token.Pos) []*ast.CommentGroup {
+func (s *source) commentsBetween(start, end token.Pos) []*ast.Comment {
 	index := func(pos token.Pos) int {
 		i, _ := slices.BinarySearchFunc(s.syntax.Comments, pos, func(group *ast.CommentGroup, pos token.Pos) int {
 			return int(group.Pos() - pos)
 		})
 		return i
 	}
-	return s.syntax.Comments[index(start):index(end)]
+	var comments []*ast.Comment
+	for _, group := range s.syntax.Comments[index(start):index(end)] {
+		comments = append(comments, group.List...)
+	}
+	return comments
 }
 
 // looseComments returns the comments in a stretch that's being replaced, apart from those inside the
-// parts of it that are kept.
-func (s *source) looseComments(start, end token.Pos, kept ...ast.Node) string {
+// parts of it that are dealt with as a whole.
+func (s *source) looseComments(start, end token.Pos, parts ...ast.Node) string {
 	var found []string
-	for _, group := range s.commentsBetween(start, end) {
-		if !slices.ContainsFunc(kept, func(part ast.Node) bool { return contains(part, group.Pos()) }) {
-			found = append(found, s.text(group.Pos(), group.End()))
+	for _, comment := range s.commentsBetween(start, end) {
+		if !slices.ContainsFunc(parts, func(part ast.Node) bool { return contains(part, comment.Pos()) }) {
+			found = append(found, s.text(comment.Pos(), comment.End()))
 		}
 	}
 	return lines(found...)
@@ -231,16 +235,42 @@ func (m *mover) comments(index int) (string, token.Pos) {
 	if index > 0 {
 		after = m.bodies[index-1].End()
 	}
-	column := func(pos token.Pos) int { return m.fset.PositionFor(pos, false).Column }
-	for _, group := range m.file.commentsBetween(after, clause.Pos()) {
-		for _, comment := range group.List {
-			isAbove := !m.file.isOneLine(after, comment.Pos()) && column(comment.Pos()) <= column(clause.Pos())
-			if index == 0 || isAbove {
-				return strings.TrimSpace(m.file.text(comment.Pos(), clause.Pos())), comment.Pos()
-			}
+	for _, comment := range m.file.commentsBetween(after, clause.Pos()) {
+		isAbove := !m.file.isOneLine(after, comment.Pos()) && m.column(comment) <= m.column(clause)
+		if index == 0 || isAbove {
+			return strings.TrimSpace(m.file.text(comment.Pos(), clause.Pos())), comment.Pos()
 		}
 	}
 	return "", clause.Pos()
+}
+
+func (m *mover) column(node ast.Node) int { return m.fset.PositionFor(node.Pos(), false).Column }
+
+// clauseSpan returns the stretch whose comments go wherever a clause does. One that can never run
+// takes only those that are plainly its own: directly above it, inside it, or indented below it.
+func (m *mover) clauseSpan(index int) span {
+	clause := m.bodies[index]
+	_, start := m.comments(index)
+	_, end := m.comments(index + 1)
+	if clause == m.nilTaken || slices.Contains(m.taken, clause) {
+		return span{start, end}
+	}
+	own := span{clause.Pos(), clause.End()}
+	for _, comment := range slices.Backward(m.file.commentsBetween(m.stmt.Body.Lbrace, own.start)) {
+		isAdjacent := comment.Pos() >= start && strings.Count(m.file.text(comment.End(), own.start), "\n") == 1
+		if !isAdjacent || !m.file.beginsLine(comment.Pos()) || m.column(comment) != m.column(clause) {
+			break
+		}
+		own.start = comment.Pos()
+	}
+	for _, comment := range m.file.commentsBetween(own.end, end) {
+		isBelow := m.file.isOneLine(own.end, comment.Pos()) || m.column(comment) > m.column(clause)
+		if !isBelow || m.file.isOneLine(comment.End(), end) {
+			break
+		}
+		own.end = comment.End()
+	}
+	return own
 }
 
 // clauseText returns the comments that head a clause, and its statements with the edits made.
