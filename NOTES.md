@@ -1,10 +1,7 @@
 # Notes
 
 ## Open questions
-- **Should a chosen name be allowed to change what the program does?** With `--name describe=String`,
-  `fmt` would begin to call the new method, which may be just what the user wants. Rule 6 comes first,
-  so the switch stays. We can't tell what a template or `reflect` will ask for, so those keep any exported
-  name from a family whose values get into another interface. An option could waive this.
+None.
 
 ## Rules that must always hold
 1. Each type keeps exactly the case that would have matched it first.
@@ -12,16 +9,20 @@
 3. A switch stays put if a type that isn't in the grid could reach it, whatever name is chosen.
 4. Nothing is written unless the new package passes type checking.
 5. Nothing is written without `--write`, or before the grid has been shown.
-6. The program that is rewritten does what it did before.
+6. The program that is rewritten still compiles, and does what it did before, with any tags. That doesn't
+   cover allocations, or a caller's line in a log.
 7. Nobody's edit is overwritten, and a rewrite that is cut short can be finished.
 8. After `--whole-module --write`, every program and test in the module still builds, and does what it
    did before.
 9. With `--whole-module`, a switch stays if any importer can bring it a type that isn't in its grid.
 10. No file outside FOLDER is ever changed.
-11. A chosen name is used exactly as given, or its switch stays.
+11. A chosen name is used exactly as given, or its switch stays. It never changes what the program does,
+    and no option waives that.
 12. Without `--name`, a method is named after its function, with the receiver's name or a number added
     if that's taken, and is unexported.
 13. No comment is lost, apart from those of a case that can never run.
+
+README.md's limits give the known cases that break these.
 
 ## Other rules
 - Embedding counts as a way in, so a library that exports its family keeps its switches, unless the

@@ -74,7 +74,7 @@ A name is used exactly as you give it, or its switch stays. It's taken if one of
 a field or a method of that name, as Delay has `By`, but an unrelated type may have it. A switch also
 stays if the name could change what the program does, as `String` would if `fmt` prints the values.
 That covers type assertions, here or in anything that's imported, templates, `reflect`, and a type that
-embeds one of the family's and gets the same name from another.
+embeds one of the family's and gets the same name from another. No option waives it.
 
 A METHOD that Go doesn't allow is a wrong option, and so is a FUNCTION or a METHOD that's given twice.
 A FUNCTION with no type switch is a failure.
@@ -111,17 +111,20 @@ that itself imports this package, and they pass its types to each other, the imp
 
 The proofs cover the plan, the grid and how files are saved. A *move* is the plan for one switch: a
 method's name, and the clause that each type gets. **That the rewritten program does what it did before
-is only tested,** and REVIEWS.md has cases where it doesn't.
+is only tested,** and the limits below give the known cases where it doesn't.
 
 Go code finds the facts, and writes the methods from the moves. The proofs take its facts as given: a
 family's types, what each case matches, how other types could get in, what ties a clause to its function,
-which switches are inside which, what differs in other builds, the names in use, and each package's imports.
+which types it declares, which switches are generic or inside others, what differs in other builds, the
+names in use, and each package's imports.
 
 - **Cases.** A move gives each type the first case that matches it, or else the default, or else
   nothing. nil gets only `case nil` or the default.
 - **What stays.** No switch moves if Go found a way in for another type, apart from embedding when
   you pass `--trust-importers`. Nor does a switch move if `--only` leaves it out, if it's inside another
   that moves, or if Go found an obstacle, such as `defer`, in it or in a clause that some type takes.
+- **A clause's own types.** If Go found that a clause declares a type, no move copies that clause, shares
+  it with nil, or takes it out of generic code. That's an obstacle, and only in those cases.
 - **What moves.** Each switch in a grid either moves, once, or stays. It stays only for a way in, an
   obstacle or `--only`, because its chosen name is taken, because it's inside a switch that's free to
   move, or because its move was given up. That a move is given up only if Go's checks refuse it is just
@@ -160,21 +163,55 @@ that a program prints the same after its rewrite.
   imports, or an importer or its tests, and checks that the switch stays. It combines steps from a list, so it can't
   find a way in that's made of others.
 - test/builds.py draws declarations that differ with the tags and the tests, and runs every build.
+- test/counters.py draws variables whose types are declared differently in two builds.
+- test/local_types.py declares a type in each kind of clause and function.
+- test/unnamed.py tries a list of ways for an outside type to come in an unnamed interface, with `--name` too.
+- test/signatures.py puts types that lead back to the family in the methods' signatures.
 - test/names.py draws imports and variables that compete for a few names.
 - test/reflection.py tries a list of ways for `reflect` and `gob` to bring a type to a switch.
 - test/chosen_names.py tries a list of ways for other code to notice a method's name.
 - test/module.sh tries a module whose packages and tests import each other in awkward ways.
 
-Also only tested are that comments are kept, that `go list` writes nothing in the module, and recovery
-from a kill, a full disk or a power cut, including reading the old text back from the journal. Each run
-checks that the package's variables are initialized in the same order, that no file has changed since
-it was read, and that Go gave each switch in a grid an id of its own.
+Also only tested are that comments are kept, which test/comments.py draws all over a file, that `go list`
+writes nothing in the module, and recovery from a kill, a full disk or a power cut, including reading the
+old text back from the journal. Each run checks that the package's variables are initialized in the same
+order, that no new method makes an unnamed interface part of itself, that each file's `//go:generate`
+comments still run, that no file has changed since it was read, and that Go gave each switch in a grid an
+id of its own.
 
-It can't see what `unsafe` puts in an interface, or the reflection of a package that it hasn't read,
-apart from `gob` and a pointer that's handed over as to `errors.As`. Other builds are checked against
-this platform's imports, so it can miss a difference that comes from an import. An importer's files for
-other builds aren't type-checked: a family stays if their words could have to do with it. An exported
-name adds to the package's API, and without `--whole-module` it can't see an importer that embeds your
-types, or looks for that name other than through the likes of `fmt` and `json`. Stack traces and
-`runtime.Caller` will show the new methods, and an order of evaluation that Go leaves open may change.
-An editor's save in the instant between the last look at a file and its replacement could be lost.
+## Limits
+
+In these cases a switch can move without a warning, though the program then breaks or acts differently.
+
+**Other builds** are checked with this platform's imports and word size. So it misses:
+- a type that an import declares differently for another platform or tag, which can lose a clause's change
+  to a variable, or break that build
+- an array whose length depends on the word size, which can break a 32-bit build
+- a pointer that `reflect.New` makes in one of the package's files for another build
+- without `--whole-module`, an outside type that such a file passes in through a generic function.
+
+An importer's files for other builds aren't type-checked: a family stays if their words could have to do with it.
+
+**`--whole-module`** misses:
+- an importer that reaches the folder through a link, even if FOLDER is that link, or by an old module
+  name that go.mod replaces
+- the modules and folders that it skips, which include any folder named `vendor`, such as cmd/vendor
+- another program that shares one of the folder's files through a link.
+
+**A chosen name** can be found unseen by:
+- an import's assertion to an interface that also has an unexported method
+- a package that only another build imports, or a template in a package that doesn't import this one
+- without `--whole-module`, an importer that embeds your types, or looks for an exported name other than
+  through the likes of `fmt` and `json`.
+
+**`unsafe`, and reflection in a package that it hasn't read,** can fill an interface unseen, as a template's
+`FuncMap` or `json.Unmarshal` may. It only allows for `gob`, and a pointer that's handed over as to `errors.As`.
+
+**Any move** may add an allocation, or change an order of evaluation that Go leaves open. Stack traces,
+`runtime.Caller` and a caller's line in a log show the new methods, and so does `reflect` or `%T` for an
+interface type itself. An editor's save in the instant between the last look at a file and its replacement
+could be lost.
+
+There are also three smaller faults. In `var a, b = func…, func…`, both functions count as `a` for `--only`
+and `--name`. A FOLDER that ends in `/.` is refused. And a large module can take minutes if every move
+breaks an importer, as when that passes an interface of its own to an open family.

@@ -54,6 +54,7 @@ pub port Go {
 
   // Fails unless this new version of the package passes type checking and initializes its
   // variables in the same order, in each of its builds, and any importers pass against it.
-  // It also fails if a new method's name could change what the program does.
+  // It also fails if the compiler would refuse a new method, if formatting has changed what a
+  // directive does, or if a new method's name could change what the program does.
   Package.check(self, files: [File]) readonly fails Invalid
 }

@@ -15,7 +15,8 @@ var errInitOrder = errors.New("the package's variables would be initialized in a
 //
 // It also checks the order in which the package's variables are initialized. Go works that out from
 // the functions that each one's value calls, and doesn't look behind an interface's method. So a
-// move can make a variable be read before it's set. Last, it checks the new methods' names.
+// move can make a variable be read before it's set. The other checks are of what go/types can't see
+// either: circular interfaces, directives, and the new methods' names.
 func (p *Package) Check(files []File) error {
 	after, err := load(files, p.config)
 	if err == nil && p.module != nil {
