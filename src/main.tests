@@ -1098,3 +1098,333 @@ test "a switch stays if its method would take an unnamed interface that embeds t
       `
   })
 }
+
+test "--diff shows where the comments of an import, a heading and a dropped case go"
+    with scenarios {
+  code = `
+    package main
+
+    import (
+      // Only size needs this.
+      "unsafe" // for Sizeof
+    )
+
+    func size(e Event) uintptr {
+      switch v := e.(type) { // in bytes
+      // Nothing has this method.
+      case interface{ retired() }:
+        return 1
+      // The usual kind.
+      case Delay:
+        return unsafe.Sizeof(v) // one word
+      default:
+        return 0
+      }
+    }
+
+    func main() { println(size(Delay{})) }
+    `
+  with_events(code.replace("  ", "\t") + "\n", [("ops/ev.go", "{events}\n")], () => {
+    expect printed("ops --diff").replace("\t", "  ").replace("\n \n", "\n\n") == `
+      Event (ev.go:3): 2 types, 1 switch
+
+                          Delay   Cancel   nil
+        size (main.go:9)  case 2  default  default
+
+        size (main.go:9) moves to the method size; case 1 can never run, and is dropped
+
+      --- ev.go
+      +++ ev.go
+      @@ -1,8 +1,23 @@
+       package main
+
+      -type Event interface{ isEvent() }
+      +import "unsafe"
+      +
+      +type Event interface {
+      +  isEvent()
+      +  size() uintptr
+      +}
+       type Delay struct{ Minutes int }
+      +
+      +// The usual kind.
+      +func (v Delay) size() uintptr {
+      +  return unsafe.Sizeof(v) // one word
+      +}
+      +
+       type Cancel struct{}
+
+      +func (Cancel) size() uintptr {
+      +  return 0
+      +}
+      +
+       func (Delay) isEvent()  {}
+       func (Cancel) isEvent() {}
+
+      --- main.go
+      +++ main.go
+      @@ -1,21 +1,14 @@
+       package main
+
+      -import (
+      -  // Only size needs this.
+      -  "unsafe" // for Sizeof
+      -)
+      +// Only size needs this.
+      +// for Sizeof
+
+       func size(e Event) uintptr {
+      -  switch v := e.(type) { // in bytes
+      -  // Nothing has this method.
+      -  case interface{ retired() }:
+      -    return 1
+      -  // The usual kind.
+      -  case Delay:
+      -    return unsafe.Sizeof(v) // one word
+      -  default:
+      +  // in bytes
+      +  if e == nil {
+           return 0
+         }
+      +  return e.size()
+       }
+
+       func main() { println(size(Delay{})) }
+
+      Nothing was written. --write would rewrite ev.go, main.go.
+      `
+  })
+}
+
+test "each switch that stays is given its own reason" with scenarios {
+  code = `
+    package main
+
+    func audit(e Event) {
+      switch e.(type) {
+      case Cancel:
+        defer println("done")
+      }
+    }
+
+    func fee(e Event) int {
+      const flat = 250
+      switch e.(type) {
+      case Cancel:
+        return flat
+      }
+      return 0
+    }
+
+    func pair(a, b Event) {
+      switch a.(type) {
+      case Delay:
+        switch b.(type) {
+        case Cancel:
+          println("both")
+        }
+      }
+    }
+
+    func note(x any) {
+      switch x.(type) {
+      case Delay:
+      }
+    }
+
+    func main() {}
+    `
+  with_events(code, [], () => {
+    expect printed("ops") == `
+      Event (ev.go:3): 2 types, 4 switches
+
+                           Delay   Cancel  nil
+        audit (main.go:4)  -       case 1  -
+        fee (main.go:12)   -       case 1  -
+        pair (main.go:20)  case 1  -       -
+        pair (main.go:22)  -       case 1  -
+
+        audit (main.go:4) stays: defer would act on the method, and not on the function (main.go:6)
+        fee (main.go:12) stays: flat can only be named inside the function (main.go:14)
+        pair (main.go:20) moves to the method pair
+        pair (main.go:22) stays: it's inside a switch that moves, so run this again afterward
+
+      Other switches
+
+        note (main.go:30) stays: any isn't a plain interface of this package, so outside types could reach the switch (main.go:30)
+
+      Nothing was written. --write would rewrite ev.go, main.go.
+      `
+  })
+}
+
+test "--only may be repeated, and a move that it names can still be given up" with scenarios {
+  code = `
+    package main
+
+    var first = cost(Delay{})
+    var rate = len(make([]int, 7))
+
+    func cost(e Event) int {
+      switch e.(type) {
+      case Delay:
+        return rate
+      }
+      return 0
+    }
+
+    func log(e Event) {
+      switch e.(type) {
+      case Cancel:
+        println("cancelled")
+      }
+    }
+
+    func skip(e Event) {
+      switch e.(type) {
+      case nil:
+        println("none")
+      }
+    }
+
+    func main() { println(first) }
+    `
+  with_events(code, [], () => {
+    expect printed("ops --only cost --only log --write") == `
+      Event (ev.go:3): 2 types, 3 switches
+
+                           Delay   Cancel  nil
+        cost (main.go:7)   case 1  -       -
+        log (main.go:15)   -       case 1  -
+        skip (main.go:22)  -       -       case 1
+
+        cost (main.go:7) stays: the package's variables would be initialized in another order
+        log (main.go:15) moves to the method log
+        skip (main.go:22) stays: --only doesn't name it
+
+      Rewrote ev.go, main.go.
+      `
+  })
+}
+
+const ranking = `
+  package main
+
+  func rank(e Event) int {
+    switch e.(type) {
+    case Delay:
+      return 1
+    }
+    return 0
+  }
+
+  func main() { println(rank(Delay{})) }
+  `
+
+test "a type that only another platform has keeps its family's switches" with scenarios {
+  storm = ("ops/storm_plan9.go", "package main\n\ntype Storm struct\{ Delay }\n")
+  with_events(ranking, [storm], () => {
+    expect printed(each("ops --write", "ops --whole-module --write")) == `
+      Event (ev.go:3): 2 types, 1 switch
+
+                          Delay   Cancel  nil
+        rank (main.go:4)  case 1  -       -
+
+        rank (main.go:4) stays: storm_plan9.go isn't built on this platform, so it could add a type to the family unseen (ev.go:3)
+      `
+  })
+}
+
+test "a chosen name stays if this build or another could notice it" with scenarios {
+  code = `
+    package main
+
+    var last any = Delay{}
+
+    func show(e Event) {
+      switch e.(type) {
+      case Delay:
+        println("late")
+      }
+    }
+
+    func draw(e Event) {
+      switch e.(type) {
+      case Cancel:
+        println("cancelled")
+      }
+    }
+
+    func post(e Event) {
+      switch e.(type) {
+      default:
+        println("posted")
+      }
+    }
+
+    func main() {
+      _, ok := last.(interface{ Show() })
+      println(ok)
+    }
+    `
+  paint = "package main\n\nvar _, canDraw = last.(interface\{ Draw() })\n"
+  with_events(code, [("ops/paint_plan9.go", paint)], () => {
+    expect printed("ops --name show=Show --name draw=Draw --name post=Post") == `
+      Event (ev.go:3): 2 types, 3 switches
+
+                           Delay    Cancel   nil
+        show (main.go:6)   case 1   -        -
+        draw (main.go:13)  -        case 1   -
+        post (main.go:20)  default  default  default
+
+        show (main.go:6) stays: the name Show could change what matches interface{Show()} (main.go:27)
+        draw (main.go:13) stays: the name Draw could make paint_plan9.go treat these types differently
+        post (main.go:20) moves to the method Post
+
+      Nothing was written. --write would rewrite ev.go, main.go.
+      `
+  })
+}
+
+fn ranking_files() -> List<Text?> {
+  ["ev.go", "main.go", "new.go", ".transpose-journal"].map(name => read_file("ops/{name}"))
+}
+
+test "a rewrite that was cut short is mentioned before a refusal, and finished after the mending"
+    with scenarios {
+  with_events(ranking, [], () => {
+    expect run_command("ops --write").exit_code == 0
+    journal = [("ev.go", events), ("main.go", ranking)].map(((name, before)) => edits.Edit {
+      name,
+      before,
+      after: read_file("ops/{name}") else panic("it was just written"),
+    })
+
+    write_file("ops/.transpose-journal", json.encode(journal))
+    write_file("ops/main.go", ranking)
+    write_file("ops/new.go", "package main\n\nvar n = m\n")
+    before = ranking_files()
+    expect run_command("ops --write") == CommandResult {
+      exit_code: 1,
+      stdout: "An earlier rewrite was cut short, so this starts from the text that it found.\n\n",
+      stderr: "transpose: new.go:3:9: undefined: m\n",
+    }
+
+    expect ranking_files() == before
+
+    write_file("ops/new.go", "package main\n")
+    expect printed("ops --write") == `
+      An earlier rewrite was cut short, so this starts from the text that it found.
+
+      Event (ev.go:3): 2 types, 1 switch
+
+                          Delay   Cancel  nil
+        rank (main.go:4)  case 1  -       -
+
+        rank (main.go:4) moves to the method rank
+
+      Rewrote main.go.
+      `
+    expect read_file("ops/.transpose-journal") is none
+  })
+}
