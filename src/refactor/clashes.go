@@ -105,14 +105,14 @@ func (g *growth) findGainers() []gainer {
 }
 
 func (g *growth) getsLoose() bool {
-	var released []*types.Var
+	var released []types.Type
 	for _, step := range slices.Concat(g.traffic.conversions, g.traffic.assertions) {
 		if step.to == nil || !g.family.isEmbeddedIn(step.to) {
-			released = append(released, types.NewParam(0, nil, "", step.from))
+			released = append(released, step.from)
 		}
 	}
 	return slices.ContainsFunc(g.exposed, g.isGiven) ||
-		slices.ContainsFunc(slices.Collect(reachableTypes(types.NewTuple(released...))), g.isGiven)
+		slices.ContainsFunc(slices.Collect(reachableTypes(released...)), g.isGiven)
 }
 
 // hiding finds a type that gets something of the method's name from another that it embeds.

@@ -141,13 +141,13 @@ func (p *Package) uncheckedFiles() []unseenFile {
 			continue // It's a program of its own.
 		}
 		names := identifiersIn(file.Source)
-		var used []*types.Var
+		var used []types.Type
 		for _, name := range names {
 			for _, object := range p.meanings[name] {
-				used = append(used, meaning{object: object}.variables()...)
+				used = append(used, typeAndConstraints(object)...)
 			}
 		}
-		files = append(files, unseenFile{file, names, slices.Collect(reachableTypes(types.NewTuple(used...)))})
+		files = append(files, unseenFile{file, names, slices.Collect(reachableTypes(used...))})
 	}
 	return files
 }

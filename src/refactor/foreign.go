@@ -30,24 +30,23 @@ func (p *Package) findSharedInterfaces() []types.Type {
 	}
 	delete(carried, nil)
 
-	var shared []*types.Var
-	share := func(t types.Type) { shared = append(shared, types.NewParam(0, nil, "", t)) }
+	var shared []types.Type
 	for object := range objects {
 		if object.Pkg() != nil && !p.isSurveyed(object.Pkg()) {
-			share(object.Type())
+			shared = append(shared, object.Type())
 		}
 	}
 	for t := range carried {
 		if declarationOf(t) == nil && !types.IsInterface(t) {
-			share(t)
+			shared = append(shared, t)
 		}
 		for _, selector := range selectorsOf(t) {
 			if _, isMethod := selector.(*types.Func); isMethod && selector.Exported() {
-				share(selector.Type())
+				shared = append(shared, selector.Type())
 			}
 		}
 	}
-	return slices.DeleteFunc(slices.Collect(reachableTypes(types.NewTuple(shared...))), func(t types.Type) bool {
+	return slices.DeleteFunc(slices.Collect(reachableTypes(shared...)), func(t types.Type) bool {
 		_, isInterface := t.(*types.Interface)
 		return !isInterface
 	})

@@ -40,16 +40,16 @@ func (m *program) findUnseen() []unseenFile {
 				continue
 			}
 			names, isOurs := identifiersIn(file.Source), slices.Contains(m.own.unbuilt, file)
-			var used []*types.Var
+			var used []types.Type
 			for _, name := range names {
 				for _, found := range meanings[name] {
 					isBeside := found.folder == f && found.object.Pkg().Name() == file.syntax.Name.Name
 					if (isBeside || found.isVisibleTo(file)) && (!isOurs || isOwn(found.object.Pkg())) {
-						used = append(used, found.variables()...)
+						used = append(used, typeAndConstraints(found.object)...)
 					}
 				}
 			}
-			unseen = append(unseen, unseenFile{file, names, slices.Collect(reachableTypes(types.NewTuple(used...)))})
+			unseen = append(unseen, unseenFile{file, names, slices.Collect(reachableTypes(used...))})
 		}
 	}
 	return unseen
@@ -70,15 +70,15 @@ func (m meaning) isVisibleTo(file *source) bool {
 	return m.object.Exported() && (m.object.Parent() == nil || file.imports(m.folder.path))
 }
 
-// variables returns one of the object's type, and one for each of its type parameters' constraints.
-func (m meaning) variables() []*types.Var {
-	variables := []*types.Var{types.NewParam(0, nil, "", m.object.Type())}
-	if generic, ok := m.object.Type().(interface{ TypeParams() *types.TypeParamList }); ok {
+// typeAndConstraints returns the object's type, and the constraint of each of its type parameters.
+func typeAndConstraints(object types.Object) []types.Type {
+	found := []types.Type{object.Type()}
+	if generic, ok := object.Type().(interface{ TypeParams() *types.TypeParamList }); ok {
 		for parameter := range generic.TypeParams().TypeParams() {
-			variables = append(variables, types.NewParam(0, nil, "", parameter.Constraint()))
+			found = append(found, parameter.Constraint())
 		}
 	}
-	return variables
+	return found
 }
 
 // unseenUses finds such a file that has to do with the family, and so might bring it another type.

@@ -3,6 +3,7 @@ package refactor
 import (
 	"go/types"
 	"iter"
+	"slices"
 )
 
 // partsOf yields the types that are written directly inside t. For a field or a method it yields
@@ -47,11 +48,11 @@ func partsOf(t types.Type) iter.Seq2[types.Type, types.Object] {
 	}
 }
 
-// reachableTypes yields t and all the types that it's made of, looking through their names.
-func reachableTypes(t types.Type) iter.Seq[types.Type] {
+// reachableTypes yields these types and all that they're made of, once each, looking through their names.
+func reachableTypes(roots ...types.Type) iter.Seq[types.Type] {
 	return func(yield func(types.Type) bool) {
 		seen := map[types.Type]bool{}
-		for queue := []types.Type{t}; len(queue) > 0; queue = queue[1:] {
+		for queue := slices.Clone(roots); len(queue) > 0; queue = queue[1:] {
 			next := queue[0]
 			if seen[next] {
 				continue
