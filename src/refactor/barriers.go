@@ -12,19 +12,19 @@ import (
 
 // findBarriers lists what keeps all of a family's switches in place.
 func (p *Package) findBarriers(family *Family) []Finding {
-	return slices.Concat(p.strays(family), p.unbuiltUses(family), p.unseenUses(family), p.unfitMembers(family), p.outsiders(family))
+	return slices.Concat(p.strays(family), p.uncheckedUses(family), p.unfitMembers(family), p.outsiders(family))
 }
 
 // seals returns the methods that only this package can declare.
-func (p *Package) seals(family *Family) []*types.Func {
+func (family *Family) seals() []*types.Func {
 	return slices.DeleteFunc(slices.Collect(family.iface.Methods()), func(method *types.Func) bool {
-		return method.Exported() || method.Pkg() != p.types
+		return method.Exported() || method.Pkg() != family.named.Obj().Pkg()
 	})
 }
 
 // marks returns the methods that show that a type may be meant for the family.
-func (p *Package) marks(family *Family) []*types.Func {
-	if seals := p.seals(family); len(seals) > 0 {
+func (family *Family) marks() []*types.Func {
+	if seals := family.seals(); len(seals) > 0 {
 		return seals
 	}
 	return slices.Collect(family.iface.Methods())
@@ -40,7 +40,7 @@ func (p *Package) isVisible(family *Family) bool {
 // outsiders says how another package could make a type that implements the interface, if there's
 // also a way for such a value to come in.
 func (p *Package) outsiders(family *Family) []Finding {
-	isVisible, seals := p.isVisible(family), p.seals(family)
+	isVisible, seals := p.isVisible(family), family.seals()
 	switch {
 	case !isVisible && family.assertion == nil:
 		return nil
@@ -132,41 +132,17 @@ func (p *Package) strays(family *Family) []Finding {
 	return nil
 }
 
-// unbuiltUses finds a file for another platform that has to do with the family. We don't survey
-// such a file, so it might declare another member.
-func (p *Package) unbuiltUses(family *Family) []Finding {
-	methods := p.marks(family)
-	concerns := func(name string) bool {
-		for _, object := range p.meanings[name] {
-			for t := range reachableTypes(object.Type()) {
-				if named, ok := t.(*types.Named); ok && named.Obj().Pkg() == p.types &&
-					(family.includes(t) || family.includes(types.NewPointer(t))) {
-					return true
-				}
-			}
-		}
-		return slices.ContainsFunc(methods, func(method *types.Func) bool { return method.Name() == name })
+// uncheckedUses finds a file for another build that has to do with the family, and so might bring it
+// another type.
+func (p *Package) uncheckedUses(family *Family) []Finding {
+	var found []Finding
+	if i := slices.IndexFunc(p.ownUnchecked(), family.isUsedInPackage); i >= 0 {
+		found = append(found, p.finding("unbuilt", p.ownUnchecked()[i].Name, family.named.Obj().Pos()))
 	}
-	for _, file := range p.unbuilt {
-		if slices.ContainsFunc(identifiersIn(file.Source), concerns) {
-			return []Finding{p.finding("unbuilt", file.Name, family.named.Obj().Pos())}
-		}
+	if i := slices.IndexFunc(p.moduleUnchecked, family.isUsedInModule); i >= 0 {
+		found = append(found, p.finding("unbuilt", p.moduleUnchecked[i].Name, family.named.Obj().Pos()))
 	}
-	return nil
-}
-
-// findMeanings lists what each name could stand for in a file that we don't survey: something at
-// the top level, or any type's method.
-func (p *Package) findMeanings() map[string][]types.Object {
-	meanings := map[string][]types.Object{}
-	for _, object := range p.info.Defs {
-		function, _ := object.(*types.Func)
-		isMethod := function != nil && function.Signature().Recv() != nil
-		if isMethod || object != nil && p.isTopLevel(object) {
-			meanings[object.Name()] = append(meanings[object.Name()], object)
-		}
-	}
-	return meanings
+	return found
 }
 
 func identifiersIn(source string) []string {

@@ -146,7 +146,7 @@ func counterpart(version *types.Package, t types.Type) types.Type {
 // fileChoices lists the other sets of files that a platform and some tags can pick, with the tests
 // and without.
 func (p *Package) fileChoices() (choices [][]*source, isComplete bool) {
-	all := slices.Concat(p.files, p.unbuilt)
+	all := slices.Concat(p.files, p.ownUnbuilt())
 	slices.SortFunc(all, func(a, b *source) int { return int(a.syntax.FileStart - b.syntax.FileStart) })
 	var optional []*source
 	var tags []string

@@ -17,7 +17,7 @@ type growth struct {
 	*Package  // as it was before
 	family    *Family
 	added     []string // the new methods' names, in any family
-	unchecked []unseenFile
+	unchecked []uncheckedFile
 	demands   []outsideDemand
 	gainers   []gainer
 	isLoose   bool // The family's values can get into another interface, or to an importer that we haven't read.
@@ -122,7 +122,7 @@ func (g *growth) hiding(method *types.Func) string {
 		isPromoted := func(selector types.Object) bool {
 			return selector.Id() == method.Id() && (selector != own || len(path) > 1)
 		}
-		if slices.ContainsFunc(t.selectors, isPromoted) || !g.isMember(t.Type) && g.mayBeDeclaredUnseen(method.Id()) {
+		if slices.ContainsFunc(t.selectors, isPromoted) || !g.isMember(t.Type) && g.mayBeDeclaredUnchecked(method.Id()) {
 			return fmt.Sprintf("could hide a field or a method of %s (%s)", g.show(t.Type), g.at(t.pos))
 		}
 	}
@@ -150,7 +150,7 @@ func (g *growth) asserting(method *types.Func) string {
 // admitting finds an interface that leads to an open family, and has the method already. Under any
 // other name Go would refuse that. No member has this one, so a value there isn't a member's.
 func (g *growth) admitting(method *types.Func) string {
-	if len(g.seals(g.family)) > 0 {
+	if len(g.family.seals()) > 0 {
 		return ""
 	}
 	for _, step := range slices.Concat(g.traffic.conversions, g.traffic.assertions) {
@@ -186,10 +186,10 @@ func (g *growth) discovering(method *types.Func) string {
 	return ""
 }
 
-// mayBeDeclaredUnseen reports whether another build could give some type this field or method.
-func (g *growth) mayBeDeclaredUnseen(id string) bool {
+// mayBeDeclaredUnchecked reports whether another build could give some type this field or method.
+func (g *growth) mayBeDeclaredUnchecked(id string) bool {
 	name := strings.TrimPrefix(id, ownPath+".")
-	return slices.ContainsFunc(g.unchecked, func(file unseenFile) bool { return slices.Contains(file.names, name) })
+	return slices.ContainsFunc(g.unchecked, func(file uncheckedFile) bool { return file.hasWord(name) })
 }
 
 func (p *Package) hasTests() bool {
@@ -208,7 +208,7 @@ func (g *growth) comesToMeet(method *types.Func, wanted, held demand) bool {
 		lacks := func(id string) bool {
 			return !slices.ContainsFunc(t.selectors, func(selector types.Object) bool { return selector.Id() == id }) &&
 				!slices.ContainsFunc(g.added, func(name string) bool { return types.Id(g.types, name) == id }) &&
-				!g.mayBeDeclaredUnseen(id)
+				!g.mayBeDeclaredUnchecked(id)
 		}
 		return !slices.ContainsFunc(ids, lacks)
 	})

@@ -130,28 +130,6 @@ func writtenWords(list *ast.FieldList) (found sketch) {
 	return found
 }
 
-// uncheckedFiles lists the files of the package and its importers that we only have the words of.
-func (p *Package) uncheckedFiles() []unseenFile {
-	if p.program != nil {
-		return p.unseen
-	}
-	var files []unseenFile
-	for _, file := range slices.Concat(p.unbuilt, p.externalTests, p.unbuiltApart) {
-		if slices.Contains(p.unbuiltApart, file) && !file.isTest() {
-			continue // It's a program of its own.
-		}
-		names := identifiersIn(file.Source)
-		var used []types.Type
-		for _, name := range names {
-			for _, object := range p.meanings[name] {
-				used = append(used, typeAndConstraints(object)...)
-			}
-		}
-		files = append(files, unseenFile{file, names, slices.Collect(reachableTypes(used...))})
-	}
-	return files
-}
-
 // findImportedDemands reads imports' source, since export data leaves out what's inside their functions.
 func findImportedDemands(files []File) []outsideDemand {
 	var found []outsideDemand
@@ -162,7 +140,7 @@ func findImportedDemands(files []File) []outsideDemand {
 }
 
 // outsideDemands lists the interfaces that code we don't type-check could look for.
-func (p *Package) outsideDemands(unchecked []unseenFile) []outsideDemand {
+func (p *Package) outsideDemands(unchecked []uncheckedFile) []outsideDemand {
 	found := slices.Concat(demandsIn(File{"the standard library", usualDemands}, nil), p.importedDemands)
 	if p.program != nil {
 		for _, u := range p.program.units {

@@ -12,7 +12,7 @@ func (p *Package) isForeign(family *Family, t types.Type) bool {
 		return !p.isSurveyed(name.Pkg())
 	}
 	_, isUnnamed := types.Unalias(t).(*types.Interface)
-	return isUnnamed && len(p.seals(family)) == 0 &&
+	return isUnnamed && len(family.seals()) == 0 &&
 		slices.ContainsFunc(p.sharedInterfaces(), func(shared types.Type) bool { return types.Identical(shared, t) })
 }
 

@@ -42,25 +42,33 @@ type Package struct {
 	program *program
 
 	// takeSurvey fills these in.
-	survey      Survey
-	switches    []*Switch
-	traffic     *traffic
-	embedded    []*types.Var
-	exposed     []types.Type
-	meanings    map[string][]types.Object
-	unseen      []unseenFile
-	otherBuilds []otherBuild
+	survey          Survey
+	switches        []*Switch
+	traffic         *traffic
+	embedded        []*types.Var
+	exposed         []types.Type
+	moduleUnchecked []uncheckedFile
+	otherBuilds     []otherBuild
 
-	sharedInterfaces func() []types.Type // Few packages need these, so they're found on demand.
+	// Few packages need these, so they're found on demand.
+	sharedInterfaces func() []types.Type
+	ownUnchecked     func() []uncheckedFile
 }
 
 // contents are a folder's files, sorted by what builds them.
 type contents struct {
-	files            []*source // what this platform builds, including the tests inside the package
-	unbuilt          []*source // the package's files for other platforms
+	name             string    // of the folder's package
+	files            []*source // what this platform builds of it, including its own tests
 	externalTests    []*source // those that this platform builds
-	unbuiltApart     []*source // the rest, such as external tests for other platforms, and generators
+	unbuilt          []*source // all the rest: first the package's, and then other tests and generators
 	hasExternalTests bool      // on any platform
+}
+
+func (c contents) isInPackage(file *source) bool { return file.syntax.Name.Name == c.name }
+
+// ownUnbuilt returns the package's files for other platforms and tags.
+func (c contents) ownUnbuilt() []*source {
+	return slices.DeleteFunc(slices.Clone(c.unbuilt), func(file *source) bool { return !c.isInPackage(file) })
 }
 
 // released leaves out the tests.
@@ -185,7 +193,6 @@ func parse(files []File) (*Package, error) {
 // sortOut parses a folder's files, and picks out those that belong to its package on this platform.
 func sortOut(fset *token.FileSet, files []File, mayHaveNoCode bool) (c contents, err error) {
 	var built, unbuilt []*source
-	name := ""
 	for _, file := range files {
 		isBuilt, err := builds(build.Default, file)
 		if err != nil {
@@ -203,35 +210,37 @@ func sortOut(fset *token.FileSet, files []File, mayHaveNoCode bool) (c contents,
 			return c, err
 		}
 		built = append(built, parsed)
-		if name == "" && !parsed.isTest() {
-			name = syntax.Name.Name
+		if c.name == "" && !parsed.isTest() {
+			c.name = syntax.Name.Name
 		}
 	}
-	if name == "" && !mayHaveNoCode {
+	if c.name == "" && !mayHaveNoCode {
 		return c, errors.New("there are no Go files to build")
 	}
-	if name == "" && len(built) > 0 {
-		name = strings.TrimSuffix(built[0].syntax.Name.Name, "_test")
+	if c.name == "" && len(built) > 0 {
+		c.name = strings.TrimSuffix(built[0].syntax.Name.Name, "_test")
 	}
-	isExternalTest := func(file *source) bool { return file.syntax.Name.Name == name+"_test" && file.isTest() }
+	isExternalTest := func(file *source) bool { return file.syntax.Name.Name == c.name+"_test" && file.isTest() }
 	for _, file := range built {
 		switch {
-		case file.syntax.Name.Name == name:
+		case c.isInPackage(file):
 			c.files = append(c.files, file)
 		case isExternalTest(file):
 			c.externalTests = append(c.externalTests, file)
 		default:
-			return c, fmt.Errorf("%s is in package %s, not %s", file.Name, file.syntax.Name.Name, name)
+			return c, fmt.Errorf("%s is in package %s, not %s", file.Name, file.syntax.Name.Name, c.name)
 		}
 	}
 	c.hasExternalTests = slices.ContainsFunc(slices.Concat(built, unbuilt), isExternalTest)
+	var others []*source
 	for _, file := range unbuilt {
-		if file.syntax.Name.Name == name {
+		if c.isInPackage(file) {
 			c.unbuilt = append(c.unbuilt, file)
 		} else {
-			c.unbuiltApart = append(c.unbuiltApart, file)
+			others = append(others, file)
 		}
 	}
+	c.unbuilt = append(c.unbuilt, others...)
 	return c, nil
 }
 

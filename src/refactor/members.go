@@ -72,7 +72,7 @@ func (family *Family) isSpelledOutIn(t types.Type) bool {
 // even an interface that has all the same methods may have been filled by another package.
 func (p *Package) widens(family *Family, assertion flow) bool {
 	return assertion.to == nil || family.mayInclude(assertion.to) && !family.includes(assertion.from) ||
-		family.isEmbeddedIn(assertion.to) && len(p.seals(family)) == 0 &&
+		family.isEmbeddedIn(assertion.to) && len(family.seals()) == 0 &&
 			(!family.isEmbeddedIn(assertion.from) || p.isForeign(family, assertion.from))
 }
 

@@ -107,7 +107,7 @@ func (p *Package) planProgram(module *Module) (*program, error) {
 		}
 		f := &folder{contents: parsed, path: neighbor.Path, isImporter: neighbor.IsImporter}
 		if f.testsNeedAnotherBuild() {
-			f.contents = contents{unbuiltApart: slices.Concat(f.files, f.externalTests, f.unbuilt, f.unbuiltApart)}
+			f.contents = contents{unbuilt: slices.Concat(f.files, f.externalTests, f.unbuilt)}
 		}
 		m.folders[f.path] = f
 		if f.isImporter {
@@ -145,7 +145,7 @@ func (m *program) planFolder(f *folder) error {
 // that code without saying which builds they're for. They can then only be built along with it.
 func (f *folder) testsNeedAnotherBuild() bool {
 	isNotCode := func(file *source) bool { return file.isTest() || file.isIgnored() }
-	code := slices.DeleteFunc(slices.Concat(f.unbuilt, f.unbuiltApart), isNotCode)
+	code := slices.DeleteFunc(slices.Clone(f.unbuilt), isNotCode)
 	if len(f.released()) > 0 || len(code) == 0 {
 		return false
 	}

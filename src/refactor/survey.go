@@ -83,9 +83,9 @@ func (p *Package) Survey() Survey { return p.survey }
 func (p *Package) takeSurvey() Survey {
 	p.switches = p.findSwitches()
 	p.traffic, p.embedded, p.exposed = p.findTraffic(), p.findEmbeddedFields(), p.findExposed()
-	p.meanings, p.sharedInterfaces = p.findMeanings(), sync.OnceValue(p.findSharedInterfaces)
+	p.ownUnchecked, p.sharedInterfaces = sync.OnceValue(p.readPackage), sync.OnceValue(p.findSharedInterfaces)
 	if p.program != nil {
-		p.unseen = p.program.findUnseen()
+		p.moduleUnchecked = p.program.readModule()
 	}
 	survey := Survey{Selectors: p.findSelectors()}
 	families := map[*types.Named]*Family{}
@@ -139,7 +139,7 @@ func (p *Package) findSelectors() []string {
 			names = append(names, object.Name())
 		}
 	}
-	for _, file := range p.unbuilt {
+	for _, file := range p.ownUnbuilt() {
 		names = append(names, identifiersIn(file.Source)...)
 	}
 	slices.Sort(names)
