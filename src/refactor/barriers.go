@@ -69,7 +69,7 @@ func (p *Package) outsiders(family *Family) []Finding {
 // findExposed lists the types that another package can name or get a value of, unless we've
 // surveyed all the packages that could.
 func (p *Package) findExposed() []types.Type {
-	if p.program != nil || p.types.Name() == "main" && !p.hasExternalTests {
+	if p.program != nil || p.types.Name() == "main" && !p.contents.hasExternalTests {
 		return nil
 	}
 	var exposed []types.Type
@@ -159,27 +159,27 @@ func identifiersIn(source string) []string {
 }
 
 // unfitMembers finds what would stop us from giving each member a method of its own.
-func (p *Package) unfitMembers(family *Family) []Finding {
+func (c *compilation) unfitMembers(family *Family) []Finding {
 	pos := family.named.Obj().Pos()
-	home := p.fileAt(pos)
-	if _, isLiteral := p.typeSpec(family.named.Obj()).Type.(*ast.InterfaceType); !isLiteral {
-		return []Finding{p.finding("borrowed_methods", family.Name, pos)}
+	home := c.fileAt(pos)
+	if _, isLiteral := c.typeSpec(family.named.Obj()).Type.(*ast.InterfaceType); !isLiteral {
+		return []Finding{c.finding("borrowed_methods", family.Name, pos)}
 	}
 	if home.isFixed() {
-		return []Finding{p.finding("fixed_file", home.Name, pos)}
+		return []Finding{c.finding("fixed_file", home.Name, pos)}
 	}
 	if len(family.members) == 0 {
-		return []Finding{p.finding("no_members", family.Name, pos)}
+		return []Finding{c.finding("no_members", family.Name, pos)}
 	}
 	for i, member := range family.members {
 		name := declarationOf(member)
 		if i > 0 && declarationOf(family.members[i-1]) == name {
-			return []Finding{p.finding("both_forms", name.Name(), family.arrivalOf(member).pos)}
+			return []Finding{c.finding("both_forms", name.Name(), family.arrivalOf(member).pos)}
 		}
-		file := p.fileAt(name.Pos())
-		isOtherVersion := p.info.FileVersions[file.syntax] != p.info.FileVersions[home.syntax]
+		file := c.fileAt(name.Pos())
+		isOtherVersion := c.info.FileVersions[file.syntax] != c.info.FileVersions[home.syntax]
 		if isOtherVersion || ast.IsGenerated(file.syntax) && (file.isConstrained() || file.isTest()) {
-			return []Finding{p.finding("fixed_file", file.Name, name.Pos())}
+			return []Finding{c.finding("fixed_file", file.Name, name.Pos())}
 		}
 	}
 	return nil
@@ -203,14 +203,14 @@ func (s *source) constraints() []string {
 	return found
 }
 
-func (p *Package) fileAt(pos token.Pos) *source {
-	return p.files[slices.IndexFunc(p.files, func(file *source) bool {
+func (c *compilation) fileAt(pos token.Pos) *source {
+	return c.files[slices.IndexFunc(c.files, func(file *source) bool {
 		return file.syntax.FileStart <= pos && pos <= file.syntax.FileEnd
 	})]
 }
 
-func (p *Package) typeSpec(name *types.TypeName) *ast.TypeSpec {
-	for node := range ast.Preorder(p.declAt(name.Pos())) {
+func (c *compilation) typeSpec(name *types.TypeName) *ast.TypeSpec {
+	for node := range ast.Preorder(c.declAt(name.Pos())) {
 		if spec, ok := node.(*ast.TypeSpec); ok && spec.Name.Pos() == name.Pos() {
 			return spec
 		}
@@ -218,7 +218,7 @@ func (p *Package) typeSpec(name *types.TypeName) *ast.TypeSpec {
 	panic("no declaration of " + name.Name())
 }
 
-func (p *Package) declAt(pos token.Pos) ast.Decl {
-	decls := p.fileAt(pos).syntax.Decls
+func (c *compilation) declAt(pos token.Pos) ast.Decl {
+	decls := c.fileAt(pos).syntax.Decls
 	return decls[slices.IndexFunc(decls, func(decl ast.Decl) bool { return pos < decl.End() })]
 }

@@ -30,15 +30,14 @@ type otherBuild struct {
 }
 
 type checkedBuild struct {
-	types  *types.Package
-	info   *types.Info
+	*compilation
 	errors []types.Error
 }
 
 func (p *Package) checkBuild(files []*source, info *types.Info) checkedBuild {
-	checked, config := checkedBuild{info: info}, p.config
+	checked, config := checkedBuild{}, p.config
 	config.Error = func(err error) { checked.errors = append(checked.errors, err.(types.Error)) }
-	checked.types, _ = config.Check(p.types.Path(), p.fset, syntaxOf(files), checked.info)
+	checked.compilation, _ = compile(config, ownPath, p.fset, files, info)
 	return checked
 }
 
@@ -146,7 +145,7 @@ func counterpart(version *types.Package, t types.Type) types.Type {
 // fileChoices lists the other sets of files that a platform and some tags can pick, with the tests
 // and without.
 func (p *Package) fileChoices() (choices [][]*source, isComplete bool) {
-	all := slices.Concat(p.files, p.ownUnbuilt())
+	all := slices.Concat(p.files, p.contents.ownUnbuilt())
 	slices.SortFunc(all, func(a, b *source) int { return int(a.syntax.FileStart - b.syntax.FileStart) })
 	var optional []*source
 	var tags []string

@@ -82,7 +82,7 @@ func (s *source) directives() []string {
 // namesakes returns this version of each of the files.
 func (p *Package) namesakes(files []*source) []*source {
 	byName := map[string]*source{}
-	for _, file := range slices.Concat(p.files, p.ownUnbuilt()) {
+	for _, file := range slices.Concat(p.files, p.contents.ownUnbuilt()) {
 		byName[file.Name] = file
 	}
 	var found []*source

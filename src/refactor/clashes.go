@@ -193,7 +193,7 @@ func (g *growth) mayBeDeclaredUnchecked(id string) bool {
 }
 
 func (p *Package) hasTests() bool {
-	return p.hasExternalTests || slices.ContainsFunc(p.surveyed(), func(searched *Package) bool {
+	return p.contents.hasExternalTests || slices.ContainsFunc(p.surveyed(), func(searched *compilation) bool {
 		return slices.ContainsFunc(searched.files, (*source).isTest)
 	})
 }

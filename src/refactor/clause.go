@@ -19,8 +19,8 @@ type clauseBody struct {
 	firstUses map[*types.Var]token.Pos // of each that's captured
 }
 
-func (p *Package) readClause(s *Switch, clause *ast.CaseClause) *clauseBody {
-	reader := clauseReader{p, s, &clauseBody{CaseClause: clause, firstUses: map[*types.Var]token.Pos{}}}
+func (c *compilation) readClause(s *Switch, clause *ast.CaseClause) *clauseBody {
+	reader := clauseReader{c, s, &clauseBody{CaseClause: clause, firstUses: map[*types.Var]token.Pos{}}}
 	for _, stmt := range clause.Body {
 		ast.PreorderStack(stmt, nil, reader.visit)
 	}
@@ -28,7 +28,7 @@ func (p *Package) readClause(s *Switch, clause *ast.CaseClause) *clauseBody {
 }
 
 type clauseReader struct {
-	*Package
+	*compilation
 	s    *Switch
 	body *clauseBody
 }
@@ -129,10 +129,10 @@ func (r clauseReader) branch(stmt *ast.BranchStmt, stack []ast.Node) {
 }
 
 // findOwnType finds the first type that a clause declares. An alias or a blank makes no new one.
-func (p *Package) findOwnType(clause *ast.CaseClause) *Finding {
+func (c *compilation) findOwnType(clause *ast.CaseClause) *Finding {
 	for node := range ast.Preorder(clause) {
 		if spec, ok := node.(*ast.TypeSpec); ok && !spec.Assign.IsValid() && spec.Name.Name != "_" {
-			found := p.finding("changed_type", spec.Name.Name, spec.Pos())
+			found := c.finding("changed_type", spec.Name.Name, spec.Pos())
 			return &found
 		}
 	}
@@ -140,17 +140,17 @@ func (p *Package) findOwnType(clause *ast.CaseClause) *Finding {
 }
 
 // canWrite reports whether t can be spelled at the top level of any of the package's files.
-func (p *Package) canWrite(t types.Type) bool {
+func (c *compilation) canWrite(t types.Type) bool {
 	if named, ok := t.(interface{ Obj() *types.TypeName }); ok {
 		name := named.Obj()
 		_, isParameter := t.(*types.TypeParam)
-		isForeign := name.Pkg() != nil && name.Pkg() != p.types
-		if isParameter || p.isLocal(name) || isForeign && !(name.Exported() && p.imports(name.Pkg())) {
+		isForeign := name.Pkg() != nil && name.Pkg() != c.types
+		if isParameter || c.isLocal(name) || isForeign && !(name.Exported() && c.imports(name.Pkg())) {
 			return false
 		}
 	}
 	for part, owner := range partsOf(t) {
-		if owner != nil && !owner.Exported() && owner.Pkg() != p.types || !p.canWrite(part) {
+		if owner != nil && !owner.Exported() && owner.Pkg() != c.types || !c.canWrite(part) {
 			return false
 		}
 	}
@@ -158,13 +158,13 @@ func (p *Package) canWrite(t types.Type) bool {
 }
 
 // imports reports whether the package's own code, apart from its tests, imports another.
-func (p *Package) imports(other *types.Package) bool {
-	return slices.ContainsFunc(p.files, func(file *source) bool { return !file.isTest() && file.imports(other.Path()) })
+func (c *compilation) imports(other *types.Package) bool {
+	return slices.ContainsFunc(c.files, func(file *source) bool { return !file.isTest() && file.imports(other.Path()) })
 }
 
-func (p *Package) callsBuiltin(call *ast.CallExpr, name string) bool {
+func (c *compilation) callsBuiltin(call *ast.CallExpr, name string) bool {
 	id, ok := ast.Unparen(call.Fun).(*ast.Ident)
-	return ok && p.info.Uses[id] == types.Universe.Lookup(name)
+	return ok && c.info.Uses[id] == types.Universe.Lookup(name)
 }
 
 func contains(node ast.Node, pos token.Pos) bool { return node.Pos() <= pos && pos < node.End() }
@@ -193,11 +193,11 @@ func isBreakable(node ast.Node) bool {
 }
 
 // place records where a switch stands in its function, given the statements around it.
-func (p *Package) place(s *Switch, stack []ast.Node) {
+func (c *compilation) place(s *Switch, stack []ast.Node) {
 	var body *ast.BlockStmt
-	body, s.signature = p.enclosingFunction(stack)
+	body, s.signature = c.enclosingFunction(stack)
 	if decl, ok := s.decl.(*ast.FuncDecl); ok {
-		outermost := p.info.Defs[decl.Name].Type().(*types.Signature)
+		outermost := c.info.Defs[decl.Name].Type().(*types.Signature)
 		s.IsGeneric = outermost.TypeParams().Len()+outermost.RecvTypeParams().Len() > 0
 	}
 	switch parent := stack[len(stack)-1].(type) {
@@ -211,22 +211,22 @@ func (p *Package) place(s *Switch, stack []ast.Node) {
 }
 
 // findObstacles lists what keeps a switch in place, whichever of its clauses would move.
-func (p *Package) findObstacles(s *Switch) []Finding {
+func (c *compilation) findObstacles(s *Switch) []Finding {
 	if s.file.isFixed() {
-		return []Finding{p.finding("fixed_file", s.file.Name, s.stmt.Pos())}
+		return []Finding{c.finding("fixed_file", s.file.Name, s.stmt.Pos())}
 	}
 	if s.label != nil {
-		return []Finding{p.finding("labeled", s.label.Label.Name, s.label.Pos())}
+		return []Finding{c.finding("labeled", s.label.Label.Name, s.label.Pos())}
 	}
 	for _, name := range []string{"nil", "true", "false"} {
-		if object := p.types.Scope().Lookup(name); object != nil {
-			return []Finding{p.finding("redeclared", name, object.Pos())}
+		if object := c.types.Scope().Lookup(name); object != nil {
+			return []Finding{c.finding("redeclared", name, object.Pos())}
 		}
 	}
 	for node := range ast.Preorder(s.decl) {
 		id, ok := node.(*ast.Ident)
-		if ok && (id.Name == "nil" || id.Name == "true" || id.Name == "false") && p.isLocal(p.info.Defs[id]) {
-			return []Finding{p.finding("redeclared", id.Name, id.Pos())}
+		if ok && (id.Name == "nil" || id.Name == "true" || id.Name == "false") && c.isLocal(c.info.Defs[id]) {
+			return []Finding{c.finding("redeclared", id.Name, id.Pos())}
 		}
 	}
 	return nil

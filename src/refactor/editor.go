@@ -49,7 +49,7 @@ func (s span) End() token.Pos { return s.end }
 
 // An editor collects the changes to one file.
 type editor struct {
-	*Package
+	*compilation
 	file     *source
 	edits    []edit
 	imported []*imported

@@ -38,17 +38,17 @@ func (p *Package) findTraffic() *traffic {
 }
 
 type trafficFinder struct {
-	*Package // the one being searched
-	found    traffic
+	*compilation // the one being searched
+	found        traffic
 }
 
-func (f *trafficFinder) search(p *Package) {
-	f.Package = p
-	for _, file := range p.files {
+func (f *trafficFinder) search(c *compilation) {
+	f.compilation = c
+	for _, file := range c.files {
 		ast.PreorderStack(file.syntax, nil, f.visit)
 	}
 	byPosition := func(a, b *ast.Ident) int { return int(a.Pos() - b.Pos()) }
-	for _, id := range slices.SortedFunc(maps.Keys(p.info.Instances), byPosition) {
+	for _, id := range slices.SortedFunc(maps.Keys(c.info.Instances), byPosition) {
 		f.instantiate(id)
 	}
 }
@@ -96,13 +96,13 @@ func (f *trafficFinder) visit(node ast.Node, stack []ast.Node) bool {
 }
 
 // enclosingFunction returns the innermost function or literal among a node's ancestors.
-func (p *Package) enclosingFunction(stack []ast.Node) (*ast.BlockStmt, *types.Signature) {
+func (c *compilation) enclosingFunction(stack []ast.Node) (*ast.BlockStmt, *types.Signature) {
 	for _, node := range slices.Backward(stack) {
 		switch node := node.(type) {
 		case *ast.FuncLit:
-			return node.Body, p.info.TypeOf(node).(*types.Signature)
+			return node.Body, c.info.TypeOf(node).(*types.Signature)
 		case *ast.FuncDecl:
-			return node.Body, p.info.Defs[node.Name].Type().(*types.Signature)
+			return node.Body, c.info.Defs[node.Name].Type().(*types.Signature)
 		}
 	}
 	panic("a statement is outside every function")

@@ -8,15 +8,15 @@ import (
 )
 
 // surveyed lists the code whose doings count: our package first, and then each unit of its importers.
-func (p *Package) surveyed() []*Package {
-	packages := []*Package{p}
+func (p *Package) surveyed() []*compilation {
+	packages := []*compilation{p.compilation}
 	if p.program == nil {
 		return packages
 	}
 	for _, f := range slices.Concat([]*folder{p.program.own}, p.program.importers) {
 		for _, u := range f.units {
 			if !isOwn(u.types) {
-				packages = append(packages, u.Package)
+				packages = append(packages, u.compilation)
 			}
 		}
 	}
@@ -52,13 +52,13 @@ func (p *Package) versionsOf(named *types.Named) []*types.Interface {
 
 // native returns T or *T as the survey knows it, if T is at the top level of another version of our
 // package, and isn't generic. It leaves any other type as it is.
-func (p *Package) native(t types.Type) types.Type {
+func (c *compilation) native(t types.Type) types.Type {
 	name := declarationOf(t)
-	if name == nil || name.Pkg() == p.types || !isOwn(name.Pkg()) ||
+	if name == nil || name.Pkg() == c.types || !isOwn(name.Pkg()) ||
 		name.Parent() != name.Pkg().Scope() || name.Type().(*types.Named).TypeParams() != nil {
 		return t
 	}
-	return counterpart(p.types, t)
+	return counterpart(c.types, t)
 }
 
 // importersSwitches lists those over our interfaces, apart from the tests', by path and then line.
@@ -89,9 +89,9 @@ func (p *Package) switchedOver(s *Switch) *types.Named {
 }
 
 // hasGenericCase reports whether what a case takes may depend on a type argument.
-func (p *Package) hasGenericCase(stmt *ast.TypeSwitchStmt) bool {
+func (c *compilation) hasGenericCase(stmt *ast.TypeSwitchStmt) bool {
 	return slices.ContainsFunc(clausesOf(stmt), func(clause *ast.CaseClause) bool {
-		return slices.ContainsFunc(clause.List, func(expr ast.Expr) bool { return hasTypeParameter(p.info.TypeOf(expr)) })
+		return slices.ContainsFunc(clause.List, func(expr ast.Expr) bool { return hasTypeParameter(c.info.TypeOf(expr)) })
 	})
 }
 

@@ -34,10 +34,10 @@ func importLine(spec *ast.ImportSpec) string {
 	return strconv.Quote(importPath(spec))
 }
 
-func (p *Package) newEditor(file *source) *editor {
-	e := &editor{Package: p, file: file, removed: map[ast.Node]bool{}}
+func (c *compilation) newEditor(file *source) *editor {
+	e := &editor{compilation: c, file: file, removed: map[ast.Node]bool{}}
 	for _, spec := range file.syntax.Imports {
-		name := p.info.PkgNameOf(spec).Name()
+		name := c.info.PkgNameOf(spec).Name()
 		e.imported = append(e.imported, &imported{
 			name: name, path: importPath(spec), line: importLine(spec), isUsed: name == "_" || name == ".",
 		})

@@ -27,10 +27,8 @@ type File struct {
 
 // A Package has passed type checking, along with its own tests.
 type Package struct {
-	contents
-	fset  *token.FileSet
-	types *types.Package
-	info  *types.Info
+	*compilation
+	contents contents
 
 	folder []File // all of its .go files, as they were given
 	config types.Config
@@ -88,11 +86,11 @@ func (s *source) isTest() bool { return strings.HasSuffix(s.Name, "_test.go") }
 
 // Imports returns the paths whose export data Load will need.
 func Imports(files []File) ([]string, error) {
-	p, err := parse(files)
+	parsed, err := sortOut(token.NewFileSet(), files, false)
 	if err != nil {
 		return nil, err
 	}
-	return importsOf(p.files)
+	return importsOf(parsed.files)
 }
 
 func importsOf(files []*source) ([]string, error) {
@@ -142,52 +140,19 @@ func Load(files []File, exports map[string][]byte, mentions []File, goVersion st
 }
 
 func load(files []File, config types.Config) (*Package, error) {
-	p, err := parse(files)
+	fset := token.NewFileSet()
+	parsed, err := sortOut(fset, files, false)
 	if err != nil {
 		return nil, err
 	}
-	p.folder, p.config, p.info = files, config, newInfo()
-	all, withoutTests := syntaxOf(p.files), syntaxOf(p.released())
-	if p.types, err = p.check(all, p.info); err != nil {
+	tested, err := compile(config, ownPath, fset, parsed.files, newInfo())
+	if released := parsed.released(); err == nil && len(released) < len(parsed.files) {
+		_, err = compile(config, ownPath, fset, released, &types.Info{})
+	}
+	if err != nil {
 		return nil, err
 	}
-	if len(withoutTests) < len(all) {
-		if _, err = p.check(withoutTests, &types.Info{}); err != nil {
-			return nil, err
-		}
-	}
-	return p, nil
-}
-
-func newInfo() *types.Info {
-	return &types.Info{
-		Types:        map[ast.Expr]types.TypeAndValue{},
-		Instances:    map[*ast.Ident]types.Instance{},
-		Defs:         map[*ast.Ident]types.Object{},
-		Uses:         map[*ast.Ident]types.Object{},
-		Implicits:    map[ast.Node]types.Object{},
-		Selections:   map[*ast.SelectorExpr]*types.Selection{},
-		Scopes:       map[ast.Node]*types.Scope{},
-		FileVersions: map[*ast.File]string{},
-	}
-}
-
-func (p *Package) check(files []*ast.File, info *types.Info) (*types.Package, error) {
-	return p.config.Check(ownPath, p.fset, files, info)
-}
-
-func syntaxOf(files []*source) []*ast.File {
-	var syntax []*ast.File
-	for _, file := range files {
-		syntax = append(syntax, file.syntax)
-	}
-	return syntax
-}
-
-func parse(files []File) (*Package, error) {
-	fset := token.NewFileSet()
-	parsed, err := sortOut(fset, files, false)
-	return &Package{fset: fset, contents: parsed}, err
+	return &Package{compilation: tested, contents: parsed, folder: files, config: config}, nil
 }
 
 // sortOut parses a folder's files, and picks out those that belong to its package on this platform.

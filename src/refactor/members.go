@@ -183,9 +183,9 @@ func (p *Package) entersAnother(t types.Type) bool {
 }
 
 // concreteTypes lists the types that can be given a method.
-func (p *Package) concreteTypes() []*types.Named {
+func (c *compilation) concreteTypes() []*types.Named {
 	var concrete []*types.Named
-	for _, object := range p.topLevel() {
+	for _, object := range c.topLevel() {
 		named, ok := object.Type().(*types.Named)
 		if ok && named.Obj() == object && !types.IsInterface(named) && named.TypeParams() == nil {
 			concrete = append(concrete, named)
@@ -201,9 +201,9 @@ func (p *Package) isOnlyABase(named *types.Named) bool {
 	})
 }
 
-func (p *Package) findEmbeddedFields() []*types.Var {
+func (c *compilation) findEmbeddedFields() []*types.Var {
 	var fields []*types.Var
-	for _, object := range p.info.Defs {
+	for _, object := range c.info.Defs {
 		if field, ok := object.(*types.Var); ok && field.Embedded() {
 			fields = append(fields, field)
 		}

@@ -50,11 +50,11 @@ type folder struct {
 // A unit is one compilation. A package's tests can add to it, so Go compiles it again with them, along
 // with whatever they import that depends on it. The types of two such versions aren't identical.
 type unit struct {
-	*Package
-	folder  *folder
-	path    string
-	tested  *folder          // whose tests it's compiled for, if that makes a difference
-	imports map[string]*unit // nil for one that comes from export data
+	*compilation // nil until checkUnit has checked it
+	folder       *folder
+	path         string
+	sources      []*source
+	imports      map[string]*unit // nil for one that comes from export data
 }
 
 // An importerError says which package is at fault.
@@ -70,11 +70,12 @@ func (e importerError) Error() string {
 // ImportersNeeds returns the paths whose export data Load will need for the importers. None of them
 // depends on our package, which Go couldn't compile after a rewrite that was cut short.
 func ImportersNeeds(files []File, module *Module) ([]Needs, error) {
-	p, err := parse(files)
+	fset := token.NewFileSet()
+	parsed, err := sortOut(fset, files, false)
 	if err != nil {
 		return nil, err
 	}
-	m, err := p.planProgram(module)
+	m, err := planProgram(fset, parsed, module)
 	if err != nil {
 		return nil, err
 	}
@@ -92,14 +93,14 @@ func ImportersNeeds(files []File, module *Module) ([]Needs, error) {
 }
 
 // planProgram parses the importers, and lists the units. It doesn't check them.
-func (p *Package) planProgram(module *Module) (*program, error) {
-	own := &folder{contents: p.contents, path: module.OwnPath}
+func planProgram(fset *token.FileSet, ours contents, module *Module) (*program, error) {
+	own := &folder{contents: ours, path: module.OwnPath}
 	m := &program{
-		fset: p.fset, own: own, folders: map[string]*folder{own.path: own},
+		fset: fset, own: own, folders: map[string]*folder{own.path: own},
 		planned: map[[2]*folder]*unit{}, dependence: map[[2]*folder]bool{},
 	}
 	for _, neighbor := range module.Neighbors {
-		parsed, err := sortOut(p.fset, neighbor.Files, true)
+		parsed, err := sortOut(fset, neighbor.Files, true)
 		if err != nil && neighbor.IsImporter {
 			return nil, importerError{neighbor.Path, err}
 		} else if err != nil {
@@ -243,7 +244,7 @@ func (m *program) addUnit(f *folder, path string, files []*source, tested *folde
 	if err != nil {
 		return nil, importerError{path, err}
 	}
-	u := &unit{&Package{fset: m.fset, contents: contents{files: files}}, f, path, tested, map[string]*unit{}}
+	u := &unit{folder: f, path: path, sources: files, imports: map[string]*unit{}}
 	for _, path := range paths {
 		u.imports[path] = nil
 		if other := m.folders[path]; m.dependsOn(other, m.own) || m.dependsOn(other, tested) {
@@ -288,8 +289,7 @@ func (m *program) checkUnit(u *unit, config types.Config, info *types.Info) (err
 	if name == m.own.path {
 		name = ownPath
 	}
-	u.info = info
-	u.types, err = config.Check(name, m.fset, syntaxOf(u.files), info)
+	u.compilation, err = compile(config, name, m.fset, u.sources, info)
 	return err
 }
 
@@ -299,7 +299,7 @@ func (f importerFunc) Import(path string) (*types.Package, error) { return f(pat
 
 // loadImporters type-checks the importers against the package, and keeps the facts.
 func (p *Package) loadImporters() (err error) {
-	if p.program, err = p.planProgram(p.module); err != nil {
+	if p.program, err = planProgram(p.fset, p.contents, p.module); err != nil {
 		return err
 	}
 	for _, u := range p.program.units {
@@ -312,9 +312,9 @@ func (p *Package) loadImporters() (err error) {
 
 // checkImporters type-checks the importers against a new version of the package.
 func (p *Package) checkImporters(module *Module) error {
-	m, err := p.planProgram(module)
+	m, err := planProgram(p.fset, p.contents, module)
 	for i := 0; err == nil && i < len(m.units); i++ {
-		err = m.checkUnit(m.units[i], p.config, nil)
+		err = m.checkUnit(m.units[i], p.config, &types.Info{})
 	}
 	return err
 }

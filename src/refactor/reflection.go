@@ -35,7 +35,7 @@ var methodFinders = []string{
 
 // allowForReflection adds what the use of reflection in any of the packages can do with the values
 // that any of them has put in interfaces.
-func (f *trafficFinder) allowForReflection(packages []*Package) {
+func (f *trafficFinder) allowForReflection(packages []*compilation) {
 	if filler := firstUse(packages, slices.Concat(reflectiveFillers, gobRegistrars)); filler != nil {
 		f.found.assertions = append(f.found.assertions, flow{anyType, nil, filler.Pos()})
 	}
@@ -62,7 +62,7 @@ func (f *trafficFinder) allowForReflection(packages []*Package) {
 }
 
 // firstUse finds where the packages first name one of these functions.
-func firstUse(packages []*Package, functions []string) *ast.Ident {
+func firstUse(packages []*compilation, functions []string) *ast.Ident {
 	var first *ast.Ident
 	for i := 0; i < len(packages) && first == nil; i++ {
 		for id, object := range packages[i].info.Uses {

@@ -93,9 +93,9 @@ func (e *editor) addMethod(beside *types.TypeName, method string) {
 	e.insert(end, "\n\n"+method)
 }
 
-func (p *Package) receiverOf(decl ast.Decl) *types.TypeName {
+func (c *compilation) receiverOf(decl ast.Decl) *types.TypeName {
 	if method, ok := decl.(*ast.FuncDecl); ok && method.Recv != nil {
-		return declarationOf(p.info.TypeOf(method.Recv.List[0].Type))
+		return declarationOf(c.info.TypeOf(method.Recv.List[0].Type))
 	}
 	return nil
 }

@@ -139,21 +139,21 @@ func (p *Package) findSelectors() []string {
 			names = append(names, object.Name())
 		}
 	}
-	for _, file := range p.ownUnbuilt() {
+	for _, file := range p.contents.ownUnbuilt() {
 		names = append(names, identifiersIn(file.Source)...)
 	}
 	slices.Sort(names)
 	return slices.DeleteFunc(slices.Compact(names), token.IsExported)
 }
 
-func (p *Package) findSwitches() []*Switch {
+func (c *compilation) findSwitches() []*Switch {
 	var switches []*Switch
 	ids := map[ast.Node]int{}
 	search := func(file *source, decl ast.Node, function string) {
 		ast.PreorderStack(decl, nil, func(node ast.Node, stack []ast.Node) bool {
 			if stmt, ok := node.(*ast.TypeSwitchStmt); ok {
 				s := &Switch{
-					ID: len(switches), Function: function, At: p.at(stmt.Pos()), Line: p.fset.PositionFor(stmt.Pos(), false).Line,
+					ID: len(switches), Function: function, At: c.at(stmt.Pos()), Line: c.fset.PositionFor(stmt.Pos(), false).Line,
 					file: file, decl: decl, stmt: stmt, operand: operandOf(stmt),
 				}
 				for _, ancestor := range stack {
@@ -161,21 +161,21 @@ func (p *Package) findSwitches() []*Switch {
 						s.Enclosing = append(s.Enclosing, id)
 					}
 				}
-				p.place(s, stack)
+				c.place(s, stack)
 				ids[stmt] = s.ID
 				switches = append(switches, s)
 			}
 			return true
 		})
 	}
-	for _, file := range p.files {
+	for _, file := range c.files {
 		if file.isTest() {
 			continue
 		}
 		for _, decl := range file.syntax.Decls {
 			switch decl := decl.(type) {
 			case *ast.FuncDecl:
-				search(file, decl, p.functionName(decl))
+				search(file, decl, c.functionName(decl))
 			case *ast.GenDecl:
 				for _, spec := range decl.Specs {
 					if spec, ok := spec.(*ast.ValueSpec); ok {
@@ -188,11 +188,11 @@ func (p *Package) findSwitches() []*Switch {
 	return switches
 }
 
-func (p *Package) functionName(decl *ast.FuncDecl) string {
+func (c *compilation) functionName(decl *ast.FuncDecl) string {
 	if decl.Recv == nil {
 		return decl.Name.Name
 	}
-	return p.receiverOf(decl).Name() + "." + decl.Name.Name
+	return c.receiverOf(decl).Name() + "." + decl.Name.Name
 }
 
 func operandOf(stmt *ast.TypeSwitchStmt) ast.Expr {
@@ -214,20 +214,20 @@ func clausesOf(stmt *ast.TypeSwitchStmt) []*ast.CaseClause {
 }
 
 // ownInterface returns t if it's an interface at the top level of this package, and isn't generic.
-func (p *Package) ownInterface(t types.Type) *types.Named {
+func (c *compilation) ownInterface(t types.Type) *types.Named {
 	named, ok := types.Unalias(t).(*types.Named)
-	if ok && types.IsInterface(named) && p.isTopLevel(named.Obj()) && named.TypeParams() == nil {
+	if ok && types.IsInterface(named) && c.isTopLevel(named.Obj()) && named.TypeParams() == nil {
 		return named
 	}
 	return nil
 }
 
 // localTypeInCases finds a type parameter, or another type that only the function can name.
-func (p *Package) localTypeInCases(stmt *ast.TypeSwitchStmt) *ast.Ident {
+func (c *compilation) localTypeInCases(stmt *ast.TypeSwitchStmt) *ast.Ident {
 	for _, clause := range clausesOf(stmt) {
 		for _, expr := range clause.List {
 			for node := range ast.Preorder(expr) {
-				if id, ok := node.(*ast.Ident); ok && p.isLocal(p.info.Uses[id]) {
+				if id, ok := node.(*ast.Ident); ok && c.isLocal(c.info.Uses[id]) {
 					return id
 				}
 			}
@@ -258,15 +258,15 @@ func (p *Package) completeFamily(family *Family) {
 	}
 }
 
-func (p *Package) patterns(family *Family, clause *ast.CaseClause, takes func(ast.Expr, types.Type) bool) []Pattern {
+func (c *compilation) patterns(family *Family, clause *ast.CaseClause, takes func(ast.Expr, types.Type) bool) []Pattern {
 	var patterns []Pattern
 	for _, expr := range clause.List {
-		if p.info.Types[expr].IsNil() {
+		if c.info.Types[expr].IsNil() {
 			patterns = append(patterns, Pattern{IsNil: true})
 			continue
 		}
-		t := p.info.TypeOf(expr)
-		pattern := Pattern{IsInterface: types.IsInterface(t), Name: p.show(t)}
+		t := c.info.TypeOf(expr)
+		pattern := Pattern{IsInterface: types.IsInterface(t), Name: c.show(t)}
 		for i, member := range family.members {
 			if takes(expr, member) {
 				pattern.Members = append(pattern.Members, i)
@@ -284,23 +284,23 @@ func matches(member, t types.Type) bool {
 }
 
 // topLevel returns the package's own objects, in the order of their declarations.
-func (p *Package) topLevel() []types.Object {
+func (c *compilation) topLevel() []types.Object {
 	var objects []types.Object
-	for _, name := range p.types.Scope().Names() {
-		objects = append(objects, p.types.Scope().Lookup(name))
+	for _, name := range c.types.Scope().Names() {
+		objects = append(objects, c.types.Scope().Lookup(name))
 	}
 	slices.SortFunc(objects, func(a, b types.Object) int { return int(a.Pos() - b.Pos()) })
 	return objects
 }
 
-func (p *Package) isTopLevel(object types.Object) bool { return object.Parent() == p.types.Scope() }
+func (c *compilation) isTopLevel(object types.Object) bool { return object.Parent() == c.types.Scope() }
 
 // isLocal reports whether object is declared inside one of this package's functions.
-func (p *Package) isLocal(object types.Object) bool {
+func (c *compilation) isLocal(object types.Object) bool {
 	if _, isImport := object.(*types.PkgName); object == nil || isImport {
 		return false
 	}
-	return object.Pkg() == p.types && object.Parent() != nil && !p.isTopLevel(object)
+	return object.Pkg() == c.types && object.Parent() != nil && !c.isTopLevel(object)
 }
 
 // declarationOf returns the name of the type T, given T or *T. It returns nil for any other type.
@@ -314,17 +314,17 @@ func declarationOf(t types.Type) *types.TypeName {
 	return nil
 }
 
-func (p *Package) finding(reason, subject string, pos token.Pos) Finding {
-	return Finding{Reason: reason, Subject: subject, At: p.at(pos)}
+func (c *compilation) finding(reason, subject string, pos token.Pos) Finding {
+	return Finding{Reason: reason, Subject: subject, At: c.at(pos)}
 }
 
-func (p *Package) at(pos token.Pos) string {
-	position := p.fset.PositionFor(pos, false)
+func (c *compilation) at(pos token.Pos) string {
+	position := c.fset.PositionFor(pos, false)
 	return fmt.Sprintf("%s:%d", position.Filename, position.Line)
 }
 
 // show writes a type for a person to read.
-func (p *Package) show(t types.Type) string {
+func (c *compilation) show(t types.Type) string {
 	return types.TypeString(t, func(other *types.Package) string {
 		if isOwn(other) {
 			return ""

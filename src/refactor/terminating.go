@@ -8,14 +8,14 @@ import (
 
 // terminates reports whether the statements end in what the Go specification calls a terminating
 // statement. The exits count as returns.
-func (p *Package) terminates(list []ast.Stmt, exits []*ast.BranchStmt) bool {
+func (c *compilation) terminates(list []ast.Stmt, exits []*ast.BranchStmt) bool {
 	if len(list) == 0 {
 		return false
 	}
-	return p.isTerminating(list[len(list)-1], "", exits)
+	return c.isTerminating(list[len(list)-1], "", exits)
 }
 
-func (p *Package) isTerminating(stmt ast.Stmt, label string, exits []*ast.BranchStmt) bool {
+func (c *compilation) isTerminating(stmt ast.Stmt, label string, exits []*ast.BranchStmt) bool {
 	var clauses *ast.BlockStmt
 	switch stmt := stmt.(type) {
 	case *ast.ReturnStmt:
@@ -24,13 +24,13 @@ func (p *Package) isTerminating(stmt ast.Stmt, label string, exits []*ast.Branch
 		return stmt.Tok == token.GOTO || stmt.Tok == token.FALLTHROUGH || slices.Contains(exits, stmt)
 	case *ast.ExprStmt:
 		call, ok := ast.Unparen(stmt.X).(*ast.CallExpr)
-		return ok && p.callsBuiltin(call, "panic")
+		return ok && c.callsBuiltin(call, "panic")
 	case *ast.BlockStmt:
-		return p.terminates(stmt.List, exits)
+		return c.terminates(stmt.List, exits)
 	case *ast.LabeledStmt:
-		return p.isTerminating(stmt.Stmt, stmt.Label.Name, exits)
+		return c.isTerminating(stmt.Stmt, stmt.Label.Name, exits)
 	case *ast.IfStmt:
-		return p.terminates(stmt.Body.List, exits) && p.isTerminating(stmt.Else, "", exits)
+		return c.terminates(stmt.Body.List, exits) && c.isTerminating(stmt.Else, "", exits)
 	case *ast.ForStmt:
 		return stmt.Cond == nil && !hasBreak(stmt.Body, label)
 	case *ast.SwitchStmt:
@@ -39,7 +39,7 @@ func (p *Package) isTerminating(stmt ast.Stmt, label string, exits []*ast.Branch
 		clauses = stmt.Body
 	case *ast.SelectStmt:
 		return !hasBreak(stmt.Body, label) && !slices.ContainsFunc(stmt.Body.List, func(clause ast.Stmt) bool {
-			return !p.terminates(clause.(*ast.CommClause).Body, exits)
+			return !c.terminates(clause.(*ast.CommClause).Body, exits)
 		})
 	default:
 		return false
@@ -47,7 +47,7 @@ func (p *Package) isTerminating(stmt ast.Stmt, label string, exits []*ast.Branch
 	hasDefault := false
 	for _, clause := range clauses.List {
 		clause := clause.(*ast.CaseClause)
-		if !p.terminates(clause.Body, exits) {
+		if !c.terminates(clause.Body, exits) {
 			return false
 		}
 		hasDefault = hasDefault || clause.List == nil

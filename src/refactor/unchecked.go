@@ -56,12 +56,12 @@ type glossary map[string][]types.Object
 
 func (g glossary) meanings(word string) []types.Object { return g[word] }
 
-func (p *Package) findGlossary() glossary {
+func (c *compilation) findGlossary() glossary {
 	found := glossary{}
-	for _, object := range p.info.Defs {
+	for _, object := range c.info.Defs {
 		function, _ := object.(*types.Func)
 		isMethod := function != nil && function.Signature().Recv() != nil
-		if isMethod || object != nil && p.isTopLevel(object) {
+		if isMethod || object != nil && c.isTopLevel(object) {
 			found[object.Name()] = append(found[object.Name()], object)
 		}
 	}
@@ -69,12 +69,12 @@ func (p *Package) findGlossary() glossary {
 }
 
 // readPackage reads the package's own unbuilt files.
-func (p *Package) readPackage() []uncheckedFile { return p.readOwn(p.ownUnbuilt(), typeAlone) }
+func (p *Package) readPackage() []uncheckedFile { return p.readOwn(p.contents.ownUnbuilt(), typeAlone) }
 
 // readFolder reads those and the external tests. Any other file in the folder is a program of its own.
 func (p *Package) readFolder() []uncheckedFile {
-	unbuiltTests := slices.DeleteFunc(slices.Clone(p.unbuilt), func(file *source) bool { return p.isInPackage(file) || !file.isTest() })
-	return p.readOwn(slices.Concat(p.ownUnbuilt(), p.externalTests, unbuiltTests), typeAndConstraints)
+	unbuiltTests := slices.DeleteFunc(slices.Clone(p.contents.unbuilt), func(file *source) bool { return p.contents.isInPackage(file) || !file.isTest() })
+	return p.readOwn(slices.Concat(p.contents.ownUnbuilt(), p.contents.externalTests, unbuiltTests), typeAndConstraints)
 }
 
 // readOwn takes each word to stand for anything of that name in the package.
