@@ -11,8 +11,8 @@ import (
 )
 
 // findBarriers lists what keeps all of a family's switches in place.
-func (p *Package) findBarriers(family *Family) []Finding {
-	return slices.Concat(p.strays(family), p.uncheckedUses(family), p.unfitMembers(family), p.outsiders(family))
+func (a *analysis) findBarriers(family *Family) []Finding {
+	return slices.Concat(a.strays(family), a.uncheckedUses(family), a.unfitMembers(family), a.outsiders(family))
 }
 
 // seals returns the methods that only this package can declare.
@@ -31,102 +31,54 @@ func (family *Family) marks() []*types.Func {
 }
 
 // isVisible reports whether another package can put a value in the family's interface.
-func (p *Package) isVisible(family *Family) bool {
-	return slices.ContainsFunc(p.exposed, func(t types.Type) bool {
+func (a *analysis) isVisible(family *Family) bool {
+	return slices.ContainsFunc(a.exposed, func(t types.Type) bool {
 		return types.IsInterface(t) && family.includes(t)
 	})
 }
 
 // outsiders says how another package could make a type that implements the interface, if there's
 // also a way for such a value to come in.
-func (p *Package) outsiders(family *Family) []Finding {
-	isVisible, seals := p.isVisible(family), family.seals()
+func (a *analysis) outsiders(family *Family) []Finding {
+	isVisible, seals := a.isVisible(family), family.seals()
 	switch {
 	case !isVisible && family.assertion == nil:
 		return nil
 	case len(seals) == 0 && isVisible:
-		return []Finding{p.finding("open", family.Name, family.named.Obj().Pos())}
+		return []Finding{a.finding("open", family.Name, family.named.Obj().Pos())}
 	case len(seals) == 0:
-		return []Finding{p.finding("asserted", family.Name, family.assertion.pos)}
+		return []Finding{a.finding("asserted", family.Name, family.assertion.pos)}
 	}
-	for _, t := range p.exposed {
-		if seal, _, _ := types.LookupFieldOrMethod(t, true, p.types, seals[0].Name()); seal == nil {
+	for _, t := range a.exposed {
+		if seal, _, _ := types.LookupFieldOrMethod(t, true, a.types, seals[0].Name()); seal == nil {
 			continue
 		}
 		// An interface can only be embedded by name, but any other value can also be pointed to.
 		switch t := t.(type) {
 		case *types.Struct:
-			return []Finding{p.finding("embeddable", p.show(t), t.Field(0).Pos())}
+			return []Finding{a.finding("embeddable", a.show(t), t.Field(0).Pos())}
 		case *types.Named, *types.Alias:
 			if name := t.(interface{ Obj() *types.TypeName }).Obj(); name.Exported() || !types.IsInterface(t) {
-				return []Finding{p.finding("embeddable", name.Name(), name.Pos())}
+				return []Finding{a.finding("embeddable", name.Name(), name.Pos())}
 			}
 		}
 	}
 	return nil
 }
 
-// findExposed lists the types that another package can name or get a value of, unless we've
-// surveyed all the packages that could.
-func (p *Package) findExposed() []types.Type {
-	if p.program != nil || p.types.Name() == "main" && !p.contents.hasExternalTests {
-		return nil
-	}
-	var exposed []types.Type
-	seen := map[types.Type]bool{}
-	expose := func(t types.Type, owner types.Object) {
-		field, isField := owner.(*types.Var)
-		if !seen[t] && (owner == nil || owner.Exported() || isField && field.Embedded()) {
-			seen[t] = true
-			exposed = append(exposed, t)
-		}
-	}
-	for _, object := range p.topLevel() {
-		expose(object.Type(), object)
-	}
-	for i := 0; i < len(exposed); i++ {
-		for part, owner := range partsOf(exposed[i]) {
-			expose(part, owner)
-		}
-		// An importer chooses the type arguments, even those that no parameter or field shows.
-		if generic, ok := exposed[i].(interface{ TypeParams() *types.TypeParamList }); ok {
-			for parameter := range generic.TypeParams().TypeParams() {
-				expose(parameter, nil)
-			}
-		}
-		switch t := exposed[i].(type) {
-		case *types.Alias:
-			expose(t.Rhs(), nil)
-		case *types.TypeParam:
-			expose(t.Constraint(), nil)
-		case *types.Named:
-			if t.Obj().Pkg() != p.types {
-				continue
-			}
-			for method := range t.Origin().Methods() {
-				expose(method.Type(), method)
-			}
-			for part, owner := range partsOf(t.Origin().Underlying()) {
-				expose(part, owner)
-			}
-		}
-	}
-	return exposed
-}
-
 // strays finds a value that the surveyed code puts in the interface, and whose type isn't a member.
-func (p *Package) strays(family *Family) []Finding {
+func (a *analysis) strays(family *Family) []Finding {
 	for _, arrival := range family.arrivals {
 		var isStray bool
 		if types.IsInterface(arrival.from) {
-			isStray = !family.includes(arrival.from) || p.isForeign(family, arrival.from)
+			isStray = !family.includes(arrival.from) || a.isForeign(family, arrival.from)
 		} else {
 			isStray = !slices.ContainsFunc(family.members, func(member types.Type) bool {
 				return types.Identical(member, arrival.from)
 			})
 		}
 		if isStray {
-			return []Finding{p.finding("stray", p.show(arrival.from), arrival.pos)}
+			return []Finding{a.finding("stray", a.show(arrival.from), arrival.pos)}
 		}
 	}
 	return nil
@@ -134,13 +86,13 @@ func (p *Package) strays(family *Family) []Finding {
 
 // uncheckedUses finds a file for another build that has to do with the family, and so might bring it
 // another type.
-func (p *Package) uncheckedUses(family *Family) []Finding {
+func (a *analysis) uncheckedUses(family *Family) []Finding {
 	var found []Finding
-	if i := slices.IndexFunc(p.ownUnchecked(), family.isUsedInPackage); i >= 0 {
-		found = append(found, p.finding("unbuilt", p.ownUnchecked()[i].Name, family.named.Obj().Pos()))
+	if i := slices.IndexFunc(a.ownUnchecked(), family.isUsedInPackage); i >= 0 {
+		found = append(found, a.finding("unbuilt", a.ownUnchecked()[i].Name, family.named.Obj().Pos()))
 	}
-	if i := slices.IndexFunc(p.moduleUnchecked, family.isUsedInModule); i >= 0 {
-		found = append(found, p.finding("unbuilt", p.moduleUnchecked[i].Name, family.named.Obj().Pos()))
+	if i := slices.IndexFunc(a.moduleUnchecked, family.isUsedInModule); i >= 0 {
+		found = append(found, a.finding("unbuilt", a.moduleUnchecked[i].Name, family.named.Obj().Pos()))
 	}
 	return found
 }

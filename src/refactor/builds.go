@@ -34,59 +34,64 @@ type checkedBuild struct {
 	errors []types.Error
 }
 
-func (p *Package) checkBuild(files []*source, info *types.Info) checkedBuild {
-	checked, config := checkedBuild{}, p.config
+func (v *version) checkBuild(files []*source, info *types.Info) checkedBuild {
+	checked, config := checkedBuild{}, v.config
 	config.Error = func(err error) { checked.errors = append(checked.errors, err.(types.Error)) }
-	checked.compilation, _ = compile(config, ownPath, p.fset, files, info)
+	checked.compilation, _ = compile(config, ownPath, v.fset, files, info)
 	return checked
 }
 
-// compareBuilds keeps each switch in place whose facts aren't the same in every build.
-func (p *Package) compareBuilds(families []*Family) {
-	choices, isComplete := p.fileChoices()
+// compareBuilds keeps each switch in place whose facts aren't the same in every build, and returns
+// the builds that a move has to be checked in.
+func (v *version) compareBuilds(families []*Family) (others []otherBuild) {
+	if len(families) == 0 {
+		return nil
+	}
+	choices, isComplete := v.fileChoices()
 	if !isComplete {
 		for _, family := range families {
-			family.Barriers = append(family.Barriers, p.finding("many_builds", p.types.Name(), p.files[0].syntax.Package))
+			family.Barriers = append(family.Barriers, v.finding("many_builds", v.types.Name(), v.files[0].syntax.Package))
 		}
-		return
+		return nil
 	}
-	here := rememberSharing(p.info)
+	here := rememberSharing(v.info)
 	for _, files := range choices {
-		other := p.checkBuild(files, newInfo())
-		if slices.ContainsFunc(other.errors, p.isMissingDeclaration) {
+		other := v.checkBuild(files, newInfo())
+		if slices.ContainsFunc(other.errors, v.isMissingDeclaration) {
 			continue // Go can't build it either.
 		}
-		p.otherBuilds = append(p.otherBuilds, otherBuild{files, len(other.errors), ranks(other.info.InitOrder)})
+		others = append(others, otherBuild{files, len(other.errors), ranks(other.info.InitOrder)})
 		there := rememberSharing(other.info)
 		for _, family := range families {
 			family.addSelectors(other.types)
 			for _, s := range family.Switches {
 				if len(s.Obstacles) == 0 {
-					s.Obstacles = p.differences(s, other, here(s.decl), there(s.decl))
+					s.Obstacles = v.differences(s, other, here(s.decl), there(s.decl))
 				}
 			}
 		}
 	}
+	return others
 }
 
-func (p *Package) isMissingDeclaration(err types.Error) bool {
+func (v *version) isMissingDeclaration(err types.Error) bool {
 	name, isUndefined := strings.CutPrefix(err.Msg, "undefined: ")
-	return isUndefined && p.types.Scope().Lookup(name) != nil
+	return isUndefined && v.types.Scope().Lookup(name) != nil
 }
 
 // differences finds a case that matches other members in another build, or a variable that would be
 // passed to the methods and has another type there.
-func (p *Package) differences(s *Switch, other checkedBuild, sharingHere, sharingThere sharing) []Finding {
+func (v *version) differences(s *Switch, other checkedBuild, sharingHere, sharingThere sharing) []Finding {
 	isCompared := map[*types.Var]bool{}
 	for _, body := range s.bodies {
 		for _, expr := range body.List {
-			here, there := p.info.TypeOf(expr), other.info.TypeOf(expr)
+			here, there := v.info.TypeOf(expr), other.info.TypeOf(expr)
 			differs := func(member types.Type) bool {
 				twin := counterpart(other.types, member)
 				return twin != nil && matches(twin, there) != matches(member, here)
 			}
 			if there == nil || there.Underlying() == types.Typ[types.Invalid] || slices.ContainsFunc(s.family.members, differs) {
-				return []Finding{p.finding("varying_case", p.show(here), expr.Pos())}
+				return []Finding{v.finding("varying_case", v.show(here), expr.Pos())}
 			}
 		}
 		for _, here := range body.captured {
@@ -103,7 +108,7 @@ func (p *Package) differences(s *Switch, other checkedBuild, sharingHere, sharin
 			if there == nil || !maps.Equal(layoutOf(here.Type()), layoutOf(there.Type())) ||
 				sharingHere.aliased[here] != sharingThere.aliased[there] ||
 				!slices.Equal(sharingHere.writes[here], sharingThere.writes[there]) {
-				return []Finding{p.finding("varying_type", here.Name(), pos)}
+				return []Finding{v.finding("varying_type", here.Name(), pos)}
 			}
 		}
 	}
@@ -144,8 +149,8 @@ func counterpart(version *types.Package, t types.Type) types.Type {
 
 // fileChoices lists the other sets of files that a platform and some tags can pick, with the tests
 // and without.
-func (p *Package) fileChoices() (choices [][]*source, isComplete bool) {
-	all := slices.Concat(p.files, p.contents.ownUnbuilt())
+func (v *version) fileChoices() (choices [][]*source, isComplete bool) {
+	all := slices.Concat(v.files, v.contents.ownUnbuilt())
 	slices.SortFunc(all, func(a, b *source) int { return int(a.syntax.FileStart - b.syntax.FileStart) })
 	var optional []*source
 	var tags []string
@@ -167,7 +172,7 @@ func (p *Package) fileChoices() (choices [][]*source, isComplete bool) {
 		tested := slices.DeleteFunc(slices.Clone(all), func(file *source) bool { return isLeftOut[file] })
 		for _, files := range [][]*source{tested, slices.DeleteFunc(slices.Clone(tested), (*source).isTest)} {
 			isSame := func(other []*source) bool { return slices.Equal(files, other) }
-			if !isSame(p.files) && !slices.ContainsFunc(choices, isSame) {
+			if !isSame(v.files) && !slices.ContainsFunc(choices, isSame) {
 				choices = append(choices, files)
 			}
 		}

@@ -18,9 +18,9 @@ var errInitOrder = errors.New("the package's variables would be initialized in a
 // move can make a variable be read before it's set. The other checks are of what go/types can't see
 // either: circular interfaces, directives, and the new methods' names.
 func (p *Package) Check(files []File) error {
-	after, err := load(files, p.config)
-	if err == nil && p.module != nil {
-		err = after.checkImporters(p.module)
+	after, err := loadVersion(files, p.config)
+	if err == nil {
+		err = p.checkImporters(after)
 	}
 	if err != nil {
 		return fmt.Errorf("the new package wouldn't pass type checking: %w", err)
@@ -49,8 +49,8 @@ func (p *Package) Check(files []File) error {
 }
 
 // newMethods returns a family's interface in this version of the package, and the methods that it has gained.
-func (p *Package) newMethods(family *Family) (*types.Interface, []*types.Func) {
-	iface := counterpart(p.types, family.named).Underlying().(*types.Interface)
+func (v *version) newMethods(family *Family) (*types.Interface, []*types.Func) {
+	iface := counterpart(v.types, family.named).Underlying().(*types.Interface)
 	old := slices.Collect(family.iface.ExplicitMethods())
 	return iface, slices.DeleteFunc(slices.Collect(iface.ExplicitMethods()), func(method *types.Func) bool {
 		return slices.ContainsFunc(old, func(other *types.Func) bool { return other.Name() == method.Name() })
@@ -59,8 +59,8 @@ func (p *Package) newMethods(family *Family) (*types.Interface, []*types.Func) {
 
 // makesCircular reports whether a new method leads back to its family through unnamed interfaces. No
 // one clause need be at fault, since the way may be through another family's new method.
-func (p *Package) makesCircular(family *Family) bool {
-	iface, added := p.newMethods(family)
+func (v *version) makesCircular(family *Family) bool {
+	iface, added := v.newMethods(family)
 	grown := Family{versions: []*types.Interface{iface}}
 	return slices.ContainsFunc(added, func(method *types.Func) bool { return grown.isSpelledOutIn(method.Type()) })
 }
@@ -80,9 +80,9 @@ func (s *source) directives() []string {
 }
 
 // namesakes returns this version of each of the files.
-func (p *Package) namesakes(files []*source) []*source {
+func (v *version) namesakes(files []*source) []*source {
 	byName := map[string]*source{}
-	for _, file := range slices.Concat(p.files, p.contents.ownUnbuilt()) {
+	for _, file := range slices.Concat(v.files, v.contents.ownUnbuilt()) {
 		byName[file.Name] = file
 	}
 	var found []*source

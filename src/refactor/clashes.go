@@ -14,7 +14,7 @@ import (
 // A growth is what a rewrite adds to one family. Go picks methods by name, even as the program runs,
 // so a name that something else has can change what a program does without breaking its build.
 type growth struct {
-	*Package  // as it was before
+	*analysis // of the package as it was before
 	family    *Family
 	added     []string // the new methods' names, in any family
 	unchecked []uncheckedFile
@@ -32,7 +32,7 @@ type gainer struct {
 
 // checkNames fails if a method's name could change what the program does. Only a chosen one can, since
 // the others are unexported, and nothing has them.
-func (p *Package) checkNames(after *Package) error {
+func (p *Package) checkNames(after *version) error {
 	var added []string
 	doubtful := map[*Family][]*types.Func{}
 	for _, family := range p.survey.Families {
@@ -46,13 +46,13 @@ func (p *Package) checkNames(after *Package) error {
 	if len(added) == 0 {
 		return nil
 	}
-	unchecked := p.uncheckedFiles()
+	unchecked := p.nameFinders()
 	demands := p.outsideDemands(unchecked)
 	for _, family := range p.survey.Families {
 		if len(doubtful[family]) == 0 {
 			continue
 		}
-		g := &growth{Package: p, family: family, added: added, unchecked: unchecked, demands: demands}
+		g := &growth{analysis: p.analysis, family: family, added: added, unchecked: unchecked, demands: demands}
 		g.gainers, g.isLoose = g.findGainers(), g.getsLoose()
 		for _, method := range doubtful[family] {
 			if harm := cmp.Or(g.hiding(method), g.asserting(method), g.discovering(method), g.admitting(method)); harm != "" {
@@ -192,8 +192,8 @@ func (g *growth) mayBeDeclaredUnchecked(id string) bool {
 	return slices.ContainsFunc(g.unchecked, func(file uncheckedFile) bool { return file.hasWord(name) })
 }
 
-func (p *Package) hasTests() bool {
-	return p.contents.hasExternalTests || slices.ContainsFunc(p.surveyed(), func(searched *compilation) bool {
+func (a *analysis) hasTests() bool {
+	return a.contents.hasExternalTests || slices.ContainsFunc(a.surveyed(), func(searched *compilation) bool {
 		return slices.ContainsFunc(searched.files, (*source).isTest)
 	})
 }

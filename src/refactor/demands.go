@@ -142,12 +142,10 @@ func findImportedDemands(files []File) []outsideDemand {
 // outsideDemands lists the interfaces that code we don't type-check could look for.
 func (p *Package) outsideDemands(unchecked []uncheckedFile) []outsideDemand {
 	found := slices.Concat(demandsIn(File{"the standard library", usualDemands}, nil), p.importedDemands)
-	if p.program != nil {
-		for _, u := range p.program.units {
-			if !p.isSurveyed(u.types) { // A test imports it, and it had to be compiled from its source.
-				for _, file := range u.files {
-					found = append(found, demandsIn(file.File, nil)...)
-				}
+	for _, u := range p.program.units {
+		if !p.program.isSurveyed(u.types) { // A test imports it, and it had to be compiled from its source.
+			for _, file := range u.files {
+				found = append(found, demandsIn(file.File, nil)...)
 			}
 		}
 	}

@@ -25,14 +25,15 @@ var anyType = types.Universe.Lookup("any").Type()
 // These packages' generic code holds and compares values, but never makes one out of another type.
 var plainGenerics = []string{"cmp", "iter", "maps", "slices", "sync/atomic"}
 
-func (p *Package) findTraffic() *traffic {
-	finder, packages := &trafficFinder{}, p.surveyed()
+// findTraffic searches the packages, and gives our types as c knows them.
+func (c *compilation) findTraffic(packages []*compilation) *traffic {
+	finder := &trafficFinder{}
 	for _, searched := range packages {
 		finder.search(searched)
 	}
 	finder.allowForReflection(packages)
 	for i, conversion := range finder.found.conversions {
-		finder.found.conversions[i] = flow{p.native(conversion.from), p.native(conversion.to), conversion.pos}
+		finder.found.conversions[i] = flow{c.native(conversion.from), c.native(conversion.to), conversion.pos}
 	}
 	return &finder.found
 }

@@ -8,41 +8,34 @@ import (
 )
 
 // surveyed lists the code whose doings count: our package first, and then each unit of its importers.
-func (p *Package) surveyed() []*compilation {
-	packages := []*compilation{p.compilation}
-	if p.program == nil {
-		return packages
-	}
-	for _, f := range slices.Concat([]*folder{p.program.own}, p.program.importers) {
+func (a *analysis) surveyed() []*compilation { return a.program.alongWith(a.compilation) }
+
+func (m *program) alongWith(ours *compilation) []*compilation {
+	found := []*compilation{ours}
+	for _, f := range slices.Concat([]*folder{m.own}, m.importers) {
 		for _, u := range f.units {
 			if !isOwn(u.types) {
-				packages = append(packages, u.compilation)
+				found = append(found, u.compilation)
 			}
 		}
 	}
-	return packages
+	return found
 }
 
 // isOwn reports whether other is a version of our package.
 func isOwn(other *types.Package) bool { return other != nil && other.Path() == ownPath }
 
 // isSurveyed reports whether we see all that a package puts in its interfaces.
-func (p *Package) isSurveyed(other *types.Package) bool {
-	if other == nil || p.program == nil || isOwn(other) {
-		return isOwn(other)
-	}
-	return slices.ContainsFunc(p.program.units, func(u *unit) bool {
-		return u.path == other.Path() && (u.folder.isImporter || u.folder == p.program.own)
+func (m *program) isSurveyed(other *types.Package) bool {
+	return isOwn(other) || other != nil && slices.ContainsFunc(m.units, func(u *unit) bool {
+		return u.path == other.Path() && (u.folder.isImporter || u.folder == m.own)
 	})
 }
 
 // versionsOf returns one of our interfaces, and then the same one as each importer sees it.
-func (p *Package) versionsOf(named *types.Named) []*types.Interface {
+func (m *program) versionsOf(named *types.Named) []*types.Interface {
 	versions := []*types.Interface{named.Underlying().(*types.Interface)}
-	if p.program == nil {
-		return versions
-	}
-	for _, u := range p.program.own.units {
+	for _, u := range m.own.units {
 		if isOwn(u.types) {
 			versions = append(versions, counterpart(u.types, named).Underlying().(*types.Interface))
 		}
@@ -62,30 +55,27 @@ func (c *compilation) native(t types.Type) types.Type {
 }
 
 // importersSwitches lists those over our interfaces, apart from the tests', by path and then line.
-func (p *Package) importersSwitches() []*Switch {
-	if p.program == nil {
-		return nil
-	}
+func (a *analysis) importersSwitches(firstID int) []*Switch {
 	var switches []*Switch
-	for _, f := range p.program.importers {
-		released, _ := p.program.unitOf(f, nil) // It has been planned already.
+	for _, f := range a.program.importers {
+		released, _ := a.program.unitOf(f, nil) // It has been planned already.
 		for _, s := range released.findSwitches() {
-			if s.importer = released; p.switchedOver(s) != nil {
+			if s.importer = released; a.switchedOver(s) != nil {
 				switches = append(switches, s)
 			}
 		}
 	}
-	slices.SortStableFunc(switches, func(a, b *Switch) int { return cmp.Compare(a.file.Name, b.file.Name) })
+	slices.SortStableFunc(switches, func(s, other *Switch) int { return cmp.Compare(s.file.Name, other.file.Name) })
 	for i, s := range switches {
-		s.ID, s.Function, s.Enclosing = len(p.switches)+i, s.importer.types.Name()+"."+s.Function, nil
-		s.Obstacles = []Finding{p.finding("elsewhere", s.Function, s.stmt.Pos())}
+		s.ID, s.Function, s.Enclosing = firstID+i, s.importer.types.Name()+"."+s.Function, nil
+		s.Obstacles = []Finding{a.finding("elsewhere", s.Function, s.stmt.Pos())}
 	}
 	return switches
 }
 
 // switchedOver returns the interface of ours that an importer's switch is over, if any.
-func (p *Package) switchedOver(s *Switch) *types.Named {
-	return p.ownInterface(p.native(s.importer.info.TypeOf(s.operand)))
+func (a *analysis) switchedOver(s *Switch) *types.Named {
+	return a.ownInterface(a.native(s.importer.info.TypeOf(s.operand)))
 }
 
 // hasGenericCase reports whether what a case takes may depend on a type argument.
@@ -97,13 +87,13 @@ func (c *compilation) hasGenericCase(stmt *ast.TypeSwitchStmt) bool {
 
 // importersClauses says what the cases take in the released program. A type that's declared in our
 // tests isn't there, so for that it looks at the importer as it would be compiled for those.
-func (p *Package) importersClauses(s *Switch) []Clause {
+func (a *analysis) importersClauses(s *Switch) []Clause {
 	takes := func(expr ast.Expr, member types.Type) bool {
 		var tested *folder
-		if p.fileAt(declarationOf(member).Pos()).isTest() {
-			tested = p.program.own
+		if a.fileAt(declarationOf(member).Pos()).isTest() {
+			tested = a.program.own
 		}
-		own, importer := p.unitOnDemand(p.program.own, tested), p.unitOnDemand(s.importer.folder, tested)
+		own, importer := a.unitOnDemand(a.program.own, tested), a.unitOnDemand(s.importer.folder, tested)
 		t := importer.info.TypeOf(expr)
 		return t != nil && matches(counterpart(own.types, member), t)
 	}
@@ -116,12 +106,12 @@ func (p *Package) importersClauses(s *Switch) []Clause {
 
 // unitOnDemand returns a version of a package that has passed, and checks it if no test has needed it.
 // Go never builds such a version, so its errors don't matter.
-func (p *Package) unitOnDemand(f, tested *folder) *unit {
-	config, checked := p.config, len(p.program.units)
+func (a *analysis) unitOnDemand(f, tested *folder) *unit {
+	config, checked := a.config, len(a.program.units)
 	config.Error = func(error) {}
-	u, _ := p.program.unitOf(f, tested)
-	for _, added := range p.program.units[checked:] {
-		_ = p.program.checkUnit(added, config, newInfo())
+	u, _ := a.program.unitOf(f, tested)
+	for _, added := range a.program.units[checked:] {
+		_ = a.program.checkUnit(added, config, newInfo())
 	}
 	return u
 }

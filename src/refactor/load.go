@@ -25,32 +25,23 @@ type File struct {
 	Source string
 }
 
-// A Package has passed type checking, along with its own tests.
+// A Package is a version that has been surveyed, and can be rewritten. Each of the types that it's
+// built from, here and in survey.go, has all of its fields set when it's made.
 type Package struct {
+	*analysis
+	folder          []File // all of its .go files, as they were given
+	survey          Survey
+	switches        []*Switch // its own, by their ids
+	otherBuilds     []otherBuild
+	importedDemands []outsideDemand
+}
+
+// A version is our package, before or after a rewrite. It has passed type checking, with its own tests
+// and without. Its compilation is the one with them.
+type version struct {
 	*compilation
 	contents contents
-
-	folder []File // all of its .go files, as they were given
-	config types.Config
-
-	importedDemands []outsideDemand
-
-	// These are nil unless the whole module is being checked.
-	module  *Module
-	program *program
-
-	// takeSurvey fills these in.
-	survey          Survey
-	switches        []*Switch
-	traffic         *traffic
-	embedded        []*types.Var
-	exposed         []types.Type
-	moduleUnchecked []uncheckedFile
-	otherBuilds     []otherBuild
-
-	// Few packages need these, so they're found on demand.
-	sharedInterfaces func() []types.Type
-	ownUnchecked     func() []uncheckedFile
+	config   types.Config
 }
 
 // contents are a folder's files, sorted by what builds them.
@@ -124,22 +115,24 @@ func Load(files []File, exports map[string][]byte, mentions []File, goVersion st
 		}
 		return io.NopCloser(bytes.NewReader(archive)), nil
 	}
-	p, err := load(files, types.Config{
+	v, err := loadVersion(files, types.Config{
 		GoVersion: goVersion,
 		Importer:  importer.ForCompiler(token.NewFileSet(), "gc", open),
 		Sizes:     types.SizesFor("gc", build.Default.GOARCH),
 	})
-	if err == nil && module != nil {
-		p.module = module
-		err = p.loadImporters()
+	if err != nil {
+		return nil, err
 	}
-	if err == nil {
-		p.survey, p.importedDemands = p.takeSurvey(), findImportedDemands(mentions)
+	around, err := v.findScope(module)
+	if err != nil {
+		return nil, err
 	}
-	return p, err
+	a, switches := analyze(v, around), v.findSwitches()
+	survey, otherBuilds := a.takeSurvey(switches)
+	return &Package{a, files, survey, switches, otherBuilds, findImportedDemands(mentions)}, nil
 }
 
-func load(files []File, config types.Config) (*Package, error) {
+func loadVersion(files []File, config types.Config) (*version, error) {
 	fset := token.NewFileSet()
 	parsed, err := sortOut(fset, files, false)
 	if err != nil {
@@ -152,7 +145,7 @@ func load(files []File, config types.Config) (*Package, error) {
 	if err != nil {
 		return nil, err
 	}
-	return &Package{compilation: tested, contents: parsed, folder: files, config: config}, nil
+	return &version{tested, parsed, config}, nil
 }
 
 // sortOut parses a folder's files, and picks out those that belong to its package on this platform.

@@ -70,21 +70,21 @@ func (family *Family) isSpelledOutIn(t types.Type) bool {
 
 // widens reports whether an assertion can bring in a value that no conversion shows. Without a seal,
 // even an interface that has all the same methods may have been filled by another package.
-func (p *Package) widens(family *Family, assertion flow) bool {
+func (a *analysis) widens(family *Family, assertion flow) bool {
 	return assertion.to == nil || family.mayInclude(assertion.to) && !family.includes(assertion.from) ||
 		family.isEmbeddedIn(assertion.to) && len(family.seals()) == 0 &&
-			(!family.isEmbeddedIn(assertion.from) || p.isForeign(family, assertion.from))
+			(!family.isEmbeddedIn(assertion.from) || a.isForeign(family, assertion.from))
 }
 
 // findArrivals lists the conversions whose values may end up in the family's interface.
-func (p *Package) findArrivals(family *Family) {
-	for _, assertion := range p.traffic.assertions {
-		if p.widens(family, assertion) {
+func (a *analysis) findArrivals(family *Family) {
+	for _, assertion := range a.traffic.assertions {
+		if a.widens(family, assertion) {
 			family.assertion = &assertion
 			break
 		}
 	}
-	for _, conversion := range p.traffic.conversions {
+	for _, conversion := range a.traffic.conversions {
 		isDirect := conversion.to != nil && family.mayInclude(conversion.to)
 		mayFollow := conversion.to == nil || family.assertion != nil
 		if isDirect || mayFollow && family.mayInclude(conversion.from) {
@@ -104,14 +104,14 @@ func (family *Family) arrivalOf(t types.Type) *flow {
 
 // findAllMembers finds each family's members. An importer may pass in any type that a grid shows, and
 // the package may hand that on to another family, which then has to have it in the same form.
-func (p *Package) findAllMembers(families []*Family) {
+func (a *analysis) findAllMembers(families []*Family) {
 	for {
 		var values, pointers []flow
 		for _, family := range families {
 			family.arrivals, family.members = nil, nil
-			p.findArrivals(family)
-			p.findMembers(family)
-			for _, member := range p.newlyImportable(family) {
+			a.findArrivals(family)
+			a.findMembers(family)
+			for _, member := range a.newlyImportable(family) {
 				passed := flow{member, family.named, declarationOf(member).Pos()}
 				if _, ok := member.(*types.Pointer); ok {
 					pointers = append(pointers, passed)
@@ -122,9 +122,9 @@ func (p *Package) findAllMembers(families []*Family) {
 		}
 		switch {
 		case len(pointers) > 0: // These go first, since a T that was only a guess gives way to *T.
-			p.traffic.conversions = append(p.traffic.conversions, pointers...)
+			a.traffic.conversions = append(a.traffic.conversions, pointers...)
 		case len(values) > 0:
-			p.traffic.conversions = append(p.traffic.conversions, values...)
+			a.traffic.conversions = append(a.traffic.conversions, values...)
 		default:
 			return
 		}
@@ -133,28 +133,28 @@ func (p *Package) findAllMembers(families []*Family) {
 
 // newlyImportable lists the members that an importer could put in the interface, directly or by
 // way of an assertion, and that the traffic doesn't yet put there.
-func (p *Package) newlyImportable(family *Family) []types.Type {
-	if !p.isVisible(family) && family.assertion == nil {
+func (a *analysis) newlyImportable(family *Family) []types.Type {
+	if !a.isVisible(family) && family.assertion == nil {
 		return nil
 	}
 	return slices.DeleteFunc(slices.Clone(family.members), func(member types.Type) bool {
 		isKnown := func(arrival flow) bool { return arrival.to == family.named && types.Identical(arrival.from, member) }
-		return !slices.Contains(p.exposed, declarationOf(member).Type()) || slices.ContainsFunc(family.arrivals, isKnown)
+		return !slices.Contains(a.exposed, declarationOf(member).Type()) || slices.ContainsFunc(family.arrivals, isKnown)
 	})
 }
 
 // findMembers lists the package's types that implement the family's interface. If T does then so
 // does *T, which a switch treats as another type, so it goes by which of them the code uses.
-func (p *Package) findMembers(family *Family) {
-	for _, named := range p.concreteTypes() {
+func (a *analysis) findMembers(family *Family) {
+	for _, named := range a.concreteTypes() {
 		pointer := types.NewPointer(named)
 		usesValue, usesPointer := family.arrivalOf(named) != nil, family.arrivalOf(pointer) != nil
 		switch {
 		case !family.includes(pointer):
 		case usesValue && usesPointer:
 			family.members = append(family.members, named, pointer)
-		case !usesValue && !usesPointer && p.isOnlyABase(named):
-		case usesPointer || !family.includes(named) || !usesValue && p.entersAnother(pointer):
+		case !usesValue && !usesPointer && a.isOnlyABase(named):
+		case usesPointer || !family.includes(named) || !usesValue && a.entersAnother(pointer):
 			family.members = append(family.members, pointer)
 		default:
 			family.members = append(family.members, named)
@@ -176,9 +176,9 @@ func (family *Family) addSelectors(version *types.Package) {
 
 // entersAnother reports whether the package puts t in any of its own interfaces. A family that never
 // gets the type takes that form too, or a method couldn't hand its receiver to the other interface.
-func (p *Package) entersAnother(t types.Type) bool {
-	return slices.ContainsFunc(p.traffic.conversions, func(conversion flow) bool {
-		return types.Identical(conversion.from, t) && p.ownInterface(conversion.to) != nil
+func (a *analysis) entersAnother(t types.Type) bool {
+	return slices.ContainsFunc(a.traffic.conversions, func(conversion flow) bool {
+		return types.Identical(conversion.from, t) && a.ownInterface(conversion.to) != nil
 	})
 }
 
@@ -195,8 +195,8 @@ func (c *compilation) concreteTypes() []*types.Named {
 }
 
 // isOnlyABase reports whether a type that is never used as a member is there to be embedded.
-func (p *Package) isOnlyABase(named *types.Named) bool {
-	return !named.Obj().Exported() && slices.ContainsFunc(p.embedded, func(field *types.Var) bool {
+func (a *analysis) isOnlyABase(named *types.Named) bool {
+	return !named.Obj().Exported() && slices.ContainsFunc(a.embedded, func(field *types.Var) bool {
 		return declarationOf(field.Type()) == named.Obj()
 	})
 }

@@ -298,23 +298,24 @@ type importerFunc func(path string) (*types.Package, error)
 func (f importerFunc) Import(path string) (*types.Package, error) { return f(path) }
 
 // loadImporters type-checks the importers against the package, and keeps the facts.
-func (p *Package) loadImporters() (err error) {
-	if p.program, err = planProgram(p.fset, p.contents, p.module); err != nil {
-		return err
+func (v *version) loadImporters(module *Module) (*program, error) {
+	m, err := planProgram(v.fset, v.contents, module)
+	if err != nil {
+		return nil, err
 	}
-	for _, u := range p.program.units {
-		if err := p.program.checkUnit(u, p.config, newInfo()); err != nil {
-			return importerError{u.path, err}
+	for _, u := range m.units {
+		if err := m.checkUnit(u, v.config, newInfo()); err != nil {
+			return nil, importerError{u.path, err}
 		}
 	}
-	return nil
+	return m, nil
 }
 
-// checkImporters type-checks the importers against a new version of the package.
-func (p *Package) checkImporters(module *Module) error {
-	m, err := planProgram(p.fset, p.contents, module)
+// recheckImporters type-checks the importers against a new version of the package.
+func (v *version) recheckImporters(module *Module) error {
+	m, err := planProgram(v.fset, v.contents, module)
 	for i := 0; err == nil && i < len(m.units); i++ {
-		err = m.checkUnit(m.units[i], p.config, &types.Info{})
+		err = m.checkUnit(m.units[i], v.config, &types.Info{})
 	}
 	return err
 }

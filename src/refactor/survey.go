@@ -79,73 +79,97 @@ type Finding struct {
 // Survey returns the facts about the package's type switches.
 func (p *Package) Survey() Survey { return p.survey }
 
-// takeSurvey groups the type switches by the interface that they switch over. It leaves out the tests'.
-func (p *Package) takeSurvey() Survey {
-	p.switches = p.findSwitches()
-	p.traffic, p.embedded, p.exposed = p.findTraffic(), p.findEmbeddedFields(), p.findExposed()
-	p.ownUnchecked, p.sharedInterfaces = sync.OnceValue(p.readPackage), sync.OnceValue(p.findSharedInterfaces)
-	if p.program != nil {
-		p.moduleUnchecked = p.program.readModule()
+// An analysis has the facts about a version that don't depend on any one family.
+type analysis struct {
+	*version
+	scope
+	traffic  *traffic     // findAllMembers adds what an importer that wasn't read could pass in.
+	embedded []*types.Var // the package's embedded fields
+
+	// Few packages need these, so they're found on demand.
+	ownUnchecked     func() []uncheckedFile
+	sharedInterfaces func() []types.Type
+}
+
+func analyze(v *version, around scope) *analysis {
+	a := &analysis{
+		version:      v,
+		scope:        around,
+		traffic:      v.findTraffic(around.program.alongWith(v.compilation)),
+		embedded:     v.findEmbeddedFields(),
+		ownUnchecked: sync.OnceValue(v.readPackage),
 	}
-	survey := Survey{Selectors: p.findSelectors()}
-	families := map[*types.Named]*Family{}
+	a.sharedInterfaces = sync.OnceValue(a.findSharedInterfaces)
+	return a
+}
+
+// takeSurvey finds the families of the package's switches, then their members, and then the facts that
+// depend on those, in this build and in the others. It returns those others too.
+func (a *analysis) takeSurvey(switches []*Switch) (Survey, []otherBuild) {
+	families, others := a.groupSwitches(switches)
+	a.findAllMembers(families)
+	for _, family := range families {
+		a.completeFamily(family)
+	}
+	otherBuilds := a.compareBuilds(families)
+	return Survey{families, others, a.findSelectors()}, otherBuilds
+}
+
+// groupSwitches groups ours, and then the importers', by the interface that they switch over. The
+// others have no grid.
+func (a *analysis) groupSwitches(switches []*Switch) (families []*Family, others []*Switch) {
+	byInterface := map[*types.Named]*Family{}
 	join := func(s *Switch, named *types.Named) {
-		if families[named] == nil {
-			families[named] = &Family{
-				Name: named.Obj().Name(), At: p.at(named.Obj().Pos()),
-				named: named, iface: named.Underlying().(*types.Interface), versions: p.versionsOf(named),
+		if byInterface[named] == nil {
+			byInterface[named] = &Family{
+				Name: named.Obj().Name(), At: a.at(named.Obj().Pos()),
+				named: named, iface: named.Underlying().(*types.Interface), versions: a.program.versionsOf(named),
 			}
-			survey.Families = append(survey.Families, families[named])
+			families = append(families, byInterface[named])
 		}
-		s.family = families[named]
+		s.family = byInterface[named]
 		s.family.Switches = append(s.family.Switches, s)
 	}
-	for _, s := range p.switches {
-		operandType := p.info.TypeOf(s.operand)
-		named := p.ownInterface(operandType)
+	for _, s := range switches {
+		operandType := a.info.TypeOf(s.operand)
+		named := a.ownInterface(operandType)
 		if named == nil {
-			s.Obstacles = append(s.Obstacles, p.finding("no_family", p.show(operandType), s.stmt.Pos()))
-		} else if local := p.localTypeInCases(s.stmt); local != nil {
-			s.Obstacles = append(s.Obstacles, p.finding("local_name", local.Name, local.Pos()))
+			s.Obstacles = append(s.Obstacles, a.finding("no_family", a.show(operandType), s.stmt.Pos()))
+		} else if local := a.localTypeInCases(s.stmt); local != nil {
+			s.Obstacles = append(s.Obstacles, a.finding("local_name", local.Name, local.Pos()))
 		}
 		if len(s.Obstacles) > 0 {
-			survey.Others = append(survey.Others, s)
+			others = append(others, s)
 		} else {
 			join(s, named)
 		}
 	}
-	for _, s := range p.importersSwitches() {
+	for _, s := range a.importersSwitches(len(switches)) {
 		if s.importer.hasGenericCase(s.stmt) {
-			survey.Others = append(survey.Others, s)
+			others = append(others, s)
 		} else {
-			join(s, p.switchedOver(s))
+			join(s, a.switchedOver(s))
 		}
 	}
-	p.findAllMembers(survey.Families)
-	for _, family := range survey.Families {
-		p.completeFamily(family)
-	}
-	if len(survey.Families) > 0 {
-		p.compareBuilds(survey.Families)
-	}
-	return survey
+	return families, others
 }
 
 // findSelectors lists the unexported names that a field or a method has, or may have elsewhere.
-func (p *Package) findSelectors() []string {
+func (v *version) findSelectors() []string {
 	var names []string
-	for _, object := range p.info.Defs {
+	for _, object := range v.info.Defs {
 		if object != nil && object.Parent() == nil {
 			names = append(names, object.Name())
 		}
 	}
-	for _, file := range p.contents.ownUnbuilt() {
+	for _, file := range v.contents.ownUnbuilt() {
 		names = append(names, identifiersIn(file.Source)...)
 	}
 	slices.Sort(names)
 	return slices.DeleteFunc(slices.Compact(names), token.IsExported)
 }
 
+// findSwitches leaves out those in the tests.
 func (c *compilation) findSwitches() []*Switch {
 	var switches []*Switch
 	ids := map[ast.Node]int{}
@@ -237,23 +261,23 @@ func (c *compilation) localTypeInCases(stmt *ast.TypeSwitchStmt) *ast.Ident {
 }
 
 // completeFamily adds the facts that depend on a family's members.
-func (p *Package) completeFamily(family *Family) {
-	family.Barriers = p.findBarriers(family)
+func (a *analysis) completeFamily(family *Family) {
+	family.Barriers = a.findBarriers(family)
 	for _, member := range family.members {
-		family.Members = append(family.Members, p.show(member))
+		family.Members = append(family.Members, a.show(member))
 	}
-	family.addSelectors(p.types)
-	takes := func(expr ast.Expr, member types.Type) bool { return matches(member, p.info.TypeOf(expr)) }
+	family.addSelectors(a.types)
+	takes := func(expr ast.Expr, member types.Type) bool { return matches(member, a.info.TypeOf(expr)) }
 	for _, s := range family.Switches {
 		if s.importer != nil {
-			s.Clauses = p.importersClauses(s)
+			s.Clauses = a.importersClauses(s)
 			continue
 		}
-		s.Obstacles = p.findObstacles(s)
+		s.Obstacles = a.findObstacles(s)
 		for _, clause := range clausesOf(s.stmt) {
-			body := p.readClause(s, clause)
+			body := a.readClause(s, clause)
 			s.bodies = append(s.bodies, body)
-			s.Clauses = append(s.Clauses, Clause{p.patterns(family, clause, takes), body.obstacles, p.findOwnType(clause)})
+			s.Clauses = append(s.Clauses, Clause{a.patterns(family, clause, takes), body.obstacles, a.findOwnType(clause)})
 		}
 	}
 }

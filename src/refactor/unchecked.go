@@ -69,20 +69,20 @@ func (c *compilation) findGlossary() glossary {
 }
 
 // readPackage reads the package's own unbuilt files.
-func (p *Package) readPackage() []uncheckedFile { return p.readOwn(p.contents.ownUnbuilt(), typeAlone) }
+func (v *version) readPackage() []uncheckedFile { return v.readOwn(v.contents.ownUnbuilt(), typeAlone) }
 
 // readFolder reads those and the external tests. Any other file in the folder is a program of its own.
-func (p *Package) readFolder() []uncheckedFile {
-	unbuiltTests := slices.DeleteFunc(slices.Clone(p.contents.unbuilt), func(file *source) bool { return p.contents.isInPackage(file) || !file.isTest() })
-	return p.readOwn(slices.Concat(p.contents.ownUnbuilt(), p.contents.externalTests, unbuiltTests), typeAndConstraints)
+func (v *version) readFolder() []uncheckedFile {
+	unbuiltTests := slices.DeleteFunc(slices.Clone(v.contents.unbuilt), func(file *source) bool { return v.contents.isInPackage(file) || !file.isTest() })
+	return v.readOwn(slices.Concat(v.contents.ownUnbuilt(), v.contents.externalTests, unbuiltTests), typeAndConstraints)
 }
 
 // readOwn takes each word to stand for anything of that name in the package.
-func (p *Package) readOwn(files []*source, typesOf func(types.Object) []types.Type) []uncheckedFile {
+func (v *version) readOwn(files []*source, typesOf func(types.Object) []types.Type) []uncheckedFile {
 	if len(files) == 0 {
 		return nil
 	}
-	own := p.findGlossary()
+	own := v.findGlossary()
 	var read []uncheckedFile
 	for _, file := range files {
 		read = append(read, readWords(file, own.meanings, typesOf))
@@ -186,12 +186,4 @@ func (file uncheckedFile) mayCall(functions []string) bool {
 		path, _, _ := strings.Cut(strings.TrimLeft(function, "(*"), ".")
 		return file.imports(path) && file.hasWord(function[strings.LastIndex(function, ".")+1:])
 	})
-}
-
-// uncheckedFiles lists those that could notice a method's name.
-func (p *Package) uncheckedFiles() []uncheckedFile {
-	if p.program != nil {
-		return p.moduleUnchecked
-	}
-	return p.readFolder()
 }
