@@ -5,7 +5,6 @@ import (
 	"fmt"
 	"go/types"
 	"slices"
-	"strings"
 )
 
 var errInitOrder = errors.New("the package's variables would be initialized in another order")
@@ -32,7 +31,7 @@ func (p *Package) Check(files []File) error {
 		return errInitOrder
 	}
 	for i, file := range p.files {
-		if !slices.Equal(after.files[i].directives(), file.directives()) {
+		if !slices.Equal(after.files[i].placedDirectives(), file.placedDirectives()) {
 			return fmt.Errorf("formatting would change the meaning of a directive in %s", file.Name)
 		}
 	}
@@ -63,20 +62,6 @@ func (v *version) makesCircular(family *Family) bool {
 	iface, added := v.newMethods(family)
 	grown := Family{versions: []*types.Interface{iface}}
 	return slices.ContainsFunc(added, func(method *types.Func) bool { return grown.isSpelledOutIn(method.Type()) })
-}
-
-// directives lists those that act by where they stand on their line, which go/format may change: a
-// //go:generate only runs at the margin, and the compiler refuses any that doesn't begin its line.
-func (s *source) directives() []string {
-	var found []string
-	for _, comment := range s.commentsBetween(s.syntax.FileStart, s.syntax.FileEnd) {
-		at := s.offset(comment.Pos())
-		runs := strings.HasPrefix(comment.Text, "//go:generate") && (at == 0 || s.Source[at-1] == '\n')
-		if runs || strings.HasPrefix(comment.Text, "//go:") && !s.beginsLine(comment.Pos()) {
-			found = append(found, strings.TrimSpace(comment.Text))
-		}
-	}
-	return found
 }
 
 // namesakes returns this version of each of the files.

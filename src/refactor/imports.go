@@ -24,8 +24,8 @@ type imported struct {
 // Importing any other package may have an effect, such as registering a driver.
 var inertPackages = []string{"encoding", "errors", "fmt", "io", "sort", "strconv", "strings", "time", "unsafe"}
 
-// A file can only use these directives if it has the import.
-var directives = map[string]string{"embed": "//go:embed", "unsafe": "//go:linkname"}
+// A file can only use each of these directives if it has the import.
+var directiveNeeding = map[string]string{"embed": "//go:embed", "unsafe": "//go:linkname"}
 
 func importLine(spec *ast.ImportSpec) string {
 	if spec.Name != nil {
@@ -113,7 +113,7 @@ func (e *editor) keepEffects(editors map[*source]*editor) {
 		if lost.isUsed {
 			continue
 		}
-		directive, enablesOne := directives[lost.path]
+		directive, enablesOne := directiveNeeding[lost.path]
 		if enablesOne && strings.Contains(e.file.Source, directive) ||
 			!slices.Contains(inertPackages, lost.path) && !slices.ContainsFunc(e.files, stillImports) {
 			e.imported = append(e.imported, &imported{"_", lost.path, "_ " + strconv.Quote(lost.path), true, true})
@@ -132,14 +132,6 @@ func (e *editor) mendImports(formatted []byte) ([]byte, error) {
 		return nil, err
 	}
 	file := &source{File{Source: string(formatted)}, syntax}
-	lineEnd := func(pos token.Pos) token.Pos {
-		for _, comment := range file.commentsBetween(pos, syntax.FileEnd) {
-			if file.isOneLine(pos, comment.Pos()) {
-				pos = comment.End()
-			}
-		}
-		return pos + token.Pos(strings.IndexByte(file.text(pos, syntax.FileEnd), '\n')+1)
-	}
 	isUnused := func(spec ast.Spec) bool {
 		return slices.ContainsFunc(e.imported, func(known *imported) bool {
 			return !known.isUsed && known.line == importLine(spec.(*ast.ImportSpec))
@@ -148,7 +140,7 @@ func (e *editor) mendImports(formatted []byte) ([]byte, error) {
 
 	// The comments on an import stay where they are, since one may be a directive.
 	removal := func(node ast.Node) edit {
-		end := lineEnd(node.End())
+		end := file.lineEnd(node.End())
 		comments := file.looseComments(node.Pos(), end)
 		if comments != "" || !file.beginsLine(node.Pos()) {
 			comments += "\n"
@@ -205,26 +197,19 @@ func (e *editor) mendImports(formatted []byte) ([]byte, error) {
 		}
 	}
 	for _, spec := range kept {
-		start, end := startOf(spec, spec.Doc), lineEnd(spec.End())
+		start, end := startOf(spec, spec.Doc), file.lineEnd(spec.End())
 		text := above[spec] + file.text(start, end) + below[spec]
 		if isAlone[spec] && above[spec]+below[spec] != "" {
 			text = "(\n" + text + ")\n"
 		}
 		edits = append(edits, edit{start, end, text})
 	}
-	if top := lineEnd(syntax.Name.End()); len(apart) == 1 {
+	if top := file.lineEnd(syntax.Name.End()); len(apart) == 1 {
 		edits = append(edits, edit{top, top, "\nimport " + apart[0] + "\n"})
 	} else if len(apart) > 1 {
 		edits = append(edits, edit{top, top, "\nimport (\n" + lines(apart...) + "\n)\n"})
 	}
 	return format.Source([]byte(file.text(syntax.FileStart, syntax.FileEnd, edits...)))
-}
-
-func startOf(node ast.Node, doc *ast.CommentGroup) token.Pos {
-	if doc != nil {
-		return doc.Pos()
-	}
-	return node.Pos()
 }
 
 func hasDomain(path string) bool {

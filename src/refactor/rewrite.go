@@ -3,7 +3,6 @@ package refactor
 import (
 	"fmt"
 	"go/ast"
-	"go/token"
 	"go/types"
 	"slices"
 	"strings"
@@ -82,11 +81,7 @@ func (e *editor) addMethod(beside *types.TypeName, method string) {
 	if last+1 < len(decls) {
 		next = decls[last+1].Pos()
 	}
-	for _, comment := range e.file.commentsBetween(end, next) {
-		if e.file.isOneLine(end, comment.Pos()) {
-			end = comment.End()
-		}
-	}
+	end = e.file.pastTrailingComments(end, next)
 	if !strings.HasPrefix(strings.TrimSpace(e.file.text(end, next)), ";") {
 		method += "\n"
 	}
@@ -98,32 +93,6 @@ func (c *compilation) receiverOf(decl ast.Decl) *types.TypeName {
 		return declarationOf(c.info.TypeOf(method.Recv.List[0].Type))
 	}
 	return nil
-}
-
-func (s *source) commentsBetween(start, end token.Pos) []*ast.Comment {
-	index := func(pos token.Pos) int {
-		i, _ := slices.BinarySearchFunc(s.syntax.Comments, pos, func(group *ast.CommentGroup, pos token.Pos) int {
-			return int(group.Pos() - pos)
-		})
-		return i
-	}
-	var comments []*ast.Comment
-	for _, group := range s.syntax.Comments[index(start):index(end)] {
-		comments = append(comments, group.List...)
-	}
-	return comments
-}
-
-// looseComments returns the comments in a stretch that's being replaced, apart from those inside the
-// parts of it that are dealt with as a whole.
-func (s *source) looseComments(start, end token.Pos, parts ...ast.Node) string {
-	var found []string
-	for _, comment := range s.commentsBetween(start, end) {
-		if !slices.ContainsFunc(parts, func(part ast.Node) bool { return contains(part, comment.Pos()) }) {
-			found = append(found, s.text(comment.Pos(), comment.End()))
-		}
-	}
-	return lines(found...)
 }
 
 // A shape is how the methods tell the function what their clause did.
@@ -224,60 +193,4 @@ func (m *mover) resultNames() []string {
 		names = append(names, fmt.Sprint("result", i+1))
 	}
 	return names
-}
-
-// comments returns those that stand above a clause, and where the statements of the one before end.
-func (m *mover) comments(index int) (string, token.Pos) {
-	if index == len(m.bodies) {
-		return "", m.stmt.Body.Rbrace
-	}
-	clause, after := m.bodies[index], m.stmt.Body.Lbrace
-	if index > 0 {
-		after = m.bodies[index-1].End()
-	}
-	for _, comment := range m.file.commentsBetween(after, clause.Pos()) {
-		isAbove := !m.file.isOneLine(after, comment.Pos()) && m.column(comment) <= m.column(clause)
-		if index == 0 || isAbove {
-			return strings.TrimSpace(m.file.text(comment.Pos(), clause.Pos())), comment.Pos()
-		}
-	}
-	return "", clause.Pos()
-}
-
-func (m *mover) column(node ast.Node) int { return m.fset.PositionFor(node.Pos(), false).Column }
-
-// clauseSpan returns the stretch whose comments go wherever a clause does. One that can never run
-// takes only those that are plainly its own: directly above it, inside it, or indented below it.
-func (m *mover) clauseSpan(index int) span {
-	clause := m.bodies[index]
-	_, start := m.comments(index)
-	_, end := m.comments(index + 1)
-	if clause == m.nilTaken || slices.Contains(m.taken, clause) {
-		return span{start, end}
-	}
-	own := span{clause.Pos(), clause.End()}
-	for _, comment := range slices.Backward(m.file.commentsBetween(m.stmt.Body.Lbrace, own.start)) {
-		isAdjacent := comment.Pos() >= start && strings.Count(m.file.text(comment.End(), own.start), "\n") == 1
-		if !isAdjacent || !m.file.beginsLine(comment.Pos()) || m.column(comment) != m.column(clause) {
-			break
-		}
-		own.start = comment.Pos()
-	}
-	for _, comment := range m.file.commentsBetween(own.end, end) {
-		isBelow := m.file.isOneLine(own.end, comment.Pos()) || m.column(comment) > m.column(clause)
-		if !isBelow || m.file.isOneLine(comment.End(), end) {
-			break
-		}
-		own.end = comment.End()
-	}
-	return own
-}
-
-// clauseText returns the comments that head a clause, and its statements with the edits made.
-func (m *mover) clauseText(body *clauseBody, edits []edit) (comments, statements string) {
-	index := slices.Index(m.bodies, body)
-	above, _ := m.comments(index)
-	comments = lines(above, m.file.looseComments(body.Pos(), body.Colon))
-	_, end := m.comments(index + 1)
-	return comments, strings.TrimSpace(m.file.text(body.Colon+1, end, edits...))
 }
