@@ -54,6 +54,16 @@ func (s *source) lineEnd(pos token.Pos) token.Pos {
 	return pos + token.Pos(strings.IndexByte(s.text(pos, s.syntax.FileEnd), '\n')+1)
 }
 
+// removal takes out a node and the rest of its line. Its comments stay, since one may be a directive.
+func (s *source) removal(node ast.Node) edit {
+	end := s.lineEnd(node.End())
+	comments := s.looseComments(node.Pos(), end)
+	if comments != "" || !s.beginsLine(node.Pos()) {
+		comments += "\n"
+	}
+	return edit{node.Pos(), end, comments}
+}
+
 func startOf(node ast.Node, doc *ast.CommentGroup) token.Pos {
 	if doc != nil {
 		return doc.Pos()

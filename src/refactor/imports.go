@@ -1,11 +1,8 @@
 package refactor
 
 import (
-	"cmp"
 	"fmt"
 	"go/ast"
-	"go/format"
-	"go/parser"
 	"go/token"
 	"go/types"
 	"slices"
@@ -123,96 +120,4 @@ func (e *editor) keepEffects(editors map[*source]*editor) {
 
 func (s *source) imports(path string) bool {
 	return slices.ContainsFunc(s.syntax.Imports, func(spec *ast.ImportSpec) bool { return importPath(spec) == path })
-}
-
-// mendImports takes formatted source, in which each import has a line to itself.
-func (e *editor) mendImports(formatted []byte) ([]byte, error) {
-	syntax, err := parser.ParseFile(token.NewFileSet(), "", formatted, parser.ImportsOnly|parser.ParseComments)
-	if err != nil {
-		return nil, err
-	}
-	file := &source{File{Source: string(formatted)}, syntax}
-	isUnused := func(spec ast.Spec) bool {
-		return slices.ContainsFunc(e.imported, func(known *imported) bool {
-			return !known.isUsed && known.line == importLine(spec.(*ast.ImportSpec))
-		})
-	}
-
-	// The comments on an import stay where they are, since one may be a directive.
-	removal := func(node ast.Node) edit {
-		end := file.lineEnd(node.End())
-		comments := file.looseComments(node.Pos(), end)
-		if comments != "" || !file.beginsLine(node.Pos()) {
-			comments += "\n"
-		}
-		return edit{node.Pos(), end, comments}
-	}
-
-	var edits []edit
-	var kept []*ast.ImportSpec
-	isAlone := map[*ast.ImportSpec]bool{}
-	for _, decl := range syntax.Decls {
-		decl := decl.(*ast.GenDecl)
-		if len(decl.Specs) > 0 && !slices.ContainsFunc(decl.Specs, func(spec ast.Spec) bool { return !isUnused(spec) }) {
-			if strings.Contains(file.looseComments(decl.Pos(), decl.End()), "//go:generate") {
-				// Without a group to indent it, that would begin to run.
-				for _, spec := range decl.Specs {
-					path := spec.(*ast.ImportSpec).Path
-					edits = append(edits, edit{spec.Pos(), path.Pos(), lines(file.looseComments(spec.Pos(), path.Pos()), "_ ")})
-				}
-			} else {
-				edits = append(edits, removal(decl))
-			}
-			continue
-		}
-		for _, spec := range decl.Specs {
-			if spec := spec.(*ast.ImportSpec); isUnused(spec) {
-				edits = append(edits, removal(spec))
-			} else {
-				kept = append(kept, spec)
-				isAlone[spec] = !decl.Lparen.IsValid()
-			}
-		}
-	}
-
-	// A new import joins one of its own kind if it can, and go/format sorts it into place. Otherwise
-	// it starts a group, with the standard library's first.
-	above, below := map[*ast.ImportSpec]string{}, map[*ast.ImportSpec]string{}
-	var apart []string
-	for _, added := range e.imported {
-		if !added.isNew {
-			continue
-		}
-		isAlike := func(spec *ast.ImportSpec) bool { return hasDomain(importPath(spec)) == hasDomain(added.path) }
-		switch i := slices.IndexFunc(kept, isAlike); {
-		case i >= 0:
-			above[kept[i]] += added.line + "\n"
-		case len(kept) == 0:
-			apart = append(apart, added.line)
-		case hasDomain(added.path):
-			last := kept[len(kept)-1]
-			below[last] = cmp.Or(below[last], "\n") + added.line + "\n"
-		default:
-			above[kept[0]] = added.line + "\n" + cmp.Or(above[kept[0]], "\n")
-		}
-	}
-	for _, spec := range kept {
-		start, end := startOf(spec, spec.Doc), file.lineEnd(spec.End())
-		text := above[spec] + file.text(start, end) + below[spec]
-		if isAlone[spec] && above[spec]+below[spec] != "" {
-			text = "(\n" + text + ")\n"
-		}
-		edits = append(edits, edit{start, end, text})
-	}
-	if top := file.lineEnd(syntax.Name.End()); len(apart) == 1 {
-		edits = append(edits, edit{top, top, "\nimport " + apart[0] + "\n"})
-	} else if len(apart) > 1 {
-		edits = append(edits, edit{top, top, "\nimport (\n" + lines(apart...) + "\n)\n"})
-	}
-	return format.Source([]byte(file.text(syntax.FileStart, syntax.FileEnd, edits...)))
-}
-
-func hasDomain(path string) bool {
-	first, _, _ := strings.Cut(path, "/")
-	return strings.Contains(first, ".")
 }
