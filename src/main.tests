@@ -4,34 +4,57 @@ import json
 import server/scenarios {
   CommandResult, check_concurrent, read_file, run_command, start_command, write_file,
 }
+import ./edits { Edit }
 import ./fixtures
+import ./golang { File }
 
-fn with_package(files: [(Str, Str)], scene: fn()) {
+with scenarios
+
+// Each file has a path and a text. A later one replaces an earlier one at the same path.
+type Files = List<(Text, Text)>
+
+fn with_files(files: Files, scene: fn()) {
   scenarios.run(main, autostart: false, () => {
-    for (name, source) in files { write_file("ops/{name}", source) }
+    write_files(files)
     scene()
   })
+}
+
+fn write_files(files: Files) {
+  for (path, text) in files { write_file(path, text) }
+}
+
+fn in_folder(folder: Str, files: [File]) -> Files {
+  files.map(file => ("{folder}/{file.name}", file.source))
+}
+
+const go_mod: Files = [("go.mod", "module air\n\ngo 1.22\n")]
+
+fn make_go_list_fail() {
+  failure = exec.Script { code: 1, steps: [:stderr("package crew is not in std\n")] }
+  Exec.register("go", failure, ["list"])
+  Exec.register("go", exec.Script {}, ["env"])
 }
 
 fn refusal(message: Str) -> CommandResult {
   CommandResult { exit_code: 1, stderr: "transpose: {message}\n" }
 }
 
-test "files that Go leaves out aren't checked" with scenarios {
-  files = [
-    ("a.go", "package ops"),
-    ("_draft.go", "nonsense"),
-    ("notes.txt", "nonsense"),
-    ("a_plan9.go", "package ops; var n int = true"),
-    ("a_test.go", "package ops_test; var n int = true"),
+test "files that Go leaves out aren't checked" {
+  files: Files = [
+    ("ops/a.go", "package ops"),
+    ("ops/_draft.go", "nonsense"),
+    ("ops/notes.txt", "nonsense"),
+    ("ops/a_plan9.go", "package ops; var n int = true"),
+    ("ops/a_test.go", "package ops_test; var n int = true"),
   ]
-  with_package(files, () => {
+  with_files(files, () => {
     expect run_command("ops") == CommandResult { stdout: "There are no type switches.\n" }
   })
 }
 
-test "a package that Go wouldn't build is refused" with scenarios {
-  with_package([("a_test.go", "package ops; const limit = 1")], () => {
+test "a package that Go wouldn't build is refused" {
+  with_files([("ops/a_test.go", "package ops; const limit = 1")], () => {
     expect run_command("nowhere") == refusal("nowhere/: no such file or folder")
     expect run_command("ops") == refusal("there are no Go files to build")
     write_file("ops/a.go", "package ops; func")
@@ -43,19 +66,16 @@ test "a package that Go wouldn't build is refused" with scenarios {
   })
 }
 
-test "the package is checked as the version of Go that its module names" with scenarios {
-  with_package([("a.go", "package ops; var x any")], () => {
+test "the package is checked as the version of Go that its module names" {
+  with_files([("ops/a.go", "package ops; var x any")], () => {
     write_file("go.mod", "module airline\ngo 1.17\n")
     expect run_command("ops") == refusal("a.go:1:20: predeclared any requires go1.18 or later")
   })
 }
 
-test "imports that can't be checked are reported" with scenarios {
-  with_package([("a.go", `package ops; import _ "crew"`)], () => {
-    Exec.register("go", exec.Script { code: 1, steps: [:stderr("package crew is not in std\n")] }, [
-      "list",
-    ])
-    Exec.register("go", exec.Script {}, ["env"])
+test "imports that can't be checked are reported" {
+  with_files([("ops/a.go", `package ops; import _ "crew"`)], () => {
+    make_go_list_fail()
     expect run_command("ops") == refusal("go list failed: package crew is not in std")
     write_file("ops/a.go", `package ops; import "C"`)
     expect run_command("ops") == refusal("a.go uses cgo, which go/types can't check")
@@ -74,8 +94,8 @@ const exported = `
   func Kind(x any) { switch x.(type) { case int: } }
   `
 
-test "the grid comes with a verdict on each switch" with scenarios {
-  with_package([("ops.go", exported)], () => {
+test "the grid comes with a verdict on each switch" {
+  with_files([("ops/ops.go", exported)], () => {
     expect run_command("ops --trust-importers --only Log").stdout.trim_end() == `
       Disruption (ops.go:3): 1 type, 2 switches
 
@@ -99,8 +119,8 @@ test "the grid comes with a verdict on each switch" with scenarios {
   })
 }
 
-test "--diff shows the changes, and makes none" with scenarios {
-  with_package([("ops.go", exported), ("other.go", "package   ops")], () => {
+test "--diff shows the changes, and makes none" {
+  with_files([("ops/ops.go", exported), ("ops/other.go", "package   ops")], () => {
     shown = run_command("ops --trust-importers --diff").stdout
     expect shown.contains("\n--- ops.go\n+++ ops.go\n@@") and not shown.contains("other.go")
     expect shown.contains("\n+func (Delay) late() bool \{\n+\treturn true\n+}\n")
@@ -108,20 +128,20 @@ test "--diff shows the changes, and makes none" with scenarios {
   })
 }
 
-const two_switches = `
+// A package with its types in kinds.go, and two switches in ops.go.
+const two_files = fixtures.files_with(`
   func late(d disruption) { switch d.(type) { case delay: println("late") } }
   func away(d disruption) { switch d.(type) { case diversion: println("away") } }
-  `
+  `)
 
-fn with_two_files(scene: fn()) {
-  files = fixtures.files_with(two_switches)
-  with_package(files.map(file => (file.name[..], file.source[..])), scene)
+const two_switches = in_folder("ops", two_files)
+
+fn sources(folder: Str = "ops") -> (Text?, Text?) {
+  (read_file("{folder}/kinds.go"), read_file("{folder}/ops.go"))
 }
 
-fn sources() -> (Text?, Text?) { (read_file("ops/kinds.go"), read_file("ops/ops.go")) }
-
-test "--write shows the grid, and then makes the moves" with scenarios {
-  with_two_files(() => {
+test "--write shows the grid, and then makes the moves" {
+  with_files(two_switches, () => {
     first = run_command("ops --write")
     expect first.stdout.starts_with("disruption (kinds.go:3): 2 types, 2 switches\n")
     expect first.stdout.ends_with("\nRewrote kinds.go, ops.go.\n") and first.exit_code == 0
@@ -130,8 +150,8 @@ test "--write shows the grid, and then makes the moves" with scenarios {
   })
 }
 
-test "nothing is written if the grid can't be shown" with scenarios {
-  with_two_files(() => {
+test "nothing is written if the grid can't be shown" {
+  with_files(two_switches, () => {
     before = sources()
     process = start_command("ops --write")
     process.close_output()
@@ -139,35 +159,27 @@ test "nothing is written if the grid can't be shown" with scenarios {
   })
 }
 
-test "a rewrite that was cut short is finished, unless that would lose an edit" with scenarios {
-  with_two_files(() => {
-    old_files = fixtures.files_with(two_switches)
-    _ = run_command("ops --write")
-    after = sources()
-    journal = old_files.map(file => edits.Edit {
-      name: file.name,
-      before: file.source,
-      after: read_file("ops/{file.name}") else panic("it was just written"),
-    })
-
-    write_file("ops/.transpose-journal", json.encode(journal))
+test "a rewrite that was cut short is finished, unless that would lose an edit" {
+  with_files(two_switches, () => {
+    after = whole_rewrite()
+    journal = cut_short(two_files, "", replaced: "kinds.go")
     write_file("ops/ops.go", "package ops // edited")
     expect run_command("ops --write")
       == refusal(folder.Trouble.edited_since_crash("ops.go").message())
     expect read_file("ops/ops.go") == "package ops // edited"
 
-    write_file("ops/ops.go", old_files[1].source)
+    write_file("ops/ops.go", two_files[1].source)
     expect run_command("ops").stdout.starts_with("An earlier rewrite was cut short")
     expect run_command("ops --write").stdout.ends_with("Rewrote ops.go.\n") and sources() == after
 
     // A journal isn't taken on trust, and one whose edits have all been undone is ignored.
-    write_file("ops/ops.go", old_files[1].source)
-    broken = [edits.Edit { ..journal[0], before: "package ops; var n = m" }, journal[1]]
+    write_file("ops/ops.go", two_files[1].source)
+    broken = [Edit { ..journal[0], before: "package ops; var n = m" }, journal[1]]
     write_file("ops/.transpose-journal", json.encode(broken))
     refused = run_command("ops --write")
     expect refused.exit_code == 1 and refused.stderr == "transpose: kinds.go:1:22: undefined: m\n"
-    expect sources() == (after.0, old_files[1].source)
-    write_file("ops/kinds.go", old_files[0].source)
+    expect sources() == (after.0, two_files[1].source)
+    write_file("ops/kinds.go", two_files[0].source)
     expect run_command("ops --write").exit_code == 0 and sources() == after
 
     write_file("ops/.transpose-journal", "[")
@@ -175,44 +187,49 @@ test "a rewrite that was cut short is finished, unless that would lose an edit" 
   })
 }
 
-// Leaves the folder as a run would that was killed when it had replaced just one of its two files.
-fn cut_short(options: Str, replaced: Str) {
-  old_files = fixtures.files_with(two_switches)
+// Leaves ops as a run would that was killed when it had replaced just one of these files. Returns
+// the journal.
+fn cut_short(old_files: [File], options: Str, replaced: Str) -> List<Edit> {
   expect run_command("ops --write{options}").exit_code == 0
-  journal = old_files.map(file => edits.Edit {
+  journal = old_files.map(file => Edit {
     name: file.name,
     before: file.source,
     after: read_file("ops/{file.name}") else panic("it was just written"),
   })
 
   write_file("ops/.transpose-journal", json.encode(journal))
-  for file in old_files {
-    if file.name != replaced { write_file("ops/{file.name}", file.source) }
-  }
+  write_files(in_folder("ops", old_files.filter(file => file.name != replaced)))
+  journal
 }
 
-test "a type that's added after a rewrite was cut short keeps its own case" with scenarios {
-  with_two_files(() => {
-    cut_short("", replaced: "kinds.go")
+// What the two files hold after a run that nothing disturbs.
+fn whole_rewrite() -> (Text?, Text?) {
+  write_files(in_folder("model", two_files))
+  expect run_command("model --write").exit_code == 0
+  sources("model")
+}
+
+test "a type that's added after a rewrite was cut short keeps its own case" {
+  with_files(two_switches, () => {
+    _ = cut_short(two_files, "", replaced: "kinds.go")
     write_file("ops/storm.go", "package ops\n\ntype storm struct\{ delay }\n")
     expect run_command("ops --write").exit_code == 0
     expect read_file("ops/storm.go") is some(storm) and storm.contains("func (storm) late() \{}")
   })
 }
 
-test "a run reports and writes the same as if the one that was cut short had never begun"
-    with scenarios {
+test "a run reports and writes the same as if the one that was cut short had never begun" {
   set_time_limit(120s)
   first = each("", " --only late")
   second = each("", " --only away")
   replaced = each("kinds.go", "ops.go")
   added =
     fixtures.file("new.go", each("", `type storm struct{ delay }`, `var d disruption = &delay{}`))
-  with_two_files(() => {
-    cut_short(first, replaced)
+  with_files(two_switches, () => {
+    _ = cut_short(two_files, first, replaced)
     write_file("ops/new.go", added.source)
-    files = fixtures.files_with(two_switches) + [added]
-    for file in files { write_file("model/{file.name}", file.source) }
+    files = two_files + [added]
+    write_files(in_folder("model", files))
 
     expected = run_command("model --write{second}").stdout.cut_text("\nRewrote").0
     actual = run_command("ops --write{second}")
@@ -226,14 +243,11 @@ test "a run reports and writes the same as if the one that was cut short had nev
 }
 
 // No disk replaces two files at once, so a kill can leave one old and one new until the next run.
-test "whatever fails, no file is torn, and running it again gives the whole rewrite"
-    with scenarios {
+test "whatever fails, no file is torn, and running it again gives the whole rewrite" {
   set_time_limit(120s)
-  with_two_files(() => {
+  with_files(two_switches, () => {
     before = sources()
-    for file in fixtures.files_with(two_switches) { write_file("model/{file.name}", file.source) }
-    expect run_command("model --write").exit_code == 0
-    after = (read_file("model/kinds.go"), read_file("model/ops.go"))
+    after = whole_rewrite()
 
     first = simulate(() => run_command("ops --write"))
     left = sources()
@@ -245,17 +259,14 @@ test "whatever fails, no file is torn, and running it again gives the whole rewr
   })
 }
 
-test "whatever fails in a second run with other options, a third gives the whole rewrite"
-    with scenarios {
+test "whatever fails in a second run with other options, a third gives the whole rewrite" {
   set_time_limit(120s)
-  with_two_files(() => {
-    for file in fixtures.files_with(two_switches) { write_file("model/{file.name}", file.source) }
-    expect run_command("model --write").exit_code == 0
-
-    cut_short(" --only late", replaced: "kinds.go")
+  with_files(two_switches, () => {
+    after = whole_rewrite()
+    _ = cut_short(two_files, " --only late", replaced: "kinds.go")
     _ = simulate(() => run_command("ops --write"))
     expect run_command("ops --write").exit_code == 0
-    expect sources() == (read_file("model/kinds.go"), read_file("model/ops.go"))
+    expect sources() == after
   })
 }
 
@@ -266,15 +277,14 @@ table Concurrent | arguments: Str {
   move_in_module | "ops --write --whole-module"
 }
 
-test "two runs at once act as if one ran after the other" (first: Concurrent, second: Concurrent)
-    with scenarios {
+test "two runs at once act as if one ran after the other" (first: Concurrent, second: Concurrent) {
   set_time_limit(120s)
-  with_importer(() => check_concurrent(first.arguments, second.arguments))
+  with_files(imported, () => check_concurrent(first.arguments, second.arguments))
 }
 
-test "a case that can never run isn't dropped in silence" with scenarios {
+test "a case that can never run isn't dropped in silence" {
   code = `func f(d disruption) { switch d.(type) { default: case any: case delay: case nil: } }`
-  with_package(fixtures.files_with(code).map(file => (file.name[..], file.source[..])), () => {
+  with_files(in_folder("ops", fixtures.files_with(code)), () => {
     expect run_command("ops").stdout.contains(
       "method f; the default can never run, and is dropped; case 2 can never run, and is dropped\n"
     )
@@ -282,32 +292,23 @@ test "a case that can never run isn't dropped in silence" with scenarios {
 }
 
 // The same package, in a module where desk imports it.
-fn with_importer(scene: fn()) {
-  with_two_files(() => {
-    write_file("go.mod", "module air\n\ngo 1.22\n")
-    write_file("desk/desk.go", `package desk; import _ "air/ops"`)
-    scene()
-  })
-}
+const imported = go_mod + two_switches + [("desk/desk.go", `package desk; import _ "air/ops"`)]
 
-test "--whole-module needs a module" with scenarios {
-  with_two_files(() => {
+test "--whole-module needs a module" {
+  with_files(two_switches, () => {
     expect run_command("ops --whole-module --write")
       == refusal("ops is in no module: there's no go.mod in it or above it")
   })
 }
 
-test "an importer that's refused is named, and nothing is printed or written" with scenarios {
+test "an importer that's refused is named, and nothing is printed or written" {
   (code, why) = each(
     (`var n = m`, "../desk/more.go:1:23: undefined: m"),
     (`import _ "crew"`, "go list failed: package crew is not in std"),
   )
-  with_importer(() => {
-    Exec.register("go", exec.Script { code: 1, steps: [:stderr("package crew is not in std\n")] }, [
-      "list",
-    ])
-    Exec.register("go", exec.Script {}, ["env"])
-    if each(false, true) { cut_short("", replaced: "kinds.go") }
+  with_files(imported, () => {
+    make_go_list_fail()
+    if each(false, true) { _ = cut_short(two_files, "", replaced: "kinds.go") }
     before = sources()
     write_file("desk/more.go", "package desk; {code}")
     expect run_command("ops --whole-module --write")
@@ -316,27 +317,25 @@ test "an importer that's refused is named, and nothing is printed or written" wi
   })
 }
 
-test "a rewrite that was cut short can be finished with --whole-module" with scenarios {
-  with_importer(() => {
-    for file in fixtures.files_with(two_switches) { write_file("model/{file.name}", file.source) }
-    expect run_command("model --write").exit_code == 0
-
-    cut_short(each("", " --whole-module"), replaced: each("kinds.go", "ops.go"))
+test "a rewrite that was cut short can be finished with --whole-module" {
+  with_files(imported, () => {
+    after = whole_rewrite()
+    _ = cut_short(two_files, each("", " --whole-module"), replaced: each("kinds.go", "ops.go"))
     finished = run_command("ops --whole-module --write")
     expect finished.exit_code == 0
       and finished.stdout.starts_with("An earlier rewrite was cut short")
-    expect sources() == (read_file("model/kinds.go"), read_file("model/ops.go"))
+    expect sources() == after
     expect read_file("ops/.transpose-journal") is none
   })
 }
 
-test "a family that's visible or open needs --whole-module, and no promise" with scenarios {
+test "a family that's visible or open needs --whole-module, and no promise" {
   (code, reason) = each(
     (fixtures.library, "is visible to other packages, so outside types could embed it"),
     (fixtures.open_library, "has no unexported method, so outside types could implement it"),
   )
   source = fixtures.file("ops.go", code).source
-  with_package([("ops.go", source)], () => {
+  with_files([("ops/ops.go", source)], () => {
     write_file("go.mod", "module air\n")
     expect run_command("ops --write").stdout
       .ends_with(" stays: Disruption {reason} (ops.go:3); pass --whole-module to check\n")
@@ -346,8 +345,8 @@ test "a family that's visible or open needs --whole-module, and no promise" with
   })
 }
 
-test "each of an importer's switches stays, and one with a generic case has no row" with scenarios {
-  desk = `
+test "each of an importer's switches stays, and one with a generic case has no row" {
+  importer = `
     package desk
 
     import "air/ops"
@@ -357,9 +356,7 @@ test "each of an importer's switches stays, and one with a generic case has no r
     func c[T any](d ops.Disruption) { switch d.(type) { case interface{ Get() T }: } }
     `
   own = fixtures.file("ops.go", fixtures.library.cut_text("func Severity").0)
-  with_package([("ops.go", own.source)], () => {
-    write_file("go.mod", "module air\n\ngo 1.22\n")
-    write_file("desk/desk.go", desk)
+  with_files(go_mod + [("ops/ops.go", own.source), ("desk/desk.go", importer)], () => {
     expect run_command("ops --whole-module{each("", " --only desk.a")}").stdout.trim_end() == `
       Disruption (ops.go:3): 2 types, 2 switches
 
@@ -377,7 +374,6 @@ test "each of an importer's switches stays, and one with a generic case has no r
   })
 }
 
-// The airline's module, from the ticket that asked for --whole-module.
 const air_ops = `
   package ops
 
@@ -429,14 +425,8 @@ const air_sim = `
   var Color = board.Color(Strike{})
   `
 
-fn with_airline(files: [(Str, Str)], scene: fn()) {
-  scenarios.run(main, autostart: false, () => {
-    write_file("go.mod", "module air\n\ngo 1.22\n")
-    write_file("ops/ops.go", air_ops)
-    for (name, source) in files { write_file(name, source) }
-    scene()
-  })
-}
+// A module whose package ops exports its family.
+const airline = go_mod + [("ops/ops.go", air_ops)]
 
 fn printed(arguments: Str) -> Text {
   ran = run_command(arguments)
@@ -444,15 +434,15 @@ fn printed(arguments: Str) -> Text {
   ran.stdout.trim_suffix("\n")
 }
 
-test "an exported family moves, whatever is in the folders that don't count" with scenarios {
-  files = [
+test "an exported family moves, whatever is in the folders that don't count" {
+  files: Files = [
     ("board/board.go", air_board),
     ("scratch/scratch.go", `package scratch; var n int = "broken"`),
     ("board/testdata/sim.go", air_sim),
     ("tools/go.mod", "module tools\n\ngo 1.22\n"),
     ("tools/sim.go", air_sim),
   ]
-  with_airline(files, () => {
+  with_files(airline + files, () => {
     expect printed("ops") == `
       Disruption (ops.go:3): 2 types, 1 switch
 
@@ -485,8 +475,8 @@ test "an exported family moves, whatever is in the folders that don't count" wit
   })
 }
 
-test "what the module shows outranks --trust-importers" with scenarios {
-  with_airline([("board/board.go", air_board), ("sim/sim.go", air_sim)], () => {
+test "what the module shows outranks --trust-importers" {
+  with_files(airline + [("board/board.go", air_board), ("sim/sim.go", air_sim)], () => {
     expect printed("ops --whole-module --trust-importers --write") == `
       Disruption (ops.go:3): 2 types, 2 switches
 
@@ -500,7 +490,7 @@ test "what the module shows outranks --trust-importers" with scenarios {
   })
 }
 
-test "an external test's pointer counts" with scenarios {
+test "an external test's pointer counts" {
   external = `
     package ops_test
 
@@ -508,7 +498,7 @@ test "an external test's pointer counts" with scenarios {
 
     var severity = ops.Severity(&ops.Delay{})
     `
-  with_airline([("board/board.go", air_board), ("ops/ops_test.go", external)], () => {
+  with_files(airline + [("board/board.go", air_board), ("ops/ops_test.go", external)], () => {
     expect printed("ops --whole-module --write") == `
       Disruption (ops.go:3): 3 types, 2 switches
 
@@ -521,8 +511,8 @@ test "an external test's pointer counts" with scenarios {
   })
 }
 
-test "an importer that doesn't type-check is refused" with scenarios {
-  with_airline([("board/board.go", "{air_board}\n\nvar count int = Sample\n")], () => {
+test "an importer that doesn't type-check is refused" {
+  with_files(airline + [("board/board.go", "{air_board}\n\nvar count int = Sample\n")], () => {
     refused = run_command("ops --whole-module --write")
     expect refused.exit_code == 1 and refused.stdout == "" and refused.stderr.contains("board.go")
     expect read_file("ops/ops.go") == air_ops
@@ -551,8 +541,8 @@ const air_open_ops = `
   }
   `
 
-test "an open family moves if another type is only declared" with scenarios {
-  program = `
+test "an open family moves if another type is only declared" {
+  screen = `
     package main
 
     import "air/ops"
@@ -576,7 +566,7 @@ test "an open family moves if another type is only declared" with scenarios {
 
     func main() { Screen{}.Draw(&ops.Delay{}, ops.Severity(ops.Diversion{})) }
     `
-  with_airline([("ops/ops.go", air_open_ops), ("cmd/main.go", program)], () => {
+  with_files(airline + [("ops/ops.go", air_open_ops), ("cmd/main.go", screen)], () => {
     expect printed("ops --whole-module") == `
       Disruption (ops.go:3): 2 types, 2 switches
 
@@ -592,7 +582,7 @@ test "an open family moves if another type is only declared" with scenarios {
   })
 }
 
-test "an open family stays for a test's fake" with scenarios {
+test "an open family stays for a test's fake" {
   ops = "{air_open_ops}\n\nvar Usual Disruption = &Delay\{}\n"
   tests = `
     package desk
@@ -612,12 +602,12 @@ test "an open family stays for a test's fake" with scenarios {
       return false
     }
     `
-  files = [
-    ("ops/ops.go", ops[..]),
+  files: Files = [
+    ("ops/ops.go", ops),
     ("desk/desk.go", "package desk\n"),
     ("desk/desk_test.go", tests),
   ]
-  with_airline(files, () => {
+  with_files(airline + files, () => {
     expect printed("ops --whole-module --write") == `
       Disruption (ops.go:3): 2 types, 1 switch
 
@@ -629,23 +619,23 @@ test "an open family stays for a test's fake" with scenarios {
   })
 }
 
-test "a generator only keeps a family if it uses it" with scenarios {
+test "a generator only keeps a family if it uses it" {
   folder = each("ops", "board")
   (code, verdict) = each(
     (`func Severity() {}; func Color() {}`, "moves to the method severity"),
     (`import "air/ops"; var d ops.Delay`, "gen.go isn't built on this platform"),
   )
   generator = "//go:build ignore\n\npackage main; {code}"
-  with_airline([("board/board.go", air_board), ("{folder}/gen.go"[..], generator[..])], () => {
+  with_files(airline + [("board/board.go", air_board), ("{folder}/gen.go", generator)], () => {
     expect printed("ops --whole-module").contains(verdict)
   })
 }
 
-test "an importer may be all for another platform, or another tag" with scenarios {
+test "an importer may be all for another platform, or another tag" {
   (path, header) = each(("service/main_windows.go", ""), ("service/main.go", "//go:build tool\n\n"))
   service = "{header}package main\n\nimport \"air/ops\"\n\nfunc main() \{ println(ops.Version) }\n"
-  with_airline(
-    [("ops/ops.go", "{air_ops}\n\nconst Version = 3\n"[..]), (path, service[..])],
+  with_files(
+    airline + [("ops/ops.go", "{air_ops}\n\nconst Version = 3\n"), (path, service)],
     () => {
       expect printed("ops --whole-module") == `
         Disruption (ops.go:3): 2 types, 1 switch
@@ -663,7 +653,7 @@ test "an importer may be all for another platform, or another tag" with scenario
   )
 }
 
-// The program from the ticket that asked for --name.
+// A program with one switch in a function, and two in a method.
 const air_desk = `
   package main
 
@@ -699,10 +689,10 @@ const air_desk = `
   func main() { Board{}.Show(Diversion{}); println(rank(Delay{})) }
   `
 
-fn with_desk(scene: fn()) { with_airline([("desk/ops.go", air_desk)], scene) }
+const desk: Files = airline + [("desk/ops.go", air_desk)]
 
-test "a method gets the name that was chosen, in the verdict and in the code" with scenarios {
-  with_desk(() => {
+test "a method gets the name that was chosen, in the verdict and in the code" {
+  with_files(desk, () => {
     expect printed("desk --name Board.Show=Show --name rank=urgency --write") == `
       Disruption (ops.go:3): 2 types, 3 switches
 
@@ -724,8 +714,8 @@ test "a method gets the name that was chosen, in the verdict and in the code" wi
   })
 }
 
-test "other methods give way to a chosen name" with scenarios {
-  with_desk(() => {
+test "other methods give way to a chosen name" {
+  with_files(desk, () => {
     expect printed("desk --name Board.Show=rank") == `
       Disruption (ops.go:3): 2 types, 3 switches
 
@@ -743,8 +733,8 @@ test "other methods give way to a chosen name" with scenarios {
   })
 }
 
-test "a switch whose name is taken stays, and the others move" with scenarios {
-  with_desk(() => {
+test "a switch whose name is taken stays, and the others move" {
+  with_files(desk, () => {
     expect printed("desk --name rank=Minutes --write") == `
       Disruption (ops.go:3): 2 types, 3 switches
 
@@ -762,8 +752,8 @@ test "a switch whose name is taken stays, and the others move" with scenarios {
   })
 }
 
-test "a name may be exported with --whole-module" with scenarios {
-  with_airline([("board/board.go", air_board)], () => {
+test "a name may be exported with --whole-module" {
+  with_files(airline + [("board/board.go", air_board)], () => {
     expect printed("ops --whole-module --name Severity=Severity --write") == `
       Disruption (ops.go:3): 2 types, 2 switches
 
@@ -779,23 +769,23 @@ test "a name may be exported with --whole-module" with scenarios {
   })
 }
 
-test "--name doesn't select a switch" with scenarios {
-  with_desk(() => {
+test "--name doesn't select a switch" {
+  with_files(desk, () => {
     shown = printed("desk --only Board.Show --name rank=show")
     expect shown.contains("rank (ops.go:12) stays: --only doesn't name it\n")
     expect shown.contains("Board.Show (ops.go:22) moves to the method boardShow\n")
   })
 }
 
-test "any name that Go allows for a method is used as it is" with scenarios {
+test "any name that Go allows for a method is used as it is" {
   method = each("Überbuchung", "级别", "_rank", "nil", "init", "d", "Board")
-  with_desk(() => {
+  with_files(desk, () => {
     expect printed("desk --write --name rank={method}").contains("moves to the method {method}\n")
     expect read_file("desk/ops.go") is some(code) and code.contains("func (Delay) {method}() ")
   })
 }
 
-test "a --name that's wrong is refused, and nothing is printed or written" with scenarios {
+test "a --name that's wrong is refused, and nothing is printed or written" {
   (arguments, exit_code, message) = each(
     ("rank", 2, "--name rank: expected FUNCTION=METHOD"),
     ("=level", 2, "--name =level: there's no FUNCTION"),
@@ -809,16 +799,16 @@ test "a --name that's wrong is refused, and nothing is printed or written" with 
     ("rebook=again", 1, "--name names rebook, which has no type switch"),
     ("main=again", 1, "--name names main, which has no type switch"),
   )
-  with_desk(() => {
+  with_files(desk, () => {
     expect run_command("desk --name {arguments} --write")
       == CommandResult { exit_code: u8(exit_code), stderr: "transpose: {message}\n" }
     expect read_file("desk/ops.go") == air_desk
   })
 }
 
-test "a rewrite that was cut short can be finished under another name" with scenarios {
-  with_two_files(() => {
-    cut_short(" --name late=Late", replaced: each("kinds.go", "ops.go"))
+test "a rewrite that was cut short can be finished under another name" {
+  with_files(two_switches, () => {
+    _ = cut_short(two_files, " --name late=Late", replaced: each("kinds.go", "ops.go"))
     expect run_command("ops --write --name early=Early")
       == refusal("--name names early, which has no type switch")
 
@@ -842,15 +832,9 @@ const events = `
   `
 
 // A program that has the events in ev.go, and this code in main.go.
-fn with_events(code: Str, others: [(Str, Str)], scene: fn()) {
-  with_package([("ev.go", events), ("main.go", code)], () => {
-    write_file("go.mod", "module air\n\ngo 1.22\n")
-    for (name, source) in others { write_file(name, source) }
-    scene()
-  })
-}
+fn program(code: Str) -> Files { go_mod + [("ops/ev.go", events), ("ops/main.go", code)] }
 
-test "a shared case that declares a type stays, and one type's own case moves" with scenarios {
+test "a shared case that declares a type stays, and one type's own case moves" {
   code = `
     package main
 
@@ -881,7 +865,7 @@ test "a shared case that declares a type stays, and one type's own case moves" w
       record(Delay{5})
     }
     `
-  with_events(code, [], () => {
+  with_files(program(code), () => {
     expect printed("ops --write") == `
       Event (ev.go:3): 2 types, 2 switches
 
@@ -897,7 +881,7 @@ test "a shared case that declares a type stays, and one type's own case moves" w
   })
 }
 
-test "a type that's declared in a default, or in generic code, keeps its switch" with scenarios {
+test "a type that's declared in a default, or in generic code, keeps its switch" {
   code = `
     package main
 
@@ -929,7 +913,7 @@ test "a type that's declared in a default, or in generic code, keeps its switch"
       println(len(seen))
     }
     `
-  with_events(code, [], () => {
+  with_files(program(code), () => {
     expect printed("ops --write") == `
       Event (ev.go:3): 2 types, 2 switches
 
@@ -943,8 +927,7 @@ test "a type that's declared in a default, or in generic code, keeps its switch"
   })
 }
 
-test "a switch stays if its counter is a stub in the usual build, and the others move"
-    with scenarios {
+test "a switch stays if its counter is a stub in the usual build, and the others move" {
   code = `
     package main
 
@@ -995,7 +978,7 @@ test "a switch stays if its counter is a stub in the usual build, and the others
     func (s *stats) count()     { s.n++ }
     func (s *stats) total() int { return s.n }
     `
-  with_events(code, [("ops/off.go", off), ("ops/on.go", on)], () => {
+  with_files(program(code) + [("ops/off.go", off), ("ops/on.go", on)], () => {
     expect printed("ops --write") == `
       Event (ev.go:3): 2 types, 2 switches
 
@@ -1011,7 +994,7 @@ test "a switch stays if its counter is a stub in the usual build, and the others
   })
 }
 
-test "a switch stays if its counts are a map in one build and an array in another" with scenarios {
+test "a switch stays if its counts are a map in one build and an array in another" {
   code = `
     package main
 
@@ -1040,7 +1023,7 @@ test "a switch stays if its counts are a map in one build and an array in anothe
 
     type counts [2]int
     `
-  with_events(code, [("ops/off.go", off), ("ops/on.go", on)], () => {
+  with_files(program(code) + [("ops/off.go", off), ("ops/on.go", on)], () => {
     expect printed("ops --write") == `
       Event (ev.go:3): 2 types, 1 switch
 
@@ -1052,8 +1035,7 @@ test "a switch stays if its counts are a map in one build and an array in anothe
   })
 }
 
-test "a switch stays if its method would take an unnamed interface that embeds the family"
-    with scenarios {
+test "a switch stays if its method would take an unnamed interface that embeds the family" {
   code = `
     package main
 
@@ -1083,7 +1065,7 @@ test "a switch stays if its method would take an unnamed interface that embeds t
 
     func main() { println(cost(Cancel{}, Delay{5}), code(Delay{})) }
     `
-  with_events(code, [], () => {
+  with_files(program(code), () => {
     expect printed("ops --write") == `
       Event (ev.go:3): 2 types, 2 switches
 
@@ -1099,8 +1081,7 @@ test "a switch stays if its method would take an unnamed interface that embeds t
   })
 }
 
-test "--diff shows where the comments of an import, a heading and a dropped case go"
-    with scenarios {
+test "--diff shows where the comments of an import, a heading and a dropped case go" {
   code = `
     package main
 
@@ -1124,7 +1105,7 @@ test "--diff shows where the comments of an import, a heading and a dropped case
 
     func main() { println(size(Delay{})) }
     `
-  with_events(code.replace("  ", "\t") + "\n", [("ops/ev.go", "{events}\n")], () => {
+  with_files(program(code.replace("  ", "\t") + "\n") + [("ops/ev.go", "{events}\n")], () => {
     expect printed("ops --diff").replace("\t", "  ").replace("\n \n", "\n\n") == `
       Event (ev.go:3): 2 types, 1 switch
 
@@ -1196,7 +1177,7 @@ test "--diff shows where the comments of an import, a heading and a dropped case
   })
 }
 
-test "each switch that stays is given its own reason" with scenarios {
+test "each switch that stays is given its own reason" {
   code = `
     package main
 
@@ -1234,7 +1215,7 @@ test "each switch that stays is given its own reason" with scenarios {
 
     func main() {}
     `
-  with_events(code, [], () => {
+  with_files(program(code), () => {
     expect printed("ops") == `
       Event (ev.go:3): 2 types, 4 switches
 
@@ -1258,7 +1239,7 @@ test "each switch that stays is given its own reason" with scenarios {
   })
 }
 
-test "--only may be repeated, and a move that it names can still be given up" with scenarios {
+test "--only may be repeated, and a move that it names can still be given up" {
   code = `
     package main
 
@@ -1289,7 +1270,7 @@ test "--only may be repeated, and a move that it names can still be given up" wi
 
     func main() { println(first) }
     `
-  with_events(code, [], () => {
+  with_files(program(code), () => {
     expect printed("ops --only cost --only log --write") == `
       Event (ev.go:3): 2 types, 3 switches
 
@@ -1321,9 +1302,9 @@ const ranking = `
   func main() { println(rank(Delay{})) }
   `
 
-test "a type that only another platform has keeps its family's switches" with scenarios {
-  storm = ("ops/storm_plan9.go", "package main\n\ntype Storm struct\{ Delay }\n")
-  with_events(ranking, [storm], () => {
+test "a type that only another platform has keeps its family's switches" {
+  storm = "package main\n\ntype Storm struct\{ Delay }\n"
+  with_files(program(ranking) + [("ops/storm_plan9.go", storm)], () => {
     expect printed(each("ops --write", "ops --whole-module --write")) == `
       Event (ev.go:3): 2 types, 1 switch
 
@@ -1335,7 +1316,7 @@ test "a type that only another platform has keeps its family's switches" with sc
   })
 }
 
-test "a chosen name stays if this build or another could notice it" with scenarios {
+test "a chosen name stays if this build or another could notice it" {
   code = `
     package main
 
@@ -1368,7 +1349,7 @@ test "a chosen name stays if this build or another could notice it" with scenari
     }
     `
   paint = "package main\n\nvar _, canDraw = last.(interface\{ Draw() })\n"
-  with_events(code, [("ops/paint_plan9.go", paint)], () => {
+  with_files(program(code) + [("ops/paint_plan9.go", paint)], () => {
     expect printed("ops --name show=Show --name draw=Draw --name post=Post") == `
       Event (ev.go:3): 2 types, 3 switches
 
@@ -1390,18 +1371,10 @@ fn ranking_files() -> List<Text?> {
   ["ev.go", "main.go", "new.go", ".transpose-journal"].map(name => read_file("ops/{name}"))
 }
 
-test "a rewrite that was cut short is mentioned before a refusal, and finished after the mending"
-    with scenarios {
-  with_events(ranking, [], () => {
-    expect run_command("ops --write").exit_code == 0
-    journal = [("ev.go", events), ("main.go", ranking)].map(((name, before)) => edits.Edit {
-      name,
-      before,
-      after: read_file("ops/{name}") else panic("it was just written"),
-    })
-
-    write_file("ops/.transpose-journal", json.encode(journal))
-    write_file("ops/main.go", ranking)
+test "a rewrite that was cut short is mentioned before a refusal, and finished after the mending" {
+  with_files(program(ranking), () => {
+    old_files = [File { name: "ev.go", source: events }, File { name: "main.go", source: ranking }]
+    _ = cut_short(old_files, "", replaced: "ev.go")
     write_file("ops/new.go", "package main\n\nvar n = m\n")
     before = ranking_files()
     expect run_command("ops --write") == CommandResult {
