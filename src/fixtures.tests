@@ -1,5 +1,7 @@
 // Small Go packages for the tests. They import nothing, so they need no `go` command.
 import ./golang { File, Module, Neighbor, Package, Surroundings }
+import ./naming { Chosen }
+import ./plan { Choices }
 
 pub const disruptions = `
   type disruption interface{ isDisruption() }
@@ -60,4 +62,9 @@ pub fn load_module(code: Str, files: [(Str, Str)]) -> Package {
   })
 
   Package.load(own, Surroundings { module: Module { go_mod: "", own_path: "air/ops", neighbors } })
+}
+
+// What `--name FUNCTION=METHOD` alone would choose.
+pub fn choosing(function: Str, method: Str) -> Choices {
+  Choices { names: [Chosen { function, method }] }
 }

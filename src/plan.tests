@@ -1,4 +1,4 @@
-import ./fixtures
+import ./fixtures { choosing }
 import ./golang
 
 fn plan_for(code: Str, choices: Choices = Choices {}) -> Plan {
@@ -100,10 +100,6 @@ test "a method doesn't take the name of a field, or of another new method" {
   expect plan.moves.map(move => move.method) == ["minutes2", "minutes3"]
 }
 
-fn naming(function: Str, method: Str) -> Choices {
-  Choices { names: [Chosen { function, method }] }
-}
-
 fn methods(plan: Plan) -> List<(Size, Text)> {
   plan.moves.map(move => (move.switch_id, move.method))
 }
@@ -118,13 +114,13 @@ test "a chosen name is for the earliest switch in a grid, whichever family that'
       switch d.(type) {}
     }
     `
-  expect methods(plan_for(code, naming("f", "Go"))) == [(0, "g"), (3, "f"), (4, "f2"), (2, "Go")]
+  expect methods(plan_for(code, choosing("f", "Go"))) == [(0, "g"), (3, "f"), (4, "f2"), (2, "Go")]
 }
 
 test "the line decides between functions that share a name" {
   init = `func init() { switch disruption(nil).(type) {} }`
   files = fixtures.files_with("\n{init}") + [fixtures.file("zone.go", init)]
-  expect methods(decide(fixtures.load(files).survey(), naming("init", "start")))
+  expect methods(decide(fixtures.load(files).survey(), choosing("init", "start")))
     == [(0, "init"), (1, "start")]
 }
 
@@ -132,13 +128,13 @@ test "an importer's function doesn't get the name of ours that's written the sam
   own = `type desk int; func (desk) Show(d Disruption) { switch d.(type) {} }`
   other = ("desk/desk.go", `import "air/ops"; func Show(d ops.Disruption) { switch d.(type) {} }`)
   survey = fixtures.load_module("{fixtures.library}\n{own}", [other]).survey()
-  expect methods(decide(survey, naming("desk.Show", "Draw"))) == [(0, "severity"), (1, "Draw")]
+  expect methods(decide(survey, choosing("desk.Show", "Draw"))) == [(0, "severity"), (1, "Draw")]
 }
 
 test "no other method gets a chosen name, even if its switch stays" {
   body = each(`switch d.(type) { default: defer println() }`, `switch any(d).(type) {}`)
   code = "func f(d disruption) \{ switch d.(type) \{} }; func g(d disruption) \{ {body} }"
-  expect methods(plan_for(code, naming("g", "f"))) == [(0, "f2")]
+  expect methods(plan_for(code, choosing("g", "f"))) == [(0, "f2")]
 }
 
 const one_switch = `func f(d disruption) { switch d.(type) {} }`
@@ -158,19 +154,19 @@ test "a name is taken if one of the family's types has it in any way, in any bui
     fixtures.file("more_plan9.go", `func (base) Show() {}`),
   )
   survey = fixtures.load(fixtures.files_with("{one_switch}\n{base}") + [other]).survey()
-  expect decide(survey, naming("f", "Show")).stays.get(0) == :name_taken("Show")
-  expect decide(survey, naming("f", "isDisruption")).stays.get(0) == :name_taken("isDisruption")
-  expect methods(decide(survey, naming("f", "show"))) == [(0, "show")]
+  expect decide(survey, choosing("f", "Show")).stays.get(0) == :name_taken("Show")
+  expect decide(survey, choosing("f", "isDisruption")).stays.get(0) == :name_taken("isDisruption")
+  expect methods(decide(survey, choosing("f", "show"))) == [(0, "show")]
 }
 
 test "a name that only an unrelated type has is free" {
   method = each("show", "Show")
   code = "{one_switch}; type board struct\{ {method} int }; type storm struct\{ delay; b board }"
-  expect methods(plan_for(code, naming("f", method))) == [(0, method)]
+  expect methods(plan_for(code, choosing("f", method))) == [(0, method)]
 }
 
 test "a taken name is the last reason, and lets a switch inside move" {
-  taken = naming("f", "minutes")
+  taken = choosing("f", "minutes")
   expect plan_for(one_switch, Choices { ..taken, only: ["g"] }).stays.get(0) == :not_chosen
   expect plan_for(`func f(d disruption) { switch d.(type) { default: defer f(d) } }`, taken).stays
       .get(0)

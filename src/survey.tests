@@ -3,9 +3,31 @@ import ./golang
 
 const a_switch = "func name(d disruption) \{ switch d.(type) \{ case diversion: } }"
 
-fn members_with(code: Str) -> List<Text> {
-  fixtures.load(fixtures.files_with("{a_switch}\n{code}")).survey().families[0].members
+fn family_of(files: [golang.File]) -> Family { fixtures.load(files).survey().families[0] }
+
+// The code begins on line 4 of ops.go.
+fn family_with(code: Str) -> Family { family_of(fixtures.files_with("{a_switch}\n{code}")) }
+
+fn family_in(library: Str, files: [(Str, Str)]) -> Family {
+  fixtures.load_module(library, files).survey().families[0]
 }
+
+fn barriers_of(family: Family) -> List<Text> {
+  family.barriers.map(found => "{found.reason} {found.subject} {found.at}")
+}
+
+const open_family = `
+  type Coded interface{ Code() int }
+  type late int
+  func (late) Code() int { return 1 }
+  func name(c Coded) { switch c.(type) { case late: } }
+  `
+
+fn program(code: Str) -> golang.File {
+  golang.File { name: "main.go", source: "package main\n{open_family}\n{code}" }
+}
+
+// Which types are in the grid, and whether as T or *T.
 
 test "a pointer is in the grid however it gets into the interface" {
   way = each(
@@ -34,7 +56,7 @@ test "a pointer is in the grid however it gets into the interface" {
     `func f[T any](t T) any { return &t }; var d = f(delay{}).(disruption)`,
     `func f[F ~func(disruption)](g F) { g(p) }`,
   )
-  expect members_with("var p = &delay\{}\n{way}").has("*delay")
+  expect family_with("var p = &delay\{}\n{way}").members.has("*delay")
 }
 
 test "a pointer that stays out of the interface isn't in the grid" {
@@ -43,12 +65,12 @@ test "a pointer that stays out of the interface isn't in the grid" {
     `func decode(any); func f(d delay) { decode(&d) }`,
     `var _ disruption = (*delay)(nil)`,
   )
-  expect members_with(use) == ["delay", "diversion"]
+  expect family_with(use).members == ["delay", "diversion"]
 }
 
 test "a type is listed in each form that's used" {
-  expect members_with(`var d disruption = &delay{}`) == ["*delay", "diversion"]
-  expect members_with(`var ds = []disruption{&delay{}, delay{}}`)
+  expect family_with(`var d disruption = &delay{}`).members == ["*delay", "diversion"]
+  expect family_with(`var ds = []disruption{&delay{}, delay{}}`).members
     == ["delay", "*delay", "diversion"]
 }
 
@@ -58,11 +80,11 @@ test "a type that's never put in a family has the form that it has in another" {
     func f(m minor) { switch m.(type) {} }
     var d disruption = &delay{}
     `
-  family = fixtures.load(fixtures.files_with(code)).survey().families[0]
+  family = family_of(fixtures.files_with(code))
   expect family.members == ["*delay", "diversion"]
 
   unrelated = `type late interface{ late() }; func (delay) late() {}; var l late = &delay{}`
-  expect members_with(unrelated) == ["*delay", "diversion"]
+  expect family_with(unrelated).members == ["*delay", "diversion"]
 }
 
 test "what an importer may pass to one family is in the grid of another that it can get to" {
@@ -73,8 +95,9 @@ test "what an importer may pass to one family is in the grid of another that it 
     func (*Storm) warn() {}
     func Warn(s Severe) { switch s.(type) {}; name(s.(disruption)) }
     `
-  expect members_with(code) == ["delay", "diversion", "*Storm"]
-  expect barriers_with("{code}\nvar d disruption = Storm\{}").has("both_forms Storm")
+  expect family_with(code).members == ["delay", "diversion", "*Storm"]
+  expect barriers_of(family_with("{code}\nvar d disruption = Storm\{}"))
+    .has("both_forms Storm ops.go:4")
 }
 
 test "what an importer may pass as any is in the grid of each family that it can get to" {
@@ -85,87 +108,19 @@ test "what an importer may pass as any is in the grid of each family that it can
     func (*Storm) warn() {}
     func Warn(x any) { s := x.(severe); switch s.(type) {}; name(s.(disruption)) }
     `
-  expect members_with(code) == ["delay", "diversion", "*Storm"]
+  expect family_with(code).members == ["delay", "diversion", "*Storm"]
 }
 
 test "a base that's only embedded isn't listed" {
   code = `type base struct{}; func (base) isDisruption() {}; type strike struct{ base }`
-  expect members_with(code) == ["delay", "diversion", "strike"]
-  expect members_with("{code}; var d disruption = base\{}").has("base")
-}
-
-fn barriers_in(files: [golang.File]) -> List<Text> {
-  fixtures.load(files).survey().families[0].barriers.map(found => "{found.reason} {found.subject}")
-}
-
-fn barriers_with(code: Str) -> List<Text> { barriers_in(fixtures.files_with("{a_switch}\n{code}")) }
-
-test "a sealed family is closed until other packages can get at a type that has its seal" {
-  expect barriers_with(`func Report(d disruption) {}`) == []
-  expect barriers_with(`type Storm struct{ delay }`) == []
-  expect barriers_with(`type Disruption = disruption`) == ["embeddable Disruption"]
-  expect barriers_with(`func Fix(d disruption) delay`) == ["embeddable delay"]
-  expect barriers_with(`func Wrap(disruption) struct{ disruption }`)
-    == ["embeddable struct\{disruption}"]
-  door = each(
-    `func Report(d disruption) {}`,
-    `var Hook func() []disruption`,
-    `type queue struct{ In chan disruption }; func New() *queue`,
-    `type inner struct{}; func (inner) Add(disruption) {}; type Outer struct{ inner }`,
-    `func Report[T disruption](t T) {}`,
-    `func Report[T disruption]() {}`,
-    `func Report[S ~[]T, T disruption](s S) {}`,
-    `func Report[S ~[]disruption](s S) {}`,
-    `type Queue[T disruption] struct{ items []T }`,
-    `func Report(x any) { name(x.(disruption)) }`,
-  )
-  expect barriers_with("type Storm struct\{ delay }; {door}") == ["embeddable Storm"]
-}
-
-const open_family = `
-  type Coded interface{ Code() int }
-  type late int
-  func (late) Code() int { return 1 }
-  func name(c Coded) { switch c.(type) { case late: } }
-  `
-
-fn program(code: Str) -> golang.File {
-  golang.File { name: "main.go", source: "package main\n{open_family}\n{code}" }
-}
-
-test "an open interface is safe only if nothing can bring in another type" {
-  expect barriers_in([fixtures.file("ops.go", open_family)]) == ["open Coded"]
-  expect barriers_in([program("")]) == []
-  outside_test = golang.File { name: "a_test.go", source: "package main_test" }
-  expect barriers_in([program(""), outside_test]) == ["open Coded"]
-  way = each(
-    `func f(e error) { name(e.(Coded)) }`,
-    `func f(x any) { switch c := x.(type) { case interface{ Coded; error }: name(c) } }`,
-    `func as(error, any); func f(e error) { var c Coded; as(e, &c) }`,
-    `func as[T any](x any) T { return x.(T) }; var c = as[Coded](1)`,
-    `func foreign() interface{ Code() int }; func f() { name(foreign().(Coded)) }`,
-    `type sub interface{ Coded }; func f(c interface{ Code() int }) { name(c.(sub)) }`,
-  )
-  expect barriers_in([program(way)]) == ["asserted Coded"]
-  expect barriers_in([program(`type sub interface{ Coded }; func f(c Coded) { name(c.(sub)) }`)])
-    == []
-}
-
-test "a type that can't be given a method is a barrier" {
-  expect barriers_with(`func f() { type fake struct{ delay }; name(fake{}) }`) == ["stray fake"]
-  expect barriers_with(`func f() { name(struct{ delay }{}) }`) == ["stray struct\{delay}"]
-  expect barriers_with(`type box[T any] struct{ delay }; func f() { name(box[int]{}) }`)
-    == ["stray box[int]"]
-  expect barriers_with(`func f[P interface{ *delay }](p P) { name(disruption(p)) }`) == ["stray P"]
-  expect barriers_with(`func f() { name(delay{}); name(&delay{}) }`) == ["both_forms delay"]
-  errors =
-    `type problem interface{ error }; func f(e error) { var p problem = e; switch p.(type) {} }`
-  expect barriers_in([fixtures.file("ops.go", errors)])[0] == "stray error"
+  expect family_with(code).members == ["delay", "diversion", "strike"]
+  expect family_with("{code}; var d disruption = base\{}").members.has("base")
 }
 
 test "range may assign to a variable of the interface" {
-  expect barriers_with(`func f(ds []disruption) (d disruption) { for _, d = range ds {}; return }`)
-    == []
+  expect barriers_of(
+    family_with(`func f(ds []disruption) (d disruption) { for _, d = range ds {}; return }`)
+  ) == []
 }
 
 test "range puts in the interface just the type that it assigns" {
@@ -181,7 +136,80 @@ test "range puts in the interface just the type that it assigns" {
     ("func(func(*diversion, *delay) bool)", "_, d"),
   )
   code = "type all {container}; func f(xs all, d disruption) \{ for {variables} = range xs \{} }"
-  expect members_with(code) == ["*delay", "diversion"] and barriers_with(code) == []
+  expect family_with(code).members == ["*delay", "diversion"]
+    and barriers_of(family_with(code)) == []
+}
+
+test "a pointer is in the grid if generic code can assert it to a twin of the interface" {
+  code = `
+    type giver[T any] interface{ Code() T; seal() }
+    func as[T any](x any) giver[T] { return x.(giver[T]) }
+    func (late) seal() {}
+    type sealed interface{ Code() int; seal() }
+    func f() { switch as[int](new(late)).(sealed).(type) { case late: } }
+    `
+  expect fixtures.load([program(code)]).survey().families[1].members == ["late", "*late"]
+}
+
+// What keeps all of a family's switches in place.
+
+test "a sealed family is closed until other packages can get at a type that has its seal" {
+  expect barriers_of(family_with(`func Report(d disruption) {}`)) == []
+  expect barriers_of(family_with(`type Storm struct{ delay }`)) == []
+  expect barriers_of(family_with(`type Disruption = disruption`))
+    == ["embeddable Disruption ops.go:4"]
+  expect barriers_of(family_with(`func Fix(d disruption) delay`)) == ["embeddable delay kinds.go:4"]
+  expect barriers_of(family_with(`func Wrap(disruption) struct{ disruption }`))
+    == ["embeddable struct\{disruption} ops.go:4"]
+  door = each(
+    `func Report(d disruption) {}`,
+    `var Hook func() []disruption`,
+    `type queue struct{ In chan disruption }; func New() *queue`,
+    `type inner struct{}; func (inner) Add(disruption) {}; type Outer struct{ inner }`,
+    `func Report[T disruption](t T) {}`,
+    `func Report[T disruption]() {}`,
+    `func Report[S ~[]T, T disruption](s S) {}`,
+    `func Report[S ~[]disruption](s S) {}`,
+    `type Queue[T disruption] struct{ items []T }`,
+    `func Report(x any) { name(x.(disruption)) }`,
+  )
+  expect barriers_of(family_with("type Storm struct\{ delay }; {door}"))
+    == ["embeddable Storm ops.go:4"]
+}
+
+test "an open interface is safe only if nothing can bring in another type" {
+  expect barriers_of(family_of([fixtures.file("ops.go", open_family)])) == ["open Coded ops.go:3"]
+  expect barriers_of(family_of([program("")])) == []
+  outside_test = golang.File { name: "a_test.go", source: "package main_test" }
+  expect barriers_of(family_of([program(""), outside_test])) == ["open Coded main.go:2"]
+  way = each(
+    `func f(e error) { name(e.(Coded)) }`,
+    `func f(x any) { switch c := x.(type) { case interface{ Coded; error }: name(c) } }`,
+    `func as(error, any); func f(e error) { var c Coded; as(e, &c) }`,
+    `func as[T any](x any) T { return x.(T) }; var c = as[Coded](1)`,
+    `func foreign() interface{ Code() int }; func f() { name(foreign().(Coded)) }`,
+    `type sub interface{ Coded }; func f(c interface{ Code() int }) { name(c.(sub)) }`,
+  )
+  expect barriers_of(family_of([program(way)])) == ["asserted Coded main.go:6"]
+  expect barriers_of(family_of([
+    program(`type sub interface{ Coded }; func f(c Coded) { name(c.(sub)) }`),
+  ])) == []
+}
+
+test "a type that can't be given a method is a barrier" {
+  expect barriers_of(family_with(`func f() { type fake struct{ delay }; name(fake{}) }`))
+    == ["stray fake ops.go:4"]
+  expect barriers_of(family_with(`func f() { name(struct{ delay }{}) }`))
+    == ["stray struct\{delay} ops.go:4"]
+  expect barriers_of(family_with(`type box[T any] struct{ delay }; func f() { name(box[int]{}) }`))
+    == ["stray box[int] ops.go:4"]
+  expect barriers_of(family_with(`func f[P interface{ *delay }](p P) { name(disruption(p)) }`))
+    == ["stray P ops.go:4"]
+  expect barriers_of(family_with(`func f() { name(delay{}); name(&delay{}) }`))
+    == ["both_forms delay ops.go:4"]
+  errors =
+    `type problem interface{ error }; func f(e error) { var p problem = e; switch p.(type) {} }`
+  expect barriers_of(family_of([fixtures.file("ops.go", errors)]))[0] == "stray error ops.go:3"
 }
 
 test "a generic type is a barrier even if it only fits once it's instantiated" {
@@ -199,22 +227,25 @@ test "a generic type is a barrier even if it only fits once it's instantiated" {
   expect family.barriers.map(found => found.subject) == ["box[T]"]
 }
 
-test "a pointer is in the grid if generic code can assert it to a twin of the interface" {
-  code = `
-    type giver[T any] interface{ Code() T; seal() }
-    func as[T any](x any) giver[T] { return x.(giver[T]) }
-    func (late) seal() {}
-    type sealed interface{ Code() int; seal() }
-    func f() { switch as[int](new(late)).(sealed).(type) { case late: } }
-    `
-  expect fixtures.load([program(code)]).survey().families[1].members == ["late", "*late"]
+test "an interface that we can't add to is a barrier" {
+  header = each("// Code generated by hand. DO NOT EDIT.", "//go:build !plan9")
+  var files = fixtures.files_with(a_switch)
+  files[0].source = "{header}\n\n{files[0].source}"
+  expect barriers_of(family_of(files)) == ["fixed_file kinds.go kinds.go:5"]
+  borrowed = fixtures.files_with(`type b disruption; func f(x b) { switch x.(type) {} }`)
+  expect barriers_of(family_of(borrowed)) == ["borrowed_methods b ops.go:3"]
+  empty = fixtures.files_with(`type b interface{ b() }; func f(x b) { switch x.(type) {} }`)
+  expect barriers_of(family_of(empty)) == ["no_members b ops.go:3"]
 }
+
+// The package's own files for other builds.
 
 test "a file for another platform is a barrier if it has to do with the family" {
   files = fixtures.files_with(a_switch)
-  expect barriers_in(files + [fixtures.file("a_plan9.go", "var n int")]) == []
+  expect barriers_of(family_of(files + [fixtures.file("a_plan9.go", "var n int")])) == []
   code = each(`type s int; func (s) isDisruption() {}`, `type s struct{ delay }`, `var f = name`)
-  expect barriers_in(files + [fixtures.file("a_plan9.go", code)]) == ["unbuilt a_plan9.go"]
+  expect barriers_of(family_of(files + [fixtures.file("a_plan9.go", code)]))
+    == ["unbuilt a_plan9.go kinds.go:3"]
 }
 
 test "a file for another platform can also get at the family through a method" {
@@ -225,46 +256,30 @@ test "a file for another platform can also get at the family through a method" {
     func (board) clear() {}
     `
   files = fixtures.files_with("{a_switch}\n{board}")
-  expect barriers_in(files + [fixtures.file("a_plan9.go", `func f(b board) { b.clear() }`)]) == []
+  expect barriers_of(
+    family_of(files + [fixtures.file("a_plan9.go", `func f(b board) { b.clear() }`)])
+  ) == []
 
   pointer = fixtures.file("a_plan9.go", `func f(b board) { d := b.first(); b.show(&d) }`)
-  expect barriers_in(files + [pointer]) == ["unbuilt a_plan9.go"]
+  expect barriers_of(family_of(files + [pointer])) == ["unbuilt a_plan9.go kinds.go:3"]
 }
 
 test "a file for another platform can also get at the family through aliases" {
   files = fixtures.files_with("{a_switch}\ntype late = delay; type event = disruption; var e event")
   pointer = fixtures.file("a_plan9.go", `func init() { e = &late{} }`)
-  expect barriers_in(files + [pointer]) == ["unbuilt a_plan9.go"]
+  expect barriers_of(family_of(files + [pointer])) == ["unbuilt a_plan9.go kinds.go:3"]
 }
 
 test "an external test for another platform can see into package main" {
   outside_test = golang.File { name: "a_plan9_test.go", source: "package main_test" }
-  expect barriers_in([program(""), outside_test]) == ["open Coded"]
+  expect barriers_of(family_of([program(""), outside_test])) == ["open Coded main.go:2"]
 }
 
-test "an interface that we can't add to is a barrier" {
-  header = each("// Code generated by hand. DO NOT EDIT.", "//go:build !plan9")
-  var files = fixtures.files_with(a_switch)
-  files[0].source = "{header}\n\n{files[0].source}"
-  expect barriers_in(files) == ["fixed_file kinds.go"]
-  expect barriers_in(fixtures.files_with(`type b disruption; func f(x b) { switch x.(type) {} }`))
-    == ["borrowed_methods b"]
-  expect barriers_in(
-    fixtures.files_with(`type b interface{ b() }; func f(x b) { switch x.(type) {} }`)
-  ) == ["no_members b"]
-}
+// What importers do, with --whole-module.
 
-fn family_in(library: Str, files: [(Str, Str)]) -> Family {
-  fixtures.load_module(library, files).survey().families[0]
-}
-
-fn barriers_of(family: Family) -> List<Text> {
-  family.barriers.map(found => "{found.reason} {found.subject} {found.at}")
-}
-
-// The barriers, when desk imports the library and has this code.
-fn barriers_from(library: Str, code: Str) -> List<Text> {
-  barriers_of(family_in(library, [("desk/desk.go", "import \"air/ops\"; {code}")]))
+// The library's family, when desk imports it and has this code.
+fn imported_by_desk(library: Str, code: Str) -> Family {
+  family_in(library, [("desk/desk.go", "import \"air/ops\"; {code}")])
 }
 
 test "an importer's type is a barrier if it gets into the interface, even in a test" {
@@ -312,7 +327,7 @@ test "importers' uses decide between T and *T" {
 test "an importer's interface that embeds the family is no barrier by itself" {
   code =
     `type event interface{ ops.Disruption }; func f(e event) { ops.Severity(e); f(ops.Delay{}) }`
-  expect barriers_from(each(fixtures.library, fixtures.open_library), code) == []
+  expect barriers_of(imported_by_desk(each(fixtures.library, fixtures.open_library), code)) == []
 }
 
 test "a family whose methods name its package's types is known in each version of the package" {
@@ -332,6 +347,20 @@ test "a family whose methods name its package's types is known in each version o
   expect family.barriers[0].reason == :stray and family.barriers[0].subject.ends_with(".fake")
 }
 
+test "an importer's assertion, generic code or reflection can fill an open interface" {
+  code = each(
+    `func f(x any) { ops.Severity(x.(ops.Disruption)) }`,
+    `func f(c interface{ Code() }) { ops.Severity(c.(ops.Disruption)) }`,
+    `func as[T any](x any) T { return x.(T) }; var d = as[ops.Disruption](1)`,
+    `func fill(any); func f(d ops.Disruption) { fill(&d) }`,
+  )
+  expect barriers_of(imported_by_desk(fixtures.open_library, code))
+    == ["asserted Disruption ../desk/desk.go:2"]
+  expect barriers_of(imported_by_desk(fixtures.library, code)) == []
+}
+
+// Importers' files for other builds.
+
 const desk = `
   import "air/ops"
   type Late = ops.Delay
@@ -342,10 +371,13 @@ const desk = `
   func send(ops.Disruption) {}
   `
 
-// The barriers, when a file for another build has this code.
-fn barriers_from_unbuilt(library: Str, path: Str, code: Str) -> List<Text> {
-  files = [("desk/desk.go", desk), ("gate/gate.go", `import _ "air/desk"`), (path, code)]
-  barriers_of(family_in(library, files))
+// The library's family, when gate imports that desk, and a file for another build has this code.
+fn with_unbuilt(library: Str, path: Str, code: Str) -> Family {
+  family_in(library, [
+    ("desk/desk.go", desk),
+    ("gate/gate.go", `import _ "air/desk"`),
+    (path, code),
+  ])
 }
 
 test "an importer's file for another build is a barrier if it has to do with the family" {
@@ -363,7 +395,7 @@ test "an importer's file for another build is a barrier if it has to do with the
     `import ("air/desk"; "far"); var f = desk.Send[far.Thing]`,
     `import "encoding/gob"; func f(x any) { gob.Register(x) }`,
   )
-  expect barriers_from_unbuilt(each(fixtures.library, fixtures.open_library), path, code)
+  expect barriers_of(with_unbuilt(each(fixtures.library, fixtures.open_library), path, code))
     == ["unbuilt {place} ops.go:3"]
 }
 
@@ -374,8 +406,8 @@ test "such a file is no barrier if its words can't mean anything that has to do 
     `func Severity(disruption int) {}`,
     `import "reflect"; var same = reflect.DeepEqual`,
   )
-  expect barriers_from_unbuilt(fixtures.library, "gate/a_plan9.go", code) == []
-  expect barriers_from_unbuilt(fixtures.library, "ops/a_plan9.go", `func Show() {}`) == []
+  expect barriers_of(with_unbuilt(fixtures.library, "gate/a_plan9.go", code)) == []
+  expect barriers_of(with_unbuilt(fixtures.library, "ops/a_plan9.go", `func Show() {}`)) == []
 }
 
 test "an importer with no code in this build has all its files looked at, even its tests" {
@@ -390,11 +422,9 @@ test "an importer with no code in this build has all its files looked at, even i
 }
 
 test "such a file may use its own package's names, or complete a type that has the seal" {
-  expect barriers_from_unbuilt(fixtures.library, "desk/a_plan9.go", `var f = send`).size == 1
-  expect barriers_from_unbuilt(
-    fixtures.open_library,
-    "desk/a_plan9.go",
-    `func (Board) Code() {}`,
+  expect barriers_of(with_unbuilt(fixtures.library, "desk/a_plan9.go", `var f = send`)).size == 1
+  expect barriers_of(
+    with_unbuilt(fixtures.open_library, "desk/a_plan9.go", `func (Board) Code() {}`)
   ).size == 1
 
   library = `
@@ -413,15 +443,4 @@ test "such a file may use its own package's names, or complete a type that has t
     ("desk/a_plan9.go", `func (fake) Code() {}`),
   ]
   expect barriers_of(family_in(library, files)) == ["unbuilt ../desk/a_plan9.go ops.go:3"]
-}
-
-test "an importer's assertion, generic code or reflection can fill an open interface" {
-  code = each(
-    `func f(x any) { ops.Severity(x.(ops.Disruption)) }`,
-    `func f(c interface{ Code() }) { ops.Severity(c.(ops.Disruption)) }`,
-    `func as[T any](x any) T { return x.(T) }; var d = as[ops.Disruption](1)`,
-    `func fill(any); func f(d ops.Disruption) { fill(&d) }`,
-  )
-  expect barriers_from(fixtures.open_library, code) == ["asserted Disruption ../desk/desk.go:2"]
-  expect barriers_from(fixtures.library, code) == []
 }

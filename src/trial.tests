@@ -1,4 +1,4 @@
-import ./fixtures
+import ./fixtures { choosing }
 import ./naming { Chosen }
 
 fn settled(files: [File], choices: Choices = Choices {}) -> Outcome {
@@ -9,6 +9,8 @@ fn settled(files: [File], choices: Choices = Choices {}) -> Outcome {
 fn moved_ids(outcome: Outcome) -> List<Size> { outcome.plan.moves.map(move => move.switch_id) }
 
 const fine = "func fine(d disruption) \{ switch d.(type) \{ case delay: println() } }"
+
+// Moves that Go's checks refuse.
 
 test "a move that wouldn't type-check is given up, and the others are made" {
   // Only a case that no type reaches uses n, and such a case is dropped.
@@ -47,16 +49,22 @@ test "a move is given up if it would break the package's tests" {
   expect outcome.plan.moves.is_empty() and outcome.checked.files == files
 }
 
-test "a type in a test gets its method there, and a generated one beside the interface" {
-  generated = "// Code generated by hand. DO NOT EDIT.\npackage ops\ntype storm struct\{ delay }"
-  files = fixtures.files_with(fine) + [
-    fixtures.file("ops_test.go", "type fake struct\{ delay }"),
-    File { name: "storm.go", source: generated },
-  ]
-  changed = settled(files).checked.files.filter(file => not files.has(file))
-  expect changed.map(file => file.name) == ["kinds.go", "ops.go", "ops_test.go"]
-  expect changed[0].source.contains("func (storm) fine()")
-    and changed[2].source.contains("func (fake) fine()")
+test "a move is given up if it would break an importer, and the others are made" {
+  path = each("desk/desk.go", "desk/desk_test.go", "desk/x_test.go", "ops/x_test.go")
+  code = `
+    type Notice interface{ notice() }
+    type Memo struct{}
+    func (Memo) notice() {}
+    func Post(n Notice) { switch n.(type) { case Memo: } }
+    type Sealed interface{ disruption() }
+    `
+  twin = `import "air/ops"; func f(s ops.Sealed) { ops.Severity(s) }`
+  package = fixtures.load_module("{fixtures.library}\n{code}", [(path, twin)])
+  outcome = settle(package, package.survey(), Choices {})
+  expect moved_ids(outcome) == [1]
+  expect outcome.plan.stays.get(0) is some(:refused(why))
+    and why.starts_with("the new package wouldn't pass type checking: ")
+    and why.contains("{path.trim_prefix("ops/")}:2:")
 }
 
 test "exactly the moves that are at fault are given up" (faults: [Bool; 5]) {
@@ -71,6 +79,20 @@ test "exactly the moves that are at fault are given up" (faults: [Bool; 5]) {
 
   expect moved_ids(settled(fixtures.files_with(code))) == expected
 }
+
+test "a type in a test gets its method there, and a generated one beside the interface" {
+  generated = "// Code generated by hand. DO NOT EDIT.\npackage ops\ntype storm struct\{ delay }"
+  files = fixtures.files_with(fine) + [
+    fixtures.file("ops_test.go", "type fake struct\{ delay }"),
+    File { name: "storm.go", source: generated },
+  ]
+  changed = settled(files).checked.files.filter(file => not files.has(file))
+  expect changed.map(file => file.name) == ["kinds.go", "ops.go", "ops_test.go"]
+  expect changed[0].source.contains("func (storm) fine()")
+    and changed[2].source.contains("func (fake) fine()")
+}
+
+// Builds with other tags, other platforms, or no tests.
 
 const rebooking = `
   type base struct{}
@@ -183,27 +205,7 @@ test "switches stay if there are too many builds to check" {
     and found.reason is :many_builds
 }
 
-test "a move is given up if it would break an importer, and the others are made" {
-  path = each("desk/desk.go", "desk/desk_test.go", "desk/x_test.go", "ops/x_test.go")
-  code = `
-    type Notice interface{ notice() }
-    type Memo struct{}
-    func (Memo) notice() {}
-    func Post(n Notice) { switch n.(type) { case Memo: } }
-    type Sealed interface{ disruption() }
-    `
-  twin = `import "air/ops"; func f(s ops.Sealed) { ops.Severity(s) }`
-  package = fixtures.load_module("{fixtures.library}\n{code}", [(path, twin)])
-  outcome = settle(package, package.survey(), Choices {})
-  expect moved_ids(outcome) == [1]
-  expect outcome.plan.stays.get(0) is some(:refused(why))
-    and why.starts_with("the new package wouldn't pass type checking: ")
-    and why.contains("{path.trim_prefix("ops/")}:2:")
-}
-
-fn naming(function: Str, method: Str) -> Choices {
-  Choices { names: [Chosen { function, method }] }
-}
+// Chosen names that could change what the program does.
 
 test "what Go's checks say of a move comes before its name being taken" {
   code = `
@@ -212,13 +214,13 @@ test "what Go's checks say of a move comes before its name being taken" {
     func cost(d disruption) int { switch d.(type) { case delay: return rate }; return 0 }
     `
   files = fixtures.files_with("{code}\n{fine}")
-  expect settled(files, naming("cost", "minutes")).plan == settled(files).plan
-  expect settled(files, naming("fine", "minutes")).plan.stays.get(1) == :name_taken("minutes")
+  expect settled(files, choosing("cost", "minutes")).plan == settled(files).plan
+  expect settled(files, choosing("fine", "minutes")).plan.stays.get(1) == :name_taken("minutes")
 }
 
 // Says what becomes of the first switch if its method is to have this name.
 fn verdict_in(package: Package, function: Str, method: Str) -> Text {
-  match settle(package, package.survey(), naming(function, method)).plan.stays.get(0) {
+  match settle(package, package.survey(), choosing(function, method)).plan.stays.get(0) {
     none => "moves"
     some(:refused(why)) => why
     some(_) => "unexpected"
