@@ -10,7 +10,7 @@ import random
 from collections import defaultdict
 from pathlib import Path
 
-from harness import expect_same, run, seeds, transpose, write
+from harness import rewrite, run, seeds, write, write_module
 
 WORLDS = 80
 TAGS = ["", "red", "blue", "red,blue"]
@@ -101,16 +101,13 @@ def check(seed):
             code[place] += template.replace("#", str(index)) + "\n"
         if not any(place for place, _ in world):
             controls.append(f"op{index}")
-    write(folder, {
-        "go.mod": "module drawn\n\ngo 1.22\n",
+    write_module(folder, {
         "main.go": f'package main\n\nimport ("fmt"; "os")\n{code.pop("")}\nfunc main() {{}}\n',
         "main_test.go": f'package main\n\nimport "testing"\n\n{code.pop("test", "")}\nfunc Test(*testing.T) {{}}\n',
     })
     write(folder, {f"a{i}.go": f"//go:build {place}\n\npackage main\n\n{code[place]}" for i, place in enumerate(code)})
 
-    before = run_every_build(folder)
-    rows = transpose(folder, "--write")
-    expect_same(folder, before, run_every_build(folder))
+    _, rows = rewrite(folder, observe=run_every_build)
     assert controls and not any(rows[function].stays for function in controls), f"{folder} kept one of {controls}"
 
 

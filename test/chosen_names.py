@@ -6,7 +6,7 @@ the name really would have changed what's printed.
 """
 from pathlib import Path
 
-from harness import expect_same, run, transpose, write
+from harness import go_run, rewrite, write, write_module
 
 LIBRARY = """package lib
 
@@ -79,14 +79,12 @@ UNNOTICED = [
 def check(folder, name, returned, imports, way):
     """Returns whether the switch stayed, and whether the name makes a difference."""
     result, value = returned
-    write(folder, HELPERS | {
-        "go.mod": "module drawn\n\ngo 1.22\n",
+    write_module(folder, HELPERS | {
         "lib/lib.go": LIBRARY.replace("RESULT", result).replace("VALUE", value),
         "main.go": MAIN.replace("IMPORTS", imports).replace("WAY", way),
     })
-    before = run(folder, "go", "run", ".")
-    stays = transpose(folder / "lib", "--whole-module", "--write", "--name", f"Op={name}")["Op"].stays
-    expect_same(way, before, run(folder, "go", "run", "."))
+    before, rows = rewrite(folder, "--whole-module", "--name", f"Op={name}", package="lib")
+    stays = rows["Op"].stays
     if not stays:
         assert f"func (Delay) {name}() {result} " in (folder / "lib/lib.go").read_text(), way
         return False, False
@@ -94,7 +92,7 @@ def check(folder, name, returned, imports, way):
     assert stays.startswith(f"the name {name} could "), stays
     methods = "".join(f"func ({kind}) {name}() {result} {{ return {value} }}\n" for kind in ["Delay", "Notes"])
     write(folder, {"lib/by_hand.go": f"package lib\n\n{methods}"})
-    return True, run(folder, "go", "run", ".") != before
+    return True, go_run(folder) != before
 
 
 for index, case in enumerate(NOTICED):

@@ -14,7 +14,7 @@ import re
 from collections import Counter
 from pathlib import Path
 
-from harness import expect_same, run, seeds, transpose, write
+from harness import report_on, rewrite, run, seeds, transpose, write_module
 
 EVENTS = """package main
 
@@ -190,33 +190,34 @@ def draw_world(rng, numbers):
     return kinds, ops
 
 
+def build_and_generate(folder):
+    run(folder, "go", "build", "-o", os.devnull)
+    return run(folder, "go", "generate")
+
+
 def check(seed):
     folder, rng, numbers = Path(f"comments{seed}"), random.Random(seed), itertools.count()
-    files, writers = {"go.mod": "module drawn\n\ngo 1.22\n", "main.go": "package main\n\nfunc main() {}\n"}, {}
+    files, writers = {"main.go": "package main\n\nfunc main() {}\n"}, {}
     for index in range(WORLDS):
         writers[f"kinds{index}.go"], writers[f"ops{index}.go"] = draw_world(rng, numbers)
         for name in [f"kinds{index}.go", f"ops{index}.go"]:
             files[name] = writers[name].text.replace("far#", f"far{index % 20}").replace("#", str(index))
         files[f"far{index % 20}/far.go"] = f"package far{index % 20}\n\nconst Size = 1\n"
-    write(folder, files)
+    write_module(folder, files)
 
-    run(folder, "go", "build", "-o", os.devnull)
-    before = run(folder, "go", "generate")
-    rows = transpose(folder, "--write")
+    _, rows = rewrite(folder, observe=build_and_generate)
     assert len(rows) == WORLDS and not any(row.stays for row in rows.values()), f"{folder} kept a switch"
-    run(folder, "go", "build", "-o", os.devnull)
     found = {name: Counter(re.findall(r"note\d+", (folder / name).read_text())) for name in writers}
     anywhere = set().union(*found.values())
     for name, writer in writers.items():
         for comment, where in writer.kept.items():
             is_kept = {"file": found[name][comment] == 1, "package": comment in anywhere, None: True}[where]
             assert is_kept, f"{folder} lost {comment} from {name}, which was\n{files[name]}"
-    expect_same(folder, before, run(folder, "go", "generate"))
 
 
 def rewritten(folder, code, expected):
-    write(folder, {"go.mod": "module air\n\ngo 1.22\n", "ev.go": EVENTS, "main.go": code})
-    report = run(folder, os.environ["PROGRAM"], ".", "--write")
+    write_module(folder, {"ev.go": EVENTS, "main.go": code}, name="air")
+    report = report_on(folder, "--write")
     assert report == expected, report
     run(folder, "go", "vet", ".")
     return (folder / "main.go").read_text()
@@ -243,7 +244,7 @@ def check_formatting():
         ("func main()", f"var _ = fmt. // c\n\tSprint\n\n{directive}/* c */ var _ = 0\n\nfunc main()"),
     ]):
         folder = Path(f"formatting{index}")
-        write(folder, {"go.mod": "module air\n\ngo 1.22\n", "ev.go": EVENTS, "main.go": NOTES.replace(before, after)})
+        write_module(folder, {"ev.go": EVENTS, "main.go": NOTES.replace(before, after)}, name="air")
         stays = transpose(folder, "--write")["show"].stays
         assert stays and stays.startswith("formatting would change the meaning of a directive in "), f"{after}: {stays}"
 

@@ -11,7 +11,7 @@ import itertools
 import random
 from pathlib import Path
 
-from harness import expect_same, run, seeds, transpose, write
+from harness import go_run, rewrite, run, seeds, write_module
 
 MAIN = """package main
 
@@ -93,13 +93,12 @@ func init() {{ v := op#(delay{{}}); fmt.Println("op#", {total}) }}
 
 
 def run_both_builds(folder):
-    return run(folder, "go", "run", ".") + run(folder, "go", "run", "-tags=debug", ".")
+    return go_run(folder) + run(folder, "go", "run", "-tags=debug", ".")
 
 
 def check(seed):
     folder, rng = Path(f"counters{seed}"), random.Random(seed)
-    files = {"go.mod": "module drawn\n\ngo 1.22\n", "main.go": MAIN,
-             "off.go": "//go:build !debug\n\npackage main\n", "on.go": "//go:build debug\n\npackage main\n"}
+    files = {"main.go": MAIN, "off.go": "//go:build !debug\n\npackage main\n", "on.go": "//go:build debug\n\npackage main\n"}
     worlds = [(way, total, off, on) for ways, total, declarations in METERS
               for way in ways for off, on in itertools.product(declarations, repeat=2)]
     controls = []
@@ -112,11 +111,9 @@ def check(seed):
             files[name] += code.replace("$", counter).replace("#", str(index)) + "\n"
         if off == on or only_points:
             controls.append(f"op{index}")
-    write(folder, files)
+    write_module(folder, files)
 
-    before = run_both_builds(folder)
-    rows = transpose(folder, "--write")
-    expect_same(folder, before, run_both_builds(folder))
+    _, rows = rewrite(folder, observe=run_both_builds)
     for function, row in rows.items():
         assert not row.stays or function not in controls, f"{folder}: {function} stays: {row.stays}"
         assert not row.stays or row.stays.startswith("v doesn't have the same type in every build"), row.stays

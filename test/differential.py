@@ -4,12 +4,11 @@
 Go itself is the reference. Each function is called with nil, every type, and nil pointers.
 To try more than the usual seeds, pass the first and the last.
 """
-import os
 import random
 import re
-import subprocess
-import sys
 from pathlib import Path
+
+from harness import expect_same, report_on, seeds, write_module
 
 FUNCTIONS = 150
 
@@ -190,35 +189,24 @@ def write_program(folder, seed):
         code += function.source(f"op{index}")
         call = f"show(op{index}(d, n))" if function.results else f"op{index}(d, n)"
         calls += f'try("op{index}", func(d disruption, n int) {{ {call} }})\n'
-    folder.mkdir()
+    files = {"kinds.go": KINDS, "ops.go": code, "main.go": f"{DRIVER}\nfunc main() {{\n{calls}}}\n"}
     # Loop variables are shared between turns before 1.22.
-    (folder / "go.mod").write_text(f"module random\n\ngo 1.{21 + seed % 2}\n")
-    (folder / "kinds.go").write_text(KINDS)
-    (folder / "ops.go").write_text(code)
-    (folder / "main.go").write_text(f"{DRIVER}\nfunc main() {{\n{calls}}}\n")
-
-
-def run(folder, *command):
-    return subprocess.run(command, cwd=folder, check=True, text=True, stdout=subprocess.PIPE).stdout
+    write_module(folder, files, name="random", go=f"1.{21 + seed % 2}")
 
 
 def check(seed):
     folder = Path(f"seed{seed}")
     write_program(folder, seed)
-    expected = run(folder, "go", "run", ".").splitlines()
-    report = run(folder, os.environ["PROGRAM"], ".", "--write")
-    assert report.count("moves to the method") > FUNCTIONS * 0.8, report
-    for reason in re.findall(r"stays: (.*)", report):
-        # A variable is left unused if a dropped case was the only one to use it.
-        assert re.search("continue jumps|inside a switch that moves|declared and not used", reason), reason
+    with expect_same(folder):
+        report = report_on(folder, "--write")
+        assert report.count("moves to the method") > FUNCTIONS * 0.8, report
+        for reason in re.findall(r"stays: (.*)", report):
+            # A variable is left unused if a dropped case was the only one to use it.
+            assert re.search("continue jumps|inside a switch that moves|declared and not used", reason), reason
 
-    # The second run moves the switches that were inside others.
-    run(folder, os.environ["PROGRAM"], ".", "--write")
-    actual = run(folder, "go", "run", ".").splitlines()
-    for before, after in zip(expected, actual, strict=True):
-        assert before == after, f"seed {seed} printed\n{before}\nand then\n{after}"
+        # The second run moves the switches that were inside others.
+        report_on(folder, "--write")
 
 
-first, last = map(int, sys.argv[1:] or [0, 3])
-for seed in range(first, last + 1):
+for seed in seeds(3):
     check(seed)

@@ -10,7 +10,7 @@ import random
 import re
 from pathlib import Path
 
-from harness import expect_same, run, seeds, transpose, write
+from harness import rewrite, seeds, transpose, write, write_module
 
 WORLDS = 40
 
@@ -197,6 +197,11 @@ def scatter(rng, package, worlds):
     return {name: f"package {package}\n\n{code}\n" for name, code in files.items()}
 
 
+def write_program(folder, rng, worlds):
+    calls = "\n".join(call for world in worlds for call in world.calls())
+    write_module(folder, scatter(rng, "main", worlds) | {"main.go": f"package main\n\nfunc main() {{\n{calls}\n}}\n"})
+
+
 def check_grid(folder, rows, printed):
     for line in printed.strip().splitlines():
         function, held, clause = line.split("|")[:3]
@@ -215,16 +220,10 @@ def check_verdicts(folder, rows, worlds, is_library):
 def check_program(seed):
     folder, rng = Path(f"program{seed}"), random.Random(seed)
     worlds = [World(rng, index) for index in range(WORLDS)]
-    calls = "\n".join(call for world in worlds for call in world.calls())
-    write(folder, scatter(rng, "main", worlds) | {
-        "go.mod": "module drawn\n\ngo 1.22\n",
-        "main.go": f"package main\n\nfunc main() {{\n{calls}\n}}\n",
-    })
-    before = run(folder, "go", "run", ".")
-    rows = transpose(folder, "--write")
-    check_grid(folder, rows, before)
+    write_program(folder, rng, worlds)
+    printed, rows = rewrite(folder)
+    check_grid(folder, rows, printed)
     check_verdicts(folder, rows, worlds, is_library=False)
-    expect_same(folder, before, run(folder, "go", "run", "."))
 
     # What was said to move has really gone.
     assert transpose(folder).keys() == {name for name, row in rows.items() if row.stays}, folder
@@ -238,14 +237,9 @@ def check_chosen_names(seed):
         rivals = sorted(set().union(*(kind.selectors() for kind in world.kinds)) - {"N"})
         free = [f"Do{world.index}", f"op{world.index}d"]
         chosen |= zip(world.operations, rng.sample(free + rng.sample(rivals, min(2, len(rivals))), 2))
-    calls = "\n".join(call for world in worlds for call in world.calls())
-    write(folder, scatter(rng, "main", worlds) | {
-        "go.mod": "module drawn\n\ngo 1.22\n",
-        "main.go": f"package main\n\nfunc main() {{\n{calls}\n}}\n",
-    })
-    before, usual = run(folder, "go", "run", "."), transpose(folder)
-    rows = transpose(folder, "--write", *(f"--name={function}={method}" for function, method in chosen.items()))
-    expect_same(folder, before, run(folder, "go", "run", "."))
+    write_program(folder, rng, worlds)
+    usual = transpose(folder)
+    _, rows = rewrite(folder, *(f"--name={function}={method}" for function, method in chosen.items()))
 
     kinds = {kind.name: kind for world in worlds for kind in world.kinds}
     # An interface that embeds the family can't have the name too, with another signature.
@@ -287,9 +281,8 @@ def check_library(seed, is_hidden):
     worlds = [World(rng, index, is_hidden) for index in range(WORLDS)]
     # A library seldom makes all of its own types, so the grid has to guess at the others' forms.
     own_calls = "\n".join(call for world in worlds for call in world.calls() if rng.random() < 0.1)
-    write(folder, {"go.mod": "module drawn\n\ngo 1.22\n"})
     files = scatter(rng, "lib", worlds) | {"run.go": f"package lib\n\nfunc Run() {{\n{own_calls}\n}}\n"}
-    write(folder / "lib", {name: hide_interfaces(code) if is_hidden else code for name, code in files.items()})
+    write_module(folder, {f"lib/{name}": hide_interfaces(code) if is_hidden else code for name, code in files.items()})
 
     # A hidden family needs no trust if none of its types is exported.
     rows = transpose(folder / "lib") if is_hidden else transpose(folder / "lib", "--write")
@@ -300,11 +293,9 @@ def check_library(seed, is_hidden):
     grids = {row.family.capitalize(): list(row.cells) for row in rows.values()}
     calls = "\n".join(call for family, forms in grids.items() for call in importer_calls(family, forms))
     write(folder, {"main.go": f'package main\n\nimport "drawn/lib"\n\nfunc main() {{\nlib.Run()\n{calls}\n}}\n'})
-    before = run(folder, "go", "run", ".")
-    rows = transpose(folder / "lib", "--write", "--trust-importers")
-    check_grid(folder, rows, before)
+    printed, rows = rewrite(folder, "--trust-importers", package="lib")
+    check_grid(folder, rows, printed)
     check_verdicts(folder, rows, worlds, is_library=True)
-    expect_same(folder, before, run(folder, "go", "run", "."))
 
 
 def export_types(world):
@@ -326,15 +317,10 @@ def check_module(seed):
         for call in world.calls():
             calls += f"{call}\nTry(func() {{ {call.replace('Take', 'own')} }})\n"
     write(folder / "lib", scatter(rng, "lib", worlds))
-    write(folder, {
-        "go.mod": "module drawn\n\ngo 1.22\n",
-        "main.go": f'package main\n\nimport . "drawn/lib"\n\n{switches}\nfunc main() {{\n{calls}}}\n',
-    })
-    before = run(folder, "go", "run", ".")
-    rows = transpose(folder / "lib", "--write", "--whole-module")
-    check_grid(folder, rows, before)
+    write_module(folder, {"main.go": f'package main\n\nimport . "drawn/lib"\n\n{switches}\nfunc main() {{\n{calls}}}\n'})
+    printed, rows = rewrite(folder, "--whole-module", package="lib")
+    check_grid(folder, rows, printed)
     check_verdicts(folder, {name: row for name, row in rows.items() if "." not in name}, worlds, is_library=False)
-    expect_same(folder, before, run(folder, "go", "run", "."))
     assert transpose(folder / "lib", "--whole-module").keys() == {name for name, row in rows.items() if row.stays}, folder
 
 

@@ -4,6 +4,7 @@ import re
 import subprocess
 import sys
 from collections import namedtuple
+from contextlib import contextmanager
 
 # `cells` maps each type, and "nil", to its cell. `stays` is the reason, or None for a move.
 Row = namedtuple("Row", "family cells stays")
@@ -21,6 +22,10 @@ def write(folder, files):
         (folder / name).write_text(text)
 
 
+def write_module(folder, files, name="drawn", go="1.22"):
+    write(folder, {"go.mod": f"module {name}\n\ngo {go}\n"} | files)
+
+
 def snapshot(folder, apart_from):
     """All the files in a tree, except those directly in one of its folders."""
     return {path: path.read_bytes() for path in folder.rglob("*") if path.is_file() and path.parent != folder / apart_from}
@@ -30,11 +35,19 @@ def run(folder, *command):
     return subprocess.run(command, cwd=folder, check=True, text=True, stdout=subprocess.PIPE).stdout
 
 
+def go_run(folder):
+    return run(folder, "go", "run", ".")
+
+
+def report_on(folder, *options):
+    """Runs $PROGRAM, and returns all that it printed."""
+    return run(folder, os.environ["PROGRAM"], ".", *options)
+
+
 def transpose(folder, *options):
     """Runs $PROGRAM, and returns the Row that it printed for each function."""
     families, cells, stays = {}, {}, {}
-    report = run(folder, os.environ["PROGRAM"], ".", *options)
-    for line in report.split("Other switches\n")[0].splitlines():
+    for line in report_on(folder, *options).split("Other switches\n")[0].splitlines():
         if heading := re.match(r"(\w+) \(\S+\): ", line):
             family = heading[1]
         elif line.startswith("   "):
@@ -49,6 +62,17 @@ def transpose(folder, *options):
     return {function: Row(families[function], cells[function], stays[function]) for function in cells}
 
 
-def expect_same(folder, before, after):
-    for old, new in zip(before.splitlines(), after.splitlines(), strict=True):
+@contextmanager
+def expect_same(folder, observe=go_run):
+    """Yields what the module prints, and checks that it prints the same when the block has ended."""
+    before = observe(folder)
+    yield before
+    for old, new in zip(before.splitlines(), observe(folder).splitlines(), strict=True):
         assert old == new, f"{folder} printed\n{old}\nand then\n{new}"
+
+
+def rewrite(folder, *options, package=".", observe=go_run):
+    """Rewrites one of a module's packages, which mustn't change what it prints. Returns that, and the rows."""
+    with expect_same(folder, observe) as printed:
+        rows = transpose(folder / package, "--write", *options)
+    return printed, rows

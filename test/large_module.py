@@ -3,7 +3,7 @@
 import sys
 from pathlib import Path
 
-from harness import transpose, write
+from harness import transpose, write_module
 
 IMPORTERS = int(sys.argv[1]) if sys.argv[1:] else 400
 KINDS = SWITCHES = 20
@@ -14,7 +14,7 @@ for kind in range(KINDS):
 for op in range(SWITCHES):
     ops += f"\nfunc Op{op}(d Disruption) {{ switch d.(type) {{ case Kind{op}: println() }} }}\n"
 ops += "\nfunc Post(n Notice) { switch n.(type) { case Kind0: println() } }\n"
-files = {"go.mod": "module air\n\ngo 1.22\n", "ops/ops.go": ops, "ops/ops_test.go": "package ops\n"}
+files = {"ops/ops.go": ops, "ops/ops_test.go": "package ops\n"}
 
 # Each importer depends on the one before, and its external test on all the others.
 for n in range(IMPORTERS):
@@ -30,7 +30,7 @@ for n in range(IMPORTERS):
 # One move has to be picked out from the others, since it would break the last importer.
 files["zone/zone.go"] = ('package zone\n\nimport "air/ops"\n\ntype memo struct{}\n\n'
                          "func (memo) Post() {}\n\nvar _ ops.Notice = memo{}\n")
-write(Path("module"), files)
+write_module(Path("module"), files, name="air")
 
 rows = transpose(Path("module/ops"), "--whole-module", "--diff", "--write")
 assert len(rows) == SWITCHES + 1 + IMPORTERS

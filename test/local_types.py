@@ -7,7 +7,7 @@ numbers have to be the same afterward, and a switch has to move unless its type 
 import itertools
 from pathlib import Path
 
-from harness import expect_same, run, transpose, write
+from harness import rewrite, write_module
 
 MAIN = """package main
 
@@ -90,10 +90,8 @@ for index, (function, (clauses, takers), body) in enumerate(itertools.product(FU
     is_at_risk[name.replace("#", str(index))] = body in NEW_TYPES and is_moved and len(takers) * len(instances) > 1
 
 folder = Path("program")
-write(folder, {"go.mod": "module drawn\n\ngo 1.22\n", "main.go": code})
-before = run(folder, "go", "run", ".")
-rows = transpose(folder, "--write")
-expect_same(folder, before, run(folder, "go", "run", "."))
+write_module(folder, {"main.go": code})
+_, rows = rewrite(folder)
 for name, must_stay in is_at_risk.items():
     reason = rows[name].stays and rows[name].stays.rsplit(" (", 1)[0]
     assert reason == ("key wouldn't be the same type afterward" if must_stay else None), f"{name}: {reason}"

@@ -7,7 +7,7 @@ prints something else. To try more than the usual seeds, pass the first and the 
 import random
 from pathlib import Path
 
-from harness import expect_same, run, seeds, transpose, write
+from harness import rewrite, seeds, write, write_module
 
 WORLDS = 100
 PACKAGES = ["d", "radar"]
@@ -72,16 +72,14 @@ def draw_blanks(rng):
 
 def check(seed):
     folder, rng = Path(f"names{seed}"), random.Random(seed)
-    write(folder, {"go.mod": "module drawn\n\ngo 1.22\n", "main.go": MAIN})
+    write_module(folder, {"main.go": MAIN})
     for name in PACKAGES:
         write(folder / name, {"say.go": f'package {name}\n\nfunc Say() string {{ return "{name}" }}\n'})
     for index in range(WORLDS):
         blanks = draw_blanks(rng)
         for name, template in {"kinds": KINDS, "bare": BARE_KIND, "op": OPERATION}.items():
             write(folder, {f"{name}{index}.go": template.format(**blanks).replace("#", str(index))})
-    before = run(folder, "go", "run", ".")
-    rows = transpose(folder, "--write")
-    expect_same(folder, before, run(folder, "go", "run", "."))
+    _, rows = rewrite(folder)
     assert len(rows) == WORLDS and not any(row.stays for row in rows.values()), f"{folder} kept a switch"
 
 

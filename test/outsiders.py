@@ -12,7 +12,7 @@ import random
 import re
 from pathlib import Path
 
-from harness import expect_same, run, seeds, snapshot, transpose, write
+from harness import go_run, rewrite, run, seeds, snapshot, write_module
 
 WORLDS = 120
 
@@ -247,7 +247,7 @@ def draw_route(rng, start, is_sealed):
 
 
 def run_all(folder):
-    printed = run(folder, "go", "run", ".")
+    printed = go_run(folder)
     if any(folder.rglob("*_test.go")):
         tested = run(folder, "go", "test", "-v", "-vet=off", "./...")
         printed += "".join(line for line in tested.splitlines(keepends=True) if "|" in line)
@@ -256,10 +256,10 @@ def run_all(folder):
 
 def check(folder, package, routes, controls, share_to_move, *options):
     """`routes` says how each switch is reached. No outside type gets to those in `controls`."""
-    before, outside = run_all(folder), snapshot(folder, apart_from=package)
-    rows = transpose(folder / package, "--write", *options)
+    outside = snapshot(folder, apart_from=package)
+    printed, rows = rewrite(folder, *options, package=package, observe=run_all)
     assert snapshot(folder, apart_from=package) == outside, f"{folder} has changed outside {package}"
-    reached = dict(line.split("|")[:2] for line in before.splitlines())
+    reached = dict(line.split("|")[:2] for line in printed.splitlines())
     assert reached.keys() == routes.keys(), f"{folder} didn't reach every switch"
     for function, held in reached.items():
         is_in_grid = re.sub(r"^(\*?)(main|lib)\.|[<>]", r"\1", held) in rows[function].cells
@@ -267,7 +267,6 @@ def check(folder, package, routes, controls, share_to_move, *options):
         assert function in controls or rows[function].stays, f"{folder}: {function} moved, in spite of\n{routes[function]}"
     moved = [function for function in controls if not rows[function].stays]
     assert len(moved) >= len(controls) * share_to_move > 0, f"{folder} moved only {moved} of {controls}"
-    expect_same(folder, before, run_all(folder))
 
 
 def check_program(seed):
@@ -283,11 +282,10 @@ def check_program(seed):
         if starts is MEMBERS:
             controls.append(f"op{index}")
     imports = 'import (\n"fmt"\n"slices"\n"sync/atomic"\n\n"drawn/far"\n)\n\nvar _, _ = slices.Max[[]int], atomic.AddInt32\n'
-    write(folder, {
-        "go.mod": "module drawn\n\ngo 1.23\n",
+    write_module(folder, {
         "main.go": f"package main\n\n{imports}{HELPERS}{code}\nfunc main() {{}}\n",
         "far/far.go": f"package far\n{FAR_HELPERS}{far}",
-    })
+    }, go="1.23")
     # Some routes look as if they could carry more than they do, so not every control can move.
     check(folder, ".", routes, controls, share_to_move=0.3)
 
@@ -300,10 +298,9 @@ def check_generics():
         route = f"func make#[T any]() {carrier} {{ return {value} }}\nfunc init() {{ op#(make#[int]().(event#)) }}\n"
         routes[f"op{index}"] = fill_in(route, index, is_sealed=True)
         code += fill_in(family + GENERICS + route, index, is_sealed=True)
-    write(folder, {
-        "go.mod": "module drawn\n\ngo 1.23\n",
+    write_module(folder, {
         "main.go": f'package main\n\nimport "fmt"\n{HELPERS}{code}\nfunc main() {{}}\n',
-    })
+    }, go="1.23")
     check(folder, ".", routes, controls, share_to_move=1)
 
 
@@ -321,11 +318,10 @@ def check_library(seed, *options):
         code += fill_in("\n".join([FAMILY.replace("Delay#", "late#")] + exports), index, is_sealed=True)
         calls += fill_in(f"\nfunc init() {{\n{route}\n}}\n", index, is_sealed=True)
         routes[f"op{index}"] = fill_in("\n".join(exports + [route]), index, is_sealed=True)
-    write(folder, {
-        "go.mod": "module drawn\n\ngo 1.23\n",
+    write_module(folder, {
         "lib/lib.go": f'package lib\n\nimport "fmt"\n{code}\n',
         "main.go": f'package main\n\nimport "drawn/lib"\n{IMPORTER_HELPERS}{calls}\nfunc main() {{}}\n',
-    })
+    }, go="1.23")
     check(folder, "lib", routes, controls, 1, *options)
 
 
@@ -348,15 +344,14 @@ def check_module(seed):
             controls.append(f"op{index}")
     imports = 'import ("slices"; "sync/atomic"; "drawn/far"; "drawn/lib")\nvar _, _, _ = slices.Max[[]int], atomic.AddInt32, far.Pass\n'
     code["main.go"] += "func main() {}\n"
-    write(folder, {
-        "go.mod": "module drawn\n\ngo 1.23\n",
+    write_module(folder, {
         "far/far.go": f"package far\n{FAR_HELPERS}{far}",
         "lib/lib.go": f'package lib\n\nimport "fmt"\n{library}',
         "lib/own_test.go": "package lib\n\nfunc (Delay0) Hook() {}\n",  # So its external test sees other types.
     } | {
         place: f"package {name}\n{imports}{'' if place == 'desk/own_test.go' else HELPERS}{code[place]}"
         for place, name in PLACES.items()
-    })
+    }, go="1.23")
     check(folder, "lib", routes, controls, 0.3, "--whole-module")
 
 

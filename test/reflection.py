@@ -5,7 +5,7 @@ Go itself is the reference. Each way has a program of its own, since one would a
 """
 from pathlib import Path
 
-from harness import expect_same, run, transpose, write
+from harness import rewrite, write_module
 
 PROGRAM = """package main
 
@@ -63,27 +63,22 @@ WAYS = [
 
 def check(name, way):
     folder = Path(name)
-    write(folder, {"go.mod": "module drawn\n\ngo 1.22\n", "main.go": PROGRAM.replace("WAY", way)})
-    before = run(folder, "go", "run", ".")
-    stays = transpose(folder, "--write")["op"].stays
-    expect_same(way, before, run(folder, "go", "run", "."))
-    return before.strip(), bool(stays)
+    write_module(folder, {"main.go": PROGRAM.replace("WAY", way)})
+    printed, rows = rewrite(folder)
+    return printed.strip(), bool(rows["op"].stays)
 
 
 def check_module(name, way):
     """Has the family in a library, and does the rest in an importer."""
     folder, split = Path(name), PROGRAM.index("var of")
     imports = 'import ("bytes"; "encoding/gob"; "fmt"; "reflect")'
-    write(folder, {
-        "go.mod": "module drawn\n\ngo 1.22\n",
+    write_module(folder, {
         "lib/lib.go": PROGRAM[:split].replace("main", "lib").replace(imports, 'import "fmt"').replace("op(", "Op("),
         "main.go": 'package main\n\nimport ("bytes"; "encoding/gob"; . "drawn/lib"; "reflect")\n\nvar op = Op\n'
                    + PROGRAM[split:].replace("WAY", way),
     })
-    before = run(folder, "go", "run", ".")
-    stays = transpose(folder / "lib", "--write", "--whole-module")["Op"].stays
-    expect_same(way, before, run(folder, "go", "run", "."))
-    return before.strip(), bool(stays)
+    printed, rows = rewrite(folder, "--whole-module", package="lib")
+    return printed.strip(), bool(rows["Op"].stays)
 
 
 for index, way in enumerate(WAYS):

@@ -7,7 +7,7 @@ and print the same afterward. In the templates, # is the family's number.
 import itertools
 from pathlib import Path
 
-from harness import expect_same, run, transpose, write
+from harness import rewrite, write_module
 
 MAIN = """package main
 
@@ -69,10 +69,8 @@ TANGLED = [
 def check(folder, worlds):
     """Returns the verdict on each world's `op`. Its `other` has to move."""
     code = "".join(f"{FAMILY}{world}\n".replace("#", str(index)) for index, world in enumerate(worlds))
-    write(folder, {"go.mod": "module drawn\n\ngo 1.24\n", "main.go": MAIN + code})
-    before = run(folder, "go", "run", ".")
-    rows = transpose(folder, "--write")
-    expect_same(folder, before, run(folder, "go", "run", "."))
+    write_module(folder, {"main.go": MAIN + code}, go="1.24")
+    _, rows = rewrite(folder)
     assert not any(rows[f"other{index}"].stays for index in range(len(worlds))), f"{folder} kept too much"
     return [rows[f"op{index}"].stays for index in range(len(worlds))]
 

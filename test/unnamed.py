@@ -5,10 +5,9 @@ Go itself is the reference. However the value comes, and whatever the options ar
 stay and the program print the same. In the templates, # is the family's number.
 """
 import itertools
-import os
 from pathlib import Path
 
-from harness import expect_same, run, transpose, write
+from harness import report_on, rewrite, write_module
 
 OPTIONS = [[], ["--whole-module"]]
 
@@ -145,10 +144,8 @@ def check_ways(folder, is_named, options):
         dep += DEP.replace("$I", interface).replace("#", str(index))
         main += FAMILY.replace("$WAY", way).replace("#", str(index))
         names += [f"--name=label{index}={'Title' if way in CONTROLS else 'Name'}{index}"]
-    write(folder, {"go.mod": "module air\n\ngo 1.22\n", "dep/dep.go": dep, "main.go": main})
-    before = run(folder, "go", "run", ".")
-    rows = transpose(folder, "--write", *options, *(names if is_named else []))
-    expect_same(folder, before, run(folder, "go", "run", "."))
+    write_module(folder, {"dep/dep.go": dep, "main.go": main}, name="air")
+    _, rows = rewrite(folder, *options, *(names if is_named else []))
     for index, (interface, way) in enumerate(worlds):
         stays = rows[f"label{index}"].stays
         assert bool(stays) == (way not in CONTROLS), f"{folder}: {interface}, {way}: {stays}"
@@ -157,10 +154,10 @@ def check_ways(folder, is_named, options):
 
 def check_verdict():
     folder = Path("verdict")
-    write(folder, {"go.mod": "module air\n\ngo 1.22\n", "dep/dep.go": DISC, "main.go": SQUARE})
+    write_module(folder, {"dep/dep.go": DISC, "main.go": SQUARE}, name="air")
     for options in OPTIONS:
         for names in [["--name", "label=Name"], []]:
-            report = run(folder, os.environ["PROGRAM"], ".", *names, *options, "--write")
+            report = report_on(folder, *names, *options, "--write")
             assert report == REPORT, report
 
 
