@@ -86,14 +86,15 @@ func familyOut(family *refactor.Family) Family {
 
 func switchOut(s *refactor.Switch) Switch {
 	return Switch{
-		ID:        s.ID,
-		Function:  s.Function,
-		At:        s.At,
-		Line:      s.Line,
-		Clauses:   each(s.Clauses, clauseOut),
-		Obstacles: each(s.Obstacles, findingOut),
-		Enclosing: s.Enclosing,
-		IsGeneric: s.IsGeneric,
+		ID:          s.ID,
+		Function:    s.Function,
+		At:          s.At,
+		Line:        s.Line,
+		Clauses:     each(s.Clauses, clauseOut),
+		Obstacles:   each(s.Obstacles, findingOut),
+		Enclosing:   s.Enclosing,
+		IsGeneric:   s.IsGeneric,
+		IsElsewhere: s.IsElsewhere(),
 	}
 }
 

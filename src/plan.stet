@@ -16,7 +16,8 @@ pub data Move { switch_id: Size, method: Text, member_clauses: List<Size?>, nil_
 
 pub type Stay =
   | blocked(Finding)
-  | refused(Text)  // Go's checks refused the package that this move gave.
+  | refused(Text)           // Go's checks refused the package that this move gave.
+  | elsewhere(label: Text)  // The label keeps importers' verdicts from being given as one.
   | not_chosen
   | name_taken(Text)
   | nested  // It's inside another switch that moves, and goes along with that one's clause.
@@ -82,7 +83,10 @@ spec fn is_chosen(switch: Switch, choices: Choices) -> Bool {
 
 // Whether a switch could move under some name, if it were the only one.
 spec fn is_suitable(family: Family, switch: Switch, choices: Choices) -> Bool {
-  is_closed(family, choices) and is_unobstructed(family, switch) and is_chosen(switch, choices)
+  is_closed(family, choices)
+    and not switch.is_elsewhere
+    and is_unobstructed(family, switch)
+    and is_chosen(switch, choices)
 }
 
 // Whether the name that the user chose for a switch, if any, is one that none of its types has.
@@ -162,6 +166,7 @@ spec fn is_true(
   match stay {
     :blocked(_) => not (is_closed(family, choices) and is_unobstructed(family, switch))
     :refused(_) => refusals.has(switch.id)
+    :elsewhere(_) => switch.is_elsewhere
     :not_chosen => not is_chosen(switch, choices)
     :name_taken(method) => is_suitable(family, switch, choices)
       and not refusals.has(switch.id)
@@ -291,6 +296,7 @@ fn reason_to_stay(
   }
 
   if barrier(family, choices) is some(found) { return :blocked(found) }
+  if switch.is_elsewhere { return :elsewhere(switch.label()) }
   if obstacle(family, switch) is some(found) { return :blocked(found) }
   if not choices.only.is_empty() and not choices.only.has(switch.function) { return :not_chosen }
   if refusals.get(switch.id) is some(why) { return :refused(why) }

@@ -40,7 +40,7 @@ test "a switch inside another moves only if that one stays" {
 fn outcome(code: Str) -> Text {
   match plan_for(code).stays.get(0) else return "moves" {
     :blocked(found) => "{found.reason} {found.subject}"
-    :refused(_) | :not_chosen | :name_taken(_) | :nested => "unexpected"
+    :refused(_) | :elsewhere(_) | :not_chosen | :name_taken(_) | :nested => "unexpected"
   }
 }
 

@@ -13,16 +13,17 @@ fn explain(stay: Stay) -> Text {
       finding.text()
     }
     :refused(why) => why
+    :elsewhere(_) => "it's in another package"
     :not_chosen => "--only doesn't name it"
     :name_taken(method) => "the name {method} is taken"
     :nested => "it's inside a switch that moves, so run this again afterward"
   }
 }
 
+fn staying(switch: Switch, stay: Stay) -> Text { "  {switch.label()} stays: {explain(stay)}\n" }
+
 fn verdict(switch: Switch, plan: Plan) -> Text {
-  if plan.stays.get(switch.id) is some(stay) {
-    return "  {switch.label()} stays: {explain(stay)}\n"
-  }
+  if plan.stays.get(switch.id) is some(stay) { return staying(switch, stay) }
 
   move = plan.moves.first_where(move => move.switch_id == switch.id)
     else panic("each switch has a verdict")
@@ -59,9 +60,8 @@ fn family_section(family: Family, plan: Plan) -> Text {
 fn others_section(others: [Switch]) -> Text {
   var section = "Other switches\n\n"
   for switch in others {
-    for obstacle in switch.obstacles {
-      section.add("  {switch.label()} stays: {obstacle.text()}\n")
-    }
+    if switch.is_elsewhere { section.add(staying(switch, :elsewhere(switch.label()))) }
+    for obstacle in switch.obstacles { section.add(staying(switch, :blocked(obstacle))) }
   }
 
   section

@@ -15,7 +15,7 @@ pub data Clause {
 
 pub fn Clause.is_default(self) -> Bool { @patterns.is_empty() }
 
-// Why a switch can't move. Each message but the last follows the name of what it's about.
+// Why a switch can't move. Each message follows the name of what it's about.
 pub table Reason   | message: Str {
   no_family        | "isn't a plain interface of this package, so outside types could reach the switch"
   local_name       | "can only be named inside the function"
@@ -39,15 +39,12 @@ pub table Reason   | message: Str {
   blank_result     | "returns a result that has no name"
   dot_import       | "comes from a dot import"
   redeclared       | "is redeclared, and the new code needs the usual one"
-  elsewhere        | "it's in another package"
 }
 
 // `at` is a place in the source, such as "ops.go:12", here and below.
 pub data Finding { reason: Reason, subject: Text, at: Text }
 
-pub fn Finding.text(self) -> Text {
-  if @reason is :elsewhere { @reason.message } else { "{@subject} {@reason.message} ({@at})" }
-}
+pub fn Finding.text(self) -> Text { "{@subject} {@reason.message} ({@at})" }
 
 pub data Switch {
   id: Size,        // its place among all of the package's switches, and then its importers'
@@ -58,11 +55,10 @@ pub data Switch {
   obstacles: List<Finding>,
   enclosing: List<Size>,  // the ids of the switches that it's inside
   is_generic: Bool,       // Its function or its receiver has type parameters.
+  is_elsewhere: Bool,     // It's in an importer, whose files are never changed.
 }
 
 pub fn Switch.label(self) -> Text { "{@function} ({@at})" }
-
-fn Switch.is_elsewhere(self) -> Bool { @obstacles.any(found => found.reason is :elsewhere) }
 
 pub fn Switch.clause_name(self, at: Size) -> Text {
   if @clauses[at].is_default() { return "the default" }
@@ -81,7 +77,7 @@ pub data Family {
 
 pub data Survey {
   families: List<Family>,
-  others: List<Switch>,   // those that have no grid, each with an obstacle that says why
+  others: List<Switch>,   // those that have no grid, each of ours with an obstacle that says why
   selectors: List<Text>,  // the unexported names of fields and methods
 } where has_distinct_ids(families)
 
@@ -108,12 +104,12 @@ pub fn Survey.first_switch_in(self, function: Str) -> Size? {
   // If the function has a switch of ours in a grid, it's one that's on no later line.
   claim every family in @families {
     every switch in family.switches {
-      if switch.function == function and not switch.is_elsewhere() {
+      if switch.function == function and not switch.is_elsewhere {
         any other in @families {
           any first in other.switches {
             result == first.id
               and first.function == function
-              and not first.is_elsewhere()
+              and not first.is_elsewhere
               and first.line <= switch.line
           }
         }
@@ -123,5 +119,5 @@ pub fn Survey.first_switch_in(self, function: Str) -> Size? {
 
   @families
     .flat_map(family => family.switches.filter(switch => switch.function == function))
-    .min_by(switch => (switch.is_elsewhere(), switch.line, switch.id))?.id
+    .min_by(switch => (switch.is_elsewhere, switch.line, switch.id))?.id
 }

@@ -65,7 +65,7 @@ func (v *version) compareBuilds(families []*Family) (others []otherBuild) {
 		for _, family := range families {
 			family.addSelectors(other.types)
 			for _, s := range family.Switches {
-				if len(s.Obstacles) == 0 {
+				if len(s.Obstacles) == 0 && !s.IsElsewhere() {
 					s.Obstacles = v.differences(s, other, here(s.decl), there(s.decl))
 				}
 			}

@@ -68,7 +68,6 @@ func (a *analysis) importersSwitches(firstID int) []*Switch {
 	slices.SortStableFunc(switches, func(s, other *Switch) int { return cmp.Compare(s.file.Name, other.file.Name) })
 	for i, s := range switches {
 		s.ID, s.Function, s.Enclosing = firstID+i, s.importer.types.Name()+"."+s.Function, nil
-		s.Obstacles = []Finding{a.finding("elsewhere", s.Function, s.stmt.Pos())}
 	}
 	return switches
 }

@@ -57,6 +57,9 @@ type Switch struct {
 	endsLoop     bool // nothing comes between it and a loop's next turn
 }
 
+// IsElsewhere reports whether the switch is in an importer.
+func (s *Switch) IsElsewhere() bool { return s.importer != nil }
+
 type Clause struct {
 	Patterns  []Pattern
 	Obstacles []Finding
@@ -269,7 +272,7 @@ func (a *analysis) completeFamily(family *Family) {
 	family.addSelectors(a.types)
 	takes := func(expr ast.Expr, member types.Type) bool { return matches(member, a.info.TypeOf(expr)) }
 	for _, s := range family.Switches {
-		if s.importer != nil {
+		if s.IsElsewhere() {
 			s.Clauses = a.importersClauses(s)
 			continue
 		}
