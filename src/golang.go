@@ -41,9 +41,9 @@ func PackageLoad(files []File, surroundings Surroundings) (*Package, error) {
 func (p *Package) Survey() Survey {
 	survey := p.loaded.Survey()
 	return Survey{
-		Families:  each(survey.Families, familyOut),
-		Others:    each(survey.Others, switchOut),
-		Selectors: survey.Selectors,
+		Families:        each(survey.Families, familyOut),
+		Others:          each(survey.Others, switchOut),
+		UnexportedNames: survey.UnexportedNames,
 	}
 }
 
@@ -75,12 +75,12 @@ func fileOut(file refactor.File) File { return File(file) }
 
 func familyOut(family *refactor.Family) Family {
 	return Family{
-		Name:      family.Name,
-		At:        family.At,
-		Members:   family.Members,
-		Selectors: family.Selectors,
-		Barriers:  each(family.Barriers, findingOut),
-		Switches:  each(family.Switches, switchOut),
+		Name:            family.Name,
+		At:              family.At,
+		Members:         family.Members,
+		MemberSelectors: family.MemberSelectors,
+		Barriers:        each(family.Barriers, findingOut),
+		Switches:        each(family.Switches, switchOut),
 	}
 }
 

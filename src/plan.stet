@@ -92,7 +92,7 @@ spec fn is_suitable(family: Family, switch: Switch, choices: Choices) -> Bool {
 // Whether the name that the user chose for a switch, if any, is one that none of its types has.
 spec fn has_free_name(family: Family, switch: Switch, survey: Survey, choices: Choices) -> Bool {
   every name in choices.names {
-    if is_for(name, switch, survey) { not family.selectors.has(name.method) }
+    if is_for(name, switch, survey) { not family.member_selectors.has(name.method) }
   }
 }
 
@@ -111,7 +111,8 @@ spec fn is_well_named(
 ) -> Bool {
   has_free_name(family, switch, survey, choices)
     and (every name in choices.names { is_for(name, switch, survey) == (name.method == method) })
-    and (not survey.selectors.has(method) or any name in choices.names { name.method == method })
+    and (not survey.unexported_names.has(method)
+      or any name in choices.names { name.method == method })
 }
 
 spec fn is_safe(move: Move, survey: Survey, choices: Choices) -> Bool {
@@ -170,7 +171,7 @@ spec fn is_true(
     :not_chosen => not is_chosen(switch, choices)
     :name_taken(method) => is_suitable(family, switch, choices)
       and not refusals.has(switch.id)
-      and family.selectors.has(method)
+      and family.member_selectors.has(method)
       and any name in choices.names { is_for(name, switch, survey) and name.method == method }
     :nested => any id in switch.enclosing { is_free(id, survey, choices, refusals) }
   }
@@ -300,7 +301,7 @@ fn reason_to_stay(
   if obstacle(family, switch) is some(found) { return :blocked(found) }
   if not choices.only.is_empty() and not choices.only.has(switch.function) { return :not_chosen }
   if refusals.get(switch.id) is some(why) { return :refused(why) }
-  if chosen_name(switch, survey, choices) is some(method) and family.selectors.has(method) {
+  if chosen_name(switch, survey, choices) is some(method) and family.member_selectors.has(method) {
     return :name_taken(method)
   }
 
@@ -347,7 +348,7 @@ pub fn decide(survey: Survey, choices: Choices, refusals: Map<Size, Text> = Map(
   claim has_true_reasons(result, survey, choices, refusals)
 
   movable = movable_ids(survey, choices, refusals)
-  reserved = survey.selectors + choices.names.map(name => name.method)
+  reserved = survey.unexported_names + choices.names.map(name => name.method)
   var plan = Plan {}, names = Names.new(reserved)
   for f, family in survey.families {
     invariant every move in plan.moves { names.taken.has(move.method) }

@@ -70,15 +70,15 @@ pub data Family {
   name: Text,
   at: Text,
   members: List<Text>,
-  selectors: List<Text>,    // the names of their fields and methods, in any build
-  barriers: List<Finding>,  // what keeps all of its switches in place
+  member_selectors: List<Text>,  // the names of their fields and methods, in any build
+  barriers: List<Finding>,       // what keeps all of its switches in place
   switches: List<Switch>,
 }
 
 pub data Survey {
   families: List<Family>,
-  others: List<Switch>,   // those that have no grid, each of ours with an obstacle that says why
-  selectors: List<Text>,  // the unexported names of fields and methods
+  others: List<Switch>,  // those that have no grid, each of ours with an obstacle that says why
+  unexported_names: List<Text>,  // those that any field or method in the package may have
 } where has_distinct_ids(families)
 
 // A move or a verdict names its switch by id alone.

@@ -63,7 +63,7 @@ func (v *version) compareBuilds(families []*Family) (others []otherBuild) {
 		others = append(others, otherBuild{files, len(other.errors), ranks(other.info.InitOrder)})
 		there := rememberSharing(other.info)
 		for _, family := range families {
-			family.addSelectors(other.types)
+			family.addMemberSelectors(other.types)
 			for _, s := range family.Switches {
 				if len(s.Obstacles) == 0 && !s.IsElsewhere() {
 					s.Obstacles = v.differences(s, other, here(s.decl), there(s.decl))

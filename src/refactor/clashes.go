@@ -38,7 +38,7 @@ func (p *Package) checkNames(after *version) error {
 	for _, family := range p.survey.Families {
 		_, methods := after.newMethods(family)
 		for _, method := range methods {
-			if method.Exported() || slices.Contains(p.survey.Selectors, method.Name()) {
+			if method.Exported() || slices.Contains(p.survey.UnexportedNames, method.Name()) {
 				added, doubtful[family] = append(added, method.Name()), append(doubtful[family], method)
 			}
 		}

@@ -162,16 +162,16 @@ func (a *analysis) findMembers(family *Family) {
 	}
 }
 
-// addSelectors adds the names of the members' fields and methods in one build of the package.
-func (family *Family) addSelectors(version *types.Package) {
+// addMemberSelectors adds the names of the members' fields and methods in one build of the package.
+func (family *Family) addMemberSelectors(version *types.Package) {
 	for _, member := range family.members {
 		for _, selector := range selectorsOf(counterpart(version, member)) {
 			if selector.Exported() || isOwn(selector.Pkg()) { // To Go, another package's name is another name.
-				family.Selectors = append(family.Selectors, selector.Name())
+				family.MemberSelectors = append(family.MemberSelectors, selector.Name())
 			}
 		}
 	}
-	family.Selectors = distinct(family.Selectors)
+	family.MemberSelectors = distinct(family.MemberSelectors)
 }
 
 // entersAnother reports whether the package puts t in any of its own interfaces. A family that never

@@ -12,18 +12,18 @@ import (
 // These types mirror those of survey.stet, which describes them.
 
 type Survey struct {
-	Families  []*Family
-	Others    []*Switch
-	Selectors []string
+	Families        []*Family
+	Others          []*Switch
+	UnexportedNames []string
 }
 
 type Family struct {
-	Name      string
-	At        string
-	Members   []string
-	Selectors []string
-	Barriers  []Finding
-	Switches  []*Switch
+	Name            string
+	At              string
+	Members         []string
+	MemberSelectors []string
+	Barriers        []Finding
+	Switches        []*Switch
 
 	named     *types.Named
 	iface     *types.Interface
@@ -115,7 +115,7 @@ func (a *analysis) takeSurvey(switches []*Switch) (Survey, []otherBuild) {
 		a.completeFamily(family)
 	}
 	otherBuilds := a.compareBuilds(families)
-	return Survey{families, others, a.findSelectors()}, otherBuilds
+	return Survey{families, others, a.findUnexportedNames()}, otherBuilds
 }
 
 // groupSwitches groups ours, and then the importers', by the interface that they switch over. The
@@ -157,8 +157,8 @@ func (a *analysis) groupSwitches(switches []*Switch) (families []*Family, others
 	return families, others
 }
 
-// findSelectors lists the unexported names that a field or a method has, or may have elsewhere.
-func (v *version) findSelectors() []string {
+// findUnexportedNames lists those that a field or a method has, or may have in another build.
+func (v *version) findUnexportedNames() []string {
 	var names []string
 	for _, object := range v.info.Defs {
 		if object != nil && object.Parent() == nil {
@@ -269,7 +269,7 @@ func (a *analysis) completeFamily(family *Family) {
 	for _, member := range family.members {
 		family.Members = append(family.Members, a.show(member))
 	}
-	family.addSelectors(a.types)
+	family.addMemberSelectors(a.types)
 	takes := func(expr ast.Expr, member types.Type) bool { return matches(member, a.info.TypeOf(expr)) }
 	for _, s := range family.Switches {
 		if s.IsElsewhere() {
