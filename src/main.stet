@@ -89,6 +89,16 @@ fn expect_switches(survey: Survey, option: Str, functions: [Text]) {
   }
 }
 
+// Has Go check and survey the package, which must have a switch for each chosen name.
+fn load(path: Path, sources: folder.Sources, names: ChosenNames) -> (Package, Survey) {
+  methods = names.map(name => name.method)
+  surroundings = toolchain.surroundings(path, sources.files, sources.module, methods)
+  package = Package.load(sources.files, surroundings)
+  survey = package.survey()
+  expect_switches(survey, "--name", names.map(name => name.function))
+  (package, survey)
+}
+
 // Returns the report, and the package as it would be afterward.
 fn propose(
   package: Package,
@@ -104,14 +114,6 @@ fn propose(
   (report.describe(survey, outcome.plan), outcome.checked)
 }
 
-fn mention_unfinished(sources: folder.Sources) {
-  if sources.is_unfinished() {
-    io.write_stdout(
-      "An earlier rewrite was cut short, so this starts from the text that it found.\n\n"
-    )
-  }
-}
-
 fn run(options: Options) {
   claim if not options.write { folder.save never called }
 
@@ -120,15 +122,11 @@ fn run(options: Options) {
   _lock = io.lock("{path}/", shared: not options.write)
   sources = folder.read_sources(path, options.whole_module)
 
-  // Nothing may be printed if an importer or a --name is refused.
-  holds_back = options.whole_module or not names.is_empty()
-  if not holds_back { mention_unfinished(sources) }
-  methods = names.map(name => name.method)
-  surroundings = toolchain.surroundings(path, sources.files, sources.module, methods)
-  package = Package.load(sources.files, surroundings)
-  survey = package.survey()
-  expect_switches(survey, "--name", names.map(name => name.function))
-  if holds_back { mention_unfinished(sources) }
+  // With these options a refusal has to be all that's printed, so the package is loaded first.
+  loads_first = options.whole_module or not names.is_empty()
+  early = if loads_first { load(path, sources, names) } else { none }
+  if sources.is_unfinished() { io.write_stdout(report.unfinished_notice) }
+  (package, survey) = early else load(path, sources, names)
 
   (summary, checked) = propose(package, survey, options, names)
   io.write_stdout(summary)

@@ -5,6 +5,9 @@ import ./grid
 import ./plan { Plan, Stay }
 import ./survey { Family, Survey, Switch }
 
+pub const unfinished_notice =
+  "An earlier rewrite was cut short, so this starts from the text that it found.\n\n"
+
 fn explain(stay: Stay) -> Text {
   match stay {
     :blocked(finding) => if finding.reason is :embeddable | :open {
