@@ -2,10 +2,6 @@ package refactor
 
 import (
 	"go/ast"
-	"go/build"
-	"go/build/constraint"
-	"go/scanner"
-	"go/token"
 	"go/types"
 	"slices"
 )
@@ -97,19 +93,6 @@ func (a *analysis) uncheckedUses(family *Family) []Finding {
 	return found
 }
 
-func identifiersIn(source string) []string {
-	var names []string
-	var s scanner.Scanner
-	s.Init(token.NewFileSet().AddFile("", -1, len(source)), []byte(source), nil, 0)
-	for _, kind, text := s.Scan(); kind != token.EOF; _, kind, text = s.Scan() {
-		if kind == token.IDENT {
-			names = append(names, text)
-		}
-	}
-	slices.Sort(names)
-	return slices.Compact(names)
-}
-
 // unfitMembers finds what would stop us from giving each member a method of its own.
 func (c *compilation) unfitMembers(family *Family) []Finding {
 	pos := family.named.Obj().Pos()
@@ -135,42 +118,4 @@ func (c *compilation) unfitMembers(family *Family) []Finding {
 		}
 	}
 	return nil
-}
-
-// isFixed reports whether code that every build needs can't be moved into or out of this file.
-func (s *source) isFixed() bool { return ast.IsGenerated(s.syntax) || s.isConstrained() }
-
-func (s *source) isConstrained() bool {
-	isBuiltAnywhere, _ := builds(build.Context{GOOS: "none", GOARCH: "none"}, s.File)
-	return !isBuiltAnywhere || len(s.constraints()) > 0
-}
-
-func (s *source) constraints() []string {
-	var found []string
-	for _, comment := range s.commentsBetween(s.syntax.FileStart, s.syntax.Package) {
-		if constraint.IsGoBuild(comment.Text) || constraint.IsPlusBuild(comment.Text) {
-			found = append(found, comment.Text)
-		}
-	}
-	return found
-}
-
-func (c *compilation) fileAt(pos token.Pos) *source {
-	return c.files[slices.IndexFunc(c.files, func(file *source) bool {
-		return file.syntax.FileStart <= pos && pos <= file.syntax.FileEnd
-	})]
-}
-
-func (c *compilation) typeSpec(name *types.TypeName) *ast.TypeSpec {
-	for node := range ast.Preorder(c.declAt(name.Pos())) {
-		if spec, ok := node.(*ast.TypeSpec); ok && spec.Name.Pos() == name.Pos() {
-			return spec
-		}
-	}
-	panic("no declaration of " + name.Name())
-}
-
-func (c *compilation) declAt(pos token.Pos) ast.Decl {
-	decls := c.fileAt(pos).syntax.Decls
-	return decls[slices.IndexFunc(decls, func(decl ast.Decl) bool { return pos < decl.End() })]
 }

@@ -135,18 +135,6 @@ func layoutOf(t types.Type) map[string]string {
 	return layout
 }
 
-// counterpart returns T or *T as another version of the package declares it, or nil if it doesn't.
-func counterpart(version *types.Package, t types.Type) types.Type {
-	name := version.Scope().Lookup(declarationOf(t).Name())
-	if name == nil {
-		return nil
-	}
-	if _, ok := types.Unalias(t).(*types.Pointer); ok {
-		return types.NewPointer(name.Type())
-	}
-	return name.Type()
-}
-
 // fileChoices lists the other sets of files that a platform and some tags can pick, with the tests
 // and without.
 func (v *version) fileChoices() (choices [][]*source, isComplete bool) {
@@ -159,8 +147,7 @@ func (v *version) fileChoices() (choices [][]*source, isComplete bool) {
 			optional, tags = append(optional, file), append(tags, file.tags()...)
 		}
 	}
-	slices.Sort(tags)
-	if tags = slices.Compact(tags); len(tags) > maxTags {
+	if tags = distinct(tags); len(tags) > maxTags {
 		return nil, false
 	}
 	for _, platform := range platformsWith(tags) {

@@ -3,7 +3,6 @@ package refactor
 import (
 	"go/parser"
 	"go/token"
-	"slices"
 )
 
 // Dependencies mirrors the type in golang.stet.
@@ -27,9 +26,4 @@ func FindDependencies(files []File) Dependencies {
 		}
 	}
 	return Dependencies{distinct(passedOn), distinct(private)}
-}
-
-func distinct(names []string) []string {
-	slices.Sort(names)
-	return slices.Compact(names)
 }

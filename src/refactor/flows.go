@@ -96,19 +96,6 @@ func (f *trafficFinder) visit(node ast.Node, stack []ast.Node) bool {
 	return true
 }
 
-// enclosingFunction returns the innermost function or literal among a node's ancestors.
-func (c *compilation) enclosingFunction(stack []ast.Node) (*ast.BlockStmt, *types.Signature) {
-	for _, node := range slices.Backward(stack) {
-		switch node := node.(type) {
-		case *ast.FuncLit:
-			return node.Body, c.info.TypeOf(node).(*types.Signature)
-		case *ast.FuncDecl:
-			return node.Body, c.info.Defs[node.Name].Type().(*types.Signature)
-		}
-	}
-	panic("a statement is outside every function")
-}
-
 // destination returns the type that an assignment stores. A blank stores nothing.
 func (f *trafficFinder) destination(variable ast.Expr) types.Type {
 	if id, ok := ast.Unparen(variable).(*ast.Ident); ok && id.Name == "_" {

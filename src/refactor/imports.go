@@ -117,7 +117,3 @@ func (e *editor) keepEffects(editors map[*source]*editor) {
 		}
 	}
 }
-
-func (s *source) imports(path string) bool {
-	return slices.ContainsFunc(s.syntax.Imports, func(spec *ast.ImportSpec) bool { return importPath(spec) == path })
-}

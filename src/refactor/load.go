@@ -6,16 +6,13 @@ import (
 	"bytes"
 	"errors"
 	"fmt"
-	"go/ast"
 	"go/build"
 	"go/importer"
 	"go/parser"
 	"go/token"
 	"go/types"
 	"io"
-	"path"
 	"slices"
-	"strconv"
 	"strings"
 )
 
@@ -68,13 +65,6 @@ func (c contents) released() []*source {
 // Every version of our package is checked under this path.
 const ownPath = "command-line-arguments"
 
-type source struct {
-	File
-	syntax *ast.File
-}
-
-func (s *source) isTest() bool { return strings.HasSuffix(s.Name, "_test.go") }
-
 // Imports returns the paths whose export data Load will need.
 func Imports(files []File) ([]string, error) {
 	parsed, err := sortOut(token.NewFileSet(), files, false)
@@ -98,11 +88,6 @@ func importsOf(files []*source) ([]string, error) {
 		}
 	}
 	return distinct(paths), nil
-}
-
-func importPath(spec *ast.ImportSpec) string {
-	path, _ := strconv.Unquote(spec.Path.Value) // The parser has checked that it's a string.
-	return path
 }
 
 // Load parses the files, and type-checks them with their tests and without. Given a module, it checks
@@ -200,17 +185,4 @@ func sortOut(fset *token.FileSet, files []File, mayHaveNoCode bool) (c contents,
 	}
 	c.unbuilt = append(c.unbuilt, others...)
 	return c, nil
-}
-
-// isIgnored reports whether the file is marked as one that's only built when it's named to `go run`.
-func (s *source) isIgnored() bool {
-	return slices.ContainsFunc(s.constraints(), func(line string) bool { return slices.Contains(strings.Fields(line), "ignore") })
-}
-
-// builds reports whether the file's name and constraints let it be built for a platform.
-func builds(platform build.Context, file File) (bool, error) {
-	platform.OpenFile = func(string) (io.ReadCloser, error) {
-		return io.NopCloser(strings.NewReader(file.Source)), nil
-	}
-	return platform.MatchFile(".", path.Base(file.Name))
 }

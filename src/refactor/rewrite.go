@@ -88,13 +88,6 @@ func (e *editor) addMethod(beside *types.TypeName, method string) {
 	e.insert(end, "\n\n"+method)
 }
 
-func (c *compilation) receiverOf(decl ast.Decl) *types.TypeName {
-	if method, ok := decl.(*ast.FuncDecl); ok && method.Recv != nil {
-		return declarationOf(c.info.TypeOf(method.Recv.List[0].Type))
-	}
-	return nil
-}
-
 // A shape is how the methods tell the function what their clause did.
 type shape int
 

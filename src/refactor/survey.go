@@ -1,7 +1,6 @@
 package refactor
 
 import (
-	"fmt"
 	"go/ast"
 	"go/token"
 	"go/types"
@@ -168,8 +167,7 @@ func (v *version) findUnexportedNames() []string {
 	for _, file := range v.contents.ownUnbuilt() {
 		names = append(names, identifiersIn(file.Source)...)
 	}
-	slices.Sort(names)
-	return slices.DeleteFunc(slices.Compact(names), token.IsExported)
+	return slices.DeleteFunc(distinct(names), token.IsExported)
 }
 
 // findSwitches leaves out those in the tests.
@@ -308,54 +306,4 @@ func (c *compilation) patterns(family *Family, clause *ast.CaseClause, takes fun
 func matches(member, t types.Type) bool {
 	iface, isInterface := t.Underlying().(*types.Interface)
 	return types.Identical(member, t) || isInterface && types.Implements(member, iface)
-}
-
-// topLevel returns the package's own objects, in the order of their declarations.
-func (c *compilation) topLevel() []types.Object {
-	var objects []types.Object
-	for _, name := range c.types.Scope().Names() {
-		objects = append(objects, c.types.Scope().Lookup(name))
-	}
-	slices.SortFunc(objects, func(a, b types.Object) int { return int(a.Pos() - b.Pos()) })
-	return objects
-}
-
-func (c *compilation) isTopLevel(object types.Object) bool { return object.Parent() == c.types.Scope() }
-
-// isLocal reports whether object is declared inside one of this package's functions.
-func (c *compilation) isLocal(object types.Object) bool {
-	if _, isImport := object.(*types.PkgName); object == nil || isImport {
-		return false
-	}
-	return object.Pkg() == c.types && object.Parent() != nil && !c.isTopLevel(object)
-}
-
-// declarationOf returns the name of the type T, given T or *T. It returns nil for any other type.
-func declarationOf(t types.Type) *types.TypeName {
-	if pointer, ok := types.Unalias(t).(*types.Pointer); ok {
-		t = pointer.Elem()
-	}
-	if named, ok := types.Unalias(t).(*types.Named); ok {
-		return named.Obj()
-	}
-	return nil
-}
-
-func (c *compilation) finding(reason, subject string, pos token.Pos) Finding {
-	return Finding{Reason: reason, Subject: subject, At: c.at(pos)}
-}
-
-func (c *compilation) at(pos token.Pos) string {
-	position := c.fset.PositionFor(pos, false)
-	return fmt.Sprintf("%s:%d", position.Filename, position.Line)
-}
-
-// show writes a type for a person to read.
-func (c *compilation) show(t types.Type) string {
-	return types.TypeString(t, func(other *types.Package) string {
-		if isOwn(other) {
-			return ""
-		}
-		return other.Name()
-	})
 }

@@ -103,3 +103,26 @@ func selectorsOf(t types.Type) []types.Object {
 	search(t)
 	return found
 }
+
+// declarationOf returns the name of the type T, given T or *T. It returns nil for any other type.
+func declarationOf(t types.Type) *types.TypeName {
+	if pointer, ok := types.Unalias(t).(*types.Pointer); ok {
+		t = pointer.Elem()
+	}
+	if named, ok := types.Unalias(t).(*types.Named); ok {
+		return named.Obj()
+	}
+	return nil
+}
+
+// counterpart returns T or *T as another version of the package declares it, or nil if it doesn't.
+func counterpart(version *types.Package, t types.Type) types.Type {
+	name := version.Scope().Lookup(declarationOf(t).Name())
+	if name == nil {
+		return nil
+	}
+	if _, ok := types.Unalias(t).(*types.Pointer); ok {
+		return types.NewPointer(name.Type())
+	}
+	return name.Type()
+}
