@@ -191,43 +191,3 @@ func isBreakable(node ast.Node) bool {
 	}
 	return isLoop(node)
 }
-
-// place records where a switch stands in its function, given the statements around it.
-func (c *compilation) place(s *Switch, stack []ast.Node) {
-	var body *ast.BlockStmt
-	body, s.signature = c.enclosingFunction(stack)
-	if decl, ok := s.decl.(*ast.FuncDecl); ok {
-		outermost := c.info.Defs[decl.Name].Type().(*types.Signature)
-		s.IsGeneric = outermost.TypeParams().Len()+outermost.RecvTypeParams().Len() > 0
-	}
-	switch parent := stack[len(stack)-1].(type) {
-	case *ast.LabeledStmt:
-		s.label = parent
-	case *ast.BlockStmt:
-		isLast := parent.List[len(parent.List)-1] == s.stmt
-		s.endsFunction = isLast && parent == body
-		s.endsLoop = isLast && isLoop(stack[len(stack)-2])
-	}
-}
-
-// findObstacles lists what keeps a switch in place, whichever of its clauses would move.
-func (c *compilation) findObstacles(s *Switch) []Finding {
-	if s.file.isFixed() {
-		return []Finding{c.finding("fixed_file", s.file.Name, s.stmt.Pos())}
-	}
-	if s.label != nil {
-		return []Finding{c.finding("labeled", s.label.Label.Name, s.label.Pos())}
-	}
-	for _, name := range []string{"nil", "true", "false"} {
-		if object := c.types.Scope().Lookup(name); object != nil {
-			return []Finding{c.finding("redeclared", name, object.Pos())}
-		}
-	}
-	for node := range ast.Preorder(s.decl) {
-		id, ok := node.(*ast.Ident)
-		if ok && (id.Name == "nil" || id.Name == "true" || id.Name == "false") && c.isLocal(c.info.Defs[id]) {
-			return []Finding{c.finding("redeclared", id.Name, id.Pos())}
-		}
-	}
-	return nil
-}

@@ -170,74 +170,6 @@ func (v *version) findUnexportedNames() []string {
 	return slices.DeleteFunc(distinct(names), token.IsExported)
 }
 
-// findSwitches leaves out those in the tests.
-func (c *compilation) findSwitches() []*Switch {
-	var switches []*Switch
-	ids := map[ast.Node]int{}
-	search := func(file *source, decl ast.Node, function string) {
-		ast.PreorderStack(decl, nil, func(node ast.Node, stack []ast.Node) bool {
-			if stmt, ok := node.(*ast.TypeSwitchStmt); ok {
-				s := &Switch{
-					ID: len(switches), Function: function, At: c.at(stmt.Pos()), Line: c.fset.PositionFor(stmt.Pos(), false).Line,
-					file: file, decl: decl, stmt: stmt, operand: operandOf(stmt),
-				}
-				for _, ancestor := range stack {
-					if id, isSwitch := ids[ancestor]; isSwitch {
-						s.Enclosing = append(s.Enclosing, id)
-					}
-				}
-				c.place(s, stack)
-				ids[stmt] = s.ID
-				switches = append(switches, s)
-			}
-			return true
-		})
-	}
-	for _, file := range c.files {
-		if file.isTest() {
-			continue
-		}
-		for _, decl := range file.syntax.Decls {
-			switch decl := decl.(type) {
-			case *ast.FuncDecl:
-				search(file, decl, c.functionName(decl))
-			case *ast.GenDecl:
-				for _, spec := range decl.Specs {
-					if spec, ok := spec.(*ast.ValueSpec); ok {
-						search(file, spec, spec.Names[0].Name)
-					}
-				}
-			}
-		}
-	}
-	return switches
-}
-
-func (c *compilation) functionName(decl *ast.FuncDecl) string {
-	if decl.Recv == nil {
-		return decl.Name.Name
-	}
-	return c.receiverOf(decl).Name() + "." + decl.Name.Name
-}
-
-func operandOf(stmt *ast.TypeSwitchStmt) ast.Expr {
-	var guard ast.Expr
-	if assign, ok := stmt.Assign.(*ast.AssignStmt); ok {
-		guard = assign.Rhs[0]
-	} else {
-		guard = stmt.Assign.(*ast.ExprStmt).X
-	}
-	return ast.Unparen(guard).(*ast.TypeAssertExpr).X
-}
-
-func clausesOf(stmt *ast.TypeSwitchStmt) []*ast.CaseClause {
-	var clauses []*ast.CaseClause
-	for _, clause := range stmt.Body.List {
-		clauses = append(clauses, clause.(*ast.CaseClause))
-	}
-	return clauses
-}
-
 // ownInterface returns t if it's an interface at the top level of this package, and isn't generic.
 func (c *compilation) ownInterface(t types.Type) *types.Named {
 	named, ok := types.Unalias(t).(*types.Named)
