@@ -1,15 +1,27 @@
 # Type Switch Transposer
 
-Turns repeated type switches over a family of Go types into methods on those types. It first shows
-a grid of which case handles which type in each function, and changes nothing without `--write`.
+A Go program often has an interface, a handful of types that implement it, and a dozen type switches
+over it. Each new type then means a dozen edits, and nothing tells you if you miss one. `transpose`
+moves the code of those switches into methods on the types, so that the compiler lists what a new type
+has to do. It first shows which case handles which type, and it changes nothing unless you pass `--write`.
 
-Build it with `stet release -o out/transpose`, and keep that folder together. It needs Go 1.25 or
-later to build, and that same `go` on the PATH to read a package's imports.
+**That a rewritten program does what it did before is tested, and not proved.** The [limits](#limits) give
+the known cases where it doesn't, so read the changes and run your own tests.
 
-    out/transpose example            # the grid, and which switches can move
-    out/transpose example --diff     # the changes too
-    out/transpose example --write    # make them
+## Trying it
 
+Run the commands on this page from the top of the project. Building needs Stet and Go 1.25 or later, and
+the same `go` has to be on the PATH when the program runs. If you move the program, move all of out/.
+
+```sh
+stet release -o out/transpose
+```
+
+Give it the folder that holds a Go package. The one in example/ is an airline's operations desk.
+
+```sh
+out/transpose example
+```
 ```text
 Disruption (disruption.go:6): 3 types, 4 switches
 
@@ -27,9 +39,21 @@ Disruption (disruption.go:6): 3 types, 4 switches
 Nothing was written. --write would rewrite desk.go, disruption.go.
 ```
 
-A dash means that no case runs. Each function keeps its signature and its code for nil, and calls a new
-method, which is unexported unless you name it. That is added to the interface and written below each
-type, so the compiler lists what a new kind of disruption has to do.
+An interface of your package and the types that implement it are called a *family*. Each family gets a
+*grid*, with a row for each switch over it and a column for each type. A cell names the case that runs, and
+a dash means that none does. "Shared" means that the case lists several types, and "via" means that it
+matches through another interface. Below the grid, each switch either *moves* into a method or *stays* as it is.
+
+`--diff` shows the changes, and `--write` makes them. These commands rewrite a copy of the example.
+
+```sh
+out/transpose example --diff
+mkdir -p tmp && cp -r example tmp/
+out/transpose tmp/example --write
+```
+
+Each function keeps its signature and its code for nil, and calls the new method. That is added to the
+interface, and written below each type.
 
 ```go
 func announce(flight string, d Disruption) string {
@@ -44,21 +68,37 @@ func (d Delay) announce(flight string) string {
 }
 ```
 
-- `--only FUNCTION` moves just that function's switches. Name a method as `Type.Method`, and repeat
-  the option for more.
-- `--name FUNCTION=METHOD` chooses the method's name, which may be exported (below).
-- `--whole-module` is for a package that exports its family. Another package could embed one of its
-  types, or implement its interface, so its switches stay unless the importers are checked (below).
-- `--trust-importers` is for a library whose importers you can't check. You promise that they pass in
-  only the grid's types. The interface still needs an unexported method.
+A method takes the variables that the cases use. If only some of the cases return, it has a last `bool`
+result, which says whether its own case did. It's unexported, and named after its function. If that name
+is in use, the receiver's name or a number is added.
 
-It exits with 0 even if some switches stay, with 1 for a failure, and with 2 for a wrong option. If
-a rewrite is cut short, run the same command again to finish it.
+If a rewrite is cut short, run the same command again to finish it. The program exits with 0 even if some
+switches stay, with 1 for a failure, and with 2 for a wrong option.
 
-## Choosing a method's name
+## Why a switch stays
 
-    out/transpose example --name announce=Announce --name compensation=By
+The report gives the reason for each switch. There are three main kinds, and NOTES.md has the details.
 
+- **A type that isn't in the grid could reach the switch.** Such a type would get no method of its own. For
+  example, another package could embed one of your types, or implement your interface.
+- **The code would act differently in a method.** For example, a `defer` in a case would run too early.
+- **The result fails a check.** The program tries the moves in memory first, and leaves out any that would
+  fail type checking, for example. It still makes the others.
+
+## Options
+
+- `--only FUNCTION` moves just that function's switches. Write a method as `Type.Method`, and repeat the
+  option to name more functions.
+- `--name FUNCTION=METHOD` chooses the name of a method.
+- `--whole-module` checks the packages that import yours, so that an exported family's switches can move.
+- `--trust-importers` is for a library whose importers you can't check. With it, you promise that they pass
+  in only the types in the grid. The interface still needs an unexported method.
+
+### Choosing a method's name
+
+```sh
+out/transpose example --name announce=Announce --name compensation=By
+```
 ```text
   announce (desk.go:10) moves to the method Announce
   rebook (desk.go:23) moves to the method rebook; case 2 can never run, and is dropped
@@ -66,152 +106,160 @@ a rewrite is cut short, run the same command again to finish it.
 ```
 
 FUNCTION is written as for `--only`. If it has several switches in grids, the name is for the one on the
-earliest line. `--name` doesn't select switches. The others are named as usual, and never get a name
-that you chose. The name doesn't affect the signature, which `--diff` shows: a method takes the variables
-that the cases use, and if only some of them return, a last `bool` result says whether its own did.
+earliest line. The other switches still move under their usual names, and never get one that you chose.
+The name may be exported, and it doesn't affect the method's signature.
 
-A name is used exactly as you give it, or its switch stays. It's taken if one of the family's types has
-a field or a method of that name, as Delay has `By`, but an unrelated type may have it. A switch also
-stays if the name could change what the program does, as `String` would if `fmt` prints the values.
-That covers type assertions, here or in anything that's imported, templates, `reflect`, and a type that
-embeds one of the family's and gets the same name from another. No option waives it.
+A name is used exactly as you give it, or its switch stays. It's taken if one of the family's types has a
+field or a method of that name, as Delay has `By`, but an unrelated type may have it. A switch also stays if
+the name could change what the program does, as `String` would if `fmt` prints the values. The program looks
+for type assertions, in your package and in all that it imports, and for templates and `reflect`. It also looks
+for a type that embeds one of the family's, and gets the same name from another. No option turns this off.
 
-A METHOD that Go doesn't allow is a wrong option, and so is a FUNCTION or a METHOD that's given twice.
-A FUNCTION with no type switch is a failure.
+It's a wrong option to leave out FUNCTION or the `=`, to give a METHOD that Go doesn't allow, or to give a
+FUNCTION or a METHOD twice. It's a failure if FUNCTION has no type switch.
 
-## Checking the whole module
+### Checking the whole module
 
-    out/transpose ops --whole-module --write
+The package example/ops exports its family, so its switch would usually stay. `--whole-module` says that the
+module around the folder is the whole program, so the code that uses the family can be checked.
 
-This says that the module that holds the folder is the whole program. It reads the *importers*: the
-folder's external tests, and each package of the module that depends on this one, directly, through
-others or only in tests. What they do with a family counts as the package's own code does, whether or
-not you pass `--trust-importers`. Their switches are in the grid, though they never move.
-
+```sh
+out/transpose example/ops --whole-module
+```
 ```text
-Disruption (ops.go:3): 2 types, 2 switches
+Disruption (ops.go:4): 2 types, 2 switches
 
                                      Delay   Diversion  nil
-  Severity (ops.go:12)               case 1  case 2     -
-  board.Color (../board/board.go:6)  case 1  default    default
+  Severity (ops.go:13)               case 1  case 2     -
+  board.Color (../board/board.go:7)  case 1  default    default
 
-  All of them stay: sim.Strike gets into the interface, and can't be given a method (../sim/sim.go:7)
+  Severity (ops.go:13) moves to the method severity
+  board.Color (../board/board.go:7) stays: it's in another package
+
+Nothing was written. --write would rewrite ops.go.
 ```
 
-A move that would break an importer is given up, and no file outside the folder is changed. An importer
-has to type-check to begin with, unless its code is all for other platforms or tags, and other packages
-may be broken. Nested modules are skipped. So are `vendor`, `testdata` and folders that begin with `.`
-or `_`, apart from the module's own packages there that it imports.
+The program reads the *importers*. These are the folder's external tests, and each package of the module that
+depends on this one, directly, through others or only in tests. What they do with a family counts as the package's
+own code does, whether or not you pass `--trust-importers`. So if board passed in a type of its own, Severity would
+stay. Their switches are in the grid but never move, and no file outside the folder is changed. A switch also
+stays if moving it would break an importer or its tests.
 
-**Other modules aren't read, even in a workspace.** A move adds a method to an open interface, so their
-types no longer implement it, and can't if the method is unexported. If an importer uses another module
-that itself imports this package, and they pass its types to each other, the importer is refused.
+An importer has to pass type checking to begin with, unless all of its code is for other platforms or build tags.
+Other packages may be broken. The program skips nested modules, `vendor`, `testdata` and folders that begin with
+`.` or `_`. It does read one of the module's own packages in such a folder if the module imports it.
+
+**Other modules aren't read, even in a workspace.** A move adds a method to the interface, so their types no
+longer implement it, and they can't if the method is unexported. An importer is refused if it uses another module
+that itself imports your package, and the two pass your types to each other.
 
 ## What's proved
 
-The proofs cover the plan, the grid and how files are saved. A *move* is the plan for one switch: a
-method's name, and the clause that each type gets. **That the rewritten program does what it did before
-is only tested,** and the limits below give the known cases where it doesn't.
+The program has two parts. The part in Go analyzes your package, writes the methods and runs the type checker.
+The part in Stet decides what moves, draws the grid and saves the files. Only the Stet part has proofs, and they
+take the analysis on trust. That includes which types a family has, what each case matches, how another type could
+reach a switch, and what ties a case to its function. It also includes which types a case declares, which switches
+are generic, nested or in an importer, what differs in other builds, the names in use and each package's imports.
 
-Go code finds the facts, and writes the methods from the moves. The proofs take its facts as given: a
-family's types, what each case matches, how other types could get in, what ties a clause to its function,
-which types it declares, which switches are generic or inside others, what differs in other builds, the
-names in use, and each package's imports.
+- **Each type gets the right case.** The plan for a move gives each type the first case that matches it, or else
+  the default, or else nothing. nil gets only `case nil` or the default.
+- **A switch stays when the analysis says that it must.** It stays if a type outside the grid could reach it, except
+  by embedding when you pass `--trust-importers`. It stays if it, or a case that some type takes, has code that can't
+  go in a method. It also stays if it's in an importer, if `--only` leaves it out, or if it's inside a switch that moves.
+- **A type that's declared in a case stays one type.** No move copies such a case, shares it with nil, or takes it
+  out of generic code. Apart from that, the declaration doesn't keep its switch from moving.
+- **No switch stays without a reason.** Each one in a grid either moves, once, or stays. It stays only for the
+  reasons above, or because its chosen name is taken, it's inside a switch that's free to move, or its move was left
+  out after a trial. It's only tested that a move is left out just when a check refuses it, and that the plan is made
+  with no stricter options than yours.
+- **Names don't collide.** No two new methods have the same name. A name that you choose is for the function's
+  earliest switch in a grid. That switch moves under exactly that name or stays, and it stays if one of the family's
+  types has the name. No other method gets a chosen name, or a name that the analysis found in use. How the other
+  names are made, and which values of `--name` are refused, are only tested.
+- **The grid agrees with the plan.** Each cell names the case that Go would run, which is the one that a move uses.
+  It's in its type's column and its switch's row, and no column is left out. Lining the cells up as text, and the
+  words "shared" and "via", are only tested. So is that the lines below the grid, and `--diff`, show what will be done.
+- **You see the report first.** No file is replaced without `--write`, or until the report, with every grid, has been
+  written to standard output. The new text was made from exactly that report's plan, and it has passed type checking
+  for this platform. The check of other platforms is partial, as the limits explain.
+- **No listed importer is missed.** Given a list of packages and their imports, every one that depends on yours is
+  picked, however long the chain. Making that list, telling which import path means your folder, and reading the
+  picked packages are only tested. With `--whole-module`, the analysis is given the importers that were read. The
+  rewrite doesn't begin until they and go.mod have been read again and found the same.
+- **Files are saved with care.** A file is replaced only if it has just been seen to have the text that was first read.
+  All the changes are saved in a journal before the first file is replaced. The journal is kept, and the save doesn't
+  succeed, until the last file has been replaced.
 
-- **Cases.** A move gives each type the first case that matches it, or else the default, or else
-  nothing. nil gets only `case nil` or the default.
-- **What stays.** No switch moves if Go found a way in for another type, apart from embedding when
-  you pass `--trust-importers`. Nor does a switch move if `--only` leaves it out, if it's inside another
-  that moves, or if Go found an obstacle, such as `defer`, in it or in a clause that some type takes.
-- **A clause's own types.** If Go found that a clause declares a type, no move copies that clause, shares
-  it with nil, or takes it out of generic code. That's an obstacle, and only in those cases.
-- **What moves.** Each switch in a grid either moves, once, or stays. It stays only for a way in, an
-  obstacle or `--only`, because its chosen name is taken, because it's inside a switch that's free to
-  move, or because its move was given up. That a move is given up only if Go's checks refuse it is just
-  tested, and so is that the planner is given no stricter options than yours.
-- **Names.** No two new methods have the same name. A name that you choose is for the function's earliest
-  switch in a grid. That switch moves under exactly that name or stays, and it stays if Go found the name
-  on one of the family's types. No other method gets a chosen name, or a name that Go found in use. How
-  the other names are made, and which values of `--name` are refused, are only tested.
-- **The grid.** Each cell names the clause that Go would run, which is the one that a move uses. It's
-  in its type's column and its switch's row, and no column is left out. Lining the cells up as text,
-  and the words "shared" and "via", are only tested. So is that the verdicts below the grid, and
-  `--diff`, show what will really be done.
-- **Before writing.** No file is replaced without `--write`, or until the report, with every grid, has
-  been written to standard output. The new text is what Go made from exactly that report's plan, and it
-  has passed type checking for this platform. The check of other platforms is partial (below).
-- **Importers.** Given a list of packages and their imports, every one that depends on this one is picked
-  as an importer, however long the chain. Making that list, telling which import path means this folder,
-  and reading the picked packages are only tested. With `--whole-module`, Go is given the importers that
-  were read. The rewrite doesn't begin until they and go.mod have been read again and found the same.
-- **Writing.** A file is replaced only if it's just been seen to have the text that was first read. All
-  the changes are saved in a journal before the first file is replaced. The journal is kept, and the
-  save doesn't succeed, until the last file has been replaced.
+## What's only tested
 
-## What's only tested, or checked as it runs
+All of the Go part is only tested, and so is the behavior of the rewritten program. The scripts in test/ write Go
+programs, many of them at random, and check that each prints the same after it has been rewritten.
 
-All the Go code is only tested: finding the facts, writing the methods from the moves, and running
-the type check. These scripts write programs for it, and take Go itself as the reference. Each checks
-that a program prints the same after its rewrite.
+- differential.py varies the code in the cases, over one fixed family.
+- families.py varies the families, with their receivers, embedding and shared types, and checks the printed grid against
+  the cases that ran. It also tries `--trust-importers`, `--whole-module` and names that the types may already have.
+- outsiders.py brings a type outside the grid to a switch, from the package, its imports, an importer or an importer's
+  tests, and checks that the switch stays. It combines steps from a list, so it can't find a route made of other steps.
+- builds.py varies declarations with the build tags and the tests, and runs every build.
+- counters.py uses variables whose types are declared differently in two builds.
+- local_types.py declares a type in each kind of case and function.
+- unnamed.py tries a list of ways for an outside type to arrive in an unnamed interface, with and without `--name`.
+- signatures.py puts types that lead back to the family in the methods' signatures.
+- names.py has imports and variables compete for a few names.
+- reflection.py tries a list of ways for `reflect` and `gob` to bring a type to a switch.
+- chosen_names.py tries a list of ways for other code to notice a method's name.
+- comments.py puts comments all over a file, and checks that they're kept.
+- module.sh tries a module whose packages and tests import each other in awkward ways.
 
-- test/differential.py draws the code in the clauses, over one fixed family.
-- test/families.py draws the families, with simpler clauses: receivers, embedding, and two families
-  that share types. It checks cells of the printed grid against the clauses that ran. It also runs an
-  importer against a library that's rewritten with `--trust-importers`, and one with `--whole-module`,
-  and it chooses names that the types may already have.
-- test/outsiders.py draws ways for a type outside the grid to reach a switch, from the package, its
-  imports, or an importer or its tests, and checks that the switch stays. It combines steps from a list, so it can't
-  find a way in that's made of others.
-- test/builds.py draws declarations that differ with the tags and the tests, and runs every build.
-- test/counters.py draws variables whose types are declared differently in two builds.
-- test/local_types.py declares a type in each kind of clause and function.
-- test/unnamed.py tries a list of ways for an outside type to come in an unnamed interface, with `--name` too.
-- test/signatures.py puts types that lead back to the family in the methods' signatures.
-- test/names.py draws imports and variables that compete for a few names.
-- test/reflection.py tries a list of ways for `reflect` and `gob` to bring a type to a switch.
-- test/chosen_names.py tries a list of ways for other code to notice a method's name.
-- test/module.sh tries a module whose packages and tests import each other in awkward ways.
+It's also only tested that `go list` writes nothing in your module, and that a rewrite can be finished after a kill,
+a full disk or a power cut. That includes reading the old text back from the journal.
 
-Also only tested are that comments are kept, which test/comments.py draws all over a file, that `go list`
-writes nothing in the module, and recovery from a kill, a full disk or a power cut, including reading the
-old text back from the journal. Each run checks that the package's variables are initialized in the same
-order, that no new method makes an unnamed interface part of itself, that each file's `//go:generate`
-comments still run, that no file has changed since it was read, and that Go gave each switch in a grid an
-id of its own.
+A few rules are checked on every run instead. The package's variables have to be initialized in the same order, no
+new method may make an unnamed interface part of itself, and each file's `//go:generate` comments have to run as
+before. No file may have changed since it was read, and the analysis has to give each switch in a grid its own id.
 
 ## Limits
 
-In these cases a switch can move without a warning, though the program then breaks or acts differently.
+In the cases below, a switch can move without a warning, and the program then breaks or acts differently.
 
-**Other builds** are checked with this platform's imports and word size. So it misses:
-- a type that an import declares differently for another platform or tag, which can lose a clause's change
-  to a variable, or break that build
-- an array whose length depends on the word size, which can break a 32-bit build
-- a pointer that `reflect.New` makes in one of the package's files for another build
-- without `--whole-module`, an outside type that such a file passes in through a generic function.
+**Builds for other platforms or tags** are checked with this platform's imports and word size, and only in part.
+- An imported package may declare a type differently in another build, as `syscall.Stat_t` is. A move can then
+  break that build, or lose a change that a case makes to a variable of that type.
+- If the length of an array depends on the word size, a move can break a 32-bit build.
+- If one of your package's files for another build makes a pointer with `reflect.New`, the pointer can reach a
+  switch unnoticed and run the wrong case.
+- Without `--whole-module`, such a file can also pass in an outside type through a generic function unnoticed.
+  The move can then break that build.
+- An importer's files for other builds aren't type-checked at all. The program goes by the names in them, and
+  keeps a family's switches if any of those could have to do with it.
 
-An importer's files for other builds aren't type-checked: a family stays if their words could have to do with it.
+**`--whole-module` doesn't see all the code that may use your package.**
+- It misses an importer that reaches the folder through a symbolic link, even if you name the folder by that link.
+  It also misses one that imports the folder by an old module name that go.mod replaces.
+- It misses other modules and the folders that it skips. Those include any folder named `vendor`, even an ordinary
+  package such as cmd/vendor.
+- It misses another program that shares one of the folder's files through a link, and that program may stop building.
 
-**`--whole-module`** misses:
-- an importer that reaches the folder through a link, even if FOLDER is that link, or by an old module
-  name that go.mod replaces
-- the modules and folders that it skips, which include any folder named `vendor`, such as cmd/vendor
-- another program that shares one of the folder's files through a link.
+**Some code can notice a name that you choose,** and the program won't see that it does.
+- An imported package may assert a value to an interface that has the name and an unexported method too.
+- A package that only another build imports may look for the name, and so may a template in a package that doesn't
+  import yours.
+- Without `--whole-module`, an importer may embed your types, and get the new method in place of one that it had. It may
+  also look for an exported name itself. The program only allows for what the likes of `fmt` and `json` look for.
 
-**A chosen name** can be found unseen by:
-- an import's assertion to an interface that also has an unexported method
-- a package that only another build imports, or a template in a package that doesn't import this one
-- without `--whole-module`, an importer that embeds your types, or looks for an exported name other than
-  through the likes of `fmt` and `json`.
+**`unsafe` can put a value in an interface unnoticed, and so can reflection in a package that isn't read.** A template
+that calls your function through a `FuncMap` does that, and so does `json.Unmarshal`. The program only allows for `gob`,
+and for a pointer to an interface that's handed to other code, as it is to `errors.As`.
 
-**`unsafe`, and reflection in a package that it hasn't read,** can fill an interface unseen, as a template's
-`FuncMap` or `json.Unmarshal` may. It only allows for `gob`, and a pointer that's handed over as to `errors.As`.
+**Any move has small effects that a program can observe.**
+- It may add an allocation, so a test that counts allocations may fail.
+- It may change an order of evaluation that Go leaves open.
+- The new methods show in stack traces, in `runtime.Caller` and in the caller's line in a log. They also show when
+  `reflect` or `%T` describes an interface type itself.
 
-**Any move** may add an allocation, or change an order of evaluation that Go leaves open. Stack traces,
-`runtime.Caller` and a caller's line in a log show the new methods, and so does `reflect` or `%T` for an
-interface type itself. An editor's save in the instant between the last look at a file and its replacement
-could be lost.
-
-There are also three smaller faults. In `var a, b = func…, func…`, both functions count as `a` for `--only`
-and `--name`. A FOLDER that ends in `/.` is refused. And a large module can take minutes if every move
-breaks an importer, as when that passes an interface of its own to an open family.
+There are four other faults.
+- If an editor saves a file in the instant between the program's last look at it and its replacement, that edit is lost.
+- In `var a, b = func…, func…`, both functions count as `a` for `--only` and `--name`.
+- A folder whose path ends in `/.` is refused.
+- A large module can take minutes if every move would break an importer. That happens if an importer passes an
+  interface of its own to a family that has no unexported method.
