@@ -22,8 +22,8 @@ type File struct {
 	Source string
 }
 
-// A Package is a version that has been surveyed, and can be rewritten. Each of the types that it's
-// built from, here and in survey.go, has all of its fields set when it's made.
+// A Package has been surveyed, and can be rewritten. It's the last of four layers, each of which embeds
+// the one before and is complete when it's made: a compilation, a version, an analysis and a Package.
 type Package struct {
 	*analysis
 	folder          []File // all of its .go files, as they were given
@@ -175,6 +175,8 @@ func sortOut(fset *token.FileSet, files []File, mayHaveNoCode bool) (c contents,
 		}
 	}
 	c.hasExternalTests = slices.ContainsFunc(slices.Concat(built, unbuilt), isExternalTest)
+
+	// A verdict names the first file that's at fault, so this order shows.
 	var others []*source
 	for _, file := range unbuilt {
 		if c.isInPackage(file) {
